@@ -1,0 +1,33 @@
+# Notes
+
+## Open questions
+The brief is silent on these. Each has the answer that the app gives today.
+
+- **What does one statement cover?** One part number from one supplier, in every assembly that uses it. A letter that covers five parts is recorded, and counted in "the fewest", as five statements.
+- **Expired as of when?** As of the assembly's shipping date, and not today. So a statement that runs out before shipping is already owed, and a verdict doesn't change just because its date has gone by.
+- **Can a lapsed statement that named a foreign country still help?** Yes. The part's origin on the shipping date is unknown, so it counts toward the best possible share. The page says what was last declared.
+- **Do labor, overhead and parts made in-house count?** Only if they're listed as parts, and then they need a statement like any other. A part is wholly local or not at all.
+- **Is an admin an analyst?** No. But admins give out roles and places on teams, their own place too, so they have to be trusted.
+
+## Rules that always hold
+1. A part counts as local only if a statement is in force on the shipping date, and names a country in the region. One that's missing, expired, not yet valid or withdrawn never counts.
+2. An assembly passes only when its proven share reaches the target, with no rounding.
+3. The statements that are listed as the fewest would carry the assembly to its target, and no shorter list would.
+4. Only analysts record and withdraw statements, set targets and define regions.
+5. A statement is never altered or erased. It can be withdrawn once, and the record says who did each.
+6. Only its team and the analysts can see an assembly or its costs.
+7. Only its team can change an assembly.
+8. Only admins decide who is on a team.
+
+| | Sees | Does |
+|-|-|-|
+| Team member | Their teams' assemblies, and the statements for the parts in them | Adds assemblies, lists their parts and costs, and sets shipping dates |
+| Analyst | Every assembly, statement and region | Defines regions, sets targets, asks suppliers for statements, and records and withdraws them |
+| Admin | People and teams | Invites people, gives roles, and puts people on teams |
+| Visitor | The sign-in form | Nothing. Accounts are by invitation |
+
+Anyone who is put on a team can also do what its members can.
+
+## Other rules
+- A statement is in force on its first day and on its expiry date.
+- Shares are shown rounded down, so a near miss never looks like a pass.
