@@ -3,14 +3,12 @@
 import server/members
 import server/saved_state
 import server/store
+import ../share/naming { Name }
 import ./roles { Role }
 
 // A form shows the message that follows each `where`.
 pub type UserName = Text
   where not it.is_blank() and it.char_count() <= 100, "Enter a name of up to 100 characters."
-
-pub type Name = Text
-  where not it.is_blank() and it.char_count() <= 80, "Enter a name of up to 80 characters."
 
 pub data Team { name: Name }
 

@@ -1,0 +1,24 @@
+// What people call things, and when two spellings mean the same.
+import unicode
+
+// A form shows the message that follows each `where`.
+pub type Name = Text where is_filled(it, 80), "Enter a name of up to 80 characters."
+pub type PartNumber = Text where is_filled(it, 40), "Enter a part number of up to 40 characters."
+
+fn is_filled(text: Str, max_chars: Int) -> Bool {
+  not unicode.trim(text).is_empty() and text.char_count() <= max_chars
+}
+
+// Ignores case and extra spaces, but nothing else, since "A-12" and "A1-2" may be different parts.
+pub fn key(name: Str) -> Text { unicode.name_key(unicode.words(name).join(" ")) }
+
+// One supplier's part, which is what a statement covers.
+pub type SourceKey = (Text, Text)
+
+pub fn source_key(supplier: Str, part_number: Str) -> SourceKey {
+  (key(supplier), key(part_number))
+}
+
+expect source_key(" Düren  GUSS", "ab-1 ") == source_key("düren guss", "AB-1")
+expect source_key("Acme", "A-12") != source_key("Acme", "A1-2")
+expect Name.of("\u{a0}") is none
