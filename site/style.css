@@ -4,6 +4,10 @@
 
 .me { display: flex; align-items: center; gap: .5rem; color: inherit; text-decoration: none }
 .cards { display: grid; gap: 1rem; grid-template-columns: repeat(auto-fill, minmax(min(100%, 21rem), 1fr)) }
+.add-member { margin-top: auto }
+.add-member > div { flex: 1 }
+.form-dialog { width: 34rem }
+.form-dialog > h2 { margin-bottom: 1rem }
 .short-form { max-width: 26rem }
 
 .welcome { display: flex; flex-wrap: wrap; gap: 2rem 5rem; place-content: center; align-items: center; min-height: 100dvh; padding: 1.5rem }

@@ -10,7 +10,7 @@ import ./roles { Role }
 pub type UserName = Text
   where not it.is_blank() and it.char_count() <= 100, "Enter a name of up to 100 characters."
 
-pub data Team { name: Name }
+pub data Team { name: Name, member_ids: List<Text> = [] }
 
 pub type State {
   // By user id. Show these to others, and not email addresses.

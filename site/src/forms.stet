@@ -1,0 +1,23 @@
+// The pieces that forms share.
+import text_search
+import widgets/combobox { Option }
+import widgets/dialog
+
+// A click outside doesn't close this, since it may hold a lot of typing.
+pub view FormDialog(title: Str, on.close, children: view()) {
+  <dialog.AlertDialog class="form-dialog" aria-label={title} on.close={on.close()}>
+    <h2>{title}</h2>
+    children()
+  </dialog.AlertDialog>
+}
+
+pub view FormButtons(submit: Str, on.cancel) {
+  <footer>
+    <button type="button" on.click={on.cancel()}>"Cancel"</button>
+    <button class="primary">{submit}</button>
+  </footer>
+}
+
+pub fn matching(options: [Option], search: Str) -> List<Option> {
+  options.filter(option => text_search.contains(option.label, search))
+}
