@@ -31,3 +31,6 @@ Anyone who is put on a team can also do what its members can.
 ## Other rules
 - A statement is in force on its first day and on its expiry date.
 - Shares are shown rounded down, so a near miss never looks like a pass.
+- A shipping date can't be set in the past, by the date in UTC, since that could revive an expired statement.
+- Suppliers and part numbers match whatever their case and extra spaces, but not otherwise. An assembly lists each supplier's part once, and has at most 500.
+- An assembly's costs are all in one currency, to four decimal places. Changing the currency converts nothing.

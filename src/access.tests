@@ -2,8 +2,10 @@ import server/access_test { Customer }
 import server/scenarios { anonymous }
 import server/two_worlds
 import ./account { joined, signed_in }
+import ./assemblies { add_assembly }
 import ./main { play }
 import ./people { invited }
+import ./teams { on_new_team }
 
 // This fails if a user can see or change what's another's, or use what's only for staff. It finds
 // each export by itself.
@@ -35,10 +37,12 @@ const only_for_admins = "/_calls/people/* /_calls/teams/*"
 // This is called for each of two users, on one server. If the test can't make an export work, it
 // prints a line to add here, and a release waits for that.
 fn set_up_users(name: Str) -> Customer {
-  (user, signed_out, admin) = (joined(name), joined("old-{name}"), signed_in("admin"))
+  (user, signed_out, admin) =
+    (on_new_team(name, "Team {name}"), joined("old-{name}"), signed_in("admin"))
   expect signed_out.post("/_calls/sign_out", "").status() == 204
   ((analyst, _), (leaver, leaver_id)) =
     (invited("analyst-{name}", :analyst), invited("left-{name}", :analyst))
+  _ = add_assembly(user, "Seat of {name}")
   Customer {
     people: [user],
     staff: [copy admin, copy analyst],  // They may see every user's data.

@@ -3,7 +3,9 @@ import server/backend
 import server/http
 import ./account
 import ./account_mail
+import ./assemblies
 import ./people
+import ./reports
 import ./reset
 import ./state { database }
 import ./teams
@@ -18,7 +20,9 @@ pub fn config() -> http.Config {
 // A file's add_routes serves its queries and mutations.
 pub fn add(edit router: backend.Router) {
   account.add_routes(edit router)
+  assemblies.add_routes(edit router)
   people.add_routes(edit router)
+  reports.add_routes(edit router)
   reset.add_routes(edit router)
   teams.add_routes(edit router)
   backend.add_sign_out(edit router, database)

@@ -1,21 +1,41 @@
 // What the server saves, and the rules that it follows. Rows are held in memory, and each change is
 // synced to a log on disk before the reply is sent.
+import time { Date }
 import server/members
+import server/private_rows { Private }
 import server/saved_state
 import server/store
+import ../share/money { Currency }
 import ../share/naming { Name }
+import ../share/parts { Parts }
 import ./roles { Role }
 
 // A form shows the message that follows each `where`.
 pub type UserName = Text
   where not it.is_blank() and it.char_count() <= 100, "Enter a name of up to 100 characters."
 
-pub data Team { name: Name, member_ids: List<Text> = [] }
+pub data Team { name: Name }
+
+// One person's place on one team.
+pub data Place { since: Moment }
+
+pub data Details { name: Name, ships_on: Date, currency: Currency = :usd }
+pub data Assembly { details: Details, parts: Parts }
+pub data AssemblyIndexes { team: store.Index<Text> }
+
+pub AssemblyIndexes is store.Indexes<Text, Private<Assembly>> {
+  fn add_keys(edit self, _id: Text, stored: Private<Assembly>) { @team.add(stored.owner) }
+}
 
 pub type State {
   // By user id. Show these to others, and not email addresses.
   pub names: store.Table<Text, UserName> = store.Table(),
   pub teams: store.Table<Text, Team> = store.Table(),
+  pub places: store.Table<(Text, Text), Place> = store.Table(),  // by team and user
+
+  // Each is owned by its team.
+  pub assemblies: store.Table<Text, Private<Assembly>, store.InMemory, AssemblyIndexes> =
+    store.Table(),
 }
 
 pub State is store.Tables
@@ -41,7 +61,7 @@ pub State is saved_state.Stored {
   // nothing is saved.
   fn rules(before: State, after: State, edit tx: saved_state.Tx) {
     // A new table won't compile until it's listed here. Give it a rule, or write `name: _`.
-    State { names, teams } = after
+    State { names, teams, places, assemblies } = after
 
     only_own_name = names.all_changes(before.names, (member_id, _, _) => member_id == tx.user_id)
     tx.guard_rule(
@@ -50,10 +70,43 @@ pub State is saved_state.Stored {
     )
 
     teams_are_unchanged = teams.all_changes(before.teams, (_, _, _) => false)
+      and places.all_changes(before.places, (_, _, _) => false)
     kept_teams = tx.keeps_rule(
       "only an admin changes a team",
       tx.role >= Role.admin.rank() or teams_are_unchanged,
     )
     proved require kept_teams
+
+    only_own_assemblies = assemblies.all_old_rows(
+      before.assemblies,
+      stored => before.is_on_team(tx.user_id, stored.owner),
+    )
+      and assemblies.all_new_values(
+        before.assemblies,
+        stored => stored.owner,
+        team_id => before.is_on_team(tx.user_id, team_id),
+      )
+    kept_assemblies = tx.keeps_rule("only its team changes an assembly", only_own_assemblies)
+    proved require kept_assemblies
+
+    are_sound = assemblies.all_changes(before.assemblies, (_, old_row, new_row) => {
+      stored = new_row else return true
+      reader = private_rows.read_as(stored.owner)
+      assembly = stored.read(reader) else panic("that's its owner's reader")
+      old_date = old_row?.read(reader)?.details.ships_on
+      parts.first_repeat(assembly.parts) is none
+        and (assembly.details.ships_on == old_date
+          or assembly.details.ships_on >= time.date(tx.now))
+    })
+
+    tx.guard_rule("no assembly lists a part twice, or is backdated", are_sound)
   }
+}
+
+pub fn State.is_on_team(self, user_id: Str, team_id: Str) -> Bool {
+  @places.has((team_id, user_id))
+}
+
+pub fn State.team_name(self, team_id: Str) -> Text {
+  @teams.get(team_id)?.name else panic("a team is never removed")
 }

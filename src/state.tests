@@ -1,9 +1,29 @@
 // These tests break each rule in `State.rules` on purpose. The mutations never do, so nothing else
 // would notice if a rule were weakened or removed.
 
+const place = Place { since: Moment.epoch() }
+
+// Sam's team has a seat, and Cy is on another team.
+fn sample_state() -> State {
+  var db = State {}
+  db.teams.insert("seating", Team { name: "Seating" })
+  db.places.insert(("seating", "sam"), place)
+  db.teams.insert("chassis", Team { name: "Chassis" })
+  db.places.insert(("chassis", "cy"), place)
+  db.assemblies.insert("seat", assembly_of("seating", "Seat"))
+  db
+}
+
+fn assembly_of(team_id: Str, name: Name) -> Private<Assembly> {
+  Private(team_id, Assembly {
+    details: Details { name, ships_on: time.date(Moment.epoch()) },
+    parts: [],
+  })
+}
+
 // Returns whether the rules let `user_id` make this edit.
 fn is_allowed(user_id: Str, role: Role = :member, make_edit: fn(edit State)) -> Bool {
-  before = State {}
+  before = sample_state()
   var after = copy before, tx = saved_state.fake_tx(user_id, Moment.epoch(), role.rank())
   make_edit(edit after)
   saved_state.run_rules(before, after, edit tx)
@@ -20,4 +40,31 @@ test "only an admin changes a team" {
   role: Role = each(:member, :analyst, :admin)
   expect is_allowed("ann", role, db => db.teams.put("seats", Team { name: "Seats" }))
     == (role is :admin)
+  expect is_allowed("cy", role, db => db.places.put(("seating", "cy"), place)) == (role is :admin)
+}
+
+test "only its team changes an assembly" {
+  (user_id, role) = (each("sam", "cy"), each(Role.member, Role.analyst, Role.admin))
+  bench = assembly_of("seating", "Bench")
+  expect is_allowed(user_id, role, db => db.assemblies.put(each("seat", "new"), bench))
+    == (user_id == "sam")
+  expect is_allowed(user_id, role, db => db.assemblies.remove("seat")) == (user_id == "sam")
+  expect not is_allowed(
+    user_id,
+    role,
+    db => db.assemblies.put("seat", assembly_of("chassis", "Seat")),
+  )
+}
+
+test "no assembly lists a part twice, or is backdated" {
+  (days, second_number) = (each(-1, 0, 1), each("a-1", "A-2"))
+  details = Details { name: "Seat", ships_on: time.date(Moment.epoch() + 24h * days) }
+  listed = ["A-1", second_number].map(number => parts.Part {
+    id: number,
+    details: parts.PartDetails { number, supplier: "Acme", unit_cost: 1 },
+  })
+
+  stored = Private("seating", Assembly { details, parts: listed })
+  expect is_allowed("sam", db => db.assemblies.put("seat", stored))
+    == (days >= 0 and second_number == "A-2")
 }

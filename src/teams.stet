@@ -2,13 +2,17 @@
 import calls { Edit }
 import server/backend { Staff, Tx }
 import ../share/naming { Name }
-import ./state { State }
+import ./state { Place, State }
 
 pub data Team { key id: Text, name: Name, member_ids: List<Text> }
 
 export query list(_staff: Staff, db: State) -> List<Team> {
-  teams = db.teams.all()
-    .map(row => Team { id: row.key(), name: row.value().name, member_ids: row.value().member_ids })
+  teams = db.teams.all().map(row => Team {
+    id: row.key(),
+    name: row.value().name,
+    member_ids: db.places.all().under(row.key()).keys().map(((_, person_id)) => person_id),
+  })
+
   teams.sorted_by(team => naming.key(team.name))
 }
 
@@ -28,10 +32,9 @@ export mutation rename(_staff: Staff, edit db: State, id: Text, change: Edit<Nam
 }
 
 export mutation add_member(_staff: Staff, edit db: State, edit tx: Tx, id: Text, person_id: Text) {
-  var team = db.teams.get(id) else fail calls.not_found()
+  if not db.teams.has(id) { fail calls.not_found() }
   if tx.members.get(person_id) is none { fail calls.not_found("That person has no account.") }
-  if not team.member_ids.has(person_id) { team.member_ids.push(person_id) }
-  db.teams.put(id, team)
+  if not db.is_on_team(person_id, id) { db.places.insert((id, person_id), Place { since: tx.now }) }
 }
 
 export mutation remove_member(
@@ -41,18 +44,14 @@ export mutation remove_member(
   id: Text,
   person_id: Text,
 ) {
-  leave(edit db, id, person_id)
+  db.places.remove((id, person_id))
 
   // Otherwise they could repeat an old call, and be sent its reply again.
   tx.withhold_stored_responses(person_id)
 }
 
 pub fn leave_all(edit db: State, person_id: Str) {
-  for id in db.teams.all().keys() { leave(edit db, id, person_id) }
-}
-
-fn leave(edit db: State, id: Str, person_id: Str) {
-  _ = db.teams.update(id, team => { team.member_ids.retain(other => other != person_id) })
+  for id in db.teams.all().keys() { db.places.remove((id, person_id)) }
 }
 
 fn check_name_is_free(db: State, id: Str, name: Str) {

@@ -86,6 +86,7 @@ view AddMemberForm(team: Team, everyone: [Person]) {
     .filter(person => not person.is_disabled and not team.member_ids.has(person.id))
     .map(person => Option { value: person.id, label: "{person.name} ({person.email})" })
 
+  // allow(unchecked-edit): this only adds someone, and its field starts out blank.
   <form
     class="row add-member"
     on.submit={

@@ -1,0 +1,48 @@
+// How a team adds, changes and deletes its assemblies.
+import calls { Edit, Seen }
+import time
+import server/backend { Tx, User }
+import server/private_rows { Private }
+import ../share/parts { Part }
+import ./access
+import ./state { Assembly, Details, State }
+
+pub data OwnTeam { key id: Text, name: Text }
+
+// What someone was looking at when they chose to delete an assembly.
+pub data Contents { id: Text, details: Details, parts: List<Part> }
+
+export query own_teams(user: User, db: State) -> List<OwnTeam> {
+  access.team_ids(db, user).map(id => OwnTeam { id, name: db.team_name(id) })
+}
+
+export mutation add(edit db: State, edit tx: Tx, team_id: Text, details: Details) -> Text {
+  access.check_on_team(db, tx, team_id)
+  check_not_past(details.ships_on, tx.now)
+  id = tx.new_id()
+  db.assemblies.insert(id, Private(team_id, Assembly { details, parts: [] }))
+  id
+}
+
+export mutation update(edit db: State, edit tx: Tx, id: Text, change: Edit<Details>) -> Details {
+  var opened = access.assembly_to_change(db, tx, id)
+  details = change.over(opened.saved.details)
+  if details.ships_on != opened.saved.details.ships_on { check_not_past(details.ships_on, tx.now) }
+  opened.saved.details = details
+  opened.save(edit db)
+  details
+}
+
+export mutation delete(edit db: State, edit tx: Tx, seen: Seen<Contents>) {
+  id = seen.value.id
+  Assembly { details, parts } = access.assembly_to_change(db, tx, id).saved
+  seen.check_unchanged(Contents { id, details, parts })
+  db.assemblies.remove(id)
+}
+
+// Otherwise a team could bring an expired statement back into force by backdating a shipment.
+fn check_not_past(ships_on: time.Date, now: Moment) {
+  if ships_on < time.date(now) {
+    fail calls.invalid("Choose a shipping date from {time.date(now)} on.", field: "ships_on")
+  }
+}
