@@ -8,6 +8,7 @@
 .add-member > div { flex: 1 }
 .form-dialog { width: 34rem }
 .form-dialog > h2 { margin-bottom: 1rem }
+.labeled { display: grid; gap: .375rem }
 .short-form { max-width: 26rem }
 
 .welcome { display: flex; flex-wrap: wrap; gap: 2rem 5rem; place-content: center; align-items: center; min-height: 100dvh; padding: 1.5rem }

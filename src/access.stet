@@ -64,3 +64,9 @@ pub fn assembly_to_change(db: State, tx: Tx, id: Str) -> Opened {
 }
 
 pub fn Opened.save(self, edit db: State) { db.assemblies.put(@id, Private(@team_id, @saved)) }
+
+// ## The analysts' work
+
+pub fn check_analyst(rank: Int) {
+  if not is_analyst(rank) { fail calls.forbidden("That's only for origin analysts.") }
+}

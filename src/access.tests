@@ -5,6 +5,7 @@ import ./account { joined, signed_in }
 import ./assemblies { add_assembly }
 import ./main { play }
 import ./people { invited }
+import ./regions { Region }
 import ./teams { on_new_team }
 
 // This fails if a user can see or change what's another's, or use what's only for staff. It finds
@@ -33,6 +34,7 @@ test "only an admin can tell what a member's email address is" with scenarios {
 }
 
 const only_for_admins = "/_calls/people/* /_calls/teams/*"
+const only_for_analysts = "/_calls/regions/* /_calls/targets/*"
 
 // This is called for each of two users, on one server. If the test can't make an export work, it
 // prints a line to add here, and a release waits for that.
@@ -43,11 +45,16 @@ fn set_up_users(name: Str) -> Customer {
   ((analyst, _), (leaver, leaver_id)) =
     (invited("analyst-{name}", :analyst), invited("left-{name}", :analyst))
   _ = add_assembly(user, "Seat of {name}")
+  _ = analyst.send(Server.regions.add(Region { name: "Region {name}", countries: ["US"] }))
   Customer {
     people: [user],
     staff: [copy admin, copy analyst],  // They may see every user's data.
-    staff_only: ["/_calls/people/*", "/_calls/teams/*"],
-    refused: [(signed_out, "/_calls/account/me"), (analyst, only_for_admins)],
+    staff_only: "{only_for_admins} {only_for_analysts}".words().list().map(route => Text(route)),
+    refused: [
+      (signed_out, "/_calls/account/me"),
+      (analyst, only_for_admins),
+      (copy admin, only_for_analysts),
+    ],
     leavers: [(leaver, admin.new_call(Server.people.set_disabled(leaver_id, true)))],
   }
 }

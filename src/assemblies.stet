@@ -38,6 +38,7 @@ export mutation delete(edit db: State, edit tx: Tx, seen: Seen<Contents>) {
   Assembly { details, parts } = access.assembly_to_change(db, tx, id).saved
   seen.check_unchanged(Contents { id, details, parts })
   db.assemblies.remove(id)
+  db.targets.remove(id)
 }
 
 // Otherwise a team could bring an expired statement back into force by backdating a shipment.

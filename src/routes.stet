@@ -5,9 +5,11 @@ import ./account
 import ./account_mail
 import ./assemblies
 import ./people
+import ./regions
 import ./reports
 import ./reset
 import ./state { database }
+import ./targets
 import ./teams
 
 // To keep one user from filling the server, add `calls_per_tenant` (`stet doc OVERLOAD`).
@@ -22,8 +24,10 @@ pub fn add(edit router: backend.Router) {
   account.add_routes(edit router)
   assemblies.add_routes(edit router)
   people.add_routes(edit router)
+  regions.add_routes(edit router)
   reports.add_routes(edit router)
   reset.add_routes(edit router)
+  targets.add_routes(edit router)
   teams.add_routes(edit router)
   backend.add_sign_out(edit router, database)
   router.background(() => account_mail.send_codes(database))

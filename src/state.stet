@@ -5,6 +5,8 @@ import server/members
 import server/private_rows { Private }
 import server/saved_state
 import server/store
+import ../share/content { TargetPercent }
+import ../share/countries { Country }
 import ../share/money { Currency }
 import ../share/naming { Name }
 import ../share/parts { Parts }
@@ -27,6 +29,19 @@ pub AssemblyIndexes is store.Indexes<Text, Private<Assembly>> {
   fn add_keys(edit self, _id: Text, stored: Private<Assembly>) { @team.add(stored.owner) }
 }
 
+// Something that an analyst has decided, and who was the last to change it.
+pub data Decided<T> { value: T, analyst_id: Text }
+
+pub data Region { name: Name, countries: List<Country> }
+  where not countries.is_empty(), "Choose at least one country."
+
+pub data Target { region_id: Text, percent: TargetPercent }
+pub data TargetIndexes { region: store.Index<Text> }
+
+pub TargetIndexes is store.Indexes<Text, Decided<Target>> {
+  fn add_keys(edit self, _id: Text, target: Decided<Target>) { @region.add(target.value.region_id) }
+}
+
 pub type State {
   // By user id. Show these to others, and not email addresses.
   pub names: store.Table<Text, UserName> = store.Table(),
@@ -36,6 +51,10 @@ pub type State {
   // Each is owned by its team.
   pub assemblies: store.Table<Text, Private<Assembly>, store.InMemory, AssemblyIndexes> =
     store.Table(),
+  pub regions: store.Table<Text, Decided<Region>> = store.Table(),
+
+  // By assembly. These are kept apart from what a team can change.
+  pub targets: store.Table<Text, Decided<Target>, store.InMemory, TargetIndexes> = store.Table(),
 }
 
 pub State is store.Tables
@@ -61,7 +80,7 @@ pub State is saved_state.Stored {
   // nothing is saved.
   fn rules(before: State, after: State, edit tx: saved_state.Tx) {
     // A new table won't compile until it's listed here. Give it a rule, or write `name: _`.
-    State { names, teams, places, assemblies } = after
+    State { names, teams, places, assemblies, regions, targets } = after
 
     only_own_name = names.all_changes(before.names, (member_id, _, _) => member_id == tx.user_id)
     tx.guard_rule(
@@ -100,6 +119,18 @@ pub State is saved_state.Stored {
     })
 
     tx.guard_rule("no assembly lists a part twice, or is backdated", are_sound)
+
+    is_analyst = tx.role == Role.analyst.rank()
+    goals_are_unchanged = regions.all_changes(before.regions, (_, _, _) => false)
+      and targets.all_changes(
+        before.targets,
+        (id, _, target) => target is none and not assemblies.has(id),
+      )
+    kept_goals = tx.keeps_rule(
+      "only an analyst defines a region or sets a target",
+      is_analyst or goals_are_unchanged,
+    )
+    proved require kept_goals
   }
 }
 

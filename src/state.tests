@@ -11,8 +11,11 @@ fn sample_state() -> State {
   db.teams.insert("chassis", Team { name: "Chassis" })
   db.places.insert(("chassis", "cy"), place)
   db.assemblies.insert("seat", assembly_of("seating", "Seat"))
+  db.targets.insert("seat", by_ana(Target { region_id: "usmca", percent: 75 }))
   db
 }
+
+fn by_ana<T>(take value: T) -> Decided<T> { Decided { value, analyst_id: "ana" } }
 
 fn assembly_of(team_id: Str, name: Name) -> Private<Assembly> {
   Private(team_id, Assembly {
@@ -67,4 +70,14 @@ test "no assembly lists a part twice, or is backdated" {
   stored = Private("seating", Assembly { details, parts: listed })
   expect is_allowed("sam", db => db.assemblies.put("seat", stored))
     == (days >= 0 and second_number == "A-2")
+}
+
+test "only an analyst defines a region or sets a target" {
+  role: Role = each(:member, :analyst, :admin)
+  (region, target) =
+    (Region { name: "USMCA", countries: ["CN"] }, Target { region_id: "usmca", percent: 1 })
+  expect is_allowed("sam", role, db => db.regions.put("usmca", by_ana(region)))
+    == (role is :analyst)
+  expect is_allowed("sam", role, db => db.targets.put("seat", by_ana(target))) == (role is :analyst)
+  expect is_allowed("sam", role, db => db.targets.remove("seat")) == (role is :analyst)
 }

@@ -6,6 +6,7 @@ import ./layout { Brand, Layout }
 import ./account_screen
 import ./assemblies_screen
 import ./people_screen
+import ./regions_screen
 import ./reset_screens
 import ./sign_in { Welcome }
 import ./teams_screen

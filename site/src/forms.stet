@@ -2,6 +2,7 @@
 import text_search
 import widgets/combobox { Option }
 import widgets/dialog
+import ../../share/countries { Country }
 
 // A click outside doesn't close this, since it may hold a lot of typing.
 pub view FormDialog(title: Str, on.close, children: view()) {
@@ -20,4 +21,17 @@ pub view FormButtons(submit: Str, on.cancel) {
 
 pub fn matching(options: [Option], search: Str) -> List<Option> {
   options.filter(option => text_search.contains(option.label, search))
+}
+
+pub fn country_option(country: Country) -> Option {
+  Option { value: country, label: countries.name_of(country) }
+}
+
+// A country is also found by its code, and then comes first.
+pub fn countries_matching(search: Str) -> List<Option> {
+  code = search.trim().upper_ascii()
+  countries.names.keys()
+    .map(country => country_option(country))
+    .filter(option => option.value == code or text_search.contains(option.label, search))
+    .sorted_by(option => option.value != code)
 }

@@ -35,6 +35,9 @@ pub view Shell(children: view()) in Layout {
       <Brand/>
       <nav>
         <NavLink to="/" section=""><Icon name={icons.boxes}/>"Assemblies"</NavLink>
+        if @me.role is :analyst {
+          <NavLink to="/regions" section="regions"><Icon name={icons.globe}/>"Regions"</NavLink>
+        }
         if @me.role is :admin {
           <NavLink to="/teams" section="teams"><Icon name={icons.network}/>"Teams"</NavLink>
           <NavLink to="/people" section="people"><Icon name={icons.users}/>"People"</NavLink>

@@ -1,0 +1,72 @@
+import test_tabs { css }
+import server/scenarios { TestClient }
+import ./account { signed_in }
+import ./assemblies { add_assembly }
+import ./main { play }
+import ./people { invited }
+import ./state { Target }
+import ./targets
+import ./teams { on_new_team }
+import ./reports
+
+pub fn add_usmca(analyst: TestClient) -> Text {
+  analyst.send(Server.regions.add(Region { name: "USMCA", countries: ["CA", "MX", "US"] }))
+}
+
+test "an analyst adds a region, adds a country to it, and deletes it" with scenarios, test_tabs {
+  play(() => {
+    tab = invited("ana", :analyst).0.open_tab("/regions")
+    tab.click("New region")
+    tab.type("Name", "Nowhere")
+    tab.click("Add region")
+    expect tab.is_visible("Choose at least one country.")
+    tab.click("USMCA")
+    tab.click("Add region")
+    tab.click("Edit USMCA")
+    tab.type("Countries", "chil")
+    tab.click("Chile")
+    tab.press("tab")
+    tab.click("Save")
+    expect tab.texts(css(".region p")) == ["Canada, Chile, Mexico, United States"]
+    tab.click("Delete USMCA")
+    tab.click("Delete")
+    expect tab.count(css(".region")) == 0
+  })
+}
+
+test "only an analyst defines a region or sets a target" with scenarios {
+  play(() => {
+    ((ana, _), sam) = (invited("ana", :analyst), on_new_team("sam", "Seating"))
+    (id, region_id) = (add_assembly(sam, "Seat"), add_usmca(ana))
+    usmca = ana.send(Server.regions.list())[0]
+    widening = Edit.of(usmca.region, Region { name: "USMCA", countries: ["CN"] })
+    for other in [copy sam, signed_in("admin")] {
+      expect add_usmca(other) fails e and e.kind is :forbidden
+      expect other.send(Server.regions.update(region_id, widening)) fails e and e.kind is :forbidden
+      expect other.send(Server.regions.delete(Seen.of(usmca))) fails e and e.kind is :forbidden
+      expect other.send(Server.targets.set(id, Edit.of(none, some(Target {
+        region_id,
+        percent: 1,
+      })))) fails e and e.kind is :forbidden
+    }
+  })
+}
+
+test "a target isn't overwritten unseen, and keeps its region until its assembly goes"
+    with scenarios {
+  play(() => {
+    ((ana, _), sam) = (invited("ana", :analyst), on_new_team("sam", "Seating"))
+    (id, region_id) = (add_assembly(sam, "Seat"), add_usmca(ana))
+    deleting = Server.regions.delete(Seen.of(ana.send(Server.regions.list())[0]))
+    _ = ana.send(Server.targets.set(id, Edit.of(none, some(Target { region_id, percent: 75 }))))
+    expect ana.send(Server.targets.set(id, Edit.of(none, some(Target {
+      region_id,
+      percent: 60,
+    })))) fails e and e.code == "changed_elsewhere"
+
+    expect ana.send(deleting) fails e
+      and e.message == "A target uses this region, so it has to stay."
+    sam.send(Server.assemblies.delete(Seen.of(sam.send(Server.reports.one(id)).contents)))
+    ana.send(deleting)
+  })
+}
