@@ -34,3 +34,4 @@ Anyone who is put on a team can also do what its members can.
 - A shipping date can't be set in the past, by the date in UTC, since that could revive an expired statement.
 - Suppliers and part numbers match whatever their case and extra spaces, but not otherwise. An assembly lists each supplier's part once, and has at most 500.
 - An assembly's costs are all in one currency, to four decimal places. Changing the currency converts nothing.
+- A statement is refused if it's already on file, or if one on file names another country for any of its days. To correct one, withdraw it and record it again.

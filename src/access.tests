@@ -6,6 +6,7 @@ import ./assemblies { add_assembly }
 import ./main { play }
 import ./people { invited }
 import ./regions { Region }
+import ./statements { declaration }
 import ./teams { on_new_team }
 
 // This fails if a user can see or change what's another's, or use what's only for staff. It finds
@@ -34,7 +35,7 @@ test "only an admin can tell what a member's email address is" with scenarios {
 }
 
 const only_for_admins = "/_calls/people/* /_calls/teams/*"
-const only_for_analysts = "/_calls/regions/* /_calls/targets/*"
+const only_for_analysts = "/_calls/regions/* /_calls/statements/* /_calls/targets/*"
 
 // This is called for each of two users, on one server. If the test can't make an export work, it
 // prints a line to add here, and a release waits for that.
@@ -46,6 +47,7 @@ fn set_up_users(name: Str) -> Customer {
     (invited("analyst-{name}", :analyst), invited("left-{name}", :analyst))
   _ = add_assembly(user, "Seat of {name}")
   _ = analyst.send(Server.regions.add(Region { name: "Region {name}", countries: ["US"] }))
+  _ = analyst.send(Server.statements.record(declaration("Supplier {name}", "A-1", "US")))
   Customer {
     people: [user],
     staff: [copy admin, copy analyst],  // They may see every user's data.

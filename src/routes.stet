@@ -9,6 +9,7 @@ import ./regions
 import ./reports
 import ./reset
 import ./state { database }
+import ./statements
 import ./targets
 import ./teams
 
@@ -27,6 +28,7 @@ pub fn add(edit router: backend.Router) {
   regions.add_routes(edit router)
   reports.add_routes(edit router)
   reset.add_routes(edit router)
+  statements.add_routes(edit router)
   targets.add_routes(edit router)
   teams.add_routes(edit router)
   backend.add_sign_out(edit router, database)

@@ -8,8 +8,9 @@ import server/store
 import ../share/content { TargetPercent }
 import ../share/countries { Country }
 import ../share/money { Currency }
-import ../share/naming { Name }
+import ../share/naming { Name, SourceKey }
 import ../share/parts { Parts }
+import ./evidence { Statement }
 import ./roles { Role }
 
 // A form shows the message that follows each `where`.
@@ -42,6 +43,14 @@ pub TargetIndexes is store.Indexes<Text, Decided<Target>> {
   fn add_keys(edit self, _id: Text, target: Decided<Target>) { @region.add(target.value.region_id) }
 }
 
+pub data StatementIndexes { source: store.Index<SourceKey> }
+
+pub StatementIndexes is store.Indexes<Text, Statement> {
+  fn add_keys(edit self, _id: Text, statement: Statement) {
+    @source.add(statement.declared.source())
+  }
+}
+
 pub type State {
   // By user id. Show these to others, and not email addresses.
   pub names: store.Table<Text, UserName> = store.Table(),
@@ -55,6 +64,7 @@ pub type State {
 
   // By assembly. These are kept apart from what a team can change.
   pub targets: store.Table<Text, Decided<Target>, store.InMemory, TargetIndexes> = store.Table(),
+  pub statements: store.Table<Text, Statement, store.InMemory, StatementIndexes> = store.Table(),
 }
 
 pub State is store.Tables
@@ -80,7 +90,7 @@ pub State is saved_state.Stored {
   // nothing is saved.
   fn rules(before: State, after: State, edit tx: saved_state.Tx) {
     // A new table won't compile until it's listed here. Give it a rule, or write `name: _`.
-    State { names, teams, places, assemblies, regions, targets } = after
+    State { names, teams, places, assemblies, regions, targets, statements } = after
 
     only_own_name = names.all_changes(before.names, (member_id, _, _) => member_id == tx.user_id)
     tx.guard_rule(
@@ -131,6 +141,23 @@ pub State is saved_state.Stored {
       is_analyst or goals_are_unchanged,
     )
     proved require kept_goals
+
+    statements_are_unchanged = statements.all_changes(before.statements, (_, _, _) => false)
+    kept_statements = tx.keeps_rule(
+      "only an analyst records or withdraws a statement",
+      is_analyst or statements_are_unchanged,
+    )
+    proved require kept_statements
+
+    record_is_true = statements.all_changes(before.statements, (_, was, now) => match (was, now) {
+      (_, none) => false
+      (none, some(added)) => added.analyst_id == tx.user_id and added.withdrawal is none
+      (some(earlier), some(later)) => earlier == Statement { ..later, withdrawal: none }
+        and later.withdrawal?.analyst_id == tx.user_id
+    })
+
+    kept_record = tx.keeps_rule("a statement is signed, and can only be withdrawn", record_is_true)
+    proved require kept_record
   }
 }
 
@@ -140,4 +167,8 @@ pub fn State.is_on_team(self, user_id: Str, team_id: Str) -> Bool {
 
 pub fn State.team_name(self, team_id: Str) -> Text {
   @teams.get(team_id)?.name else panic("a team is never removed")
+}
+
+pub fn State.statements_for(self, source: SourceKey) -> List<Statement> {
+  @statements.all_with_key(it => it.source, source).values()
 }

@@ -1,6 +1,7 @@
 // These tests break each rule in `State.rules` on purpose. The mutations never do, so nothing else
 // would notice if a rule were weakened or removed.
 
+const by_acme = evidence.statement("US", "2027-01-01", "2027-12-31")
 const place = Place { since: Moment.epoch() }
 
 // Sam's team has a seat, and Cy is on another team.
@@ -12,6 +13,7 @@ fn sample_state() -> State {
   db.places.insert(("chassis", "cy"), place)
   db.assemblies.insert("seat", assembly_of("seating", "Seat"))
   db.targets.insert("seat", by_ana(Target { region_id: "usmca", percent: 75 }))
+  db.statements.insert("first", by_acme)
   db
 }
 
@@ -80,4 +82,27 @@ test "only an analyst defines a region or sets a target" {
     == (role is :analyst)
   expect is_allowed("sam", role, db => db.targets.put("seat", by_ana(target))) == (role is :analyst)
   expect is_allowed("sam", role, db => db.targets.remove("seat")) == (role is :analyst)
+}
+
+fn withdrawn_by(analyst_id: Str) -> Statement {
+  Statement {
+    ..by_acme,
+    withdrawal: evidence.Withdrawal { analyst_id, at: Moment.epoch(), reason: "Unsigned" },
+  }
+}
+
+test "only an analyst records or withdraws a statement" {
+  role: Role = each(:member, :analyst, :admin)
+  expect is_allowed("ana", role, db => db.statements.put("second", by_acme)) == (role is :analyst)
+  expect is_allowed("ana", role, db => db.statements.put("first", withdrawn_by("ana")))
+    == (role is :analyst)
+}
+
+test "a statement is signed, and can only be withdrawn" {
+  var extended = withdrawn_by("ana")
+  extended.declared.expires = evidence.day("2030-01-01")
+  expect not is_allowed("ana", :analyst, db => db.statements.put("first", extended))
+  expect not is_allowed("ana", :analyst, db => db.statements.remove("first"))
+  expect not is_allowed("bo", :analyst, db => db.statements.put("second", by_acme))
+  expect not is_allowed("bo", :analyst, db => db.statements.put("first", withdrawn_by("ana")))
 }
