@@ -3,14 +3,15 @@
 import calls
 import server/backend { Tx, User }
 import server/private_rows { Private }
+import ../share/parts { Parts }
 import ./roles { Role }
-import ./state { Assembly, State }
+import ./state { Assembly, Details, State }
 
 // Only this module can make one, so no export can ask as someone else.
 pub check Caller { id: Text, rank: Int }
 
 // An assembly that the user has been allowed to look inside.
-pub type Opened { pub readonly id: Text, pub readonly team_id: Text, pub saved: Assembly }
+pub type Opened { pub readonly id: Text, pub readonly team_id: Text, pub readonly saved: Assembly }
 
 fn is_analyst(rank: Int) -> Bool { rank == Role.analyst.rank() }
 
@@ -63,7 +64,10 @@ pub fn assembly_to_change(db: State, tx: Tx, id: Str) -> Opened {
   opened
 }
 
-pub fn Opened.save(self, edit db: State) { db.assemblies.put(@id, Private(@team_id, @saved)) }
+pub fn Opened.save(self, edit db: State, details: Details, listed: Parts) {
+  changed = Assembly { details, parts: listed, revision: @saved.revision + 1 }
+  db.assemblies.put(@id, Private(@team_id, changed))
+}
 
 // ## The analysts' work
 

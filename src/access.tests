@@ -1,9 +1,11 @@
 import server/access_test { Customer }
 import server/scenarios { anonymous }
 import server/two_worlds
+import ../share/parts { PartDetails }
 import ./account { joined, signed_in }
 import ./assemblies { add_assembly }
 import ./main { play }
+import ./part_lists { add_parts }
 import ./people { invited }
 import ./regions { Region }
 import ./statements { declaration }
@@ -45,7 +47,8 @@ fn set_up_users(name: Str) -> Customer {
   expect signed_out.post("/_calls/sign_out", "").status() == 204
   ((analyst, _), (leaver, leaver_id)) =
     (invited("analyst-{name}", :analyst), invited("left-{name}", :analyst))
-  _ = add_assembly(user, "Seat of {name}")
+  part = PartDetails { number: "A-1", supplier: "Supplier {name}", unit_cost: 12.5 }
+  add_parts(user, add_assembly(user, "Seat of {name}"), [part])
   _ = analyst.send(Server.regions.add(Region { name: "Region {name}", countries: ["US"] }))
   _ = analyst.send(Server.statements.record(declaration("Supplier {name}", "A-1", "US")))
   Customer {

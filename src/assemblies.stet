@@ -3,14 +3,17 @@ import calls { Edit, Seen }
 import time
 import server/backend { Tx, User }
 import server/private_rows { Private }
-import ../share/parts { Part }
-import ./access
+import ./access { Opened }
 import ./state { Assembly, Details, State }
 
 pub data OwnTeam { key id: Text, name: Text }
 
-// What someone was looking at when they chose to delete an assembly.
-pub data Contents { id: Text, details: Details, parts: List<Part> }
+// Tells whether anything in an assembly has changed since someone looked at it.
+pub data Version { id: Text, revision: Int }
+
+pub fn Version.new(opened: Opened) -> Version {
+  Version { id: opened.id, revision: opened.saved.revision }
+}
 
 export query own_teams(user: User, db: State) -> List<OwnTeam> {
   access.team_ids(db, user).map(id => OwnTeam { id, name: db.team_name(id) })
@@ -25,18 +28,16 @@ export mutation add(edit db: State, edit tx: Tx, team_id: Text, details: Details
 }
 
 export mutation update(edit db: State, edit tx: Tx, id: Text, change: Edit<Details>) -> Details {
-  var opened = access.assembly_to_change(db, tx, id)
+  opened = access.assembly_to_change(db, tx, id)
   details = change.over(opened.saved.details)
   if details.ships_on != opened.saved.details.ships_on { check_not_past(details.ships_on, tx.now) }
-  opened.saved.details = details
-  opened.save(edit db)
+  opened.save(edit db, details, opened.saved.parts)
   details
 }
 
-export mutation delete(edit db: State, edit tx: Tx, seen: Seen<Contents>) {
+export mutation delete(edit db: State, edit tx: Tx, seen: Seen<Version>) {
   id = seen.value.id
-  Assembly { details, parts } = access.assembly_to_change(db, tx, id).saved
-  seen.check_unchanged(Contents { id, details, parts })
+  seen.check_unchanged(Version(access.assembly_to_change(db, tx, id)))
   db.assemblies.remove(id)
   db.targets.remove(id)
 }

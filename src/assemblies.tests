@@ -16,9 +16,7 @@ pub fn add_assembly(member: TestClient, name: Str, ships_on: Str = "2027-06-15")
   member.send(Server.assemblies.add(team_id, details(name, ships_on)))
 }
 
-fn empty_seat(id: Str) -> Seen<Contents> {
-  Seen.of(Contents { id, details: details("Seat"), parts: [] })
-}
+fn first_version(id: Str) -> Seen<Version> { Seen.of(Version { id, revision: 1 }) }
 
 test "another team, an admin and a visitor can't see or change an assembly" with scenarios {
   play(() => {
@@ -30,7 +28,7 @@ test "another team, an admin and a visitor can't see or change an assembly" with
       expect stranger.send(Server.reports.all()).is_empty()
       expect stranger.send(Server.reports.one(id)) fails e and e.kind is :not_found
       expect stranger.send(renaming) fails e and e.kind is :not_found
-      expect stranger.send(Server.assemblies.delete(empty_seat(id))) fails e
+      expect stranger.send(Server.assemblies.delete(first_version(id))) fails e
         and e.kind is :not_found
       expect stranger.send(Server.assemblies.add(team_id, details("Mine"))) fails e
         and e.kind is :forbidden
@@ -47,7 +45,7 @@ test "an analyst sees every assembly, but can't change one" with scenarios {
       and not ana.send(Server.reports.one(id)).may_change
     renaming = Server.assemblies.update(id, Edit.of(details("Seat"), details("Mine")))
     expect ana.send(renaming) fails e and e.kind is :forbidden
-    expect ana.send(Server.assemblies.delete(empty_seat(id))) fails e and e.kind is :forbidden
+    expect ana.send(Server.assemblies.delete(first_version(id))) fails e and e.kind is :forbidden
   })
 }
 
@@ -84,7 +82,7 @@ test "an assembly isn't deleted or edited from a page that's behind" with scenar
     expect sam.send(
       Server.assemblies.update(id, Edit.of(details("Seat"), details("Stool")))
     ) fails e and e.code == "changed_elsewhere"
-    expect sam.send(Server.assemblies.delete(empty_seat(id))) fails e
+    expect sam.send(Server.assemblies.delete(first_version(id))) fails e
       and e.code == "changed_elsewhere"
   })
 }

@@ -66,7 +66,7 @@ test "a target isn't overwritten unseen, and keeps its region until its assembly
 
     expect ana.send(deleting) fails e
       and e.message == "A target uses this region, so it has to stay."
-    sam.send(Server.assemblies.delete(Seen.of(sam.send(Server.reports.one(id)).contents)))
+    sam.send(Server.assemblies.delete(Seen.of(sam.send(Server.reports.one(id)).version)))
     ana.send(deleting)
   })
 }

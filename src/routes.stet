@@ -4,6 +4,7 @@ import server/http
 import ./account
 import ./account_mail
 import ./assemblies
+import ./part_lists
 import ./people
 import ./regions
 import ./reports
@@ -24,6 +25,7 @@ pub fn config() -> http.Config {
 pub fn add(edit router: backend.Router) {
   account.add_routes(edit router)
   assemblies.add_routes(edit router)
+  part_lists.add_routes(edit router)
   people.add_routes(edit router)
   regions.add_routes(edit router)
   reports.add_routes(edit router)

@@ -23,7 +23,10 @@ pub data Team { name: Name }
 pub data Place { since: Moment }
 
 pub data Details { name: Name, ships_on: Date, currency: Currency = :usd }
-pub data Assembly { details: Details, parts: Parts }
+
+// `revision` goes up with each change.
+pub data Assembly { details: Details, parts: Parts, revision: Int = 1 }
+
 pub data AssemblyIndexes { team: store.Index<Text> }
 
 pub AssemblyIndexes is store.Indexes<Text, Private<Assembly>> {

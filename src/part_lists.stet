@@ -1,0 +1,67 @@
+// How a team lists the parts in an assembly.
+import calls { Edit, Seen }
+import server/backend { Tx }
+import ../share/money { max_parts }
+import ../share/parts { Part, PartDetails, Parts }
+import ./access { Opened }
+import ./assemblies { Version }
+import ./state { State }
+
+export mutation add(edit db: State, edit tx: Tx, id: Text, details: PartDetails) {
+  opened = access.assembly_to_change(db, tx, id)
+  save(edit db, opened, opened.saved.parts + [Part { id: tx.new_id(), details }])
+}
+
+export mutation update(
+  edit db: State,
+  edit tx: Tx,
+  id: Text,
+  part_id: Text,
+  change: Edit<PartDetails>,
+) -> PartDetails {
+  opened = access.assembly_to_change(db, tx, id)
+  var listed: List<Part> = copy opened.saved.parts
+  at = position(listed, part_id)
+  details = change.over(listed[at].details)
+  listed[at].details = details
+  save(edit db, opened, listed)
+  details
+}
+
+export mutation remove(edit db: State, edit tx: Tx, id: Text, seen: Seen<Part>) {
+  opened = access.assembly_to_change(db, tx, id)
+  listed = opened.saved.parts
+  seen.check_unchanged(listed[position(listed, seen.value.id)])
+  save(edit db, opened, listed.filter(part => part.id != seen.value.id))
+}
+
+// Adds a spreadsheet's rows. One for a part that's already listed takes its place.
+export mutation merge(edit db: State, edit tx: Tx, seen: Seen<Version>, rows: List<PartDetails>) {
+  opened = access.assembly_to_change(db, tx, seen.value.id)
+  seen.check_unchanged(Version(opened))
+  var by_source = Map.of(opened.saved.parts, part => (part.details.source(), part))
+  for row in checked(rows.map(details => Part { id: tx.new_id(), details })) {
+    by_source.get_or_insert(row.details.source(), row).details = row.details
+  }
+
+  save(edit db, opened, by_source.values())
+}
+
+fn position(listed: [Part], part_id: Str) -> Int {
+  listed.find_where(part => part.id == part_id)
+    else fail calls.not_found("That part has been removed.")
+}
+
+fn checked(take listed: List<Part>) -> Parts {
+  if parts.first_repeat(listed) is some(part) {
+    fail calls.invalid(
+      "{part.number} from {part.supplier} would be listed twice. List it once, with its whole quantity."
+    )
+  }
+
+  Parts.of(listed) else fail calls.invalid("An assembly can have up to {max_parts} parts.")
+}
+
+fn save(edit db: State, opened: Opened, take listed: List<Part>) {
+  opened.save(edit db, opened.saved.details, checked(listed))
+}
