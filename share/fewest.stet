@@ -1,6 +1,6 @@
 // The fewest missing statements that would make up an assembly's shortfall. Each statement covers
 // one part, so it's enough to take the costliest parts first.
-import ./content { cost_of, Line }
+import ./content { cost_of, cost_with, Line, reaches, TargetPercent }
 import ./money { max_parts }
 
 // Whether `picked` is some of `lines`, with none used twice.
@@ -8,8 +8,32 @@ pub spec fn is_choice_from(picked: [Line], lines: [Line]) -> Bool {
   any rest: List<Line> { is_permutation(picked + rest, lines) }
 }
 
-// Returns none if even all of the `owed` lines would fall short.
-pub fn to_cover(owed: [Line], shortfall: Int) -> List<Line>? {
+// Whether the assembly would pass if each of `picked` were declared local.
+spec fn would_pass(lines: [Line], picked: [Line], target: TargetPercent) -> Bool {
+  reaches(cost_with(lines, :local) + cost_of(picked), cost_of(lines), target)
+}
+
+// Returns none if the target is out of reach.
+pub fn to_pass(lines: [Line], target: TargetPercent) -> List<Line>? {
+  require lines.size <= max_parts
+  spec owed = lines.filter(line => line.standing is :owed)
+  claim (result is none) != would_pass(lines, owed, target)
+  claim if result is some(picked) {
+    is_choice_from(picked, owed) and would_pass(lines, picked, target)
+  }
+
+  claim if result is some(picked) {
+    every other: List<Line> {
+      if is_choice_from(other, owed) and other.size < picked.size {
+        not would_pass(lines, other, target)
+      }
+    }
+  }
+
+  to_cover(lines.filter(line => line.standing is :owed), content.split(lines).shortfall(target))
+}
+
+fn to_cover(owed: [Line], shortfall: Int) -> List<Line>? {
   require owed.size <= max_parts
   claim (result is none) == (cost_of(owed) < shortfall)
   claim if result is some(picked) {

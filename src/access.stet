@@ -13,7 +13,7 @@ pub check Caller { id: Text, rank: Int }
 // An assembly that the user has been allowed to look inside.
 pub type Opened { pub readonly id: Text, pub readonly team_id: Text, pub readonly saved: Assembly }
 
-fn is_analyst(rank: Int) -> Bool { rank == Role.analyst.rank() }
+pub fn is_analyst(rank: Int) -> Bool { rank == Role.analyst.rank() }
 
 // ## Seeing assemblies
 

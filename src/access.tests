@@ -1,11 +1,12 @@
+import calls { Edit, Seen }
 import server/access_test { Customer }
-import server/scenarios { anonymous }
+import server/scenarios { anonymous, TestClient }
 import server/two_worlds
 import ../share/parts { PartDetails }
 import ./account { joined, signed_in }
 import ./assemblies { add_assembly }
 import ./main { play }
-import ./part_lists { add_parts }
+import ./part_lists { add_parts, listed_parts }
 import ./people { invited }
 import ./regions { Region }
 import ./statements { declaration }
@@ -47,8 +48,7 @@ fn set_up_users(name: Str) -> Customer {
   expect signed_out.post("/_calls/sign_out", "").status() == 204
   ((analyst, _), (leaver, leaver_id)) =
     (invited("analyst-{name}", :analyst), invited("left-{name}", :analyst))
-  part = PartDetails { number: "A-1", supplier: "Supplier {name}", unit_cost: 12.5 }
-  add_parts(user, add_assembly(user, "Seat of {name}"), [part])
+  list_parts(user, name)
   _ = analyst.send(Server.regions.add(Region { name: "Region {name}", countries: ["US"] }))
   _ = analyst.send(Server.statements.record(declaration("Supplier {name}", "A-1", "US")))
   Customer {
@@ -62,4 +62,20 @@ fn set_up_users(name: Str) -> Customer {
     ],
     leavers: [(leaver, admin.new_call(Server.people.set_disabled(leaver_id, true)))],
   }
+}
+
+// The test copies these calls, since it can't guess which ids go together.
+fn list_parts(member: TestClient, name: Str) {
+  id = add_assembly(member, "Seat of {name}")
+  add_parts(member, id, ["A-1", "A-2", "A-3"].map(number => PartDetails {
+    number,
+    supplier: "Supplier {name}",
+    unit_cost: 12.5,
+  }))
+
+  listed = listed_parts(member, id)
+  _ = member.send(
+    Server.part_lists.update(id, listed[0].id, Edit.of(listed[0].details, listed[0].details))
+  )
+  member.send(Server.part_lists.remove(id, Seen.of(listed[2])))
 }

@@ -16,7 +16,7 @@ pub fn add_parts(member: TestClient, id: Str, rows: List<PartDetails>) {
 }
 
 pub fn listed_parts(member: TestClient, id: Str) -> List<Part> {
-  member.send(Server.reports.one(id)).parts
+  member.send(Server.reports.one(id)).parts.map(reported => reported.part)
 }
 
 test "a spreadsheet updates the parts that are listed, and adds the rest" with scenarios {

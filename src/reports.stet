@@ -1,28 +1,103 @@
-// What the page shows of assemblies: a summary of each, and one in full.
+// What the page shows of assemblies: a summary of each, and one in full. No verdict is saved, so
+// none can be out of date.
+import time { Date }
 import server/backend { User }
+import ../share/content { Line, Split, Verdict }
+import ../share/fewest
 import ../share/parts { Part }
 import ./access { Opened }
+import ./account
 import ./assemblies { Version }
-import ./state { Details, State }
+import ./assessment { Dossier, FiledPart }
+import ./evidence { Finding }
+import ./state { Details, Region, State, Target }
 
-pub data Summary { key id: Text, team: Text, details: Details }
+pub data Goal { target: Target, region: Region, analyst: Text }
 
-pub data Report { summary: Summary, version: Version, parts: List<Part>, may_change: Bool }
+// `fewest_count` is 0 unless some statements could settle the verdict.
+pub data Summary {
+  key id: Text,
+  team: Text,
+  details: Details,
+  goal: Goal?,
+  split: Split,
+  verdict: Verdict,
+  fewest_count: Int,
+}
+
+pub data ReportedPart { part: Part, finding: Finding }
+
+// The page works on `lines` to show what would happen if a statement didn't come.
+pub data Report {
+  summary: Summary,
+  parts: List<ReportedPart>,
+  lines: List<Line>,
+  passes_through: Date?,
+  version: Version,
+  may_change: Bool,
+  may_record: Bool,
+}
 
 export query all(user: User, db: State) -> List<Summary> {
-  access.assembly_ids(db, user).map(id => summary(db, access.assembly(db, user, id)))
+  access.assembly_ids(db, user).map(id => {
+    opened = access.assembly(db, user, id)
+    summary(db, opened, dossier_of(db, opened))
+  })
 }
 
 export query one(user: User, db: State, id: Text) -> Report {
   opened = access.assembly(db, user, id)
+  (dossier, day) = (dossier_of(db, opened), opened.saved.details.ships_on)
   Report {
-    summary: summary(db, opened),
+    summary: summary(db, opened, dossier),
+    parts: dossier.parts.map(filed => ReportedPart {
+      part: filed.part,
+      finding: dossier.finding(filed, day),
+    }),
+    lines: dossier.lines(day),
+    passes_through: dossier.passes_through(day),
     version: Version(opened),
-    parts: opened.saved.parts,
     may_change: access.may_change(db, user, opened.team_id),
+    may_record: access.is_analyst(user.role),
   }
 }
 
-fn summary(db: State, opened: Opened) -> Summary {
-  Summary { id: opened.id, team: db.team_name(opened.team_id), details: opened.saved.details }
+pub fn dossier_of(db: State, opened: Opened) -> Dossier {
+  goal = goal_of(db, opened)
+  Dossier {
+    parts: opened.saved.parts.map(part => FiledPart {
+      part,
+      statements: db.statements_for(part.details.source()),
+    }),
+    region: goal?.region.countries else [],
+    target: goal?.target.percent,
+  }
+}
+
+fn goal_of(db: State, opened: Opened) -> Goal? {
+  target = try db.targets.get(opened.id)
+  region = db.regions.get(target.value.region_id) else panic("a region that's in use isn't deleted")
+  Goal {
+    target: target.value,
+    region: region.value,
+    analyst: account.name_of(db, target.analyst_id),
+  }
+}
+
+fn summary(db: State, opened: Opened, dossier: Dossier) -> Summary {
+  details = opened.saved.details
+  lines = dossier.lines(details.ships_on)
+  Summary {
+    id: opened.id,
+    team: db.team_name(opened.team_id),
+    details,
+    goal: goal_of(db, opened),
+    split: content.split(lines),
+    verdict: dossier.verdict(details.ships_on),
+    fewest_count: if dossier.target is some(target) {
+      fewest.to_pass(lines, target)?.size else 0
+    } else {
+      0
+    },
+  }
 }

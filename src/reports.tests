@@ -1,0 +1,67 @@
+import calls { Edit }
+import server/scenarios { kill, start, TestClient, wait }
+import ./assemblies { details }
+import ./evidence { day }
+import ./main { play }
+import ./plant { Plant, record_all }
+import ./regions
+import ./statements { declaration }
+
+fn summary_for(person: TestClient, id: Str) -> Summary {
+  person.send(Server.reports.one(id)).summary
+}
+
+test "the fewest statements bring a pass, which a restart keeps and a withdrawal ends"
+    with scenarios {
+  play(() => {
+    Plant { ana, sam, seat } = plant.set_up()
+    expect summary_for(sam, seat).split
+      == Split { local: 245_5000, owed: 182_5000, total: 480_0000 }
+    expect summary_for(sam, seat).fewest_count == 2
+    record_all(ana, [declaration("León Hides", "LT-904", "MX", valid_from: "2027-06-15")])
+    expect summary_for(sam, seat).verdict is :unproven and summary_for(sam, seat).fewest_count == 1
+    motor = ana.send(Server.statements.record(declaration("Dayton Drives", "MT-031", "US")))
+    kill()
+    start([])
+    expect summary_for(sam, seat).verdict is :passes
+    expect sam.send(Server.reports.one(seat)).passes_through == day("2027-08-31")
+    ana.send(Server.statements.withdraw(motor, "Unsigned"))
+    expect summary_for(sam, seat).verdict is :unproven
+  })
+}
+
+test "a statement covers only its own supplier's part" with scenarios {
+  play(() => {
+    Plant { ana, sam, seat } = plant.set_up()
+    before = summary_for(sam, seat)
+    record_all(ana, [
+      declaration("Acme", "MT-031", "US"),
+      declaration("Dayton Drives", "MT-03", "US"),
+    ])
+    expect summary_for(sam, seat) == before
+  })
+}
+
+test "the shares follow the shipping date and the region, but not today's date" with scenarios {
+  play(() => {
+    Plant { ana, sam, seat } = plant.set_up()
+    record_all(ana, [declaration("Dayton Drives", "MT-031", "US", expires: "2027-03-01")])
+    _ = sam.send(
+      Server.assemblies.update(
+        seat,
+        Edit.of(details("Front seat"), details("Front seat", "2027-03-01")),
+      )
+    )
+    wait(48h)
+    expect summary_for(sam, seat).verdict is :passes
+      and summary_for(sam, seat).split.local == 376_3000
+
+    usmca = ana.send(Server.regions.list())[0]
+    _ = ana.send(Server.regions.update(usmca.id, Edit.of(usmca.region, Region {
+      name: "North",
+      countries: ["CA", "US"],
+    })))
+
+    expect summary_for(sam, seat).verdict is :out_of_reach
+  })
+}
