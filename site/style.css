@@ -21,3 +21,25 @@
 .sign-in-again > .row { order: -1 }
 .sign-in-again::backdrop { background: var(--background) }
 fieldset[name=code] { display: contents }
+
+.pair { display: grid; gap: 1rem; align-items: start; grid-template-columns: repeat(auto-fit, minmax(11rem, 1fr)) }
+.two-lines > small { display: block; color: var(--muted-foreground); font-weight: 400 }
+
+/* The bar of local content, and its key. */
+:root {
+  --proven: light-dark(#17805c, #3fb98b);
+  --owed: repeating-linear-gradient(135deg, light-dark(#e9a825, #c98f1c) 0 3px, light-dark(#fbe7b8, #54401a) 3px 7px);
+  --outside: light-dark(#d5dae2, #3a414d);
+}
+.proven { background: var(--proven) }
+.owed { background: var(--owed) }
+.outside, .share-bar { background: var(--outside) }
+.share-bar { position: relative; min-width: 9rem; height: .75rem; border-radius: 3px }
+.share-bar.large { height: 2.25rem; margin-top: 1.75rem; border-radius: 6px }
+.share-bar .fill { position: absolute; inset: 0 auto 0 0; border-radius: inherit }
+.target-mark { position: absolute; inset-block: -4px; width: 2px; margin-left: -1px; background: var(--foreground) }
+.large .target-mark { top: -1.6rem }
+.target-mark span { position: absolute; right: .5rem; font-size: .8125rem; font-weight: 600; white-space: nowrap }
+.target-mark.early span { right: auto; left: .5rem }
+.swatch { display: inline-block; width: .75rem; height: .75rem; margin-inline-end: .4rem; border-radius: 3px }
+.share-bar, .swatch { print-color-adjust: exact }

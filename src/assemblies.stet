@@ -4,7 +4,9 @@ import time
 import server/backend { Tx, User }
 import server/private_rows { Private }
 import ./access { Opened }
-import ./state { Assembly, Details, State }
+import ./state { Assembly, State }
+
+pub type Details = state.Details
 
 pub data OwnTeam { key id: Text, name: Text }
 
