@@ -43,3 +43,14 @@ fieldset[name=code] { display: contents }
 .target-mark.early span { right: auto; left: .5rem }
 .swatch { display: inline-block; width: .75rem; height: .75rem; margin-inline-end: .4rem; border-radius: 3px }
 .share-bar, .swatch { print-color-adjust: exact }
+
+/* An assembly's screen. */
+.back { display: inline-flex; align-items: center; gap: .25rem; margin-bottom: .5rem; text-decoration: none }
+.verdict-line { display: flex; align-items: center; gap: 1rem }
+.verdict-line h2 { font-size: 1.375rem }
+.seal { flex: none; display: grid; place-items: center; width: 3rem; height: 3rem; padding: 0; border-radius: 50% }
+.seal svg { width: 1.5rem; height: 1.5rem }
+.legend { display: flex; flex-wrap: wrap; gap: .25rem 1.5rem; margin: 0; padding: 0; list-style: none; color: var(--muted-foreground) }
+.legend li { margin: 0 }
+.legend b { color: var(--foreground) }
+.legend li:last-child { margin-inline-start: auto }

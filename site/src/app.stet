@@ -5,6 +5,7 @@ import site
 import ./layout { Brand, Layout }
 import ./account_screen
 import ./assemblies_screen
+import ./assembly_screen
 import ./people_screen
 import ./regions_screen
 import ./reset_screens

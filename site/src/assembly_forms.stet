@@ -30,6 +30,27 @@ pub view NewAssemblyDialog(teams: [OwnTeam], on.close) {
   </FormDialog>
 }
 
+pub view EditAssemblyDialog(id: Str, details: Details, on.close) {
+  var draft = Draft.of(details)
+
+  <FormDialog title="Edit the assembly" on.close={on.close()}>
+    <form
+      edits={edit @draft}
+      key={id}
+      on.submit={
+        await Server.assemblies.update(id, form)
+        on.close()
+      }
+    >
+      <DetailsFields details={edit @draft}/>
+      if @draft.currency.value() != details.currency {
+        <p class="alert warning">"The costs that are already listed won't be converted."</p>
+      }
+      <FormButtons submit="Save" on.cancel={on.close()}/>
+    </form>
+  </FormDialog>
+}
+
 view DetailsFields(edit details: Draft<Details>) {
   <Field label="Name" value={edit @details.name} required/>
   <div class="pair">

@@ -1,0 +1,78 @@
+// One assembly: its verdict, the statements that would settle it, and its parts.
+import calls
+import icons { Icon }
+import locale
+import router
+import widgets/dialog
+import ../../src/assemblies
+import ../../src/reports { Report }
+import ./assembly_forms { EditAssemblyDialog }
+import ./layout { Shell }
+import ./target_form { TargetDialog }
+import ./verdict_card { VerdictCard }
+import ./wording
+
+view AssemblyScreen(id: Text) at "/assemblies/{id}" in Shell {
+  live report = await Server.reports.one(id)
+  live details = @report.summary.details
+
+  <title>{@details.name}</title>
+  <header>
+    <hgroup>
+      <a class="back" href="/"><Icon name={icons.arrow_left}/>"All assemblies"</a>
+      <h1>{@details.name}</h1>
+      <p>
+        "{@report.summary.team} · ships {locale.date(@details.ships_on)} ({wording.days_until(@details.ships_on)})"
+      </p>
+    </hgroup>
+    <Actions report={@report}/>
+  </header>
+  if @details.ships_on < wording.today {
+    <p class="alert warning">
+      "This verdict is for a date that has passed. If the assembly has yet to ship, its team should set a new date, since statements may have expired."
+    </p>
+  }
+  <VerdictCard report={@report}/>
+}
+
+view Actions(report: Report) {
+  live decision = calls.deciding_on(report.version)
+  var is_editing = false
+  var is_setting_target = false
+
+  fn delete() {
+    question = "Delete {report.summary.details.name}?"
+    if await dialog.confirm(
+      question,
+      detail: "Its parts and its target go too, for the whole team.",
+      accept: "Delete",
+      is_destructive: true,
+    ) {
+      await Server.assemblies.delete(@decision.seen)
+      router.push("/")
+    }
+  }
+
+  <div class="row">
+    if report.may_change {
+      <button class="ghost" on.click={await delete()}>"Delete assembly"</button>
+      <button on.click={@is_editing = true}><Icon name={icons.pencil}/>"Edit details"</button>
+    }
+    if report.may_record {
+      <button class.primary={report.summary.goal is none} on.click={@is_setting_target = true}>
+        <Icon name={icons.target}/>
+        if report.summary.goal is none { "Set target" } else { "Change target" }
+      </button>
+    }
+  </div>
+  if @is_editing {
+    <EditAssemblyDialog
+      id={report.summary.id}
+      details={report.summary.details}
+      on.close={@is_editing = false}
+    />
+  }
+  if @is_setting_target {
+    <TargetDialog summary={report.summary} on.close={@is_setting_target = false}/>
+  }
+}
