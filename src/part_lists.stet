@@ -1,11 +1,21 @@
 // How a team lists the parts in an assembly.
 import calls { Edit, Seen }
-import server/backend { Tx }
+import server/backend { Tx, User }
 import ../share/money { max_parts }
+import ../share/naming
 import ../share/parts { Part, PartDetails, Parts }
 import ./access { Opened }
 import ./assemblies { Version }
 import ./state { State }
+
+// These come only from assemblies that the user may see, since who supplies a team is its business.
+export query suppliers(user: User, db: State) -> List<Text> {
+  listed = access.assembly_ids(db, user).flat_map(id => access.assembly(db, user, id).saved.parts)
+  Map
+    .of(listed, part => (naming.key(part.details.supplier), Text(part.details.supplier)))
+    .values()
+    .sorted()
+}
 
 export mutation add(edit db: State, edit tx: Tx, id: Text, details: PartDetails) {
   opened = access.assembly_to_change(db, tx, id)

@@ -9,8 +9,11 @@ import ./access { Opened }
 import ./account
 import ./assemblies { Version }
 import ./assessment { Dossier, FiledPart }
-import ./evidence { Finding }
+import ./evidence
 import ./state { Details, Region, State, Target }
+
+pub type Finding = evidence.Finding
+pub type Status = evidence.Status
 
 pub data Goal { target: Target, region: Region, analyst: Text }
 

@@ -8,6 +8,7 @@ import ../../src/assemblies
 import ../../src/reports { Report }
 import ./assembly_forms { EditAssemblyDialog }
 import ./layout { Shell }
+import ./part_table { PartsSection }
 import ./target_form { TargetDialog }
 import ./verdict_card { VerdictCard }
 import ./wording
@@ -33,6 +34,7 @@ view AssemblyScreen(id: Text) at "/assemblies/{id}" in Shell {
     </p>
   }
   <VerdictCard report={@report}/>
+  <PartsSection report={@report}/>
 }
 
 view Actions(report: Report) {

@@ -1,0 +1,80 @@
+// The forms that add a part and change one.
+import editing { Draft }
+import text_search
+import widgets/combobox { Combobox }
+import ../../share/money { Currency }
+import ../../share/parts { Part, PartDetails }
+import ../../src/part_lists
+import ../../src/reports { Summary }
+import ./forms { FormButtons, FormDialog }
+import ./layout { Field }
+
+pub view NewPartDialog(summary: Summary, on.close) {
+  var draft = Draft<PartDetails>.blank()
+
+  <FormDialog title="New part" on.close={on.close()}>
+    <form
+      edits={edit @draft}
+      key={summary.id}
+      on.submit={
+        await Server.part_lists.add(summary.id, form)
+        on.close()
+      }
+    >
+      <PartFields part={edit @draft} currency={summary.details.currency}/>
+      <FormButtons submit="Add part" on.cancel={on.close()}/>
+    </form>
+  </FormDialog>
+}
+
+pub view EditPartDialog(summary: Summary, part: Part, on.close) {
+  var draft = Draft.of(part.details)
+
+  <FormDialog title="Edit the part" on.close={on.close()}>
+    <form
+      edits={edit @draft}
+      key={part.id}
+      on.submit={
+        await Server.part_lists.update(summary.id, part.id, form)
+        on.close()
+      }
+    >
+      <PartFields part={edit @draft} currency={summary.details.currency}/>
+      <FormButtons submit="Save" on.cancel={on.close()}/>
+    </form>
+  </FormDialog>
+}
+
+view PartFields(edit part: Draft<PartDetails>, currency: Currency) {
+  // A statement is found by its supplier's name, so this offers the spellings that are in use.
+  live suppliers = Server.part_lists.suppliers()
+
+  <div class="pair">
+    <Field label="Part number" value={edit @part.number} required/>
+    <div class="labeled">
+      <label for="supplier">"Supplied by"</label>
+      <Combobox
+        id="supplier"
+        form-part={edit @part.supplier}
+        text={@part.supplier.text()}
+        options={(@suppliers else []).filter(
+          name => text_search.contains(name, @part.supplier.text())
+        )}
+        on.input={editing.enter(edit @part.supplier, value)}
+        on.pick={editing.enter(edit @part.supplier, value)}
+      >
+        view row(name) { {name} }
+      </Combobox>
+    </div>
+  </div>
+  <Field label="Description" value={edit @part.description}/>
+  <div class="pair">
+    <Field label="Quantity per assembly" inputmode="numeric" value={edit @part.quantity} required/>
+    <Field
+      label="Unit cost ({currency.code})"
+      inputmode="decimal"
+      value={edit @part.unit_cost}
+      required
+    />
+  </div>
+}

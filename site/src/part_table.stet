@@ -1,0 +1,135 @@
+// An assembly's parts, each with its cost and what its statements show.
+import calls
+import fields
+import icons { Icon }
+import extra/data_table { column, DataTable }
+import widgets/dialog
+import widgets/menus { Menu, MenuItem }
+import ../../share/content { Percent }
+import ../../share/parts { Part }
+import ../../src/part_lists
+import ../../src/reports { Report, ReportedPart, Summary }
+import ./findings { FindingNote }
+import ./part_forms { EditPartDialog, NewPartDialog }
+import ./wording
+
+// What the table sorts and searches by.
+data Row {
+  id: Text,
+  number: Text,
+  description: Text,
+  supplier: Text,
+  quantity: Int,
+  unit_cost: Int,
+  cost: Int,
+  share: Percent,
+  status: Text,
+}
+
+Row is fields.Fields
+
+fn row_of(summary: Summary, reported: ReportedPart) -> Row {
+  details = reported.part.details
+  Row {
+    id: reported.part.id,
+    number: details.number,
+    description: details.description,
+    supplier: details.supplier,
+    quantity: details.quantity,
+    unit_cost: details.unit_cost.units,
+    cost: details.cost(),
+    share: summary.split.share(details.cost()),
+    status: findings.label(reported.finding.status, summary.goal is not none),
+  }
+}
+
+pub view PartsSection(report: Report) {
+  var is_adding = false
+
+  <section class="parts">
+    <header>
+      <h2>"Parts"</h2>
+      if report.may_change {
+        <button class="primary" on.click={@is_adding = true}>"New part"</button>
+      }
+    </header>
+    if report.parts.is_empty() {
+      <p class="empty">"No parts are listed yet."</p>
+    } else {
+      <PartTable report={report}/>
+    }
+  </section>
+  if @is_adding {
+    <NewPartDialog summary={report.summary} on.close={@is_adding = false}/>
+  }
+}
+
+view PartTable(report: Report) {
+  live columns = [
+    column("number", "Part", cell_class: "wrap", also_shows: ["description"]),
+    column("supplier", "Supplier", filter: true, cell_class: "wrap"),
+    column("status", "Statement", filter: true),
+    column("quantity", "Quantity", searchable: false),
+    column("unit_cost", "Unit cost", searchable: false),
+    column("cost", "Cost", searchable: false),
+    column("share", "Share", searchable: false),
+    data_table.actions_column("Actions"),
+  ]
+  live by_id = Map.of(report.parts, reported => (reported.part.id, reported))
+  live rows = report.parts.map(reported => row_of(report.summary, reported))
+  live table = data_table.table(@rows, row => row.id, @columns, default_sort: "-cost")
+  live currency = report.summary.details.currency
+  var editing_id = ""
+
+  <DataTable table={@table} label="Parts">
+    view cell(row, field) {
+      if @by_id.get(row.id) is some(reported) {
+        match field {
+          "number" => <div class="two-lines">
+            <b>{row.number}</b><small>{row.description}</small>
+          </div>
+          "status" => <FindingNote
+            finding={reported.finding}
+            has_target={report.summary.goal is not none}
+          />
+          "unit_cost" => "{wording.cost(row.unit_cost, @currency)}"
+          "cost" => "{wording.cost(row.cost, @currency)}"
+          "share" => "{row.share}%"
+          "actions" => <PartMenu
+            report={report}
+            part={reported.part}
+            on.edit={@editing_id = row.id}
+          />
+          else => "{@table.cell_text(row, field)}"
+        }
+      }
+    }
+  </DataTable>
+  if @by_id.get(@editing_id) is some(reported) {
+    <EditPartDialog summary={report.summary} part={reported.part} on.close={@editing_id = ""}/>
+  }
+}
+
+view PartMenu(report: Report, part: Part, on.edit) {
+  live decision = calls.deciding_on(part)
+
+  action remove() {
+    skip if running
+
+    if await dialog.confirm(
+      "Remove {part.details.number}?",
+      accept: "Remove",
+      is_destructive: true,
+    ) {
+      await Server.part_lists.remove(report.summary.id, @decision.seen)
+    }
+  }
+
+  if report.may_change {
+    <Menu class="ghost icon small" aria-label="Actions for {part.details.number}">
+      view label() { <Icon name={icons.ellipsis}/> }
+      <MenuItem on.click={on.edit()}>"Edit part"</MenuItem>
+      <MenuItem on.click={remove()}>"Remove part"</MenuItem>
+    </Menu>
+  }
+}

@@ -1,0 +1,64 @@
+import test_tabs { css }
+import server/scenarios { wait }
+import ../main { play }
+import ../plant { Plant }
+
+with scenarios, test_tabs
+
+test "each part shows its cost, its share and its statement, costliest first" {
+  play(() => {
+    Plant { sam, seat, .. } = plant.set_up()
+    expect sam.open_tab("/assemblies/{seat}").texts(css(".parts tbody tr")) == [
+      "FR-2210 Seat frame Saltillo Stamping Local Mexico, until Aug 31, 2027 1 $142.00 $142.00 29.58%",
+      "LT-904 Leather cover León Hides Expired by shipping Mexico, until Jun 14, 2027 1 $88.00 $88.00 18.33%",
+      "TR-550 Slide rail Ontario Precision Local Canada, until Dec 31, 2027 2 $27.25 $54.50 11.35%",
+      "EC-77 Memory module Shenzhen Lumen Outside the region China, until Dec 31, 2027 1 $52.00 $52.00 10.83%",
+      "FM-118 Foam cushion Great Lakes Foam Local United States, until Dec 31, 2027 2 $24.50 $49.00 10.20%",
+      "MT-031 Recline motor Dayton Drives Missing 2 $21.40 $42.80 8.91%",
+      "AB-700 Side airbag Ogden Safety Starts after shipping United States, from Jul 1, 2027 1 $36.00 $36.00 7.50%",
+      "HT-12 Heater mat Dayton Drives Missing 1 $14.50 $14.50 3.02%",
+      "CL-5 Trim clip Ontario Precision Missing 32 $0.0375 $1.20 0.25%",
+    ]
+  })
+}
+
+test "a part is added once though the reply is lost, and is then removed" {
+  play(() => {
+    Plant { sam, seat, .. } = plant.set_up()
+    tab = sam.open_tab("/assemblies/{seat}")
+    tab.click("New part")
+    tab.type("Part number", "BT-1")
+    tab.type("Supplied by", "Acme")
+    tab.type("Quantity per assembly", "4")
+    tab.type("Unit cost (USD)", "-5")
+    tab.click("Add part")
+    expect tab.is_visible("Enter a cost above 0 and up to 10,000,000.")
+    tab.type("Unit cost (USD)", "5")
+    tab.set_network(:lost_reply(1))
+    tab.click("Add part")
+    wait(45s)
+    expect tab.is_visible("Total $500.00")
+    tab.click("Actions for BT-1")
+    tab.click("Remove part")
+    tab.click("Remove")
+    expect tab.is_visible("Total $480.00")
+  })
+}
+
+test "of two people who reprice a part, the second is asked which price to keep" {
+  play(() => {
+    Plant { sam, seat, .. } = plant.set_up()
+    tabs = [
+      sam.open_tab("/assemblies/{seat}"),
+      sam.open_tab("/assemblies/{seat}", browser: "phone"),
+    ]
+    for i, tab in tabs {
+      tab.click("Actions for LT-904")
+      tab.click("Edit part")
+      tab.type("Unit cost (USD)", "{98 + i}")
+    }
+
+    for tab in tabs { tab.click("Save") }
+    expect tabs[0].is_visible("Total $490.00") and tabs[1].is_visible("Keep mine")
+  })
+}
