@@ -35,3 +35,4 @@ Anyone who is put on a team can also do what its members can.
 - Suppliers and part numbers match whatever their case and extra spaces, but not otherwise. An assembly lists each supplier's part once, and has at most 500.
 - An assembly's costs are all in one currency, to four decimal places. Changing the currency converts nothing.
 - A statement is refused if it's already on file, or if one on file names another country for any of its days. To correct one, withdraw it and record it again.
+- When several lists are equally short, the one with the costliest parts is shown. Of parts that cost the same, it takes the one that was listed first.

@@ -4,11 +4,14 @@ import icons { Icon }
 import locale
 import router
 import widgets/dialog
+import ../../share/parts { Part }
 import ../../src/assemblies
 import ../../src/reports { Report }
 import ./assembly_forms { EditAssemblyDialog }
+import ./fewest_list { FewestList }
 import ./layout { Shell }
 import ./part_table { PartsSection }
+import ./statement_form { RecordDialog, Wanted }
 import ./target_form { TargetDialog }
 import ./verdict_card { VerdictCard }
 import ./wording
@@ -16,6 +19,15 @@ import ./wording
 view AssemblyScreen(id: Text) at "/assemblies/{id}" in Shell {
   live report = await Server.reports.one(id)
   live details = @report.summary.details
+  var recording: Wanted? = none
+
+  fn record(part: Part) {
+    @recording = Wanted {
+      supplier: part.details.supplier,
+      part_number: part.details.number,
+      needed_on: @details.ships_on,
+    }
+  }
 
   <title>{@details.name}</title>
   <header>
@@ -34,7 +46,13 @@ view AssemblyScreen(id: Text) at "/assemblies/{id}" in Shell {
     </p>
   }
   <VerdictCard report={@report}/>
-  <PartsSection report={@report}/>
+  if @report.summary.verdict is :unproven and @report.summary.goal is some(goal) {
+    <FewestList report={@report} target={goal.target.percent} on.record={record(value)}/>
+  }
+  <PartsSection report={@report} on.record={record(value)}/>
+  if @recording is some(wanted) {
+    <RecordDialog wanted={wanted} on.close={@recording = none}/>
+  }
 }
 
 view Actions(report: Report) {

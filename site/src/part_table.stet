@@ -43,7 +43,7 @@ fn row_of(summary: Summary, reported: ReportedPart) -> Row {
   }
 }
 
-pub view PartsSection(report: Report) {
+pub view PartsSection(report: Report, on.record: Part) {
   var is_adding = false
 
   <section class="parts">
@@ -56,7 +56,7 @@ pub view PartsSection(report: Report) {
     if report.parts.is_empty() {
       <p class="empty">"No parts are listed yet."</p>
     } else {
-      <PartTable report={report}/>
+      <PartTable report={report} on.record={on.record(value)}/>
     }
   </section>
   if @is_adding {
@@ -64,7 +64,7 @@ pub view PartsSection(report: Report) {
   }
 }
 
-view PartTable(report: Report) {
+view PartTable(report: Report, on.record: Part) {
   live columns = [
     column("number", "Part", cell_class: "wrap", also_shows: ["description"]),
     column("supplier", "Supplier", filter: true, cell_class: "wrap"),
@@ -99,6 +99,7 @@ view PartTable(report: Report) {
             report={report}
             part={reported.part}
             on.edit={@editing_id = row.id}
+            on.record={on.record(reported.part)}
           />
           else => "{@table.cell_text(row, field)}"
         }
@@ -110,7 +111,7 @@ view PartTable(report: Report) {
   }
 }
 
-view PartMenu(report: Report, part: Part, on.edit) {
+view PartMenu(report: Report, part: Part, on.edit, on.record) {
   live decision = calls.deciding_on(part)
 
   action remove() {
@@ -125,11 +126,14 @@ view PartMenu(report: Report, part: Part, on.edit) {
     }
   }
 
-  if report.may_change {
-    <Menu class="ghost icon small" aria-label="Actions for {part.details.number}">
-      view label() { <Icon name={icons.ellipsis}/> }
+  <Menu class="ghost icon small" aria-label="Actions for {part.details.number}">
+    view label() { <Icon name={icons.ellipsis}/> }
+    if report.may_change {
       <MenuItem on.click={on.edit()}>"Edit part"</MenuItem>
       <MenuItem on.click={remove()}>"Remove part"</MenuItem>
-    </Menu>
-  }
+    }
+    if report.may_record {
+      <MenuItem on.click={on.record()}>"Record a statement"</MenuItem>
+    }
+  </Menu>
 }

@@ -1,0 +1,51 @@
+import test_tabs { BrowserTab, css }
+import server/scenarios { becomes_true, wait }
+import ../main { play }
+import ../plant { Plant }
+
+with scenarios, test_tabs
+
+fn steps_on(tab: BrowserTab) -> List<Text> {
+  tab.texts(css(".steps .what b, .steps .gain, .steps .badge"))
+}
+
+pub fn fill_in_statement(tab: BrowserTab, country: Str, expires: Str) {
+  tab.type("Country of origin", country)
+  tab.type("Expiry date", expires)
+  tab.click("Put on file")
+}
+
+test "the fewest statements are listed, and can be tried without one" {
+  play(() => {
+    Plant { sam, seat, .. } = plant.set_up()
+    tab = sam.open_tab("/assemblies/{seat}")
+    cover: List<Text> = ["LT-904 Leather cover", "to 69.47% adds $88.00", "Can't pass without it"]
+    expect steps_on(tab) == cover + ["MT-031 Recline motor", "to 78.39% adds $42.80"]
+    expect not tab.is_visible("Record LT-904")
+    tab.click("Try without MT-031")
+    expect steps_on(tab)
+      == cover + ["AB-700 Side airbag", "to 76.97% adds $36.00", "Can't pass without it"]
+    tab.click("Start over")
+    expect steps_on(tab).has("MT-031 Recline motor")
+  })
+}
+
+test "the list changes as an analyst records what comes back, until the team sees a pass" {
+  play(() => {
+    Plant { ana, sam, seat } = plant.set_up()
+    (team, desk) = (sam.open_tab("/assemblies/{seat}"), ana.open_tab("/assemblies/{seat}"))
+    desk.click("Record MT-031")
+    fill_in_statement(desk, "Germany", "2027-02-01")
+    expect desk.has_text(css("dialog"), "A statement can't expire before it begins.")
+    fill_in_statement(desk, "Germany", "2027-12-31")
+    expect desk.texts(css(".steps .what b")) == ["LT-904 Leather cover", "AB-700 Side airbag"]
+    for (number, country) in [("LT-904", "Mexico"), ("AB-700", "United States")] {
+      wait(1s)
+      desk.click("Record {number}")
+      fill_in_statement(desk, country, "2027-06-15")
+    }
+
+    expect becomes_true(2s, () => team.is_visible("Passes")) and steps_on(team).is_empty()
+    expect team.texts(css(".stats dt + dd")) == ["76.97%", "80.25%", "75%"]
+  })
+}
