@@ -7,6 +7,7 @@ import ./assemblies
 import ./part_lists
 import ./people
 import ./regions
+import ./register
 import ./reports
 import ./reset
 import ./state { database }
@@ -28,6 +29,7 @@ pub fn add(edit router: backend.Router) {
   part_lists.add_routes(edit router)
   people.add_routes(edit router)
   regions.add_routes(edit router)
+  register.add_routes(edit router)
   reports.add_routes(edit router)
   reset.add_routes(edit router)
   statements.add_routes(edit router)

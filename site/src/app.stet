@@ -8,6 +8,7 @@ import ./assemblies_screen
 import ./assembly_screen
 import ./people_screen
 import ./regions_screen
+import ./register_screen
 import ./reset_screens
 import ./sign_in { Welcome }
 import ./teams_screen

@@ -36,6 +36,9 @@ pub view Shell(children: view()) in Layout {
       <nav>
         <NavLink to="/" section=""><Icon name={icons.boxes}/>"Assemblies"</NavLink>
         if @me.role is :analyst {
+          <NavLink to="/statements" section="statements">
+            <Icon name={icons.file_check}/>"Statements"
+          </NavLink>
           <NavLink to="/regions" section="regions"><Icon name={icons.globe}/>"Regions"</NavLink>
         }
         if @me.role is :admin {
