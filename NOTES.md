@@ -36,3 +36,6 @@ Anyone who is put on a team can also do what its members can.
 - An assembly's costs are all in one currency, to four decimal places. Changing the currency converts nothing.
 - A statement is refused if it's already on file, or if one on file names another country for any of its days. To correct one, withdraw it and record it again.
 - When several lists are equally short, the one with the costliest parts is shown. Of parts that cost the same, it takes the one that was listed first.
+- The register says "Expires soon" from 60 days before a statement's expiry date.
+- The app sends nothing to suppliers. An analyst marks a statement as asked for, and any statement that's then recorded for that part clears the mark.
+- A team that lists a part sees its statement, and when one was asked for, even if that was for another team. It never sees who else uses the part.

@@ -71,3 +71,9 @@ fieldset[name=code] { display: contents }
   .steps > li > * { grid-column: 2 }
   .steps .row { justify-content: start }
 }
+
+/* The worklist. */
+.debtor li { flex-wrap: wrap }
+.debtor li > .two-lines { flex: 0 1 14rem }
+.debtor li > .waiting { flex: 1 1 18rem; display: grid; gap: .25rem }
+.letter { padding: 1rem; border-radius: var(--radius); background: var(--muted); white-space: pre-wrap }

@@ -40,7 +40,7 @@ test "only an admin can tell what a member's email address is" with scenarios {
 const only_for_admins = "/_calls/people/* /_calls/teams/*"
 
 const only_for_analysts =
-  "/_calls/regions/* /_calls/register/* /_calls/statements/* /_calls/targets/*"
+  "/_calls/owed/* /_calls/regions/* /_calls/register/* /_calls/statements/* /_calls/targets/*"
 
 // This is called for each of two users, on one server. If the test can't make an export work, it
 // prints a line to add here, and a release waits for that.

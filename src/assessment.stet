@@ -2,6 +2,7 @@
 import time { Date }
 import ../share/content { Line, reaches, TargetPercent, Verdict }
 import ../share/countries { Country }
+import ../share/fewest
 import ../share/money { max_parts }
 import ../share/parts { Part }
 import ./evidence { Finding, is_proven_local, Statement }
@@ -48,6 +49,12 @@ pub fn Dossier.verdict(self, day: Date) -> Verdict {
   }
 
   content.verdict(@lines(day), @target)
+}
+
+// This is empty unless some statements could settle the verdict.
+pub fn Dossier.fewest(self, day: Date) -> List<Line> {
+  target = @target else return []
+  fewest.to_pass(@lines(day), target) else []
 }
 
 // For an assembly that passes on `day`, the last day to which its shipping could slip. A pass can

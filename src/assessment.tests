@@ -1,4 +1,3 @@
-import ../share/fewest
 import ../share/parts { PartDetails }
 import ./evidence { day }
 

@@ -1,6 +1,7 @@
 // The assembly that most scenes start from. It's a seat that costs $480, ships on June 15 and needs
 // 75%, which is $360. $245.50 is proven, $182.50 is owed, and $52 is from outside the region.
 import calls { Edit }
+import test_tabs { BrowserTab }
 import server/scenarios { TestClient }
 import ../share/content { TargetPercent }
 import ../share/money { Quantity, UnitCost }
@@ -64,4 +65,10 @@ pub fn set_target(analyst: TestClient, id: Str, percent: TargetPercent) {
   target = Target { region_id: analyst.send(Server.regions.list())[0].id, percent }
   was = analyst.send(Server.reports.one(id)).summary.goal?.target
   _ = analyst.send(Server.targets.set(id, Edit.of(was, some(target))))
+}
+
+pub fn fill_in_statement(tab: BrowserTab, country: Str, expires: Str) {
+  tab.type("Country of origin", country)
+  tab.type("Expiry date", expires)
+  tab.click("Put on file")
 }

@@ -2,8 +2,7 @@ import test_tabs { css }
 import server/scenarios { wait }
 import ./evidence { day, statement }
 import ./main { play }
-import ./plant { Plant }
-import ./scenes/fewest { fill_in_statement }
+import ./plant { fill_in_statement, Plant }
 
 test "a statement expires soon from 60 days before its last day" {
   spring = statement("US", "2027-01-01", "2027-04-30")

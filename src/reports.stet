@@ -3,7 +3,6 @@
 import time { Date }
 import server/backend { User }
 import ../share/content { Line, Split, Verdict }
-import ../share/fewest
 import ../share/parts { Part }
 import ./access { Opened }
 import ./account
@@ -28,7 +27,7 @@ pub data Summary {
   fewest_count: Int,
 }
 
-pub data ReportedPart { part: Part, finding: Finding }
+pub data ReportedPart { part: Part, finding: Finding, asked_at: Moment? }
 
 // The page works on `lines` to show what would happen if a statement didn't come.
 pub data Report {
@@ -56,6 +55,7 @@ export query one(user: User, db: State, id: Text) -> Report {
     parts: dossier.parts.map(filed => ReportedPart {
       part: filed.part,
       finding: dossier.finding(filed, day),
+      asked_at: db.requests.get(filed.part.details.source())?.value,
     }),
     lines: dossier.lines(day),
     passes_through: dossier.passes_through(day),
@@ -89,18 +89,13 @@ fn goal_of(db: State, opened: Opened) -> Goal? {
 
 fn summary(db: State, opened: Opened, dossier: Dossier) -> Summary {
   details = opened.saved.details
-  lines = dossier.lines(details.ships_on)
   Summary {
     id: opened.id,
     team: db.team_name(opened.team_id),
     details,
     goal: goal_of(db, opened),
-    split: content.split(lines),
+    split: content.split(dossier.lines(details.ships_on)),
     verdict: dossier.verdict(details.ships_on),
-    fewest_count: if dossier.target is some(target) {
-      fewest.to_pass(lines, target)?.size else 0
-    } else {
-      0
-    },
+    fewest_count: dossier.fewest(details.ships_on).size,
   }
 }

@@ -68,6 +68,9 @@ pub type State {
   // By assembly. These are kept apart from what a team can change.
   pub targets: store.Table<Text, Decided<Target>, store.InMemory, TargetIndexes> = store.Table(),
   pub statements: store.Table<Text, Statement, store.InMemory, StatementIndexes> = store.Table(),
+
+  // When a part's statement was asked for, if none has come since.
+  pub requests: store.Table<SourceKey, Decided<Moment>> = store.Table(),
 }
 
 pub State is store.Tables
@@ -93,7 +96,7 @@ pub State is saved_state.Stored {
   // nothing is saved.
   fn rules(before: State, after: State, edit tx: saved_state.Tx) {
     // A new table won't compile until it's listed here. Give it a rule, or write `name: _`.
-    State { names, teams, places, assemblies, regions, targets, statements } = after
+    State { names, teams, places, assemblies, regions, targets, statements, requests } = after
 
     only_own_name = names.all_changes(before.names, (member_id, _, _) => member_id == tx.user_id)
     tx.guard_rule(
@@ -146,8 +149,9 @@ pub State is saved_state.Stored {
     proved require kept_goals
 
     statements_are_unchanged = statements.all_changes(before.statements, (_, _, _) => false)
+      and requests.all_changes(before.requests, (_, _, _) => false)
     kept_statements = tx.keeps_rule(
-      "only an analyst records or withdraws a statement",
+      "only an analyst asks for, records or withdraws a statement",
       is_analyst or statements_are_unchanged,
     )
     proved require kept_statements

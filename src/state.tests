@@ -91,8 +91,10 @@ fn withdrawn_by(analyst_id: Str) -> Statement {
   }
 }
 
-test "only an analyst records or withdraws a statement" {
+test "only an analyst asks for, records or withdraws a statement" {
   role: Role = each(:member, :analyst, :admin)
+  expect is_allowed("ana", role, db => db.requests.put(("acme", "a-1"), by_ana(Moment.epoch())))
+    == (role is :analyst)
   expect is_allowed("ana", role, db => db.statements.put("second", by_acme)) == (role is :analyst)
   expect is_allowed("ana", role, db => db.statements.put("first", withdrawn_by("ana")))
     == (role is :analyst)

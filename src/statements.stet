@@ -12,6 +12,7 @@ export mutation record(edit db: State, edit tx: Tx, declared: Declaration) -> Te
     if earlier.withdrawal is none { check_against(earlier.declared, declared) }
   }
 
+  db.requests.remove(declared.source())
   id = tx.new_id()
   db.statements.insert(id, Statement { declared, analyst_id: tx.user_id, recorded_at: tx.now })
   id

@@ -25,7 +25,7 @@ view AssemblyScreen(id: Text) at "/assemblies/{id}" in Shell {
     @recording = Wanted {
       supplier: part.details.supplier,
       part_number: part.details.number,
-      needed_on: @details.ships_on,
+      needed_on: [@details.ships_on],
     }
   }
 

@@ -80,7 +80,7 @@ view StepRow(step: Step, report: Report, target: TargetPercent, on.record, on.le
     <div class="two-lines what">
       <b>"{@part.number} {@part.description}"</b><small>{@part.supplier}</small>
     </div>
-    <FindingNote finding={step.reported.finding}/>
+    <FindingNote reported={step.reported}/>
     <div class="two-lines gain">
       <b class.success={step.share_after >= target}>"to {step.share_after}%"</b>
       <small>"adds {wording.cost(@part.cost(), report.summary.details.currency)}"</small>

@@ -1,7 +1,7 @@
 // How the page words what a part's statements show.
 import locale
 import ../../share/countries
-import ../../src/reports { Finding, Status }
+import ../../src/reports { Finding, ReportedPart, Status }
 
 // Until there's a target there's no region, so a statement in force is neither local nor outside.
 pub table label(status: Status, has_target: Bool) -> Str {
@@ -29,9 +29,14 @@ pub fn detail(finding: Finding) -> Text {
   }
 }
 
-pub view FindingNote(finding: Finding, has_target: Bool = true) {
+pub view FindingNote(reported: ReportedPart, has_target: Bool = true) {
+  finding = reported.finding
+
   <div class="two-lines">
     <span class="status {tone(finding.status)}">{label(finding.status, has_target)}</span>
     if finding.declared is not none { <small>{detail(finding)}</small> }
+    if finding.status is not (:local | :outside) and reported.asked_at is some(at) {
+      <small>"Supplier asked {locale.moment_date(at)}"</small>
+    }
   </div>
 }

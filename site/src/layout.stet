@@ -36,6 +36,7 @@ pub view Shell(children: view()) in Layout {
       <nav>
         <NavLink to="/" section=""><Icon name={icons.boxes}/>"Assemblies"</NavLink>
         if @me.role is :analyst {
+          <NavLink to="/owed" section="owed"><Icon name={icons.hourglass}/>"Still owed"</NavLink>
           <NavLink to="/statements" section="statements">
             <Icon name={icons.file_check}/>"Statements"
           </NavLink>

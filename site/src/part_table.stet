@@ -89,7 +89,7 @@ view PartTable(report: Report, on.record: Part) {
             <b>{row.number}</b><small>{row.description}</small>
           </div>
           "status" => <FindingNote
-            finding={reported.finding}
+            reported={reported}
             has_target={report.summary.goal is not none}
           />
           "unit_cost" => "{wording.cost(row.unit_cost, @currency)}"

@@ -1,5 +1,4 @@
 // The form in which an analyst records a supplier's statement.
-import locale
 import time { Date }
 import widgets/combobox { SearchableSelect }
 import widgets/toasts
@@ -8,8 +7,8 @@ import ./forms { FormButtons, FormDialog }
 import ./layout { Field }
 import ./wording
 
-// The part that the form starts with, and the shipping date that's waiting for its statement.
-pub data Wanted { supplier: Text = "", part_number: Text = "", needed_on: Date? = none }
+// The part that the form starts with, and the shipping dates that are waiting for its statement.
+pub data Wanted { supplier: Text = "", part_number: Text = "", needed_on: List<Date> = [] }
 
 pub view RecordDialog(wanted: Wanted, on.close) {
   var search = ""
@@ -49,9 +48,9 @@ pub view RecordDialog(wanted: Wanted, on.close) {
         <Field label="First day" name="valid_from" type="date" value="{wording.today}" required/>
         <Field label="Expiry date" name="expires" type="date" required/>
       </div>
-      if wanted.needed_on is some(day) {
+      if not wanted.needed_on.is_empty() {
         <p class="muted">
-          "It's needed for {locale.date(day)}. It counts on its first day and on its expiry date."
+          "It's needed for {wording.dates(wanted.needed_on)}. It counts on its first day and on its expiry date."
         </p>
       }
       <Field label="Document reference (optional)" name="reference"/>

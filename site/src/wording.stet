@@ -34,3 +34,8 @@ pub fn days_until(day: Date) -> Text {
     "in {days.with_noun("day", "days")}"
   }
 }
+
+// Each day is named once.
+pub fn dates(days: [Date]) -> Text {
+  locale.list(Map.of(days, day => (day.day_number(), locale.date(day))).values())
+}

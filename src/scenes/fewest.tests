@@ -1,18 +1,12 @@
 import test_tabs { BrowserTab, css }
 import server/scenarios { becomes_true, wait }
 import ../main { play }
-import ../plant { Plant }
+import ../plant { fill_in_statement, Plant }
 
 with scenarios, test_tabs
 
 fn steps_on(tab: BrowserTab) -> List<Text> {
   tab.texts(css(".steps .what b, .steps .gain, .steps .badge"))
-}
-
-pub fn fill_in_statement(tab: BrowserTab, country: Str, expires: Str) {
-  tab.type("Country of origin", country)
-  tab.type("Expiry date", expires)
-  tab.click("Put on file")
 }
 
 test "the fewest statements are listed, and can be tried without one" {
