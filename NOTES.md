@@ -39,3 +39,4 @@ Anyone who is put on a team can also do what its members can.
 - The register says "Expires soon" from 60 days before a statement's expiry date.
 - The app sends nothing to suppliers. An analyst marks a statement as asked for, and any statement that's then recorded for that part clears the mark.
 - A team that lists a part sees its statement, and when one was asked for, even if that was for another team. It never sees who else uses the part.
+- An import adds new parts and updates those that are listed, and removes none. If any row is wrong, nothing is saved.

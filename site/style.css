@@ -9,6 +9,7 @@
 .form-dialog { width: 34rem }
 .form-dialog > h2 { margin-bottom: 1rem }
 .labeled { display: grid; gap: .375rem }
+.cells { min-height: 8rem; max-height: 40vh; font: .8125rem/1.5 ui-monospace, monospace; white-space: pre }
 .short-form { max-width: 26rem }
 
 .welcome { display: flex; flex-wrap: wrap; gap: 2rem 5rem; place-content: center; align-items: center; min-height: 100dvh; padding: 1.5rem }

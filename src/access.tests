@@ -8,7 +8,8 @@ import ./assemblies { add_assembly }
 import ./main { play }
 import ./part_lists { add_parts, listed_parts }
 import ./people { invited }
-import ./regions { Region }
+import ./plant { Plant }
+import ./regions { ListedRegion, Region }
 import ./statements { declaration }
 import ./teams { on_new_team }
 
@@ -34,7 +35,43 @@ test "only an admin can tell what a member's email address is" with scenarios {
       () => admin.post_call(Server.people.invite("Ann", "ann@example.com", :member)),
       () => admin.post_call(Server.people.invite("Ann", "amy@example.com", :member)),
     )
+    try_analysts_work([bo, anonymous()])
   })
+}
+
+test "no reply tells another team or an admin what a team buys, from whom or for how much"
+    with scenarios {
+  set_time_limit(5m)
+  two_worlds.run(
+    play,
+    worlds => {
+      (Plant { sam, seat, .. }, cy, admin) =
+        (plant.set_up(), on_new_team("cy", "Chassis"), signed_in("admin"))
+      add_parts(cy, add_assembly(cy, "Axle"), [plant.part("A-1", "Bolt", "Acme", 1, 3)])
+      _ = worlds.secretly_either(
+        owner: sam,
+        outsiders: [cy, admin, anonymous()],
+        () => sam.post_call(Server.part_lists.add(seat, plant.part("A-1", "Bolt", "Acme", 4, 7))),
+        () => sam.post_call(
+          Server.part_lists.add(seat, plant.part("Z-9", "Fan", "Zenith", 1, 900))
+        ),
+      )
+      try_analysts_work([cy, admin, anonymous()])
+    },
+    except: ["POST /_calls/teams/add_member"],
+  )  // An admin may put themselves on a team.
+}
+
+// two_worlds can't make up a country, so the scenes make these calls for it.
+fn try_analysts_work(outsiders: [TestClient]) {
+  region = Region { name: "North", countries: ["US"] }
+  listed = ListedRegion { id: "north", region, analyst: "ana", target_count: 0 }
+  for outsider in outsiders {
+    expect outsider.send(Server.regions.add(region)) fails _
+    expect outsider.send(Server.regions.update(listed.id, Edit.of(region, region))) fails _
+    expect outsider.send(Server.regions.delete(Seen.of(listed))) fails _
+    expect outsider.send(Server.statements.record(declaration("Acme", "A-1", "US"))) fails _
+  }
 }
 
 const only_for_admins = "/_calls/people/* /_calls/teams/*"

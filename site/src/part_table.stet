@@ -10,8 +10,10 @@ import ../../share/parts { Part }
 import ../../src/part_lists
 import ../../src/reports { Report, ReportedPart, Summary }
 import ./findings { FindingNote }
+import ./import_form { ImportDialog }
 import ./part_forms { EditPartDialog, NewPartDialog }
 import ./wording
+import ./worksheet
 
 // What the table sorts and searches by.
 data Row {
@@ -45,11 +47,20 @@ fn row_of(summary: Summary, reported: ReportedPart) -> Row {
 
 pub view PartsSection(report: Report, on.record: Part) {
   var is_adding = false
+  var is_importing = false
 
   <section class="parts">
     <header>
       <h2>"Parts"</h2>
+      if not report.parts.is_empty() {
+        <button class="ghost" on.click={worksheet.download(report)}>
+          <Icon name={icons.download}/>"Download"
+        </button>
+      }
       if report.may_change {
+        <button class="ghost" on.click={@is_importing = true}>
+          <Icon name={icons.clipboard_paste}/>"Import"
+        </button>
         <button class="primary" on.click={@is_adding = true}>"New part"</button>
       }
     </header>
@@ -59,6 +70,9 @@ pub view PartsSection(report: Report, on.record: Part) {
       <PartTable report={report} on.record={on.record(value)}/>
     }
   </section>
+  if @is_importing {
+    <ImportDialog report={report} on.close={@is_importing = false}/>
+  }
   if @is_adding {
     <NewPartDialog summary={report.summary} on.close={@is_adding = false}/>
   }

@@ -1,6 +1,7 @@
 import test_tabs { css }
 import server/scenarios { wait }
 import ../main { play }
+import ../part_lists { add_parts, listed_parts }
 import ../plant { Plant }
 
 with scenarios, test_tabs
@@ -60,5 +61,41 @@ test "of two people who reprice a part, the second is asked which price to keep"
 
     for tab in tabs { tab.click("Save") }
     expect tabs[0].is_visible("Total $490.00") and tabs[1].is_visible("Keep mine")
+  })
+}
+
+test "parts are pasted from a spreadsheet, and a mistake in it saves none" {
+  play(() => {
+    Plant { sam, seat, .. } = plant.set_up()
+    tab = sam.open_tab("/assemblies/{seat}")
+    cells = "Part number\tSupplier\tQuantity\tUnit cost\nHT-12\tDayton Drives\t2\t14.5\nA\tAcme\t1\t2\nB\tAcme\t1\t"
+    tab.click("Import")
+    tab.type(css("textarea"), cells)
+    tab.click(css("dialog .primary"))
+    expect tab.has_text(css("dialog"), "Line 4: the unit cost")
+      and tab.has_text(css(".legend"), "$480.00")
+    tab.type(css("textarea"), "{cells}3.5")
+    expect tab.is_visible("This adds 2 parts, and updates 1 already listed.")
+    tab.click(css("dialog .primary"))
+    expect tab.is_visible("Total $500.00")
+  })
+}
+
+test "a download has each part's statement, and imports again unchanged" {
+  play(() => {
+    Plant { sam, seat, .. } = plant.set_up()
+    add_parts(sam, seat, [plant.part("007", "=1+1", "Acme, Inc.", 1, 1)])
+    (before, tab) = (listed_parts(sam, seat), sam.open_tab("/assemblies/{seat}"))
+    tab.click("Download")
+    file = tab.downloads()[0]
+    expect file.text().contains(
+      "LT-904,Leather cover,León Hides,1,88.0000,88.0000,Expired by shipping,Mexico,2027-06-14,"
+    )
+    tab.add_file("seat.csv", "text/csv", file.body)
+    tab.click("Import")
+    tab.type(css("input[type=file]"), "seat.csv")
+    expect tab.is_visible("This adds 0 parts, and updates 10 already listed.")
+    tab.click(css("dialog .primary"))
+    expect tab.count(css("dialog")) == 0 and listed_parts(sam, seat) == before
   })
 }

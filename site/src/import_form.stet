@@ -1,0 +1,54 @@
+// The form that takes many parts at once, from a spreadsheet.
+import calls
+import uploads { FileButton }
+import ../../src/part_lists
+import ../../src/reports { Report }
+import ./forms { FormButtons, FormDialog }
+import ./part_sheet
+import ./wording
+
+pub view ImportDialog(report: Report, on.close) {
+  var text = ""
+  live decision = calls.deciding_on(report.version)
+
+  fn load(file: File) {
+    @text = await Files.read_text(file)
+      else fail calls.invalid("That file can't be read. Save it as “CSV UTF-8”.")
+  }
+
+  <FormDialog title="Import parts" on.close={on.close()}>
+    <form
+      on.submit={
+        rows = part_sheet.read(@text) catch e { fail calls.invalid(e.reason) }
+        await Server.part_lists.merge(@decision.seen, rows)
+        on.close()
+      }
+    >
+      <label for="cells">"Cells from a spreadsheet, with their headings"</label>
+      <textarea
+        id="cells"
+        class="cells"
+        placeholder="{part_sheet.headings.join(", ")}\nFR-2210, Seat frame, Saltillo Stamping, 1, 142.00"
+        value={edit @text}
+        required
+      ></textarea>
+      <FileButton
+        accept=".csv,.tsv,.txt"
+        multiple={false}
+        on.files={for file in value { await load(file) }}
+      >
+        "Or choose a CSV file"
+      </FileButton>
+      <p role="status">{preview(report, @text)}</p>
+      <FormButtons submit="Import parts" on.cancel={on.close()}/>
+    </form>
+  </FormDialog>
+}
+
+// A mistake isn't reported until the form is sent, since the text may be half typed.
+fn preview(report: Report, text: Str) -> Text {
+  rows = part_sheet.read(text) catch _ { return "" }
+  listed = Set.of(report.parts.map(reported => reported.part.details.source()))
+  updated = rows.count(row => listed.has(row.source()))
+  "This adds {(rows.size - updated).with_noun("part", "parts")}, and updates {updated} already listed."
+}

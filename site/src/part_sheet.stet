@@ -1,0 +1,63 @@
+// Reads a list of parts from a spreadsheet's cells, or from a CSV file.
+import csv
+import ../../share/money { Amount, Quantity, UnitCost }
+import ../../share/naming { Name, PartNumber }
+import ../../share/parts { Description, PartDetails }
+
+pub const headings: List<Text> = ["Part number", "Description", "Supplier", "Quantity", "Unit cost"]
+
+pub data Unreadable { reason: Text }
+
+// The columns are found by their headings, and any others are ignored.
+pub fn read(text: Str) -> List<PartDetails> fails Unreadable {
+  read_rows(text) catch csv.ParseError(e) {
+    fail Unreadable { reason: "Line {e.line}: {e.kind.message()}." }
+  }
+}
+
+fn read_rows(text: Str) -> List<PartDetails> {
+  var reader = csv.named_reader(text, csv.guess_separator(text)), rows = List<PartDetails>()
+  reader.rename_columns(name => naming.key(name))
+  while reader.next() {
+    rows.push(read_row(reader) catch e {
+      fail Unreadable { reason: "Line {reader.line}: {e.reason}." }
+    })
+  }
+
+  if rows.is_empty() {
+    fail Unreadable { reason: "There are no parts below the headings." }
+  }
+
+  rows
+}
+
+// A cost such as 1,250 is refused, since its comma could mean either of two things.
+fn read_row(row: csv.Reader) -> PartDetails {
+  PartDetails {
+    number: cell(row, "part number", "1 to 40 characters", text => PartNumber.of(text)),
+    description: cell(row, "description", "up to 120 characters", text => Description.of(text)),
+    supplier: cell(row, "supplier", "1 to 80 characters", text => Name.of(text)),
+    quantity: cell(
+      row,
+      "quantity",
+      "a whole number from 1 to 10000",
+      text => Quantity.of(try text.to_int()),
+    ),
+    unit_cost: cell(
+      row,
+      "unit cost",
+      "a plain number from 0.0001 to 10000000",
+      text => UnitCost.of(try Amount.read(text)),
+    ),
+  }
+}
+
+fn cell<T: Owned>(row: csv.Reader, heading: Str, wanted: Str, parse: fn(Text) -> T?) -> T {
+  text = row.get(heading)
+  if parse(csv.unescape_formula((text else "").trim())) is some(value) { return value }
+  if text is none {
+    fail Unreadable { reason: "no column has the heading “{heading}”" }
+  }
+
+  fail Unreadable { reason: "the {heading} has to be {wanted}" }
+}
