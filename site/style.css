@@ -8,12 +8,19 @@
 .add-member > div { flex: 1 }
 .form-dialog { width: 34rem }
 .form-dialog > h2 { margin-bottom: 1rem }
+#country, .add-member input { width: 100% }
+.form-dialog form > p { margin: 0 }
+.empty { border: 1px dashed var(--border); border-radius: var(--radius); max-width: none }
+.empty > .row { margin-top: .75rem }
+main.flow > .stats { margin-bottom: 2rem }
 .labeled { display: grid; gap: .375rem }
 .cells { min-height: 8rem; max-height: 40vh; font: .8125rem/1.5 ui-monospace, monospace; white-space: pre }
 .short-form { max-width: 26rem }
 
 .welcome { display: flex; flex-wrap: wrap; gap: 2rem 5rem; place-content: center; align-items: center; min-height: 100dvh; padding: 1.5rem }
 .welcome > .stack { max-width: 26rem; margin: 0 }
+main .brand { display: flex; align-items: center; gap: .6rem; color: inherit; font-size: 1.0625rem; font-weight: 650; text-decoration: none }
+main .brand svg { width: 2rem; height: 2rem; padding: .375rem; border-radius: .5rem; background: var(--primary); color: var(--primary-foreground) }
 .pitch { font-size: 2.25rem; font-weight: 650; line-height: 1.1; letter-spacing: -.02em }
 .sign-in { width: 100%; max-width: 24rem; margin-inline: auto }
 .signed-out { visibility: hidden }
@@ -48,7 +55,9 @@ fieldset[name=code] { display: contents }
 /* An assembly's screen. */
 .back { display: inline-flex; align-items: center; gap: .25rem; margin-bottom: .5rem; text-decoration: none }
 .verdict-line { display: flex; align-items: center; gap: 1rem }
-.verdict-line h2 { font-size: 1.375rem }
+.verdict-line h2 { margin: 0; font-size: 1.375rem }
+.verdict-line p { margin: .125rem 0 0; max-width: none }
+.verdict > .stats { margin-bottom: 0 }
 .seal { flex: none; display: grid; place-items: center; width: 3rem; height: 3rem; padding: 0; border-radius: 50% }
 .seal svg { width: 1.5rem; height: 1.5rem }
 .legend { display: flex; flex-wrap: wrap; gap: .25rem 1.5rem; margin: 0; padding: 0; list-style: none; color: var(--muted-foreground) }
@@ -74,6 +83,7 @@ fieldset[name=code] { display: contents }
 }
 
 /* The worklist. */
+.debtor { --gap: .25rem }
 .debtor li { flex-wrap: wrap }
 .debtor li > .two-lines { flex: 0 1 14rem }
 .debtor li > .waiting { flex: 1 1 18rem; display: grid; gap: .25rem }

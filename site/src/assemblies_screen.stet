@@ -1,5 +1,6 @@
 // The first screen, which lists the assemblies that the person may see.
 import fields
+import icons { Icon }
 import locale
 import time { Date }
 import extra/data_table { column, DataTable, FilterOption }
@@ -36,7 +37,16 @@ view AssembliesScreen() at "/" in Shell {
     }
   </header>
   if @summaries.is_empty() {
-    <p class="empty">{why_empty(@me.role, is_on_team: not @own_teams.is_empty())}</p>
+    <div class="empty">
+      <Icon name={icons.boxes}/>
+      <p>{why_empty(@me.role, is_on_team: not @own_teams.is_empty())}</p>
+      if @me.role is :admin {
+        <div class="row">
+          <a class="button" href="/people">"Invite people"</a>
+          <a class="button" href="/teams">"Set up teams"</a>
+        </div>
+      }
+    </div>
   } else {
     <Tally verdicts={@summaries.map(summary => summary.verdict)}/>
     <AssemblyTable summaries={@summaries}/>
@@ -49,7 +59,7 @@ view AssembliesScreen() at "/" in Shell {
 table why_empty(role: Role, is_on_team: Bool) -> Str {
   _        | true => "Add an assembly and list its parts, to see how much of it is proven local."
   :analyst | _    => "No team has added an assembly yet. Meanwhile, you can define regions and record statements."
-  :admin   | _    => "Admins don't see the teams' assemblies. Invite people under People, and place them under Teams."
+  :admin   | _    => "Admins don't see the teams' assemblies. Invite an analyst and the teams' members, and they'll do the rest."
   :member  | _    => "You aren't on a team yet. Ask an admin to put you on one."
 }
 
@@ -102,7 +112,7 @@ fn row_of(summary: Summary) -> Row {
 view AssemblyTable(summaries: [Summary]) {
   live columns = [
     column("name", "Assembly", cell_class: "wrap"),
-    column("team", "Team", filter: true),
+    column("team", "Team", filter: true, cell_class: "wrap"),
     column("ships_on", "Ships"),
     column("bar", "Local content", has_data: false),
     column("proven", "Proven"),
@@ -126,7 +136,7 @@ view AssemblyTable(summaries: [Summary]) {
 
 view Cell(row: Row, summary: Summary, field: Str) {
   match field {
-    "name" => <a class="row-link" href="/assemblies/{row.id}">{row.name}</a>
+    "name" => <a class="row-link" href="/assemblies/{row.id}"><b>{row.name}</b></a>
     "team" => "{row.team}"
     "ships_on" => <div class="two-lines">
       {locale.date(row.ships_on)}<small>{wording.days_until(row.ships_on)}</small>

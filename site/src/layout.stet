@@ -34,7 +34,7 @@ pub view Shell(children: view()) in Layout {
     <header>
       <Brand/>
       <nav>
-        <NavLink to="/" section=""><Icon name={icons.boxes}/>"Assemblies"</NavLink>
+        <NavLink to="/" section="assemblies"><Icon name={icons.boxes}/>"Assemblies"</NavLink>
         if @me.role is :analyst {
           <NavLink to="/owed" section="owed"><Icon name={icons.hourglass}/>"Still owed"</NavLink>
           <NavLink to="/statements" section="statements">
@@ -73,7 +73,10 @@ pub view Brand() {
 }
 
 view NavLink(to: Href, section: Str, children: view()) {
-  <a href={to} aria-current={if (router.segments().first() else "") == section { "page" }}>
+  <a
+    href={to}
+    aria-current={if (router.segments().first() else "assemblies") == section { "page" }}
+  >
     children()
   </a>
 }

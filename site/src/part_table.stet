@@ -65,7 +65,9 @@ pub view PartsSection(report: Report, on.record: Part) {
       }
     </header>
     if report.parts.is_empty() {
-      <p class="empty">"No parts are listed yet."</p>
+      <p class="empty">
+        "No parts are listed yet. The team can add them one at a time, or import a spreadsheet."
+      </p>
     } else {
       <PartTable report={report} on.record={on.record(value)}/>
     }

@@ -1,14 +1,19 @@
 // Signing in and joining. Either one loads the page afresh, at the same address.
 import calls
+import ../../share/content { Split }
 import ../../share/joining { anyone_may_join }
 import ../../src/account
 import ./layout { Brand, Field }
+import ./share_bar { ShareBar }
 
 pub view Welcome() {
   <main class="welcome">
     <div class="stack">
       <Brand/>
       <p class="pitch">"Know whether it qualifies, before it ships."</p>
+      <div aria-hidden="true">
+        <ShareBar split={Split { local: 58, owed: 29, total: 100 }} target={75} is_large={true}/>
+      </div>
       <p class="muted">
         "See how much of each assembly is proven local, and which supplier statements would settle the rest. Accounts are by invitation."
       </p>

@@ -38,6 +38,8 @@ pub view RecordDialog(wanted: Wanted, on.close) {
         <SearchableSelect
           id="country"
           name="country"
+          placeholder="Type a name or a code"
+          autofocus={not wanted.supplier.is_empty()}
           required
           mode={:auto_highlight}
           options={forms.countries_matching(@search)}

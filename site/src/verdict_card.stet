@@ -1,5 +1,6 @@
 // An assembly's verdict, and the shares behind it.
 import locale
+import ../../share/countries
 import ../../src/reports { Goal, Report, Summary }
 import ./share_bar { ShareBar, VerdictIcon }
 import ./wording
@@ -18,6 +19,9 @@ pub view VerdictCard(report: Report) {
       <ShareBar split={@summary.split} target={goal.target.percent} is_large={true}/>
       <Legend summary={@summary}/>
       <Shares summary={@summary} goal={goal}/>
+      <small class="muted">
+        "Local means from {locale.list(goal.region.countries.map(countries.name_of), :disjunction)}. Shares are rounded down, and the verdict uses the exact costs."
+      </small>
     }
   </article>
 }
