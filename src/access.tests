@@ -12,6 +12,7 @@ import ./plant { Plant }
 import ./regions { ListedRegion, Region }
 import ./statements { declaration }
 import ./teams { on_new_team }
+import ./owed
 
 // This fails if a user can see or change what's another's, or use what's only for staff. It finds
 // each export by itself.
@@ -62,11 +63,12 @@ test "no reply tells another team or an admin what a team buys, from whom or for
   )  // An admin may put themselves on a team.
 }
 
-// two_worlds can't make up a country, so the scenes make these calls for it.
+// two_worlds can't find good arguments, so the scenes make these calls for it.
 fn try_analysts_work(outsiders: [TestClient]) {
   region = Region { name: "North", countries: ["US"] }
   listed = ListedRegion { id: "north", region, analyst: "ana", target_count: 0 }
   for outsider in outsiders {
+    expect outsider.send(Server.owed.worklist(:everything, "", 1)) fails _
     expect outsider.send(Server.regions.add(region)) fails _
     expect outsider.send(Server.regions.update(listed.id, Edit.of(region, region))) fails _
     expect outsider.send(Server.regions.delete(Seen.of(listed))) fails _

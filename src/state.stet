@@ -12,6 +12,7 @@ import ../share/naming { Name, SourceKey }
 import ../share/parts { Parts }
 import ./evidence { Statement }
 import ./roles { Role }
+import ./rules
 
 // A form shows the message that follows each `where`.
 pub type UserName = Text
@@ -95,76 +96,62 @@ pub State is saved_state.Stored {
   // This runs after every change, whichever mutation, job or sign-up made it. If a rule is broken,
   // nothing is saved.
   fn rules(before: State, after: State, edit tx: saved_state.Tx) {
-    // A new table won't compile until it's listed here. Give it a rule, or write `name: _`.
-    State { names, teams, places, assemblies, regions, targets, statements, requests } = after
+    // A new table won't compile until it's listed here. Give it a rule in rules.stet.
+    State {
+      names: _,
+      teams: _,
+      places: _,
+      assemblies,
+      regions: _,
+      targets: _,
+      statements: _,
+      requests: _,
+    } = after
 
-    only_own_name = names.all_changes(before.names, (member_id, _, _) => member_id == tx.user_id)
-    tx.guard_rule(
-      "only an admin can set someone else's name",
-      only_own_name or tx.role >= Role.admin.rank(),
-    )
-
-    teams_are_unchanged = teams.all_changes(before.teams, (_, _, _) => false)
-      and places.all_changes(before.places, (_, _, _) => false)
     kept_teams = tx.keeps_rule(
       "only an admin changes a team",
-      tx.role >= Role.admin.rank() or teams_are_unchanged,
+      rules.only_admins_change_teams(before, after, tx),
     )
     proved require kept_teams
 
-    only_own_assemblies = assemblies.all_old_rows(
-      before.assemblies,
-      stored => before.is_on_team(tx.user_id, stored.owner),
+    kept_assemblies = tx.keeps_rule(
+      "only its team changes an assembly",
+      rules.only_owners_change_assemblies(before, after, tx),
     )
-      and assemblies.all_new_values(
-        before.assemblies,
-        stored => stored.owner,
-        team_id => before.is_on_team(tx.user_id, team_id),
-      )
-    kept_assemblies = tx.keeps_rule("only its team changes an assembly", only_own_assemblies)
     proved require kept_assemblies
 
-    are_sound = assemblies.all_changes(before.assemblies, (_, old_row, new_row) => {
-      stored = new_row else return true
-      reader = private_rows.read_as(stored.owner)
-      assembly = stored.read(reader) else panic("that's its owner's reader")
-      old_date = old_row?.read(reader)?.details.ships_on
-      parts.first_repeat(assembly.parts) is none
-        and (assembly.details.ships_on == old_date
-          or assembly.details.ships_on >= time.date(tx.now))
-    })
-
-    tx.guard_rule("no assembly lists a part twice, or is backdated", are_sound)
-
-    is_analyst = tx.role == Role.analyst.rank()
-    goals_are_unchanged = regions.all_changes(before.regions, (_, _, _) => false)
-      and targets.all_changes(
-        before.targets,
-        (id, _, target) => target is none and not assemblies.has(id),
-      )
     kept_goals = tx.keeps_rule(
       "only an analyst defines a region or sets a target",
-      is_analyst or goals_are_unchanged,
+      rules.only_analysts_set_goals(before, after, tx),
     )
     proved require kept_goals
 
-    statements_are_unchanged = statements.all_changes(before.statements, (_, _, _) => false)
-      and requests.all_changes(before.requests, (_, _, _) => false)
     kept_statements = tx.keeps_rule(
       "only an analyst asks for, records or withdraws a statement",
-      is_analyst or statements_are_unchanged,
+      rules.only_analysts_file_statements(before, after, tx),
     )
     proved require kept_statements
 
-    record_is_true = statements.all_changes(before.statements, (_, was, now) => match (was, now) {
-      (_, none) => false
-      (none, some(added)) => added.analyst_id == tx.user_id and added.withdrawal is none
-      (some(earlier), some(later)) => earlier == Statement { ..later, withdrawal: none }
-        and later.withdrawal?.analyst_id == tx.user_id
+    kept_record = tx.keeps_rule(
+      "a statement is signed, and can only be withdrawn",
+      rules.statements_stay_as_signed(before, after, tx),
+    )
+    proved require kept_record
+
+    tx.guard_rule(
+      "only an admin can set someone else's name",
+      rules.only_admins_name_others(before, after, tx),
+    )
+
+    // The rows are opened here and not in a helper, which a query could call too.
+    are_sound = assemblies.all_changes(before.assemblies, (_, old_row, new_row) => {
+      stored = new_row else return true
+      reader = private_rows.read_as(stored.owner)
+      stored.read(reader) is some(assembly)
+        and rules.is_sound(old_row?.read(reader), assembly, tx.now)
     })
 
-    kept_record = tx.keeps_rule("a statement is signed, and can only be withdrawn", record_is_true)
-    proved require kept_record
+    tx.guard_rule("no assembly lists a part twice, or is backdated", are_sound)
   }
 }
 

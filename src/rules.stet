@@ -1,0 +1,62 @@
+// The rules that `State.rules` holds every change to. Each compares the State before a change with
+// the State after it.
+import time
+import server/saved_state { Tx }
+import ../share/parts
+import ./evidence { Statement }
+import ./roles { Role }
+import ./state { Assembly, State }
+
+pub fn only_admins_name_others(before: State, after: State, tx: Tx) -> Bool {
+  tx.role >= Role.admin.rank()
+    or after.names.all_changes(before.names, (id, _, _) => id == tx.user_id)
+}
+
+pub fn only_admins_change_teams(before: State, after: State, tx: Tx) -> Bool {
+  if tx.role >= Role.admin.rank() { return true }
+  after.teams.all_changes(before.teams, (_, _, _) => false)
+    and after.places.all_changes(before.places, (_, _, _) => false)
+}
+
+pub fn only_owners_change_assemblies(before: State, after: State, tx: Tx) -> Bool {
+  after.assemblies.all_old_rows(
+    before.assemblies,
+    stored => before.is_on_team(tx.user_id, stored.owner),
+  )
+    and after.assemblies.all_new_values(
+      before.assemblies,
+      stored => stored.owner,
+      team_id => before.is_on_team(tx.user_id, team_id),
+    )
+}
+
+pub fn is_sound(earlier: Assembly?, assembly: Assembly, now: Moment) -> Bool {
+  ships_on = assembly.details.ships_on
+  is_backdated = ships_on != earlier?.details.ships_on and ships_on < time.date(now)
+  not is_backdated and parts.first_repeat(assembly.parts) is none
+}
+
+// A team may remove a target only by deleting its assembly.
+pub fn only_analysts_set_goals(before: State, after: State, tx: Tx) -> Bool {
+  if tx.role == Role.analyst.rank() { return true }
+  after.regions.all_changes(before.regions, (_, _, _) => false)
+    and after.targets.all_changes(
+      before.targets,
+      (id, _, target) => target is none and not after.assemblies.has(id),
+    )
+}
+
+pub fn only_analysts_file_statements(before: State, after: State, tx: Tx) -> Bool {
+  if tx.role == Role.analyst.rank() { return true }
+  after.statements.all_changes(before.statements, (_, _, _) => false)
+    and after.requests.all_changes(before.requests, (_, _, _) => false)
+}
+
+pub fn statements_stay_as_signed(before: State, after: State, tx: Tx) -> Bool {
+  after.statements.all_changes(before.statements, (_, was, now) => match (was, now) {
+    (_, none) => false
+    (none, some(added)) => added.analyst_id == tx.user_id and added.withdrawal is none
+    (some(earlier), some(later)) => earlier == Statement { ..later, withdrawal: none }
+      and later.withdrawal?.analyst_id == tx.user_id
+  })
+}
