@@ -1,6 +1,8 @@
 import test_tabs { BrowserTab, css }
 import server/scenarios { becomes_true, wait }
+import ../assemblies { add_assembly }
 import ../main { play }
+import ../part_lists { add_parts }
 import ../plant { fill_in_statement, Plant }
 
 with scenarios, test_tabs
@@ -41,5 +43,19 @@ test "the list changes as an analyst records what comes back, until the team see
 
     expect becomes_true(2s, () => team.is_visible("Passes")) and steps_on(team).is_empty()
     expect team.texts(css(".stats dt + dd")) == ["76.97%", "80.25%", "75%"]
+  })
+}
+
+test "a statement that reaches the target exactly is enough, and another like it can stand in" {
+  play(() => {
+    Plant { ana, sam, .. } = plant.set_up()
+    id = add_assembly(sam, "Bench")
+    add_parts(sam, id, [
+      plant.part("A", "Left", "Acme", 1, 5), plant.part("B", "Right", "Acme", 1, 5),
+    ])
+    plant.set_target(ana, id, 50)
+    tab = sam.open_tab("/assemblies/{id}")
+    expect steps_on(tab) == ["A Left", "to 50.00% adds $5.00"]
+    expect tab.texts(css(".steps b.success")) == ["to 50.00%"]
   })
 }

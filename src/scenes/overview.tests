@@ -39,6 +39,9 @@ test "each person's list has just their assemblies, soonest first, with shares a
     wait(1s)
     expect tab.texts(css(".stats dd")) == ["1", "1", "1", "2"]
     expect sam.open_tab("/").texts(css("tbody tr")) == [seat]
+    set_target(ana, sam.send(Server.reports.all())[0].id, 50)
+    wait(1s)
+    expect tab.texts(css(".stats dd")) == ["2", "0", "1", "2"]
   })
 }
 
