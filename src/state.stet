@@ -11,6 +11,7 @@ import ../share/money { Currency }
 import ../share/naming { Name, SourceKey }
 import ../share/parts { Parts }
 import ./evidence { Statement }
+import ./invariants
 import ./roles { Role }
 import ./rules
 
@@ -152,6 +153,33 @@ pub State is saved_state.Stored {
     })
 
     tx.guard_rule("no assembly lists a part twice, or is backdated", are_sound)
+  }
+
+  // This runs after every change too, and on all the rows when a new release starts.
+  fn invariants(before: State, after: State, edit checks: saved_state.Checks) {
+    kept_teams = checks.keeps_rule("a team is never removed", invariants.teams_stay(before, after))
+    proved require kept_teams
+
+    kept_places =
+      checks.keeps_rule("a place's team exists", invariants.places_have_teams(before, after))
+    proved require kept_places
+
+    kept_regions =
+      checks.keeps_rule("a target's region exists", invariants.targets_have_regions(before, after))
+    proved require kept_regions
+
+    kept_targets = checks.keeps_rule(
+      "a target's assembly exists",
+      invariants.targets_have_assemblies(before, after),
+    )
+    proved require kept_targets
+
+    // A mutation only keeps this if each place's team existed already, so its proof is below.
+    checks.guard_rule("an assembly's team exists", invariants.assemblies_have_teams(before, after))
+
+    proved require if invariants.has_no_loose_ends(before) and checks.have_passed() {
+      invariants.has_no_loose_ends(after)
+    }
   }
 }
 

@@ -1,7 +1,8 @@
-// These tests break each rule in `State.rules` on purpose. The mutations never do, so nothing else
-// would notice if a rule were weakened or removed.
+// These tests break each rule and each invariant on purpose. The mutations never do, so nothing
+// else would notice if one were weakened or removed.
 
 const by_acme = evidence.statement("US", "2027-01-01", "2027-12-31")
+const usmca = by_ana(Region { name: "USMCA", countries: ["US"] })
 const place = Place { since: Moment.epoch() }
 
 // Sam's team has a seat, and Cy is on another team.
@@ -12,6 +13,7 @@ fn sample_state() -> State {
   db.teams.insert("chassis", Team { name: "Chassis" })
   db.places.insert(("chassis", "cy"), place)
   db.assemblies.insert("seat", assembly_of("seating", "Seat"))
+  db.regions.insert("usmca", usmca)
   db.targets.insert("seat", by_ana(Target { region_id: "usmca", percent: 75 }))
   db.statements.insert("first", by_acme)
   db
@@ -26,13 +28,17 @@ fn assembly_of(team_id: Str, name: Name) -> Private<Assembly> {
   })
 }
 
-// Returns whether the rules let `user_id` make this edit.
-fn is_allowed(user_id: Str, role: Role = :member, make_edit: fn(edit State)) -> Bool {
+// Returns the name of the rule that stops `user_id` from making this edit, if one does.
+fn broken_rule(user_id: Str, role: Role = :member, make_edit: fn(edit State)) -> Text? {
   before = sample_state()
   var after = copy before, tx = saved_state.fake_tx(user_id, Moment.epoch(), role.rank())
   make_edit(edit after)
   saved_state.run_rules(before, after, edit tx)
-  tx.broken_rule is none  // It's an Error, whose text() is the rule's message, or else its name.
+  tx.broken_rule.map(rule => "{rule.text()}")
+}
+
+fn is_allowed(user_id: Str, role: Role = :member, make_edit: fn(edit State)) -> Bool {
+  broken_rule(user_id, role, make_edit) is none
 }
 
 test "only an admin can set someone else's name" {
@@ -48,12 +54,17 @@ test "only an admin changes a team" {
   expect is_allowed("cy", role, db => db.places.put(("seating", "cy"), place)) == (role is :admin)
 }
 
+fn delete_seat(edit db: State) {
+  db.assemblies.remove("seat")
+  db.targets.remove("seat")
+}
+
 test "only its team changes an assembly" {
   (user_id, role) = (each("sam", "cy"), each(Role.member, Role.analyst, Role.admin))
   bench = assembly_of("seating", "Bench")
   expect is_allowed(user_id, role, db => db.assemblies.put(each("seat", "new"), bench))
     == (user_id == "sam")
-  expect is_allowed(user_id, role, db => db.assemblies.remove("seat")) == (user_id == "sam")
+  expect is_allowed(user_id, role, delete_seat) == (user_id == "sam")
   expect not is_allowed(
     user_id,
     role,
@@ -107,4 +118,40 @@ test "a statement is signed, and can only be withdrawn" {
   expect not is_allowed("ana", :analyst, db => db.statements.remove("first"))
   expect not is_allowed("bo", :analyst, db => db.statements.put("second", by_acme))
   expect not is_allowed("bo", :analyst, db => db.statements.put("first", withdrawn_by("ana")))
+}
+
+test "a team is never removed, and nobody is put on one that doesn't exist" {
+  expect broken_rule("ann", :admin, db => db.teams.remove(each("seating", "chassis")))
+    == "a team is never removed"
+  expect broken_rule("ann", :admin, db => db.places.put(("body", "cy"), place))
+    == "a place's team exists"
+}
+
+test "no assembly belongs to a team that doesn't exist, even one that has a member" {
+  var before = sample_state()
+  before.places.put(("body", "cy"), place)
+  var after = copy before, tx = saved_state.fake_tx("cy", Moment.epoch())
+  after.assemblies.put("door", assembly_of("body", "Door"))
+  saved_state.run_rules(before, after, edit tx)
+  expect tx.broken_rule is some(rule) and "{rule.text()}" == "an assembly's team exists"
+}
+
+test "a target's region exists, and can only be deleted once no target uses it" {
+  stray = by_ana(Target { region_id: "eu", percent: 55 })
+  expect broken_rule("ana", :analyst, db => db.targets.put("seat", stray))
+    == "a target's region exists"
+  expect broken_rule("ana", :analyst, db => db.regions.remove("usmca"))
+    == "a target's region exists"
+  expect is_allowed("ana", :analyst, db => {
+    db.targets.remove("seat")
+    db.regions.remove("usmca")
+  })
+}
+
+test "a target's assembly exists, and takes the target with it" {
+  target = by_ana(Target { region_id: "usmca", percent: 55 })
+  expect broken_rule("ana", :analyst, db => db.targets.put("door", target))
+    == "a target's assembly exists"
+  expect broken_rule("sam", db => db.assemblies.remove("seat")) == "a target's assembly exists"
+  expect is_allowed("sam", delete_seat)
 }
