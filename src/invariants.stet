@@ -1,6 +1,6 @@
-// How saved rows have to agree with one another. The spec functions say that of a whole State. The
-// others are the checks that `State.invariants` runs, which read only the rows that have changed.
-// They're inline so that a proof can get from them to the whole State.
+// How saved rows have to agree with one another. `State.invariants` runs these checks, which start
+// from the rows that have changed. They're inline so that a proof can get from them to every row.
+import ./evidence { Statement }
 import ./state { State }
 
 // ## References
@@ -66,4 +66,25 @@ pub inline fn targets_have_assemblies(before: State, after: State) -> Bool {
       before.assemblies,
       (id, _, stored) => stored is not none or not after.targets.has(id),
     )
+}
+
+// ## Statements
+
+pub inline fn statements_agree(before: State, after: State) -> Bool {
+  after.statements.all_changes(before.statements, (id, _, row) => {
+    statement = row else return true
+    filed = after.statements.all_with_key(it => it.source, statement.declared.source()).to_list()
+    filed.all(((other_id, other)) => other_id == id or can_both_be_on_file(statement, other))
+  })
+}
+
+// This shares no code with `statements.record`, so that one mistake can't be in both.
+fn can_both_be_on_file(one: Statement, other: Statement) -> Bool {
+  if one.withdrawal is not none or other.withdrawal is not none { return true }
+  (first, second) = (one.declared, other.declared)
+  if first.country == second.country {
+    first.valid_from != second.valid_from or first.expires != second.expires
+  } else {
+    first.expires < second.valid_from or second.expires < first.valid_from
+  }
 }

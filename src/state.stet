@@ -174,6 +174,12 @@ pub State is saved_state.Stored {
     )
     proved require kept_targets
 
+    kept_statements = checks.keeps_rule(
+      "no statement on file has a twin, or contradicts another",
+      invariants.statements_agree(before, after),
+    )
+    proved require kept_statements
+
     // A mutation only keeps this if each place's team existed already, so its proof is below.
     checks.guard_rule("an assembly's team exists", invariants.assemblies_have_teams(before, after))
 

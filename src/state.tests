@@ -2,6 +2,7 @@
 // else would notice if one were weakened or removed.
 
 const by_acme = evidence.statement("US", "2027-01-01", "2027-12-31")
+const renewal = evidence.statement("US", "2028-01-01", "2028-12-31")
 const usmca = by_ana(Region { name: "USMCA", countries: ["US"] })
 const place = Place { since: Moment.epoch() }
 
@@ -106,7 +107,7 @@ test "only an analyst asks for, records or withdraws a statement" {
   role: Role = each(:member, :analyst, :admin)
   expect is_allowed("ana", role, db => db.requests.put(("acme", "a-1"), by_ana(Moment.epoch())))
     == (role is :analyst)
-  expect is_allowed("ana", role, db => db.statements.put("second", by_acme)) == (role is :analyst)
+  expect is_allowed("ana", role, db => db.statements.put("second", renewal)) == (role is :analyst)
   expect is_allowed("ana", role, db => db.statements.put("first", withdrawn_by("ana")))
     == (role is :analyst)
 }
@@ -116,7 +117,7 @@ test "a statement is signed, and can only be withdrawn" {
   extended.declared.expires = evidence.day("2030-01-01")
   expect not is_allowed("ana", :analyst, db => db.statements.put("first", extended))
   expect not is_allowed("ana", :analyst, db => db.statements.remove("first"))
-  expect not is_allowed("bo", :analyst, db => db.statements.put("second", by_acme))
+  expect not is_allowed("bo", :analyst, db => db.statements.put("second", renewal))
   expect not is_allowed("bo", :analyst, db => db.statements.put("first", withdrawn_by("ana")))
 }
 
@@ -154,4 +155,37 @@ test "a target's assembly exists, and takes the target with it" {
     == "a target's assembly exists"
   expect broken_rule("sam", db => db.assemblies.remove("seat")) == "a target's assembly exists"
   expect is_allowed("sam", delete_seat)
+}
+
+fn may_join_the_first(country: Country, valid_from: Str, expires: Str, part_number: Str) -> Bool {
+  var second = evidence.statement(country, valid_from, expires)
+  second.declared.part_number = part_number
+  is_allowed("ana", :analyst, db => db.statements.put("second", second))
+}
+
+// The first says US for all of 2027.
+test may_join_the_first {
+  "US", "2027-01-01", "2027-12-31", " a-1" => false
+  "US", "2027-01-01", "2027-12-31", "A-2"  => true
+  "US", "2027-01-02", "2027-12-31", "A-1"  => true
+  "US", "2027-01-01", "2027-12-30", "A-1"  => true
+  "CN", "2026-01-01", "2026-12-31", "A-1"  => true
+  "CN", "2026-01-01", "2027-01-01", "A-1"  => false
+  "CN", "2027-06-01", "2027-06-01", " a-1" => false
+  "CN", "2027-06-01", "2027-06-01", "A-2"  => true
+  "CN", "2027-12-31", "9999-12-31", "A-1"  => false
+  "CN", "2028-01-01", "9999-12-31", "A-1"  => true
+}
+
+test "a withdrawn statement can be replaced, but not by twins that come in one change" {
+  expect is_allowed("ana", :analyst, db => {
+    db.statements.put("first", withdrawn_by("ana"))
+    db.statements.put("second", evidence.statement(each("US", "CN"), "2027-01-01", "2027-12-31"))
+  })
+
+  expect broken_rule(
+    "ana",
+    :analyst,
+    db => for id in ["second", "third"] { db.statements.put(id, renewal) },
+  ) == "no statement on file has a twin, or contradicts another"
 }
