@@ -1,5 +1,7 @@
 // How saved rows have to agree with one another. `State.invariants` runs these checks, which start
-// from the rows that have changed. They're inline so that a proof can get from them to every row.
+// from the rows that have changed. Those that are proved are inline, so that a proof can follow
+// them.
+import ../share/naming
 import ./evidence { Statement }
 import ./state { State }
 
@@ -87,4 +89,31 @@ fn can_both_be_on_file(one: Statement, other: Statement) -> Bool {
   } else {
     first.expires < second.valid_from or second.expires < first.valid_from
   }
+}
+
+// ## Names
+
+pub fn team_names_differ(before: State, after: State) -> Bool {
+  after.teams.all_new_values(
+    before.teams,
+    team => team.name,
+    name => {
+      is_once_in(name, after.teams.all().map(row => Text(row.value().name)))
+    },
+  )
+}
+
+pub fn region_names_differ(before: State, after: State) -> Bool {
+  after.regions.all_new_values(
+    before.regions,
+    region => region.value.name,
+    name => {
+      is_once_in(name, after.regions.all().map(row => Text(row.value().value.name)))
+    },
+  )
+}
+
+fn is_once_in(name: Str, names: [Text]) -> Bool {
+  key = naming.key(name)
+  names.count(other => naming.key(other) == key) == 1
 }

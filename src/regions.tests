@@ -70,3 +70,20 @@ test "a target isn't overwritten unseen, and keeps its region until its assembly
     ana.send(deleting)
   })
 }
+
+test "a region can't take another's name, or be a target's once it's deleted" with scenarios {
+  play(() => {
+    ((ana, _), sam) = (invited("ana", :analyst), on_new_team("sam", "Seating"))
+    europe = Region { name: "Europe", countries: ["DE"] }
+    (_, region_id) = (add_usmca(ana), ana.send(Server.regions.add(europe)))
+    renaming =
+      Server.regions.update(region_id, Edit.of(europe, Region { ..europe, name: " usmca" }))
+    expect add_usmca(ana) fails e and e.message == "There's already a region with that name."
+    expect ana.send(renaming) fails e and e.message == "There's already a region with that name."
+
+    ana.send(Server.regions.delete(Seen.of(ana.send(Server.regions.list())[0])))
+    setting = Edit.of(none, some(Target { region_id, percent: 55 }))
+    expect ana.send(Server.targets.set(add_assembly(sam, "Seat"), setting)) fails e
+      and e.message == "That region has been deleted."
+  })
+}

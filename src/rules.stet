@@ -30,10 +30,15 @@ pub fn only_owners_change_assemblies(before: State, after: State, tx: Tx) -> Boo
     )
 }
 
-pub fn is_sound(earlier: Assembly?, assembly: Assembly, now: Moment) -> Bool {
+pub fn is_backdated(earlier: Assembly?, assembly: Assembly, now: Moment) -> Bool {
   ships_on = assembly.details.ships_on
-  is_backdated = ships_on != earlier?.details.ships_on and ships_on < time.date(now)
-  not is_backdated and parts.first_repeat(assembly.parts) is none
+  ships_on != earlier?.details.ships_on and ships_on < time.date(now)
+}
+
+// The page and the worklist tell an assembly's parts apart by their ids.
+pub fn lists_each_part_once(assembly: Assembly) -> Bool {
+  ids = Set.of(assembly.parts.map(part => part.id))
+  ids.size == assembly.parts.size and parts.first_repeat(assembly.parts) is none
 }
 
 // A team may remove a target only by deleting its assembly.

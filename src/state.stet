@@ -139,20 +139,30 @@ pub State is saved_state.Stored {
     )
     proved require kept_record
 
-    tx.guard_rule(
+    kept_names = tx.keeps_rule(
       "only an admin can set someone else's name",
       rules.only_admins_name_others(before, after, tx),
     )
+    proved require kept_names
 
     // The rows are opened here and not in a helper, which a query could call too.
-    are_sound = assemblies.all_changes(before.assemblies, (_, old_row, new_row) => {
+    are_timely = assemblies.all_changes(before.assemblies, (_, old_row, new_row) => {
       stored = new_row else return true
       reader = private_rows.read_as(stored.owner)
       stored.read(reader) is some(assembly)
-        and rules.is_sound(old_row?.read(reader), assembly, tx.now)
+        and not rules.is_backdated(old_row?.read(reader), assembly, tx.now)
     })
 
-    tx.guard_rule("no assembly lists a part twice, or is backdated", are_sound)
+    kept_dates = tx.keeps_rule("no assembly is backdated", are_timely)
+    proved require kept_dates
+
+    are_distinct = assemblies.all_changes(before.assemblies, (_, _, new_row) => {
+      stored = new_row else return true
+      stored.read(private_rows.read_as(stored.owner)) is some(assembly)
+        and rules.lists_each_part_once(assembly)
+    })
+
+    tx.guard_rule("no assembly lists a part twice", are_distinct)
   }
 
   // This runs after every change too, and on all the rows when a new release starts.
@@ -179,6 +189,9 @@ pub State is saved_state.Stored {
       invariants.statements_agree(before, after),
     )
     proved require kept_statements
+
+    checks.guard_rule("no two teams have one name", invariants.team_names_differ(before, after))
+    checks.guard_rule("no two regions have one name", invariants.region_names_differ(before, after))
 
     // A mutation only keeps this if each place's team existed already, so its proof is below.
     checks.guard_rule("an assembly's team exists", invariants.assemblies_have_teams(before, after))

@@ -30,8 +30,12 @@ fn assembly_of(team_id: Str, name: Name) -> Private<Assembly> {
 }
 
 // Returns the name of the rule that stops `user_id` from making this edit, if one does.
-fn broken_rule(user_id: Str, role: Role = :member, make_edit: fn(edit State)) -> Text? {
-  before = sample_state()
+fn broken_rule(
+  user_id: Str,
+  role: Role = :member,
+  before: State = sample_state(),
+  make_edit: fn(edit State),
+) -> Text? {
   var after = copy before, tx = saved_state.fake_tx(user_id, Moment.epoch(), role.rank())
   make_edit(edit after)
   saved_state.run_rules(before, after, edit tx)
@@ -86,6 +90,18 @@ test "no assembly lists a part twice, or is backdated" {
     == (days >= 0 and second_number == "A-2")
 }
 
+test "no two parts of an assembly have one id" {
+  details = Details { name: "Seat", ships_on: time.date(Moment.epoch()) }
+  listed = ["A-1", "A-2"].map(number => parts.Part {
+    id: "same",
+    details: parts.PartDetails { number, supplier: "Acme", unit_cost: 1 },
+  })
+
+  stored = Private("seating", Assembly { details, parts: listed })
+  expect broken_rule("sam", db => db.assemblies.put("seat", stored))
+    == "no assembly lists a part twice"
+}
+
 test "only an analyst defines a region or sets a target" {
   role: Role = each(:member, :analyst, :admin)
   (region, target) =
@@ -121,6 +137,15 @@ test "a statement is signed, and can only be withdrawn" {
   expect not is_allowed("bo", :analyst, db => db.statements.put("first", withdrawn_by("ana")))
 }
 
+test "a withdrawal can't be undone or signed again, and no statement begins with one" {
+  var before = sample_state()
+  before.statements.put("first", withdrawn_by("bo"))
+  (id, statement) =
+    each(("first", by_acme), ("first", withdrawn_by("ana")), ("second", withdrawn_by("ana")))
+  expect broken_rule("ana", :analyst, before, db => db.statements.put(id, statement))
+    == "a statement is signed, and can only be withdrawn"
+}
+
 test "a team is never removed, and nobody is put on one that doesn't exist" {
   expect broken_rule("ann", :admin, db => db.teams.remove(each("seating", "chassis")))
     == "a team is never removed"
@@ -131,10 +156,9 @@ test "a team is never removed, and nobody is put on one that doesn't exist" {
 test "no assembly belongs to a team that doesn't exist, even one that has a member" {
   var before = sample_state()
   before.places.put(("body", "cy"), place)
-  var after = copy before, tx = saved_state.fake_tx("cy", Moment.epoch())
-  after.assemblies.put("door", assembly_of("body", "Door"))
-  saved_state.run_rules(before, after, edit tx)
-  expect tx.broken_rule is some(rule) and "{rule.text()}" == "an assembly's team exists"
+  door = assembly_of("body", "Door")
+  expect broken_rule("cy", before: before, db => db.assemblies.put("door", door))
+    == "an assembly's team exists"
 }
 
 test "a target's region exists, and can only be deleted once no target uses it" {
@@ -188,4 +212,14 @@ test "a withdrawn statement can be replaced, but not by twins that come in one c
     :analyst,
     db => for id in ["second", "third"] { db.statements.put(id, renewal) },
   ) == "no statement on file has a twin, or contradicts another"
+}
+
+test "no two teams or regions have one name" {
+  (id, name) = (each("chassis", "new"), each(" SEATING", "Seats"))
+  expect is_allowed("ann", :admin, db => db.teams.put(id, Team { name })) == (name == "Seats")
+  for (region_name, is_free) in [("usmca ", false), ("EU", true)] {
+    region = by_ana(Region { name: region_name, countries: ["DE"] })
+    expect is_allowed("ana", :analyst, db => db.regions.put("new", region)) == is_free
+    expect is_allowed("ana", :analyst, db => db.regions.put("usmca", region))
+  }
 }
