@@ -53,10 +53,17 @@ pub fn Split.shortfall(self, target: TargetPercent) -> Int {
   Int(least_local) - @local
 }
 
+// Says that `shown` is `cost / total`, rounded down.
+pub spec fn is_share(shown: Percent, cost: Int, total: Int) -> Bool {
+  if total == 0 { return shown.units == 0 }
+  shown.units * total <= cost * 10_000 < (shown.units + 1) * total
+}
+
 // A cost as a share of the total, for showing. It's rounded down, so that it never looks as if it
 // had reached a target that it hasn't.
 pub fn Split.share(self, cost: Int) -> Percent {
   require 0 <= cost <= @total
+  claim is_share(result, cost, @total)
   claim if @total > 0 {
     every target: TargetPercent { (result >= target) == reaches(cost, @total, target) }
   }
@@ -65,8 +72,17 @@ pub fn Split.share(self, cost: Int) -> Percent {
   Percent.units(Int(i128(cost) * 10_000 / i128(@total)))
 }
 
-pub fn Split.proven_share(self) -> Percent { @share(@local) }
-pub fn Split.best_share(self) -> Percent { @share(@local + @owed) }
+pub fn Split.proven_share(self) -> Percent {
+  claim is_share(result, @local, @total)
+
+  @share(@local)
+}
+
+pub fn Split.best_share(self) -> Percent {
+  claim is_share(result, @local + @owed, @total)
+
+  @share(@local + @owed)
+}
 
 // These are in the order in which they need attention.
 pub table Verdict | label: Str {
@@ -86,7 +102,7 @@ pub fn verdict(lines: [Line], target: TargetPercent?) -> Verdict {
       and (result is :passes | :unproven) == reaches(best, cost_of(lines), goal)
       and result is :passes | :unproven | :out_of_reach
   } else {
-    result is :no_parts | :no_target
+    result == if lines.is_empty() { Verdict.no_parts } else { Verdict.no_target }
   }
 
   if lines.is_empty() { return :no_parts }

@@ -13,22 +13,23 @@ spec fn would_pass(lines: [Line], picked: [Line], target: TargetPercent) -> Bool
   reaches(cost_with(lines, :local) + cost_of(picked), cost_of(lines), target)
 }
 
+// Whether `picked` are owed and would bring a pass, and no fewer would.
+pub spec fn are_fewest(lines: [Line], picked: [Line], target: TargetPercent) -> Bool {
+  owed = lines.filter(line => line.standing is :owed)
+  is_choice_from(picked, owed) and would_pass(lines, picked, target) and every other: List<Line> {
+    if is_choice_from(other, owed) and other.size < picked.size {
+      not would_pass(lines, other, target)
+    }
+  }
+}
+
 // Returns none if the target is out of reach.
 pub fn to_pass(lines: [Line], target: TargetPercent) -> List<Line>? {
   require lines.size <= max_parts
   spec owed = lines.filter(line => line.standing is :owed)
   claim (result is none) != would_pass(lines, owed, target)
-  claim if result is some(picked) {
-    is_choice_from(picked, owed) and would_pass(lines, picked, target)
-  }
-
-  claim if result is some(picked) {
-    every other: List<Line> {
-      if is_choice_from(other, owed) and other.size < picked.size {
-        not would_pass(lines, other, target)
-      }
-    }
-  }
+  claim if result is some(picked) { are_fewest(lines, picked, target) }
+  claim (result is some([])) == reaches(cost_with(lines, :local), cost_of(lines), target)
 
   to_cover(lines.filter(line => line.standing is :owed), content.split(lines).shortfall(target))
 }
@@ -36,6 +37,7 @@ pub fn to_pass(lines: [Line], target: TargetPercent) -> List<Line>? {
 fn to_cover(owed: [Line], shortfall: Int) -> List<Line>? {
   require owed.size <= max_parts
   claim (result is none) == (cost_of(owed) < shortfall)
+  claim (result is some([])) == (shortfall <= 0)
   claim if result is some(picked) {
     is_choice_from(picked, owed) and cost_of(picked) >= shortfall
   }

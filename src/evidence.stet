@@ -54,15 +54,29 @@ pub spec fn is_proven_local(statements: [Statement], region: [Country], day: Dat
   }
 }
 
+pub spec fn is_owed(statements: [Statement], day: Date) -> Bool {
+  every statement in statements { not is_in_force(statement, day) }
+}
+
 // `statements` are all those that have been recorded for one part.
 pub fn examine(statements: [Statement], region: [Country], day: Date) -> Finding {
   claim (result.status.standing is :local) == is_proven_local(statements, region, day)
-  claim (result.status.standing is :owed)
-    == (every statement in statements { not is_in_force(statement, day) })
+  claim (result.status.standing is :owed) == is_owed(statements, day)
 
   // A missing or expired statement never counts as local.
   claim if every statement in statements { statement.declared.expires < day } {
     result.status.standing is not :local
+  }
+
+  // The statement that's shown is on file, and it's in force unless the part is owed.
+  claim if result.declared is some(shown) {
+    any statement in statements {
+      statement.declared == shown
+        and statement.withdrawal is none
+        and (result.status.standing is :owed or is_in_force(statement, day))
+    }
+  } else {
+    every statement in statements { statement.withdrawal is not none }
   }
 
   on_file = statements

@@ -94,7 +94,7 @@ fn summary(db: State, opened: Opened, dossier: Dossier) -> Summary {
     team: db.team_name(opened.team_id),
     details,
     goal: goal_of(db, opened),
-    split: content.split(dossier.lines(details.ships_on)),
+    split: dossier.split(details.ships_on),
     verdict: dossier.verdict(details.ships_on),
     fewest_count: dossier.fewest(details.ships_on).size,
   }
