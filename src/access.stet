@@ -36,6 +36,10 @@ fn open(db: State, caller: Caller, id: Str) -> Opened {
 }
 
 pub fn assembly(db: State, user: User, id: Str) -> Opened {
+  claim if succeeds {
+    result.id == id and db.assemblies.row(id) == Private(result.team_id, result.saved)
+  }
+
   open(db, Caller { id: user.id, rank: user.role }, id)
 }
 

@@ -40,7 +40,47 @@ pub data Report {
   may_record: Bool,
 }
 
+// Whether a dossier has just what's saved: the assembly's parts, each one's statements, its target
+// and that target's region.
+spec fn is_dossier_of(dossier: Dossier, db: State, opened: Opened) -> Bool {
+  has_its_goal = if db.targets.row(opened.id) is some(target) {
+    dossier.target == target.value.percent
+      and dossier.region == db.regions.row(target.value.region_id)?.value.countries
+  } else {
+    dossier.target is none and dossier.region.is_empty()
+  }
+
+  has_its_goal
+    and dossier.parts.map(filed => filed.part) == opened.saved.parts
+    and every filed in dossier.parts {
+      db.has_on_record(filed.part.details.source(), filed.statements)
+    }
+}
+
+// Whether a summary has the dossier's figures for the saved shipping date.
+spec fn sums_up(shown: Summary, opened: Opened, dossier: Dossier) -> Bool {
+  day = opened.saved.details.ships_on
+  shown.id == opened.id
+    and shown.details == opened.saved.details
+    and shown.goal?.target.percent == dossier.target
+    and (if shown.goal is some(goal) { goal.region.countries == dossier.region })
+    and dossier.has_split(day, shown.split)
+    and shown.verdict == dossier.due_verdict(day)
+    and shown.fewest_count == dossier.fewest(day).size
+}
+
 export query all(user: User, db: State) -> List<Summary> {
+  claim if succeeds {
+    result.map(shown => shown.id) == access.assembly_ids(db, user)
+  }
+
+  claim if succeeds {
+    every shown in result {
+      listed = access.assembly(db, user, shown.id)
+      sums_up(shown, listed, dossier_of(db, listed))
+    }
+  }
+
   access.assembly_ids(db, user).map(id => {
     opened = access.assembly(db, user, id)
     summary(db, opened, dossier_of(db, opened))
@@ -48,6 +88,15 @@ export query all(user: User, db: State) -> List<Summary> {
 }
 
 export query one(user: User, db: State, id: Text) -> Report {
+  claim succeeds == (access.assembly(db, user, id) succeeds)
+  claim if succeeds {
+    asked = access.assembly(db, user, id)
+    facts = dossier_of(db, asked)
+    sums_up(result.summary, asked, facts)
+      and facts.has_lines(asked.saved.details.ships_on, result.lines)
+      and result.parts.map(shown => shown.part) == asked.saved.parts
+  }
+
   opened = access.assembly(db, user, id)
   (dossier, day) = (dossier_of(db, opened), opened.saved.details.ships_on)
   Report {
@@ -66,6 +115,8 @@ export query one(user: User, db: State, id: Text) -> Report {
 }
 
 pub fn dossier_of(db: State, opened: Opened) -> Dossier {
+  claim is_dossier_of(result, db, opened)
+
   goal = goal_of(db, opened)
   Dossier {
     parts: opened.saved.parts.map(part => FiledPart {
@@ -88,6 +139,9 @@ fn goal_of(db: State, opened: Opened) -> Goal? {
 }
 
 fn summary(db: State, opened: Opened, dossier: Dossier) -> Summary {
+  proved require is_dossier_of(dossier, db, opened)
+  claim sums_up(result, opened, dossier)
+
   details = opened.saved.details
   Summary {
     id: opened.id,

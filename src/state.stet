@@ -210,6 +210,21 @@ pub fn State.team_name(self, team_id: Str) -> Text {
   @teams.get(team_id)?.name else panic("a team is never removed")
 }
 
+// Whether `found` has every statement that has been recorded for this part, and nothing else.
+pub spec fn State.has_on_record(self, source: SourceKey, found: [Statement]) -> Bool {
+  has_only_those = every statement in found {
+    (any id: Text { @statements.row(id) == statement }) and statement.declared.source() == source
+  }
+
+  has_only_those and every id: Text {
+    if @statements.row(id) is some(statement) and statement.declared.source() == source {
+      found.has(statement)
+    }
+  }
+}
+
 pub fn State.statements_for(self, source: SourceKey) -> List<Statement> {
+  claim @has_on_record(source, result)
+
   @statements.all_with_key(it => it.source, source).values()
 }
