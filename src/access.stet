@@ -4,6 +4,7 @@ import calls
 import server/backend { Tx, User }
 import server/private_rows { Private }
 import ../share/parts { Parts }
+import ./invariants { has_no_loose_ends }
 import ./roles { Role }
 import ./state { Assembly, Details, State }
 
@@ -17,10 +18,19 @@ pub fn is_analyst(rank: Int) -> Bool { rank == Role.analyst.rank() }
 
 // ## Seeing assemblies
 
+pub spec fn is_theirs(db: State, user_id: Str, id: Str) -> Bool {
+  db.assemblies.row(id) is some(stored) and db.places.row((stored.owner, user_id)) is not none
+}
+
+pub spec fn may_see(db: State, user: User, id: Str) -> Bool {
+  is_theirs(db, user.id, id)
+    or (user.role == Role.analyst.rank() and db.assemblies.row(id) is not none)
+}
+
 // This is the only way to look inside a saved assembly, as main.stet claims.
 pub fn look_inside(db: State, caller: Caller, stored: Private<Assembly>) -> Assembly? {
-  spec is_theirs = db.places.row((stored.owner, caller.id)) is not none
-  claim (result is not none) == (is_theirs or caller.rank == Role.analyst.rank())
+  spec is_member = db.places.row((stored.owner, caller.id)) is not none
+  claim (result is not none) == (is_member or caller.rank == Role.analyst.rank())
 
   if not (is_analyst(caller.rank) or db.is_on_team(caller.id, stored.owner)) { return none }
   stored.read(private_rows.read_as(stored.owner))
@@ -36,6 +46,7 @@ fn open(db: State, caller: Caller, id: Str) -> Opened {
 }
 
 pub fn assembly(db: State, user: User, id: Str) -> Opened {
+  claim succeeds == may_see(db, user, id)
   claim if succeeds {
     result.id == id and db.assemblies.row(id) == Private(result.team_id, result.saved)
   }
@@ -44,11 +55,28 @@ pub fn assembly(db: State, user: User, id: Str) -> Opened {
 }
 
 pub fn assembly_ids(db: State, user: User) -> List<Text> {
+  claim every id in result { may_see(db, user, id) }
+  claim if has_no_loose_ends(db) {
+    every id: Text {
+      if may_see(db, user, id) { result.has(id) }
+    }
+  }
+
   if is_analyst(user.role) { return db.assemblies.all().keys() }
-  team_ids(db, user).flat_map(team_id => db.assemblies.all_with_key(it => it.team, team_id).keys())
+  team_ids(db, user).flat_map(team_id => owned_by(db, team_id))
+}
+
+fn owned_by(db: State, team_id: Str) -> List<Text> {
+  claim every id: Text { result.has(id) == (db.assemblies.row(id)?.owner == team_id) }
+
+  db.assemblies.all_with_key(it => it.team, team_id).keys()
 }
 
 pub fn team_ids(db: State, user: User) -> List<Text> {
+  claim every id: Text {
+    result.has(id) == (db.teams.row(id) is not none and db.places.row((id, user.id)) is not none)
+  }
+
   db.teams.all().keys().filter(team_id => db.is_on_team(user.id, team_id))
 }
 
@@ -63,6 +91,8 @@ pub fn check_on_team(db: State, tx: Tx, team_id: Str) {
 }
 
 pub fn assembly_to_change(db: State, tx: Tx, id: Str) -> Opened {
+  claim succeeds == is_theirs(db, tx.user_id, id)
+
   opened = open(db, Caller { id: tx.user_id, rank: tx.role }, id)
   check_on_team(db, tx, opened.team_id)
   opened

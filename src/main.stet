@@ -20,6 +20,9 @@ import ./state { database }
 // An export can only read a saved assembly through access.look_inside. This doesn't cover a copy.
 claim never uses private_rows.read_as except [access.look_inside, state.State.rules]
 
+// And it's only called by these two, whose claims are about the user who is really calling.
+claim never uses access.look_inside except [access.assembly, access.assembly_to_change]
+
 fn main() {
   system.private_file_modes()  // so that this machine's other users can't read what it saves
   host = settings.host("HOST") else "127.0.0.1"

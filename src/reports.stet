@@ -88,7 +88,7 @@ export query all(user: User, db: State) -> List<Summary> {
 }
 
 export query one(user: User, db: State, id: Text) -> Report {
-  claim succeeds == (access.assembly(db, user, id) succeeds)
+  claim succeeds == access.may_see(db, user, id)
   claim if succeeds {
     asked = access.assembly(db, user, id)
     facts = dossier_of(db, asked)

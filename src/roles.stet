@@ -10,6 +10,12 @@ pub table Role.rank(self) -> Int {
   :admin   => 5
 }
 
+// The rules and the code both go by these ranks, so only this would notice if two were confused.
+claim every role: Role {
+  (role.rank() == Role.analyst.rank()) == (role is :analyst)
+    and (role.rank() >= Role.admin.rank()) == (role is :admin)
+}
+
 pub fn with_rank(rank: Int) -> Role {
   Role.all.first_where(role => role.rank() == rank) else :member
 }
