@@ -48,10 +48,22 @@ fn open(db: State, caller: Caller, id: Str) -> Opened {
 pub fn assembly(db: State, user: User, id: Str) -> Opened {
   claim succeeds == may_see(db, user, id)
   claim if succeeds {
-    result.id == id and db.assemblies.row(id) == Private(result.team_id, result.saved)
+    result.id == id
+      and identical(db.assemblies.row(id), some(Private(result.team_id, result.saved)))
   }
 
   open(db, Caller { id: user.id, rank: user.role }, id)
+}
+
+pub fn assemblies(db: State, user: User) -> List<Opened> {
+  claim succeeds and result.map(opened => opened.id) == assembly_ids(db, user)
+  claim if succeeds {
+    every opened in result {
+      identical(db.assemblies.row(opened.id), some(Private(opened.team_id, opened.saved)))
+    }
+  }
+
+  assembly_ids(db, user).map(id => assembly(db, user, id))
 }
 
 pub fn assembly_ids(db: State, user: User) -> List<Text> {
@@ -66,8 +78,9 @@ pub fn assembly_ids(db: State, user: User) -> List<Text> {
   team_ids(db, user).flat_map(team_id => owned_by(db, team_id))
 }
 
-fn owned_by(db: State, team_id: Str) -> List<Text> {
+pub fn owned_by(db: State, team_id: Str) -> List<Text> {
   claim every id: Text { result.has(id) == (db.assemblies.row(id)?.owner == team_id) }
+  claim result.strictly_sorted((a, b) => a < b)
 
   db.assemblies.all_with_key(it => it.team, team_id).keys()
 }

@@ -32,7 +32,7 @@ const page_size = 10
 export query worklist(user: User, db: State, scope: Scope, search: Text, page: Int) -> Worklist {
   access.check_analyst(user.role)
   var owed = Map<SourceKey, OwedPart>()
-  assemblies = access.assembly_ids(db, user).map(id => access.assembly(db, user, id))
+  assemblies = access.assemblies(db, user)
 
   // A Map keeps its order, so the most urgent parts and suppliers come first too.
   for opened in assemblies.sorted_by(it => it.saved.details.ships_on) {

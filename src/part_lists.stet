@@ -10,7 +10,7 @@ import ./state { State }
 
 // These come only from assemblies that the user may see, since who supplies a team is its business.
 export query suppliers(user: User, db: State) -> List<Text> {
-  listed = access.assembly_ids(db, user).flat_map(id => access.assembly(db, user, id).saved.parts)
+  listed = access.assemblies(db, user).flat_map(opened => opened.saved.parts)
   Map
     .of(listed, part => (naming.key(part.details.supplier), Text(part.details.supplier)))
     .values()

@@ -81,10 +81,12 @@ export query all(user: User, db: State) -> List<Summary> {
     }
   }
 
-  access.assembly_ids(db, user).map(id => {
-    opened = access.assembly(db, user, id)
-    summary(db, opened, dossier_of(db, opened))
-  })
+  access.assembly_ids(db, user).map(id => summary_of(db, user, id))
+}
+
+pub fn summary_of(db: State, user: User, id: Str) -> Summary {
+  opened = access.assembly(db, user, id)
+  summary(db, opened, dossier_of(db, opened))
 }
 
 export query one(user: User, db: State, id: Text) -> Report {

@@ -1,0 +1,197 @@
+// Proves that no query gives away anything about other teams' assemblies: whether one exists, or
+// its name, date, parts, costs or target. Nothing calls this code.
+import extra/data_table { Query }
+import server/backend { Now, Staff, User }
+import ./access
+import ./account
+import ./assemblies
+import ./owed { Scope }
+import ./part_lists
+import ./regions
+import ./register
+import ./reports
+import ./roles { Role }
+import ./state { State }
+import ./teams
+
+// Whether two States differ only in other teams' assemblies and their targets, for a user who isn't
+// an analyst. This doesn't call access.stet, or a mistake there would change the rule too.
+spec fn differ_in_secrets(one: State, other: State, user_id: Str, rank: Int) -> Bool {
+  rank != Role.analyst.rank()
+    and identical(other, State { ..one, assemblies: other.assemblies, targets: other.targets })
+    and every id: Text {
+      if is_own(one, user_id, id) or is_own(other, user_id, id) {
+        identical(one.assemblies.row(id), other.assemblies.row(id))
+          and identical(one.targets.row(id), other.targets.row(id))
+      }
+    }
+}
+
+spec fn is_own(db: State, user_id: Str, id: Str) -> Bool {
+  db.assemblies.row(id) is some(stored) and db.places.row((stored.owner, user_id)) is not none
+}
+
+// A refusal can give a secret away too.
+type Outcome<T, E> = replied(T) | refused(E)
+
+fn outcome<T, E>(call: fn() -> T fails E) -> Outcome<T, E> {
+  :replied(call() catch refusal { return :refused(refusal) })
+}
+
+fn agree<T, E>(one: State, other: State, ask: fn(State) -> T fails E) -> ProofOnly<Bool> {
+  (first, second) = (outcome(() => ask(one)), outcome(() => ask(other)))
+  proof_only(identical(first, second))
+}
+
+// ## Queries that walk no assemblies
+// Each has a function of its own, since one for all of them is too much for a proof.
+
+pub fn report_keeps_secrets(one: State, other: State, user: User, id: Text) -> ProofOnly<Bool>
+    fails nothing {
+  proved require differ_in_secrets(one, other, user.id, user.role)
+  claim result
+
+  agree(one, other, db => reports.one(user, db, id))
+}
+
+pub fn own_teams_keep_secrets(one: State, other: State, user: User) -> ProofOnly<Bool>
+    fails nothing {
+  proved require differ_in_secrets(one, other, user.id, user.role)
+  claim result
+
+  agree(one, other, db => assemblies.own_teams(user, db))
+}
+
+pub fn account_keeps_secrets(one: State, other: State, user: User) -> ProofOnly<Bool>
+    fails nothing {
+  proved require differ_in_secrets(one, other, user.id, user.role)
+  claim result
+
+  agree(one, other, db => account.me(user, db))
+}
+
+pub fn worklist_keeps_secrets(
+  one: State,
+  other: State,
+  user: User,
+  scope: Scope,
+  search: Text,
+  page: Int,
+) -> ProofOnly<Bool> fails nothing {
+  proved require differ_in_secrets(one, other, user.id, user.role)
+  claim result
+
+  agree(one, other, db => owed.worklist(user, db, scope, search, page))
+}
+
+pub fn regions_keep_secrets(one: State, other: State, user: User) -> ProofOnly<Bool> fails nothing {
+  proved require differ_in_secrets(one, other, user.id, user.role)
+  claim result
+
+  agree(one, other, db => regions.list(user, db))
+}
+
+pub fn register_keeps_secrets(
+  one: State,
+  other: State,
+  user: User,
+  now: Now,
+  query: Query,
+) -> ProofOnly<Bool> fails nothing {
+  proved require differ_in_secrets(one, other, user.id, user.role)
+  claim result
+
+  agree(one, other, db => register.list(user, now, db, query))
+}
+
+pub fn teams_keep_secrets(one: State, other: State, user: User, staff: Staff) -> ProofOnly<Bool>
+    fails nothing {
+  proved require differ_in_secrets(one, other, user.id, user.role)
+  claim result
+
+  agree(one, other, db => teams.list(staff, db))
+}
+
+// ## Queries that walk the user's assemblies
+// A proof has to be shown that both walks find the same rows, in the same order.
+
+proof fn same_owned(one: State, other: State, user: User, team_id: Str) {
+  require differ_in_secrets(one, other, user.id, user.role)
+  require one.places.row((team_id, user.id)) is not none
+  claim identical(access.owned_by(one, team_id), access.owned_by(other, team_id))
+
+  same_members_sorted(
+    access.owned_by(one, team_id),
+    access.owned_by(other, team_id),
+    (a, b) => a < b,
+  )
+}
+
+fn common_ids(one: State, other: State, user: User) -> List<Text> {
+  proved require differ_in_secrets(one, other, user.id, user.role)
+  claim identical(access.assembly_ids(one, user), result)
+  claim identical(access.assembly_ids(other, user), result)
+
+  (first, second) = (access.assembly_ids(one, user), access.assembly_ids(other, user))
+  prove identical(access.team_ids(one, user), access.team_ids(other, user))
+  prove every team_id in access.team_ids(one, user) {
+    identical(access.owned_by(one, team_id), access.owned_by(other, team_id))
+  } by {
+    same_owned(one, other, user, team_id)
+  }
+
+  prove identical(first, second)
+  first
+}
+
+fn common_summary(one: State, other: State, user: User, id: Text) -> reports.Summary {
+  proved require differ_in_secrets(one, other, user.id, user.role)
+  claim succeeds == is_own(one, user.id, id)
+  claim if succeeds { identical(reports.summary_of(one, user, id), result) }
+  claim if succeeds { identical(reports.summary_of(other, user, id), result) }
+
+  _ = reports.summary_of(one, user, id)
+  reports.summary_of(other, user, id)
+}
+
+pub fn overview_keeps_secrets(one: State, other: State, user: User) -> ProofOnly<Bool>
+    fails nothing {
+  proved require differ_in_secrets(one, other, user.id, user.role)
+  claim result
+
+  ids = common_ids(one, other, user)
+  first = reports.all(user, one) catch _ { return proof_only(false) }
+  second = reports.all(user, other) catch _ { return proof_only(false) }
+  prove first.size == ids.size and second.size == ids.size
+  prove every i in 0..ids.size {
+    reports.summary_of(one, user, ids[i]) returns it and identical(it, first[i])
+  }
+
+  prove every i in 0..ids.size {
+    reports.summary_of(other, user, ids[i]) returns it and identical(it, second[i])
+  }
+
+  for at, id in ids {
+    invariant every i in 0..at { identical(first[i], second[i]) }
+
+    summary = common_summary(one, other, user, id) catch _ { return proof_only(false) }
+    prove identical(first[at], summary) and identical(second[at], summary)
+  }
+
+  proof_only(identical(first, second))
+}
+
+pub fn suppliers_keep_secrets(one: State, other: State, user: User) -> ProofOnly<Bool>
+    fails nothing {
+  proved require differ_in_secrets(one, other, user.id, user.role)
+  claim result
+
+  ids = common_ids(one, other, user)
+  first = access.assemblies(one, user) catch _ { return proof_only(false) }
+  second = access.assemblies(other, user) catch _ { return proof_only(false) }
+  prove first.size == ids.size and second.size == ids.size
+  prove every i in 0..ids.size { identical(first[i], second[i]) }
+
+  prove identical(first, second)
+  agree(one, other, db => part_lists.suppliers(user, db))
+}
