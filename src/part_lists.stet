@@ -49,12 +49,16 @@ export mutation remove(edit db: State, edit tx: Tx, id: Text, seen: Seen<Part>) 
 export mutation merge(edit db: State, edit tx: Tx, seen: Seen<Version>, rows: List<PartDetails>) {
   opened = access.assembly_to_change(db, tx, seen.value.id)
   seen.check_unchanged(Version(opened))
-  var by_source = Map.of(opened.saved.parts, part => (part.details.source(), part))
+  save(edit db, opened, merged(opened.saved.parts, rows, edit tx))
+}
+
+fn merged(listed: [Part], rows: [PartDetails], edit tx: Tx) -> List<Part> {
+  var by_source = Map.of(listed, part => (part.details.source(), part))
   for row in checked(rows.map(details => Part { id: tx.new_id(), details })) {
     by_source.get_or_insert(row.details.source(), row).details = row.details
   }
 
-  save(edit db, opened, by_source.values())
+  by_source.values()
 }
 
 fn position(listed: [Part], part_id: Str) -> Int {

@@ -1,17 +1,21 @@
-// Proves that no query gives away anything about other teams' assemblies: whether one exists, or
-// its name, date, parts, costs or target. Nothing calls this code.
+// Proves that no reply gives away anything about other teams' assemblies: whether one exists, or
+// its name, date, parts, costs or target. Nothing calls this code. Add a function for each new
+// export that takes the State.
+import calls { Edit, Seen }
 import extra/data_table { Query }
-import server/backend { Now, Staff, User }
+import server/backend { Now, Staff, Tx, User }
+import ../share/parts { Part, PartDetails }
 import ./access
 import ./account
-import ./assemblies
+import ./assemblies { Version }
 import ./owed { Scope }
 import ./part_lists
-import ./regions
+import ./regions { ListedRegion }
 import ./register
 import ./reports
 import ./roles { Role }
-import ./state { State }
+import ./state { Details, Region, State, Target }
+import ./targets
 import ./teams
 
 // Whether two States differ only in other teams' assemblies and their targets, for a user who isn't
@@ -194,4 +198,115 @@ pub fn suppliers_keep_secrets(one: State, other: State, user: User) -> ProofOnly
 
   prove identical(first, second)
   agree(one, other, db => part_lists.suppliers(user, db))
+}
+
+// ## Mutations
+// These are all that read or write an assembly or a target.
+
+pub data Worlds { one: State, one_tx: Tx, other: State, other_tx: Tx }
+
+spec fn Worlds.differ_in_secrets(self) -> Bool {
+  identical(@one_tx, @other_tx) and differ_in_secrets(@one, @other, @one_tx.user_id, @one_tx.role)
+}
+
+fn Worlds.agree<T, E>(edit self, mutate: fn(edit State, edit Tx) -> T fails E) -> ProofOnly<Bool> {
+  first = outcome(() => mutate(edit @one, edit @one_tx))
+  second = outcome(() => mutate(edit @other, edit @other_tx))
+  proof_only(identical(first, second))
+}
+
+pub fn add_keeps_secrets(edit worlds: Worlds, team_id: Text, details: Details) -> ProofOnly<Bool>
+    fails nothing {
+  proved require worlds.differ_in_secrets()
+  claim result
+
+  worlds.agree((db, tx) => assemblies.add(edit db, edit tx, team_id, details))
+}
+
+pub fn update_keeps_secrets(edit worlds: Worlds, id: Text, change: Edit<Details>) -> ProofOnly<Bool>
+    fails nothing {
+  proved require worlds.differ_in_secrets()
+  claim result
+
+  worlds.agree((db, tx) => assemblies.update(edit db, edit tx, id, change))
+}
+
+pub fn delete_keeps_secrets(edit worlds: Worlds, seen: Seen<Version>) -> ProofOnly<Bool>
+    fails nothing {
+  proved require worlds.differ_in_secrets()
+  claim result
+
+  worlds.agree((db, tx) => assemblies.delete(edit db, edit tx, seen))
+}
+
+pub fn add_part_keeps_secrets(
+  edit worlds: Worlds,
+  id: Text,
+  details: PartDetails,
+) -> ProofOnly<Bool> fails nothing {
+  proved require worlds.differ_in_secrets()
+  claim result
+
+  worlds.agree((db, tx) => part_lists.add(edit db, edit tx, id, details))
+}
+
+pub fn update_part_keeps_secrets(
+  edit worlds: Worlds,
+  id: Text,
+  part_id: Text,
+  change: Edit<PartDetails>,
+) -> ProofOnly<Bool> fails nothing {
+  proved require worlds.differ_in_secrets()
+  claim result
+
+  worlds.agree((db, tx) => part_lists.update(edit db, edit tx, id, part_id, change))
+}
+
+pub fn remove_part_keeps_secrets(edit worlds: Worlds, id: Text, seen: Seen<Part>) -> ProofOnly<Bool>
+    fails nothing {
+  proved require worlds.differ_in_secrets()
+  claim result
+
+  worlds.agree((db, tx) => part_lists.remove(edit db, edit tx, id, seen))
+}
+
+pub fn merge_parts_keeps_secrets(
+  edit worlds: Worlds,
+  seen: Seen<Version>,
+  rows: List<PartDetails>,
+) -> ProofOnly<Bool> fails nothing {
+  proved require worlds.differ_in_secrets()
+  claim result
+
+  worlds.agree((db, tx) => part_lists.merge(edit db, edit tx, seen, rows))
+}
+
+pub fn set_target_keeps_secrets(
+  edit worlds: Worlds,
+  id: Text,
+  change: Edit<Target?>,
+) -> ProofOnly<Bool> fails nothing {
+  proved require worlds.differ_in_secrets()
+  claim result
+
+  worlds.agree((db, tx) => targets.set(edit db, edit tx, id, change))
+}
+
+pub fn update_region_keeps_secrets(
+  edit worlds: Worlds,
+  id: Text,
+  change: Edit<Region>,
+) -> ProofOnly<Bool> fails nothing {
+  proved require worlds.differ_in_secrets()
+  claim result
+
+  worlds.agree((db, tx) => regions.update(edit db, edit tx, id, change))
+}
+
+pub fn delete_region_keeps_secrets(edit worlds: Worlds, seen: Seen<ListedRegion>) -> ProofOnly<Bool>
+    fails nothing {
+  proved require worlds.differ_in_secrets()
+  claim result
+
+  worlds.agree((db, tx) => regions.delete(edit db, edit tx, seen))
 }
