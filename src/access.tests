@@ -1,18 +1,22 @@
 import calls { Edit, Seen }
 import server/access_test { Customer }
-import server/scenarios { anonymous, TestClient }
+import server/scenarios { anonymous, Reply, TestClient }
 import server/two_worlds
+import ../share/content { TargetPercent }
 import ../share/parts { PartDetails }
 import ./account { joined, signed_in }
-import ./assemblies { add_assembly }
+import ./assemblies { add_assembly, details, Version }
 import ./main { play }
 import ./part_lists { add_parts, listed_parts }
 import ./people { invited }
 import ./plant { Plant }
-import ./regions { ListedRegion, Region }
+import ./regions { add_usmca, ListedRegion, Region }
+import ./state { Target }
 import ./statements { declaration }
 import ./teams { on_new_team }
 import ./owed
+import ./reports
+import ./targets
 
 // This fails if a user can see or change what's another's, or use what's only for staff. It finds
 // each export by itself.
@@ -59,8 +63,98 @@ test "no reply tells another team or an admin what a team buys, from whom or for
       )
       try_analysts_work([cy, admin, anonymous()])
     },
-    except: ["POST /_calls/teams/add_member"],
-  )  // An admin may put themselves on a team.
+    except: [joining_a_team],
+  )
+}
+
+test "no reply tells another team or an admin whether an assembly exists" with scenarios {
+  set_time_limit(5m)
+  two_worlds.run(
+    play,
+    worlds => {
+      Cast { ana, sam, outsiders } = gather_cast()
+      added = worlds.secretly(
+        owner: sam,
+        outsiders: outsiders,
+        () => plan(sam, ana, "Seat", "2027-04-01", 75),
+      )
+      pry(outsiders, added)
+    },
+    except: [joining_a_team],
+  )
+}
+
+test "no reply tells another team or an admin an assembly's name, shipping date or target"
+    with scenarios {
+  set_time_limit(5m)
+  two_worlds.run(
+    play,
+    worlds => {
+      Cast { ana, sam, outsiders } = gather_cast()
+      added = worlds.secretly_either(
+        owner: sam,
+        outsiders: outsiders,
+        () => plan(sam, ana, "Axle", "2027-06-15", 60),  // This is just like Cy's own.
+        () => plan(sam, ana, "Hydrogen tank", "2027-03-02", 99.5),
+      )
+      pry(outsiders, added)
+    },
+    except: [joining_a_team],
+  )
+}
+
+// An admin may put themselves on a team.
+const joining_a_team = "POST /_calls/teams/add_member"
+
+// The first outsider is Cy, whose team has an axle.
+data Cast { ana: TestClient, sam: TestClient, outsiders: List<TestClient> }
+
+fn gather_cast() -> Cast {
+  ((ana, _), sam, cy) =
+    (invited("ana", :analyst), on_new_team("sam", "Seating"), on_new_team("cy", "Chassis"))
+  _ = add_usmca(ana)
+  _ = plan(cy, ana, "Axle", "2027-06-15", 60)
+  Cast { ana, sam, outsiders: [cy, signed_in("admin"), anonymous()] }
+}
+
+// Adds an assembly with a bolt and a target, and returns the reply that has its id.
+fn plan(
+  member: TestClient,
+  analyst: TestClient,
+  name: Str,
+  ships_on: Str,
+  percent: TargetPercent,
+) -> Reply {
+  team_id = member.send(Server.assemblies.own_teams())[0].id
+  added = member.post_call(Server.assemblies.add(team_id, details(name, ships_on)))
+  add_parts(member, added.text_at(""), [bolt])
+  plant.set_target(analyst, added.text_at(""), percent)
+  added
+}
+
+const bolt = plant.part("A-1", "Bolt", "Acme", 1, 3)
+
+// The outsiders try calls with the hidden id, whose refusals are compared too, and Cy makes ids of
+// their own.
+fn pry(outsiders: [TestClient], added: Reply) {
+  id = added.text_at("")
+  seen = Seen.of(Version { id, revision: 2 })
+  for outsider in outsiders {
+    expect outsider.send(Server.reports.one(id)) fails _
+    expect outsider.send(
+      Server.assemblies.update(id, Edit.of(details("Axle"), details("Mine")))
+    ) fails _
+    expect outsider.send(Server.assemblies.delete(seen)) fails _
+    expect outsider.send(Server.part_lists.add(id, bolt)) fails _
+    expect outsider.send(Server.part_lists.merge(seen, [bolt])) fails _
+    expect outsider.send(Server.targets.set(id, Edit.of(none, some(Target {
+      region_id: "north",
+      percent: 1,
+    })))) fails _
+  }
+
+  add_parts(outsiders[0], add_assembly(outsiders[0], "Seat"), [bolt])
+  try_analysts_work(outsiders)
 }
 
 // two_worlds can't find good arguments, so the scenes make these calls for it.
