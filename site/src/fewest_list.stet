@@ -1,40 +1,12 @@
 // The fewest statements that would settle an assembly. People can try the list without one that
 // they doubt will come, which saves nothing.
 import locale
-import ../../share/content { Line, Percent, TargetPercent }
-import ../../share/fewest
+import ../../share/content { TargetPercent }
 import ../../share/parts { Part }
+import ../../share/trial { Step }
 import ../../src/reports { Report, ReportedPart }
 import ./findings { FindingNote }
 import ./wording
-
-// `share_after` is the proven share with this statement and those above it.
-data Step { key id: Text, reported: ReportedPart, share_after: Percent, is_essential: Bool }
-
-fn steps(report: Report, target: TargetPercent, left_out: [Text]) -> List<Step>? {
-  lines = report.lines.map(line => {
-    if line.standing is :owed and left_out.has(line.part_id) {
-      Line { ..line, standing: :outside }
-    } else {
-      line
-    }
-  })
-
-  split = content.split(lines)
-  var found = List<Step>(), proven = split.local
-  for line in try fewest.to_pass(lines, target) {
-    proven += line.cost
-    found.push(Step {
-      id: line.part_id,
-      reported: report.parts.first_where(it => it.part.id == line.part_id)
-        else panic("each line is a part's"),
-      share_after: split.share(proven),
-      is_essential: split.owed - line.cost < split.shortfall(target),
-    })
-  }
-
-  found
-}
 
 pub view FewestList(report: Report, target: TargetPercent, on.record: Part) {
   var left_out = List<Text>()
@@ -55,15 +27,17 @@ pub view FewestList(report: Report, target: TargetPercent, on.record: Part) {
         <button class="link" on.click={@left_out = []}>"Start over"</button>
       </div>
     }
-    if steps(report, target, @left_out) is some(found) {
+    if trial.steps(report.lines, target, @left_out) is some(found) {
       <ol class="steps">
-        for step in found {
+        for step in found key step.line.part_id {
+          reported = part_for(report, step)
           <StepRow
             step={step}
+            reported={reported}
             report={report}
             target={target}
-            on.record={on.record(step.reported.part)}
-            on.leave_out={@left_out.push(step.id)}
+            on.record={on.record(reported.part)}
+            on.leave_out={@left_out.push(step.line.part_id)}
           />
         }
       </ol>
@@ -73,14 +47,26 @@ pub view FewestList(report: Report, target: TargetPercent, on.record: Part) {
   </section>
 }
 
-view StepRow(step: Step, report: Report, target: TargetPercent, on.record, on.leave_out) {
-  live part = step.reported.part.details
+fn part_for(report: Report, step: Step) -> ReportedPart {
+  report.parts.first_where(it => it.part.id == step.line.part_id)
+    else panic("each line is a part's")
+}
+
+view StepRow(
+  step: Step,
+  reported: ReportedPart,
+  report: Report,
+  target: TargetPercent,
+  on.record,
+  on.leave_out,
+) {
+  live part = reported.part.details
 
   <li>
     <div class="two-lines what">
       <b>"{@part.number} {@part.description}"</b><small>{@part.supplier}</small>
     </div>
-    <FindingNote reported={step.reported}/>
+    <FindingNote reported={reported}/>
     <div class="two-lines gain">
       <b class.success={step.share_after >= target}>"to {step.share_after}%"</b>
       <small>"adds {wording.cost(@part.cost(), report.summary.details.currency)}"</small>

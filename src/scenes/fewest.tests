@@ -4,6 +4,7 @@ import ../assemblies { add_assembly }
 import ../main { play }
 import ../part_lists { add_parts }
 import ../plant { fill_in_statement, Plant }
+import ../statements { declaration }
 
 with scenarios, test_tabs
 
@@ -57,5 +58,25 @@ test "a statement that reaches the target exactly is enough, and another like it
     tab = sam.open_tab("/assemblies/{id}")
     expect steps_on(tab) == ["A Left", "to 50.00% adds $5.00"]
     expect tab.texts(css(".steps b.success")) == ["to 50.00%"]
+  })
+}
+
+test "a trial follows the statements that come back while it's open" {
+  play(() => {
+    Plant { ana, sam, seat } = plant.set_up()
+    tab = sam.open_tab("/assemblies/{seat}")
+    tab.click("Try without MT-031")
+    expect tab.is_visible("Trying it without MT-031.")
+
+    // The cover, the heater mat and the clips add $103.70 of the $114.50 that's needed.
+    plant.record_all(ana, [declaration("Ogden Safety", "AB-700", "CN", expires: "2027-06-30")])
+    wait(2s)
+    expect tab.is_visible("The other missing statements wouldn't reach the target.")
+
+    plant.record_all(ana, [declaration("Dayton Drives", "MT-031", "US")])
+    wait(2s)
+    expect steps_on(tab)
+      == ["LT-904 Leather cover", "to 78.39% adds $88.00", "Can't pass without it"]
+    expect not tab.is_visible("Start over")
   })
 }
