@@ -1,0 +1,285 @@
+// Runs generated calls on the server and on a plain model of NOTES.md, and compares what each team
+// and the analyst are sent. This covers what the proofs don't: that a valid call is accepted and
+// saves what was sent, how names are matched, how far a date can slip, and the worklist.
+import calls { Edit, Seen }
+import time { Date }
+import server/scenarios { kill, start, TestClient }
+import ../../share/content { Percent, Split, Verdict }
+import ../assemblies { add_assembly, details }
+import ../evidence { day }
+import ../main { play }
+import ../owed
+import ../part_lists { add_parts, listed_parts }
+import ../people { invited }
+import ../plant
+import ../regions { Region }
+import ../reports { Report }
+import ../state { Target }
+import ../statements { declaration }
+import ../targets
+import ../teams { on_new_team }
+import ../../share/money
+
+type Team = seating | chassis
+type Small = Int where 1 <= it <= 4
+type Day = Int where 1 <= it <= 5  // in June
+
+// Each shares its supplier or its number with another.
+table Item | supplier: Str | number: Str {
+  bolt     | "Acme Co"     | "A-1"
+  nut      | "Acme Co"     | "A-2"
+  fan      | "Zenith"      | "A-1"
+}
+
+table Origin | code: Str {
+  us         | "US"
+  mexico     | "MX"
+  china      | "CN"
+}
+
+type Zone = home | north
+
+type Action =
+  | list(Team, Item, quantity: Small, unit_cost: Small, is_import: Bool)
+  | remove(Team, Item)
+  | ship(Team, Day)
+  | aim(Team, Zone, quarters: Small)
+  | start_over(Team)
+  | record(Item, Origin, Day, Day)
+  | withdraw(Small)
+  | ask(Item)
+  | crash
+
+// ## The model
+
+data Paper { id: Text, item: Item, origin: Origin, first: Int, last: Int }
+
+data Plan {
+  id: Text,
+  costs: List<(Item, Int)> = [],  // in dollars
+  ships_on: Int = 3,
+  goal: (Zone, Int)? = none,
+}
+
+data Model { plans: List<Plan>, papers: List<Paper> = [], asked: List<Item> = [] }
+
+fn Model.origin(self, item: Item, date: Int) -> Origin? {
+  @papers.first_where(paper => paper.item == item and paper.first <= date <= paper.last)?.origin
+}
+
+fn Model.proven(self, plan: Plan, date: Int) -> Int {
+  plan.costs.sum(((item, cost)) => match (plan.goal?.0, @origin(item, date)) {
+    (some(_), some(:us)) | (some(:north), some(:mexico)) => cost
+    else => 0
+  })
+}
+
+fn Model.owed(self, plan: Plan) -> List<(Item, Int)> {
+  plan.costs.filter(((item, _)) => @origin(item, plan.ships_on) is none)
+}
+
+fn Plan.is_met_by(self, local: Int) -> Bool {
+  (_, quarters) = @goal else return false
+  not @costs.is_empty() and local * 4 >= quarters * @costs.sum(it => it.1)
+}
+
+fn Model.verdict(self, plan: Plan) -> Verdict {
+  if plan.costs.is_empty() { return :no_parts }
+  if plan.goal is none { return :no_target }
+  proven = @proven(plan, plan.ships_on)
+  if plan.is_met_by(proven) { return :passes }
+  if plan.is_met_by(proven + @owed(plan).sum(it => it.1)) { :unproven } else { :out_of_reach }
+}
+
+fn Model.fewest(self, plan: Plan) -> List<Item> {
+  if @verdict(plan) is not :unproven { return [] }
+  var picked = List<Item>(), local = @proven(plan, plan.ships_on)
+  for (item, cost) in @owed(plan).sorted_by(it => -it.1) {
+    if plan.is_met_by(local) { break }
+    picked.push(item)
+    local += cost
+  }
+
+  picked
+}
+
+fn Model.passes_through(self, plan: Plan) -> Date? {
+  var date = plan.ships_on
+  while plan.is_met_by(@proven(plan, date)) { date += 1 }
+  if date == plan.ships_on { none } else { day(june(date - 1)) }
+}
+
+fn june(date: Int) -> Text { "2027-06-{date.zero_pad(2)}" }
+
+// ## Acting on both
+
+// `members` is by Team, and `region_ids` by Zone.
+data Office { ana: TestClient, members: List<TestClient>, region_ids: List<Text> }
+
+fn Office.report(self, model: Model, team: Team) -> Report {
+  @members[Int(team)].send(Server.reports.one(model.plans[Int(team)].id))
+}
+
+fn Office.act(self, edit model: Model, action: Action) {
+  match action {
+    :list(team, item, quantity, unit_cost, is_import) => {
+      member = @members[Int(team)]
+      edit plan = model.plans[Int(team)]
+      row = plant.part(
+        item.number,
+        "",
+        item.supplier,
+        quantity,
+        money.Amount.units(unit_cost * 10_000),
+      )
+      found = plan.costs.find_where(it => it.0 == item)
+      if is_import {
+        add_parts(member, plan.id, [row])
+      } else if found is some(at) {
+        was = listed_parts(member, plan.id)[at]
+        _ = member.send(Server.part_lists.update(plan.id, was.id, Edit.of(was.details, row)))
+      } else {
+        member.send(Server.part_lists.add(plan.id, row))
+      }
+
+      cost: Int = quantity * unit_cost
+      if found is some(at) { plan.costs[at].1 = cost } else { plan.costs.push((item, cost)) }
+    }
+    :remove(team, item) => {
+      member = @members[Int(team)]
+      edit plan = model.plans[Int(team)]
+      at = plan.costs.find_where(it => it.0 == item) else return
+      member.send(Server.part_lists.remove(plan.id, Seen.of(listed_parts(member, plan.id)[at])))
+      plan.costs.remove(at)
+    }
+    :ship(team, date) => {
+      edit plan = model.plans[Int(team)]
+      change = Edit.of(details(team.name, june(plan.ships_on)), details(team.name, june(date)))
+      _ = @members[Int(team)].send(Server.assemblies.update(plan.id, change))
+      plan.ships_on = date
+    }
+    :aim(team, zone, quarters) => {
+      was = @report(model, team).summary
+      target = Target { region_id: @region_ids[Int(zone)], percent: Percent.units(quarters * 2500) }
+      _ = @ana.send(Server.targets.set(was.id, Edit.of(was.goal?.target, some(target))))
+      model.plans[Int(team)].goal = (zone, quarters)
+    }
+    :start_over(team) => {
+      member = @members[Int(team)]
+      member.send(Server.assemblies.delete(Seen.of(@report(model, team).version)))
+      model.plans[Int(team)] = Plan { id: add_assembly(member, team.name, june(3)) }
+    }
+    :record(item, origin, one, other) =>
+      @record(edit model, item, origin, min(one, other), max(one, other))
+    :withdraw(place) => if place <= model.papers.size {
+      @ana.send(Server.statements.withdraw(model.papers.remove(place - 1).id, "Unsigned"))
+    }
+    :ask(item) => {
+      @ana.send(Server.owed.mark_asked(item.supplier.lower_ascii(), [item.number]))
+      model.asked.push(item)
+    }
+    :crash => {
+      kill()
+      start([])
+    }
+  }
+}
+
+fn Office.record(self, edit model: Model, item: Item, origin: Origin, first: Int, last: Int) {
+  supplier = item.supplier.upper_ascii().replace(" ", "  ")
+  recording = Server.statements.record(
+    declaration(supplier, item.number.lower_ascii(), origin.code, june(first), june(last))
+  )
+  var clashes = model.papers.any(it => (it.item, it.first, it.last) == (item, first, last))
+  for date in first..=last {
+    if model.origin(item, date) is some(other) and other != origin { clashes = true }
+  }
+
+  if clashes {
+    expect @ana.send(recording) fails e and e.kind is :invalid
+  } else {
+    model.papers.push(Paper { id: @ana.send(recording), item, origin, first, last })
+    model.asked.retain(other => other != item)
+  }
+}
+
+// ## Comparing them
+
+fn Office.check_reports(self, model: Model, team: Team) {
+  (plan, report) = (model.plans[Int(team)], @report(model, team))
+  expect @members[Int(team)].send(Server.reports.all()) == [report.summary]
+  expect report.summary.split == Split {
+    local: model.proven(plan, plan.ships_on) * 10_000,
+    owed: model.owed(plan).sum(it => it.1) * 10_000,
+    total: plan.costs.sum(it => it.1) * 10_000,
+  }
+
+  expect report.summary.verdict == model.verdict(plan)
+  expect report.summary.fewest_count == model.fewest(plan).size
+  expect report.passes_through == model.passes_through(plan)
+  expect report.parts.map(it => it.asked_at is not none)
+    == plan.costs.map(it => model.asked.has(it.0))
+}
+
+fn Office.check_worklist(self, model: Model, scope: owed.Scope) {
+  var expected = List<Text>()
+  for plan in model.plans {
+    for (item, _) in model.owed(plan) {
+      is_deciding = model.fewest(plan).has(item)
+      is_wanted = scope is :everything or model.plans.any(other => model.fewest(other).has(item))
+      if is_wanted {
+        expected.push("{item.supplier} {item.number} {plan.id} {is_deciding}")
+      }
+    }
+  }
+
+  var listed = List<Text>()
+  for debtor in @ana.send(Server.owed.worklist(scope, "", 1)).debtors {
+    for part in debtor.parts {
+      listed += part.waiting.map(it => "{debtor.name} {part.number} {it.id} {it.is_deciding}")
+    }
+  }
+
+  expect listed.sorted() == expected.sorted()
+}
+
+// The opening calls give each run something to judge from its start.
+const opening: List<Action> = [
+  :list(:seating, :bolt, 2, 2, true),
+  :list(:seating, :nut, 1, 2, false),
+  :list(:seating, :fan, 2, 1, false),
+  :list(:chassis, :nut, 3, 1, false),
+  :list(:chassis, :bolt, 1, 1, true),
+  :aim(:seating, :north, 2),
+  :aim(:chassis, :home, 3),
+  :record(:bolt, :mexico, 2, 3),
+]
+
+test "the server agrees with a plain model" (actions: [Action; 20]) with scenarios {
+  set_time_limit(5m)
+  play(() => {
+    (ana, _) = invited("ana", :analyst)
+    zones = [
+      Region { name: "Home", countries: ["US"] },
+      Region { name: "North", countries: ["MX", "US"] },
+    ]
+    office = Office {
+      members: [on_new_team("sam", "Seating"), on_new_team("cy", "Chassis")],
+      region_ids: zones.map(region => ana.send(Server.regions.add(region))),
+      ana,
+    }
+
+    var model = Model {
+      plans: Team.all.map(team => Plan {
+        id: add_assembly(office.members[Int(team)], team.name, june(3)),
+      }),
+    }
+
+    for action in opening { office.act(edit model, action) }
+    for action in actions {
+      office.act(edit model, action)
+      for team in Team.all { office.check_reports(model, team) }
+      for scope in owed.Scope.all { office.check_worklist(model, scope) }
+    }
+  })
+}
