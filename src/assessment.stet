@@ -111,6 +111,9 @@ pub fn Dossier.fewest(self, day: Date) -> List<Line> {
 // For an assembly that passes on `day`, the last day to which its shipping could slip. A pass can
 // only end when a statement does.
 pub fn Dossier.passes_through(self, day: Date) -> Date? {
+  // The page says that the target is reached whenever there's such a day.
+  claim (result is not none) == (@due_verdict(day) is :passes)
+
   if @verdict(day) is not :passes { return none }
   expiries = @parts.flat_map(filed => filed.statements.map(statement => statement.declared.expires))
   var previous: Date? = none

@@ -97,6 +97,8 @@ export query one(user: User, db: State, id: Text) -> Report {
     sums_up(result.summary, asked, facts)
       and facts.has_lines(asked.saved.details.ships_on, result.lines)
       and result.parts.map(shown => shown.part) == asked.saved.parts
+      and result.parts.map(shown => shown.finding.status.standing)
+        == result.lines.map(line => line.standing)
   }
 
   opened = access.assembly(db, user, id)
