@@ -1,3 +1,4 @@
+import tasks
 import test_tabs { css }
 import server/scenarios { TestClient }
 import ./account { signed_in }
@@ -85,5 +86,34 @@ test "a region can't take another's name, or be a target's once it's deleted" wi
     setting = Edit.of(none, some(Target { region_id, percent: 55 }))
     expect ana.send(Server.targets.set(add_assembly(sam, "Seat"), setting)) fails e
       and e.message == "That region has been deleted."
+  })
+}
+
+test "a target that's set as its region or its assembly is deleted is never left behind"
+    with scenarios {
+  play(() => {
+    ((ana, _), sam) = (invited("ana", :analyst), on_new_team("sam", "Seating"))
+    (id, region_id) = (add_assembly(sam, "Seat"), add_usmca(ana))
+    (region, version) =
+      (ana.send(Server.regions.list())[0], sam.send(Server.reports.one(id)).version)
+    target = Target { region_id, percent: 75 }
+    is_region_going = each(true, false)
+    simulate(only: [], () => {
+      replies = tasks.map_index(2, i => match (i, is_region_going) {
+        (0, _) => ana.post_call(Server.targets.set(id, Edit.of(none, some(target))))
+        (_, true) => ana.post_call(Server.regions.delete(Seen.of(region)))
+        (_, false) => sam.post_call(Server.assemblies.delete(Seen.of(version)))
+      })
+
+      statuses = replies.map(reply => reply.status())
+      target_counts = ana.send(Server.regions.list()).map(listed => listed.target_count)
+      goals = sam.send(Server.reports.all()).map(summary => summary.goal)
+      if is_region_going {
+        expect (statuses, target_counts, goals) is ([200, 400], [1], [some(_)])
+          | ([400, 200], [], [none])
+      } else {
+        expect (statuses, target_counts, goals) is ([200 | 404, 200], [0], [])
+      }
+    })
   })
 }
