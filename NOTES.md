@@ -15,9 +15,11 @@ The brief is silent on these. Each has the answer that the app gives today.
 3. The statements that are listed as the fewest would carry the assembly to its target, and no shorter list would.
 4. Only analysts record and withdraw statements, set targets and define regions.
 5. A statement is never altered or erased. It can be withdrawn once, and the record says who did each.
-6. Only its team and the analysts can see an assembly or its costs.
+6. Only its team and the analysts can see an assembly, its costs or its target, or tell that it exists.
 7. Only its team can change an assembly.
 8. Only admins decide who is on a team.
+9. No two statements on file for a part are twins, or name different countries for the same day.
+10. A team is never removed, and nor is a region that a target uses. A target goes with its assembly.
 
 | | Sees | Does |
 |-|-|-|
@@ -34,7 +36,7 @@ Anyone who is put on a team can also do what its members can.
 - A shipping date can't be set in the past, by the date in UTC, since that could revive an expired statement.
 - Suppliers and part numbers match whatever their case and extra spaces, but not otherwise. An assembly lists each supplier's part once, and has at most 500.
 - An assembly's costs are all in one currency, to four decimal places. Changing the currency converts nothing.
-- A statement is refused if it's already on file, or if one on file names another country for any of its days. To correct one, withdraw it and record it again.
+- Two statements for a part are twins if they have the same country and dates, whatever their references. To correct one, withdraw it and record it again.
 - When several lists are equally short, the one with the costliest parts is shown. Of parts that cost the same, it takes the one that was listed first.
 - The register says "Expires soon" from 60 days before a statement's expiry date.
 - The app sends nothing to suppliers. An analyst marks a statement as asked for, and any statement that's then recorded for that part clears the mark.
@@ -42,4 +44,4 @@ Anyone who is put on a team can also do what its members can.
 - An import adds new parts and updates those that are listed, and removes none. If any row is wrong, nothing is saved.
 - A verdict is Passes, Not yet proven (the best possible share reaches the target) or Out of reach. There's none without both parts and a target.
 - Verdicts aren't frozen. Withdrawing a statement or editing a region changes them at once, even for a date that has passed.
-- No two teams or regions have the same name. A region can't be deleted while a target uses it, and a team can be renamed but not deleted.
+- No two teams or regions have the same name. Either can be renamed.

@@ -12,18 +12,38 @@ Open http://127.0.0.1:8081 and sign in. Invite an analyst and a team member unde
 `stet prove` checks the proofs, and `stet test --scripts` runs the tests. Those need Node 22.15 or later, Chromium and Python 3.
 
 ## What's proved
-- An assembly passes exactly when the parts that have a statement in force, naming a country in the region, reach the target with no rounding. A missing, expired, future or withdrawn statement never counts. Finding the statements, the region and the date for an assembly is only tested.
-- Given each part's cost and standing, the statements that are picked would reach the target, and no fewer would. There's no list only when all of them together fall short.
-- Rounding a share for display never moves it across the target.
-- Whatever call is made, only an analyst records or withdraws a statement, sets a target or defines a region. Only its team changes an assembly, and only an admin changes a team. A statement is never erased, and its one possible change is to be withdrawn.
-- A call can look inside a saved assembly only through one function, which lets in just its team and the analysts. That it's told the real caller, and that no reply leaks a copy, are only tested.
+The proofs trust Stet's store, and that sign-in finds the right user. They say nothing of a call that panics.
+
+**The figures**
+- A report's proven, owed and total costs come from the assembly's saved parts, all the statements recorded for each, its target's region and its shipping date. A missing, expired, future or withdrawn statement never counts as local. Which spellings name the same part is only tested.
+- Given parts and a target, the verdict is Passes exactly when the proven cost reaches the saved target with no rounding. It's Out of reach exactly when the proven and owed costs together fall short, and otherwise Not yet proven.
+- The two shares are those costs over the total, rounded down, which never moves one across the target.
+- The statements that are listed as the fewest are owed, would reach the target, and no fewer would. That also holds after "Try without", and the list then has none that was left out. There's no list only when all the rest fall short. Which of several equally short lists is shown is only tested.
+- Each step's running share is right, and it's marked "Can't pass without it" exactly when all the other statements that are still awaited would fall short.
+
+These stop at the values. That the page passes the right ones to these functions, and draws what they return, is only tested.
+
+**Who sees what**
+- A call can look inside a saved assembly only if its caller is on that team or is an analyst. Those people always get its report, and their overview leaves none out.
+- For anyone but an analyst, a reply or a refusal is the same whatever other teams' assemblies exist, and whatever their names, dates, parts, costs and targets are. That's proved for the exports that src/privacy.stet lists: every query but the list of people, and every mutation that touches an assembly or a target. The other exports, and that a new id gives nothing away, are only tested. Nothing checks how long a reply takes. Statements, and when one was asked for, aren't secret from a team that lists the part.
+
+**Saved data, whatever call is made**
+- Only an analyst records or withdraws a statement, sets a target or defines a region. Only its team changes an assembly, and only an admin changes a team or someone else's name.
+- A statement is never erased, and its one possible change is to be withdrawn. None is saved that's the twin of one on file for its part, or contradicts one.
+- A team is never removed. Every assembly's team exists, and so do every target's region and assembly.
+- No shipping date is set in the past.
+
+## What's checked at run time
+Every change is refused if it would list a part twice in an assembly, give two of its parts one id, or give two teams or two regions one name. Counting each part as one statement, and leaving out one part by its id, rest on the first two.
+
+A new release also checks the saved rows, and won't start if names repeat, statements clash, or a team, a region or an assembly that's referred to is missing.
 
 ## What's only tested
-Everything else. That includes all that the page shows, how names are matched, the worklist, the register, imports, how far a shipping date can slip, and what happens with stale screens, races, lost replies and restarts. That no assembly is backdated or lists a part twice is checked on every change.
+Everything else. That includes that a valid change is accepted and saves what was sent, all that the page shows, the worklist, the register, imports, how far a shipping date can slip, and what happens with stale screens, races, lost replies and restarts. src/scenes/model.tests compares the server with a plain model on generated calls, and src/access.tests looks for leaks through every route.
 
 ## Reading the code
-- The arithmetic is in share/content.stet and share/fewest.stet. src/evidence.stet says when a statement counts, and src/assessment.stet puts those together.
-- src/state.stet has the saved data, src/rules.stet its rules, and src/access.stet who may see it. Most other files in src/ export what the screens in site/src/ call.
+- The arithmetic is in share/content.stet, share/fewest.stet and share/trial.stet. src/evidence.stet says when a statement counts, and src/assessment.stet puts those together.
+- src/state.stet has the saved data, src/rules.stet and src/invariants.stet its rules, and src/access.stet who may see it. Most other files in src/ export what the screens in site/src/ call.
 - src/plant.tests sets up the seat whose figures the page tests in src/scenes/ read back.
 
 The page uses Stet's look, tables, dialogs, menus, tabs, toasts, comboboxes and file button. It leaves out the table's editable `grid`, since a form can show two people's conflicting edits and ask which to keep. The worklist is cards and not a grouped table, since the server sends it in pages, and a grouped table needs all of its rows.
