@@ -35,6 +35,22 @@ test "an analyst adds a region, adds a country to it, and deletes it" with scena
   })
 }
 
+test "a country that's typed in full is the one that Enter picks" with scenarios, test_tabs {
+  play(() => {
+    tab = invited("ana", :analyst).0.open_tab("/regions")
+    tab.click("New region")
+    tab.type("Name", "Partners")
+    for name in ["Netherlands", "india"] {
+      tab.type("Countries", name)
+      tab.press("enter")
+    }
+
+    tab.press("tab")
+    tab.click("Add region")
+    expect tab.texts(css(".region p")) == ["India, Netherlands"]
+  })
+}
+
 test "only an analyst defines a region or sets a target" with scenarios {
   play(() => {
     ((ana, _), sam) = (invited("ana", :analyst), on_new_team("sam", "Seating"))
