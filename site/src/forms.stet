@@ -27,11 +27,11 @@ pub fn country_option(country: Country) -> Option {
   Option { value: country, label: countries.name_of(country) }
 }
 
-// A country is also found by its code, and then comes first.
+// Enter picks the first, so a country's own code or name puts it above those that only contain it.
 pub fn countries_matching(search: Str) -> List<Option> {
-  code = search.trim().upper_ascii()
+  (code, name) = (search.trim().upper_ascii(), text_search.fold(search.trim()))
   countries.names.keys()
     .map(country => country_option(country))
-    .filter(option => option.value == code or text_search.contains(option.label, search))
-    .sorted_by(option => option.value != code)
+    .filter(option => option.value == code or text_search.contains(option.label, name))
+    .sorted_by(option => option.value != code and text_search.fold(option.label) != name)
 }
