@@ -81,6 +81,18 @@ test "parts are pasted from a spreadsheet, and a mistake in it saves none" {
   })
 }
 
+test "a price list with no descriptions leaves those that are listed" {
+  play(() => {
+    Plant { sam, seat, .. } = plant.set_up()
+    tab = sam.open_tab("/assemblies/{seat}")
+    tab.click("Import")
+    tab.type(css("textarea"), "Part number,Supplier,Quantity,Unit cost\nHT-12,Dayton Drives,1,15")
+    tab.click(css("dialog .primary"))
+    expect listed_parts(sam, seat)[7].details
+      == plant.part("HT-12", "Heater mat", "Dayton Drives", 1, 15)
+  })
+}
+
 test "a download has each part's statement, and imports again unchanged" {
   play(() => {
     Plant { sam, seat, .. } = plant.set_up()
