@@ -1,5 +1,6 @@
 import test_tabs { css }
 import server/scenarios { wait }
+import ../../share/parts { PartDetails }
 import ../main { play }
 import ../part_lists { add_parts, listed_parts }
 import ../plant { Plant }
@@ -90,6 +91,44 @@ test "a price list with no descriptions leaves those that are listed" {
     tab.click(css("dialog .primary"))
     expect listed_parts(sam, seat)[7].details
       == plant.part("HT-12", "Heater mat", "Dayton Drives", 1, 15)
+  })
+}
+
+// Every value differs from the heater mat's own.
+const new_cells: List<(Text, Text)> = [
+  ("Part number", "ht-12"),
+  ("Description", ""),
+  ("Supplier", "DAYTON DRIVES"),
+  ("Quantity", "3"),
+  ("Unit cost", "2.5000"),
+]
+
+fn cells_of(part: PartDetails) -> List<Text> {
+  [part.number, part.description, part.supplier, "{part.quantity}", "{part.unit_cost}"]
+}
+
+test "whichever column a sheet lacks, it's refused or changes just what its columns say" {
+  absent = each(0..=new_cells.size)
+  play(() => {
+    Plant { sam, seat, .. } = plant.set_up()
+    var sheet = List<(Text, Text)>()
+    var expected = listed_parts(sam, seat).map(it => cells_of(it.details))
+    is_enough = new_cells.get(absent)?.0 is none | some("Description")
+    for i, cell in new_cells {
+      if i == absent { continue }
+      sheet.push(cell)
+      if is_enough { expected[7][i] = cell.1 }
+    }
+
+    tab = sam.open_tab("/assemblies/{seat}")
+    tab.click("Import")
+    tab.type(
+      css("textarea"),
+      "{sheet.map(it => it.0).join(",")}\n{sheet.map(it => it.1).join(",")}",
+    )
+    tab.click(css("dialog .primary"))
+    expect (tab.count(css("dialog")) == 0) == is_enough
+    expect listed_parts(sam, seat).map(it => cells_of(it.details)) == expected
   })
 }
 
