@@ -1,6 +1,7 @@
 // The form that takes many parts at once, from a spreadsheet.
 import calls
 import uploads { FileButton }
+import ../../share/parts { PartDetails }
 import ../../src/part_lists
 import ../../src/reports { Report }
 import ./forms { FormButtons, FormDialog }
@@ -9,6 +10,7 @@ import ./wording
 
 pub view ImportDialog(report: Report, on.close) {
   var text = ""
+  live listed = report.parts.map(reported => reported.part.details)
   live decision = calls.deciding_on(report.version)
 
   fn load(file: File) {
@@ -19,7 +21,7 @@ pub view ImportDialog(report: Report, on.close) {
   <FormDialog title="Import parts" on.close={on.close()}>
     <form
       on.submit={
-        rows = part_sheet.read(@text) catch e { fail calls.invalid(e.reason) }
+        rows = part_sheet.read(@text, @listed) catch e { fail calls.invalid(e.reason) }
         await Server.part_lists.merge(@decision.seen, rows)
         on.close()
       }
@@ -39,16 +41,16 @@ pub view ImportDialog(report: Report, on.close) {
       >
         "Or choose a CSV file"
       </FileButton>
-      <p role="status">{preview(report, @text)}</p>
+      <p role="status">{preview(@listed, @text)}</p>
       <FormButtons submit="Import parts" on.cancel={on.close()}/>
     </form>
   </FormDialog>
 }
 
 // A mistake isn't reported until the form is sent, since the text may be half typed.
-fn preview(report: Report, text: Str) -> Text {
-  rows = part_sheet.read(text) catch _ { return "" }
-  listed = Set.of(report.parts.map(reported => reported.part.details.source()))
-  updated = rows.count(row => listed.has(row.source()))
+fn preview(listed: [PartDetails], text: Str) -> Text {
+  rows = part_sheet.read(text, listed) catch _ { return "" }
+  sources = Set.of(listed.map(part => part.source()))
+  updated = rows.count(row => sources.has(row.source()))
   "This adds {(rows.size - updated).with_noun("part", "parts")}, and updates {updated} already listed."
 }

@@ -8,14 +8,15 @@ pub const headings: List<Text> = ["Part number", "Description", "Supplier", "Qua
 
 pub data Unreadable { reason: Text }
 
-// The columns are found by their headings, and any others are ignored.
-pub fn read(text: Str) -> List<PartDetails> fails Unreadable {
-  read_rows(text) catch csv.ParseError(e) {
+// The columns are found by their headings, and any others are ignored. If there's none for
+// descriptions, a part that's `listed` keeps its own.
+pub fn read(text: Str, listed: [PartDetails]) -> List<PartDetails> fails Unreadable {
+  read_rows(text, listed) catch csv.ParseError(e) {
     fail Unreadable { reason: "Line {e.line}: {e.kind.message()}." }
   }
 }
 
-fn read_rows(text: Str) -> List<PartDetails> {
+fn read_rows(text: Str, listed: [PartDetails]) -> List<PartDetails> {
   var reader = csv.named_reader(text, csv.guess_separator(text)), rows = List<PartDetails>()
   reader.rename_columns(name => naming.key(name))
   while reader.next() {
@@ -28,7 +29,9 @@ fn read_rows(text: Str) -> List<PartDetails> {
     fail Unreadable { reason: "There are no parts below the headings." }
   }
 
-  rows
+  if reader.names.has("description") { return rows }
+  descriptions = Map.of(listed, part => (part.source(), part.description))
+  rows.map(row => PartDetails { ..row, description: descriptions.get(row.source()) else "" })
 }
 
 // A cost such as 1,250 is refused, since its comma could mean either of two things.
