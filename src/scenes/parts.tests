@@ -150,3 +150,14 @@ test "a download has each part's statement, and imports again unchanged" {
     expect tab.count(css("dialog")) == 0 and listed_parts(sam, seat) == before
   })
 }
+
+test "a download is marked so that Excel keeps its accents and its part numbers" {
+  play(() => {
+    Plant { sam, seat, .. } = plant.set_up()
+    add_parts(sam, seat, [plant.part("SEP-12", "Separator", "Acme", 1, 1)])
+    tab = sam.open_tab("/assemblies/{seat}")
+    tab.click("Download")
+    file = tab.downloads()[0].body
+    expect (file.starts_with("\u{feff}Part number,"), file.contains("\n'SEP-12,")) == (true, true)
+  })
+}
