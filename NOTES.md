@@ -42,6 +42,7 @@ Anyone who is put on a team can also do what its members can.
 - The app sends nothing to suppliers. An analyst marks a statement as asked for, and any statement that's then recorded for that part clears the mark.
 - A team that lists a part sees its statement, and when one was asked for, even if that was for another team. It never sees who else uses the part.
 - An import adds new parts and updates those that are listed, and removes none. A sheet with no Description column leaves their descriptions, while a blank cell clears one. If any row is wrong, nothing is saved.
+- A download has a ' before each part number with a digit in it, so that a spreadsheet won't turn it into a date or a number. An import takes that off.
 - A verdict is Passes, Not yet proven (the best possible share reaches the target) or Out of reach. There's none without both parts and a target.
 - Verdicts aren't frozen. Withdrawing a statement or editing a region changes them at once, even for a date that has passed.
 - No two teams or regions have the same name. Either can be renamed.

@@ -14,7 +14,7 @@ pub fn download(report: Report) {
 }
 
 fn text_of(report: Report) -> Text {
-  var sheet = csv.Writer.for_people(',', [:words, :words, :words])
+  var sheet = csv.Writer.for_people(',', [:codes, :words, :words])
   sheet.write_row(
     part_sheet.headings + [
       "Cost ({report.summary.details.currency.code})",
@@ -40,5 +40,6 @@ fn text_of(report: Report) -> Text {
     ])
   }
 
-  sheet.take_text()
+  // Excel reads the file as UTF-8 only if it begins with this mark.
+  "\u{feff}{sheet.take_text()}"
 }

@@ -140,7 +140,7 @@ test "a download has each part's statement, and imports again unchanged" {
     tab.click("Download")
     file = tab.downloads()[0]
     expect file.text().contains(
-      "LT-904,Leather cover,León Hides,1,88.0000,88.0000,Expired by shipping,Mexico,2027-06-14,"
+      `"'LT-904","Leather cover","León Hides","1","88.0000","88.0000","Expired by shipping","Mexico","2027-06-14",""`
     )
     tab.add_file("seat.csv", "text/csv", file.body)
     tab.click("Import")
@@ -158,6 +158,6 @@ test "a download is marked so that Excel keeps its accents and its part numbers"
     tab = sam.open_tab("/assemblies/{seat}")
     tab.click("Download")
     file = tab.downloads()[0].body
-    expect (file.starts_with("\u{feff}Part number,"), file.contains("\n'SEP-12,")) == (true, true)
+    expect file.starts_with("\u{feff}Part number,") and file.contains(`"'SEP-12",`)
   })
 }
