@@ -1,8 +1,9 @@
 import calls { Edit }
 import server/scenarios { kill, start, TestClient, wait }
-import ./assemblies { details }
+import ./assemblies { add_assembly, details }
 import ./evidence { day }
 import ./main { play }
+import ./part_lists { add_parts }
 import ./plant { Plant, record_all }
 import ./regions
 import ./statements { declaration }
@@ -39,6 +40,21 @@ test "a statement covers only its own supplier's part" with scenarios {
       declaration("Dayton Drives", "MT-03", "US"),
     ])
     expect summary_for(sam, seat) == before
+  })
+}
+
+test "a part number that's pasted with a zero-width space is the part that it looks like"
+    with scenarios {
+  play(() => {
+    Plant { ana, sam, .. } = plant.set_up()
+    id = add_assembly(sam, "Bench")
+    add_parts(sam, id, [plant.part("EC-77\u{200b}", "Memory module", "Shenzhen Lumen", 1, 52)])
+    plant.set_target(ana, id, 75)
+
+    // China is on file for EC-77.
+    expect summary_for(sam, id).verdict is :out_of_reach
+    expect record_all(ana, [declaration("Shenzhen Lumen", "EC-77\u{200b}", "US")]) fails e
+      and e.message.contains("A statement on file says China")
   })
 }
 
