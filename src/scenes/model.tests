@@ -185,11 +185,14 @@ fn Office.act(self, edit model: Model, action: Action) {
   }
 }
 
+// What pasted text can carry, with one for each Day.
+const unseen: List<Text> = ["", "\u{200b}", "\u{ad}", "\u{200e}", "\u{feff}"]
+
 fn Office.record(self, edit model: Model, item: Item, origin: Origin, first: Int, last: Int) {
   supplier = item.supplier.upper_ascii().replace(" ", "  ")
-  recording = Server.statements.record(
-    declaration(supplier, item.number.lower_ascii(), origin.code, june(first), june(last))
-  )
+  number = item.number.lower_ascii().replace("-", "{unseen[first - 1]}-")
+  recording =
+    Server.statements.record(declaration(supplier, number, origin.code, june(first), june(last)))
   var clashes = model.papers.any(it => (it.item, it.first, it.last) == (item, first, last))
   for date in first..=last {
     if model.origin(item, date) is some(other) and other != origin { clashes = true }
