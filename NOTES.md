@@ -34,7 +34,7 @@ Anyone who is put on a team can also do what its members can.
 - A statement is in force on its first day and on its expiry date.
 - Shares are shown rounded down, so a near miss never looks like a pass.
 - A shipping date can't be set in the past, by the date in UTC, since that could revive an expired statement.
-- Suppliers and part numbers match whatever their case and extra spaces, but not otherwise. An assembly lists each supplier's part once, and has at most 500.
+- Suppliers and part numbers match whatever their case, extra spaces and invisible characters, but not otherwise, so a dash isn't a hyphen. An assembly lists each supplier's part once, and has at most 500.
 - An assembly's costs are all in one currency, to four decimal places. Changing the currency converts nothing.
 - Two statements for a part are twins if they have the same country and dates, whatever their references. To correct one, withdraw it and record it again.
 - When several lists are equally short, the one with the costliest parts is shown. Of parts that cost the same, it takes the one that was listed first.

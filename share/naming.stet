@@ -9,8 +9,21 @@ fn is_filled(text: Str, max_chars: Int) -> Bool {
   not unicode.trim(text).is_empty() and text.char_count() <= max_chars
 }
 
-// Ignores case and extra spaces, but nothing else, since "A-12" and "A1-2" may be different parts.
-pub fn key(name: Str) -> Text { unicode.name_key(unicode.words(name).join(" ")) }
+// Ignores case, extra spaces and invisible characters, but nothing else, since "A-12" and "A1-2"
+// may be different parts.
+pub fn key(name: Str) -> Text {
+  var visible = ""
+  for c in name.chars {
+    if not is_invisible(c) { visible.push_char(c) }
+  }
+
+  unicode.name_key(unicode.words(visible).join(" "))
+}
+
+// Pasted text can carry these, such as a zero-width space, a soft hyphen or a direction mark.
+fn is_invisible(c: Char) -> Bool {
+  unicode.is_default_ignorable(c) or (unicode.category(c) is :control and not c.is_space())
+}
 
 // One supplier's part, which is what a statement covers.
 pub type SourceKey = (Text, Text)
