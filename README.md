@@ -36,7 +36,7 @@ These stop at the values. That the page passes the right ones to these functions
 ## What's checked at run time
 Every change is refused if it would list a part twice in an assembly, give two of its parts one id, or give two teams or two regions one name. Counting each part as one statement, and leaving out one part by its id, rest on the first two.
 
-A new release also checks the saved rows, and won't start if names repeat, statements clash, or a team, a region or an assembly that's referred to is missing.
+A new release also checks the saved rows, and won't start if names or an assembly's parts repeat, statements clash, or a team, a region or an assembly that's referred to is missing. Its log names the rule and a row, which you then mend in the release before it.
 
 ## What's only tested
 Everything else. That includes that a valid change is accepted and saves what was sent, all that the page shows, the worklist, the register, imports, how far a shipping date can slip, and what happens with stale screens, races, lost replies and restarts. src/scenes/model.tests compares the server with a plain model on generated calls, and src/access.tests looks for leaks through every route.

@@ -2,8 +2,9 @@
 // from the rows that have changed. Those that are proved are inline, so that a proof can follow
 // them.
 import ../share/naming
+import ../share/parts
 import ./evidence { Statement }
-import ./state { State }
+import ./state { Assembly, State }
 
 // ## References
 
@@ -92,6 +93,12 @@ fn can_both_be_on_file(one: Statement, other: Statement) -> Bool {
 }
 
 // ## Names
+
+// The page and the worklist tell an assembly's parts apart by their ids.
+pub fn lists_each_part_once(assembly: Assembly) -> Bool {
+  ids = Set.of(assembly.parts.map(part => part.id))
+  ids.size == assembly.parts.size and parts.first_repeat(assembly.parts) is none
+}
 
 pub fn team_names_differ(before: State, after: State) -> Bool {
   after.teams.all_new_values(

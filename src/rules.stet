@@ -2,7 +2,6 @@
 // the State after it.
 import time
 import server/saved_state { Tx }
-import ../share/parts
 import ./evidence { Statement }
 import ./roles { Role }
 import ./state { Assembly, State }
@@ -33,12 +32,6 @@ pub fn only_owners_change_assemblies(before: State, after: State, tx: Tx) -> Boo
 pub fn is_backdated(earlier: Assembly?, assembly: Assembly, now: Moment) -> Bool {
   ships_on = assembly.details.ships_on
   ships_on != earlier?.details.ships_on and ships_on < time.date(now)
-}
-
-// The page and the worklist tell an assembly's parts apart by their ids.
-pub fn lists_each_part_once(assembly: Assembly) -> Bool {
-  ids = Set.of(assembly.parts.map(part => part.id))
-  ids.size == assembly.parts.size and parts.first_repeat(assembly.parts) is none
 }
 
 // A team may remove a target only by deleting its assembly.

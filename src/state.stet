@@ -155,14 +155,6 @@ pub State is saved_state.Stored {
 
     kept_dates = tx.keeps_rule("no assembly is backdated", are_timely)
     proved require kept_dates
-
-    are_distinct = assemblies.all_changes(before.assemblies, (_, _, new_row) => {
-      stored = new_row else return true
-      stored.read(private_rows.read_as(stored.owner)) is some(assembly)
-        and rules.lists_each_part_once(assembly)
-    })
-
-    tx.guard_rule("no assembly lists a part twice", are_distinct)
   }
 
   // This runs after every change too, and on all the rows when a new release starts.
@@ -190,6 +182,14 @@ pub State is saved_state.Stored {
     )
     proved require kept_statements
 
+    // As in `rules`, the rows are opened here and not in a helper.
+    are_distinct = after.assemblies.all_changes(before.assemblies, (_, _, new_row) => {
+      stored = new_row else return true
+      stored.read(private_rows.read_as(stored.owner)) is some(assembly)
+        and invariants.lists_each_part_once(assembly)
+    })
+
+    checks.guard_rule("no assembly lists a part twice", are_distinct)
     checks.guard_rule("no two teams have one name", invariants.team_names_differ(before, after))
     checks.guard_rule("no two regions have one name", invariants.region_names_differ(before, after))
 
