@@ -1,8 +1,8 @@
 #!/usr/bin/env python3
 """Runs the largest assembly that the app allows through the built server.
 
-It has 500 parts with the longest names and the highest costs, and each part's statement expires on
-a different day, which is the most work that a report can be.
+It has 500 parts with the longest names and the highest costs. Their statements are then renewed many
+times, and each expires on a different day, which is the most work for a report.
 """
 import datetime
 import http.client
@@ -16,6 +16,7 @@ import uuid
 
 PASSWORD = "a-long-password"
 PART_COUNT = 500
+RENEWAL_COUNT = 11  # as with a statement for each month of a year
 
 
 class Person:
@@ -86,6 +87,14 @@ def add_largest(ana, team_id, region_id):
     return car, rows
 
 
+def record_all(ana, rows, renewal):
+    for i, row in enumerate(rows):
+        last = renewal * PART_COUNT + i
+        part = {"supplier": row["supplier"], "part_number": row["number"]}
+        dates = {"valid_from": day(max(last - PART_COUNT + 1, 0)), "expires": day(last)}
+        ana.call("statements/record", declared=part | dates | {"country": "US"})
+
+
 def check(ana, team_id):
     region_id = ana.call("regions/add", region={"name": "Home", "countries": ["US"]})
     car, rows = add_largest(ana, team_id, region_id)
@@ -93,14 +102,19 @@ def check(ana, team_id):
     worklist = ana.call("owed/worklist", scope="everything", search="", page=1)
     assert worklist["part_count"] == PART_COUNT
 
-    for i, row in enumerate(rows):
-        part = {"supplier": row["supplier"], "part_number": row["number"]}
-        origin = {"country": "US", "valid_from": day(0), "expires": day(i)}
-        ana.call("statements/record", declared=part | origin)
-
+    record_all(ana, rows, renewal=0)
     report = ana.call("reports/one", id=car)
     assert int(report["summary"]["split"]["local"]) == PART_COUNT * 10**15
     assert report["passes_through"] == day(PART_COUNT - 5)
+
+    for renewal in range(1, RENEWAL_COUNT + 1):
+        record_all(ana, rows, renewal)
+
+    started = time.monotonic()
+    report = ana.call("reports/one", id=car)
+    seconds = time.monotonic() - started
+    assert seconds < 3, f"the report took {seconds:.1f} s"
+    assert report["passes_through"] == day((RENEWAL_COUNT + 1) * PART_COUNT - 5)
 
 
 def main():
