@@ -12,6 +12,7 @@ import re
 import subprocess
 import tempfile
 import time
+import timeit
 import uuid
 
 PASSWORD = "a-long-password"
@@ -95,6 +96,19 @@ def record_all(ana, rows, renewal):
         ana.call("statements/record", declared=part | dates | {"country": "US"})
 
 
+def time_reads(ana, car):
+    reads = {
+        "reports/all": {},
+        "reports/one": {"id": car},
+        "owed/worklist": {"scope": "everything", "search": "", "page": 1},
+        "register/list": {"query": {"sort": "supplier"}},
+    }
+    return {
+        export: min(timeit.repeat(lambda: ana.call(export, **arguments), number=1, repeat=3))
+        for export, arguments in reads.items()
+    }
+
+
 def check(ana, team_id):
     region_id = ana.call("regions/add", region={"name": "Home", "countries": ["US"]})
     car, rows = add_largest(ana, team_id, region_id)
@@ -107,13 +121,18 @@ def check(ana, team_id):
     assert int(report["summary"]["split"]["local"]) == PART_COUNT * 10**15
     assert report["passes_through"] == day(PART_COUNT - 5)
 
+    before = time_reads(ana, car)
     for renewal in range(1, RENEWAL_COUNT + 1):
         record_all(ana, rows, renewal)
 
-    started = time.monotonic()
+    # Statements pile up for good, so no read may slow down faster than they do. The factor of 3
+    # allows for sorting and for a busy machine.
+    for export, seconds in time_reads(ana, car).items():
+        growth = seconds / before[export]
+        assert growth < 3 * (RENEWAL_COUNT + 1), f"{export} took {growth:.0f} times as long"
+        assert seconds < 3, f"{export} took {seconds:.1f} s"
+
     report = ana.call("reports/one", id=car)
-    seconds = time.monotonic() - started
-    assert seconds < 3, f"the report took {seconds:.1f} s"
     assert report["passes_through"] == day((RENEWAL_COUNT + 1) * PART_COUNT - 5)
 
 
