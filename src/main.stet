@@ -19,7 +19,11 @@ import ./routes
 import ./state { database }
 
 // An export can only read a saved assembly through access.look_inside. This doesn't cover a copy.
-claim never uses private_rows.read_as except [access.look_inside, state.State.rules, state.State.invariants]
+claim never uses private_rows.read_as except [
+  access.look_inside,
+  state.State.rules,
+  state.State.invariants,
+]
 
 // And it's only called by these two, whose claims are about the user who is really calling.
 claim never uses access.look_inside except [access.assembly, access.assembly_to_change]

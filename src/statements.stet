@@ -8,7 +8,12 @@ import ./state { State }
 
 export mutation record(edit db: State, edit tx: Tx, declared: Declaration) -> Text {
   access.check_analyst(tx.role)
-  for earlier in db.statements_for(declared.source()) {
+  filed = db.statements_for(declared.source())
+  for at, earlier in filed {
+    invariant every other in filed[..at] {
+      other.withdrawal is not none or can_join(other.declared, declared)
+    }
+
     if earlier.withdrawal is none { check_against(earlier.declared, declared) }
   }
 
@@ -16,6 +21,11 @@ export mutation record(edit db: State, edit tx: Tx, declared: Declaration) -> Te
   id = tx.new_id()
   db.statements.insert(id, Statement { declared, analyst_id: tx.user_id, recorded_at: tx.now })
   id
+}
+
+spec fn can_join(earlier: Declaration, declared: Declaration) -> Bool {
+  not declared.contradicts(earlier)
+    and (declared.valid_from != earlier.valid_from or declared.expires != earlier.expires)
 }
 
 fn check_against(earlier: Declaration, declared: Declaration) {
