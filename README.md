@@ -17,6 +17,7 @@ The proofs trust Stet's store, and that sign-in finds the right user. They say n
 **The figures**
 - A report's proven, owed and total costs come from the assembly's saved parts, all the statements recorded for each, its target's region and its shipping date. A missing, expired, future or withdrawn statement never counts as local. Which spellings name the same part is only tested.
 - Given parts and a target, the verdict is Passes exactly when the proven cost reaches the saved target with no rounding. It's Out of reach exactly when the proven and owed costs together fall short, and otherwise Not yet proven.
+- A report says how far shipping can slip exactly when the verdict is Passes. The assembly would pass on every day through that date, and not on the next.
 - The two shares are those costs over the total, rounded down, which never moves one across the target.
 - The statements that are listed as the fewest are owed, would reach the target, and no fewer would. That also holds after "Try without", and the list then has none that was left out. There's no list only when all the rest fall short. Which of several equally short lists is shown is only tested.
 - Each step's running share is right, and it's marked "Can't pass without it" exactly when all the other statements that are still awaited would fall short.
@@ -39,7 +40,7 @@ Every change is refused if it would list a part twice in an assembly, give two o
 A new release also checks the saved rows, and won't start if names or an assembly's parts repeat, statements clash, or a team, a region or an assembly that's referred to is missing. Its log names the rule and a row, which you then mend in the release before it.
 
 ## What's only tested
-Everything else. That includes that a valid change is accepted and saves what was sent, all that the page shows, the worklist, the register, imports, how far a shipping date can slip, and what happens with stale screens, races, lost replies and restarts. src/scenes/model.tests compares the server with a plain model on generated calls, and src/access.tests looks for leaks through every route.
+Everything else. That includes that a valid change is accepted and saves what was sent, all that the page shows, the worklist, the register, imports, how long a read takes, and what happens with stale screens, races, lost replies and restarts. src/scenes/model.tests compares the server with a plain model on generated calls, and src/access.tests looks for leaks through every route.
 
 ## Reading the code
 - The arithmetic is in share/content.stet, share/fewest.stet and share/trial.stet. src/evidence.stet says when a statement counts, and src/assessment.stet puts those together.

@@ -5,7 +5,7 @@ import ../share/countries { Country }
 import ../share/fewest { are_fewest }
 import ../share/money { max_parts }
 import ../share/parts { Part }
-import ./evidence { Finding, is_owed, is_proven_local, Statement }
+import ./evidence { Finding, is_owed, is_proven_local, is_steady, Statement }
 
 pub data FiledPart { part: Part, statements: List<Statement> }
 
@@ -108,21 +108,100 @@ pub fn Dossier.fewest(self, day: Date) -> List<Line> {
   fewest.to_pass(@lines(day), target) else []
 }
 
-// For an assembly that passes on `day`, the last day to which its shipping could slip. A pass can
-// only end when a statement does.
+// ## How far shipping can slip
+
+spec fn Dossier.passes_on_all(self, first: Date, last: Date) -> Bool {
+  first <= last and every day: Date {
+    if first <= day <= last { @due_verdict(day) is :passes }
+  }
+}
+
+// For an assembly that passes on `day`, the last day to which its shipping could slip.
 pub fn Dossier.passes_through(self, day: Date) -> Date? {
   // The page says that the target is reached whenever there's such a day.
   claim (result is not none) == (@due_verdict(day) is :passes)
-
-  if @verdict(day) is not :passes { return none }
-  expiries = @parts.flat_map(filed => filed.statements.map(statement => statement.declared.expires))
-  var previous: Date? = none
-  for expiry in expiries.filter(it => it >= day).sorted() {
-    if previous == expiry { continue }
-    next_day = expiry.plus_days(1) else return expiry
-    if @verdict(next_day) is not :passes { return expiry }
-    previous = expiry
+  claim if result is some(last) { @passes_on_all(day, last) }
+  claim if result is some(last) and last.plus_days(1) is some(next) {
+    @due_verdict(next) is not :passes
   }
 
-  panic("nothing passes after its last statement has expired")
+  var timeline = Timeline(self, day), last_pass: Date? = none
+  while timeline.passes(self) {
+    invariant timeline.follows(self)
+    invariant if last_pass is some(last) {
+      @passes_on_all(day, last) and last.plus_days(1) == timeline.day
+    } else {
+      timeline.day == day
+    }
+
+    last = timeline.steady.min() else panic("nothing passes with no parts")
+    prove every later: Date {
+      if timeline.day <= later <= last { @due_verdict(later) is :passes }
+    } by {
+      same_verdict(self, timeline, later)
+    }
+
+    if last_pass is some(earlier) {
+      proof no_day_between(earlier, timeline.day)
+    }
+
+    prove @passes_on_all(day, last)
+    next = last.plus_days(1) else return last
+    timeline.move_to(self, next)
+    last_pass = last
+  }
+
+  last_pass
+}
+
+// A dossier's lines on one day, and the day through which each is sure to stay as it is. Examining
+// every part again for each later day would take seconds.
+data Timeline { day: Date, lines: List<Line>, steady: List<Date> }
+
+spec fn Timeline.follows(self, dossier: Dossier) -> Bool {
+  dossier.has_lines(@day, @lines)
+    and @steady.size == dossier.parts.size
+    and every i, filed in dossier.parts { is_steady(filed.statements, @day, @steady[i]) }
+}
+
+fn Timeline.new(dossier: Dossier, day: Date) -> Timeline {
+  claim result.follows(dossier) and result.day == day
+
+  steady = dossier.parts.map(filed => evidence.steady_through(filed.statements, day))
+  Timeline { day, lines: dossier.lines(day), steady }
+}
+
+fn Timeline.passes(self, dossier: Dossier) -> Bool {
+  proved require @follows(dossier)
+  claim result == (dossier.due_verdict(@day) is :passes)
+
+  prove @lines == dossier.lines(@day)
+  content.verdict(@lines, dossier.target) is :passes
+}
+
+fn Timeline.move_to(edit self, dossier: Dossier, later: Date) {
+  proved require @follows(dossier) and @day <= later
+  claim @follows(dossier) and @day == later
+
+  for i, filed in dossier.parts {
+    if later <= @steady[i] { continue }
+    @lines[i].standing = dossier.finding(filed, later).status.standing
+    @steady[i] = evidence.steady_through(filed.statements, later)
+  }
+
+  @day = later
+}
+
+proof fn same_verdict(dossier: Dossier, timeline: Timeline, later: Date) {
+  require timeline.follows(dossier) and timeline.day <= later
+  require every last in timeline.steady { later <= last }
+  claim dossier.due_verdict(later) == dossier.due_verdict(timeline.day)
+
+  prove dossier.has_lines(later, timeline.lines)
+  prove dossier.lines(later) == dossier.lines(timeline.day)
+}
+
+proof fn no_day_between(day: Date, next: Date) {
+  require day.plus_days(1) == next
+  claim day < next and every other: Date { other <= day or next <= other }
 }

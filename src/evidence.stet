@@ -106,6 +106,34 @@ fn explain_gap(on_file: [Declaration], day: Date) -> Finding {
   }
 }
 
+const end_of_calendar = Date { year: 9999, month: 12, day: 31 }
+
+// Whether the same statements are in force on every day from `first` through `last`.
+pub spec fn is_steady(statements: [Statement], first: Date, last: Date) -> Bool {
+  first <= last and every day: Date {
+    if first <= day <= last {
+      every statement in statements { is_in_force(statement, day) == is_in_force(statement, first) }
+    }
+  }
+}
+
+// The last day before one of these statements begins or ends, from `day` on.
+pub fn steady_through(statements: [Statement], day: Date) -> Date {
+  claim is_steady(statements, day, result)
+
+  var last = end_of_calendar
+  for statement in statements {
+    Declaration { valid_from, expires, .. } = statement.declared
+    if day < valid_from {
+      last = min(last, valid_from.plus_days(-1) else panic("`day` is earlier"))
+    } else if day <= expires {
+      last = min(last, expires)
+    }
+  }
+
+  last
+}
+
 // Whether two statements for one part name different countries for some day.
 pub fn Declaration.contradicts(self, other: Declaration) -> Bool {
   @country != other.country and @valid_from <= other.expires and other.valid_from <= @expires

@@ -96,6 +96,7 @@ export query one(user: User, db: State, id: Text) -> Report {
     facts = dossier_of(db, asked)
     sums_up(result.summary, asked, facts)
       and facts.has_lines(asked.saved.details.ships_on, result.lines)
+      and result.passes_through == facts.passes_through(asked.saved.details.ships_on)
       and result.parts.map(shown => shown.part) == asked.saved.parts
       and result.parts.map(shown => shown.finding.status.standing)
         == result.lines.map(line => line.standing)

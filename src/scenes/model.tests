@@ -1,6 +1,6 @@
 // Runs generated calls on the server and on a plain model of NOTES.md, and compares what each team
 // and the analyst are sent. This covers what the proofs don't: that a valid call is accepted and
-// saves what was sent, how names are matched, how far a date can slip, and the worklist.
+// saves what was sent, how names are matched, and the worklist.
 import calls { Edit, Seen }
 import time { Date }
 import server/scenarios { kill, start, TestClient }
