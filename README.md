@@ -26,7 +26,8 @@ These stop at the values. That the page passes the right ones to these functions
 
 **Who sees what**
 - A call can look inside a saved assembly only if its caller is on that team or is an analyst. Those people always get its report, and their overview leaves none out.
-- For anyone but an analyst, a reply or a refusal is the same whatever other teams' assemblies exist, and whatever their names, dates, parts, costs and targets are. That's proved for the exports that src/privacy.stet lists: every query but the list of people, and every mutation that touches an assembly or a target. The other exports, and that a new id gives nothing away, are only tested. Nothing checks how long a reply takes. Statements, and when one was asked for, aren't secret from a team that lists the part.
+- For anyone but an analyst, a reply or a refusal is the same whatever other teams' assemblies exist, and whatever their names, dates, parts, costs and targets are. That's proved for the exports that src/privacy.stet lists: every query but the list of people, and every mutation that touches an assembly or a target. Made by anyone but an analyst, those mutations also save nothing that would let a later call tell. The other exports, and that a new id gives nothing away, are only tested.
+- That leaves out what an analyst's calls save, and how long a reply takes. Both give something away, as NOTES.md's open questions say: statements and the date that one was asked for aren't secret from a team that lists the part.
 
 **Saved data, whatever call is made**
 - Only an analyst records or withdraws a statement, sets a target or defines a region. Only its team changes an assembly, and only an admin changes a team or someone else's name.

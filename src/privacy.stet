@@ -8,6 +8,7 @@ import ../share/parts { Part, PartDetails }
 import ./access
 import ./account
 import ./assemblies { Version }
+import ./invariants { has_no_loose_ends }
 import ./owed { Scope }
 import ./part_lists
 import ./regions { ListedRegion }
@@ -201,7 +202,8 @@ pub fn suppliers_keep_secrets(one: State, other: State, user: User) -> ProofOnly
 }
 
 // ## Mutations
-// These are all that read or write an assembly or a target.
+// These are all that read or write an assembly or a target. Each also leaves the worlds differing
+// only in secrets, so it saves none where a later call would show it.
 
 pub data Worlds { one: State, one_tx: Tx, other: State, other_tx: Tx }
 
@@ -220,13 +222,18 @@ pub fn add_keeps_secrets(edit worlds: Worlds, team_id: Text, details: Details) -
   proved require worlds.differ_in_secrets()
   claim result
 
+  // Otherwise the new assembly could come upon a target that had been left under its id.
+  claim if has_no_loose_ends(old worlds.one) and has_no_loose_ends(old worlds.other) {
+    worlds.differ_in_secrets()
+  }
+
   worlds.agree((db, tx) => assemblies.add(edit db, edit tx, team_id, details))
 }
 
 pub fn update_keeps_secrets(edit worlds: Worlds, id: Text, change: Edit<Details>) -> ProofOnly<Bool>
     fails nothing {
   proved require worlds.differ_in_secrets()
-  claim result
+  claim result and worlds.differ_in_secrets()
 
   worlds.agree((db, tx) => assemblies.update(edit db, edit tx, id, change))
 }
@@ -234,7 +241,7 @@ pub fn update_keeps_secrets(edit worlds: Worlds, id: Text, change: Edit<Details>
 pub fn delete_keeps_secrets(edit worlds: Worlds, seen: Seen<Version>) -> ProofOnly<Bool>
     fails nothing {
   proved require worlds.differ_in_secrets()
-  claim result
+  claim result and worlds.differ_in_secrets()
 
   worlds.agree((db, tx) => assemblies.delete(edit db, edit tx, seen))
 }
@@ -245,7 +252,7 @@ pub fn add_part_keeps_secrets(
   details: PartDetails,
 ) -> ProofOnly<Bool> fails nothing {
   proved require worlds.differ_in_secrets()
-  claim result
+  claim result and worlds.differ_in_secrets()
 
   worlds.agree((db, tx) => part_lists.add(edit db, edit tx, id, details))
 }
@@ -257,7 +264,7 @@ pub fn update_part_keeps_secrets(
   change: Edit<PartDetails>,
 ) -> ProofOnly<Bool> fails nothing {
   proved require worlds.differ_in_secrets()
-  claim result
+  claim result and worlds.differ_in_secrets()
 
   worlds.agree((db, tx) => part_lists.update(edit db, edit tx, id, part_id, change))
 }
@@ -265,7 +272,7 @@ pub fn update_part_keeps_secrets(
 pub fn remove_part_keeps_secrets(edit worlds: Worlds, id: Text, seen: Seen<Part>) -> ProofOnly<Bool>
     fails nothing {
   proved require worlds.differ_in_secrets()
-  claim result
+  claim result and worlds.differ_in_secrets()
 
   worlds.agree((db, tx) => part_lists.remove(edit db, edit tx, id, seen))
 }
@@ -276,7 +283,7 @@ pub fn merge_parts_keeps_secrets(
   rows: List<PartDetails>,
 ) -> ProofOnly<Bool> fails nothing {
   proved require worlds.differ_in_secrets()
-  claim result
+  claim result and worlds.differ_in_secrets()
 
   worlds.agree((db, tx) => part_lists.merge(edit db, edit tx, seen, rows))
 }
@@ -287,7 +294,7 @@ pub fn set_target_keeps_secrets(
   change: Edit<Target?>,
 ) -> ProofOnly<Bool> fails nothing {
   proved require worlds.differ_in_secrets()
-  claim result
+  claim result and worlds.differ_in_secrets()
 
   worlds.agree((db, tx) => targets.set(edit db, edit tx, id, change))
 }
@@ -298,7 +305,7 @@ pub fn update_region_keeps_secrets(
   change: Edit<Region>,
 ) -> ProofOnly<Bool> fails nothing {
   proved require worlds.differ_in_secrets()
-  claim result
+  claim result and worlds.differ_in_secrets()
 
   worlds.agree((db, tx) => regions.update(edit db, edit tx, id, change))
 }
@@ -306,7 +313,7 @@ pub fn update_region_keeps_secrets(
 pub fn delete_region_keeps_secrets(edit worlds: Worlds, seen: Seen<ListedRegion>) -> ProofOnly<Bool>
     fails nothing {
   proved require worlds.differ_in_secrets()
-  claim result
+  claim result and worlds.differ_in_secrets()
 
   worlds.agree((db, tx) => regions.delete(edit db, edit tx, seen))
 }
