@@ -3,11 +3,21 @@
 ## Open questions
 The brief is silent on these. Each has the answer that the app gives today.
 
+### To settle before a release
+Each of these lets some harm through, and no rule stops it.
+
+- **What happens once a shipping date has gone by?** Nothing, since the app doesn't know what has shipped. The assembly is still judged for that date, with a warning, and its team can still rename it and change its parts. So a team can keep an old date, list new parts, and be shown Passes on statements that have since expired. What it lacks also stays at the top of the worklist for good. The alternative is to have teams mark an assembly as shipped, which would freeze it, and to give no verdict for a past date otherwise.
+- **May a team learn that others buy a part?** It can. By listing a guess at a supplier and a part number, it sees that part's statement, and when an analyst asked for one, which shows that some assembly needs it. It doesn't see whose, or any cost. The alternative is to show a statement or a mark only to the teams that an analyst chooses.
+- **May one person play both sides?** Yes. An admin isn't an analyst, but can put themselves on any team and see its costs, and the team isn't told. An analyst who is on a team can set the target and record the statements for their own assembly. The alternative is to refuse both, though an admin could still invite a second account of their own.
+- **Does a target outlast changes to its assembly?** Yes. A team can replace the name and every part, and the target still says who set it. Nothing checks that the parts and costs are the real ones. The alternative is to have an analyst confirm the target again.
+- **How many assemblies may a team keep?** Any number, and the analysts' overview and worklist read them all. The worklist runs out of memory between 750 and 1,000 assemblies of 500 owed parts, or between 100 and 200 if their names are as awkward as can be. So one member can stop it for every analyst, and only that team can delete them. The alternatives are a limit for each team, and putting shipped assemblies away.
+- **Does a reply's timing have to keep secrets?** It doesn't today. Someone who knows an assembly's id, such as a former member, is refused about 0.2 ms more slowly if it still exists and is large. The alternative is to look up its team without reading the row, which would narrow that but not end it.
+
+### Others
 - **What does one statement cover?** One part number from one supplier, in every assembly that uses it. A letter that covers five parts is recorded, and counted in "the fewest", as five statements.
 - **Expired as of when?** As of the assembly's shipping date, and not today. So a statement that runs out before shipping is already owed, and a verdict doesn't change just because its date has gone by.
 - **Can a lapsed statement that named a foreign country still help?** Yes. The part's origin on the shipping date is unknown, so it counts toward the best possible share. The page says what was last declared.
 - **Do labor, overhead and parts made in-house count?** Only if they're listed as parts, and then they need a statement like any other. A part is wholly local or not at all.
-- **Is an admin an analyst?** No. But admins give out roles and places on teams, their own place too, so they have to be trusted.
 
 ## Rules that always hold
 1. A part counts as local only if a statement is in force on the shipping date, and names a country in the region. One that's missing, expired, not yet valid or withdrawn never counts.
@@ -15,7 +25,7 @@ The brief is silent on these. Each has the answer that the app gives today.
 3. The statements that are listed as the fewest would carry the assembly to its target, and no shorter list would.
 4. Only analysts record and withdraw statements, set targets and define regions.
 5. A statement is never altered or erased. It can be withdrawn once, and the record says who did each.
-6. Only its team and the analysts can see an assembly, its costs or its target, or tell that it exists.
+6. Only its team and the analysts can see an assembly, its costs or its target, or tell that it exists, apart from the hints that the open questions name.
 7. Only its team can change an assembly.
 8. Only admins decide who is on a team.
 9. No two statements on file for a part are twins, or name different countries for the same day.
@@ -35,12 +45,11 @@ Anyone who is put on a team can also do what its members can.
 - Shares are shown rounded down, so a near miss never looks like a pass.
 - A shipping date can't be set in the past, by the date in UTC, since that could revive an expired statement.
 - Suppliers and part numbers match whatever their case, extra spaces and invisible characters, but not otherwise, so a dash isn't a hyphen. An assembly lists each supplier's part once, and has at most 500.
-- An assembly's costs are all in one currency, to four decimal places. Changing the currency converts nothing.
+- An assembly's costs are all in one currency, to four decimal places. Changing the currency converts nothing. In an import a point is always a decimal point, so 1.250 is never 1250.
 - Two statements for a part are twins if they have the same country and dates, whatever their references. To correct one, withdraw it and record it again.
 - When several lists are equally short, the one with the costliest parts is shown. Of parts that cost the same, it takes the one that was listed first.
 - The register says "Expires soon" from 60 days before a statement's expiry date.
 - The app sends nothing to suppliers. An analyst marks a statement as asked for, and any statement that's then recorded for that part clears the mark.
-- A team that lists a part sees its statement, and when one was asked for, even if that was for another team. It never sees who else uses the part.
 - An import adds new parts and updates those that are listed, and removes none. A sheet with no Description column leaves their descriptions, while a blank cell clears one. If any row is wrong, nothing is saved.
 - A download has a ' before each part number with a digit in it, so that a spreadsheet won't turn it into a date or a number. An import takes that off.
 - A verdict is Passes, Not yet proven (the best possible share reaches the target) or Out of reach. There's none without both parts and a target.
