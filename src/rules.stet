@@ -34,6 +34,11 @@ pub fn is_backdated(earlier: Assembly?, assembly: Assembly, now: Moment) -> Bool
   ships_on != earlier?.details.ships_on and ships_on < time.date(now)
 }
 
+// The new date has to be saved first, in a change of its own.
+pub fn changes_locked_parts(earlier: Assembly, assembly: Assembly, now: Moment) -> Bool {
+  earlier.details.ships_on < time.date(now) and assembly.parts != earlier.parts
+}
+
 // A team may remove a target only by deleting its assembly.
 pub fn only_analysts_set_goals(before: State, after: State, tx: Tx) -> Bool {
   if tx.role == Role.analyst.rank() { return true }

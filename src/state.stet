@@ -155,6 +155,16 @@ pub State is saved_state.Stored {
 
     kept_dates = tx.keeps_rule("no assembly is backdated", are_timely)
     proved require kept_dates
+
+    are_unlocked = assemblies.all_changes(before.assemblies, (_, old_row, new_row) => {
+      (some(was), some(stored)) = (old_row, new_row) else return true
+      was.read(private_rows.read_as(was.owner)) is some(earlier)
+        and stored.read(private_rows.read_as(stored.owner)) is some(assembly)
+        and not rules.changes_locked_parts(earlier, assembly, tx.now)
+    })
+
+    kept_parts = tx.keeps_rule("no part changes after its shipping date", are_unlocked)
+    proved require kept_parts
   }
 
   // This runs after every change too, and on all the rows when a new release starts.

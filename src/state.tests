@@ -90,6 +90,33 @@ test "no assembly lists a part twice, or is backdated" {
     == (days >= 0 and second_number == "A-2")
 }
 
+// `days` counts from today.
+fn seat_with(days: Int, numbers: [Text], name: Name = "Seat") -> Private<Assembly> {
+  Private("seating", Assembly {
+    details: Details { name, ships_on: time.date(Moment.epoch() + 24h * days) },
+    parts: numbers.map(number => parts.Part {
+      id: number,
+      details: parts.PartDetails { number, supplier: "Acme", unit_cost: 1 },
+    }),
+  })
+}
+
+test "no part changes after its shipping date, even in a change that moves the date" {
+  days = each(-1, 0, 1)
+  var before = sample_state()
+  before.assemblies.put("seat", seat_with(days, ["A-1"]))
+  numbers: List<Text> = each([], ["A-1"], ["a-1"], ["A-1", "A-2"])
+  changed = seat_with(each(days, 9), numbers, "Bench")
+  expect broken_rule("sam", before: before, db => db.assemblies.put("seat", changed))
+    == if days < 0 and numbers != ["A-1"] {
+      "no part changes after its shipping date"
+    } else {
+      none
+    }
+
+  expect broken_rule("sam", before: before, delete_seat) is none
+}
+
 test "no two parts of an assembly have one id" {
   details = Details { name: "Seat", ships_on: time.date(Moment.epoch()) }
   listed = ["A-1", "A-2"].map(number => parts.Part {
