@@ -6,7 +6,6 @@ The brief is silent on these. Each has the answer that the app gives today.
 ### To settle before a release
 Each of these lets some harm through, and no rule stops it.
 
-- **What happens once a shipping date has gone by?** Nothing, since the app doesn't know what has shipped. The assembly is still judged for that date, with a warning, and its team can still rename it and change its parts. So a team can keep an old date, list new parts, and be shown Passes on statements that have since expired. What it lacks also stays at the top of the worklist for good. The alternative is to have teams mark an assembly as shipped, which would freeze it, and to give no verdict for a past date otherwise.
 - **May a team learn that others buy a part?** It can. By listing a guess at a supplier and a part number, it sees that part's statement, and when an analyst asked for one, which shows that some assembly needs it. It doesn't see whose, or any cost. The alternative is to show a statement or a mark only to the teams that an analyst chooses.
 - **May one person play both sides?** Yes. An admin isn't an analyst, but can put themselves on any team and see its costs, and the team isn't told. An analyst who is on a team can set the target and record the statements for their own assembly. The alternative is to refuse both, though an admin could still invite a second account of their own.
 - **Does a target outlast changes to its assembly?** Yes. A team can replace the name and every part, and the target still says who set it. Nothing checks that the parts and costs are the real ones. The alternative is to have an analyst confirm the target again.
@@ -30,6 +29,7 @@ Each of these lets some harm through, and no rule stops it.
 8. Only admins decide who is on a team.
 9. No two statements on file for a part are twins, or name different countries for the same day.
 10. A team is never removed, and nor is a region that a target uses. A target goes with its assembly.
+11. An assembly's parts never change while its shipping date is in the past, by the date in UTC.
 
 | | Sees | Does |
 |-|-|-|
@@ -44,6 +44,7 @@ Anyone who is put on a team can also do what its members can.
 - A statement is in force on its first day and on its expiry date.
 - Shares are shown rounded down, so a near miss never looks like a pass.
 - A shipping date can't be set in the past, by the date in UTC, since that could revive an expired statement.
+- Parts can be added, edited, removed and imported through the shipping day itself. After it they're locked until the team moves the date to today or later. It can still edit the other details, download the parts or delete the assembly.
 - Suppliers and part numbers match whatever their case, extra spaces and invisible characters, but not otherwise, so a dash isn't a hyphen. An assembly lists each supplier's part once, and has at most 500.
 - An assembly's costs are all in one currency, to four decimal places. Changing the currency converts nothing. In an import a point is always a decimal point, so 1.250 is never 1250.
 - Two statements for a part are twins if they have the same country and dates, whatever their references. To correct one, withdraw it and record it again.
@@ -53,5 +54,5 @@ Anyone who is put on a team can also do what its members can.
 - An import adds new parts and updates those that are listed, and removes none. A sheet with no Description column leaves their descriptions, while a blank cell clears one. If any row is wrong, nothing is saved.
 - A download has a ' before each part number with a digit in it, so that a spreadsheet won't turn it into a date or a number. An import takes that off.
 - A verdict is Passes, Not yet proven (the best possible share reaches the target) or Out of reach. There's none without both parts and a target.
-- Verdicts aren't frozen. Withdrawing a statement or editing a region changes them at once, even for a date that has passed.
+- Verdicts aren't frozen. Recording or withdrawing a statement, or editing a region, changes them at once, even for a date that has passed.
 - No two teams or regions have the same name. Either can be renamed.

@@ -64,6 +64,8 @@ fieldset[name=code] { display: contents }
 .legend li { margin: 0 }
 .legend b { color: var(--foreground) }
 .legend li:last-child { margin-inline-start: auto }
+.locked { display: flex; align-items: center; gap: .5rem; max-width: none }
+.locked svg { flex: none }
 .trial { padding: .5rem .75rem; border-radius: var(--radius); background: var(--muted) }
 .steps { display: grid; gap: .5rem; padding: 0; list-style: none; counter-reset: step }
 .steps > li {

@@ -1,7 +1,7 @@
 // How a team adds, changes and deletes its assemblies.
 import calls { Edit, Seen }
 import time
-import server/backend { Tx, User }
+import server/backend { Now, Tx, User }
 import server/private_rows { Private }
 import ./access { Opened }
 import ./state { Assembly, State }
@@ -20,6 +20,10 @@ pub fn Version.new(opened: Opened) -> Version {
 export query own_teams(user: User, db: State) -> List<OwnTeam> {
   access.team_ids(db, user).map(id => OwnTeam { id, name: db.team_name(id) })
 }
+
+// The page goes by this and not by its own clock, which may be wrong. A query that takes the time
+// is run every two seconds while it's shown, so this is kept apart from the report.
+export query today(now: Now) -> time.Date { time.date(now) }
 
 export mutation add(edit db: State, edit tx: Tx, team_id: Text, details: Details) -> Text {
   access.check_on_team(db, tx, team_id)

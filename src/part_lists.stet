@@ -1,9 +1,11 @@
 // How a team lists the parts in an assembly.
 import calls { Edit, Seen }
+import time
 import server/backend { Tx, User }
 import ../share/money { max_parts }
 import ../share/naming
 import ../share/parts { Part, PartDetails, Parts }
+import ../share/shipping
 import ./access { Opened }
 import ./assemblies { Version }
 import ./state { State }
@@ -18,7 +20,7 @@ export query suppliers(user: User, db: State) -> List<Text> {
 }
 
 export mutation add(edit db: State, edit tx: Tx, id: Text, details: PartDetails) {
-  opened = access.assembly_to_change(db, tx, id)
+  opened = open_unlocked(db, tx, id)
   save(edit db, opened, opened.saved.parts + [Part { id: tx.new_id(), details }])
 }
 
@@ -29,7 +31,7 @@ export mutation update(
   part_id: Text,
   change: Edit<PartDetails>,
 ) -> PartDetails {
-  opened = access.assembly_to_change(db, tx, id)
+  opened = open_unlocked(db, tx, id)
   var listed: List<Part> = copy opened.saved.parts
   at = position(listed, part_id)
   details = change.over(listed[at].details)
@@ -39,7 +41,7 @@ export mutation update(
 }
 
 export mutation remove(edit db: State, edit tx: Tx, id: Text, seen: Seen<Part>) {
-  opened = access.assembly_to_change(db, tx, id)
+  opened = open_unlocked(db, tx, id)
   listed = opened.saved.parts
   seen.check_unchanged(listed[position(listed, seen.value.id)])
   save(edit db, opened, listed.filter(part => part.id != seen.value.id))
@@ -47,9 +49,18 @@ export mutation remove(edit db: State, edit tx: Tx, id: Text, seen: Seen<Part>) 
 
 // Adds a spreadsheet's rows. One for a part that's already listed takes its place.
 export mutation merge(edit db: State, edit tx: Tx, seen: Seen<Version>, rows: List<PartDetails>) {
-  opened = access.assembly_to_change(db, tx, seen.value.id)
+  opened = open_unlocked(db, tx, seen.value.id)
   seen.check_unchanged(Version(opened))
   save(edit db, opened, merged(opened.saved.parts, rows, edit tx))
+}
+
+fn open_unlocked(db: State, tx: Tx, id: Str) -> Opened {
+  opened = access.assembly_to_change(db, tx, id)
+  if shipping.are_parts_locked(opened.saved.details.ships_on, time.date(tx.now)) {
+    fail calls.invalid(shipping.locked_advice)
+  }
+
+  opened
 }
 
 fn merged(listed: [Part], rows: [PartDetails], edit tx: Tx) -> List<Part> {

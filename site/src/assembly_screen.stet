@@ -18,6 +18,7 @@ import ./wording
 
 view AssemblyScreen(id: Text) at "/assemblies/{id}" in Shell {
   live report = await Server.reports.one(id)
+  live today = await Server.assemblies.today()
   live details = @report.summary.details
   var recording: Wanted? = none
 
@@ -40,7 +41,7 @@ view AssemblyScreen(id: Text) at "/assemblies/{id}" in Shell {
     </hgroup>
     <Actions report={@report}/>
   </header>
-  if @details.ships_on < wording.today {
+  if @details.ships_on < @today {
     <p class="alert warning">
       "This verdict is for a date that has passed. If the assembly has yet to ship, its team should set a new date, since statements may have expired."
     </p>
@@ -49,7 +50,7 @@ view AssemblyScreen(id: Text) at "/assemblies/{id}" in Shell {
   if @report.summary.verdict is :unproven and @report.summary.goal is some(goal) {
     <FewestList report={@report} target={goal.target.percent} on.record={record(value)}/>
   }
-  <PartsSection report={@report} on.record={record(value)}/>
+  <PartsSection report={@report} today={@today} on.record={record(value)}/>
   if @recording is some(wanted) {
     <RecordDialog wanted={wanted} on.close={@recording = none}/>
   }

@@ -2,11 +2,13 @@
 import calls
 import fields
 import icons { Icon }
+import time { Date }
 import extra/data_table { column, DataTable }
 import widgets/dialog
 import widgets/menus { Menu, MenuItem }
 import ../../share/content { Percent }
 import ../../share/parts { Part }
+import ../../share/shipping
 import ../../src/part_lists
 import ../../src/reports { Report, ReportedPart, Summary }
 import ./findings { FindingNote }
@@ -45,7 +47,9 @@ fn row_of(summary: Summary, reported: ReportedPart) -> Row {
   }
 }
 
-pub view PartsSection(report: Report, on.record: Part) {
+pub view PartsSection(report: Report, today: Date, on.record: Part) {
+  live is_locked = shipping.are_parts_locked(report.summary.details.ships_on, today)
+  live may_edit = report.may_change and not @is_locked
   var is_adding = false
   var is_importing = false
 
@@ -57,19 +61,25 @@ pub view PartsSection(report: Report, on.record: Part) {
           <Icon name={icons.download}/>"Download"
         </button>
       }
-      if report.may_change {
+      if @may_edit {
         <button class="ghost" on.click={@is_importing = true}>
           <Icon name={icons.clipboard_paste}/>"Import"
         </button>
         <button class="primary" on.click={@is_adding = true}>"New part"</button>
       }
     </header>
+    if @is_locked {
+      <p class="muted locked"><Icon name={icons.lock}/>{shipping.locked_advice}</p>
+    }
     if report.parts.is_empty() {
       <p class="empty">
-        "No parts are listed yet. The team can add them one at a time, or import a spreadsheet."
+        "No parts are listed yet."
+        if not @is_locked {
+          " The team can add them one at a time, or import a spreadsheet."
+        }
       </p>
     } else {
-      <PartTable report={report} on.record={on.record(value)}/>
+      <PartTable report={report} may_edit={@may_edit} on.record={on.record(value)}/>
     }
   </section>
   if @is_importing {
@@ -80,7 +90,7 @@ pub view PartsSection(report: Report, on.record: Part) {
   }
 }
 
-view PartTable(report: Report, on.record: Part) {
+view PartTable(report: Report, may_edit: Bool, on.record: Part) {
   live columns = [
     column("number", "Part", cell_class: "wrap", also_shows: ["description"]),
     column("supplier", "Supplier", filter: true, cell_class: "wrap"),
@@ -114,6 +124,7 @@ view PartTable(report: Report, on.record: Part) {
           "actions" => <PartMenu
             report={report}
             part={reported.part}
+            may_edit={may_edit}
             on.edit={@editing_id = row.id}
             on.record={on.record(reported.part)}
           />
@@ -127,7 +138,7 @@ view PartTable(report: Report, on.record: Part) {
   }
 }
 
-view PartMenu(report: Report, part: Part, on.edit, on.record) {
+view PartMenu(report: Report, part: Part, may_edit: Bool, on.edit, on.record) {
   live decision = calls.deciding_on(part)
 
   action remove() {
@@ -142,14 +153,16 @@ view PartMenu(report: Report, part: Part, on.edit, on.record) {
     }
   }
 
-  <Menu class="ghost icon small" aria-label="Actions for {part.details.number}">
-    view label() { <Icon name={icons.ellipsis}/> }
-    if report.may_change {
-      <MenuItem on.click={on.edit()}>"Edit part"</MenuItem>
-      <MenuItem on.click={remove()}>"Remove part"</MenuItem>
-    }
-    if report.may_record {
-      <MenuItem on.click={on.record()}>"Record a statement"</MenuItem>
-    }
-  </Menu>
+  if may_edit or report.may_record {
+    <Menu class="ghost icon small" aria-label="Actions for {part.details.number}">
+      view label() { <Icon name={icons.ellipsis}/> }
+      if may_edit {
+        <MenuItem on.click={on.edit()}>"Edit part"</MenuItem>
+        <MenuItem on.click={remove()}>"Remove part"</MenuItem>
+      }
+      if report.may_record {
+        <MenuItem on.click={on.record()}>"Record a statement"</MenuItem>
+      }
+    </Menu>
+  }
 }
