@@ -2,8 +2,9 @@
 import text_search
 import time { Date }
 import extra/data_table { Query }
-import server/backend { Tx, User }
+import server/backend { Now, Tx, User }
 import ../share/naming { Name, PartNumber, SourceKey }
+import ../share/shipping
 import ./access { Opened }
 import ./reports
 import ./state { Decided, State }
@@ -13,7 +14,7 @@ pub type Scope = deciding | everything
 
 pub data Waiting { key id: Text, name: Text, ships_on: Date, is_deciding: Bool }
 
-// `waiting` has the assemblies that lack this statement, soonest first.
+// `waiting` has the assemblies that lack this statement, most urgent first.
 pub data OwedPart {
   supplier: Name,
   key number: PartNumber,
@@ -29,13 +30,22 @@ pub data Worklist { debtors: List<Debtor>, page_count: Size, debtor_count: Int, 
 
 const page_size = 10
 
-export query worklist(user: User, db: State, scope: Scope, search: Text, page: Int) -> Worklist {
+export query worklist(
+  user: User,
+  now: Now,
+  db: State,
+  scope: Scope,
+  search: Text,
+  page: Int,
+) -> Worklist {
   access.check_analyst(user.role)
   var owed = Map<SourceKey, OwedPart>()
   assemblies = access.assemblies(db, user)
 
   // A Map keeps its order, so the most urgent parts and suppliers come first too.
-  for opened in assemblies.sorted_by(it => it.saved.details.ships_on) {
+  for opened in assemblies.sorted_by(
+    it => shipping.urgency(it.saved.details.ships_on, time.date(now))
+  ) {
     collect(db, opened, edit owed)
   }
 

@@ -1,9 +1,12 @@
 import test_tabs { css }
-import server/scenarios { wait }
+import server/scenarios { TestClient, wait }
 import ./assemblies { add_assembly }
 import ./main { play }
 import ./part_lists { add_parts }
+import ./people { invited }
 import ./plant { fill_in_statement, part, Plant }
+import ./regions { add_usmca }
+import ./teams { on_new_team }
 
 with scenarios, test_tabs
 
@@ -33,6 +36,35 @@ test "the worklist has each statement once, under its supplier, most urgent firs
     tab.click("Record LT-904")
     fill_in_statement(tab, "Mexico", "2027-12-31")
     expect tab.is_visible("There's nothing to chase here.")
+  })
+}
+
+// Adds an assembly with a target and one part.
+fn plan(analyst: TestClient, member: TestClient, name: Str, ships_on: Str, supplier: Str) {
+  id = add_assembly(member, name, ships_on)
+  add_parts(member, id, [part("X-1", "", supplier, 1, 10)])
+  plant.set_target(analyst, id, 75)
+}
+
+test "what has yet to ship leads, soonest first, and the rest follows, most recent first" {
+  scope = each("Could settle a verdict", "Everything owed")
+  play(() => {
+    ((ana, _), sam) = (invited("ana", :analyst), on_new_team("sam", "Seating"))
+    _ = add_usmca(ana)
+    plan(ana, sam, "Bench", "2027-03-02", "Acme")
+    plan(ana, sam, "Stool", "2027-03-05", "Bolt")
+    plan(ana, sam, "Door", "2027-03-11", "Elm")
+    plan(ana, sam, "Seat", "2027-06-15", "Dayton")
+    wait(24h * 10)
+    tab = ana.open_tab("/owed")
+    tab.click(scope)
+    expect tab.texts(css(".debtor h2")) == ["Elm", "Dayton", "Bolt", "Acme"]
+    plan(ana, sam, "Roof", "2027-04-01", "Acme")
+    wait(3s)
+    expect tab.texts(css(".debtor h2")) == ["Elm", "Acme", "Dayton", "Bolt"]
+    expect tab.texts(css(".waiting a")) == ["Door", "Roof", "Bench", "Seat", "Stool"]
+    tab.click("Ask Acme")
+    expect tab.has_text(css(".letter"), "X-1, valid on Mar 2, 2027 and Apr 1, 2027")
   })
 }
 

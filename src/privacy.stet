@@ -79,6 +79,7 @@ pub fn worklist_keeps_secrets(
   one: State,
   other: State,
   user: User,
+  now: Now,
   scope: Scope,
   search: Text,
   page: Int,
@@ -86,7 +87,7 @@ pub fn worklist_keeps_secrets(
   proved require differ_in_secrets(one, other, user.id, user.role)
   claim result
 
-  agree(one, other, db => owed.worklist(user, db, scope, search, page))
+  agree(one, other, db => owed.worklist(user, now, db, scope, search, page))
 }
 
 pub fn regions_keep_secrets(one: State, other: State, user: User) -> ProofOnly<Bool> fails nothing {

@@ -3,7 +3,7 @@
 // saves what was sent, how names are matched, and the worklist.
 import calls { Edit, Seen }
 import time { Date }
-import server/scenarios { kill, start, TestClient }
+import server/scenarios { kill, start, TestClient, wait }
 import ../../share/content { Percent, Split, Verdict }
 import ../assemblies { add_assembly, details }
 import ../evidence { day }
@@ -22,7 +22,7 @@ import ../../share/money
 
 type Team = seating | chassis
 type Small = Int where 1 <= it <= 4
-type Day = Int where 1 <= it <= 5  // in June
+type Day = Int where 1 <= it <= 5  // in March
 
 // Each shares its supplier or its number with another.
 table Item | supplier: Str | number: Str {
@@ -48,6 +48,7 @@ type Action =
   | record(Item, Origin, Day, Day)
   | withdraw(Small)
   | ask(Item)
+  | sleep
   | crash
 
 // ## The model
@@ -61,7 +62,15 @@ data Plan {
   goal: (Zone, Int)? = none,
 }
 
-data Model { plans: List<Plan>, papers: List<Paper> = [], asked: List<Item> = [] }
+data Model { plans: List<Plan>, papers: List<Paper> = [], asked: List<Item> = [], today: Int = 1 }
+
+fn Model.is_locked(self, team: Team) -> Bool { @plans[Int(team)].ships_on < @today }
+
+fn Model.plans_by_urgency(self) -> List<Plan> {
+  coming = @plans.filter(plan => plan.ships_on >= @today).sorted_by(it => (it.ships_on, it.id[..]))
+  gone = @plans.filter(plan => plan.ships_on < @today).sorted_by(it => (-it.ships_on, it.id[..]))
+  coming + gone
+}
 
 fn Model.origin(self, item: Item, date: Int) -> Origin? {
   @papers.first_where(paper => paper.item == item and paper.first <= date <= paper.last)?.origin
@@ -106,10 +115,10 @@ fn Model.fewest(self, plan: Plan) -> List<Item> {
 fn Model.passes_through(self, plan: Plan) -> Date? {
   var date = plan.ships_on
   while plan.is_met_by(@proven(plan, date)) { date += 1 }
-  if date == plan.ships_on { none } else { day(june(date - 1)) }
+  if date == plan.ships_on { none } else { day(march(date - 1)) }
 }
 
-fn june(date: Int) -> Text { "2027-06-{date.zero_pad(2)}" }
+fn march(date: Int) -> Text { "2027-03-{date.zero_pad(2)}" }
 
 // ## Acting on both
 
@@ -118,6 +127,23 @@ data Office { ana: TestClient, members: List<TestClient>, region_ids: List<Text>
 
 fn Office.report(self, model: Model, team: Team) -> Report {
   @members[Int(team)].send(Server.reports.one(model.plans[Int(team)].id))
+}
+
+// Each action's call comes before its change to the model, so a refusal leaves that as it was.
+fn Office.attempt(self, edit model: Model, action: Action) {
+  is_refused = match action {
+    :list(team, _, _, _, _) => model.is_locked(team)
+    :remove(team, item) =>
+      model.is_locked(team) and model.plans[Int(team)].costs.any(it => it.0 == item)
+    :ship(team, date) => date < model.today and date != model.plans[Int(team)].ships_on
+    else => false
+  }
+
+  if is_refused {
+    expect @act(edit model, action) fails e and e.kind is :invalid
+  } else {
+    @act(edit model, action)
+  }
 }
 
 fn Office.act(self, edit model: Model, action: Action) {
@@ -154,7 +180,7 @@ fn Office.act(self, edit model: Model, action: Action) {
     }
     :ship(team, date) => {
       edit plan = model.plans[Int(team)]
-      change = Edit.of(details(team.name, june(plan.ships_on)), details(team.name, june(date)))
+      change = Edit.of(details(team.name, march(plan.ships_on)), details(team.name, march(date)))
       _ = @members[Int(team)].send(Server.assemblies.update(plan.id, change))
       plan.ships_on = date
     }
@@ -167,7 +193,11 @@ fn Office.act(self, edit model: Model, action: Action) {
     :start_over(team) => {
       member = @members[Int(team)]
       member.send(Server.assemblies.delete(Seen.of(@report(model, team).version)))
-      model.plans[Int(team)] = Plan { id: add_assembly(member, team.name, june(3)) }
+      ships_on = max(3, model.today)
+      model.plans[Int(team)] = Plan {
+        id: add_assembly(member, team.name, march(ships_on)),
+        ships_on,
+      }
     }
     :record(item, origin, one, other) =>
       @record(edit model, item, origin, min(one, other), max(one, other))
@@ -177,6 +207,11 @@ fn Office.act(self, edit model: Model, action: Action) {
     :ask(item) => {
       @ana.send(Server.owed.mark_asked(item.supplier.lower_ascii(), [item.number]))
       model.asked.push(item)
+    }
+    :sleep => {
+      days = if model.today == 1 { 2 } else { 1 }  // so that most runs reach a shipping date
+      wait(24h * days)
+      model.today += days
     }
     :crash => {
       kill()
@@ -192,7 +227,7 @@ fn Office.record(self, edit model: Model, item: Item, origin: Origin, first: Int
   supplier = item.supplier.upper_ascii().replace(" ", "  ")
   number = item.number.lower_ascii().replace("-", "{unseen[first - 1]}-")
   recording =
-    Server.statements.record(declaration(supplier, number, origin.code, june(first), june(last)))
+    Server.statements.record(declaration(supplier, number, origin.code, march(first), march(last)))
   var clashes = model.papers.any(it => (it.item, it.first, it.last) == (item, first, last))
   for date in first..=last {
     if model.origin(item, date) is some(other) and other != origin { clashes = true }
@@ -225,16 +260,24 @@ fn Office.check_reports(self, model: Model, team: Team) {
 }
 
 fn Office.check_worklist(self, model: Model, scope: owed.Scope) {
-  var expected = List<Text>()
-  for plan in model.plans {
+  var needs = List<(Item, Text)>()
+  for plan in model.plans_by_urgency() {
     for (item, _) in model.owed(plan) {
       is_deciding = model.fewest(plan).has(item)
       is_wanted = scope is :everything or model.plans.any(other => model.fewest(other).has(item))
       if is_wanted {
-        expected.push("{item.supplier} {item.number} {plan.id} {is_deciding}")
+        needs.push((item, "{item.supplier} {item.number} {plan.id} {is_deciding}"))
       }
     }
   }
+
+  // A supplier, and each of its parts, goes where it's first needed.
+  expected = needs.sorted_by(
+    ((item, _)) => (
+      needs.find_where(it => it.0.supplier == item.supplier) else panic("it's there"),
+      needs.find_where(it => it.0 == item) else panic("it's there"),
+    )
+  )
 
   var listed = List<Text>()
   for debtor in @ana.send(Server.owed.worklist(scope, "", 1)).debtors {
@@ -243,7 +286,7 @@ fn Office.check_worklist(self, model: Model, scope: owed.Scope) {
     }
   }
 
-  expect listed.sorted() == expected.sorted()
+  expect listed == expected.map(it => it.1)
 }
 
 // The opening calls give each run something to judge from its start.
@@ -274,13 +317,13 @@ test "the server agrees with a plain model" (actions: [Action; 20]) with scenari
 
     var model = Model {
       plans: Team.all.map(team => Plan {
-        id: add_assembly(office.members[Int(team)], team.name, june(3)),
+        id: add_assembly(office.members[Int(team)], team.name, march(3)),
       }),
     }
 
     for action in opening { office.act(edit model, action) }
     for action in actions {
-      office.act(edit model, action)
+      office.attempt(edit model, action)
       for team in Team.all { office.check_reports(model, team) }
       for scope in owed.Scope.all { office.check_worklist(model, scope) }
     }
