@@ -5,64 +5,12 @@ It has 500 parts with the longest names and the highest costs. Their statements 
 times, and each expires on a different day, which is the most work for a report.
 """
 import datetime
-import http.client
-import json
-import os
-import re
-import subprocess
-import tempfile
-import time
 import timeit
-import uuid
 
-PASSWORD = "a-long-password"
+from support import portal
+
 PART_COUNT = 500
 RENEWAL_COUNT = 11  # as with a statement for each month of a year
-
-
-class Person:
-    def __init__(self):
-        self.cookie = ""
-
-    def call(self, export, **arguments):
-        connection = http.client.HTTPConnection("127.0.0.1", int(os.environ["PORT"]), timeout=30)
-        headers = {
-            "content-type": "application/json",
-            "cookie": self.cookie,
-            "idempotency-key": str(uuid.uuid4()),
-        }
-        body = json.dumps(arguments, ensure_ascii=False).encode()
-        connection.request("POST", f"/_calls/{export}", body, headers)
-        reply = connection.getresponse()
-        text = reply.read()
-        assert reply.status == 200, (export, reply.status, text)
-        self.cookie = reply.getheader("set-cookie", self.cookie).split(";")[0]
-        return json.loads(text)
-
-
-def eventually(attempt):
-    for _ in range(300):
-        try:
-            return attempt()
-        except (ConnectionError, IndexError):
-            time.sleep(0.1)
-    return attempt()
-
-
-def signed_in(email):
-    person = Person()
-    person.call("account/sign_in", email=email, password=PASSWORD)
-    return person
-
-
-def analyst_on_a_team(log_path):
-    admin = eventually(lambda: signed_in("admin@example.com"))
-    admin.call("people/invite", name="Ana", email="ana@example.com", role="analyst")
-    code = eventually(lambda: re.findall(r"/reset#([\w.-]+)", open(log_path).read())[0])
-    Person().call("reset/set_password", code=code, password=PASSWORD)
-    team_id = admin.call("teams/add", name="Body")
-    admin.call("teams/add_member", id=team_id, person_id=admin.call("people/list")[1]["id"])
-    return signed_in("ana@example.com"), team_id
 
 
 def day(offset):
@@ -136,22 +84,6 @@ def check(ana, team_id):
     assert report["passes_through"] == day((RENEWAL_COUNT + 1) * PART_COUNT - 5)
 
 
-def main():
-    with tempfile.TemporaryDirectory() as folder, open(f"{folder}/log", "w") as log:
-        settings = {
-            "DATA": f"{folder}/data",
-            "SMTP": "log",
-            "ADMIN_EMAIL": "admin@example.com",
-            "ADMIN_PASSWORD": PASSWORD,
-        }
-        program = os.environ["PROGRAM"]
-        server = subprocess.Popen(program, env=os.environ | settings, stdout=log, stderr=log)
-        try:
-            check(*analyst_on_a_team(log.name))
-        finally:
-            server.terminate()
-            server.wait()
-
-
 if __name__ == "__main__":
-    main()
+    with portal.serving() as (admin, ana):
+        check(ana, portal.add_team(admin, "Body"))
