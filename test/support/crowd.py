@@ -1,0 +1,81 @@
+"""Fills the server with teams that keep all that they may, and opens the analysts' screens."""
+import dataclasses
+import time
+
+from . import portal
+
+MAX_ASSEMBLIES = 200  # for each team
+PART_COUNT = 500  # for each assembly
+AWKWARD = "\U0001d160"  # It takes four bytes, and twelve in a name's key.
+
+
+@dataclasses.dataclass
+class Crowd:
+    """The assemblies take turns through `parts` different parts, which `suppliers` share evenly."""
+
+    assemblies: int
+    parts: int
+    suppliers: int
+    padding: str = ""  # fills each name to its full length
+
+    def padded(self, text, length):
+        return text + self.padding * (length - len(text))
+
+    def row(self, part):
+        return {
+            "number": self.padded(f"P{part}.", 40),
+            "description": self.padded("Part", 120),
+            "supplier": self.padded(f"S{part % self.suppliers}.", 80),
+            "unit_cost": 1,
+        }
+
+    def add_to(self, admin, ana):
+        region_id = ana.call("regions/add", region={"name": "Home", "countries": ["US"]})
+        target = {"was": None, "now": {"region_id": region_id, "percent": 75}}
+        for i in range(self.assemblies):
+            if i % MAX_ASSEMBLIES == 0:
+                team_id = portal.add_team(admin, f"Team {i}")
+            details = {"name": self.padded(f"A{i}.", 80), "ships_on": f"{3000 + i}-01-01"}
+            id = ana.call("assemblies/add", team_id=team_id, details=details)
+            rows = [self.row((i * PART_COUNT + j) % self.parts) for j in range(PART_COUNT)]
+            ana.call("part_lists/merge", seen={"id": id, "revision": 1}, rows=rows)
+            ana.call("targets/set", id=id, change=target)
+
+
+def read(ana, export, **arguments):
+    start = time.monotonic()
+    reply = ana.call(export, **arguments)
+    seconds = time.monotonic() - start
+    print(f"  {seconds:.2f} s for {export} {arguments}", flush=True)
+    return reply
+
+
+def worklist(ana, scope="everything", search="", page=1):
+    return read(ana, "owed/worklist", scope=scope, search=search, page=page)
+
+
+def check_screens(crowd, ana):
+    summaries = read(ana, "reports/all")
+    assert [it["fewest_count"] for it in summaries] == [375] * crowd.assemblies
+
+    owed = worklist(ana)
+    assert (owed["part_count"], owed["debtor_count"]) == (crowd.parts, crowd.suppliers)
+
+    # The parts all cost the same, so each assembly's fewest are the first 375 that it lists.
+    deciding = {
+        (i * PART_COUNT + j) % crowd.parts for i in range(len(summaries)) for j in range(375)
+    }
+    assert worklist(ana, "deciding")["part_count"] == len(deciding)
+
+    last = crowd.row(crowd.parts - 1)
+    [found] = worklist(ana, search=last["number"])["debtors"]
+    assert [part["number"] for part in found["parts"]] == [last["number"]]
+
+    assert last["supplier"] in read(ana, "part_lists/suppliers")
+
+
+def check(crowd):
+    print(ascii(crowd), flush=True)
+    with portal.serving() as (admin, ana):
+        crowd.add_to(admin, ana)
+        check_screens(crowd, ana)
