@@ -1,5 +1,6 @@
 """Fills the server with teams that keep all that they may, and opens the analysts' screens."""
 import dataclasses
+import json
 import time
 
 from . import portal
@@ -7,6 +8,7 @@ from . import portal
 MAX_ASSEMBLIES = 200  # for each team
 PART_COUNT = 500  # for each assembly
 AWKWARD = "\U0001d160"  # It takes four bytes, and twelve in a name's key.
+MAX_REPLY_BYTES = 2_000_000  # More than this would stall the page.
 
 
 @dataclasses.dataclass
@@ -46,7 +48,9 @@ def read(ana, export, **arguments):
     start = time.monotonic()
     reply = ana.call(export, **arguments)
     seconds = time.monotonic() - start
-    print(f"  {seconds:.2f} s for {export} {arguments}", flush=True)
+    size = len(json.dumps(reply, ensure_ascii=False).encode())
+    print(f"  {seconds:.2f} s and {size:,} bytes for {export}", *arguments.values(), flush=True)
+    assert size < MAX_REPLY_BYTES, f"{export} sent {size:,} bytes"
     return reply
 
 
@@ -60,6 +64,9 @@ def check_screens(crowd, ana):
 
     owed = worklist(ana)
     assert (owed["part_count"], owed["debtor_count"]) == (crowd.parts, crowd.suppliers)
+    final_part = worklist(ana, page=owed["page_count"])["debtors"][-1]["parts"][-1]
+    last = crowd.row(crowd.parts - 1)
+    assert final_part["number"] == last["number"]
 
     # The parts all cost the same, so each assembly's fewest are the first 375 that it lists.
     deciding = {
@@ -67,7 +74,6 @@ def check_screens(crowd, ana):
     }
     assert worklist(ana, "deciding")["part_count"] == len(deciding)
 
-    last = crowd.row(crowd.parts - 1)
     [found] = worklist(ana, search=last["number"])["debtors"]
     assert [part["number"] for part in found["parts"]] == [last["number"]]
 

@@ -1,0 +1,45 @@
+#!/usr/bin/env python3
+"""Nothing that one team is allowed to save stops the analysts' screens from opening.
+
+The team keeps all the assemblies and parts that it may, with names of the most bytes.
+"""
+import timeit
+
+from support import crowd, portal
+from support.crowd import AWKWARD, MAX_ASSEMBLIES, PART_COUNT, Crowd
+
+WIDE = "\U0001f697"  # It takes four bytes too, but is quick to make a key of.
+
+
+def check_every_shape():
+    """The assemblies share all their parts or none, and so do the parts their supplier."""
+    for parts in [PART_COUNT, PART_COUNT * MAX_ASSEMBLIES]:
+        for suppliers in [1, parts]:
+            crowd.check(Crowd(MAX_ASSEMBLIES, parts, suppliers, WIDE))
+
+
+def time_reads(padding):
+    reads = {
+        "reports/all": {},
+        "owed/worklist": {"scope": "everything", "search": "", "page": 1},
+        "part_lists/suppliers": {},
+    }
+    with portal.serving() as (admin, ana):
+        Crowd(assemblies=20, parts=10_000, suppliers=10_000, padding=padding).add_to(admin, ana)
+        return {
+            export: min(timeit.repeat(lambda: ana.call(export, **arguments), number=1, repeat=9))
+            for export, arguments in reads.items()
+        }
+
+
+def check_awkward_names():
+    """Their keys are three times as long, but a read shouldn't pay for working those out."""
+    wide, awkward = time_reads(WIDE), time_reads(AWKWARD)
+    for export in wide:
+        growth = awkward[export] / wide[export]
+        print(f"{export} takes {growth:.1f} times as long with awkward names")
+        assert growth < 5, export
+
+
+check_awkward_names()
+check_every_shape()
