@@ -9,7 +9,6 @@ Each of these lets some harm through, and no rule stops it.
 - **May a team learn that others buy a part?** It can. By listing a guess at a supplier and a part number, it sees that part's statement, and when an analyst asked for one, which shows that some assembly needs it. It doesn't see whose, or any cost. The alternative is to show a statement or a mark only to the teams that an analyst chooses.
 - **May one person play both sides?** Yes. An admin isn't an analyst, but can put themselves on any team and see its costs, and the team isn't told. An analyst who is on a team can set the target and record the statements for their own assembly. The alternative is to refuse both, though an admin could still invite a second account of their own.
 - **Does a target outlast changes to its assembly?** Yes. A team can replace the name and every part, and the target still says who set it. Nothing checks that the parts and costs are the real ones. The alternative is to have an analyst confirm the target again.
-- **How many assemblies may a team keep?** Any number, and the analysts' overview and worklist read them all. The worklist runs out of memory between 750 and 1,000 assemblies of 500 owed parts, or between 100 and 200 if their names are as awkward as can be. So one member can stop it for every analyst, and only that team can delete them. The alternatives are a limit for each team, and putting shipped assemblies away.
 - **Does a reply's timing have to keep secrets?** It doesn't today. Someone who knows an assembly's id, such as a former member, is refused about 0.2 ms more slowly if it still exists and is large. The alternative is to look up its team without reading the row, which would narrow that but not end it.
 
 ### Others
@@ -46,6 +45,7 @@ Anyone who is put on a team can also do what its members can.
 - A shipping date can't be set in the past, by the date in UTC, since that could revive an expired statement.
 - Parts can be added, edited, removed and imported through the shipping day itself. After it they're locked until the team moves the date to today or later. It can still edit the other details, download the parts or delete the assembly.
 - Suppliers and part numbers match whatever their case, extra spaces and invisible characters, but not otherwise, so a dash isn't a hyphen. An assembly lists each supplier's part once, and has at most 500.
+- A team can keep up to 200 assemblies. One that already has more can work on them all, but can't add another until it's under 200.
 - An assembly's costs are all in one currency, to four decimal places. Changing the currency converts nothing. In an import a point is always a decimal point, so 1.250 is never 1250.
 - Two statements for a part are twins if they have the same country and dates, whatever their references. To correct one, withdraw it and record it again.
 - When several lists are equally short, the one with the costliest parts is shown. Of parts that cost the same, it takes the one that was listed first.

@@ -14,5 +14,9 @@ pub fn urgency(ships_on: Date, today: Date) -> (Bool, Int) {
 // Those yet to ship come first, soonest first. Those that have gone by follow, most recent first.
 pub proof fn urgent_dates_lead(early: Date, late: Date, today: Date) {
   require early < late
-  claim if today <= early { urgency(early, today) < urgency(late, today) } else { urgency(late, today) < urgency(early, today) }
+  claim if today <= early {
+    urgency(early, today) < urgency(late, today)
+  } else {
+    urgency(late, today) < urgency(early, today)
+  }
 }

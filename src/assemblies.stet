@@ -4,7 +4,7 @@ import time
 import server/backend { Now, Tx, User }
 import server/private_rows { Private }
 import ./access { Opened }
-import ./state { Assembly, State }
+import ./state { Assembly, max_assemblies, State }
 
 pub type Details = state.Details
 
@@ -27,6 +27,12 @@ export query today(now: Now) -> time.Date { time.date(now) }
 
 export mutation add(edit db: State, edit tx: Tx, team_id: Text, details: Details) -> Text {
   access.check_on_team(db, tx, team_id)
+  if db.assemblies.count_by(it => it.team, team_id) >= max_assemblies {
+    fail calls.invalid(
+      "A team can keep up to {max_assemblies} assemblies. Delete one to make room for another."
+    )
+  }
+
   check_not_past(details.ships_on, tx.now)
   id = tx.new_id()
   db.assemblies.insert(id, Private(team_id, Assembly { details, parts: [] }))

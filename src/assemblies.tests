@@ -1,3 +1,5 @@
+import tasks
+import test_tabs
 import server/scenarios { anonymous, kill, start, TestClient, wait }
 import ./account { signed_in }
 import ./evidence { day }
@@ -97,5 +99,30 @@ test "an assembly is added once, even if it's sent again after the server is kil
     kill()
     start([])
     expect same_call.send(adding) == id and sam.send(Server.reports.all()).size == 1
+  })
+}
+
+test "a team with 200 assemblies is refused another until it deletes one"
+    with scenarios, test_tabs {
+  set_time_limit(2m)
+  play(() => {
+    sam = on_new_team("sam", "Seating")
+    ids = List.filled_by(200, i => add_assembly(sam, "Seat {i}"))
+    tab = sam.open_tab("/")
+    tab.click("New assembly")
+    tab.type("Name", "Bench")
+    tab.type("Shipping date", "2027-04-01")
+    tab.click("Add assembly")
+    expect tab.is_visible(
+      "A team can keep up to 200 assemblies. Delete one to make room for another."
+    )
+    tab.close()
+    _ = add_assembly(on_new_team("cy", "Chassis"), "Axle")
+    sam.send(Server.assemblies.delete(first_version(ids[0])))
+
+    // Three people want the place that's free.
+    adding = Server.assemblies.add(sam.send(Server.assemblies.own_teams())[0].id, details("Bench"))
+    expect tasks.map_index(3, _ => sam.post_call(adding).status()).sorted() == [200, 400, 400]
+    expect sam.send(Server.reports.all()).size == 200
   })
 }

@@ -218,6 +218,21 @@ fn Worlds.agree<T, E>(edit self, mutate: fn(edit State, edit Tx) -> T fails E) -
   proof_only(identical(first, second))
 }
 
+// The limit on assemblies counts only the team's own.
+proof fn same_count(one: State, other: State, team_id: Str) {
+  spec first = one.assemblies.rows_with(it => it.team, team_id)
+  spec second = other.assemblies.rows_with(it => it.team, team_id)
+
+  require every id: Text {
+    (one.assemblies.row(id)?.owner == team_id) == (other.assemblies.row(id)?.owner == team_id)
+  }
+
+  claim first.size() == second.size()
+
+  prove every id: Text { first.has(id) == second.has(id) }
+  prove is_permutation(first.keys(), second.keys())
+}
+
 pub fn add_keeps_secrets(edit worlds: Worlds, team_id: Text, details: Details) -> ProofOnly<Bool>
     fails nothing {
   proved require worlds.differ_in_secrets()
@@ -226,6 +241,11 @@ pub fn add_keeps_secrets(edit worlds: Worlds, team_id: Text, details: Details) -
   // Otherwise the new assembly could come upon a target that had been left under its id.
   claim if has_no_loose_ends(old worlds.one) and has_no_loose_ends(old worlds.other) {
     worlds.differ_in_secrets()
+  }
+
+  // The limit counts only the caller's own team's assemblies.
+  if worlds.one.is_on_team(worlds.one_tx.user_id, team_id) {
+    proof same_count(worlds.one, worlds.other, team_id)
   }
 
   worlds.agree((db, tx) => assemblies.add(edit db, edit tx, team_id, details))

@@ -4,7 +4,7 @@ import time
 import server/saved_state { Tx }
 import ./evidence { Statement }
 import ./roles { Role }
-import ./state { Assembly, State }
+import ./state { Assembly, max_assemblies, State }
 
 pub fn only_admins_name_others(before: State, after: State, tx: Tx) -> Bool {
   tx.role >= Role.admin.rank()
@@ -27,6 +27,14 @@ pub fn only_owners_change_assemblies(before: State, after: State, tx: Tx) -> Boo
       stored => stored.owner,
       team_id => before.is_on_team(tx.user_id, team_id),
     )
+}
+
+pub fn teams_stay_within_limit(before: State, after: State) -> Bool {
+  after.assemblies.all_new_values(
+    before.assemblies,
+    stored => stored.owner,
+    team_id => after.assemblies.count_by(it => it.team, team_id) <= max_assemblies,
+  )
 }
 
 pub fn is_backdated(earlier: Assembly?, assembly: Assembly, now: Moment) -> Bool {

@@ -29,6 +29,9 @@ pub data Details { name: Name, ships_on: Date, currency: Currency = :usd }
 // `revision` goes up with each change.
 pub data Assembly { details: Details, parts: Parts, revision: Int = 1 }
 
+// For each team. One that had more before there was a limit keeps them.
+pub const max_assemblies = 200
+
 pub data AssemblyIndexes { team: store.Index<Text> }
 
 pub AssemblyIndexes is store.Indexes<Text, Private<Assembly>> {
@@ -120,6 +123,12 @@ pub State is saved_state.Stored {
       rules.only_owners_change_assemblies(before, after, tx),
     )
     proved require kept_assemblies
+
+    kept_limit = tx.keeps_rule(
+      "no assembly takes its team over the limit",
+      rules.teams_stay_within_limit(before, after),
+    )
+    proved require kept_limit
 
     kept_goals = tx.keeps_rule(
       "only an analyst defines a region or sets a target",

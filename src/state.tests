@@ -117,6 +117,20 @@ test "no part changes after its shipping date, even in a change that moves the d
   expect broken_rule("sam", before: before, delete_seat) is none
 }
 
+test "no assembly takes its team over 200, but a team that has more can work on them" {
+  count = each(199, 200, 202)
+  var before = sample_state()
+  for i in 1..count {
+    before.assemblies.put("{i}", assembly_of("seating", "Spare"))
+  }
+
+  bench = assembly_of("seating", "Bench")
+  expect broken_rule("sam", before: before, db => db.assemblies.put("new", bench))
+    == if count < 200 { none } else { "no assembly takes its team over the limit" }
+  expect broken_rule("sam", before: before, db => db.assemblies.put("seat", bench)) is none
+  expect broken_rule("sam", before: before, delete_seat) is none
+}
+
 test "no two parts of an assembly have one id" {
   details = Details { name: "Seat", ships_on: time.date(Moment.epoch()) }
   listed = ["A-1", "A-2"].map(number => parts.Part {

@@ -37,5 +37,9 @@ pub fn days_until(day: Date) -> Text {
 
 // Each day is named once, earliest first.
 pub fn dates(days: [Date]) -> Text {
-  locale.list(Map.of(days.sorted_by(day => day.day_number()), day => (day.day_number(), locale.date(day))).values())
+  locale.list(
+    Map
+      .of(days.sorted_by(day => day.day_number()), day => (day.day_number(), locale.date(day)))
+      .values()
+  )
 }
