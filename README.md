@@ -52,7 +52,7 @@ Everything else. That includes that a valid change is accepted and saves what wa
 The page uses Stet's look, tables, dialogs, menus, tabs, toasts, comboboxes and file button. It leaves out the table's editable `grid`, since a form can show two people's conflicting edits and ask which to keep. The worklist is cards and not a grouped table, since the server sends it in pages, and a grouped table needs all of its rows.
 
 ## Putting it online
-Stet's pages are experimental. Run `stet accept` whenever a saved type changes.
+Stet's pages are experimental. Run `stet accept` whenever a saved type changes. A release from before the limit on assemblies won't start on data that a later one has opened, so take a backup before that upgrade.
 
 For a hosting service, run `stet release --verify --target x86_64-linux-gnu` and then `stet deploy docker`, which adds a Dockerfile and out/backup. Ship everything in out/, and give it these settings. `stet doc DEPLOY BACKUPS` has the rest.
 - HOST=0.0.0.0 serves other machines, and PORT is 8080 by default. HOSTS lists the names that people call it by, separated by commas, such as notes.example.com or a router's nas.lan or nas.fritz.box. The server refuses any other, apart from an address or a local name such as localhost.

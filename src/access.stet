@@ -112,7 +112,7 @@ pub fn assembly_to_change(db: State, tx: Tx, id: Str) -> Opened {
 }
 
 pub fn Opened.save(self, edit db: State, details: Details, listed: Parts) {
-  changed = Assembly { details, parts: listed, revision: @saved.revision + 1 }
+  changed = Assembly(details, listed, @saved.revision + 1)
   db.assemblies.put(@id, Private(@team_id, changed))
 }
 

@@ -35,7 +35,7 @@ export mutation add(edit db: State, edit tx: Tx, team_id: Text, details: Details
 
   check_not_past(details.ships_on, tx.now)
   id = tx.new_id()
-  db.assemblies.insert(id, Private(team_id, Assembly { details, parts: [] }))
+  db.assemblies.insert(id, Private(team_id, Assembly(details, [])))
   id
 }
 

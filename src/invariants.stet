@@ -2,7 +2,6 @@
 // from the rows that have changed. Those that are proved are inline, so that a proof can follow
 // them.
 import ../share/naming
-import ../share/parts
 import ./evidence { Statement }
 import ./state { Assembly, State }
 
@@ -97,7 +96,7 @@ fn can_both_be_on_file(one: Statement, other: Statement) -> Bool {
 // The page and the worklist tell an assembly's parts apart by their ids.
 pub fn lists_each_part_once(assembly: Assembly) -> Bool {
   ids = Set.of(assembly.parts.map(part => part.id))
-  ids.size == assembly.parts.size and parts.first_repeat(assembly.parts) is none
+  ids.size == assembly.parts.size and Set.of(assembly.sources).size == assembly.parts.size
 }
 
 pub fn team_names_differ(before: State, after: State) -> Bool {

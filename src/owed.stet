@@ -72,7 +72,7 @@ fn collect(db: State, opened: Opened, edit owed: Map<SourceKey, OwedPart>) {
   for i, line in lines {
     if line.standing is not :owed { continue }
     part = dossier.parts[i].part.details
-    source = part.source()
+    source = opened.saved.sources[i]
     first = OwedPart {
       supplier: part.supplier,
       number: part.number,

@@ -124,9 +124,9 @@ pub fn dossier_of(db: State, opened: Opened) -> Dossier {
 
   goal = goal_of(db, opened)
   Dossier {
-    parts: opened.saved.parts.map(part => FiledPart {
-      part,
-      statements: db.statements_for(part.details.source()),
+    parts: List.filled_by(opened.saved.parts.size, i => FiledPart {
+      part: opened.saved.parts[i],
+      statements: db.statements_for(opened.saved.sources[i]),
     }),
     region: goal?.region.countries else [],
     target: goal?.target.percent,

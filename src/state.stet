@@ -26,8 +26,34 @@ pub data Place { since: Moment }
 
 pub data Details { name: Name, ships_on: Date, currency: Currency = :usd }
 
-// `revision` goes up with each change.
-pub data Assembly { details: Details, parts: Parts, revision: Int = 1 }
+// `revision` goes up with each change. `sources` has each part's key, since one team's names can
+// take seconds to make keys of, which is too long to spend on every read.
+pub type Assembly {
+  pub readonly details: Details,
+  pub readonly parts: Parts,
+  pub readonly revision: Int,
+  pub readonly sources: List<SourceKey>,
+} where sources == parts.map(part => part.details.source())
+
+pub fn Assembly.new(take details: Details, take parts: Parts, revision: Int = 1) -> Assembly {
+  sources = parts.map(part => part.details.source())
+
+  // allow(slow-guard): as a claim, the rule would keep the prover from following the store's rows.
+  Assembly { details, parts, revision, sources }
+}
+
+// The keys aren't saved, so they can't go stale when a release compares names in a new way.
+pub data SavedAssembly { details: Details, parts: Parts, revision: Int = 1 }
+
+pub Assembly is StandIn {
+  fn stand_in(self) -> SavedAssembly {
+    SavedAssembly { details: @details, parts: @parts, revision: @revision }
+  }
+
+  fn from_stand_in(take saved: SavedAssembly) -> Assembly? {
+    Assembly(saved.details, saved.parts, saved.revision)
+  }
+}
 
 // For each team. One that had more before there was a limit keeps them.
 pub const max_assemblies = 200

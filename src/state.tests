@@ -23,10 +23,7 @@ fn sample_state() -> State {
 fn by_ana<T>(take value: T) -> Decided<T> { Decided { value, analyst_id: "ana" } }
 
 fn assembly_of(team_id: Str, name: Name) -> Private<Assembly> {
-  Private(team_id, Assembly {
-    details: Details { name, ships_on: time.date(Moment.epoch()) },
-    parts: [],
-  })
+  Private(team_id, Assembly(Details { name, ships_on: time.date(Moment.epoch()) }, []))
 }
 
 // Returns the name of the rule that stops `user_id` from making this edit, if one does.
@@ -85,20 +82,20 @@ test "no assembly lists a part twice, or is backdated" {
     details: parts.PartDetails { number, supplier: "Acme", unit_cost: 1 },
   })
 
-  stored = Private("seating", Assembly { details, parts: listed })
+  stored = Private("seating", Assembly(details, listed))
   expect is_allowed("sam", db => db.assemblies.put("seat", stored))
     == (days >= 0 and second_number == "A-2")
 }
 
 // `days` counts from today.
 fn seat_with(days: Int, numbers: [Text], name: Name = "Seat") -> Private<Assembly> {
-  Private("seating", Assembly {
-    details: Details { name, ships_on: time.date(Moment.epoch() + 24h * days) },
-    parts: numbers.map(number => parts.Part {
-      id: number,
-      details: parts.PartDetails { number, supplier: "Acme", unit_cost: 1 },
-    }),
+  details = Details { name, ships_on: time.date(Moment.epoch() + 24h * days) }
+  listed = numbers.map(number => parts.Part {
+    id: number,
+    details: parts.PartDetails { number, supplier: "Acme", unit_cost: 1 },
   })
+
+  Private("seating", Assembly(details, listed))
 }
 
 test "no part changes after its shipping date, even in a change that moves the date" {
@@ -138,7 +135,7 @@ test "no two parts of an assembly have one id" {
     details: parts.PartDetails { number, supplier: "Acme", unit_cost: 1 },
   })
 
-  stored = Private("seating", Assembly { details, parts: listed })
+  stored = Private("seating", Assembly(details, listed))
   expect broken_rule("sam", db => db.assemblies.put("seat", stored))
     == "no assembly lists a part twice"
 }
