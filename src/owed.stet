@@ -1,13 +1,14 @@
 // The analysts' worklist: the statements that each supplier still owes, across every assembly.
+import sha256 { sha256 }
 import text_search
 import time { Date }
-import extra/data_table { Query }
 import server/backend { Now, Tx, User }
-import ../share/naming { Name, PartNumber, SourceKey }
+import ../share/naming { Name, PartNumber }
 import ../share/shipping
-import ./access { Opened }
+import ./access
+import ./paging
 import ./reports
-import ./state { Decided, State }
+import ./state { Decided, Details, State }
 
 // The `deciding` statements are those that are among the fewest for some assembly.
 pub type Scope = deciding | everything
@@ -23,12 +24,15 @@ pub data OwedPart {
   waiting: List<Waiting>,
 }
 
-pub data Debtor { key name: Name, parts: List<OwedPart> }
+// A long card comes in pieces. `parts` follow the `earlier_count` that are on earlier pages.
+pub data Debtor { key name: Name, parts: List<OwedPart>, earlier_count: Int, part_count: Int }
 
 // `debtors` is one page, and the counts are for all the pages.
 pub data Worklist { debtors: List<Debtor>, page_count: Size, debtor_count: Int, part_count: Int }
 
-const page_size = 10
+// These are for one page.
+const max_cards = 10
+const max_lines = 1000
 
 export query worklist(
   user: User,
@@ -39,56 +43,108 @@ export query worklist(
   page: Int,
 ) -> Worklist {
   access.check_analyst(user.role)
-  var owed = Map<SourceKey, OwedPart>()
-  assemblies = access.assemblies(db, user)
-
-  // A Map keeps its order, so the most urgent parts and suppliers come first too.
-  for opened in assemblies.sorted_by(
-    it => shipping.urgency(it.saved.details.ships_on, time.date(now))
-  ) {
-    collect(db, opened, edit owed)
-  }
-
-  var debtors = Map<Text, Debtor>()
-  for source, part in owed {
-    if scope is :deciding and not part.waiting.any(it => it.is_deciding) { continue }
-    if not text_search.contains("{part.supplier} {part.number}", search.trim()) { continue }
-    debtors.get_or_insert(source.0, Debtor { name: part.supplier, parts: [] }).parts.push(part)
-  }
-
-  found = debtors.values()
+  plans = access.assembly_ids(db, user)
+    .map(id => Plan { id, details: access.assembly(db, user, id).saved.details })
+    .sorted_by(plan => shipping.urgency(plan.details.ships_on, time.date(now)))
+  cards = by_supplier(debts_of(db, user, plans, search.trim()), scope)
+  line_counts = cards.map(debts => debts.map(debt => debt.needs.size))
+  pages = paging.pages(line_counts, max_cards, max_lines)
+  pieces = if pages.is_empty() { [] } else { pages[page.clamp(1, pages.size) - 1] }
   Worklist {
-    debtors: Query { page, page_size }.page_of(found).rows,
-    page_count: found.size.ceil_div(page_size),
-    debtor_count: found.size,
-    part_count: found.sum(debtor => debtor.parts.size),
+    debtors: pieces.map(piece => {
+      debts = cards[piece.card]
+      parts = owed_parts(db, user, plans, debts[piece.start..piece.end])
+      Debtor { name: parts[0].supplier, parts, earlier_count: piece.start, part_count: debts.size }
+    }),
+    page_count: pages.size,
+    debtor_count: cards.size,
+    part_count: cards.sum(debts => debts.size),
   }
 }
 
-fn collect(db: State, opened: Opened, edit owed: Map<SourceKey, OwedPart>) {
-  (dossier, details) = (reports.dossier_of(db, opened), opened.saved.details)
-  lines = dossier.lines(details.ships_on)
-  deciding = Set.of(dossier.fewest(details.ships_on).map(line => line.part_id))
-  for i, line in lines {
-    if line.standing is not :owed { continue }
-    part = dossier.parts[i].part.details
-    source = opened.saved.sources[i]
-    first = OwedPart {
+// ## Finding what's owed
+// All the parts and their names wouldn't fit in a request's memory. So this opens one assembly at a
+// time and keeps only where each part is, and the names are then fetched for just one page.
+
+data Plan { id: Text, details: Details }
+
+// An assembly that lacks a statement, by its position in the plans.
+data Need { plan: Int, is_deciding: Bool }
+
+// One owed statement. It's shown as its first need's assembly lists it, at `position`.
+// Suppliers are numbered as they're met.
+data Debt { supplier: Int, position: Int, is_match: Bool, needs: List<Need> }
+
+// This stands for a key, which may take over a kilobyte. No team can find two that are the same.
+type Digest = [u8; 32]
+
+// A Map keeps its order, so the most urgent parts come first, as the plans do.
+fn debts_of(db: State, user: User, plans: [Plan], search: Str) -> Map<Digest, Debt> {
+  var debts = Map<Digest, Debt>(), suppliers = Map<Digest, Int>()
+  for plan, Plan { id, details } in plans {
+    opened = access.assembly(db, user, id)
+    dossier = reports.dossier_of(db, opened)
+    deciding = Set.of(dossier.fewest(details.ships_on).map(line => line.part_id))
+    for position, line in dossier.lines(details.ships_on) {
+      if line.standing is not :owed { continue }
+      (supplier_key, number_key) = opened.saved.sources[position]
+      supplier = suppliers.get_or_insert(sha256(supplier_key), suppliers.size)
+      source = sha256("{supplier} {number_key}")
+      need = Need { plan, is_deciding: deciding.has(line.part_id) }
+      if edit debts.get(source) is some(debt) {
+        debt.needs.push(need)
+      } else {
+        part = opened.saved.parts[position].details
+        is_match = text_search.contains("{part.supplier} {part.number}", search)
+        debts[source] = Debt { supplier, position, is_match, needs: [need] }
+      }
+    }
+  }
+
+  debts
+}
+
+fn by_supplier(take debts: Map<Digest, Debt>, scope: Scope) -> List<List<Debt>> {
+  var cards = List<List<Debt>>(), positions = Map<Int, Int>()
+  for _, debt in take debts {
+    if scope is :deciding and not debt.needs.any(need => need.is_deciding) { continue }
+    if not debt.is_match { continue }
+    at = positions.get_or_insert(debt.supplier, cards.size)
+    if at == cards.size { cards.push([debt]) } else { cards[at].push(debt) }
+  }
+
+  cards
+}
+
+// ## Showing one page
+
+fn owed_parts(db: State, user: User, plans: [Plan], debts: [Debt]) -> List<OwedPart> {
+  var parts = List<OwedPart>(), opened = access.assembly(db, user, plans[debts[0].needs[0].plan].id)
+  for debt in debts {
+    first = plans[debt.needs[0].plan]
+    if opened.id != first.id { opened = access.assembly(db, user, first.id) }
+    part = opened.saved.parts[debt.position].details
+    parts.push(OwedPart {
       supplier: part.supplier,
       number: part.number,
       description: part.description,
-      asked_at: db.requests.get(source)?.value,
-      waiting: [],
-    }
-
-    owed.get_or_insert(source, first).waiting.push(Waiting {
-      id: opened.id,
-      name: details.name,
-      ships_on: details.ships_on,
-      is_deciding: deciding.has(line.part_id),
+      asked_at: db.requests.get(opened.saved.sources[debt.position])?.value,
+      waiting: debt.needs.map(need => {
+        Plan { id, details } = plans[need.plan]
+        Waiting {
+          id,
+          name: details.name,
+          ships_on: details.ships_on,
+          is_deciding: need.is_deciding,
+        }
+      }),
     })
   }
+
+  parts
 }
+
+// ## Asking for it
 
 // The app sends nothing to suppliers. This tells the teams and the other analysts that someone has.
 export mutation mark_asked(edit db: State, edit tx: Tx, supplier: Name, numbers: List<PartNumber>) {

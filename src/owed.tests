@@ -96,3 +96,31 @@ test "an eleventh supplier is on the second page" {
     expect second.page_count == 2 and second.debtors.map(it => it.name) == ["Supplier 6"]
   })
 }
+
+test "a card with over 1,000 lines comes in pieces, and each is asked for by itself" {
+  set_time_limit(2m)
+  play(() => {
+    ((ana, _), sam) = (invited("ana", :analyst), on_new_team("sam", "Seating"))
+
+    // Each part takes a line for each of the 11 assemblies, so 90 fit on a page.
+    rows = List.filled_by(92, i => part("P-{i + 1}", "", "Acme", 1, 1))
+    for i in 0..11 { add_parts(sam, add_assembly(sam, "Seat {i}"), rows) }
+    add_parts(sam, add_assembly(sam, "Door"), [part("D-1", "", "Elm", 1, 1)])
+    first = ana.send(Server.owed.worklist(:everything, "", 1))
+    expect first.page_count == 2 and first.debtors.size == 1
+    expect first.debtors[0].parts.map(it => it.number) == rows[..90].map(it => it.number)
+    expect ana.send(Server.owed.worklist(:everything, "", Int.min_value())) == first
+    expect ana.send(Server.owed.worklist(:everything, "", Int.max_value())).debtors.size == 2
+
+    tab = ana.open_tab("/owed?scope=everything&page=2")
+    expect tab.is_visible("93 statements from 2 suppliers, most urgent first")
+    expect tab.texts(css(".debtor h2, .piece, .debtor b"))
+      == ["Acme", "Showing parts 91 to 92 of 92", "P-91", "P-92", "Elm", "D-1"]
+    expect tab.count(css(".waiting a")) == 23
+    tab.click("Ask Acme")
+    expect tab.has_text(css("dialog"), "This asks for parts 91 to 92 of 92.")
+    tab.click("Mark as asked")
+    expect tab.texts(css(".asked")) == ["Asked Mar 1, 2027", "Asked Mar 1, 2027", "Not asked yet"]
+    expect ana.send(Server.owed.worklist(:everything, "", 1)) == first
+  })
+}

@@ -5,7 +5,7 @@ import extra/data_table/pagination { Pagination }
 import widgets/tabs
 import ../../src/owed { Debtor, OwedPart, Scope }
 import ./layout { Shell }
-import ./request_form { RequestDialog }
+import ./request_form { piece_of, RequestDialog }
 import ./statement_form { RecordDialog, Wanted }
 import ./wording
 
@@ -56,6 +56,7 @@ view OwedScreen(
       <article class="card stack debtor">
         <div class="row">
           <h2>{debtor.name}</h2>
+          if debtor.parts.size < debtor.part_count { <span class="muted piece">"Showing {piece_of(debtor)}"</span> }
           <button class="small end" aria-label="Ask {debtor.name}" on.click={@asking = debtor}>
             <Icon name={icons.mail}/>"Write a request"
           </button>

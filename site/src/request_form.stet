@@ -20,6 +20,12 @@ fn letter(debtor: Debtor) -> Text {
     """
 }
 
+// Says which of a supplier's parts are on this page.
+pub fn piece_of(debtor: Debtor) -> Text {
+  (first, last) = (debtor.earlier_count + 1, debtor.earlier_count + debtor.parts.size)
+  "parts {first.with_commas()} to {last.with_commas()} of {debtor.part_count.with_commas()}"
+}
+
 pub view RequestDialog(debtor: Debtor, on.close) {
   fn copy_letter() {
     is_copied = await Clipboard.write(letter(debtor))
@@ -35,6 +41,9 @@ pub view RequestDialog(debtor: Debtor, on.close) {
         on.close()
       }
     >
+      if debtor.parts.size < debtor.part_count {
+        <p class="alert warning">"This asks for {piece_of(debtor)}. Ask for the rest from their own pages."</p>
+      }
       <p class="letter">{letter(debtor)}</p>
       <p class="muted">
         "Send this from your own mail. Then mark it as asked, so that the teams can see."
