@@ -51,6 +51,7 @@ Anyone who is put on a team can also do what its members can.
 - When several lists are equally short, the one with the costliest parts is shown. Of parts that cost the same, it takes the one that was listed first.
 - The worklist leads with what has yet to ship, soonest first, and then has what's past its date, most recent first. That orders the assemblies beside a part, and a part or a supplier goes by its first assembly.
 - A page of the worklist has up to 10 suppliers and 1,000 lines, with a line for each assembly beside each part. A longer card goes on to the next page, and a request covers just the parts on its page.
+- The part form suggests the first 50 suppliers that contain what's been typed, from the assemblies that the person can see.
 - The register says "Expires soon" from 60 days before a statement's expiry date.
 - The app sends nothing to suppliers. An analyst marks a statement as asked for, and any statement that's then recorded for that part clears the mark.
 - An import adds new parts and updates those that are listed, and removes none. A sheet with no Description column leaves their descriptions, while a blank cell clears one. If any row is wrong, nothing is saved.

@@ -55,17 +55,7 @@ pub fn assembly(db: State, user: User, id: Str) -> Opened {
   open(db, Caller { id: user.id, rank: user.role }, id)
 }
 
-pub fn assemblies(db: State, user: User) -> List<Opened> {
-  claim succeeds and result.map(opened => opened.id) == assembly_ids(db, user)
-  claim if succeeds {
-    every opened in result {
-      identical(db.assemblies.row(opened.id), some(Private(opened.team_id, opened.saved)))
-    }
-  }
-
-  assembly_ids(db, user).map(id => assembly(db, user, id))
-}
-
+// Open these one at a time, since they may not all fit in a request's memory.
 pub fn assembly_ids(db: State, user: User) -> List<Text> {
   claim every id in result { may_see(db, user, id) }
   claim if has_no_loose_ends(db) {

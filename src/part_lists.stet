@@ -1,22 +1,59 @@
 // How a team lists the parts in an assembly.
 import calls { Edit, Seen }
+import text_search
 import time
 import server/backend { Tx, User }
 import ../share/money { max_parts }
-import ../share/naming
 import ../share/parts { Part, PartDetails, Parts }
 import ../share/shipping
 import ./access { Opened }
 import ./assemblies { Version }
-import ./state { State }
+import ./state { Assembly, State }
+
+const max_suggestions = 50
+
+// A supplier's key, and one way in which it's spelled.
+pub type Spelling = (Text, Text)
 
 // These come only from assemblies that the user may see, since who supplies a team is its business.
-export query suppliers(user: User, db: State) -> List<Text> {
-  listed = access.assemblies(db, user).flat_map(opened => opened.saved.parts)
-  Map
-    .of(listed, part => (naming.key(part.details.supplier), Text(part.details.supplier)))
-    .values()
-    .sorted()
+export query suppliers(user: User, db: State, search: Text) -> List<Text> {
+  names_in(shortlists(db, user, search))
+}
+
+fn names_in(take lists: List<List<Spelling>>) -> List<Text> {
+  var found = List<Spelling>()
+  for list in take lists { found = shortlist(found + list) }
+  found.map(spelling => spelling.1).sorted()
+}
+
+// Each assembly gives only its own shortlist, since all their names wouldn't fit in a request's
+// memory.
+pub fn shortlists(db: State, user: User, search: Str) -> List<List<Spelling>> {
+  access.assembly_ids(db, user).map(id => shortlist_of(db, user, id, search))
+}
+
+pub fn shortlist_of(db: State, user: User, id: Str, search: Str) -> List<Spelling> {
+  matching(access.assembly(db, user, id).saved, search)
+}
+
+fn matching(assembly: Assembly, search: Str) -> List<Spelling> {
+  var found = List<Spelling>()
+  typed = text_search.fold(search)
+  for i, part in assembly.parts {
+    if text_search.fold(part.details.supplier).contains(typed) {
+      found.push((assembly.sources[i].0, part.details.supplier))
+    }
+  }
+
+  shortlist(found)
+}
+
+// The first suppliers in the order of their keys, each as it was last spelled.
+fn shortlist(found: [Spelling]) -> List<Spelling> {
+  var distinct = Map.of(found, spelling => spelling).into_list()
+  distinct.sort()
+  distinct.truncate(max_suggestions)
+  distinct
 }
 
 export mutation add(edit db: State, edit tx: Tx, id: Text, details: PartDetails) {

@@ -1,9 +1,11 @@
 import tasks
+import test_tabs { css }
 import server/scenarios { TestClient }
 import ../share/money { Quantity, UnitCost }
 import ./assemblies { add_assembly }
 import ./main { play }
 import ./people { invited }
+import ./plant
 import ./reports
 import ./teams { on_new_team }
 
@@ -79,5 +81,24 @@ test "parts that are added at the same time are all kept" with scenarios {
       () => tasks.map_index(4, i => sam.post_call(Server.part_lists.add(id, acme("A-{i % 3}")))),
     )
     expect listed_parts(sam, id).map(part => part.details.number).sorted() == ["A-0", "A-1", "A-2"]
+  })
+}
+
+test "up to 50 suppliers are suggested, each once, and typing finds the rest"
+    with scenarios, test_tabs {
+  play(() => {
+    (sam, cy) = (on_new_team("sam", "Seating"), on_new_team("cy", "Chassis"))
+    names = List.filled_by(120, i => "Mill {i.zero_pad(3)}")
+    rows = names.map(supplier => PartDetails { number: "A-1", supplier, unit_cost: 1 })
+    seat = add_assembly(sam, "Seat")
+    add_parts(sam, seat, rows[30..].reversed() + [plant.part("A-1", "", "ZÜRICH", 1, 1)])
+    add_parts(sam, add_assembly(sam, "Bench"), rows[..40] + [plant.part("A-1", "", "Zürich", 1, 1)])
+    add_parts(cy, add_assembly(cy, "Axle"), [plant.part("A-1", "", "Zurich Two", 1, 1)])
+    expect sam.send(Server.part_lists.suppliers("")) == names[..50]
+    expect sam.send(Server.part_lists.suppliers("MILL 11")) == names[110..]
+    tab = sam.open_tab("/assemblies/{seat}")
+    tab.click("New part")
+    tab.type("Supplied by", "zuri")
+    expect tab.texts(css("[role=option]")) == ["Zürich"]
   })
 }

@@ -187,19 +187,53 @@ pub fn overview_keeps_secrets(one: State, other: State, user: User) -> ProofOnly
   proof_only(identical(first, second))
 }
 
-pub fn suppliers_keep_secrets(one: State, other: State, user: User) -> ProofOnly<Bool>
+fn common_shortlist(
+  one: State,
+  other: State,
+  user: User,
+  id: Text,
+  search: Text,
+) -> List<part_lists.Spelling> {
+  proved require differ_in_secrets(one, other, user.id, user.role)
+  claim succeeds == is_own(one, user.id, id)
+  claim if succeeds {
+    identical(part_lists.shortlist_of(one, user, id, search), result)
+  }
+
+  claim if succeeds {
+    identical(part_lists.shortlist_of(other, user, id, search), result)
+  }
+
+  _ = part_lists.shortlist_of(one, user, id, search)
+  part_lists.shortlist_of(other, user, id, search)
+}
+
+pub fn suppliers_keep_secrets(one: State, other: State, user: User, search: Text) -> ProofOnly<Bool>
     fails nothing {
   proved require differ_in_secrets(one, other, user.id, user.role)
   claim result
 
   ids = common_ids(one, other, user)
-  first = access.assemblies(one, user) catch _ { return proof_only(false) }
-  second = access.assemblies(other, user) catch _ { return proof_only(false) }
+  first = part_lists.shortlists(one, user, search) catch _ { return proof_only(false) }
+  second = part_lists.shortlists(other, user, search) catch _ { return proof_only(false) }
   prove first.size == ids.size and second.size == ids.size
-  prove every i in 0..ids.size { identical(first[i], second[i]) }
+  prove every i in 0..ids.size {
+    part_lists.shortlist_of(one, user, ids[i], search) returns it and identical(it, first[i])
+  }
+
+  prove every i in 0..ids.size {
+    part_lists.shortlist_of(other, user, ids[i], search) returns it and identical(it, second[i])
+  }
+
+  for at, id in ids {
+    invariant every i in 0..at { identical(first[i], second[i]) }
+
+    found = common_shortlist(one, other, user, id, search) catch _ { return proof_only(false) }
+    prove identical(first[at], found) and identical(second[at], found)
+  }
 
   prove identical(first, second)
-  agree(one, other, db => part_lists.suppliers(user, db))
+  agree(one, other, db => part_lists.suppliers(user, db, search))
 }
 
 // ## Mutations

@@ -22,7 +22,7 @@ def time_reads(padding):
     reads = {
         "reports/all": {},
         "owed/worklist": {"scope": "everything", "search": "", "page": 1},
-        "part_lists/suppliers": {},
+        "part_lists/suppliers": {"search": ""},
     }
     with portal.serving() as (admin, ana):
         Crowd(assemblies=20, parts=10_000, suppliers=10_000, padding=padding).add_to(admin, ana)

@@ -56,7 +56,9 @@ view OwedScreen(
       <article class="card stack debtor">
         <div class="row">
           <h2>{debtor.name}</h2>
-          if debtor.parts.size < debtor.part_count { <span class="muted piece">"Showing {piece_of(debtor)}"</span> }
+          if debtor.parts.size < debtor.part_count {
+            <span class="muted piece">"Showing {piece_of(debtor)}"</span>
+          }
           <button class="small end" aria-label="Ask {debtor.name}" on.click={@asking = debtor}>
             <Icon name={icons.mail}/>"Write a request"
           </button>

@@ -1,4 +1,5 @@
 // The forms that add a part and change one.
+import calls
 import editing { Draft }
 import text_search
 import widgets/combobox { Combobox }
@@ -47,7 +48,8 @@ pub view EditPartDialog(summary: Summary, part: Part, on.close) {
 
 view PartFields(edit part: Draft<PartDetails>, currency: Currency) {
   // A statement is found by its supplier's name, so this offers the spellings that are in use.
-  live suppliers = Server.part_lists.suppliers()
+  live found = Server.part_lists.suppliers(@part.supplier.text())
+  live suppliers = calls.keep_previous(@found)
 
   <div class="pair">
     <Field label="Part number" value={edit @part.number} required/>
@@ -57,7 +59,7 @@ view PartFields(edit part: Draft<PartDetails>, currency: Currency) {
         id="supplier"
         form-part={edit @part.supplier}
         text={@part.supplier.text()}
-        options={(@suppliers else []).filter(
+        options={(@suppliers.value else []).filter(
           name => text_search.contains(name, @part.supplier.text())
         )}
         on.input={editing.enter(edit @part.supplier, value)}

@@ -42,7 +42,9 @@ pub view RequestDialog(debtor: Debtor, on.close) {
       }
     >
       if debtor.parts.size < debtor.part_count {
-        <p class="alert warning">"This asks for {piece_of(debtor)}. Ask for the rest from their own pages."</p>
+        <p class="alert warning">
+          "This asks for {piece_of(debtor)}. Ask for the rest from their own pages."
+        </p>
       }
       <p class="letter">{letter(debtor)}</p>
       <p class="muted">

@@ -49,7 +49,7 @@ def read(ana, export, **arguments):
     reply = ana.call(export, **arguments)
     seconds = time.monotonic() - start
     size = len(json.dumps(reply, ensure_ascii=False).encode())
-    print(f"  {seconds:.2f} s and {size:,} bytes for {export}", *arguments.values(), flush=True)
+    print(f"  {seconds:.2f} s and {size:,} bytes for {export}", ascii(list(arguments.values()))[:40], flush=True)
     assert size < MAX_REPLY_BYTES, f"{export} sent {size:,} bytes"
     return reply
 
@@ -77,7 +77,8 @@ def check_screens(crowd, ana):
     [found] = worklist(ana, search=last["number"])["debtors"]
     assert [part["number"] for part in found["parts"]] == [last["number"]]
 
-    assert last["supplier"] in read(ana, "part_lists/suppliers")
+    assert len(read(ana, "part_lists/suppliers", search="")) == min(crowd.suppliers, 50)
+    assert read(ana, "part_lists/suppliers", search=last["supplier"]) == [last["supplier"]]
 
 
 def check(crowd):
