@@ -1,0 +1,96 @@
+// A name that can't be seen is refused as an empty one is.
+import test_tabs { css }
+import server/scenarios
+import ../account { signed_in }
+import ../assemblies { add_assembly }
+import ../main { play }
+import ../part_lists { add_parts, listed_parts }
+import ../plant { fill_in_statement, part, Plant, record_all }
+import ../regions { Region }
+import ../register
+import ../reports
+import ../statements { declaration }
+import ../teams
+
+with scenarios, test_tabs
+
+const no_name = "Enter a name of up to 80 characters."
+const no_number = "Enter a part number of up to 40 characters."
+
+// Each has a supplier, a part number, and what a form says to them.
+const unseen_parts: List<(Text, Text, Text)> = [
+  ("\u{200b}", "X-1", no_name),
+  ("Acme", "\u{ad} \u{200b}", no_number),
+]
+
+test "the part form refuses a supplier or a part number that can't be seen" {
+  (supplier, number, message) = unseen_parts[each(0..2)]
+  play(() => {
+    Plant { sam, seat, .. } = plant.set_up()
+    tab = sam.open_tab("/assemblies/{seat}")
+    tab.click("New part")
+    tab.type("Part number", number)
+    tab.type("Supplied by", supplier)
+    tab.type("Unit cost (USD)", "5")
+    tab.click("Add part")
+    expect listed_parts(sam, seat).size == 9
+    expect tab.texts(css("dialog .pair .field-error")) == [message]
+  })
+}
+
+test "an import with one saves nothing, and names its line" {
+  (supplier, number, message) = unseen_parts[each(0..2)]
+  play(() => {
+    Plant { sam, seat, .. } = plant.set_up()
+    tab = sam.open_tab("/assemblies/{seat}")
+    tab.click("Import")
+    tab.type(
+      css("textarea"),
+      "Part number,Supplier,Quantity,Unit cost\nA,Acme,1,2\n{number},{supplier},1,2",
+    )
+    tab.click(css("dialog .primary"))
+    expect listed_parts(sam, seat).size == 9
+    expect tab.has_text(
+      css("dialog"),
+      if message == no_name {
+        "Line 3: the supplier has to be"
+      } else {
+        "Line 3: the part number has to be"
+      },
+    )
+  })
+}
+
+test "the statement form refuses one" {
+  (supplier, number, message) = unseen_parts[each(0..2)]
+  play(() => {
+    tab = plant.set_up().ana.open_tab("/statements")
+    tab.click("Record a statement")
+    tab.type("Declared by", supplier)
+    tab.type("Part number", number)
+    fill_in_statement(tab, "Mexico", "2027-12-31")
+    expect tab.texts(css("dialog .pair .field-error")) == [message]
+  })
+}
+
+test "an assembly, a team or a region can't have such a name" {
+  name = each("\u{200b}", "\u{ad} \u{200b}")
+  play(() => {
+    Plant { ana, sam, .. } = plant.set_up()
+    expect add_assembly(sam, name) fails e and e.message == no_name
+    expect signed_in("admin").send(Server.teams.add(name)) fails e and e.message == no_name
+    expect ana.send(Server.regions.add(Region { name, countries: ["US"] })) fails e
+      and e.message == no_name
+  })
+}
+
+test "a name that has an invisible character among its letters is accepted, as the name that it looks like" {
+  play(() => {
+    Plant { ana, sam, .. } = plant.set_up()
+    id = add_assembly(sam, "Bench")
+    add_parts(sam, id, [part("X-1", "", "Ac\u{200b}me", 1, 10)])
+    plant.set_target(ana, id, 75)
+    record_all(ana, [declaration("Acme", "X-1", "US")])
+    expect sam.send(Server.reports.one(id)).summary.verdict is :passes
+  })
+}
