@@ -25,6 +25,12 @@ fn is_invisible(c: Char) -> Bool {
   unicode.is_default_ignorable(c) or (unicode.category(c) is :control and not c.is_space())
 }
 
+// Whether there's more to it than spaces and invisible characters. The types above can't ask for
+// this, since names that were saved without it still have to open.
+pub fn can_be_seen(text: Str) -> Bool {
+  not unicode.trim_where(text, c => is_invisible(c) or "{c}".is_blank()).is_empty()
+}
+
 // One supplier's part, which is what a statement covers.
 pub type SourceKey = (Text, Text)
 

@@ -12,3 +12,12 @@ test "a character makes a different name just if it can be seen" {
     }
   }
 }
+
+test "a name can be seen just if it isn't the same name as an empty one" {
+  for code in 0..0x2_0000 { expect_seen_as_keyed(Char.of(code) else continue) }
+  for code in 0xe_0000..0xe_1100 { expect_seen_as_keyed(Char.of(code) else continue) }
+}
+
+fn expect_seen_as_keyed(c: Char) {
+  expect can_be_seen("\u{ad}{c} {c}\u{200b}") == (key("{c}") != key(""))
+}

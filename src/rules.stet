@@ -2,6 +2,7 @@
 // the State after it.
 import time
 import server/saved_state { Tx }
+import ../share/naming { can_be_seen }
 import ./evidence { Statement }
 import ./roles { Role }
 import ./state { Assembly, max_assemblies, State }
@@ -70,4 +71,35 @@ pub fn statements_stay_as_signed(before: State, after: State, tx: Tx) -> Bool {
     (some(earlier), some(later)) => earlier == Statement { ..later, withdrawal: none }
       and later.withdrawal?.analyst_id == tx.user_id
   })
+}
+
+// ## Names that can be seen
+// These leave alone what's already saved, so that it can stay until it's corrected.
+
+pub fn new_names_can_be_seen(before: State, after: State) -> Bool {
+  after.names.all_new_values(before.names, name => name, name => can_be_seen(name))
+    and after.teams.all_new_values(before.teams, team => team.name, name => can_be_seen(name))
+    and after.regions.all_new_values(
+      before.regions,
+      region => region.value.name,
+      name => can_be_seen(name),
+    )
+    and after.statements.all_new_values(
+      before.statements,
+      statement => statement.declared,
+      declared => can_be_seen(declared.supplier) and can_be_seen(declared.part_number),
+    )
+    and after.statements.all_new_values(
+      before.statements,
+      statement => statement.withdrawal,
+      withdrawal => withdrawal is not some(it) or can_be_seen(it.reason),
+    )
+}
+
+pub fn assembly_can_be_seen(earlier: Assembly?, assembly: Assembly) -> Bool {
+  (assembly.details.name == earlier?.details.name or can_be_seen(assembly.details.name))
+    and assembly.parts.all(
+      part => (can_be_seen(part.details.supplier) and can_be_seen(part.details.number))
+        or (earlier is some(was) and was.parts.has(part))
+    )
 }

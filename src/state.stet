@@ -200,6 +200,19 @@ pub State is saved_state.Stored {
 
     kept_parts = tx.keeps_rule("no part changes after its shipping date", are_unlocked)
     proved require kept_parts
+
+    are_named = assemblies.all_changes(before.assemblies, (_, old_row, new_row) => {
+      stored = new_row else return true
+      reader = private_rows.read_as(stored.owner)
+      stored.read(reader) is some(assembly)
+        and rules.assembly_can_be_seen(old_row?.read(reader), assembly)
+    })
+
+    kept_visible = tx.keeps_rule(
+      "no name is entered that can't be seen",
+      are_named and rules.new_names_can_be_seen(before, after),
+    )
+    proved require kept_visible
   }
 
   // This runs after every change too, and on all the rows when a new release starts.

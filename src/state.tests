@@ -261,3 +261,30 @@ test "no two teams or regions have one name" {
     expect is_allowed("ana", :analyst, db => db.regions.put("usmca", region))
   }
 }
+
+fn seat_from(supplier: Name, number: Str = "A-1", name: Name = "Seat") -> Private<Assembly> {
+  part = parts.Part { id: "1", details: parts.PartDetails { number, supplier, unit_cost: 1 } }
+  Private("seating", Assembly(Details { name, ships_on: time.date(Moment.epoch()) }, [part]))
+}
+
+test "no name is entered that can't be seen" {
+  name = each("\u{ad}", "\u{ad}Z")
+  expected = if name == "\u{ad}" { "no name is entered that can't be seen" } else { none }
+  seat = each(seat_from(name), seat_from("Acme", number: name), seat_from("Acme", name: name))
+  expect broken_rule("sam", db => db.assemblies.put("seat", seat)) == expected
+  expect broken_rule("ann", db => db.names.put("ann", name)) == expected
+  expect broken_rule("ann", :admin, db => db.teams.put("seating", Team { name })) == expected
+  region = by_ana(Region { name, countries: ["US"] })
+  expect broken_rule("ana", :analyst, db => db.regions.put("usmca", region)) == expected
+  var of_supplier = renewal, of_number = renewal
+  of_supplier.declared.supplier = name
+  of_number.declared.part_number = name
+  withdrawal = evidence.Withdrawal { analyst_id: "ana", at: Moment.epoch(), reason: name }
+  for (id, statement) in [
+    ("new", of_supplier),
+    ("new", of_number),
+    ("first", Statement { ..by_acme, withdrawal }),
+  ] {
+    expect broken_rule("ana", :analyst, db => db.statements.put(id, statement)) == expected
+  }
+}

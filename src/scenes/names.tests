@@ -1,10 +1,12 @@
 // A name that can't be seen is refused as an empty one is.
+import calls { Edit }
 import test_tabs { css }
 import server/scenarios
 import ../account { signed_in }
-import ../assemblies { add_assembly }
+import ../assemblies { add_assembly, details }
 import ../main { play }
 import ../part_lists { add_parts, listed_parts }
+import ../people
 import ../plant { fill_in_statement, part, Plant, record_all }
 import ../regions { Region }
 import ../register
@@ -81,6 +83,38 @@ test "an assembly, a team or a region can't have such a name" {
     expect signed_in("admin").send(Server.teams.add(name)) fails e and e.message == no_name
     expect ana.send(Server.regions.add(Region { name, countries: ["US"] })) fails e
       and e.message == no_name
+  })
+}
+
+test "every other call that takes a name refuses one too" {
+  name = each("\u{ad}", "\u{200e}\u{a0}\u{7}", "\u{3164}")
+  play(() => {
+    (Plant { ana, sam, seat }, admin) = (plant.set_up(), signed_in("admin"))
+    listed = listed_parts(sam, seat)[0]
+    for (row, message) in [
+      (part("X-1", "", name, 1, 1), no_name),
+      (part(name, "", "Acme", 1, 1), no_number),
+    ] {
+      expect add_parts(sam, seat, [row]) fails e and e.message == message
+      expect sam.send(
+        Server.part_lists.update(seat, listed.id, Edit.of(listed.details, row))
+      ) fails e and e.message == message
+    }
+
+    expect sam.send(
+      Server.assemblies.update(seat, Edit.of(details("Front seat"), details(name)))
+    ) fails e and e.message == no_name
+    team = admin.send(Server.teams.list())[0]
+    expect admin.send(Server.teams.rename(team.id, Edit.of(team.name, name))) fails e
+      and e.message == no_name
+    usmca = ana.send(Server.regions.list())[0]
+    renaming = Edit.of(usmca.region, Region { name, countries: ["US"] })
+    expect ana.send(Server.regions.update(usmca.id, renaming)) fails e and e.message == no_name
+    expect admin.send(Server.people.invite(name, "bo@example.com", :member)) fails e
+      and e.message == "Enter a name of up to 100 characters."
+    statement_id = ana.send(Server.statements.record(declaration("Acme", "X-1", "US")))
+    expect ana.send(Server.statements.withdraw(statement_id, name)) fails e
+      and e.message == "Give a reason of up to 200 characters."
   })
 }
 
