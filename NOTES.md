@@ -45,6 +45,7 @@ Anyone who is put on a team can also do what its members can.
 - A shipping date can't be set in the past, by the date in UTC, since that could revive an expired statement.
 - Parts can be added, edited, removed and imported through the shipping day itself. After it they're locked until the team moves the date to today or later. It can still edit the other details, download the parts or delete the assembly.
 - Suppliers and part numbers match whatever their case, extra spaces and invisible characters, but not otherwise, so a dash isn't a hyphen. An assembly lists each supplier's part once, and has at most 500.
+- A name, a part number or a reason for a withdrawal that has only spaces and invisible characters is refused as an empty one is. One that's already saved stays, and stops no other change, but a form that holds it can't be saved until it's corrected.
 - A team can keep up to 200 assemblies. One that already has more can work on them all, but can't add another until it's under 200.
 - An assembly's costs are all in one currency, to four decimal places. Changing the currency converts nothing. In an import a point is always a decimal point, so 1.250 is never 1250.
 - Two statements for a part are twins if they have the same country and dates, whatever their references. To correct one, withdraw it and record it again.

@@ -33,6 +33,7 @@ These stop at the values. That the page passes the right ones to these functions
 - Only an analyst records or withdraws a statement, sets a target or defines a region. Only its team changes an assembly, and only an admin changes a team or someone else's name.
 - A statement is never erased, and its one possible change is to be withdrawn. None is saved that's the twin of one on file for its part, or contradicts one.
 - A team is never removed. Every assembly's team exists, and so do every target's region and assembly.
+- No name, part number or withdrawal's reason is newly saved that has only spaces and invisible characters. Which characters those are is only tested.
 - No assembly is added that would leave its team with more than 200.
 - No shipping date is set in the past. One that has since gone by can stay, but no change is then saved to that assembly's parts. Deleting the assembly is still allowed.
 

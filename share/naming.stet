@@ -28,7 +28,11 @@ fn is_invisible(c: Char) -> Bool {
 // Whether there's more to it than spaces and invisible characters. The types above can't ask for
 // this, since names that were saved without it still have to open.
 pub fn can_be_seen(text: Str) -> Bool {
-  not unicode.trim_where(text, c => is_invisible(c) or "{c}".is_blank()).is_empty()
+  for c in text.chars {
+    if not is_invisible(c) and not "{c}".is_blank() { return true }
+  }
+
+  false
 }
 
 // One supplier's part, which is what a statement covers.

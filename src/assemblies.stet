@@ -4,6 +4,7 @@ import time
 import server/backend { Now, Tx, User }
 import server/private_rows { Private }
 import ./access { Opened }
+import ./blanks
 import ./state { Assembly, max_assemblies, State }
 
 pub type Details = state.Details
@@ -33,6 +34,7 @@ export mutation add(edit db: State, edit tx: Tx, team_id: Text, details: Details
     )
   }
 
+  blanks.check_name(details.name)
   check_not_past(details.ships_on, tx.now)
   id = tx.new_id()
   db.assemblies.insert(id, Private(team_id, Assembly(details, [])))
@@ -42,6 +44,7 @@ export mutation add(edit db: State, edit tx: Tx, team_id: Text, details: Details
 export mutation update(edit db: State, edit tx: Tx, id: Text, change: Edit<Details>) -> Details {
   opened = access.assembly_to_change(db, tx, id)
   details = change.over(opened.saved.details)
+  blanks.check_name(details.name)
   if details.ships_on != opened.saved.details.ships_on { check_not_past(details.ships_on, tx.now) }
   opened.save(edit db, details, opened.saved.parts)
   details

@@ -4,10 +4,12 @@ import text_search
 import time
 import server/backend { Tx, User }
 import ../share/money { max_parts }
+import ../share/naming { can_be_seen }
 import ../share/parts { Part, PartDetails, Parts }
 import ../share/shipping
 import ./access { Opened }
 import ./assemblies { Version }
+import ./blanks
 import ./state { Assembly, State }
 
 const max_suggestions = 50
@@ -58,6 +60,7 @@ fn shortlist(found: [Spelling]) -> List<Spelling> {
 
 export mutation add(edit db: State, edit tx: Tx, id: Text, details: PartDetails) {
   opened = open_unlocked(db, tx, id)
+  blanks.check_part(details)
   save(edit db, opened, opened.saved.parts + [Part { id: tx.new_id(), details }])
 }
 
@@ -72,6 +75,7 @@ export mutation update(
   var listed: List<Part> = copy opened.saved.parts
   at = position(listed, part_id)
   details = change.over(listed[at].details)
+  blanks.check_part(details)
   listed[at].details = details
   save(edit db, opened, listed)
   details
@@ -92,6 +96,8 @@ export mutation merge(edit db: State, edit tx: Tx, seen: Seen<Version>, rows: Li
 }
 
 fn open_unlocked(db: State, tx: Tx, id: Str) -> Opened {
+  claim if succeeds { not (result.saved.details.ships_on < time.date(tx.now)) }
+
   opened = access.assembly_to_change(db, tx, id)
   if shipping.are_parts_locked(opened.saved.details.ships_on, time.date(tx.now)) {
     fail calls.invalid(shipping.locked_advice)
@@ -100,9 +106,20 @@ fn open_unlocked(db: State, tx: Tx, id: Str) -> Opened {
   opened
 }
 
+spec fn is_named_or_kept(part: Part, listed: [Part]) -> Bool {
+  (can_be_seen(part.details.supplier) and can_be_seen(part.details.number)) or listed.has(part)
+}
+
 fn merged(listed: [Part], rows: [PartDetails], edit tx: Tx) -> List<Part> {
+  claim if succeeds {
+    every part in result { is_named_or_kept(part, listed) }
+  }
+
   var by_source = Map.of(listed, part => (part.details.source(), part))
   for row in checked(rows.map(details => Part { id: tx.new_id(), details })) {
+    invariant every _, part in by_source { is_named_or_kept(part, listed) }
+
+    blanks.check_part(row.details)
     by_source.get_or_insert(row.details.source(), row).details = row.details
   }
 
@@ -115,6 +132,8 @@ fn position(listed: [Part], part_id: Str) -> Int {
 }
 
 fn checked(take listed: List<Part>) -> Parts {
+  claim if succeeds { identical(result, listed) }
+
   if parts.first_repeat(listed) is some(part) {
     fail calls.invalid(
       "{part.number} from {part.supplier} would be listed twice. List it once, with its whole quantity."

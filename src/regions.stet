@@ -4,6 +4,7 @@ import server/backend { Tx, User }
 import ../share/naming
 import ./access
 import ./account
+import ./blanks
 import ./state { Decided, State }
 
 pub type Region = state.Region
@@ -51,6 +52,7 @@ export mutation delete(edit db: State, edit tx: Tx, seen: Seen<ListedRegion>) {
 }
 
 fn save(edit db: State, tx: Tx, id: Str, region: Region) {
+  blanks.check_name(region.name)
   for row in db.regions.all() {
     if row.key() != id and naming.key(row.value().value.name) == naming.key(region.name) {
       fail calls.invalid("There's already a region with that name.", field: "name")

@@ -40,7 +40,7 @@ pub fn teams_stay_within_limit(before: State, after: State) -> Bool {
 
 pub fn is_backdated(earlier: Assembly?, assembly: Assembly, now: Moment) -> Bool {
   ships_on = assembly.details.ships_on
-  ships_on != earlier?.details.ships_on and ships_on < time.date(now)
+  ships_on < time.date(now) and ships_on != earlier?.details.ships_on
 }
 
 // The new date has to be saved first, in a change of its own.

@@ -36,6 +36,8 @@ pub type Assembly {
 } where sources == parts.map(part => part.details.source())
 
 pub fn Assembly.new(take details: Details, take parts: Parts, revision: Int = 1) -> Assembly {
+  claim identical(result.details, details) and identical(result.parts, parts)
+
   sources = parts.map(part => part.details.source())
 
   // allow(slow-guard): as a claim, the rule would keep the prover from following the store's rows.

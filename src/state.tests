@@ -1,5 +1,9 @@
 // These tests break each rule and each invariant on purpose. The mutations never do, so nothing
 // else would notice if one were weakened or removed.
+import calls
+import ./assemblies
+import ./part_lists
+import ./statements
 
 const by_acme = evidence.statement("US", "2027-01-01", "2027-12-31")
 const renewal = evidence.statement("US", "2028-01-01", "2028-12-31")
@@ -287,4 +291,31 @@ test "no name is entered that can't be seen" {
   ] {
     expect broken_rule("ana", :analyst, db => db.statements.put(id, statement)) == expected
   }
+}
+
+test "names that were saved blank still open, stop no other change, and can be corrected" {
+  var db = sample_state(), of_nobody = copy renewal
+  of_nobody.declared.supplier = "\u{200b}"
+  db.statements.put("old", of_nobody)
+  db.assemblies.put("seat", seat_from("\u{200b}", name: "\u{200b}"))
+  db.teams.put("seating", Team { name: "\u{200b}" })
+  db.regions.put("usmca", by_ana(Region { name: "\u{200b}", countries: ["US"] }))
+  was = parts.PartDetails { number: "A-1", supplier: "\u{200b}", unit_cost: 1 }
+  corrected = parts.PartDetails { ..was, supplier: "Acme" }
+  today = time.date(Moment.epoch())
+  renaming = calls.Edit.of(
+    Details { name: "\u{200b}", ships_on: today },
+    Details { name: "Seat", ships_on: today },
+  )
+
+  var before = copy db, tx = saved_state.fake_tx("sam", Moment.epoch(), Role.analyst.rank())
+  match each(0..4) {
+    0 => part_lists.add(edit db, edit tx, "seat", corrected)
+    1 => _ = part_lists.update(edit db, edit tx, "seat", "1", calls.Edit.of(was, corrected))
+    2 => _ = assemblies.update(edit db, edit tx, "seat", renaming)
+    else => statements.withdraw(edit db, edit tx, "old", "No supplier")
+  }
+
+  saved_state.run_rules(before, db, edit tx)
+  expect tx.broken_rule is none
 }

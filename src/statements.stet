@@ -3,11 +3,14 @@ import calls
 import server/backend { Tx }
 import ../share/countries
 import ./access
+import ./blanks
 import ./evidence { Declaration, Reason, Statement, Withdrawal }
 import ./state { State }
 
 export mutation record(edit db: State, edit tx: Tx, declared: Declaration) -> Text {
   access.check_analyst(tx.role)
+  blanks.check_name(declared.supplier, "supplier")
+  blanks.check_part_number(declared.part_number, "part_number")
   filed = db.statements_for(declared.source())
   for at, earlier in filed {
     invariant every other in filed[..at] {
@@ -45,6 +48,7 @@ fn check_against(earlier: Declaration, declared: Declaration) {
 // This needs no `Seen`, since nothing else about a statement ever changes.
 export mutation withdraw(edit db: State, edit tx: Tx, id: Text, reason: Reason) {
   access.check_analyst(tx.role)
+  blanks.check_reason(reason)
   var statement = db.statements.get(id) else fail calls.not_found()
   if statement.withdrawal is not none {
     fail calls.invalid("That statement has already been withdrawn.")

@@ -2,6 +2,7 @@
 import calls { Edit }
 import server/backend { Staff, Tx }
 import ../share/naming { Name }
+import ./blanks
 import ./state { Place, State }
 
 pub data Team { key id: Text, name: Name, member_ids: List<Text> }
@@ -18,6 +19,7 @@ export query list(_staff: Staff, db: State) -> List<Team> {
 
 export mutation add(_staff: Staff, edit db: State, edit tx: Tx, name: Name) -> Text {
   id = tx.new_id()
+  blanks.check_name(name)
   check_name_is_free(db, id, name)
   db.teams.insert(id, state.Team { name })
   id
@@ -26,6 +28,7 @@ export mutation add(_staff: Staff, edit db: State, edit tx: Tx, name: Name) -> T
 export mutation rename(_staff: Staff, edit db: State, id: Text, change: Edit<Name>) -> Name {
   var team = db.teams.get(id) else fail calls.not_found()
   team.name = change.over(team.name)
+  blanks.check_name(team.name)
   check_name_is_free(db, id, team.name)
   db.teams.put(id, team)
   team.name

@@ -37,9 +37,14 @@ fn read_rows(text: Str, listed: [PartDetails]) -> List<PartDetails> {
 // A cost such as 1,250 is refused, since its comma could mean either of two things.
 fn read_row(row: csv.Reader) -> PartDetails {
   PartDetails {
-    number: cell(row, "part number", "1 to 40 characters", text => PartNumber.of(text)),
+    number: cell(
+      row,
+      "part number",
+      "1 to 40 characters",
+      text => PartNumber.of(try visible(text)),
+    ),
     description: cell(row, "description", "up to 120 characters", text => Description.of(text)),
-    supplier: cell(row, "supplier", "1 to 80 characters", text => Name.of(text)),
+    supplier: cell(row, "supplier", "1 to 80 characters", text => Name.of(try visible(text))),
     quantity: cell(
       row,
       "quantity",
@@ -53,6 +58,10 @@ fn read_row(row: csv.Reader) -> PartDetails {
       text => UnitCost.of(try Amount.read(text)),
     ),
   }
+}
+
+fn visible(take text: Text) -> Text? {
+  if naming.can_be_seen(text) { text } else { none }
 }
 
 fn cell<T: Owned>(row: csv.Reader, heading: Str, wanted: Str, parse: fn(Text) -> T?) -> T {

@@ -110,8 +110,12 @@ test "every other call that takes a name refuses one too" {
     usmca = ana.send(Server.regions.list())[0]
     renaming = Edit.of(usmca.region, Region { name, countries: ["US"] })
     expect ana.send(Server.regions.update(usmca.id, renaming)) fails e and e.message == no_name
-    expect admin.send(Server.people.invite(name, "bo@example.com", :member)) fails e
-      and e.message == "Enter a name of up to 100 characters."
+    office = admin.open_tab("/people")
+    office.click("Invite someone")
+    office.type("Their name", name)
+    office.type("Their email", "bo@example.com")
+    office.click("Invite")
+    expect office.is_visible("Enter a name of up to 100 characters.")
     statement_id = ana.send(Server.statements.record(declaration("Acme", "X-1", "US")))
     expect ana.send(Server.statements.withdraw(statement_id, name)) fails e
       and e.message == "Give a reason of up to 200 characters."
