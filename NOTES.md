@@ -1,17 +1,19 @@
 # Notes
 
 ## Open questions
-The brief is silent on these. Each has the answer that the app gives today.
+Each has the answer that the app gives today.
 
-### To settle before a release
-Each of these lets some harm through, and no rule stops it.
+- **Can a blank name be corrected in a part that's locked?** Only once the team has set a new shipping date, since rule 11 has no exception. The alternative is to allow just that edit, but a corrected name can pick up an expired statement and turn the verdict.
+- **Can a person's blank name be corrected?** Only by inviting them again before they've accepted, since no screen renames anyone. The alternative is to let an admin do that.
+- **How large may the whole portal grow?** Each team has a limit, but nothing limits the teams, and what has shipped stays on the worklist. That fails past about a million different owed statements, which takes more than ten full teams that share no part. The alternative is to put shipped assemblies away.
 
-- **May a team learn that others buy a part?** It can. By listing a guess at a supplier and a part number, it sees that part's statement, and when an analyst asked for one, which shows that some assembly needs it. It doesn't see whose, or any cost. The alternative is to show a statement or a mark only to the teams that an analyst chooses.
-- **May one person play both sides?** Yes. An admin isn't an analyst, but can put themselves on any team and see its costs, and the team isn't told. An analyst who is on a team can set the target and record the statements for their own assembly. The alternative is to refuse both, though an admin could still invite a second account of their own.
-- **Does a target outlast changes to its assembly?** Yes. A team can replace the name and every part, and the target still says who set it. Nothing checks that the parts and costs are the real ones. The alternative is to have an analyst confirm the target again.
-- **Does a reply's timing have to keep secrets?** It doesn't today. Someone who knows an assembly's id, such as a former member, is refused about 0.2 ms more slowly if it still exists and is large. The alternative is to look up its team without reading the row, which would narrow that but not end it.
+## Decided
+The owner has settled these.
 
-### Others
+- **May a team learn that others buy a part?** Yes. A statement, and the date that it was asked for, are shown to any team that lists the part. That shows that some assembly needs it, but not whose, or any cost.
+- **Does a reply's timing have to keep secrets?** No.
+- **May one person play both sides?** Yes. An admin may join a team, and then sees its costs. An analyst may work on their own team's assembly.
+- **Does a target outlast changes to its assembly?** Yes, even if its name and every part are replaced.
 - **What does one statement cover?** One part number from one supplier, in every assembly that uses it. A letter that covers five parts is recorded, and counted in "the fewest", as five statements.
 - **Expired as of when?** As of the assembly's shipping date, and not today. So a statement that runs out before shipping is already owed, and a verdict doesn't change just because its date has gone by.
 - **Can a lapsed statement that named a foreign country still help?** Yes. The part's origin on the shipping date is unknown, so it counts toward the best possible share. The page says what was last declared.
@@ -23,12 +25,14 @@ Each of these lets some harm through, and no rule stops it.
 3. The statements that are listed as the fewest would carry the assembly to its target, and no shorter list would.
 4. Only analysts record and withdraw statements, set targets and define regions.
 5. A statement is never altered or erased. It can be withdrawn once, and the record says who did each.
-6. Only its team and the analysts can see an assembly, its costs or its target, or tell that it exists, apart from the hints that the open questions name.
+6. Only its team and the analysts can see an assembly, its costs or its target, or tell that it exists. The only exceptions are that a statement, and the date that it was asked for, are shown to any team that lists the part, and that how long a reply takes needn't be secret.
 7. Only its team can change an assembly.
 8. Only admins decide who is on a team.
 9. No two statements on file for a part are twins, or name different countries for the same day.
 10. A team is never removed, and nor is a region that a target uses. A target goes with its assembly.
 11. An assembly's parts never change while its shipping date is in the past, by the date in UTC.
+12. Nothing that one team is allowed to save stops the analysts' overview or worklist from opening.
+13. Data that an earlier release saved still opens, with the same verdicts.
 
 | | Sees | Does |
 |-|-|-|
