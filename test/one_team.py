@@ -3,6 +3,8 @@
 
 The team keeps all the assemblies and parts that it may, with names of the most bytes.
 """
+import concurrent.futures
+import os
 import timeit
 
 from support import crowd, portal
@@ -11,11 +13,21 @@ from support.crowd import AWKWARD, MAX_ASSEMBLIES, PART_COUNT, Crowd
 WIDE = "\U0001f697"  # It takes four bytes too, but is quick to make a key of.
 
 
+def check_on_port(port, shape):
+    os.environ["PORT"] = str(port)
+    crowd.check(shape)
+
+
 def check_every_shape():
     """The assemblies share all their parts or none, and so do the parts their supplier."""
-    for parts in [PART_COUNT, PART_COUNT * MAX_ASSEMBLIES]:
-        for suppliers in [1, parts]:
-            crowd.check(Crowd(MAX_ASSEMBLIES, parts, suppliers, WIDE))
+    shapes = [
+        Crowd(MAX_ASSEMBLIES, parts, suppliers, WIDE)
+        for parts in [PART_COUNT, PART_COUNT * MAX_ASSEMBLIES]
+        for suppliers in [1, parts]
+    ]
+    ports = [int(os.environ["PORT"]) + i for i in range(len(shapes))]
+    with concurrent.futures.ProcessPoolExecutor(len(shapes)) as pool:
+        list(pool.map(check_on_port, ports, shapes))
 
 
 def time_reads(padding):
@@ -41,5 +53,6 @@ def check_awkward_names():
         assert growth < 5, export
 
 
-check_awkward_names()
-check_every_shape()
+if __name__ == "__main__":
+    check_awkward_names()
+    check_every_shape()
