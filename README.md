@@ -11,6 +11,19 @@ Open http://127.0.0.1:8081 and sign in. Invite an analyst and a team member unde
 
 `stet prove` checks the proofs, and `stet test --scripts` runs the tests. Those need Node 22.15 or later, Chromium and Python 3.
 
+## How large it can be
+A team can keep up to 200 assemblies, and each can list up to 500 parts. slow/crowded.py opens the overview, the worklist, its search and the suggested suppliers at the first three of these sizes. It takes four minutes, so it's run by hand, as its first lines say. test/one_team.py tries what a single team can save, with the everyday tests.
+
+| Full teams | Different owed parts | Overview | Worklist |
+|-|-|-|-|
+| 10 | 30,000 | 0.7 s | 1.2 s |
+| 5 | 500,000 | 0.3 s | 0.9 s |
+| 1, with the most awkward names | 100,000 | 0.2 s | 0.8 s |
+| 10 | 1,000,000 | 0.6 s | 1.8 s |
+| 20 | 30,000 | 0.9 s | 2.2 s |
+
+The last two are the largest that were tried and opened. With 1,100,000 different owed parts the worklist ran out of a request's memory. An open worklist is worked out again every two seconds, since its order depends on the date. The awkward names also add 20 s to each start of the server.
+
 ## What's proved
 The proofs trust Stet's store, and that sign-in finds the right user. They say nothing of a call that panics.
 
@@ -21,13 +34,14 @@ The proofs trust Stet's store, and that sign-in finds the right user. They say n
 - The two shares are those costs over the total, rounded down, which never moves one across the target.
 - The statements that are listed as the fewest are owed, would reach the target, and no fewer would. That also holds after "Try without", and the list then has none that was left out. There's no list only when all the rest fall short. Which of several equally short lists is shown is only tested.
 - Each step's running share is right, and it's marked "Can't pass without it" exactly when all the other statements that are still awaited would fall short.
+- Of two shipping dates, the more urgent is the sooner if neither has gone by, and otherwise the later. That the worklist follows that order is only tested.
 
 These stop at the values. That the page passes the right ones to these functions, and draws what they return, is only tested.
 
 **Who sees what**
 - A call can look inside a saved assembly only if its caller is on that team or is an analyst. Those people always get its report, and their overview leaves none out.
-- For anyone but an analyst, a reply or a refusal is the same whatever other teams' assemblies exist, and whatever their names, dates, parts, costs and targets are. That's proved for the exports that src/privacy.stet lists: every query but the list of people, and every mutation that touches an assembly or a target. Made by anyone but an analyst, those mutations also save nothing that would let a later call tell. The other exports, and that a new id gives nothing away, are only tested.
-- That leaves out what an analyst's calls save, and how long a reply takes. Both give something away, as NOTES.md's open questions say: statements and the date that one was asked for aren't secret from a team that lists the part.
+- For anyone but an analyst, a reply or a refusal is the same whatever other teams' assemblies exist, and whatever their names, dates, parts, costs and targets are. That's proved for the exports that src/privacy.stet lists: every query but the list of people and today's date, and every mutation that touches an assembly or a target. Made by anyone but an analyst, those mutations also save nothing that would let a later call tell. The other exports, and that a new id gives nothing away, are only tested.
+- That leaves out what an analyst's calls save, and how long a reply takes. Both give something away, as rule 6 in NOTES.md allows: statements and the date that one was asked for aren't secret from a team that lists the part.
 
 **Saved data, whatever call is made**
 - Only an analyst records or withdraws a statement, sets a target or defines a region. Only its team changes an assembly, and only an admin changes a team or someone else's name.
@@ -40,6 +54,8 @@ These stop at the values. That the page passes the right ones to these functions
 ## What's checked at run time
 Every change is refused if it would list a part twice in an assembly, give two of its parts one id, or give two teams or two regions one name. Counting each part as one statement, and leaving out one part by its id, rest on the first two.
 
+An assembly keeps its parts' keys in memory, and its statements are found by those. That they match its parts is checked whenever it's saved or loaded.
+
 A new release also checks the saved rows, and won't start if names or an assembly's parts repeat, statements clash, or a team, a region or an assembly that's referred to is missing. Its log names the rule and a row, which you then mend in the release before it.
 
 ## What's only tested
@@ -47,6 +63,7 @@ Everything else. That includes that a valid change is accepted and saves what wa
 
 ## Reading the code
 - The arithmetic is in share/content.stet, share/fewest.stet and share/trial.stet. src/evidence.stet says when a statement counts, and src/assessment.stet puts those together.
+- src/owed.stet builds the worklist, and src/paging.stet divides it into pages.
 - src/state.stet has the saved data, src/rules.stet and src/invariants.stet its rules, and src/access.stet who may see it. Most other files in src/ export what the screens in site/src/ call.
 - src/plant.tests sets up the seat whose figures the page tests in src/scenes/ read back.
 
