@@ -61,6 +61,7 @@ test "no reply tells another team or an admin what a team buys, from whom or for
           Server.part_lists.add(seat, plant.part("Z-9", "Fan", "Zenith", 1, 900))
         ),
       )
+      edit_own_part(cy)
       try_analysts_work([cy, admin, anonymous()])
     },
     except: [joining_a_team],
@@ -101,6 +102,14 @@ test "no reply tells another team or an admin an assembly's name, shipping date 
     },
     except: [joining_a_team],
   )
+}
+
+// two_worlds can't guess which ids go together. This takes the name of one world's secret part.
+fn edit_own_part(member: TestClient) {
+  id = member.send(Server.reports.all())[0].id
+  listed = listed_parts(member, id)[0]
+  change = Edit.of(listed.details, plant.part("Z-9", "Fan", "Zenith", 1, 3))
+  _ = member.send(Server.part_lists.update(id, listed.id, change))
 }
 
 // An admin may put themselves on a team.
