@@ -3,9 +3,8 @@
 ## Open questions
 Each has the answer that the app gives today.
 
-- **Can a blank name be corrected in a part that's locked?** Only once the team has set a new shipping date, since rule 11 has no exception. The alternative is to allow just that edit, but a corrected name can pick up an expired statement and turn the verdict.
-- **Can a person's blank name be corrected?** Only by inviting them again before they've accepted, since no screen renames anyone. The alternative is to let an admin do that.
-- **How large may the whole portal grow?** Each team has a limit, but nothing limits the teams, and what has shipped stays on the worklist. That fails past about a million different owed statements, which takes more than ten full teams that share no part. The alternative is to put shipped assemblies away.
+- **What if a letter is withdrawn while someone has its renewal open?** The renewal is refused, since it may have been withdrawn as forged. Its lines can still be recorded as a new letter. If only some of its lines were withdrawn meanwhile, the renewal is saved as it was typed.
+- **May a letter's sheet leave out the Country column?** Only if Part number is its one column. With any other it's refused, since a column headed "Origin" would be ignored, and its foreign parts would take the letter's country.
 
 ## Decided
 The owner has settled these.
@@ -14,16 +13,19 @@ The owner has settled these.
 - **Does a reply's timing have to keep secrets?** No.
 - **May one person play both sides?** Yes. An admin may join a team, and then sees its costs. An analyst may work on their own team's assembly.
 - **Does a target outlast changes to its assembly?** Yes, even if its name and every part are replaced.
-- **What does one statement cover?** One part number from one supplier, in every assembly that uses it. A letter that covers five parts is recorded, and counted in "the fewest", as five statements.
+- **What does one statement cover?** One part number from one supplier, in every assembly that uses it. A letter that covers five parts becomes five statements, and counts as five among the fewest statements.
 - **Expired as of when?** As of the assembly's shipping date, and not today. So a statement that runs out before shipping is already owed, and a verdict doesn't change just because its date has gone by.
 - **Can a lapsed statement that named a foreign country still help?** Yes. The part's origin on the shipping date is unknown, so it counts toward the best possible share. The page says what was last declared.
 - **Do labor, overhead and parts made in-house count?** Only if they're listed as parts, and then they need a statement like any other. A part is wholly local or not at all.
+- **Can a blank name be corrected in a part that's locked?** Only once the team has set a new shipping date, since rule 11 has no exception.
+- **Can a person's blank name be corrected?** Only by inviting them again before they've accepted, since no screen renames anyone.
+- **How large may the whole portal grow?** Each team has a limit, but nothing limits the teams, and what has shipped stays on the worklist. That fails past about a million different owed statements, which takes more than ten full teams that share no part.
 
 ## Rules that always hold
 1. A part counts as local only if a statement is in force on the shipping date, and names a country in the region. One that's missing, expired, not yet valid or withdrawn never counts.
 2. An assembly passes only when its proven share reaches the target, with no rounding.
 3. The statements that are listed as the fewest would carry the assembly to its target, and no shorter list would.
-4. Only analysts record and withdraw statements, set targets and define regions.
+4. Only analysts record and withdraw statements and letters, set targets and define regions.
 5. A statement is never altered or erased. It can be withdrawn once, and the record says who did each.
 6. Only its team and the analysts can see an assembly, its costs or its target, or tell that it exists. The only exceptions are that a statement, and the date that it was asked for, are shown to any team that lists the part, and that how long a reply takes needn't be secret.
 7. Only its team can change an assembly.
@@ -33,11 +35,14 @@ The owner has settled these.
 11. An assembly's parts never change while its shipping date is in the past, by the date in UTC.
 12. Nothing that one team is allowed to save stops the analysts' overview or worklist from opening.
 13. Data that an earlier release saved still opens, with the same verdicts.
+14. A letter is recorded whole or not at all, and once it's withdrawn none of its statements counts.
+15. The suppliers that are listed as the fewest would carry the assembly to its target, and no fewer would.
+16. Only analysts see letters. A team sees a line for a part that it lists as it would any statement, and nothing of the other lines or of how many there are.
 
 | | Sees | Does |
 |-|-|-|
 | Team member | Their teams' assemblies, and the statements for the parts in them | Adds assemblies, lists their parts and costs, and sets shipping dates |
-| Analyst | Every assembly, statement and region | Defines regions, sets targets, asks suppliers for statements, and records and withdraws them |
+| Analyst | Every assembly, statement, letter and region | Defines regions, sets targets, asks suppliers for statements, and records and withdraws them, singly or by the letter |
 | Admin | People and teams | Invites people, gives roles, and puts people on teams |
 | Visitor | The sign-in form | Nothing. Accounts are by invitation |
 
@@ -54,8 +59,10 @@ Anyone who is put on a team can also do what its members can.
 - An assembly's costs are all in one currency, to four decimal places. Changing the currency converts nothing. In an import a point is always a decimal point, so 1.250 is never 1250.
 - Two statements for a part are twins if they have the same country and dates, whatever their references. To correct one, withdraw it and record it again.
 - When several lists are equally short, the one with the costliest parts is shown. Of parts that cost the same, it takes the one that was listed first.
+- An assembly that's Not yet proven also shows the fewest suppliers who could settle it, if each declared all its owed parts there local. The greatest owed cost comes first, and a tie goes to the supplier whose first owed part is listed first. "Try without" leaves out a whole supplier, and neither list's trial affects the other.
+- The worklist's "Fewest suppliers" tab lists an owed part if its supplier is among the fewest for some assembly that lacks it, and marks those assemblies. The other tabs mark by the fewest statements.
 - The worklist leads with what has yet to ship, soonest first, and then has what's past its date, most recent first. That orders the assemblies beside a part, and a part or a supplier goes by its first assembly.
-- A page of the worklist has up to 10 suppliers and 1,000 lines, with a line for each assembly beside each part. A longer card goes on to the next page, and a request covers just the parts on its page.
+- A page of the worklist has up to 10 suppliers and 1,000 lines, with a line for each assembly beside each part. A longer card goes on to the next page, and a request or a letter that's begun from it has just the parts on its page.
 - The part form suggests the first 50 suppliers that contain what's been typed, from the assemblies that the person can see.
 - The register says "Expires soon" from 60 days before a statement's expiry date.
 - The app sends nothing to suppliers. An analyst marks a statement as asked for, and any statement that's then recorded for that part clears the mark.
@@ -64,3 +71,13 @@ Anyone who is put on a team can also do what its members can.
 - A verdict is Passes, Not yet proven (the best possible share reaches the target) or Out of reach. There's none without both parts and a target.
 - Verdicts aren't frozen. Recording or withdrawing a statement, or editing a region, changes them at once, even for a date that has passed.
 - No two teams or regions have the same name. Either can be renamed.
+
+## Other rules for letters
+- A letter has a supplier, dates, a reference and 1 to 1,000 lines, and each line becomes an ordinary statement. One that was recorded singly, or before there were letters, belongs to none.
+- Lines are pasted or loaded under the headings Part number and Country. Empty rows are skipped. A country is a name or a code, whatever its case and accents. A line without one takes the whole letter's, and with neither it can't be read.
+- A line's number is its line in what was pasted, counting the headings and empty rows, as in an import.
+- A letter is refused at the first line that can't be read. It's also refused if lines repeat a part, or twin or contradict a statement on file, and that refusal names up to 20 of them and counts the rest. Of lines that repeat a part, the later ones are named.
+- The form counts the lines, and points out those that no assembly lists from that supplier. They're still accepted.
+- Letters are listed newest first. Each word of a search has to be in a letter's supplier, its reference or one of its part numbers, even a withdrawn line's.
+- Withdrawing a letter withdraws its remaining lines and no other statement. A line that was withdrawn alone keeps its own analyst, time and reason. A letter with no lines left is withdrawn, and can't be withdrawn again or renewed.
+- Renewing starts a new letter with the old one's supplier and remaining lines, from the day after its expiry. The old one is left alone.
