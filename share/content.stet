@@ -1,6 +1,6 @@
 // Local content: how an assembly's cost divides, and whether that meets a target. It's all done in
 // whole numbers, and nothing that's rounded decides a verdict.
-import ./money { Cost, max_parts }
+import ./money { max_parts }
 
 pub type Percent = Decimal(2)
 
@@ -10,7 +10,11 @@ pub type TargetPercent = Percent where 0 < it <= 100, "Enter a target above 0 an
 // could still turn out either way.
 pub type Standing = local | owed | outside
 
-pub data Line { part_id: Text, cost: Cost, standing: Standing }
+// One part, under its id. In suppliers.stet the id is a supplier's key, and a line can stand for
+// several parts, so it may cost more than any one of them can.
+pub data Line { id: Text, cost: LineCost, standing: Standing }
+
+pub type LineCost = Int where 1 <= it
 
 pub data Split { local: Int, owed: Int, total: Int }
 

@@ -1,5 +1,7 @@
+import ./money { Cost }
+
 pub fn lines_of(parts: [(Cost, Standing)]) -> List<Line> {
-  List.filled_by(parts.size, i => Line { part_id: "{i}", cost: parts[i].0, standing: parts[i].1 })
+  List.filled_by(parts.size, i => Line { id: "{i}", cost: parts[i].0, standing: parts[i].1 })
 }
 
 test "a share that's exactly the target passes, and one unit less doesn't" {

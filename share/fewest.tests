@@ -1,7 +1,7 @@
 import ./content { lines_of }
 import ./money { Cost }
 
-fn costs_picked(costs: [Cost], shortfall: Int) -> List<Cost>? {
+fn costs_picked(costs: [Cost], shortfall: Int) -> List<content.LineCost>? {
   picked = try to_cover(lines_of(costs.map(cost => (cost, content.Standing.owed))), shortfall)
   picked.map(line => line.cost)
 }
@@ -16,5 +16,5 @@ test "the costliest are taken, and only until they cover the shortfall" {
 
 test "of parts that cost the same, the one that's listed first is taken" {
   picked = to_cover(lines_of([(5, :owed), (9, :owed), (9, :owed)]), 9)
-  expect picked is some([only]) and only.part_id == "1"
+  expect picked is some([only]) and only.id == "1"
 }

@@ -7,7 +7,7 @@ import ./money { max_parts }
 pub data Step { line: Line, share_after: Percent, is_essential: Bool }
 
 spec fn is_awaited(line: Line, left_out: [Text]) -> Bool {
-  line.standing is :owed and not left_out.has(line.part_id)
+  line.standing is :owed and not left_out.has(line.id)
 }
 
 // The cost that would be proven if every missing statement came, apart from those left out.
@@ -25,7 +25,7 @@ fn without(lines: [Line], left_out: [Text]) -> List<Line> {
   claim cost_with(result, :local) + cost_with(result, :owed) == best_cost(lines, left_out)
 
   lines.map(line => {
-    if line.standing is :owed and left_out.has(line.part_id) {
+    if line.standing is :owed and left_out.has(line.id) {
       Line { ..line, standing: :outside }
     } else {
       line

@@ -9,8 +9,8 @@ data Drawn { cost: Small, standing: Standing, is_left_out: Bool }
 fn winning_sets(lines: [Line], target: TargetPercent, left_out: [Text]) -> List<List<Text>> {
   var sets: List<List<Text>> = [[]]
   for line in lines {
-    if line.standing is :owed and not left_out.has(line.part_id) {
-      sets += sets.map(ids => ids + [line.part_id])
+    if line.standing is :owed and not left_out.has(line.id) {
+      sets += sets.map(ids => ids + [line.id])
     }
   }
 
@@ -19,7 +19,7 @@ fn winning_sets(lines: [Line], target: TargetPercent, left_out: [Text]) -> List<
 
 // In hundredths of a percent.
 fn share_with(lines: [Line], ids: [Text]) -> Int {
-  local = lines.filter(line => line.standing is :local or ids.has(line.part_id))
+  local = lines.filter(line => line.standing is :local or ids.has(line.id))
   local.sum(line => line.cost) * 10_000 / lines.sum(line => line.cost)
 }
 
@@ -34,7 +34,7 @@ test "the steps agree with trying every set of statements" (drawn: [Drawn; 6]) {
 
     var so_far = List<Text>()
     for step in found else [] {
-      id = step.line.part_id
+      id = step.line.id
       so_far.push(id)
       expect step.share_after.units == share_with(lines, so_far)
       expect step.is_essential == winners.all(ids => ids.has(id))

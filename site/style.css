@@ -67,21 +67,23 @@ fieldset[name=code] { display: contents }
 .locked { display: flex; align-items: center; gap: .5rem; max-width: none }
 .locked svg { flex: none }
 .trial { padding: .5rem .75rem; border-radius: var(--radius); background: var(--muted) }
-.steps { display: grid; gap: .5rem; padding: 0; list-style: none; counter-reset: step }
-.steps > li {
+:is(.steps, .supplier-steps) { display: grid; gap: .5rem; padding: 0; list-style: none; counter-reset: step }
+:is(.steps, .supplier-steps) > li {
   display: grid; grid-template-columns: 1.75rem 3fr 3fr 1.5fr 15rem; align-items: center; gap: .5rem 1rem;
   margin: 0; padding: .75rem 1rem; border: 1px solid var(--border); border-radius: var(--radius); background: var(--card);
 }
-.steps > li::before {
+:is(.steps, .supplier-steps) > li::before {
   counter-increment: step; content: counter(step); display: grid; place-items: center; height: 1.75rem;
   border-radius: 50%; background: var(--primary); color: var(--primary-foreground); font-weight: 600;
 }
-.steps .row { justify-content: end }
+:is(.steps, .supplier-steps) .row { justify-content: end }
+.owed-parts { display: flex; flex-wrap: wrap; gap: 0 1rem; margin: 0; padding: 0; list-style: none }
+.owed-parts > li { margin: 0 }
 
 @media (max-width: 50rem) {
-  .steps > li { grid-template-columns: 1.75rem 1fr }
-  .steps > li > * { grid-column: 2 }
-  .steps .row { justify-content: start }
+  :is(.steps, .supplier-steps) > li { grid-template-columns: 1.75rem 1fr }
+  :is(.steps, .supplier-steps) > li > * { grid-column: 2 }
+  :is(.steps, .supplier-steps) .row { justify-content: start }
 }
 
 /* The worklist. */

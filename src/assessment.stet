@@ -31,7 +31,7 @@ spec fn Dossier.owed_cost(self, day: Date) -> Int {
 
 pub spec fn Dossier.has_lines(self, day: Date, lines: [Line]) -> Bool {
   lines.size == @parts.size and every i, filed in @parts {
-    lines[i].part_id == filed.part.id
+    lines[i].id == filed.part.id
       and lines[i].cost == cost(filed)
       and (lines[i].standing is :local) == is_proven_local(filed.statements, @region, day)
       and (lines[i].standing is :owed) == is_owed(filed.statements, day)
@@ -65,7 +65,7 @@ pub fn Dossier.lines(self, day: Date) -> List<Line> {
   claim cost_of(result) == @total_cost()
 
   @parts.map(filed => Line {
-    part_id: filed.part.id,
+    id: filed.part.id,
     cost: filed.part.details.cost(),
     standing: @finding(filed, day).status.standing,
   })

@@ -51,7 +51,7 @@ test "an assembly passes as soon as the last of the fewest is recorded" (
   picked = fewest.to_pass(dossier.lines(ships_on), content.Percent.units(tenths * 1000))
   for line in picked else [] {
     expect dossier.verdict(ships_on) is :unproven
-    at = line.part_id.to_int() else panic("an id is a position")
+    at = line.id.to_int() else panic("an id is a position")
     dossier.parts[at].statements.push(evidence.statement("US", june(16), june(16)))
   }
 

@@ -84,13 +84,13 @@ fn debts_of(db: State, user: User, plans: [Plan], search: Str) -> Map<Digest, De
   for plan, Plan { id, details } in plans {
     opened = access.assembly(db, user, id)
     dossier = reports.dossier_of(db, opened)
-    deciding = Set.of(dossier.fewest(details.ships_on).map(line => line.part_id))
+    deciding = Set.of(dossier.fewest(details.ships_on).map(line => line.id))
     for position, line in dossier.lines(details.ships_on) {
       if line.standing is not :owed { continue }
       (supplier_key, number_key) = opened.saved.sources[position]
       supplier = suppliers.get_or_insert(sha256(supplier_key), suppliers.size)
       source = sha256("{supplier} {number_key}")
-      need = Need { plan, is_deciding: deciding.has(line.part_id) }
+      need = Need { plan, is_deciding: deciding.has(line.id) }
       if edit debts.get(source) is some(debt) {
         debt.needs.push(need)
       } else {

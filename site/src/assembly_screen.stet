@@ -1,4 +1,4 @@
-// One assembly: its verdict, the statements that would settle it, and its parts.
+// One assembly: its verdict, the statements or suppliers that would settle it, and its parts.
 import calls
 import icons { Icon }
 import locale
@@ -12,6 +12,7 @@ import ./fewest_list { FewestList }
 import ./layout { Shell }
 import ./part_table { PartsSection }
 import ./statement_form { RecordDialog, Wanted }
+import ./supplier_list { SupplierList }
 import ./target_form { TargetDialog }
 import ./verdict_card { VerdictCard }
 import ./wording
@@ -49,6 +50,7 @@ view AssemblyScreen(id: Text) at "/assemblies/{id}" in Shell {
   <VerdictCard report={@report}/>
   if @report.summary.verdict is :unproven and @report.summary.goal is some(goal) {
     <FewestList report={@report} target={goal.target.percent} on.record={record(value)}/>
+    <SupplierList report={@report} target={goal.target.percent}/>
   }
   <PartsSection report={@report} today={@today} on.record={record(value)}/>
   if @recording is some(wanted) {

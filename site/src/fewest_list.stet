@@ -2,6 +2,7 @@
 // they doubt will come, which saves nothing.
 import locale
 import ../../share/content { TargetPercent }
+import ../../share/money { Currency }
 import ../../share/parts { Part }
 import ../../share/trial { Step }
 import ../../src/reports { Report, ReportedPart }
@@ -21,15 +22,10 @@ pub view FewestList(report: Report, target: TargetPercent, on.record: Part) {
         "Each has to name a country in the region, and be in force on {locale.date(report.summary.details.ships_on)}."
       </p>
     </hgroup>
-    if not @left_out_numbers.is_empty() {
-      <div class="row trial">
-        <p>"Trying it without {locale.list(@left_out_numbers)}."</p>
-        <button class="link" on.click={@left_out = []}>"Start over"</button>
-      </div>
-    }
+    <TrialNote names={@left_out_numbers} on.reset={@left_out = []}/>
     if trial.steps(report.lines, target, @left_out) is some(found) {
       <ol class="steps">
-        for step in found key step.line.part_id {
+        for step in found key step.line.id {
           reported = part_for(report, step)
           <StepRow
             step={step}
@@ -37,7 +33,7 @@ pub view FewestList(report: Report, target: TargetPercent, on.record: Part) {
             report={report}
             target={target}
             on.record={on.record(reported.part)}
-            on.leave_out={@left_out.push(step.line.part_id)}
+            on.leave_out={@left_out.push(step.line.id)}
           />
         }
       </ol>
@@ -48,8 +44,7 @@ pub view FewestList(report: Report, target: TargetPercent, on.record: Part) {
 }
 
 fn part_for(report: Report, step: Step) -> ReportedPart {
-  report.parts.first_where(it => it.part.id == step.line.part_id)
-    else panic("each line is a part's")
+  report.parts.first_where(it => it.part.id == step.line.id) else panic("each line is a part's")
 }
 
 view StepRow(
@@ -67,18 +62,9 @@ view StepRow(
       <b>"{@part.number} {@part.description}"</b><small>{@part.supplier}</small>
     </div>
     <FindingNote reported={reported}/>
-    <div class="two-lines gain">
-      <b class.success={step.share_after >= target}>"to {step.share_after}%"</b>
-      <small>"adds {wording.cost(@part.cost(), report.summary.details.currency)}"</small>
-    </div>
+    <Gain step={step} target={target} currency={report.summary.details.currency}/>
     <div class="row">
-      if step.is_essential {
-        <span class="badge">"Can't pass without it"</span>
-      } else {
-        <button class="small" aria-label="Try without {@part.number}" on.click={on.leave_out()}>
-          "Try without"
-        </button>
-      }
+      <TryWithout step={step} name={@part.number} on.leave_out={on.leave_out()}/>
       if report.may_record {
         <button class="small primary" aria-label="Record {@part.number}" on.click={on.record()}>
           "Record"
@@ -86,4 +72,32 @@ view StepRow(
       }
     </div>
   </li>
+}
+
+// ## What the list of suppliers shares with this one
+
+pub view TrialNote(names: List<Text>, on.reset) {
+  if not names.is_empty() {
+    <div class="row trial">
+      <p>"Trying it without {locale.list(names)}."</p>
+      <button class="link" on.click={on.reset()}>"Start over"</button>
+    </div>
+  }
+}
+
+pub view Gain(step: Step, target: TargetPercent, currency: Currency) {
+  <div class="two-lines gain">
+    <b class.success={step.share_after >= target}>"to {step.share_after}%"</b>
+    <small>"adds {wording.cost(step.line.cost, currency)}"</small>
+  </div>
+}
+
+pub view TryWithout(step: Step, name: Str, on.leave_out) {
+  if step.is_essential {
+    <span class="badge">"Can't pass without it"</span>
+  } else {
+    <button class="small" aria-label="Try without {name}" on.click={on.leave_out()}>
+      "Try without"
+    </button>
+  }
 }

@@ -1,0 +1,30 @@
+// The assembly that the scenes about letters and suppliers start from. It's a door that costs $100,
+// ships on June 15 and needs 75% from the US or Mexico. Only Oak's $15 is proven.
+import server/scenarios { TestClient }
+import ./assemblies { add_assembly }
+import ./part_lists { add_parts }
+import ./people { invited }
+import ./plant { part, record_all, set_target }
+import ./regions { Region }
+import ./statements { declaration }
+import ./teams { on_new_team }
+
+// Ana is an analyst, and Sam is on the door's team.
+pub data Door { ana: TestClient, sam: TestClient, id: Text }
+
+pub fn set_up() -> Door {
+  ((ana, _), sam) = (invited("ana", :analyst), on_new_team("sam", "Body"))
+  id = add_assembly(sam, "Door")
+  add_parts(sam, id, [
+    part("B-1", "", "Bolt", 1, 25),
+    part("A-1", "", "Acme", 1, 15),
+    part("A-2", "", "ACME", 1, 15),
+    part("A-3", "", "Acme", 1, 10),
+    part("E-1", "", "Elm", 1, 20),
+    part("O-1", "", "Oak", 1, 15),
+  ])
+  record_all(ana, [declaration("Oak", "O-1", "US")])
+  _ = ana.send(Server.regions.add(Region { name: "North", countries: ["MX", "US"] }))
+  set_target(ana, id, 75)
+  Door { ana, sam, id }
+}
