@@ -6,12 +6,12 @@ import ./money { max_parts }
 // `share_after` is the proven share with this statement and those above it.
 pub data Step { line: Line, share_after: Percent, is_essential: Bool }
 
-spec fn is_awaited(line: Line, left_out: [Text]) -> Bool {
+pub spec fn is_awaited(line: Line, left_out: [Text]) -> Bool {
   line.standing is :owed and not left_out.has(line.id)
 }
 
 // The cost that would be proven if every missing statement came, apart from those left out.
-spec fn best_cost(lines: [Line], left_out: [Text]) -> Int {
+pub spec fn best_cost(lines: [Line], left_out: [Text]) -> Int {
   cost_with(lines, :local)
     + lines.sum(line => if is_awaited(line, left_out) { line.cost } else { 0 })
 }
