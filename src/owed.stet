@@ -3,15 +3,18 @@ import sha256 { sha256 }
 import text_search
 import time { Date }
 import server/backend { Now, Tx, User }
-import ../share/naming { Name, PartNumber }
+import ../share/content { Line, TargetPercent }
+import ../share/naming { Name, PartNumber, SourceKey }
 import ../share/shipping
+import ../share/suppliers
 import ./access
 import ./paging
 import ./reports
 import ./state { Decided, Details, State }
 
-// The `deciding` statements are those that are among the fewest for some assembly.
-pub type Scope = deciding | everything
+// The `deciding` statements are those that are among the fewest for some assembly. For `suppliers`,
+// a statement decides an assembly that lacks it if its supplier is among the fewest there.
+pub type Scope = deciding | everything | suppliers
 
 pub data Waiting { key id: Text, name: Text, ships_on: Date, is_deciding: Bool }
 
@@ -46,7 +49,7 @@ export query worklist(
   plans = access.assembly_ids(db, user)
     .map(id => Plan { id, details: access.assembly(db, user, id).saved.details })
     .sorted_by(plan => shipping.urgency(plan.details.ships_on, time.date(now)))
-  cards = by_supplier(debts_of(db, user, plans, search.trim()), scope)
+  cards = by_supplier(debts_of(db, user, plans, scope, search.trim()), scope)
   line_counts = cards.map(debts => debts.map(debt => debt.needs.size))
   pages = paging.pages(line_counts, max_cards, max_lines)
   pieces = if pages.is_empty() { [] } else { pages[page.clamp(1, pages.size) - 1] }
@@ -79,16 +82,22 @@ data Debt { supplier: Int, position: Int, is_match: Bool, needs: List<Need> }
 type Digest = [u8; 32]
 
 // A Map keeps its order, so the most urgent parts come first, as the plans do.
-fn debts_of(db: State, user: User, plans: [Plan], search: Str) -> Map<Digest, Debt> {
-  var debts = Map<Digest, Debt>(), suppliers = Map<Digest, Int>()
+fn debts_of(db: State, user: User, plans: [Plan], scope: Scope, search: Str) -> Map<Digest, Debt> {
+  var debts = Map<Digest, Debt>(), supplier_numbers = Map<Digest, Int>()
   for plan, Plan { id, details } in plans {
     opened = access.assembly(db, user, id)
     dossier = reports.dossier_of(db, opened)
-    deciding = Set.of(dossier.fewest(details.ships_on).map(line => line.id))
-    for position, line in dossier.lines(details.ships_on) {
+    lines = dossier.lines(details.ships_on)
+    deciding = if scope is :suppliers {
+      of_fewest_suppliers(lines, opened.saved.sources, dossier.target)
+    } else {
+      Set.of(dossier.fewest(details.ships_on).map(line => line.id))
+    }
+
+    for position, line in lines {
       if line.standing is not :owed { continue }
       (supplier_key, number_key) = opened.saved.sources[position]
-      supplier = suppliers.get_or_insert(sha256(supplier_key), suppliers.size)
+      supplier = supplier_numbers.get_or_insert(sha256(supplier_key), supplier_numbers.size)
       source = sha256("{supplier} {number_key}")
       need = Need { plan, is_deciding: deciding.has(line.id) }
       if edit debts.get(source) is some(debt) {
@@ -104,10 +113,24 @@ fn debts_of(db: State, user: User, plans: [Plan], search: Str) -> Map<Digest, De
   debts
 }
 
+// The ids of the parts whose suppliers are among the fewest.
+fn of_fewest_suppliers(lines: [Line], sources: [SourceKey], target: TargetPercent?) -> Set<Text> {
+  percent = target else return Set()
+  keys = sources.map(source => source.0)
+  steps = suppliers.steps(suppliers.under_keys(lines, keys), percent, []) else return Set()
+  fewest = Set.of(steps.map(step => step.line.id))
+  var ids = Set<Text>()
+  for i, line in lines {
+    if fewest.has(keys[i]) { ids.add(line.id) }
+  }
+
+  ids
+}
+
 fn by_supplier(take debts: Map<Digest, Debt>, scope: Scope) -> List<List<Debt>> {
   var cards = List<List<Debt>>(), positions = Map<Int, Int>()
   for _, debt in take debts {
-    if scope is :deciding and not debt.needs.any(need => need.is_deciding) { continue }
+    if scope is not :everything and not debt.needs.any(need => need.is_deciding) { continue }
     if not debt.is_match { continue }
     at = positions.get_or_insert(debt.supplier, cards.size)
     if at == cards.size { cards.push([debt]) } else { cards[at].push(debt) }

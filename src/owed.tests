@@ -1,6 +1,7 @@
 import test_tabs { css }
 import server/scenarios { TestClient, wait }
 import ./assemblies { add_assembly }
+import ./door { Door }
 import ./main { play }
 import ./part_lists { add_parts }
 import ./people { invited }
@@ -39,6 +40,33 @@ test "the worklist has each statement once, under its supplier, most urgent firs
   })
 }
 
+test "the third tab has what each assembly's fewest suppliers owe it, and marks those assemblies" {
+  play(() => {
+    Door { ana, sam, .. } = door.set_up()
+    tab = ana.open_tab("/owed")
+    expect tab.is_visible("3 statements from 3 suppliers, most urgent first")
+    tab.click("Fewest suppliers")
+    expect tab.is_visible("4 statements from 2 suppliers, most urgent first")
+    expect tab.texts(css(".debtor h2, .debtor b")) == ["Bolt", "B-1", "Acme", "A-1", "A-2", "A-3"]
+
+    // Fir alone settles the hood, so Acme's place on the door doesn't bring in A-4.
+    hood = add_assembly(sam, "Hood", "2027-04-01")
+    add_parts(sam, hood, [
+      part("A-3", "", "Acme", 1, 1), part("A-4", "", "Acme", 1, 1), part("F-1", "", "Fir", 1, 8),
+    ])
+    plant.set_target(ana, hood, 75)
+    wait(3s)
+    expect tab.texts(css(".debtor b")) == ["A-3", "A-1", "A-2", "F-1", "B-1"]
+    tab.type("Supplier or part", "a-3")
+    wait(1s)
+    expect tab.texts(css(".waiting > div"))
+      == ["Hood ships Apr 1, 2027", "Door ships Jun 15, 2027 Among its fewest suppliers"]
+    tab.click("Ask Acme")
+    tab.click("Mark as asked")
+    expect tab.texts(css(".asked")) == ["Asked Mar 1, 2027"]
+  })
+}
+
 // Adds an assembly with a target and one part.
 fn plan(analyst: TestClient, member: TestClient, name: Str, ships_on: Str, supplier: Str) {
   id = add_assembly(member, name, ships_on)
@@ -47,7 +75,7 @@ fn plan(analyst: TestClient, member: TestClient, name: Str, ships_on: Str, suppl
 }
 
 test "what has yet to ship leads, soonest first, and the rest follows, most recent first" {
-  scope = each("Could settle a verdict", "Everything owed")
+  scope = each("Could settle a verdict", "Everything owed", "Fewest suppliers")
   play(() => {
     ((ana, _), sam) = (invited("ana", :analyst), on_new_team("sam", "Seating"))
     _ = add_usmca(ana)

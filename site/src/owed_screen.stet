@@ -12,6 +12,12 @@ import ./wording
 table scope_label(scope: Scope) -> Str {
   :deciding   => "Could settle a verdict"
   :everything => "Everything owed"
+  :suppliers  => "Fewest suppliers"
+}
+
+table mark(scope: Scope) -> Str {
+  :deciding or :everything => "Among its fewest"
+  :suppliers               => "Among its fewest suppliers"
 }
 
 view OwedScreen(
@@ -64,7 +70,7 @@ view OwedScreen(
           </button>
         </div>
         <ul class="list">
-          for part in debtor.parts { <OwedRow part={part} on.record={@recording = value}/> }
+          for part in debtor.parts { <OwedRow part={part} scope={@scope} on.record={@recording = value}/> }
         </ul>
       </article>
     }
@@ -84,7 +90,7 @@ view OwedScreen(
   }
 }
 
-view OwedRow(part: OwedPart, on.record: Wanted) {
+view OwedRow(part: OwedPart, scope: Scope, on.record: Wanted) {
   live wanted = Wanted {
     supplier: part.supplier,
     part_number: part.number,
@@ -98,7 +104,7 @@ view OwedRow(part: OwedPart, on.record: Wanted) {
         <div>
           <a href="/assemblies/{assembly.id}">{assembly.name}</a>
           <span class="muted">" ships {locale.date(assembly.ships_on)} "</span>
-          if assembly.is_deciding { <span class="badge warning">"Among its fewest"</span> }
+          if assembly.is_deciding { <span class="badge warning">{mark(scope)}</span> }
         </div>
       }
     </div>

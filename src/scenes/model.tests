@@ -112,6 +112,27 @@ fn Model.fewest(self, plan: Plan) -> List<Item> {
   picked
 }
 
+// The owed items of the fewest suppliers.
+fn Model.of_fewest_suppliers(self, plan: Plan) -> List<Item> {
+  if @verdict(plan) is not :unproven { return [] }
+  var rest = @owed(plan), picked = List<Item>(), local = @proven(plan, plan.ships_on)
+  while not plan.is_met_by(local) {
+    ranked = rest.sorted_by(
+      ((item, _)) => -rest.filter(it => it.0.supplier == item.supplier).sum(it => it.1)
+    )
+    theirs = rest.filter(it => it.0.supplier == ranked[0].0.supplier)
+    picked += theirs.map(it => it.0)
+    local += theirs.sum(it => it.1)
+    rest.retain(it => not theirs.has(it))
+  }
+
+  picked
+}
+
+fn Model.deciding(self, plan: Plan, scope: owed.Scope) -> List<Item> {
+  if scope is :suppliers { @of_fewest_suppliers(plan) } else { @fewest(plan) }
+}
+
 fn Model.passes_through(self, plan: Plan) -> Date? {
   var date = plan.ships_on
   while plan.is_met_by(@proven(plan, date)) { date += 1 }
@@ -263,8 +284,9 @@ fn Office.check_worklist(self, model: Model, scope: owed.Scope) {
   var needs = List<(Item, Text)>()
   for plan in model.plans_by_urgency() {
     for (item, _) in model.owed(plan) {
-      is_deciding = model.fewest(plan).has(item)
-      is_wanted = scope is :everything or model.plans.any(other => model.fewest(other).has(item))
+      is_deciding = model.deciding(plan, scope).has(item)
+      is_wanted =
+        scope is :everything or model.plans.any(other => model.deciding(other, scope).has(item))
       if is_wanted {
         needs.push((item, "{item.supplier} {item.number} {plan.id} {is_deciding}"))
       }

@@ -1,4 +1,5 @@
 """Fills the server with teams that keep all that they may, and opens the analysts' screens."""
+import collections
 import dataclasses
 import json
 import time
@@ -30,6 +31,21 @@ class Crowd:
             "supplier": self.padded(f"S{part % self.suppliers}.", 80),
             "unit_cost": 1,
         }
+
+    def of_fewest_suppliers(self):
+        """The parts all cost the same, so the suppliers with the most lead, until they have 375."""
+        found = set()
+        for i in range(self.assemblies):
+            owed = collections.defaultdict(list)
+            for j in range(PART_COUNT):
+                part = (i * PART_COUNT + j) % self.parts
+                owed[part % self.suppliers].append(part)
+            picked = []
+            for parts in sorted(owed.values(), key=len, reverse=True):
+                if len(picked) < 375:
+                    picked += parts
+            found.update(picked)
+        return found
 
     def add_to(self, admin, ana):
         region_id = ana.call("regions/add", region={"name": "Home", "countries": ["US"]})
@@ -73,6 +89,8 @@ def check_screens(crowd, ana):
         (i * PART_COUNT + j) % crowd.parts for i in range(len(summaries)) for j in range(375)
     }
     assert worklist(ana, "deciding")["part_count"] == len(deciding)
+
+    assert worklist(ana, "suppliers")["part_count"] == len(crowd.of_fewest_suppliers())
 
     [found] = worklist(ana, search=last["number"])["debtors"]
     assert [part["number"] for part in found["parts"]] == [last["number"]]
