@@ -6,6 +6,7 @@ import ../share/content { TargetPercent }
 import ../share/parts { PartDetails }
 import ./account { joined, signed_in }
 import ./assemblies { add_assembly, details, Version }
+import ./letters { from_acme, lines_of }
 import ./main { play }
 import ./part_lists { add_parts, listed_parts }
 import ./people { invited }
@@ -176,13 +177,14 @@ fn try_analysts_work(outsiders: [TestClient]) {
     expect outsider.send(Server.regions.update(listed.id, Edit.of(region, region))) fails _
     expect outsider.send(Server.regions.delete(Seen.of(listed))) fails _
     expect outsider.send(Server.statements.record(declaration("Acme", "A-1", "US"))) fails _
+    expect outsider.send(Server.letters.record(from_acme(), lines_of(["A-1"]))) fails _
   }
 }
 
 const only_for_admins = "/_calls/people/* /_calls/teams/*"
 
 const only_for_analysts =
-  "/_calls/owed/* /_calls/regions/* /_calls/register/* /_calls/statements/* /_calls/targets/*"
+  "/_calls/letters/* /_calls/owed/* /_calls/regions/* /_calls/register/* /_calls/statements/* /_calls/targets/*"
 
 // This is called for each of two users, on one server. If the test can't make an export work, it
 // prints a line to add here, and a release waits for that.
@@ -195,6 +197,7 @@ fn set_up_users(name: Str) -> Customer {
   list_parts(user, name)
   _ = analyst.send(Server.regions.add(Region { name: "Region {name}", countries: ["US"] }))
   _ = analyst.send(Server.statements.record(declaration("Supplier {name}", "A-1", "US")))
+  _ = analyst.send(Server.letters.record(from_acme(), lines_of(["L-{name}"])))
   Customer {
     people: [user],
     staff: [copy admin, copy analyst],  // They may see every user's data.

@@ -28,7 +28,16 @@ pub data Statement {
   analyst_id: Text,
   recorded_at: Moment,
   withdrawal: Withdrawal? = none,
+  letter_id: Text? = none,
 }
+
+// What all of a letter's lines have in common.
+pub data Heading { supplier: Name, valid_from: Date, expires: Date, reference: Reference = "" }
+  where valid_from <= expires, "A letter can't expire before it begins."
+
+// Its lines are the statements that have its id. It's withdrawn once they all are, so it never has
+// to change.
+pub data Letter { heading: Heading, line_count: Int, analyst_id: Text, recorded_at: Moment }
 
 pub table Status | standing: Standing {
   missing        | :owed

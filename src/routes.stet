@@ -4,6 +4,7 @@ import server/http
 import ./account
 import ./account_mail
 import ./assemblies
+import ./letters
 import ./owed
 import ./part_lists
 import ./people
@@ -27,6 +28,7 @@ pub fn config() -> http.Config {
 pub fn add(edit router: backend.Router) {
   account.add_routes(edit router)
   assemblies.add_routes(edit router)
+  letters.add_routes(edit router)
   owed.add_routes(edit router)
   part_lists.add_routes(edit router)
   people.add_routes(edit router)

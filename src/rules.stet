@@ -2,8 +2,9 @@
 // the State after it.
 import time
 import server/saved_state { Tx }
+import ../share/letter_lines { max_lines }
 import ../share/naming { can_be_seen }
-import ./evidence { Statement }
+import ./evidence { Declaration, Heading, Statement }
 import ./roles { Role }
 import ./state { Assembly, max_assemblies, State }
 
@@ -61,6 +62,7 @@ pub fn only_analysts_set_goals(before: State, after: State, tx: Tx) -> Bool {
 pub fn only_analysts_file_statements(before: State, after: State, tx: Tx) -> Bool {
   if tx.role == Role.analyst.rank() { return true }
   after.statements.all_changes(before.statements, (_, _, _) => false)
+    and after.letters.all_changes(before.letters, (_, _, _) => false)
     and after.requests.all_changes(before.requests, (_, _, _) => false)
 }
 
@@ -71,6 +73,36 @@ pub fn statements_stay_as_signed(before: State, after: State, tx: Tx) -> Bool {
     (some(earlier), some(later)) => earlier == Statement { ..later, withdrawal: none }
       and later.withdrawal?.analyst_id == tx.user_id
   })
+}
+
+pub fn letters_stay_as_signed(before: State, after: State, tx: Tx) -> Bool {
+  after.letters.all_changes(
+    before.letters,
+    (_, was, now) => was is none and now?.analyst_id == tx.user_id,
+  )
+}
+
+// All of a letter's lines come in the change that adds it, so none can bring it back once it's
+// withdrawn.
+pub fn letters_come_whole(before: State, after: State) -> Bool {
+  are_complete = after.letters.all_changes(before.letters, (id, _, row) => {
+    letter = row else return true
+    1 <= letter.line_count <= max_lines
+      and after.statements.count_by(it => it.letter, id) == letter.line_count
+  })
+
+  are_complete and after.statements.all_changes(before.statements, (_, was, now) => {
+    (none, some(added)) = (was, now) else return true
+    id = added.letter_id else return true
+    not before.letters.has(id) and after.letters.get(id) is some(letter) and is_under(letter.heading, added.declared)
+  })
+}
+
+fn is_under(heading: Heading, declared: Declaration) -> Bool {
+  declared.supplier == heading.supplier
+    and declared.valid_from == heading.valid_from
+    and declared.expires == heading.expires
+    and declared.reference == heading.reference
 }
 
 // ## Names that can be seen

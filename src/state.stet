@@ -10,7 +10,7 @@ import ../share/countries { Country }
 import ../share/money { Currency }
 import ../share/naming { Name, SourceKey }
 import ../share/parts { Parts }
-import ./evidence { Statement }
+import ./evidence { Letter, Statement }
 import ./invariants
 import ./roles { Role }
 import ./rules
@@ -79,11 +79,12 @@ pub TargetIndexes is store.Indexes<Text, Decided<Target>> {
   fn add_keys(edit self, _id: Text, target: Decided<Target>) { @region.add(target.value.region_id) }
 }
 
-pub data StatementIndexes { source: store.Index<SourceKey> }
+pub data StatementIndexes { source: store.Index<SourceKey>, letter: store.Index<Text> }
 
 pub StatementIndexes is store.Indexes<Text, Statement> {
   fn add_keys(edit self, _id: Text, statement: Statement) {
     @source.add(statement.declared.source())
+    if statement.letter_id is some(id) { @letter.add(id) }
   }
 }
 
@@ -101,6 +102,7 @@ pub type State {
   // By assembly. These are kept apart from what a team can change.
   pub targets: store.Table<Text, Decided<Target>, store.InMemory, TargetIndexes> = store.Table(),
   pub statements: store.Table<Text, Statement, store.InMemory, StatementIndexes> = store.Table(),
+  pub letters: store.Table<Text, Letter> = store.Table(),
 
   // When a part's statement was asked for, if none has come since.
   pub requests: store.Table<SourceKey, Decided<Moment>> = store.Table(),
@@ -137,6 +139,7 @@ pub State is saved_state.Stored {
       regions: _,
       targets: _,
       statements: _,
+      letters: _,
       requests: _,
     } = after
 
@@ -175,6 +178,16 @@ pub State is saved_state.Stored {
       rules.statements_stay_as_signed(before, after, tx),
     )
     proved require kept_record
+
+    kept_letters = tx.keeps_rule(
+      "a letter is signed, and never changes",
+      rules.letters_stay_as_signed(before, after, tx),
+    )
+    proved require kept_letters
+
+    kept_whole =
+      tx.keeps_rule("a letter is recorded whole", rules.letters_come_whole(before, after))
+    proved require kept_whole
 
     kept_names = tx.keeps_rule(
       "only an admin can set someone else's name",

@@ -188,6 +188,63 @@ test "a withdrawal can't be undone or signed again, and no statement begins with
     == "a statement is signed, and can only be withdrawn"
 }
 
+fn letter_of(line_count: Int, analyst_id: Str = "ana") -> Letter {
+  evidence.Declaration { supplier, valid_from, expires, .. } = by_acme.declared
+  heading = evidence.Heading { supplier, valid_from, expires }
+  Letter { heading, line_count, analyst_id, recorded_at: Moment.epoch() }
+}
+
+fn line_for(part_number: Str) -> Statement {
+  var line = Statement { ..by_acme, letter_id: "letter" }
+  line.declared.part_number = part_number
+  line
+}
+
+fn add_letter(edit db: State, letter: Letter, lines: [Statement]) {
+  db.letters.put("letter", letter)
+  for i, line in lines { db.statements.put("line {i}", line) }
+}
+
+test "only an analyst records a letter, which is signed and never changes" {
+  role: Role = each(:member, :analyst, :admin)
+  lines = [line_for("B-1")]
+  expect is_allowed("ana", role, db => add_letter(edit db, letter_of(1), lines))
+    == (role is :analyst)
+  expect broken_rule("ana", :admin, db => add_letter(edit db, letter_of(1), []))
+    == "only an analyst asks for, records or withdraws a statement"
+  rule = "a letter is signed, and never changes"
+  expect broken_rule("ana", :analyst, db => add_letter(edit db, letter_of(1, "bo"), lines)) == rule
+
+  var before = sample_state(), edited = letter_of(1)
+  add_letter(edit before, letter_of(1), lines)
+  edited.heading.reference = "R-2"
+  expect broken_rule("ana", :analyst, before, db => db.letters.put("letter", edited)) == rule
+  expect broken_rule("ana", :analyst, before, db => db.letters.remove("letter")) == rule
+}
+
+test "a letter comes with all of its lines, which match it, and none joins it later" {
+  rule = "a letter is recorded whole"
+  lines = [line_for("B-1"), line_for("B-2")]
+  for (count, saved) in [(0, 0), (2, 0), (2, 1), (1, 2), (2, 2)] {
+    expect broken_rule("ana", :analyst, db => add_letter(edit db, letter_of(count), lines[..saved]))
+      == if (count, saved) == (2, 2) { none } else { rule }
+  }
+
+  var unlike = letter_of(2)
+  match each(0..4) {
+    0 => unlike.heading.supplier = "Bolt"
+    1 => unlike.heading.valid_from = evidence.day("2027-01-02")
+    2 => unlike.heading.expires = evidence.day("2027-12-30")
+    else => unlike.heading.reference = "R-2"
+  }
+
+  expect broken_rule("ana", :analyst, db => add_letter(edit db, unlike, lines)) == rule
+  expect broken_rule("ana", :analyst, db => db.statements.put("stray", lines[0])) == rule
+  var before = sample_state()
+  add_letter(edit before, letter_of(1), lines[..1])
+  expect broken_rule("ana", :analyst, before, db => db.statements.put("late", lines[1])) == rule
+}
+
 test "a team is never removed, and nobody is put on one that doesn't exist" {
   expect broken_rule("ann", :admin, db => db.teams.remove(each("seating", "chassis")))
     == "a team is never removed"

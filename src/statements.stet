@@ -9,40 +9,49 @@ import ./state { State }
 
 export mutation record(edit db: State, edit tx: Tx, declared: Declaration) -> Text {
   access.check_analyst(tx.role)
+  file(edit db, edit tx, declared, none)
+}
+
+// Every statement comes in here, whether by itself or as a line of a letter.
+pub fn file(edit db: State, edit tx: Tx, declared: Declaration, letter_id: Text?) -> Text {
   blanks.check_name(declared.supplier, "supplier")
   blanks.check_part_number(declared.part_number, "part_number")
-  filed = db.statements_for(declared.source())
-  for at, earlier in filed {
-    invariant every other in filed[..at] {
-      other.withdrawal is not none or can_join(other.declared, declared)
-    }
-
-    if earlier.withdrawal is none { check_against(earlier.declared, declared) }
+  if first_clash(db, declared) is some(earlier) {
+    fail calls.invalid(
+      if declared.contradicts(earlier) {
+        "A statement on file says {summary(earlier)}. Withdraw that first, or change these dates."
+      } else {
+        "That statement is already on file: {summary(earlier)}."
+      }
+    )
   }
 
   db.requests.remove(declared.source())
   id = tx.new_id()
-  db.statements.insert(id, Statement { declared, analyst_id: tx.user_id, recorded_at: tx.now })
+  db.statements.insert(id, Statement {
+    declared,
+    analyst_id: tx.user_id,
+    recorded_at: tx.now,
+    letter_id,
+  })
+
   id
 }
 
-spec fn can_join(earlier: Declaration, declared: Declaration) -> Bool {
+// The first statement on file that this one would contradict or be the twin of.
+pub fn first_clash(db: State, declared: Declaration) -> Declaration? {
+  filed = db.statements_for(declared.source())
+  filed.first_where(it => it.withdrawal is none and not can_join(it.declared, declared))?.declared
+}
+
+// A twin would keep the part local after its statement had been withdrawn.
+fn can_join(earlier: Declaration, declared: Declaration) -> Bool {
   not declared.contradicts(earlier)
     and (declared.valid_from != earlier.valid_from or declared.expires != earlier.expires)
 }
 
-fn check_against(earlier: Declaration, declared: Declaration) {
-  summary = "{countries.name_of(earlier.country)} from {earlier.valid_from} to {earlier.expires}"
-  if declared.contradicts(earlier) {
-    fail calls.invalid(
-      "A statement on file says {summary}. Withdraw that first, or change these dates."
-    )
-  }
-
-  // A twin would keep the part local after its statement had been withdrawn.
-  if (declared.valid_from, declared.expires) == (earlier.valid_from, earlier.expires) {
-    fail calls.invalid("That statement is already on file: {summary}.")
-  }
+pub fn summary(declared: Declaration) -> Text {
+  "{countries.name_of(declared.country)} from {declared.valid_from} to {declared.expires}"
 }
 
 // This needs no `Seen`, since nothing else about a statement ever changes.

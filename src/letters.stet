@@ -1,0 +1,92 @@
+// How analysts record a supplier's letter, each of whose lines becomes an ordinary statement.
+import calls
+import server/backend { Tx }
+import ../share/letter_lines { count_advice, LetterLine, max_lines }
+import ../share/naming { can_be_seen, SourceKey }
+import ./access
+import ./blanks
+import ./evidence { Declaration, Letter }
+import ./state { State }
+import ./statements
+
+pub type Heading = evidence.Heading
+
+// How many of its lines a refusal names.
+const max_named = 20
+
+export mutation record(
+  edit db: State,
+  edit tx: Tx,
+  heading: Heading,
+  lines: List<LetterLine>,
+) -> Text {
+  access.check_analyst(tx.role)
+  blanks.check_name(heading.supplier, "supplier")
+  check_lines(db, heading, lines)
+  id = tx.new_id()
+  db.letters.insert(id, Letter {
+    heading,
+    line_count: lines.size,
+    analyst_id: tx.user_id,
+    recorded_at: tx.now,
+  })
+
+  for line in lines {
+    _ = statements.file(edit db, edit tx, declaration(heading, line), id)
+  }
+
+  id
+}
+
+fn declaration(heading: Heading, line: LetterLine) -> Declaration {
+  Declaration {
+    supplier: heading.supplier,
+    part_number: line.part_number,
+    country: line.country,
+    valid_from: heading.valid_from,
+    expires: heading.expires,
+    reference: heading.reference,
+  }
+}
+
+fn check_lines(db: State, heading: Heading, lines: [LetterLine]) {
+  if not (1 <= lines.size <= max_lines) { fail calls.invalid(count_advice) }
+  if lines.first_where(line => not can_be_seen(line.part_number)) is some(blank) {
+    fail calls.invalid("Line {blank.number}: the part number has to be 1 to 40 characters.")
+  }
+
+  found = problems(db, heading, lines)
+  if found.is_empty() { return }
+  var message = "Nothing was saved.\n{found[..min(found.size, max_named)].join("\n")}"
+  if found.size > max_named {
+    message += "\nAnd {(found.size - max_named).with_noun("more line", "more lines")}."
+  }
+
+  fail calls.invalid(message)
+}
+
+// A sentence for each line that can't go on file.
+fn problems(db: State, heading: Heading, lines: [LetterLine]) -> List<Text> {
+  var found = List<Text>(), first_numbers = Map<SourceKey, Int>()
+  for line in lines {
+    declared = declaration(heading, line)
+    (source, named) = (declared.source(), "Line {line.number}: {line.part_number}")
+    if first_numbers.get(source) is some(first) {
+      found.push("{named} is repeated from line {first}.")
+      continue
+    }
+
+    first_numbers[source] = line.number
+    if statements.first_clash(db, declared) is some(earlier) {
+      why = if declared.contradicts(earlier) {
+        "is contradicted by a statement on file"
+      } else {
+        "is already on file"
+      }
+
+      found.push("{named} {why}: {statements.summary(earlier)}.")
+    }
+  }
+
+  found
+}

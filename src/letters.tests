@@ -1,0 +1,143 @@
+import tasks
+import extra/data_table { Query }
+import server/scenarios { kill, start, TestClient }
+import ../share/countries { Country }
+import ./door { Door }
+import ./evidence { day }
+import ./main { play }
+import ./owed
+import ./people { invited }
+import ./plant { record_all }
+import ./register { Entry }
+import ./reports
+
+with scenarios
+
+pub fn from_acme(reference: Str = "", expires: Str = "2027-12-31") -> Heading {
+  Heading { supplier: "Acme", valid_from: day("2027-01-01"), expires: day(expires), reference }
+}
+
+// These are numbered as if they were under a row of headings.
+pub fn lines_of(part_numbers: [Text], country: Country = "US") -> List<LetterLine> {
+  List.filled_by(part_numbers.size, i => LetterLine {
+    number: i + 2,
+    part_number: part_numbers[i],
+    country,
+  })
+}
+
+// Oldest first.
+pub fn on_register(analyst: TestClient) -> List<Entry> {
+  analyst.send(Server.register.list(Query { sort: "recorded_at", page_size: 1000 })).rows
+}
+
+pub fn marked_parts(member: TestClient, id: Str) -> List<Text> {
+  reported = member.send(Server.reports.one(id)).parts
+  reported.filter(it => it.asked_at is not none).map(it => Text(it.part.details.number))
+}
+
+fn numbered(count: Int) -> List<Text> { List.filled_by(count, i => "P-{i + 1}") }
+
+test "each line becomes a statement, and clears its part's mark" {
+  play(() => {
+    Door { ana, sam, id } = door.set_up()
+    ana.send(Server.owed.mark_asked("Acme", ["A-1", "A-2", "A-3"]))
+    lines = lines_of(["a-1"]) + lines_of(["A-3", "A-9"], "CN")
+    _ = ana.send(Server.letters.record(from_acme("R-1"), lines))
+    expect on_register(ana)[1..].map(
+      it => "{it.supplier} {it.part_number} {it.country} {it.valid_from} {it.expires} {it.reference} {it.analyst}"
+    )
+      == [
+        "Acme a-1 United States 2027-01-01 2027-12-31 R-1 ana",
+        "Acme A-3 China 2027-01-01 2027-12-31 R-1 ana",
+        "Acme A-9 China 2027-01-01 2027-12-31 R-1 ana",
+      ]
+    expect marked_parts(sam, id) == ["A-2"]
+    split = sam.send(Server.reports.one(id)).summary.split
+    expect split.proven_share() == 30 and split.best_share() == 90
+  })
+}
+
+test "one refusal names each line that clashes or repeats, and changes nothing" {
+  play(() => {
+    Door { ana, sam, id } = door.set_up()
+    record_all(ana, [
+      statements.declaration("Acme", "A-2", "US"),
+      statements.declaration("Acme", "A-3", "CN"),
+    ])
+    ana.send(Server.owed.mark_asked("Acme", ["A-1"]))
+    before = on_register(ana)
+    expect ana.send(
+      Server.letters.record(from_acme(), lines_of(["A-1", "A-2", "A-3", "a-1"]))
+    ) fails e
+      and e.message.lines() == [
+        "Nothing was saved.",
+        "Line 3: A-2 is already on file: United States from 2027-01-01 to 2027-12-31.",
+        "Line 4: A-3 is contradicted by a statement on file: China from 2027-01-01 to 2027-12-31.",
+        "Line 5: a-1 is repeated from line 2.",
+      ]
+    expect on_register(ana) == before and marked_parts(sam, id) == ["A-1"]
+  })
+}
+
+test "a refusal names up to 20 lines, and counts the rest" {
+  (count, ending) = each(
+    (20, "Line 21: P-20 is already on file: United States from 2027-01-01 to 2027-12-31."),
+    (21, "And 1 more line."),
+    (25, "And 5 more lines."),
+  )
+  play(() => {
+    (ana, _) = invited("ana", :analyst)
+    recording = Server.letters.record(from_acme(), lines_of(numbered(count)))
+    _ = ana.send(recording)
+    expect ana.send(recording) fails e
+      and e.message.lines().count(line => line.starts_with("Line")) == 20
+      and e.message.ends_with(ending)
+  })
+}
+
+test "a letter has from 1 to 1,000 lines, and no name that can't be seen" {
+  set_time_limit(2m)
+  play(() => {
+    (ana, _) = invited("ana", :analyst)
+    for count in [0, 1001] {
+      expect ana.send(Server.letters.record(from_acme(), lines_of(numbered(count)))) fails e
+        and e.message == "A letter has to have from 1 to 1,000 lines."
+    }
+
+    expect ana.send(Server.letters.record(from_acme(), lines_of(["A-1", "\u{ad}"]))) fails e
+      and e.message == "Line 3: the part number has to be 1 to 40 characters."
+    from_nobody = Heading { ..from_acme(), supplier: "\u{ad}" }
+    expect ana.send(Server.letters.record(from_nobody, lines_of(["A-1"]))) fails e
+      and e.field == "supplier"
+    expect on_register(ana).is_empty()
+
+    _ = ana.send(Server.letters.record(from_acme(), lines_of(numbered(1000))))
+    expect on_register(ana).map(it => it.part_number) == numbered(1000)
+  })
+}
+
+test "of two letters that clash and are sent at once, one is saved whole and none of the other" {
+  play(() => {
+    analysts = ["ana", "ben"].map(name => invited(name, :analyst).0)
+    letters = [lines_of(["A-1", "A-2"]), lines_of(["A-2", "A-3"], "CN")]
+    simulate(only: [], () => {
+      statuses = tasks.map_index(
+        2,
+        i => analysts[i].post_call(Server.letters.record(from_acme(), letters[i])).status(),
+      )
+      expect statuses.sorted() == [200, 400]
+      expected: List<Text> = if statuses[0] == 200 {
+        ["A-1 United States", "A-2 United States"]
+      } else {
+        ["A-2 China", "A-3 China"]
+      }
+
+      saved = on_register(analysts[0])
+      expect saved.map(it => "{it.part_number} {it.country}") == expected
+      kill()
+      start([])
+      expect on_register(analysts[0]) == saved
+    })
+  })
+}
