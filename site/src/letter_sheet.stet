@@ -1,0 +1,123 @@
+// Reads a letter's lines from a spreadsheet's cells or a CSV file, and writes them for the form.
+import csv
+import text_search
+import ../../share/countries { Country }
+import ../../share/letter_lines { count_advice, LetterLine, max_lines }
+import ../../share/naming { can_be_seen, PartNumber }
+import ./part_sheet { Unreadable }
+
+pub const headings: List<Text> = ["Part number", "Country"]
+
+// A line's cells, before they've been checked.
+pub data Row { line: Int, part_number: Text, country: Text }
+
+pub fn read(text: Str, whole_letter: Country?) -> List<LetterLine> fails Unreadable {
+  found = rows(text)
+  if not (1 <= found.size <= max_lines) { fail Unreadable { reason: count_advice } }
+  found.map(row => LetterLine {
+    number: row.line,
+    part_number: row.valid_number()
+      else fail at_line(row.line, "the part number has to be 1 to 40 characters"),
+    country: country_of(row, whole_letter),
+  })
+}
+
+pub fn Row.valid_number(self) -> PartNumber? {
+  if can_be_seen(@part_number) { PartNumber.of(@part_number) } else { none }
+}
+
+fn at_line(line: Int, problem: Str) -> Unreadable {
+  Unreadable { reason: "Line {line}: {problem}." }
+}
+
+// ## Countries
+
+fn country_of(row: Row, whole_letter: Country?) -> Country {
+  if not can_be_seen(row.country) {
+    return whole_letter
+      else fail at_line(row.line, "it has no country, and none is chosen for the whole letter")
+  }
+
+  code = codes.get(spelling(row.country))
+    else fail at_line(row.line, "“{row.country}” isn't a country's name or code")
+  Country.of(code) else panic("a code is listed")
+}
+
+fn spelling(country: Str) -> Text { text_search.fold(naming.key(country)) }
+
+// By the spelling of each name and each code.
+const codes: Map<Text, Text> = Map.of(
+  countries.names.keys().flat_map(code => [(code, code), (countries.name_of(code), code)]),
+  ((written, code)) => (spelling(written), code),
+)
+
+// ## Cells
+
+// Leaves out the headings and any empty rows.
+pub fn rows(text: Str) -> List<Row> fails Unreadable {
+  read_rows(text) catch csv.ParseError(e) { fail at_line(e.line, "{e.kind.message()}") }
+}
+
+fn read_rows(text: Str) -> List<Row> {
+  var reader = csv.reader(text, separator_of(text)), found = List<Row>()
+  if not next_filled(edit reader) { return [] }
+  names = reader.row.map(name => naming.key(name))
+  number_at = column(names, "part number", reader.line)
+
+  // Beside any other column, a missing Country may only be misnamed, and its lines would all be
+  // given the whole letter's.
+  country_at = if names.size == 1 { none } else { some(column(names, "country", reader.line)) }
+  while next_filled(edit reader) {
+    // A part number may stand alone. In any other row of the wrong length, a cell is out of place.
+    if reader.row.size != 1 and reader.row.size != names.size {
+      fail at_line(reader.line, "it doesn't have one cell for each heading")
+    }
+
+    found.push(Row {
+      line: reader.line,
+      part_number: cell(reader.row, number_at),
+      country: cell(reader.row, country_at),
+    })
+  }
+
+  found
+}
+
+// Rows that are only a part number would mislead a guess from the whole text.
+fn separator_of(text: Str) -> csv.Separator {
+  if text.lines().first_where(line => text_search.contains(line, "country")) is some(top) {
+    return csv.guess_separator(top)
+  }
+
+  if text.has('\t') { '\t' } else { csv.guess_separator(text) }
+}
+
+fn next_filled(edit reader: csv.Reader) -> Bool {
+  while reader.next() {
+    if reader.row.any(text => can_be_seen(text)) { return true }
+  }
+
+  false
+}
+
+fn column(names: [Text], heading: Str, line: Int) -> Int {
+  if names.count(name => name == heading) > 1 {
+    fail at_line(line, "two columns have the heading “{heading}”")
+  }
+
+  names.find_where(name => name == heading)
+    else fail at_line(line, "no column has the heading “{heading}”")
+}
+
+fn cell(row: [Text], at: Int?) -> Text {
+  text = row.get(at else return "") else return ""
+  csv.unescape_formula(text.trim())
+}
+
+// Takes each line's part number and country, and gives what `read` would make them from.
+pub fn write(lines: [(Text, Text)]) -> Text {
+  var sheet = csv.Writer.for_people(',', [], :lf)
+  sheet.write_row(headings)
+  for (part_number, country) in lines { sheet.write_row([part_number.trim(), country]) }
+  sheet.take_text()
+}
