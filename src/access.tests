@@ -178,13 +178,13 @@ fn try_analysts_work(outsiders: [TestClient]) {
     expect outsider.send(Server.regions.delete(Seen.of(listed))) fails _
     expect outsider.send(Server.statements.record(declaration("Acme", "A-1", "US"))) fails _
     expect outsider.send(Server.letters.record(from_acme(), lines_of(["A-1"]))) fails _
+    expect outsider.send(Server.letters.unlisted("Zenith", ["Z-9"])) fails _
   }
 }
 
 const only_for_admins = "/_calls/people/* /_calls/teams/*"
 
-const only_for_analysts =
-  "/_calls/letters/* /_calls/owed/* /_calls/regions/* /_calls/register/* /_calls/statements/* /_calls/targets/*"
+const only_for_analysts = "/_calls/letters/* /_calls/owed/* /_calls/regions/* /_calls/register/* /_calls/statements/* /_calls/targets/*"
 
 // This is called for each of two users, on one server. If the test can't make an export work, it
 // prints a line to add here, and a release waits for that.

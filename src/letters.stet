@@ -1,8 +1,8 @@
 // How analysts record a supplier's letter, each of whose lines becomes an ordinary statement.
 import calls
-import server/backend { Tx }
+import server/backend { Tx, User }
 import ../share/letter_lines { count_advice, LetterLine, max_lines }
-import ../share/naming { can_be_seen, SourceKey }
+import ../share/naming { can_be_seen, Name, PartNumber, SourceKey }
 import ./access
 import ./blanks
 import ./evidence { Declaration, Letter }
@@ -86,6 +86,31 @@ fn problems(db: State, heading: Heading, lines: [LetterLine]) -> List<Text> {
 
       found.push("{named} {why}: {statements.summary(earlier)}.")
     }
+  }
+
+  found
+}
+
+// Those of a supplier's part numbers that no assembly lists, which may be typos.
+export query unlisted(
+  user: User,
+  db: State,
+  supplier: Name,
+  numbers: List<PartNumber>,
+) -> List<PartNumber> {
+  access.check_analyst(user.role)
+  (supplier_key, keys) = (naming.key(supplier), numbers.map(number => naming.key(number)))
+  var missing = Set.of(keys)
+  for id in access.assembly_ids(db, user) {
+    if missing.is_empty() { break }
+    for source in access.assembly(db, user, id).saved.sources {
+      if source.0 == supplier_key { missing.swap_remove(source.1) }
+    }
+  }
+
+  var found = List<PartNumber>()
+  for i, number in numbers {
+    if missing.has(keys[i]) { found.push(number) }
   }
 
   found

@@ -4,11 +4,13 @@
 import calls { Edit, Seen }
 import extra/data_table { Query }
 import server/backend { Now, Staff, Tx, User }
+import ../share/naming { Name, PartNumber }
 import ../share/parts { Part, PartDetails }
 import ./access
 import ./account
 import ./assemblies { Version }
 import ./invariants { has_no_loose_ends }
+import ./letters
 import ./owed { Scope }
 import ./part_lists
 import ./regions { ListedRegion }
@@ -108,6 +110,19 @@ pub fn register_keeps_secrets(
   claim result
 
   agree(one, other, db => register.list(user, now, db, query))
+}
+
+pub fn unlisted_keeps_secrets(
+  one: State,
+  other: State,
+  user: User,
+  supplier: Name,
+  numbers: List<PartNumber>,
+) -> ProofOnly<Bool> fails nothing {
+  proved require differ_in_secrets(one, other, user.id, user.role)
+  claim result
+
+  agree(one, other, db => letters.unlisted(user, db, supplier, numbers))
 }
 
 pub fn teams_keep_secrets(one: State, other: State, user: User, staff: Staff) -> ProofOnly<Bool>

@@ -94,7 +94,9 @@ pub fn letters_come_whole(before: State, after: State) -> Bool {
   are_complete and after.statements.all_changes(before.statements, (_, was, now) => {
     (none, some(added)) = (was, now) else return true
     id = added.letter_id else return true
-    not before.letters.has(id) and after.letters.get(id) is some(letter) and is_under(letter.heading, added.declared)
+    not before.letters.has(id)
+      and after.letters.get(id) is some(letter)
+      and is_under(letter.heading, added.declared)
   })
 }
 

@@ -1,5 +1,7 @@
 // The pieces that forms share.
+import calls
 import text_search
+import uploads { FileButton }
 import widgets/combobox { Option }
 import widgets/dialog
 import ../../share/countries { Country }
@@ -17,6 +19,30 @@ pub view FormButtons(submit: Str, on.cancel) {
     <button type="button" on.click={on.cancel()}>"Cancel"</button>
     <button class="primary">{submit}</button>
   </footer>
+}
+
+// Cells that are pasted from a spreadsheet, or loaded from a file.
+pub view SheetField(edit text: Text, placeholder: Str) {
+  fn load(file: File) {
+    @text = await Files.read_text(file)
+      else fail calls.invalid("That file can't be read. Save it as “CSV UTF-8”.")
+  }
+
+  <label for="cells">"Cells from a spreadsheet, with their headings"</label>
+  <textarea
+    id="cells"
+    class="cells"
+    placeholder={placeholder}
+    value={edit @text}
+    required
+  ></textarea>
+  <FileButton
+    accept=".csv,.tsv,.txt"
+    multiple={false}
+    on.files={for file in value { await load(file) }}
+  >
+    "Or choose a CSV file"
+  </FileButton>
 }
 
 pub fn matching(options: [Option], search: Str) -> List<Option> {

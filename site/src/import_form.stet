@@ -1,10 +1,9 @@
 // The form that takes many parts at once, from a spreadsheet.
 import calls
-import uploads { FileButton }
 import ../../share/parts { PartDetails }
 import ../../src/part_lists
 import ../../src/reports { Report }
-import ./forms { FormButtons, FormDialog }
+import ./forms { FormButtons, FormDialog, SheetField }
 import ./part_sheet
 import ./wording
 
@@ -12,11 +11,6 @@ pub view ImportDialog(report: Report, on.close) {
   var text = ""
   live listed = report.parts.map(reported => reported.part.details)
   live decision = calls.deciding_on(report.version)
-
-  fn load(file: File) {
-    @text = await Files.read_text(file)
-      else fail calls.invalid("That file can't be read. Save it as “CSV UTF-8”.")
-  }
 
   <FormDialog title="Import parts" on.close={on.close()}>
     <form
@@ -26,21 +20,10 @@ pub view ImportDialog(report: Report, on.close) {
         on.close()
       }
     >
-      <label for="cells">"Cells from a spreadsheet, with their headings"</label>
-      <textarea
-        id="cells"
-        class="cells"
+      <SheetField
+        text={edit @text}
         placeholder="{part_sheet.headings.join(", ")}\nFR-2210, Seat frame, Saltillo Stamping, 1, 142.00"
-        value={edit @text}
-        required
-      ></textarea>
-      <FileButton
-        accept=".csv,.tsv,.txt"
-        multiple={false}
-        on.files={for file in value { await load(file) }}
-      >
-        "Or choose a CSV file"
-      </FileButton>
+      />
       <p role="status">{preview(@listed, @text)}</p>
       <FormButtons submit="Import parts" on.cancel={on.close()}/>
     </form>

@@ -5,6 +5,7 @@ import extra/data_table/pagination { Pagination }
 import widgets/tabs
 import ../../src/owed { Debtor, OwedPart, Scope }
 import ./layout { Shell }
+import ./letter_form { LetterDialog, Start }
 import ./request_form { piece_of, RequestDialog }
 import ./statement_form { RecordDialog, Wanted }
 import ./wording
@@ -28,6 +29,7 @@ view OwedScreen(
   live worklist = await Server.owed.worklist(@scope, @search, @page)
   var recording: Wanted? = none
   var asking: Debtor? = none
+  var letter: Start? = none
 
   <title>"Still owed"</title>
   <header>
@@ -68,9 +70,18 @@ view OwedScreen(
           <button class="small end" aria-label="Ask {debtor.name}" on.click={@asking = debtor}>
             <Icon name={icons.mail}/>"Write a request"
           </button>
+          <button
+            class="small"
+            aria-label="Record a letter from {debtor.name}"
+            on.click={@letter = letter_from(debtor)}
+          >
+            <Icon name={icons.files}/>"Record a letter"
+          </button>
         </div>
         <ul class="list">
-          for part in debtor.parts { <OwedRow part={part} scope={@scope} on.record={@recording = value}/> }
+          for part in debtor.parts {
+            <OwedRow part={part} scope={@scope} on.record={@recording = value}/>
+          }
         </ul>
       </article>
     }
@@ -87,6 +98,18 @@ view OwedScreen(
   }
   if @asking is some(debtor) {
     <RequestDialog debtor={debtor} on.close={@asking = none}/>
+  }
+  if @letter is some(start) {
+    <LetterDialog start={start} on.close={@letter = none}/>
+  }
+}
+
+fn letter_from(debtor: Debtor) -> Start {
+  Start {
+    supplier: debtor.name,
+    lines: debtor.parts.map(part => (Text(part.number), "")),
+    valid_from: wording.today,
+    needed_on: debtor.parts.flat_map(part => part.waiting.map(it => it.ships_on)),
   }
 }
 

@@ -1,0 +1,110 @@
+// The form in which an analyst records a supplier's letter.
+import calls
+import locale
+import time { Date }
+import widgets/combobox { SearchableSelect }
+import widgets/toasts
+import ../../share/countries { Country }
+import ../../share/letter_lines { count_advice, max_lines }
+import ../../share/naming { Name }
+import ../../src/letters { Heading }
+import ./forms { FormButtons, FormDialog, SheetField }
+import ./layout { Field }
+import ./letter_sheet { Row }
+import ./wording
+
+// What the form starts with, and the shipping dates that are waiting for the letter.
+pub data Start {
+  supplier: Text = "",
+  lines: List<(Text, Text)> = [],  // Each has a part number and a country.
+  valid_from: Date?,
+  needed_on: List<Date> = [],
+}
+
+pub view LetterDialog(start: Start, on.close) {
+  var supplier = start.supplier
+  var text = if start.lines.is_empty() { "" } else { letter_sheet.write(start.lines) }
+  var search = ""
+
+  fn save(heading: Heading, country: Country?) {
+    lines = letter_sheet.read(@text, country) catch e { fail calls.invalid(e.reason) }
+    _ = await Server.letters.record(heading, lines)
+    toasts.show("The letter is on file.", kind: :success)
+    on.close()
+  }
+
+  <FormDialog title="Record a letter" on.close={on.close()}>
+    <form class="letter-form" key={start.supplier} on.submit={await save(form)}>
+      <div class="pair">
+        <Field
+          label="Declared by"
+          name="supplier"
+          placeholder="Supplier"
+          value={start.supplier}
+          on.input={@supplier = value}
+          required
+        />
+        <Field label="Document reference (optional)" name="reference"/>
+      </div>
+      <div class="pair">
+        <Field
+          label="First day"
+          name="valid_from"
+          type="date"
+          value={start.valid_from.map(day => "{day}") else ""}
+          required
+        />
+        <Field label="Expiry date" name="expires" type="date" required/>
+      </div>
+      if not start.needed_on.is_empty() {
+        <p class="muted">"It's needed for {wording.dates(start.needed_on)}."</p>
+      }
+      <div class="labeled">
+        <label for="country">"Country for the whole letter (optional)"</label>
+        <SearchableSelect
+          id="country"
+          name="country"
+          placeholder="For lines that don't have their own"
+          mode={:auto_highlight}
+          options={forms.countries_matching(@search)}
+          on.search={@search = value}
+        />
+      </div>
+      <SheetField
+        text={edit @text}
+        placeholder="{letter_sheet.headings.join(", ")}\nFR-2210, Mexico"
+      />
+      <Preview supplier={@supplier} text={@text}/>
+      <FormButtons submit="Put on file" on.cancel={on.close()}/>
+    </form>
+  </FormDialog>
+}
+
+// A mistake isn't reported until the form is sent, since the text may be half typed.
+view Preview(supplier: Text, text: Text) {
+  live rows = letter_sheet.rows(text) catch _ { [] }
+
+  <div class="preview" role="status">
+    if not @rows.is_empty() {
+      <p>"This letter has {@rows.size.with_noun("line", "lines")}."</p>
+      if @rows.size > max_lines {
+        <p class="alert warning">{count_advice}</p>
+      } else if Name.of(supplier) is some(name) {
+        <Unlisted supplier={name} rows={@rows}/>
+      }
+    }
+  </div>
+}
+
+view Unlisted(supplier: Name, rows: List<Row>) {
+  live found = Server.letters.unlisted(supplier, rows.filter_map(row => row.valid_number()))
+  live shown = calls.keep_previous(@found)
+  live numbers = Set.of((@shown.value else []).map(number => Text(number)))
+  live unlisted = rows.filter(row => @numbers.has(row.part_number))
+
+  if not @unlisted.is_empty() {
+    <p class="alert warning unlisted">
+      "Check for typos. No assembly lists {locale.list(@unlisted.map(row => "{row.part_number} (line {row.line})"), :disjunction)} from {supplier}. You can still put the letter on file."
+    </p>
+  }
+}
