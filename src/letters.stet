@@ -1,11 +1,12 @@
-// How analysts record a supplier's letter, each of whose lines becomes an ordinary statement.
+// How analysts record a supplier's letter, each of whose lines becomes an ordinary statement, and
+// withdraw one.
 import calls
 import server/backend { Tx, User }
 import ../share/letter_lines { count_advice, LetterLine, max_lines }
 import ../share/naming { can_be_seen, Name, PartNumber, SourceKey }
 import ./access
 import ./blanks
-import ./evidence { Declaration, Letter }
+import ./evidence { Declaration, Letter, Reason }
 import ./state { State }
 import ./statements
 
@@ -114,4 +115,18 @@ export query unlisted(
   }
 
   found
+}
+
+// This needs no `Seen`, since a letter can only lose lines, and it takes whichever are left.
+export mutation withdraw(edit db: State, edit tx: Tx, id: Text, reason: Reason) {
+  access.check_analyst(tx.role)
+  blanks.check_reason(reason)
+  if not db.letters.has(id) { fail calls.not_found() }
+  if db.remaining_count(id) == 0 {
+    fail calls.invalid("That letter has already been withdrawn.")
+  }
+
+  for line_id in db.statements.all_with_key(it => it.remaining, id).keys() {
+    statements.withdraw(edit db, edit tx, line_id, reason)
+  }
 }

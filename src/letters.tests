@@ -141,3 +141,59 @@ test "of two letters that clash and are sent at once, one is saved whole and non
     })
   })
 }
+
+fn proven_share(member: TestClient, id: Str) -> Text {
+  "{member.send(Server.reports.one(id)).summary.split.proven_share()}"
+}
+
+test "withdrawing a letter takes its remaining lines, and no other statement" {
+  play(() => {
+    (Door { ana, sam, id }, (ben, _)) = (door.set_up(), invited("ben", :analyst))
+    record_all(ana, [
+      Declaration { ..statements.declaration("Bolt", "B-1", "US"), reference: "R-1" },
+    ])
+    recording = Server.letters.record(from_acme("R-1"), lines_of(["A-1", "A-2", "A-3"]))
+    letter_id = ana.send(recording)
+
+    // These look just like its lines.
+    record_all(ana, [
+      Declaration { ..statements.declaration("Acme", "A-7", "US"), reference: "R-1" },
+    ])
+    _ = ana.send(Server.letters.record(from_acme("R-1"), lines_of(["A-8"])))
+    expect proven_share(sam, id) == "80.00"
+
+    ana.send(Server.statements.withdraw(on_register(ana)[4].id, "Typo"))
+    expect proven_share(sam, id) == "70.00"
+    expect ben.send(Server.letters.withdraw(letter_id, "\u{ad}")) fails e and e.field == "reason"
+    ben.send(Server.letters.withdraw(letter_id, "Forged"))
+    expect proven_share(sam, id) == "40.00"
+    expect on_register(ana).map(it => "{it.part_number} {it.withdrawal}")
+      == ["O-1 ", "B-1 ", "A-1 ben: Forged", "A-2 ben: Forged", "A-3 ana: Typo", "A-7 ", "A-8 "]
+
+    expect ana.send(Server.letters.withdraw(letter_id, "Again")) fails e
+      and e.message == "That letter has already been withdrawn."
+    expect ana.send(Server.letters.withdraw("none", "Again")) fails e and e.kind is :not_found
+    _ = ana.send(recording)
+    expect proven_share(sam, id) == "80.00"
+  })
+}
+
+test "when a letter and its lines are withdrawn at once, each line has just one withdrawal" {
+  play(() => {
+    analysts = ["ana", "ben", "di"].map(name => invited(name, :analyst).0)
+    id = analysts[0].send(Server.letters.record(from_acme(), lines_of(["A-1", "A-2"])))
+    line_id = on_register(analysts[0])[0].id
+    simulate(only: [], () => {
+      statuses = tasks.map_index(3, i => if i == 0 {
+        analysts[i].post_call(Server.statements.withdraw(line_id, "Typo")).status()
+      } else {
+        analysts[i].post_call(Server.letters.withdraw(id, "Forged")).status()
+      })
+
+      expect statuses[1..].sorted() == [200, 400]
+      forged = if statuses[1] == 200 { "ben: Forged" } else { "di: Forged" }
+      expect on_register(analysts[0]).map(it => it.withdrawal)
+        == [if statuses[0] == 200 { "ana: Typo" } else { forged }, forged]
+    })
+  })
+}

@@ -79,12 +79,19 @@ pub TargetIndexes is store.Indexes<Text, Decided<Target>> {
   fn add_keys(edit self, _id: Text, target: Decided<Target>) { @region.add(target.value.region_id) }
 }
 
-pub data StatementIndexes { source: store.Index<SourceKey>, letter: store.Index<Text> }
+// `remaining` has a letter's lines that aren't withdrawn.
+pub data StatementIndexes {
+  source: store.Index<SourceKey>,
+  letter: store.Index<Text>,
+  remaining: store.Index<Text>,
+}
 
 pub StatementIndexes is store.Indexes<Text, Statement> {
   fn add_keys(edit self, _id: Text, statement: Statement) {
     @source.add(statement.declared.source())
-    if statement.letter_id is some(id) { @letter.add(id) }
+    letter_id = statement.letter_id else return
+    @letter.add(letter_id)
+    if statement.withdrawal is none { @remaining.add(letter_id) }
   }
 }
 
@@ -300,4 +307,9 @@ pub fn State.statements_for(self, source: SourceKey) -> List<Statement> {
   claim @has_on_record(source, result)
 
   @statements.all_with_key(it => it.source, source).values()
+}
+
+// A letter is withdrawn once this is 0.
+pub fn State.remaining_count(self, letter_id: Str) -> Int {
+  @statements.count_by(it => it.remaining, letter_id)
 }

@@ -34,6 +34,7 @@ pub view LetterDialog(start: Start, on.close) {
   }
 
   <FormDialog title="Record a letter" on.close={on.close()}>
+    // allow(unchecked-edit): this adds a letter, and replaces none.
     <form class="letter-form" key={start.supplier} on.submit={await save(form)}>
       <div class="pair">
         <Field
