@@ -185,7 +185,7 @@ fn try_analysts_work(outsiders: [TestClient]) {
 
 const only_for_admins = "/_calls/people/* /_calls/teams/*"
 
-const only_for_analysts = "/_calls/letters/* /_calls/owed/* /_calls/regions/* /_calls/register/* /_calls/statements/* /_calls/targets/*"
+const only_for_analysts = "/_calls/letter_list/* /_calls/letters/* /_calls/owed/* /_calls/regions/* /_calls/register/* /_calls/statements/* /_calls/targets/*"
 
 // This is called for each of two users, on one server. If the test can't make an export work, it
 // prints a line to add here, and a release waits for that.

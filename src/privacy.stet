@@ -10,6 +10,7 @@ import ./access
 import ./account
 import ./assemblies { Version }
 import ./invariants { has_no_loose_ends }
+import ./letter_list
 import ./letters
 import ./owed { Scope }
 import ./part_lists
@@ -110,6 +111,46 @@ pub fn register_keeps_secrets(
   claim result
 
   agree(one, other, db => register.list(user, now, db, query))
+}
+
+pub fn letters_keep_secrets(
+  one: State,
+  other: State,
+  user: User,
+  now: Now,
+  query: Query,
+) -> ProofOnly<Bool> fails nothing {
+  proved require differ_in_secrets(one, other, user.id, user.role)
+  claim result
+
+  agree(one, other, db => letter_list.search(user, now, db, query))
+}
+
+pub fn letter_keeps_secrets(
+  one: State,
+  other: State,
+  user: User,
+  now: Now,
+  id: Text,
+) -> ProofOnly<Bool> fails nothing {
+  proved require differ_in_secrets(one, other, user.id, user.role)
+  claim result
+
+  agree(one, other, db => letter_list.one(user, now, db, id))
+}
+
+pub fn letter_lines_keep_secrets(
+  one: State,
+  other: State,
+  user: User,
+  now: Now,
+  id: Text,
+  query: Query,
+) -> ProofOnly<Bool> fails nothing {
+  proved require differ_in_secrets(one, other, user.id, user.role)
+  claim result
+
+  agree(one, other, db => register.lines_of(user, now, db, id, query))
 }
 
 pub fn unlisted_keeps_secrets(

@@ -28,14 +28,33 @@ pub data Entry {
   recorded_at: Moment,
   validity: Validity,
   withdrawal: Text,
+  withdrawn_at: Moment?,
+  letter_id: Text?,
 }
 
 pub Entry is fields.Fields
 
 export query list(user: User, now: Now, db: State, query: Query) -> ServerPage<Entry> {
   access.check_analyst(user.role)
+  found = db.statements.all().map(row => entry(db, row.key(), row.value(), time.date(now)))
+  page_of(found, query, "-recorded_at")
+}
+
+// These start out in the letter's own order.
+export query lines_of(
+  user: User,
+  now: Now,
+  db: State,
+  letter_id: Text,
+  query: Query,
+) -> ServerPage<Entry> {
+  access.check_analyst(user.role)
+  lines = db.statements.all_with_key(it => it.letter, letter_id)
+  page_of(lines.map(row => entry(db, row.key(), row.value(), time.date(now))), query, "recorded_at")
+}
+
+fn page_of(take found: List<Entry>, query: Query, default_sort: Str) -> ServerPage<Entry> {
   (words, validities) = (query.search_words(), query.filter_values("validity"))
-  var found = db.statements.all().map(row => entry(db, row.key(), row.value(), time.date(now)))
   found.retain(it => validities.is_empty() or validities.has(it.validity.name))
   found.retain(
     it => words.all(
@@ -45,7 +64,7 @@ export query list(user: User, now: Now, db: State, query: Query) -> ServerPage<E
       )
     )
   )
-  order = query.order("-recorded_at")
+  order = query.order(default_sort)
   match order.field {
     "part_number" => found.sort_by(it => naming.key(it.part_number))
     "supplier" => found.sort_by(it => naming.key(it.supplier))
@@ -74,12 +93,18 @@ fn entry(db: State, id: Str, statement: Statement, today: Date) -> Entry {
     validity: validity(statement, today),
     withdrawal: statement.withdrawal.map(it => "{account.name_of(db, it.analyst_id)}: {it.reason}")
       else "",
+    withdrawn_at: statement.withdrawal?.at,
+    letter_id: statement.letter_id,
   }
 }
 
 fn validity(statement: Statement, today: Date) -> Validity {
   if statement.withdrawal is not none { return :withdrawn }
-  if today < statement.declared.valid_from { return :upcoming }
-  days_left = time.days_between(today, statement.declared.expires)
+  by_dates(statement.declared.valid_from, statement.declared.expires, today)
+}
+
+pub fn by_dates(valid_from: Date, expires: Date, today: Date) -> Validity {
+  if today < valid_from { return :upcoming }
+  days_left = time.days_between(today, expires)
   if days_left < 0 { :expired } else if days_left <= warning_days { :expiring } else { :in_force }
 }

@@ -4,6 +4,7 @@ import server/http
 import ./account
 import ./account_mail
 import ./assemblies
+import ./letter_list
 import ./letters
 import ./owed
 import ./part_lists
@@ -28,6 +29,7 @@ pub fn config() -> http.Config {
 pub fn add(edit router: backend.Router) {
   account.add_routes(edit router)
   assemblies.add_routes(edit router)
+  letter_list.add_routes(edit router)
   letters.add_routes(edit router)
   owed.add_routes(edit router)
   part_lists.add_routes(edit router)

@@ -6,6 +6,8 @@ import ./layout { Brand, Layout }
 import ./account_screen
 import ./assemblies_screen
 import ./assembly_screen
+import ./letter_screen
+import ./letters_screen
 import ./owed_screen
 import ./people_screen
 import ./regions_screen

@@ -40,6 +40,7 @@ pub view Shell(children: view()) in Layout {
           <NavLink to="/statements" section="statements">
             <Icon name={icons.file_check}/>"Statements"
           </NavLink>
+          <NavLink to="/letters" section="letters"><Icon name={icons.files}/>"Letters"</NavLink>
           <NavLink to="/regions" section="regions"><Icon name={icons.globe}/>"Regions"</NavLink>
         }
         if @me.role is :admin {

@@ -1,6 +1,6 @@
 // The analysts' register of every statement.
 import locale
-import extra/data_table { column, DataTable, FilterOption, Query }
+import extra/data_table { column, Column, DataTable, FilterOption, Query }
 import ../../src/register { Entry, Validity }
 import ../../src/statements
 import ./forms { FormButtons, FormDialog }
@@ -13,6 +13,21 @@ table label_and_tone(validity: Validity) -> (Str, Literal) {
   :expired   => ("Expired", "danger")
   :upcoming  => ("Starts later", "primary")
   :withdrawn => ("Withdrawn", "muted")
+}
+
+pub fn status_column() -> Column {
+  column(
+    "validity",
+    "Status",
+    options: Validity.all.map(it => FilterOption { value: it.name, label: label_and_tone(it).0 }),
+    cell_class: "wrap",
+  )
+}
+
+pub view Status(validity: Validity) {
+  (label, tone) = label_and_tone(validity)
+
+  <span class="status {tone}">{label}</span>
 }
 
 view RegisterScreen(
@@ -43,12 +58,7 @@ view RegisterScreen(
     column("supplier", "Supplier", cell_class: "wrap"),
     column("country", "Origin"),
     column("expires", "Expires"),
-    column(
-      "validity",
-      "Status",
-      options: Validity.all.map(it => FilterOption { value: it.name, label: label_and_tone(it).0 }),
-      cell_class: "wrap",
-    ),
+    status_column(),
     column("recorded_at", "Recorded"),
     data_table.actions_column("Actions", width: 104),
   ]
@@ -88,12 +98,17 @@ view RegisterScreen(
   }
 }
 
-view Cell(entry: Entry, field: Str, on.withdraw) {
-  (label, tone) = label_and_tone(entry.validity)
-
+pub view Cell(entry: Entry, field: Str, on.withdraw) {
   match field {
     "part_number" => <div class="two-lines">
       <b>{entry.part_number}</b><small>{entry.reference}</small>
+      if entry.letter_id is some(id) {
+        <small>
+          <a href="/letters/{id}" aria-label="Open the letter with {entry.part_number}">
+            "Open its letter"
+          </a>
+        </small>
+      }
     </div>
     "supplier" => "{entry.supplier}"
     "country" => "{entry.country}"
@@ -101,7 +116,7 @@ view Cell(entry: Entry, field: Str, on.withdraw) {
       {locale.date(entry.expires)}<small>"from {locale.date(entry.valid_from)}"</small>
     </div>
     "validity" => <div class="two-lines">
-      <span class="status {tone}">{label}</span><small>{entry.withdrawal}</small>
+      <Status validity={entry.validity}/><small>{entry.withdrawal}</small>
     </div>
     "recorded_at" => <div class="two-lines">
       {locale.moment_date(entry.recorded_at)}<small>"by {entry.analyst}"</small>
@@ -118,7 +133,7 @@ view Cell(entry: Entry, field: Str, on.withdraw) {
   }
 }
 
-view WithdrawDialog(entry: Entry, on.close) {
+pub view WithdrawDialog(entry: Entry, on.close) {
   <FormDialog title="Withdraw this statement?" on.close={on.close()}>
     <form
       key={entry.id}
