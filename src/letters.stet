@@ -1,7 +1,9 @@
 // How analysts record a supplier's letter, each of whose lines becomes an ordinary statement, and
-// withdraw one.
+// renew or withdraw one.
 import calls
+import time { Date }
 import server/backend { Tx, User }
+import ../share/countries { Country }
 import ../share/letter_lines { count_advice, LetterLine, max_lines }
 import ../share/naming { can_be_seen, Name, PartNumber, SourceKey }
 import ./access
@@ -117,15 +119,49 @@ export query unlisted(
   found
 }
 
-// This needs no `Seen`, since a letter can only lose lines, and it takes whichever are left.
-export mutation withdraw(edit db: State, edit tx: Tx, id: Text, reason: Reason) {
-  access.check_analyst(tx.role)
-  blanks.check_reason(reason)
-  if not db.letters.has(id) { fail calls.not_found() }
+// ## Renewing and withdrawing
+
+fn standing_letter(db: State, id: Str) -> Letter {
+  letter = db.letters.get(id) else fail calls.not_found()
   if db.remaining_count(id) == 0 {
     fail calls.invalid("That letter has already been withdrawn.")
   }
 
+  letter
+}
+
+// What the form starts with. There's no first day if the letter runs to the end of the calendar.
+pub data Renewal { supplier: Name, valid_from: Date?, lines: List<(PartNumber, Country)> }
+
+export query renewal(user: User, db: State, id: Text) -> Renewal {
+  access.check_analyst(user.role)
+  heading = standing_letter(db, id).heading
+  remaining = db.statements.all_with_key(it => it.remaining, id).values()
+  Renewal {
+    supplier: heading.supplier,
+    valid_from: heading.expires.plus_days(1),
+    lines: remaining.map(line => (line.declared.part_number, line.declared.country)),
+  }
+}
+
+// The old letter may have been withdrawn, perhaps as forged, while the form was open.
+export mutation renew(
+  edit db: State,
+  edit tx: Tx,
+  id: Text,
+  heading: Heading,
+  lines: List<LetterLine>,
+) -> Text {
+  access.check_analyst(tx.role)
+  _ = standing_letter(db, id)
+  record(edit db, edit tx, heading, lines)
+}
+
+// This needs no `Seen`, since a letter can only lose lines, and it takes whichever are left.
+export mutation withdraw(edit db: State, edit tx: Tx, id: Text, reason: Reason) {
+  access.check_analyst(tx.role)
+  blanks.check_reason(reason)
+  _ = standing_letter(db, id)
   for line_id in db.statements.all_with_key(it => it.remaining, id).keys() {
     statements.withdraw(edit db, edit tx, line_id, reason)
   }

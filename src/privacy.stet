@@ -153,6 +153,14 @@ pub fn letter_lines_keep_secrets(
   agree(one, other, db => register.lines_of(user, now, db, id, query))
 }
 
+pub fn renewal_keeps_secrets(one: State, other: State, user: User, id: Text) -> ProofOnly<Bool>
+    fails nothing {
+  proved require differ_in_secrets(one, other, user.id, user.role)
+  claim result
+
+  agree(one, other, db => letters.renewal(user, db, id))
+}
+
 pub fn unlisted_keeps_secrets(
   one: State,
   other: State,

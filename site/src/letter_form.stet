@@ -19,6 +19,7 @@ pub data Start {
   lines: List<(Text, Text)> = [],  // Each has a part number and a country.
   valid_from: Date?,
   needed_on: List<Date> = [],
+  renewed_id: Text? = none,
 }
 
 pub view LetterDialog(start: Start, on.close) {
@@ -28,14 +29,21 @@ pub view LetterDialog(start: Start, on.close) {
 
   fn save(heading: Heading, country: Country?) {
     lines = letter_sheet.read(@text, country) catch e { fail calls.invalid(e.reason) }
-    _ = await Server.letters.record(heading, lines)
+    _ = match start.renewed_id {
+      some(id) => await Server.letters.renew(id, heading, lines)
+      none => await Server.letters.record(heading, lines)
+    }
+
     toasts.show("The letter is on file.", kind: :success)
     on.close()
   }
 
-  <FormDialog title="Record a letter" on.close={on.close()}>
+  <FormDialog
+    title={if start.renewed_id is none { "Record a letter" } else { "Renew the letter" }}
+    on.close={on.close()}
+  >
     // allow(unchecked-edit): this adds a letter, and replaces none.
-    <form class="letter-form" key={start.supplier} on.submit={await save(form)}>
+    <form class="letter-form" key={(start.supplier, start.renewed_id)} on.submit={await save(form)}>
       <div class="pair">
         <Field
           label="Declared by"

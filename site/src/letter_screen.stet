@@ -2,11 +2,13 @@
 import icons { Icon }
 import locale
 import extra/data_table { column, DataTable, Query }
+import ../../share/countries
 import ../../src/letter_list { ListedLetter }
 import ../../src/letters
 import ../../src/register { Entry }
 import ./forms { FormButtons, FormDialog }
 import ./layout { Field, Shell }
+import ./letter_form { LetterDialog, Start }
 import ./register_screen { Cell, Status, status_column, WithdrawDialog }
 
 view LetterScreen(
@@ -98,11 +100,26 @@ view LineCell(entry: Entry, field: Str, on.withdraw) {
 
 view Actions(letter: ListedLetter) {
   var is_withdrawing = false
+  var renewing: Start? = none
+
+  fn renew() {
+    renewal = await Server.letters.renewal(letter.id)
+    @renewing = Start {
+      supplier: renewal.supplier,
+      lines: renewal.lines.map(((number, country)) => (Text(number), countries.name_of(country))),
+      valid_from: renewal.valid_from,
+      renewed_id: letter.id,
+    }
+  }
 
   if letter.validity is not :withdrawn {
     <div class="row">
       <button class="ghost" on.click={@is_withdrawing = true}>"Withdraw letter"</button>
+      <button class="primary" on.click={await renew()}>"Renew"</button>
     </div>
+  }
+  if @renewing is some(start) {
+    <LetterDialog start={start} on.close={@renewing = none}/>
   }
   if @is_withdrawing {
     <FormDialog title="Withdraw this letter?" on.close={@is_withdrawing = false}>

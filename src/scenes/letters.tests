@@ -2,11 +2,13 @@ import test_tabs { BrowserTab, css }
 import server/scenarios { wait }
 import ../door { Door }
 import ../evidence { day, Declaration, Heading }
-import ../letters { from_acme, lines_of }
+import ../letters { from_acme, lines_of, on_register }
 import ../main { play }
 import ../people { invited }
 import ../plant { record_all }
 import ../statements { declaration }
+import ./letter_form { cells, fill_in_letter }
+import ./suppliers { suppliers_on }
 
 with scenarios, test_tabs
 
@@ -75,6 +77,9 @@ test "a line is withdrawn alone, and then the rest of its letter, which opens fr
     wait(1h)
     expect figures_on(tab) == ["In force", "Jan 1, 2027", "Dec 31, 2027", "2 of 3"]
     expect figures_on(team)[0] == "70.00%"
+    tab.click("Renew")
+    expect tab.value(cells) == "Part number,Country\nA-1,United States\nA-2,United States\n"
+    tab.click("Cancel")
 
     desk = ben.open_tab("/letters")
     desk.click("Acme")
@@ -90,8 +95,63 @@ test "a line is withdrawn alone, and then the rest of its letter, which opens fr
     ]
     expect figures_on(desk) == ["Withdrawn", "Jan 1, 2027", "Dec 31, 2027", "0 of 3"]
     expect figures_on(team)[0] == "40.00%" and not desk.is_visible("Withdraw letter")
+    expect not desk.is_visible("Renew")
     desk.visit("/letters?search=a-3")
     expect rows_on(desk)
       == ["Acme R-1 Dec 31, 2027 from Jan 1, 2027 Withdrawn 0 of 3 Mar 1, 2027 by ana"]
+  })
+}
+
+test "renewing offers the same lines from the day after, and leaves the old letter alone" {
+  play(() => {
+    Door { ana, sam, id } = door.set_up()
+    lines =
+      lines_of(["A-1"]) + lines_of(["A-2"], "MX") + lines_of(["A-3"], "CN") + lines_of(["A-9"])
+    letter_id = ana.send(Server.letters.record(from_acme("R-1", "2027-06-14"), lines))
+    before = on_register(ana)
+    tab = ana.open_tab("/letters/{letter_id}")
+    tab.click("Renew")
+    expect ["Declared by", "First day", "Expiry date", "Document reference (optional)"].map(
+      label => tab.value(label)
+    ) == ["Acme", "2027-06-15", "", ""]
+    expect tab.value(cells)
+      == "Part number,Country\nA-1,United States\nA-2,Mexico\nA-3,China\nA-9,United States\n"
+    tab.type("Expiry date", "2027-12-31")
+    tab.click("Put on file")
+    tab.click("All letters")
+    expect rows_on(tab) == [
+      "Acme Dec 31, 2027 from Jun 15, 2027 Starts later 4 of 4 Mar 1, 2027 by ana",
+      "Acme R-1 Jun 14, 2027 from Jan 1, 2027 In force 4 of 4 Mar 1, 2027 by ana",
+    ]
+    expect on_register(ana)[..5] == before
+
+    team = sam.open_tab("/assemblies/{id}")
+    expect figures_on(team) == ["45.00%", "90.00%", "75%"]
+    expect suppliers_on(team) == [
+      "Bolt 1 part B-1 $25.00 to 70.00% adds $25.00 Can't pass without it",
+      "Elm 1 part E-1 $20.00 to 90.00% adds $20.00 Can't pass without it",
+    ]
+  })
+}
+
+test "all of a renewal can be edited, but it's refused once its letter has been withdrawn" {
+  play(() => {
+    (ana, _) = invited("ana", :analyst)
+    id = ana.send(Server.letters.record(from_acme(expires: "9999-12-31"), lines_of(["A-1"])))
+    tab = ana.open_tab("/letters/{id}")
+    for number in ["B-1", "B-2"] {
+      tab.click("Renew")
+      expect tab.value("First day") == ""
+      tab.type("Declared by", "Bolt")
+      fill_in_letter(tab, "2027-12-31", "{number},")
+      if number == "B-2" { ana.send(Server.letters.withdraw(id, "Forged")) }
+      wait(3s)
+      tab.click("Put on file")
+    }
+
+    expect tab.has_text(css("dialog"), "That letter has already been withdrawn.")
+    expect tab.value(cells) == "Part number,Country\nB-2,"
+    expect on_register(ana).map(it => "{it.supplier} {it.part_number}") == ["Acme A-1", "Bolt B-1"]
+    expect ana.send(Server.letters.renewal(id)) fails e and e.kind is :invalid
   })
 }
