@@ -12,6 +12,10 @@ AWKWARD = "\U0001d160"  # It takes four bytes, and twelve in a name's key.
 MAX_REPLY_BYTES = 2_000_000  # More than this would stall the page.
 
 
+def padded(text, length, padding):
+    return text + padding * (length - len(text))
+
+
 @dataclasses.dataclass
 class Crowd:
     """The assemblies take turns through `parts` different parts, which `suppliers` share evenly."""
@@ -22,7 +26,7 @@ class Crowd:
     padding: str = ""  # fills each name to its full length
 
     def padded(self, text, length):
-        return text + self.padding * (length - len(text))
+        return padded(text, length, self.padding)
 
     def row(self, part):
         return {
@@ -94,6 +98,11 @@ def check_screens(crowd, ana):
 
     [found] = worklist(ana, search=last["number"])["debtors"]
     assert [part["number"] for part in found["parts"]] == [last["number"]]
+
+    # The typos are in no assembly, so all of them are searched.
+    typos = [crowd.padded(f"T{i}.", 40) for i in range(999)]
+    numbers = [last["number"]] + typos
+    assert read(ana, "letters/unlisted", supplier=last["supplier"], numbers=numbers) == typos
 
     assert len(read(ana, "part_lists/suppliers", search="")) == min(crowd.suppliers, 50)
     assert read(ana, "part_lists/suppliers", search=last["supplier"]) == [last["supplier"]]
