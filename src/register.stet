@@ -8,7 +8,7 @@ import ../share/countries
 import ../share/naming
 import ./access
 import ./account
-import ./evidence { Statement }
+import ./evidence { Declaration, Statement }
 import ./state { State }
 
 // How a statement stands today. A verdict goes by its own shipping date instead.
@@ -36,8 +36,7 @@ pub Entry is fields.Fields
 
 export query list(user: User, now: Now, db: State, query: Query) -> ServerPage<Entry> {
   access.check_analyst(user.role)
-  found = db.statements.all().map(row => entry(db, row.key(), row.value(), time.date(now)))
-  page_of(found, query, "-recorded_at")
+  page_of(db, db.statements.all().keys(), query, "-recorded_at", time.date(now))
 }
 
 // These start out in the letter's own order.
@@ -49,33 +48,75 @@ export query lines_of(
   query: Query,
 ) -> ServerPage<Entry> {
   access.check_analyst(user.role)
-  lines = db.statements.all_with_key(it => it.letter, letter_id)
-  page_of(lines.map(row => entry(db, row.key(), row.value(), time.date(now))), query, "recorded_at")
+  ids = db.statements.all_with_key(it => it.letter, letter_id).keys()
+  page_of(db, ids, query, "recorded_at", time.date(now))
 }
 
-fn page_of(take found: List<Entry>, query: Query, default_sort: Str) -> ServerPage<Entry> {
+// All the statements wouldn't fit in a request's memory, so this works on their ids, and makes the
+// entries for just one page.
+fn page_of(
+  db: State,
+  take ids: List<Text>,
+  query: Query,
+  default_sort: Str,
+  today: Date,
+) -> ServerPage<Entry> {
   (words, validities) = (query.search_words(), query.filter_values("validity"))
-  found.retain(it => validities.is_empty() or validities.has(it.validity.name))
-  found.retain(
-    it => words.all(
-      word => text_search.contains(
-        "{it.supplier} {it.part_number} {it.country} {it.reference}",
-        word,
-      )
-    )
-  )
+  if not validities.is_empty() {
+    ids.retain(id => validities.has(look_at(db, id, it => validity(it, today)).name))
+  }
+
+  if not words.is_empty() {
+    ids.retain(id => look_at(db, id, it => has_words(it.declared, words)))
+  }
+
   order = query.order(default_sort)
   match order.field {
-    "part_number" => found.sort_by(it => naming.key(it.part_number))
-    "supplier" => found.sort_by(it => naming.key(it.supplier))
-    "country" => found.sort_by(it => text_search.fold(it.country))
-    "expires" => found.sort_by(it => it.expires)
-    "validity" => found.sort_by(it => Int(it.validity))
+    "part_number" => sort(db, edit ids, it => Text(it.declared.part_number), it => naming.key(it))
+    "supplier" => sort(db, edit ids, it => Text(it.declared.supplier), it => naming.key(it))
+    "country" =>
+      sort(db, edit ids, it => countries.name_of(it.declared.country), it => text_search.fold(it))
+    "expires" => sort(db, edit ids, it => it.declared.expires.day_number(), it => it)
+    "validity" => sort(db, edit ids, it => Int(validity(it, today)), it => it)
     else => {}  // The table is already in the order of recording.
   }
 
-  if order.is_descending { found.reverse() }
-  query.page_of(found)
+  if order.is_descending { ids.reverse() }
+  page = query.page_of(ids)
+  ServerPage {
+    rows: page.rows.map(id => look_at(db, id, statement => entry(db, id, statement, today))),
+    total: page.total,
+    query: page.query,
+  }
+}
+
+fn look_at<T: Owned>(db: State, id: Text, get: fn(Statement) -> T) -> T {
+  db.statements.read(id, statement => get(statement)) else panic("a statement is never erased")
+}
+
+fn has_words(declared: Declaration, words: [Text]) -> Bool {
+  country = countries.name_of(declared.country)
+  text = "{declared.supplier} {declared.part_number} {country} {declared.reference}"
+  words.all(word => text_search.contains(text, word))
+}
+
+// A name's key is large and slow to make, so the statements that have one value share its key.
+fn sort<V: Key + Copy + Owned, K: Ordered + Owned>(
+  db: State,
+  edit ids: List<Text>,
+  value_of: fn(Statement) -> V,
+  key_of: fn(V) -> K,
+) {
+  var keys = List<K>(), positions = Map<V, Int>()
+  var keyed = ids.map(id => {
+    value = look_at(db, id, statement => value_of(statement))
+    at = positions.get_or_insert(value, keys.size)
+    if at == keys.size { keys.push(key_of(value)) }
+    (id, at)
+  })
+
+  keyed.sort_with((one, other) => keys[one.1] < keys[other.1])
+  ids = keyed.map(it => it.0)
 }
 
 fn entry(db: State, id: Str, statement: Statement, today: Date) -> Entry {

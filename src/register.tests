@@ -1,8 +1,11 @@
 import test_tabs { css }
 import server/scenarios { wait }
 import ./evidence { day, statement }
+import ./letters { from_acme, lines_of }
 import ./main { play }
+import ./people { invited }
 import ./plant { fill_in_statement, Plant }
+import ./statements { declaration }
 
 test "a statement expires soon from 60 days before its last day" {
   spring = statement("US", "2027-01-01", "2027-04-30")
@@ -31,5 +34,34 @@ test "an analyst records, finds and withdraws a statement in the register"
     tab.visit("/statements?filter=validity:withdrawn")
     expect tab.texts(css("tbody b")) == ["FR-2210"] and tab.is_visible("ana: Unsigned")
     expect sam.open_tab("/statements").is_visible("That's only for origin analysts.")
+  })
+}
+
+test "the register sorts by each column, whatever the spelling, and a tie stays in the order of recording"
+    with scenarios {
+  play(() => {
+    (ana, _) = invited("ana", :analyst)
+    plant.record_all(ana, [
+      declaration("bolt", "b-1", "US", expires: "2027-02-01"),
+      declaration("acme", "C-1", "AX", expires: "2028-01-01"),
+      declaration("Bolt", "B-1", "DE", valid_from: "2027-04-01"),
+    ])
+    id = ana.send(Server.letters.record(from_acme(), lines_of(["d-1", "A-1"], "CN")))
+    orders: List<(Text, Text)> = [
+      ("", "A-1 d-1 B-1 C-1 b-1"),
+      ("part_number", "A-1 b-1 B-1 C-1 d-1"),
+      ("-part_number", "d-1 C-1 B-1 b-1 A-1"),
+      ("supplier", "C-1 d-1 A-1 b-1 B-1"),
+      ("country", "C-1 d-1 A-1 B-1 b-1"),
+      ("expires", "b-1 B-1 d-1 A-1 C-1"),
+      ("validity", "C-1 d-1 A-1 b-1 B-1"),
+    ]
+    for (order, numbers) in orders {
+      rows = ana.send(Server.register.list(Query { sort: order })).rows
+      expect rows.map(it => it.part_number).join(" ") == numbers
+    }
+
+    expect ana.send(Server.register.lines_of(id, Query {})).rows.map(it => it.part_number)
+      == ["d-1", "A-1"]
   })
 }
