@@ -179,7 +179,6 @@ fn try_analysts_work(outsiders: [TestClient]) {
     expect outsider.send(Server.statements.record(declaration("Acme", "A-1", "US"))) fails _
     expect outsider.send(Server.letters.record(from_acme(), lines_of(["A-1"]))) fails _
     expect outsider.send(Server.letters.withdraw("letter", "Forged")) fails _
-    expect outsider.send(Server.letters.renew("letter", from_acme(), lines_of(["A-1"]))) fails _
     expect outsider.send(Server.letters.unlisted("Zenith", ["Z-9"])) fails _
   }
 }

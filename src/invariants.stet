@@ -80,7 +80,7 @@ pub inline fn statements_agree(before: State, after: State) -> Bool {
   })
 }
 
-// This shares no code with `statements.record`, so that one mistake can't be in both.
+// This shares no code with `statements.file`, so that one mistake can't be in both.
 fn can_both_be_on_file(one: Statement, other: Statement) -> Bool {
   if one.withdrawal is not none or other.withdrawal is not none { return true }
   (first, second) = (one.declared, other.declared)
@@ -89,6 +89,31 @@ fn can_both_be_on_file(one: Statement, other: Statement) -> Bool {
   } else {
     first.expires < second.valid_from or second.expires < first.valid_from
   }
+}
+
+// What `statements_agree` asks of one statement, in a form that a proof can carry through a loop.
+pub spec fn fits_in(db: State, id: Text, statement: Statement) -> Bool {
+  every other_id: Text {
+    if db.statements.row(other_id) is some(other)
+        and other.declared.source() == statement.declared.source() {
+      other_id == id or can_both_be_on_file(statement, other)
+    }
+  }
+}
+
+pub spec fn new_ones_fit_in(before: State, after: State) -> Bool {
+  every id: Text {
+    if after.statements.row(id) is some(added) and before.statements.row(id) is none {
+      fits_in(after, id, added)
+    }
+  }
+}
+
+pub proof fn still_fit_in(first: State, before: State, after: State, added_id: Text) {
+  require new_ones_fit_in(first, before)
+  require after.statements.differs_only_at(before.statements, added_id)
+  require after.statements.row(added_id) is some(added) and fits_in(after, added_id, added)
+  claim new_ones_fit_in(first, after)
 }
 
 // ## Names

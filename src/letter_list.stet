@@ -57,6 +57,8 @@ export query one(user: User, now: Now, db: State, id: Text) -> ListedLetter {
 }
 
 fn listed(db: State, id: Str, letter: Letter, today: Date) -> ListedLetter {
+  claim if result.validity is :withdrawn { db.counts_for_nothing(id) }
+
   Heading { supplier, valid_from, expires, reference } = letter.heading
   remaining_count = db.remaining_count(id)
   ListedLetter {

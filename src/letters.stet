@@ -8,7 +8,9 @@ import ../share/letter_lines { count_advice, LetterLine, max_lines }
 import ../share/naming { can_be_seen, Name, PartNumber, SourceKey }
 import ./access
 import ./blanks
-import ./evidence { Declaration, Letter, Reason }
+import ./evidence { Declaration, Letter, Reason, Statement, Withdrawal }
+import ./invariants
+import ./rules
 import ./state { State }
 import ./statements
 
@@ -22,8 +24,22 @@ export mutation record(
   edit tx: Tx,
   heading: Heading,
   lines: List<LetterLine>,
+  renewed_id: Text? = none,
 ) -> Text {
+  claim if succeeds {
+    db.letters.row(result) is some(letter)
+      and letter.heading == heading
+      and letter.line_count == lines.size
+  }
+
+  claim if succeeds {
+    every line in lines { has_line(db, result, heading, line) }
+  }
+
   access.check_analyst(tx.role)
+
+  // The old letter may have been withdrawn, perhaps as forged, while the form was open.
+  if renewed_id is some(old_id) { _ = standing_letter(db, old_id) }
   blanks.check_name(heading.supplier, "supplier")
   check_lines(db, heading, lines)
   id = tx.new_id()
@@ -34,11 +50,66 @@ export mutation record(
     recorded_at: tx.now,
   })
 
-  for line in lines {
-    _ = statements.file(edit db, edit tx, declaration(heading, line), id)
+  file_lines(edit db, edit tx, id, heading, lines)
+  prove db.statements.has_same_origin((old db).statements)
+  prove db.line_count(id) == (old db).line_count(id) + lines.size
+  prove rules.lines_added(old db, db, id) == lines.size
+  prove rules.letters_have_their_lines(old db, db)
+  id
+}
+
+fn file_lines(edit db: State, edit tx: Tx, id: Text, heading: Heading, lines: [LetterLine]) {
+  claim if succeeds { db.line_count(id) == (old db).line_count(id) + lines.size }
+  claim if succeeds { adds_only_lines(old db, db, tx.user_id, id, heading) }
+  claim if succeeds { invariants.new_ones_fit_in(old db, db) }
+  claim if succeeds {
+    every line in lines { has_line(db, id, heading, line) }
   }
 
-  id
+  for at, line in lines {
+    invariant db.line_count(id) == (old db).line_count(id) + at
+    invariant adds_only_lines(old db, db, tx.user_id, id, heading)
+    invariant invariants.new_ones_fit_in(old db, db)
+    invariant every earlier in lines[..at] { has_line(db, id, heading, earlier) }
+
+    spec was = db
+    added_id = statements.file(edit db, edit tx, declaration(heading, line), id)
+    proof invariants.still_fit_in(old db, was, db, added_id)
+  }
+}
+
+spec fn adds_only_lines(
+  before: State,
+  after: State,
+  analyst_id: Text,
+  letter_id: Text,
+  heading: Heading,
+) -> Bool {
+  every id: Text {
+    if after.statements.row(id) is some(added) and before.statements.row(id) is none {
+      added.letter_id == letter_id
+        and rules.is_under(heading, added.declared)
+        and added.analyst_id == analyst_id
+        and added.withdrawal is none
+        and can_be_seen(added.declared.supplier)
+        and can_be_seen(added.declared.part_number)
+    } else {
+      after.statements.row(id) == before.statements.row(id)
+    }
+  }
+}
+
+// Whether this part and country are on file under the letter, with its supplier, dates and
+// reference.
+spec fn has_line(db: State, letter_id: Text, heading: Heading, line: LetterLine) -> Bool {
+  any id: Text {
+    db.statements.row(id) is some(statement)
+      and statement.letter_id == letter_id
+      and statement.withdrawal is none
+      and statement.declared.part_number == line.part_number
+      and statement.declared.country == line.country
+      and rules.is_under(heading, statement.declared)
+  }
 }
 
 fn declaration(heading: Heading, line: LetterLine) -> Declaration {
@@ -144,25 +215,37 @@ export query renewal(user: User, db: State, id: Text) -> Renewal {
   }
 }
 
-// The old letter may have been withdrawn, perhaps as forged, while the form was open.
-export mutation renew(
-  edit db: State,
-  edit tx: Tx,
-  id: Text,
-  heading: Heading,
-  lines: List<LetterLine>,
-) -> Text {
-  access.check_analyst(tx.role)
-  _ = standing_letter(db, id)
-  record(edit db, edit tx, heading, lines)
-}
-
 // This needs no `Seen`, since a letter can only lose lines, and it takes whichever are left.
 export mutation withdraw(edit db: State, edit tx: Tx, id: Text, reason: Reason) {
+  spec withdrawal = Withdrawal { analyst_id: old tx.user_id, at: old tx.now, reason }
+  claim if succeeds {
+    every line_id: Text {
+      was = (old db).statements.row(line_id)
+      if was is some(line) and line.letter_id == id and line.withdrawal is none {
+        db.statements.row(line_id) == Statement { ..line, withdrawal }
+      } else {
+        db.statements.row(line_id) == was
+      }
+    }
+  }
+
+  // No part is local on the word of a letter that's been withdrawn.
+  claim if succeeds { db.counts_for_nothing(id) }
+
   access.check_analyst(tx.role)
   blanks.check_reason(reason)
   _ = standing_letter(db, id)
-  for line_id in db.statements.all_with_key(it => it.remaining, id).keys() {
+  remaining = db.statements.all_with_key(it => it.remaining, id).keys()
+  for at, line_id in remaining {
+    invariant every other_id: Text {
+      was = (old db).statements.row(other_id)
+      if was is some(line) and remaining[..at].has(other_id) {
+        db.statements.row(other_id) == Statement { ..line, withdrawal }
+      } else {
+        db.statements.row(other_id) == was
+      }
+    }
+
     statements.withdraw(edit db, edit tx, line_id, reason)
   }
 }

@@ -1,14 +1,16 @@
 // Proves that no reply gives away anything about other teams' assemblies: whether one exists, or
-// its name, date, parts, costs or target. Nothing calls this code. Add a function for each new
-// export that takes the State.
+// its name, date, parts, costs or target. Nor does any show a letter. Nothing calls this code. Add
+// a function for each new export that takes the State.
 import calls { Edit, Seen }
 import extra/data_table { Query }
 import server/backend { Now, Staff, Tx, User }
+import ../share/letter_lines { LetterLine }
 import ../share/naming { Name, PartNumber }
 import ../share/parts { Part, PartDetails }
 import ./access
 import ./account
 import ./assemblies { Version }
+import ./evidence { Heading, Reason }
 import ./invariants { has_no_loose_ends }
 import ./letter_list
 import ./letters
@@ -22,11 +24,17 @@ import ./state { Details, Region, State, Target }
 import ./targets
 import ./teams
 
-// Whether two States differ only in other teams' assemblies and their targets, for a user who isn't
-// an analyst. This doesn't call access.stet, or a mistake there would change the rule too.
+// Whether two States differ only in other teams' assemblies, their targets and the letters, for a
+// user who isn't an analyst. This doesn't call access.stet, or a mistake there would change the
+// rule too.
 spec fn differ_in_secrets(one: State, other: State, user_id: Str, rank: Int) -> Bool {
   rank != Role.analyst.rank()
-    and identical(other, State { ..one, assemblies: other.assemblies, targets: other.targets })
+    and identical(other, State {
+      ..one,
+      assemblies: other.assemblies,
+      targets: other.targets,
+      letters: other.letters,
+    })
     and every id: Text {
       if is_own(one, user_id, id) or is_own(other, user_id, id) {
         identical(one.assemblies.row(id), other.assemblies.row(id))
@@ -301,8 +309,8 @@ pub fn suppliers_keep_secrets(one: State, other: State, user: User, search: Text
 }
 
 // ## Mutations
-// These are all that read or write an assembly or a target. Each also leaves the worlds differing
-// only in secrets, so it saves none where a later call would show it.
+// These are all that read or write an assembly, a target or a letter. Each also leaves the worlds
+// differing only in secrets, so it saves none where a later call would show it.
 
 pub data Worlds { one: State, one_tx: Tx, other: State, other_tx: Tx }
 
@@ -435,4 +443,27 @@ pub fn delete_region_keeps_secrets(edit worlds: Worlds, seen: Seen<ListedRegion>
   claim result and worlds.differ_in_secrets()
 
   worlds.agree((db, tx) => regions.delete(edit db, edit tx, seen))
+}
+
+pub fn record_letter_keeps_secrets(
+  edit worlds: Worlds,
+  heading: Heading,
+  lines: List<LetterLine>,
+  renewed_id: Text?,
+) -> ProofOnly<Bool> fails nothing {
+  proved require worlds.differ_in_secrets()
+  claim result and worlds.differ_in_secrets()
+
+  worlds.agree((db, tx) => letters.record(edit db, edit tx, heading, lines, renewed_id))
+}
+
+pub fn withdraw_letter_keeps_secrets(
+  edit worlds: Worlds,
+  id: Text,
+  reason: Reason,
+) -> ProofOnly<Bool> fails nothing {
+  proved require worlds.differ_in_secrets()
+  claim result and worlds.differ_in_secrets()
+
+  worlds.agree((db, tx) => letters.withdraw(edit db, edit tx, id, reason))
 }

@@ -82,16 +82,28 @@ pub fn letters_stay_as_signed(before: State, after: State, tx: Tx) -> Bool {
   )
 }
 
-// All of a letter's lines come in the change that adds it, so none can bring it back once it's
-// withdrawn.
-pub fn letters_come_whole(before: State, after: State) -> Bool {
-  are_complete = after.letters.all_changes(before.letters, (id, _, row) => {
+pub inline fn letters_have_their_lines(before: State, after: State) -> Bool {
+  after.letters.all_changes(before.letters, (id, _, row) => {
     letter = row else return true
-    1 <= letter.line_count <= max_lines
-      and after.statements.count_by(it => it.letter, id) == letter.line_count
+    1 <= letter.line_count <= max_lines and lines_added(before, after, id) == letter.line_count
   })
+}
 
-  are_complete and after.statements.all_changes(before.statements, (_, was, now) => {
+pub fn lines_added(before: State, after: State, letter_id: Text) -> i128 {
+  claim if after.statements.has_same_origin(before.statements) {
+    result == after.line_count(letter_id) - before.line_count(letter_id)
+  }
+
+  after.statements.total_change(before.statements, it => if it.letter_id == letter_id {
+    1
+  } else {
+    0
+  })
+}
+
+// So no later line can bring back a letter that's been withdrawn.
+pub inline fn lines_come_with_their_letter(before: State, after: State) -> Bool {
+  after.statements.all_changes(before.statements, (_, was, now) => {
     (none, some(added)) = (was, now) else return true
     id = added.letter_id else return true
     not before.letters.has(id)
@@ -100,7 +112,7 @@ pub fn letters_come_whole(before: State, after: State) -> Bool {
   })
 }
 
-fn is_under(heading: Heading, declared: Declaration) -> Bool {
+pub fn is_under(heading: Heading, declared: Declaration) -> Bool {
   declared.supplier == heading.supplier
     and declared.valid_from == heading.valid_from
     and declared.expires == heading.expires

@@ -192,8 +192,11 @@ pub State is saved_state.Stored {
     )
     proved require kept_letters
 
-    kept_whole =
-      tx.keeps_rule("a letter is recorded whole", rules.letters_come_whole(before, after))
+    kept_whole = tx.keeps_rule(
+      "a letter is recorded whole",
+      rules.letters_have_their_lines(before, after)
+        and rules.lines_come_with_their_letter(before, after),
+    )
     proved require kept_whole
 
     kept_names = tx.keeps_rule(
@@ -309,7 +312,22 @@ pub fn State.statements_for(self, source: SourceKey) -> List<Statement> {
   @statements.all_with_key(it => it.source, source).values()
 }
 
+pub spec fn State.line_count(self, letter_id: Text) -> Int {
+  @statements.sum(statement => if statement.letter_id == letter_id { 1 } else { 0 })
+}
+
+// Whether none of a letter's statements is in force on any day.
+pub spec fn State.counts_for_nothing(self, letter_id: Str) -> Bool {
+  every id: Text, day: Date {
+    if @statements.row(id) is some(statement) and statement.letter_id == letter_id {
+      not evidence.is_in_force(statement, day)
+    }
+  }
+}
+
 // A letter is withdrawn once this is 0.
 pub fn State.remaining_count(self, letter_id: Str) -> Int {
+  claim if result == 0 { @counts_for_nothing(letter_id) }
+
   @statements.count_by(it => it.remaining, letter_id)
 }

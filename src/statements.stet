@@ -2,9 +2,11 @@
 import calls
 import server/backend { Tx }
 import ../share/countries
+import ../share/naming { can_be_seen }
 import ./access
 import ./blanks
 import ./evidence { Declaration, Reason, Statement, Withdrawal }
+import ./invariants { fits_in }
 import ./state { State }
 
 export mutation record(edit db: State, edit tx: Tx, declared: Declaration) -> Text {
@@ -14,6 +16,20 @@ export mutation record(edit db: State, edit tx: Tx, declared: Declaration) -> Te
 
 // Every statement comes in here, whether by itself or as a line of a letter.
 pub fn file(edit db: State, edit tx: Tx, declared: Declaration, letter_id: Text?) -> Text {
+  claim if succeeds {
+    (old db).statements.row(result) is none
+      and db.statements.differs_only_at((old db).statements, result)
+      and db.statements.row(result)
+        == Statement { declared, analyst_id: tx.user_id, recorded_at: tx.now, letter_id }
+  }
+
+  claim if succeeds and db.statements.row(result) is some(added) { fits_in(db, result, added) }
+  claim if succeeds {
+    can_be_seen(declared.supplier) and can_be_seen(declared.part_number)
+  }
+
+  claim if succeeds and letter_id is some(id) { db.line_count(id) == (old db).line_count(id) + 1 }
+
   blanks.check_name(declared.supplier, "supplier")
   blanks.check_part_number(declared.part_number, "part_number")
   if first_clash(db, declared) is some(earlier) {
@@ -40,6 +56,14 @@ pub fn file(edit db: State, edit tx: Tx, declared: Declaration, letter_id: Text?
 
 // The first statement on file that this one would contradict or be the twin of.
 pub fn first_clash(db: State, declared: Declaration) -> Declaration? {
+  claim if result is none {
+    every id: Text {
+      if db.statements.row(id) is some(other) and other.declared.source() == declared.source() {
+        other.withdrawal is not none or can_join(other.declared, declared)
+      }
+    }
+  }
+
   filed = db.statements_for(declared.source())
   filed.first_where(it => it.withdrawal is none and not can_join(it.declared, declared))?.declared
 }

@@ -29,11 +29,7 @@ pub view LetterDialog(start: Start, on.close) {
 
   fn save(heading: Heading, country: Country?) {
     lines = letter_sheet.read(@text, country) catch e { fail calls.invalid(e.reason) }
-    _ = match start.renewed_id {
-      some(id) => await Server.letters.renew(id, heading, lines)
-      none => await Server.letters.record(heading, lines)
-    }
-
+    _ = await Server.letters.record(heading, lines, start.renewed_id)
     toasts.show("The letter is on file.", kind: :success)
     on.close()
   }

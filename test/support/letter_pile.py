@@ -55,7 +55,7 @@ def check_letters(pile, ana):
     id = read(ana, "letters/record", **pile.letter(pile.letters))
     assert read(ana, "register/lines_of", letter_id=id, query={})["total"] == MAX_LINES
     assert len(read(ana, "letters/renewal", id=id)["lines"]) == MAX_LINES
-    read(ana, "letters/renew", id=id, **pile.letter(pile.letters + 1))
+    read(ana, "letters/record", renewed_id=id, **pile.letter(pile.letters + 1))
     read(ana, "letters/withdraw", id=id, reason=padded("Forged", 200, pile.padding))
     assert read(ana, "letter_list/one", id=id)["validity"] == "withdrawn"
     assert read(ana, "register/list", query={"filter": "validity:withdrawn"})["total"] == MAX_LINES
