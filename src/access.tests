@@ -1,4 +1,5 @@
 import calls { Edit, Seen }
+import extra/data_table { Query }
 import server/access_test { Customer }
 import server/scenarios { anonymous, Reply, TestClient }
 import server/two_worlds
@@ -6,6 +7,8 @@ import ../share/content { TargetPercent }
 import ../share/parts { PartDetails }
 import ./account { joined, signed_in }
 import ./assemblies { add_assembly, details, Version }
+import ./door { Door }
+import ./letter_list
 import ./letters { from_acme, lines_of }
 import ./main { play }
 import ./part_lists { add_parts, listed_parts }
@@ -16,6 +19,7 @@ import ./state { Target }
 import ./statements { declaration }
 import ./teams { on_new_team }
 import ./owed
+import ./register
 import ./reports
 import ./targets
 
@@ -103,6 +107,45 @@ test "no reply tells another team or an admin an assembly's name, shipping date 
     },
     except: [joining_a_team],
   )
+}
+
+test "a team sees its own line of a letter, and nothing of the others or how many there are"
+    with scenarios {
+  set_time_limit(5m)
+  two_worlds.run(
+    play,
+    worlds => {
+      (Door { ana, sam, id }, cy) = (door.set_up(), on_new_team("cy", "Chassis"))
+      add_parts(cy, add_assembly(cy, "Axle"), [plant.part("Z-1", "Fan", "Acme", 1, 3)])
+      outsiders = [copy sam, signed_in("admin"), anonymous()]
+      recorded = worlds.secretly_either(
+        owner: ana,
+        outsiders: outsiders,
+        () => ana.post_call(Server.letters.record(from_acme(), lines_of(["Z-1", "A-1"]))),
+        () => ana.post_call(Server.letters.record(from_acme(), lines_of(["A-1"]))),
+      )
+      expect sam.send(Server.reports.one(id)).parts[1].finding.status is :local
+      edit_own_part(sam)
+      for outsider in outsiders { try_letter(outsider, recorded.text_at("")) }
+      try_analysts_work(outsiders)
+    },
+    except: [joining_a_team],
+  )
+}
+
+fn try_letter(outsider: TestClient, id: Str) {
+  renewing = Server.letters.record(from_acme(expires: "2028-12-31"), lines_of(["A-1"]), id)
+  for reply in [
+    outsider.post_call(Server.letter_list.search(Query {})),
+    outsider.post_call(Server.letter_list.one(id)),
+    outsider.post_call(Server.register.lines_of(id, Query {})),
+    outsider.post_call(Server.letters.unlisted("Acme", ["Z-1"])),
+    outsider.post_call(Server.letters.renewal(id)),
+    outsider.post_call(renewing),
+    outsider.post_call(Server.letters.withdraw(id, "Forged")),
+  ] {
+    expect reply.status() is 401 | 403
+  }
 }
 
 // two_worlds can't guess which ids go together. This takes the name of one world's secret part.

@@ -1,18 +1,22 @@
 // Runs generated calls on the server and on a plain model of NOTES.md, and compares what each team
 // and the analyst are sent. This covers what the proofs don't: that a valid call is accepted and
-// saves what was sent, how names are matched, and the worklist.
+// saves what was sent, how names are matched, the worklist and the list of letters.
 import calls { Edit, Seen }
 import time { Date }
+import extra/data_table { Query }
 import server/scenarios { kill, start, TestClient, wait }
 import ../../share/content { Percent, Split, Verdict }
 import ../assemblies { add_assembly, details }
-import ../evidence { day }
+import ../evidence { day, Heading }
+import ../letter_list
+import ../letters { lines_of }
 import ../main { play }
 import ../owed
 import ../part_lists { add_parts, listed_parts }
 import ../people { invited }
 import ../plant
 import ../regions { Region }
+import ../register
 import ../reports { Report }
 import ../state { Target }
 import ../statements { declaration }
@@ -47,13 +51,15 @@ type Action =
   | start_over(Team)
   | record(Item, Origin, Day, Day)
   | withdraw(Small)
+  | send_letter(first: (Item, Origin), second: (Item, Origin)?, Day, Day)
+  | withdraw_letter(Small)
   | ask(Item)
   | sleep
   | crash
 
 // ## The model
 
-data Paper { id: Text, item: Item, origin: Origin, first: Int, last: Int }
+data Paper { id: Text, item: Item, origin: Origin, first: Int, last: Int, letter_id: Text = "" }
 
 data Plan {
   id: Text,
@@ -62,7 +68,13 @@ data Plan {
   goal: (Zone, Int)? = none,
 }
 
-data Model { plans: List<Plan>, papers: List<Paper> = [], asked: List<Item> = [], today: Int = 1 }
+data Model {
+  plans: List<Plan>,
+  papers: List<Paper> = [],
+  letter_ids: List<Text> = [],
+  asked: List<Item> = [],
+  today: Int = 1,
+}
 
 fn Model.is_locked(self, team: Team) -> Bool { @plans[Int(team)].ships_on < @today }
 
@@ -75,6 +87,16 @@ fn Model.plans_by_urgency(self) -> List<Plan> {
 fn Model.origin(self, item: Item, date: Int) -> Origin? {
   @papers.first_where(paper => paper.item == item and paper.first <= date <= paper.last)?.origin
 }
+
+fn Model.clashes(self, item: Item, origin: Origin, first: Int, last: Int) -> Bool {
+  for date in first..=last {
+    if @origin(item, date) is some(other) and other != origin { return true }
+  }
+
+  @papers.any(it => (it.item, it.first, it.last) == (item, first, last))
+}
+
+fn Model.lines_left(self, letter_id: Str) -> Int { @papers.count(it => it.letter_id == letter_id) }
 
 fn Model.proven(self, plan: Plan, date: Int) -> Int {
   plan.costs.sum(((item, cost)) => match (plan.goal?.0, @origin(item, date)) {
@@ -225,6 +247,21 @@ fn Office.act(self, edit model: Model, action: Action) {
     :withdraw(place) => if place <= model.papers.size {
       @ana.send(Server.statements.withdraw(model.papers.remove(place - 1).id, "Unsigned"))
     }
+    :send_letter(line, second, one, other) => {
+      // A letter has only one supplier.
+      var lines: List<(Item, Origin)> = [line]
+      if second is some(more) and more.0.supplier == line.0.supplier { lines.push(more) }
+      @send_letter(edit model, lines, min(one, other), max(one, other))
+    }
+    :withdraw_letter(place) => if not model.letter_ids.is_empty() {
+      id = copy model.letter_ids[place % model.letter_ids.size]
+      if model.lines_left(id) == 0 {
+        expect @ana.send(Server.letters.withdraw(id, "Forged")) fails e and e.kind is :invalid
+      } else {
+        @ana.send(Server.letters.withdraw(id, "Forged"))
+        model.papers.retain(it => it.letter_id != id)
+      }
+    }
     :ask(item) => {
       @ana.send(Server.owed.mark_asked(item.supplier.lower_ascii(), [item.number]))
       model.asked.push(item)
@@ -249,12 +286,7 @@ fn Office.record(self, edit model: Model, item: Item, origin: Origin, first: Int
   number = item.number.lower_ascii().replace("-", "{unseen[first - 1]}-")
   recording =
     Server.statements.record(declaration(supplier, number, origin.code, march(first), march(last)))
-  var clashes = model.papers.any(it => (it.item, it.first, it.last) == (item, first, last))
-  for date in first..=last {
-    if model.origin(item, date) is some(other) and other != origin { clashes = true }
-  }
-
-  if clashes {
+  if model.clashes(item, origin, first, last) {
     expect @ana.send(recording) fails e and e.kind is :invalid
   } else {
     model.papers.push(Paper { id: @ana.send(recording), item, origin, first, last })
@@ -262,7 +294,33 @@ fn Office.record(self, edit model: Model, item: Item, origin: Origin, first: Int
   }
 }
 
+fn Office.send_letter(self, edit model: Model, lines: [(Item, Origin)], first: Int, last: Int) {
+  supplier = lines[0].0.supplier.lower_ascii()
+  heading = Heading { supplier, valid_from: day(march(first)), expires: day(march(last)) }
+  sent = lines.flat_map(((item, origin)) => lines_of([item.number], origin.code))
+  is_repeat = lines is [one, other] and one.0 == other.0
+  if is_repeat or lines.any(((item, origin)) => model.clashes(item, origin, first, last)) {
+    expect @ana.send(Server.letters.record(heading, sent)) fails e and e.kind is :invalid
+    return
+  }
+
+  letter_id = @ana.send(Server.letters.record(heading, sent))
+  saved = @ana.send(Server.register.lines_of(letter_id, Query {})).rows
+  for i, (item, origin) in lines {
+    model.papers.push(Paper { id: saved[i].id, item, origin, first, last, letter_id })
+    model.asked.retain(other => other != item)
+  }
+
+  model.letter_ids.push(letter_id)
+}
+
 // ## Comparing them
+
+fn Office.check_letters(self, model: Model) {
+  listed = @ana.send(Server.letter_list.search(Query {})).rows
+  expect listed.map(it => (it.id, it.remaining_count, it.validity is :withdrawn))
+    == model.letter_ids.reversed().map(id => (id, model.lines_left(id), model.lines_left(id) == 0))
+}
 
 fn Office.check_reports(self, model: Model, team: Team) {
   (plan, report) = (model.plans[Int(team)], @report(model, team))
@@ -321,6 +379,7 @@ const opening: List<Action> = [
   :aim(:seating, :north, 2),
   :aim(:chassis, :home, 3),
   :record(:bolt, :mexico, 2, 3),
+  :send_letter((:bolt, :us), some((:nut, :us)), 4, 4),
 ]
 
 test "the server agrees with a plain model" (actions: [Action; 20]) with scenarios {
@@ -348,6 +407,7 @@ test "the server agrees with a plain model" (actions: [Action; 20]) with scenari
       office.attempt(edit model, action)
       for team in Team.all { office.check_reports(model, team) }
       for scope in owed.Scope.all { office.check_worklist(model, scope) }
+      office.check_letters(model)
     }
   })
 }
