@@ -4,6 +4,7 @@ import http.client
 import json
 import os
 import re
+import shutil
 import subprocess
 import tempfile
 import time
@@ -47,9 +48,18 @@ def signed_in(email):
     return person
 
 
+def invite_ana(admin, log_path):
+    admin.call("people/invite", name="Ana", email="ana@example.com", role="analyst")
+    code = eventually(lambda: re.findall(r"/reset#([\w.-]+)", open(log_path).read())[0])
+    Person().call("reset/set_password", code=code, password=PASSWORD)
+
+
 @contextlib.contextmanager
-def serving():
-    """Starts a server with no data. Gives its admin, and Ana, who is an analyst."""
+def serving(saved=None):
+    """Starts a server, and gives its admin and Ana, who is an analyst.
+
+    It has no other data, unless `saved` is an archive of what such a server once saved.
+    """
     with tempfile.TemporaryDirectory() as folder, open(f"{folder}/log", "w") as log:
         settings = {
             "DATA": f"{folder}/data",
@@ -57,13 +67,14 @@ def serving():
             "ADMIN_EMAIL": "admin@example.com",
             "ADMIN_PASSWORD": PASSWORD,
         }
+        if saved:
+            shutil.unpack_archive(saved, settings["DATA"])
         program = os.environ["PROGRAM"]
         server = subprocess.Popen(program, env=os.environ | settings, stdout=log, stderr=log)
         try:
             admin = eventually(lambda: signed_in("admin@example.com"))
-            admin.call("people/invite", name="Ana", email="ana@example.com", role="analyst")
-            code = eventually(lambda: re.findall(r"/reset#([\w.-]+)", open(log.name).read())[0])
-            Person().call("reset/set_password", code=code, password=PASSWORD)
+            if not saved:
+                invite_ana(admin, log.name)
             yield admin, signed_in("ana@example.com")
         finally:
             server.terminate()
