@@ -4,6 +4,7 @@ import server/scenarios { kill, start, TestClient }
 import ../share/countries { Country }
 import ./door { Door }
 import ./evidence { day }
+import ./letter_list
 import ./main { play }
 import ./owed
 import ./people { invited }
@@ -29,6 +30,10 @@ pub fn lines_of(part_numbers: [Text], country: Country = "US") -> List<LetterLin
 // Oldest first.
 pub fn on_register(analyst: TestClient) -> List<Entry> {
   analyst.send(Server.register.list(Query { sort: "recorded_at", page_size: 1000 })).rows
+}
+
+fn letter_sizes(analyst: TestClient) -> List<Int> {
+  analyst.send(Server.letter_list.search(Query {})).rows.map(letter => letter.remaining_count)
 }
 
 pub fn marked_parts(member: TestClient, id: Str) -> List<Text> {
@@ -77,6 +82,7 @@ test "one refusal names each line that clashes or repeats, and changes nothing" 
         "Line 5: a-1 is repeated from line 2.",
       ]
     expect on_register(ana) == before and marked_parts(sam, id) == ["A-1"]
+    expect letter_sizes(ana).is_empty()
   })
 }
 
@@ -137,8 +143,25 @@ test "of two letters that clash and are sent at once, one is saved whole and non
       expect saved.map(it => "{it.part_number} {it.country}") == expected
       kill()
       start([])
-      expect on_register(analysts[0]) == saved
+      expect on_register(analysts[0]) == saved and letter_sizes(analysts[0]) == [2]
     })
+  })
+}
+
+test "whatever fails while a letter is saved, it's on file whole or not at all" {
+  set_time_limit(2m)
+  play(() => {
+    (ana, _) = invited("ana", :analyst)
+    recording = Server.letters.record(from_acme(), lines_of(numbered(3)))
+    is_confirmed = simulate(() => {
+      _ = ana.send(recording) catch _ { return false }
+      true
+    })
+
+    kill()
+    start([])
+    found = (letter_sizes(ana), on_register(ana).size)
+    expect found is ([3], 3) or (found is ([], 0) and not is_confirmed)
   })
 }
 

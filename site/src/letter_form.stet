@@ -102,14 +102,24 @@ view Preview(supplier: Text, text: Text) {
 }
 
 view Unlisted(supplier: Name, rows: List<Row>) {
-  live found = Server.letters.unlisted(supplier, rows.filter_map(row => row.valid_number()))
+  live typed = (supplier, rows.filter_map(row => row.valid_number()))
+  var asked = @typed
+  live found = Server.letters.unlisted(@asked.0, @asked.1)
   live shown = calls.keep_previous(@found)
   live numbers = Set.of((@shown.value else []).map(number => Text(number)))
   live unlisted = rows.filter(row => @numbers.has(row.part_number))
 
+  // The server looks through every assembly, which is too much to do for each key.
+  task wait_for_a_pause {
+    restart on @typed
+
+    await sleep(300ms)
+    @asked = @typed
+  }
+
   if not @unlisted.is_empty() {
     <p class="alert warning unlisted">
-      "Check for typos. No assembly lists {locale.list(@unlisted.map(row => "{row.part_number} (line {row.line})"), :disjunction)} from {supplier}. You can still put the letter on file."
+      "Check for typos. No assembly lists {locale.list(@unlisted.map(row => "{row.part_number} (line {row.line})"), :disjunction)} from {@asked.0}. You can still put the letter on file."
     </p>
   }
 }

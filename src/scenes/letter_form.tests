@@ -15,7 +15,8 @@ pub fn fill_in_letter(tab: BrowserTab, expires: Str, rows: Str) {
   tab.type("First day", "2027-01-01")
   tab.type("Expiry date", expires)
   tab.type("Country for the whole letter (optional)", "United States")
-  tab.type(cells, "Part number,Country\n{rows}")
+  tab.type(cells, "")
+  tab.paste(cells, "Part number,Country\n{rows}")
   wait(1s)
 }
 
@@ -98,5 +99,38 @@ test "a letter whose reply is lost is saved once" {
     tab.click("Put on file")
     wait(20s)
     expect tab.count(css("dialog")) == 0 and on_register(ana).size == 3
+  })
+}
+
+test "the form takes 1,000 lines, and no more" {
+  set_time_limit(2m)
+  play(() => {
+    Door { ana, .. } = door.set_up()
+    tab = ana.open_tab("/letters")
+    tab.click("Record a letter")
+    tab.type("Declared by", "Acme")
+    rows = List.filled_by(1001, i => "A-{i + 1},")
+    fill_in_letter(tab, "2027-12-31", rows.join("\n"))
+    tab.click("Put on file")
+    expect tab.texts(css(".form-error")) == ["A letter has to have from 1 to 1,000 lines."]
+
+    fill_in_letter(tab, "2027-12-31", rows[..1000].join("\n"))
+    expect tab.is_visible("This letter has 1,000 lines.")
+    expect tab.has_text(css(".unlisted"), "No assembly lists A-4 (line 5), A-5 (line 6)")
+    tab.click("Put on file")
+    expect tab.has_text(css("tbody tr"), "1,000 of 1,000")
+  })
+}
+
+test "the form looks for unlisted parts once the typing pauses" {
+  play(() => {
+    Door { ana, .. } = door.set_up()
+    tab = ana.open_tab("/owed")
+    tab.click("Record a letter from Acme")
+
+    // A scene fails if the page sends 1,000 requests at once, as it would with one for each key.
+    tab.type(cells, "Part number\n{"A-1\n".repeat(400)}A-9")
+    wait(1s)
+    expect tab.has_text(css(".unlisted"), "No assembly lists A-9 (line 402) from Acme.")
   })
 }
