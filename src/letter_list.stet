@@ -9,6 +9,7 @@ import ./access
 import ./account
 import ./evidence { Heading, Letter }
 import ./register { Validity }
+import ./roles { Role }
 import ./state { State }
 
 pub data ListedLetter {
@@ -28,6 +29,8 @@ pub ListedLetter is fields.Fields
 
 // Newest first.
 export query search(user: User, now: Now, db: State, query: Query) -> ServerPage<ListedLetter> {
+  claim if succeeds { user.role == Role.analyst.rank() }
+
   access.check_analyst(user.role)
   words = query.search_words()
   found = db.letters.all()
@@ -51,6 +54,8 @@ fn has_words(db: State, id: Str, heading: Heading, words: [Text]) -> Bool {
 }
 
 export query one(user: User, now: Now, db: State, id: Text) -> ListedLetter {
+  claim if succeeds { user.role == Role.analyst.rank() }
+
   access.check_analyst(user.role)
   letter = db.letters.get(id) else fail calls.not_found()
   listed(db, id, letter, time.date(now))

@@ -10,6 +10,7 @@ import ./access
 import ./blanks
 import ./evidence { Declaration, Letter, Reason, Statement, Withdrawal }
 import ./invariants
+import ./roles { Role }
 import ./rules
 import ./state { State }
 import ./statements
@@ -172,6 +173,8 @@ export query unlisted(
   supplier: Name,
   numbers: List<PartNumber>,
 ) -> List<PartNumber> {
+  claim if succeeds { user.role == Role.analyst.rank() }
+
   access.check_analyst(user.role)
   (supplier_key, keys) = (naming.key(supplier), numbers.map(number => naming.key(number)))
   var missing = Set.of(keys)
@@ -205,6 +208,8 @@ fn standing_letter(db: State, id: Str) -> Letter {
 pub data Renewal { supplier: Name, valid_from: Date?, lines: List<(PartNumber, Country)> }
 
 export query renewal(user: User, db: State, id: Text) -> Renewal {
+  claim if succeeds { user.role == Role.analyst.rank() }
+
   access.check_analyst(user.role)
   heading = standing_letter(db, id).heading
   remaining = db.statements.all_with_key(it => it.remaining, id).values()

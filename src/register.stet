@@ -9,6 +9,7 @@ import ../share/naming
 import ./access
 import ./account
 import ./evidence { Declaration, Statement }
+import ./roles { Role }
 import ./state { State }
 
 // How a statement stands today. A verdict goes by its own shipping date instead.
@@ -35,6 +36,8 @@ pub data Entry {
 pub Entry is fields.Fields
 
 export query list(user: User, now: Now, db: State, query: Query) -> ServerPage<Entry> {
+  claim if succeeds { user.role == Role.analyst.rank() }
+
   access.check_analyst(user.role)
   page_of(db, db.statements.all().keys(), query, "-recorded_at", time.date(now))
 }
@@ -47,6 +50,8 @@ export query lines_of(
   letter_id: Text,
   query: Query,
 ) -> ServerPage<Entry> {
+  claim if succeeds { user.role == Role.analyst.rank() }
+
   access.check_analyst(user.role)
   ids = db.statements.all_with_key(it => it.letter, letter_id).keys()
   page_of(db, ids, query, "recorded_at", time.date(now))
