@@ -75,6 +75,7 @@ Anyone who is put on a team can also do what its members can.
 ## Other rules for letters
 - A letter has a supplier, dates, a reference and 1 to 1,000 lines, and each line becomes an ordinary statement. One that was recorded singly, or before there were letters, belongs to none.
 - Lines are pasted or loaded under the headings Part number and Country. Empty rows are skipped. A country is a name or a code, whatever its case and accents. A line without one takes the whole letter's, and with neither it can't be read.
+- A row has a cell for each heading, or else just a part number. Any other is refused, since its country could be in the wrong column.
 - A line's number is its line in what was pasted, counting the headings and empty rows, as in an import.
 - A letter is refused at the first line that can't be read. It's also refused if lines repeat a part, or twin or contradict a statement on file, and that refusal names up to 20 of them and counts the rest. Of lines that repeat a part, the later ones are named.
 - The form counts the lines, and points out those that no assembly lists from that supplier. They're still accepted.

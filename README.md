@@ -1,6 +1,6 @@
 # Declarations Still Owed
 
-A carmaker's portal for local content. Product teams list an assembly's parts and costs, or import them from a spreadsheet. Origin analysts set its target and record suppliers' statements of origin. Each team sees its proven share, its best possible share, a verdict for its shipping date, and the fewest missing statements that could settle it. Analysts get a worklist of what each supplier still owes.
+A carmaker's portal for local content. Product teams list an assembly's parts and costs, or import them from a spreadsheet. Origin analysts set its target and record suppliers' statements of origin, singly or a whole letter at once. Each team sees its proven share, its best possible share, a verdict for its shipping date, and the fewest missing statements, and the fewest suppliers, that could settle it. Analysts get a worklist of what each supplier still owes, and a list of letters to renew or withdraw.
 
 [NOTES.md](NOTES.md) has the open questions, the rules, and who may do what.
 
@@ -12,7 +12,7 @@ Open http://127.0.0.1:8081 and sign in. Invite an analyst and a team member unde
 `stet prove` checks the proofs, and `stet test --scripts` runs the tests. Those need Node 22.15 or later, Chromium and Python 3.
 
 ## How large it can be
-A team can keep up to 200 assemblies, and each can list up to 500 parts. slow/crowded.py opens the overview, the worklist, its search and the suggested suppliers at the first three of these sizes. It takes four minutes, so it's run by hand, as its first lines say. test/one_team.py tries what a single team can save, with the everyday tests.
+A team can keep up to 200 assemblies, and each can list up to 500 parts. slow/crowded.py opens the overview, the worklist's three tabs, its search, the suggested suppliers and a letter's unlisted parts at the first three of these sizes. It takes four minutes, so it's run by hand, as its first lines say. test/one_team.py tries what a single team can save, with the everyday tests.
 
 | Full teams | Different owed parts | Overview | Worklist |
 |-|-|-|-|
@@ -24,6 +24,16 @@ A team can keep up to 200 assemblies, and each can list up to 500 parts. slow/cr
 
 The last two are the largest that were tried and opened. With 1,100,000 different owed parts the worklist ran out of a request's memory. An open worklist is worked out again every two seconds, since its order depends on the date. The awkward names also add 20 s to each start of the server.
 
+A letter has up to 1,000 lines. slow/many_letters.py puts 200 of those on file, which takes seven minutes, and test/longest_letters.py tries a few with the everyday tests.
+
+| 200 letters of 1,000 lines | Opening the register | Searching or sorting it | Searching the letters | Recording or withdrawing one |
+|-|-|-|-|-|
+| All for different parts | 0.1 s | 0.6 s | 0.2 s | 0.1 s |
+| All for the same parts | 0.1 s | 0.7 s | 0.2 s | 0.9 s |
+| With the most awkward names | 0.1 s | 5 s | 0.4 s | 1.5 s |
+
+The overview and the worklist read every statement for each listed part, so they slow down as parts are renewed. With one full team, the overview took 1.3 s when every part had 12 statements, 6 s with 50, and 25 s with 200.
+
 ## What's proved
 The proofs trust Stet's store, and that sign-in finds the right user. They say nothing of a call that panics.
 
@@ -34,22 +44,29 @@ The proofs trust Stet's store, and that sign-in finds the right user. They say n
 - The two shares are those costs over the total, rounded down, which never moves one across the target.
 - The statements that are listed as the fewest are owed, would reach the target, and no fewer would. That also holds after "Try without", and the list then has none that was left out. There's no list only when all the rest fall short. Which of several equally short lists is shown is only tested.
 - Each step's running share is right, and it's marked "Can't pass without it" exactly when all the other statements that are still awaited would fall short.
+- The suppliers that are listed as the fewest would reach the target if all that they owe there were local, and no fewer would. That also holds after "Try without", and the list then has none that was left out. There's no list only when all the rest fall short. Each one's cost is all that it owes, its running share is right, and it's marked "Can't pass without it" exactly when all the other suppliers that are still awaited would fall short. Which spellings name the same supplier, the order, and the worklist's tab are only tested.
 - Of two shipping dates, the more urgent is the sooner if neither has gone by, and otherwise the later. That the worklist follows that order is only tested.
 
 These stop at the values. That the page passes the right ones to these functions, and draws what they return, is only tested.
 
 **Who sees what**
 - A call can look inside a saved assembly only if its caller is on that team or is an analyst. Those people always get its report, and their overview leaves none out.
-- For anyone but an analyst, a reply or a refusal is the same whatever other teams' assemblies exist, and whatever their names, dates, parts, costs and targets are. That's proved for the exports that src/privacy.stet lists: every query but the list of people and today's date, and every mutation that touches an assembly or a target. Made by anyone but an analyst, those mutations also save nothing that would let a later call tell. The other exports, and that a new id gives nothing away, are only tested.
+- For anyone but an analyst, a reply or a refusal is the same whatever other teams' assemblies exist, and whatever their names, dates, parts, costs and targets are. That's proved for the exports that src/privacy.stet lists: every query but the list of people and today's date, and every mutation that touches an assembly, a target or a letter. Made by anyone but an analyst, those mutations also save nothing that would let a later call tell. The other exports, and that a new id gives nothing away, are only tested.
+- Only an analyst gets an answer from the register, the list of letters, a letter, its lines, its renewal or the check for unlisted parts. For anyone else, none of the exports above depends on a letter's own record, which has its count of lines. That a team's report gives away nothing of a letter's other lines is only tested.
 - That leaves out what an analyst's calls save, and how long a reply takes. Both give something away, as rule 6 in NOTES.md allows: statements and the date that one was asked for aren't secret from a team that lists the part.
 
 **Saved data, whatever call is made**
-- Only an analyst records or withdraws a statement, sets a target or defines a region. Only its team changes an assembly, and only an admin changes a team or someone else's name.
+- Only an analyst records or withdraws a statement or a letter, sets a target or defines a region. Only its team changes an assembly, and only an admin changes a team or someone else's name.
 - A statement is never erased, and its one possible change is to be withdrawn. None is saved that's the twin of one on file for its part, or contradicts one.
+- A letter is saved in one change with all its lines, of which it has 1 to 1,000, and they have its supplier, dates and reference. It's never altered or erased, and no statement joins it later.
 - A team is never removed. Every assembly's team exists, and so do every target's region and assembly.
 - No name, part number or withdrawal's reason is newly saved that has only spaces and invisible characters. Which characters those are is only tested.
 - No assembly is added that would leave its team with more than 200.
 - No shipping date is set in the past. One that has since gone by can stay, but no change is then saved to that assembly's parts. Deleting the assembly is still allowed.
+
+**Letters**
+- When a letter is accepted, every line that was sent is on file with its part number and country. Reading the pasted text into those lines is only tested, and that a refusal saves nothing rests on the store.
+- Withdrawing a letter withdraws all its remaining lines, with that analyst, time and reason, and changes no other statement. After that, or whenever a letter's status is Withdrawn, none of its statements is in force on any day.
 
 ## What's checked at run time
 Every change is refused if it would list a part twice in an assembly, give two of its parts one id, or give two teams or two regions one name. Counting each part as one statement, and leaving out one part by its id, rest on the first two.
@@ -59,18 +76,19 @@ An assembly keeps its parts' keys in memory, and its statements are found by tho
 A new release also checks the saved rows, and won't start if names or an assembly's parts repeat, statements clash, or a team, a region or an assembly that's referred to is missing. Its log names the rule and a row, which you then mend in the release before it.
 
 ## What's only tested
-Everything else. That includes that a valid change is accepted and saves what was sent, all that the page shows, the worklist, the register, imports, how long a read takes, and what happens with stale screens, races, lost replies and restarts. src/scenes/model.tests compares the server with a plain model on generated calls, and src/access.tests looks for leaks through every route.
+Everything else. That includes that a valid change is accepted and saves what was sent, all that the page shows, the worklist, the register, the list of letters, renewals, what a refusal says, imports, how long a read takes, and what happens with stale screens, races, lost replies and restarts. src/scenes/model.tests compares the server with a plain model on generated calls, and src/access.tests looks for leaks through every route. test/upgrade.py opens data that was saved before there were letters.
 
 ## Reading the code
-- The arithmetic is in share/content.stet, share/fewest.stet and share/trial.stet. src/evidence.stet says when a statement counts, and src/assessment.stet puts those together.
+- The arithmetic is in share/content.stet, share/fewest.stet, share/trial.stet and share/suppliers.stet. src/evidence.stet says when a statement counts, and src/assessment.stet puts those together.
 - src/owed.stet builds the worklist, and src/paging.stet divides it into pages.
+- src/letters.stet records and withdraws letters, through src/statements.stet, and site/src/letter_sheet.stet reads their lines.
 - src/state.stet has the saved data, src/rules.stet and src/invariants.stet its rules, and src/access.stet who may see it. Most other files in src/ export what the screens in site/src/ call.
-- src/plant.tests sets up the seat whose figures the page tests in src/scenes/ read back.
+- src/plant.tests sets up the seat whose figures the page tests in src/scenes/ read back, and src/door.tests the door for those about letters and suppliers.
 
 The page uses Stet's look, tables, dialogs, menus, tabs, toasts, comboboxes and file button. It leaves out the table's editable `grid`, since a form can show two people's conflicting edits and ask which to keep. The worklist is cards and not a grouped table, since the server sends it in pages, and a grouped table needs all of its rows.
 
 ## Putting it online
-Stet's pages are experimental. Run `stet accept` whenever a saved type changes. A release from before the limit on assemblies won't start on data that a later one has opened, so take a backup before that upgrade.
+Stet's pages are experimental. Run `stet accept` whenever a saved type changes. A release from before the limit on assemblies won't start on data that a later one has opened, and one from before letters won't once a letter has been recorded, so take a backup before those upgrades.
 
 For a hosting service, run `stet release --verify --target x86_64-linux-gnu` and then `stet deploy docker`, which adds a Dockerfile and out/backup. Ship everything in out/, and give it these settings. `stet doc DEPLOY BACKUPS` has the rest.
 - HOST=0.0.0.0 serves other machines, and PORT is 8080 by default. HOSTS lists the names that people call it by, separated by commas, such as notes.example.com or a router's nas.lan or nas.fritz.box. The server refuses any other, apart from an address or a local name such as localhost.
