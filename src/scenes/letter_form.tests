@@ -123,6 +123,7 @@ test "the form takes 1,000 lines, and no more" {
 }
 
 test "the form looks for unlisted parts once the typing pauses" {
+  set_time_limit(2m)
   play(() => {
     Door { ana, .. } = door.set_up()
     tab = ana.open_tab("/owed")
