@@ -10,11 +10,11 @@ with scenarios, test_tabs
 
 pub const cells = "Cells from a spreadsheet, with their headings"
 
-// This is for the United States, from the start of 2027.
-pub fn fill_in_letter(tab: BrowserTab, expires: Str, rows: Str) {
+// This is from the start of 2027.
+pub fn fill_in_letter(tab: BrowserTab, expires: Str, rows: Str, country: Str? = "United States") {
   tab.type("First day", "2027-01-01")
   tab.type("Expiry date", expires)
-  tab.type("Country for the whole letter (optional)", "United States")
+  if country is some(name) { tab.type("Country for the whole letter (optional)", name) }
   tab.type(cells, "")
   tab.paste(cells, "Part number,Country\n{rows}")
   wait(1s)
