@@ -38,6 +38,7 @@ The owner has settled these.
 14. A letter is recorded whole or not at all, and once it's withdrawn none of its statements counts.
 15. The suppliers that are listed as the fewest would carry the assembly to its target, and no fewer would.
 16. Only analysts see letters. A team sees a line for a part that it lists as it would any statement, and nothing of the other lines or of how many there are.
+17. A line with something in its Country cell is filed under the country that it names, or the letter is refused.
 
 | | Sees | Does |
 |-|-|-|
@@ -74,7 +75,8 @@ Anyone who is put on a team can also do what its members can.
 
 ## Other rules for letters
 - A letter has a supplier, dates, a reference and 1 to 1,000 lines, and each line becomes an ordinary statement. One that was recorded singly, or before there were letters, belongs to none.
-- Lines are pasted or loaded under the headings Part number and Country. Empty rows are skipped. A country is a name or a code, whatever its case and accents. A line without one takes the whole letter's, and with neither it can't be read.
+- Lines are pasted or loaded under the headings Part number and Country. Empty rows are skipped. A line with no country takes the whole letter's, and with neither it can't be read.
+- A line's country has one of the spellings that README.md gives. Any other is refused, with the advice that a two-letter code will do, and is never guessed at.
 - A row has a cell for each heading, or else just a part number. Any other is refused, since its country could be in the wrong column.
 - A line's number is its line in what was pasted, counting the headings and empty rows, as in an import.
 - A letter is refused at the first line that can't be read. It's also refused if lines repeat a part, or twin or contradict a statement on file, and that refusal names up to 20 of them and counts the rest. Of lines that repeat a part, the later ones are named.

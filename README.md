@@ -11,6 +11,14 @@ Open http://127.0.0.1:8081 and sign in. Invite an analyst and a team member unde
 
 `stet prove` checks the proofs, and `stet test --scripts` runs the tests. Those need Node 22.15 or later, Chromium and Python 3.
 
+## Pasting a letter
+A letter's lines go under the headings Part number and Country. A line's country may be any of these, whatever its case and accents:
+- its name in the app, as share/countries.txt lists them
+- its two-letter or three-letter ISO 3166 code, such as MX or MEX
+- United States of America, U.S., U.S.A., UK, Great Britain, PRC, Republic of Korea, Czech Republic, Turkey or Viet Nam
+
+Anything else refuses the letter, with the line's number. The app shows each country under its own name for it, however it was spelled.
+
 ## How large it can be
 A team can keep up to 200 assemblies, and each can list up to 500 parts. slow/crowded.py opens the overview, the worklist's three tabs, its search, the suggested suppliers and a letter's unlisted parts at the first three of these sizes. It takes four minutes, so it's run by hand, as its first lines say. test/one_team.py tries what a single team can save, with the everyday tests.
 
@@ -81,7 +89,7 @@ Everything else. That includes that a valid change is accepted and saves what wa
 ## Reading the code
 - The arithmetic is in share/content.stet, share/fewest.stet, share/trial.stet and share/suppliers.stet. src/evidence.stet says when a statement counts, and src/assessment.stet puts those together.
 - src/owed.stet builds the worklist, and src/paging.stet divides it into pages.
-- src/letters.stet records and withdraws letters, through src/statements.stet, and site/src/letter_sheet.stet reads their lines.
+- src/letters.stet records and withdraws letters, through src/statements.stet, and site/src/letter_sheet.stet reads their lines, with the spellings in site/src/country_spellings.txt.
 - src/state.stet has the saved data, src/rules.stet and src/invariants.stet its rules, and src/access.stet who may see it. Most other files in src/ export what the screens in site/src/ call.
 - src/plant.tests sets up the seat whose figures the page tests in src/scenes/ read back, and src/door.tests the door for those about letters and suppliers.
 

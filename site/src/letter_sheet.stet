@@ -4,6 +4,7 @@ import text_search
 import ../../share/countries { Country }
 import ../../share/letter_lines { count_advice, LetterLine, max_lines }
 import ../../share/naming { can_be_seen, PartNumber }
+import ./country_spellings
 import ./part_sheet { Unreadable }
 
 pub const headings: List<Text> = ["Part number", "Country"]
@@ -38,18 +39,11 @@ fn country_of(row: Row, whole_letter: Country?) -> Country {
       else fail at_line(row.line, "it has no country, and none is chosen for the whole letter")
   }
 
-  code = codes.get(spelling(row.country))
-    else fail at_line(row.line, "“{row.country}” isn't a country's name or code")
-  Country.of(code) else panic("a code is listed")
+  country_spellings.named(row.country) else fail at_line(
+    row.line,
+    "the app doesn't know the spelling “{row.country}”, but a two-letter code will do",
+  )
 }
-
-fn spelling(country: Str) -> Text { text_search.fold(naming.key(country)) }
-
-// By the spelling of each name and each code.
-const codes: Map<Text, Text> = Map.of(
-  countries.names.keys().flat_map(code => [(code, code), (countries.name_of(code), code)]),
-  ((written, code)) => (spelling(written), code),
-)
 
 // ## Cells
 

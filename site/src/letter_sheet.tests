@@ -38,7 +38,8 @@ test "a country in the wrong column is refused, and isn't taken for a blank one"
 
 test "a line that can't be read is refused with its number" {
   top = "Part number,Country\nA-1,US\n\n"
-  expect refusal("{top}A-4,Narnia") == "Line 4: “Narnia” isn't a country's name or code."
+  expect refusal("{top}A-4,Narnia")
+    == "Line 4: the app doesn't know the spelling “Narnia”, but a two-letter code will do."
   expect refusal("{top}A-4,", none)
     == "Line 4: it has no country, and none is chosen for the whole letter."
   for number in ["", "\u{ad}", "9".repeat(41)] {

@@ -75,7 +75,11 @@ test "a refusal saves nothing, and keeps what was typed" {
     tab.type("Document reference (optional)", "R-1")
     for (expires, rows, refusal) in [
       ("2026-12-31", "A-1,", "A letter can't expire before it begins."),
-      ("2027-12-31", "A-1,US\nA-4,Narnia", "Line 3: “Narnia” isn't a country's name or code."),
+      (
+        "2027-12-31",
+        "A-1,US\nA-4,Narnia",
+        "Line 3: the app doesn't know the spelling “Narnia”, but a two-letter code will do.",
+      ),
       ("2027-12-31", "A-1,\n\nA-2,\nA-3,\na-1,", "Line 6: a-1 is repeated from line 2."),
     ] {
       fill_in_letter(tab, expires, rows)

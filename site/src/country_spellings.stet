@@ -1,0 +1,32 @@
+// The ways in which a supplier's letter may write a country.
+import text_search
+import ../../share/countries { Country }
+import ../../share/naming
+
+// Each line has a two-letter code, and then another name or the three-letter code of ISO 3166.
+// They aren't in share/countries.txt, since that's part of a saved type.
+const others: Str = embed "country_spellings.txt"
+
+// By the key of each spelling.
+const codes: Map<Text, Text> = {
+  var found = Map<Text, Text>()
+  for code, name in countries.names {
+    found[key(code)] = code
+    found[key(name)] = code
+  }
+
+  for line in others.lines() {
+    (code, spelling) = line.cut(' ')
+    found[key(spelling else panic("each line has a spelling"))] = code
+  }
+
+  found
+}
+
+fn key(spelling: Str) -> Text { text_search.fold(naming.key(spelling)) }
+
+// Ignores case and accents, but never guesses, since a wrong country could pass an assembly.
+pub fn named(spelling: Str) -> Country? {
+  code = try codes.get(key(spelling))
+  Country.of(code) else panic("a code is listed")
+}
