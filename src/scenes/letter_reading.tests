@@ -4,7 +4,7 @@ import server/scenarios { TestClient }
 import ../door { Door }
 import ../letters { on_register }
 import ../main { play }
-import ./letter_form { fill_in_letter }
+import ./letter_form { cells, fill_in_letter }
 
 with scenarios, test_tabs
 
@@ -54,6 +54,52 @@ test "a spelling that the app doesn't know refuses the letter, whatever the whol
       expect tab.texts(css(".form-error"))
         == ["Line 3: the app doesn't know the spelling “{unknown}”, but a two-letter code will do."]
       expect filed(ana).is_empty()
+    }
+  })
+}
+
+test "cells that are pasted under the form's own heading are split at their tabs" {
+  play(() => {
+    Door { ana, sam, id } = door.set_up()
+    rows = "A-1\t\nA-2\tMexico\nA-3\tChina"
+    tab = form_with(ana, rows, none)
+    preview = tab.texts(css(".preview p"))
+    tab.click("Put on file")
+    expect tab.is_visible("Line 2: it has no country, and none is chosen for the whole letter.")
+
+    fill_in_letter(tab, "2027-12-31", rows)
+    tab.click("Put on file")
+    expect filed(ana) == ["A-1: United States", "A-2: Mexico", "A-3: China"]
+    expect preview == ["This letter has 3 lines."]
+    expect figures(sam, id) == ["45.00%", "90.00%", "75%"]
+  })
+}
+
+test "pasted rows may be mixed with others, whose part numbers keep a semicolon or a quoted tab" {
+  play(() => {
+    Door { ana, sam, id } = door.set_up()
+    tab = form_with(ana, "A-1,\tUS\nA-2\tCAN\nA-3,\nB;1\n\"C\t9\"", "Mexico")
+    tab.click("Put on file")
+    expect filed(ana)
+      == ["A-1: United States", "A-2: Canada", "A-3: Mexico", "B;1: Mexico", "C\t9: Mexico"]
+    expect figures(sam, id) == ["40.00%", "85.00%", "75%"]
+  })
+}
+
+test "a row that's split at its tabs is refused as any other would be" {
+  play(() => {
+    Door { ana, .. } = door.set_up()
+    tab = form_with(ana, "", "United States")
+    for (text, refusal) in [
+      ("Part number,Country\nA-1,\nA-1\tChina", "Line 3: A-1 is repeated from line 2."),
+      ("Part number,Country\nA-3\tx\tChina", "Line 2: it doesn't have one cell for each heading."),
+      ("Part number,Country\n\tChina", "Line 2: the part number has to be 1 to 40 characters."),
+      ("Part number\nA-3\tChina", "Line 2: it doesn't have one cell for each heading."),
+    ] {
+      tab.type(cells, "")
+      tab.paste(cells, text)
+      tab.click("Put on file")
+      expect filed(ana) == [] and tab.has_text(css(".form-error"), refusal)
     }
   })
 }
