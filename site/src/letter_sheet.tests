@@ -152,3 +152,75 @@ test "what's written for the form is read as the same parts" (drawn: [[u8; 4]; 3
   expect rows(write(numbers.map(number => (number, "")))).map(row => naming.key(row.part_number))
     == numbers.map(number => naming.key(number))
 }
+
+// ## Sheets whose rows come from different places
+
+table Divider | text: Str {
+  comma       | ","
+  semicolon   | ";"
+  bar         | "|"
+  tab         | "\t"
+}
+
+type Columns = number_first | country_first | notes_between
+
+// `code` is what it's filed under when the whole letter is from the US.
+table Origin | written: Str | code: Str {
+  blank      | ""           | "US"
+  named      | " Mexico"    | "MX"
+  coded      | "chn"        | "CN"
+  unknown    | "Korea"      | ""
+}
+
+data DrawnRow { number: [u8; 3], origin: Origin, is_pasted: Bool, is_all_quoted: Bool }
+
+fn arranged(columns: Columns, number: Text, notes: Text, country: Text) -> List<Text> {
+  match columns {
+    :number_first => [number, country]
+    :country_first => [country, number]
+    :notes_between => [number, notes, country]
+  }
+}
+
+fn DrawnRow.part_number(self) -> Text {
+  "P{@number.map(pick => awkward[Int(pick) % awkward.size]).join("")}9"
+}
+
+// A cell has quotes only if it needs them, unless the whole row does.
+fn DrawnRow.text(self, columns: Columns, divider: Divider) -> Text {
+  between = if @is_pasted { "\t" } else { divider.text }
+  special: List<Text> = [between, divider.text, "\"", "\r", "\n"]
+  arranged(columns, @part_number(), "Canada", @origin.written)
+    .map(text => {
+      if @is_all_quoted or special.any(it => text.contains(it)) {
+        "\"{text.replace("\"", "\"\"")}\""
+      } else {
+        text
+      }
+    })
+    .join(between)
+}
+
+test "each line gets its own part and country, whether it has tabs or the headings' separator" (
+  divider: Divider,
+  columns: Columns,
+  has_returns: Bool,
+  drawn: [DrawnRow; 3],
+) {
+  var text = arranged(columns, "Part number", "Notes", "Country").join(divider.text)
+  var expected = List<Text>(), refused_at: Int? = none
+  for row in drawn {
+    text += if has_returns { "\r\n" } else { "\n" }
+    line = text.bytes.count(byte => byte == '\n') + 1
+    text += row.text(columns, divider)
+    expected.push("{line} {naming.key(row.part_number())} {row.origin.code}")
+    if row.origin is :unknown and refused_at is none { refused_at = line }
+  }
+
+  if refused_at is some(line) {
+    expect refusal(text).starts_with("Line {line}: the app doesn't know the spelling “Korea”")
+  } else {
+    expect read(text, "US").map(it => "{it.number} {naming.key(it.part_number)} {it.country}")
+      == expected
+  }
+}
