@@ -3,6 +3,8 @@
 ## Open questions
 Each has the answer that the app gives today.
 
+- **Is a row with tabs still split if one of its cells is in quotes?** Yes, as in `"A,1"`, a tab and `China` under `Part number,Country`. A spreadsheet may quote a cell, and the row has no other reading.
+- **Should a row with both a tab and the headings' separator be refused?** It's split only at the separator, so `A-3`, a tab and `China,` is one part number with no country. The check for typos points it out, but it takes the whole letter's country if it's filed anyway.
 - **What if a letter is withdrawn while someone has its renewal open?** The renewal is refused, since it may have been withdrawn as forged. Its lines can still be recorded as a new letter. If only some of its lines were withdrawn meanwhile, the renewal is saved as it was typed.
 - **May a letter's sheet leave out the Country column?** Only if Part number is its one column. With any other it's refused, since a column headed "Origin" would be ignored, and its foreign parts would take the letter's country.
 
@@ -78,6 +80,7 @@ Anyone who is put on a team can also do what its members can.
 - Lines are pasted or loaded under the headings Part number and Country. Empty rows are skipped. A line with no country takes the whole letter's, and with neither it can't be read.
 - A line's country has one of the spellings that README.md gives. Any other is refused, with the advice that a two-letter code will do, and is never guessed at.
 - A row has a cell for each heading, or else just a part number. Any other is refused, since its country could be in the wrong column.
+- A row that the headings' separator doesn't split is split at any tabs outside quotes, and then needs a cell for each heading. The form's count and its check for typos read it the same way.
 - A line's number is its line in what was pasted, counting the headings and empty rows, as in an import.
 - A letter is refused at the first line that can't be read. It's also refused if lines repeat a part, or twin or contradict a statement on file, and that refusal names up to 20 of them and counts the rest. Of lines that repeat a part, the later ones are named.
 - The form counts the lines, and points out those that no assembly lists from that supplier. They're still accepted.

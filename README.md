@@ -19,6 +19,8 @@ A letter's lines go under the headings Part number and Country. A line's country
 
 Anything else refuses the letter, with the line's number. The app shows each country under its own name for it, however it was spelled.
 
+The headings may have commas, semicolons, bars or tabs between them. A row that would otherwise be just a part number is split at any tabs outside quotes, so cells from a spreadsheet can be pasted under the heading that the form wrote, and among its rows. A comma or a semicolon that doesn't separate the headings can still be in a part number: under `Part number,Country`, the row `A-3;China` is one part with no country of its own. Put a part number in quotes if it has a tab or the headings' separator, or if it has a comma or a semicolon and Part number is the only heading.
+
 ## How large it can be
 A team can keep up to 200 assemblies, and each can list up to 500 parts. slow/crowded.py opens the overview, the worklist's three tabs, its search, the suggested suppliers and a letter's unlisted parts at the first three of these sizes. It takes four minutes, so it's run by hand, as its first lines say. test/one_team.py tries what a single team can save, with the everyday tests.
 

@@ -36,6 +36,19 @@ test "a country in the wrong column is refused, and isn't taken for a blank one"
   expect refusal(text) == "Line 2: it doesn't have one cell for each heading."
 }
 
+test "only a row that would be one cell is split at its tabs, and not at those in quotes" {
+  top = "Part number,Country\n"
+  expect lines_in("{top}A\t1,MX\nA\t2,\n\"A\t3\"\n\t\t\n\"A,4\"\tCN\nÄ;5\t\"CA\"")
+    == ["2 A\t1 MX", "3 A\t2 US", "4 A\t3 US", "6 A,4 CN", "7 Ä;5 CA"]
+  expect lines_in("Part number\n\"A,1\"\n\"A;2\"\n\"A;3\"") == ["2 A,1 US", "3 A;2 US", "4 A;3 US"]
+  expect lines_in("{top}\"A,'@1\"\tCN\n\"A,'@2\",CN") == ["2 A,@1 CN", "3 A,@2 CN"]
+  expect lines_in("Part number\tCountry\nA,1\nA;2\tCN") == ["2 A,1 US", "3 A;2 CN"]
+  expect refusal("{top}A,1\tChina")
+    .starts_with("Line 2: the app doesn't know the spelling “1\tChina”")
+  expect refusal("Part number,Notes,Country\nA-1\tChina")
+    == "Line 2: it doesn't have one cell for each heading."
+}
+
 test "a line that can't be read is refused with its number" {
   top = "Part number,Country\nA-1,US\n\n"
   expect refusal("{top}A-4,Narnia")
@@ -213,7 +226,10 @@ test "each line gets its own part and country, whether it has tabs or the headin
     text += if has_returns { "\r\n" } else { "\n" }
     line = text.bytes.count(byte => byte == '\n') + 1
     text += row.text(columns, divider)
-    expected.push("{line} {naming.key(row.part_number())} {row.origin.code}")
+
+    // A ' that keeps a spreadsheet from running a formula isn't part of the number.
+    number = csv.unescape_formula(row.part_number())
+    expected.push("{line} {naming.key(number)} {row.origin.code}")
     if row.origin is :unknown and refused_at is none { refused_at = line }
   }
 
