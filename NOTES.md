@@ -5,8 +5,6 @@ Each has the answer that the app gives today.
 
 - **Is a row with tabs still split if one of its cells is in quotes?** Yes, as in `"A,1"`, a tab and `China` under `Part number,Country`. A spreadsheet may quote a cell, and the row has no other reading.
 - **Should a row with both a tab and the headings' separator be refused?** It's split only at the separator, so `A-3`, a tab and `China,` is one part number with no country. The check for typos points it out, but it takes the whole letter's country if it's filed anyway.
-- **What if a letter is withdrawn while someone has its renewal open?** The renewal is refused, since it may have been withdrawn as forged. Its lines can still be recorded as a new letter. If only some of its lines were withdrawn meanwhile, the renewal is saved as it was typed.
-- **May a letter's sheet leave out the Country column?** Only if Part number is its one column. With any other it's refused, since a column headed "Origin" would be ignored, and its foreign parts would take the letter's country.
 
 ## Decided
 The owner has settled these.
@@ -22,6 +20,8 @@ The owner has settled these.
 - **Can a blank name be corrected in a part that's locked?** Only once the team has set a new shipping date, since rule 11 has no exception.
 - **Can a person's blank name be corrected?** Only by inviting them again before they've accepted, since no screen renames anyone.
 - **How large may the whole portal grow?** Each team has a limit, but nothing limits the teams, and what has shipped stays on the worklist. That fails past about a million different owed statements, which takes more than ten full teams that share no part.
+- **What if a letter is withdrawn while someone has its renewal open?** The renewal is refused, since it may have been withdrawn as forged. Its lines can still be recorded as a new letter. If only some of its lines were withdrawn meanwhile, the renewal is saved as it was typed.
+- **May a letter's sheet leave out the Country column?** Only if Part number is its one column. With any other it's refused, since a column headed "Origin" would be ignored, and its foreign parts would take the letter's country.
 
 ## Rules that always hold
 1. A part counts as local only if a statement is in force on the shipping date, and names a country in the region. One that's missing, expired, not yet valid or withdrawn never counts.
@@ -41,6 +41,7 @@ The owner has settled these.
 15. The suppliers that are listed as the fewest would carry the assembly to its target, and no fewer would.
 16. Only analysts see letters. A team sees a line for a part that it lists as it would any statement, and nothing of the other lines or of how many there are.
 17. A line with something in its Country cell is filed under the country that it names, or the letter is refused.
+18. A list that's cut short always says how long it really is.
 
 | | Sees | Does |
 |-|-|-|
@@ -63,6 +64,7 @@ Anyone who is put on a team can also do what its members can.
 - Two statements for a part are twins if they have the same country and dates, whatever their references. To correct one, withdraw it and record it again.
 - When several lists are equally short, the one with the costliest parts is shown. Of parts that cost the same, it takes the one that was listed first.
 - An assembly that's Not yet proven also shows the fewest suppliers who could settle it, if each declared all its owed parts there local. The greatest owed cost comes first, and a tie goes to the supplier whose first owed part is listed first. "Try without" leaves out a whole supplier, and neither list's trial affects the other.
+- The fewest statements and the fewest suppliers each start with their first 10 rows. A longer list ends in a button that counts it as it now stands, and shows all of it or the first 10 again. Each stays open or folded by itself until the person leaves or reloads the screen, even if the list gets short or goes away for a while.
 - The worklist's "Fewest suppliers" tab lists an owed part if its supplier is among the fewest for some assembly that lacks it, and marks those assemblies. The other tabs mark by the fewest statements.
 - The worklist leads with what has yet to ship, soonest first, and then has what's past its date, most recent first. That orders the assemblies beside a part, and a part or a supplier goes by its first assembly.
 - A page of the worklist has up to 10 suppliers and 1,000 lines, with a line for each assembly beside each part. A longer card goes on to the next page, and a request or a letter that's begun from it has just the parts on its page.
