@@ -1,6 +1,6 @@
 # Declarations Still Owed
 
-A carmaker's portal for local content. Product teams list an assembly's parts and costs, or import them from a spreadsheet. Origin analysts set its target and record suppliers' statements of origin, singly or a whole letter at once. Each team sees its proven share, its best possible share, a verdict for its shipping date, and the fewest missing statements, and the fewest suppliers, that could settle it. Analysts get a worklist of what each supplier still owes, and a list of letters to renew or withdraw.
+A carmaker's portal for local content. Product teams list an assembly's parts and costs, or import them from a spreadsheet. Origin analysts set its target and record suppliers' statements of origin, singly or a whole letter at once. Each team sees its proven share, its best possible share, a verdict for its shipping date, and the fewest missing statements, and the fewest suppliers, that could settle it. Each of those lists starts with its first 10 rows. Analysts get a worklist of what each supplier still owes, and a list of letters to renew or withdraw.
 
 [NOTES.md](NOTES.md) has the open questions, the rules, and who may do what.
 
@@ -89,7 +89,7 @@ A new release also checks the saved rows, and won't start if names or an assembl
 Everything else. That includes that a valid change is accepted and saves what was sent, all that the page shows, the worklist, the register, the list of letters, renewals, what a refusal says, imports, how long a read takes, and what happens with stale screens, races, lost replies and restarts. src/scenes/model.tests compares the server with a plain model on generated calls, and src/access.tests looks for leaks through every route. test/upgrade.py opens data that was saved before there were letters.
 
 ## Reading the code
-- The arithmetic is in share/content.stet, share/fewest.stet, share/trial.stet and share/suppliers.stet. src/evidence.stet says when a statement counts, and src/assessment.stet puts those together.
+- The arithmetic is in share/content.stet, share/fewest.stet, share/trial.stet and share/suppliers.stet. src/evidence.stet says when a statement counts, and src/assessment.stet puts those together. site/src/folding.stet cuts the two lists short.
 - src/owed.stet builds the worklist, and src/paging.stet divides it into pages.
 - src/letters.stet records and withdraws letters, through src/statements.stet, and site/src/letter_sheet.stet reads their lines, with the spellings in site/src/country_spellings.txt.
 - src/state.stet has the saved data, src/rules.stet and src/invariants.stet its rules, and src/access.stet who may see it. Most other files in src/ export what the screens in site/src/ call.

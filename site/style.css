@@ -77,6 +77,7 @@ fieldset[name=code] { display: contents }
   border-radius: 50%; background: var(--primary); color: var(--primary-foreground); font-weight: 600;
 }
 :is(.steps, .supplier-steps) .row { justify-content: end }
+.fold { scroll-margin-top: 40vh }
 .owed-parts { display: flex; flex-wrap: wrap; gap: 0 1rem; margin: 0; padding: 0; list-style: none }
 .owed-parts > li { margin: 0 }
 

@@ -23,6 +23,10 @@ view AssemblyScreen(id: Text) at "/assemblies/{id}" in Shell {
   live details = @report.summary.details
   var recording: Wanted? = none
 
+  // These are kept here, since someone else's change can take the lists away for a while.
+  var shows_all_statements = false
+  var shows_all_suppliers = false
+
   fn record(part: Part) {
     @recording = Wanted {
       supplier: part.details.supplier,
@@ -49,8 +53,17 @@ view AssemblyScreen(id: Text) at "/assemblies/{id}" in Shell {
   }
   <VerdictCard report={@report}/>
   if @report.summary.verdict is :unproven and @report.summary.goal is some(goal) {
-    <FewestList report={@report} target={goal.target.percent} on.record={record(value)}/>
-    <SupplierList report={@report} target={goal.target.percent}/>
+    <FewestList
+      report={@report}
+      target={goal.target.percent}
+      is_open={edit @shows_all_statements}
+      on.record={record(value)}
+    />
+    <SupplierList
+      report={@report}
+      target={goal.target.percent}
+      is_open={edit @shows_all_suppliers}
+    />
   }
   <PartsSection report={@report} today={@today} on.record={record(value)}/>
   if @recording is some(wanted) {

@@ -7,9 +7,10 @@ import ../../share/parts { Part }
 import ../../share/trial { Step }
 import ../../src/reports { Report, ReportedPart }
 import ./findings { FindingNote }
+import ./folding { FoldedList }
 import ./wording
 
-pub view FewestList(report: Report, target: TargetPercent, on.record: Part) {
+pub view FewestList(report: Report, target: TargetPercent, edit is_open: Bool, on.record: Part) {
   var left_out = List<Text>()
   live left_out_numbers = report.parts
     .filter(it => it.finding.status is not (:local | :outside) and @left_out.has(it.part.id))
@@ -24,8 +25,8 @@ pub view FewestList(report: Report, target: TargetPercent, on.record: Part) {
     </hgroup>
     <TrialNote names={@left_out_numbers} on.reset={@left_out = []}/>
     if trial.steps(report.lines, target, @left_out) is some(found) {
-      <ol class="steps">
-        for step in found key step.line.id {
+      <FoldedList steps={found} noun="statements" is_open={edit @is_open} class="steps">
+        view row(step) {
           reported = part_for(report, step)
           <StepRow
             step={step}
@@ -36,7 +37,7 @@ pub view FewestList(report: Report, target: TargetPercent, on.record: Part) {
             on.leave_out={@left_out.push(step.line.id)}
           />
         }
-      </ol>
+      </FoldedList>
     } else {
       <p class="empty">"The other missing statements wouldn't reach the target."</p>
     }

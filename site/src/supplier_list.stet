@@ -8,9 +8,10 @@ import ../../share/suppliers
 import ../../share/trial { Step }
 import ../../src/reports { Report }
 import ./fewest_list { Gain, TrialNote, TryWithout }
+import ./folding { FoldedList }
 import ./wording
 
-pub view SupplierList(report: Report, target: TargetPercent) {
+pub view SupplierList(report: Report, target: TargetPercent, edit is_open: Bool) {
   var left_out = List<Text>()  // their keys
   live keys = report.parts.map(it => naming.key(it.part.details.supplier))
   live lines = suppliers.under_keys(report.lines, @keys)
@@ -25,8 +26,8 @@ pub view SupplierList(report: Report, target: TargetPercent) {
     </hgroup>
     <TrialNote names={@left_out_names} on.reset={@left_out = []}/>
     if suppliers.steps(@lines, target, @left_out) is some(found) {
-      <ol class="supplier-steps">
-        for step in found key step.line.id {
+      <FoldedList steps={found} noun="suppliers" is_open={edit @is_open} class="supplier-steps">
+        view row(step) {
           <SupplierRow
             step={step}
             owed={@owed.get(step.line.id) else panic("a listed supplier owes something")}
@@ -35,7 +36,7 @@ pub view SupplierList(report: Report, target: TargetPercent) {
             on.leave_out={@left_out.push(step.line.id)}
           />
         }
-      </ol>
+      </FoldedList>
     } else {
       <p class="empty">"The other suppliers wouldn't reach the target."</p>
     }
