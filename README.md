@@ -55,6 +55,7 @@ The proofs trust Stet's store, and that sign-in finds the right user. They say n
 - The statements that are listed as the fewest are owed, would reach the target, and no fewer would. That also holds after "Try without", and the list then has none that was left out. There's no list only when all the rest fall short. Which of several equally short lists is shown is only tested.
 - Each step's running share is right, and it's marked "Can't pass without it" exactly when all the other statements that are still awaited would fall short.
 - The suppliers that are listed as the fewest would reach the target if all that they owe there were local, and no fewer would. That also holds after "Try without", and the list then has none that was left out. There's no list only when all the rest fall short. Each one's cost is all that it owes, its running share is right, and it's marked "Can't pass without it" exactly when all the other suppliers that are still awaited would fall short. Which spellings name the same supplier, the order, and the worklist's tab are only tested.
+- Either list shows all its rows when it's open, and otherwise up to 10. It has a button exactly when it has more than 10, and if any row is left out, that says "Show all" and how many there are. That a list stays open or folded is only tested.
 - Of two shipping dates, the more urgent is the sooner if neither has gone by, and otherwise the later. That the worklist follows that order is only tested.
 
 These stop at the values. That the page passes the right ones to these functions, and draws what they return, is only tested.
@@ -75,7 +76,8 @@ These stop at the values. That the page passes the right ones to these functions
 - No shipping date is set in the past. One that has since gone by can stay, but no change is then saved to that assembly's parts. Deleting the assembly is still allowed.
 
 **Letters**
-- When a letter is accepted, every line that was sent is on file with its part number and country. Reading the pasted text into those lines is only tested, and that a refusal saves nothing rests on the store.
+- When a letter is accepted, every line that was sent is on file with its part number and country. That a refusal saves nothing rests on the store.
+- When a pasted sheet is read, each row becomes a line with its part number. A row with anything visible in its Country cell gets the country that's listed for that spelling, or the letter is refused. Only one with nothing there takes the whole letter's. Splitting the text into rows and cells, which spellings are listed for which country, and that the form sends those lines are only tested.
 - Withdrawing a letter withdraws all its remaining lines, with that analyst, time and reason, and changes no other statement. After that, or whenever a letter's status is Withdrawn, none of its statements is in force on any day.
 
 ## What's checked at run time

@@ -8,16 +8,16 @@ import ../../share/naming
 const others: Str = embed "country_spellings.txt"
 
 // By the key of each spelling.
-const codes: Map<Text, Text> = {
-  var found = Map<Text, Text>()
+const codes: Map<Text, Country> = {
+  var found = Map<Text, Country>()
   for code, name in countries.names {
-    found[key(code)] = code
-    found[key(name)] = code
+    found[key(code)] = Country(code)
+    found[key(name)] = Country(code)
   }
 
   for line in others.lines() {
     (code, spelling) = line.cut(' ')
-    found[key(spelling else panic("each line has a spelling"))] = code
+    found[key(spelling else panic("each line has a spelling"))] = Country(code)
   }
 
   found
@@ -26,7 +26,4 @@ const codes: Map<Text, Text> = {
 fn key(spelling: Str) -> Text { text_search.fold(naming.key(spelling)) }
 
 // Ignores case and accents, but never guesses, since a wrong country could pass an assembly.
-pub fn named(spelling: Str) -> Country? {
-  code = try codes.get(key(spelling))
-  Country.of(code) else panic("a code is listed")
-}
+pub fn named(spelling: Str) -> Country? { codes.get(key(spelling)) }

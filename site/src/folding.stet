@@ -7,6 +7,12 @@ const first_rows = 10
 data Fold { shown: Int, button: Text? }
 
 fn fold(count: Size, is_open: Bool) -> Fold {
+  claim result.shown == if is_open { count } else { min(count, 10) }
+  claim (result.button is none) == (count <= 10)
+
+  // Nobody takes the rows that they see for all that's needed.
+  claim result.shown == count or result.button == "Show all {count}"
+
   if count <= first_rows {
     Fold { shown: count, button: none }
   } else if is_open {

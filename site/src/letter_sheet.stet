@@ -13,6 +13,14 @@ pub const headings: List<Text> = ["Part number", "Country"]
 pub data Row { line: Int, part_number: Text, country: Text }
 
 pub fn read(text: Str, whole_letter: Country?) -> List<LetterLine> fails Unreadable {
+  claim if succeeds { result.size == rows(text).size }
+  claim if succeeds {
+    every i, row in rows(text) {
+      result[i].part_number == row.part_number
+        and result[i].country == country_of(row, whole_letter)
+    }
+  }
+
   found = rows(text)
   if not (1 <= found.size <= max_lines) { fail Unreadable { reason: count_advice } }
   found.map(row => LetterLine {
@@ -33,7 +41,16 @@ fn at_line(line: Int, problem: Str) -> Unreadable {
 
 // ## Countries
 
+// A country that isn't known never falls back on the whole letter's.
 fn country_of(row: Row, whole_letter: Country?) -> Country {
+  spec declared = if can_be_seen(row.country) {
+    country_spellings.named(row.country)
+  } else {
+    whole_letter
+  }
+
+  claim if succeeds { declared == some(result) } else { declared is none }
+
   if not can_be_seen(row.country) {
     return whole_letter
       else fail at_line(row.line, "it has no country, and none is chosen for the whole letter")
