@@ -9,7 +9,7 @@ import ./letter_form { cells, fill_in_letter }
 with scenarios, test_tabs
 
 // The letter is from Acme, for all of 2027.
-fn form_with(analyst: TestClient, rows: Str, whole_letter: Str?) -> BrowserTab {
+pub fn form_with(analyst: TestClient, rows: Str, whole_letter: Str?) -> BrowserTab {
   tab = analyst.open_tab("/owed?scope=everything")
   tab.click("Record a letter from Acme")
   fill_in_letter(tab, "2027-12-31", rows, country: whole_letter)
@@ -17,11 +17,11 @@ fn form_with(analyst: TestClient, rows: Str, whole_letter: Str?) -> BrowserTab {
 }
 
 // Leaves out Oak's statement, which the door starts with.
-fn filed(analyst: TestClient) -> List<Text> {
+pub fn filed(analyst: TestClient) -> List<Text> {
   on_register(analyst)[1..].map(it => "{it.part_number}: {it.country}")
 }
 
-fn figures(member: TestClient, id: Str) -> List<Text> {
+pub fn figures(member: TestClient, id: Str) -> List<Text> {
   member.open_tab("/assemblies/{id}").texts(css(".stats dt + dd"))
 }
 

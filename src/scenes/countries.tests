@@ -1,0 +1,61 @@
+// The three fields that choose countries, through to the register and the door's figures.
+import test_tabs { BrowserTab, css }
+import server/scenarios
+import ../door { Door }
+import ../main { play }
+import ./letter_reading { figures, filed, form_with }
+
+with scenarios, test_tabs
+
+const of_statement = "Country of origin"
+const of_letter = "Country for the whole letter (optional)"
+const of_region = "Countries"
+
+fn pick(tab: BrowserTab, field: Str, typed: Str) {
+  tab.type(field, typed)
+  tab.press("enter")
+}
+
+test "CAN and usa, each with Enter, file statements from Canada and the United States" {
+  play(() => {
+    Door { ana, sam, id } = door.set_up()
+    tab = ana.open_tab("/statements")
+    for (part_number, typed) in [("A-1", "CAN"), ("A-2", "usa")] {
+      tab.click("Record a statement")
+      tab.type("Declared by", "Acme")
+      tab.type("Part number", part_number)
+      pick(tab, of_statement, typed)
+      tab.type("First day", "2027-01-01")
+      tab.type("Expiry date", "2027-12-31")
+      tab.click("Put on file")
+      expect tab.count(css("dialog")) == 0
+    }
+
+    expect filed(ana) == ["A-1: Canada", "A-2: United States"]
+    expect figures(sam, id) == ["30.00%", "85.00%", "75%"]
+  })
+}
+
+test "PRC and Enter for the whole letter files its line from China" {
+  play(() => {
+    Door { ana, sam, id } = door.set_up()
+    tab = form_with(ana, "A-3,", none)
+    pick(tab, of_letter, "PRC")
+    tab.click("Put on file")
+    expect filed(ana) == ["A-3: China"]
+    expect figures(sam, id) == ["15.00%", "90.00%", "75%"]
+  })
+}
+
+test "a region gets the countries whose codes were typed, even if one is typed twice" {
+  codes = each("USA MEX CAN", "USA MEX CAN CAN us")
+  play(() => {
+    tab = door.set_up().ana.open_tab("/regions")
+    tab.click("New region")
+    tab.type("Name", "USMCA")
+    for code in codes.words() { pick(tab, of_region, code) }
+    tab.press("tab")
+    tab.click("Add region")
+    expect tab.texts(css(".region p")) == ["Mexico, United States", "Canada, Mexico, United States"]
+  })
+}
