@@ -5,6 +5,7 @@ import uploads { FileButton }
 import widgets/combobox { Option }
 import widgets/dialog
 import ../../share/countries { Country }
+import ./country_spellings
 
 // A click outside doesn't close this, since it may hold a lot of typing.
 pub view FormDialog(title: Str, on.close, children: view()) {
@@ -55,6 +56,10 @@ pub fn country_option(country: Country) -> Option {
 
 // Enter picks the first, so a country's own code or name puts it above those that only contain it.
 pub fn countries_matching(search: Str) -> List<Option> {
+  claim if country_spellings.named(search) is some(spelled) {
+    result.first()?.value == some(spelled)
+  }
+
   (code, name) = (search.trim().upper_ascii(), text_search.fold(search.trim()))
   countries.names.keys()
     .map(country => country_option(country))

@@ -107,7 +107,7 @@ const other_names: List<(Text, Text)> = [
 ]
 
 // Each spelling that has to be accepted, with its country's code.
-fn accepted() -> List<(Text, Text)> {
+pub fn accepted() -> List<(Text, Text)> {
   longer = iso_codes.words().list()
   var found = other_names
   for i, code in countries.names.keys() {

@@ -59,3 +59,29 @@ test "a region gets the countries whose codes were typed, even if one is typed t
     expect tab.texts(css(".region p")) == ["Mexico, United States", "Canada, Mexico, United States"]
   })
 }
+
+test "each field offers the same countries, and a region's leads with one that it already has" {
+  (address, opener, field) = each(
+    ("/statements", "Record a statement", of_statement),
+    ("/letters", "Record a letter", of_letter),
+    ("/regions", "New region", of_region),
+    ("/regions", "Edit North", of_region),
+  )
+  play(() => {
+    tab = door.set_up().ana.open_tab(address)
+    tab.click(opener)
+    for (typed, expected) in [
+      ("UK", "United Kingdom, Ukraine"),
+      ("KOR", "South Korea, North Korea"),
+      (" ind ", "India, Indonesia, British Indian Ocean Territory"),
+      ("ger", "Germany, Algeria, Niger, Nigeria"),
+      ("MEX", "Mexico"),
+      ("U.S.", "United States"),
+      ("United States", "United States, United States Minor Outlying Islands"),
+      ("EUR", ""),
+    ] {
+      tab.type(field, typed)
+      expect tab.texts(css("[role=option]")).join(", ") == expected
+    }
+  })
+}
