@@ -42,6 +42,7 @@ The owner has settled these.
 16. Only analysts see letters. A team sees a line for a part that it lists as it would any statement, and nothing of the other lines or of how many there are.
 17. A line with something in its Country cell is filed under the country that it names, or the letter is refused.
 18. A list that's cut short always says how long it really is.
+19. A spelling that a letter's line accepts comes first, as the same country, in every field that chooses countries.
 
 | | Sees | Does |
 |-|-|-|

@@ -21,6 +21,14 @@ Anything else refuses the letter, with the line's number. The app shows each cou
 
 The headings may have commas, semicolons, bars or tabs between them. A row that would otherwise be just a part number is split at any tabs outside quotes, so cells from a spreadsheet can be pasted under the heading that the form wrote, and among its rows. A comma or a semicolon that doesn't separate the headings can still be in a part number: under `Part number,Country`, the row `A-3;China` is one part with no country of its own. Put a part number in quotes if it has a tab or the headings' separator, or if it has a comma or a semicolon and Part number is the only heading.
 
+## Choosing a country
+The fields for a statement's country, the whole letter's and a region's all search in the same way, and Enter picks the first that's offered:
+1. the country that a letter's line would be filed under, if what's typed is one of the spellings above
+2. the others whose names begin with what's typed
+3. the others whose names contain it
+
+So "CAN" offers Canada before American Samoa. Case, accents and spaces at either end don't matter. The last two groups are each in the order of their names, and with nothing typed that's every country. A region's field leaves out the countries that it already has, except for the one that's spelled, and picking that again changes nothing.
+
 ## How large it can be
 A team can keep up to 200 assemblies, and each can list up to 500 parts. slow/crowded.py opens the overview, the worklist's three tabs, its search, the suggested suppliers and a letter's unlisted parts at the first three of these sizes. It takes four minutes, so it's run by hand, as its first lines say. test/one_team.py tries what a single team can save, with the everyday tests.
 
@@ -80,6 +88,9 @@ These stop at the values. That the page passes the right ones to these functions
 - When a pasted sheet is read, each row becomes a line with its part number. A row with anything visible in its Country cell gets the country that's listed for that spelling, or the letter is refused. Only one with nothing there takes the whole letter's. Splitting the text into rows and cells, which spellings are listed for which country, and that the form sends those lines are only tested.
 - Withdrawing a letter withdraws all its remaining lines, with that analyst, time and reason, and changes no other statement. After that, or whenever a letter's status is Withdrawn, none of its statements is in force on any day.
 
+**Choosing a country**
+- If what's typed is a spelling that a letter's line accepts, the search puts that same country first, and it does so for a region that already has it too. The rest of the order, and that each field shows that list and picks from it, are only tested.
+
 ## What's checked at run time
 Every change is refused if it would list a part twice in an assembly, give two of its parts one id, or give two teams or two regions one name. Counting each part as one statement, and leaving out one part by its id, rest on the first two.
 
@@ -93,7 +104,7 @@ Everything else. That includes that a valid change is accepted and saves what wa
 ## Reading the code
 - The arithmetic is in share/content.stet, share/fewest.stet, share/trial.stet and share/suppliers.stet. src/evidence.stet says when a statement counts, and src/assessment.stet puts those together. site/src/folding.stet cuts the two lists short.
 - src/owed.stet builds the worklist, and src/paging.stet divides it into pages.
-- src/letters.stet records and withdraws letters, through src/statements.stet, and site/src/letter_sheet.stet reads their lines, with the spellings in site/src/country_spellings.txt.
+- src/letters.stet records and withdraws letters, through src/statements.stet, and site/src/letter_sheet.stet reads their lines, with the spellings in site/src/country_spellings.txt. site/src/forms.stet searches the countries by those too.
 - src/state.stet has the saved data, src/rules.stet and src/invariants.stet its rules, and src/access.stet who may see it. Most other files in src/ export what the screens in site/src/ call.
 - src/plant.tests sets up the seat whose figures the page tests in src/scenes/ read back, and src/door.tests the door for those about letters and suppliers.
 

@@ -1,4 +1,4 @@
-// The ways in which a supplier's letter may write a country.
+// The ways in which a supplier's letter may write a country, or a person may type one.
 import text_search
 import ../../share/countries { Country }
 import ../../share/naming

@@ -125,6 +125,7 @@ view EditRegionDialog(listed: ListedRegion, on.close) {
 
 view RegionFields(edit region: Draft<Region>) {
   var search = ""
+  live chosen = @region.countries.value() else []
 
   <Field label="Name" value={edit @region.name} required/>
   <div class="labeled">
@@ -132,8 +133,8 @@ view RegionFields(edit region: Draft<Region>) {
     <MultiSelect
       id="countries"
       form-part={edit @region.countries}
-      chosen={(@region.countries.value() else []).map(forms.country_option)}
-      options={forms.countries_matching(@search)}
+      chosen={@chosen.map(forms.country_option)}
+      options={forms.more_countries_matching(@search, @chosen)}
       on.search={@search = value}
       on.change={@region.countries.set(value.filter_map(option => Country.of(option.value)))}
     />
