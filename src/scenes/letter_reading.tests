@@ -103,3 +103,32 @@ test "a row that's split at its tabs is refused as any other would be" {
     }
   })
 }
+
+test "inch marks stay in their part numbers, and the form counts and checks those lines" {
+  play(() => {
+    Door { ana, sam, id } = door.set_up()
+    tab = form_with(ana, "H 3/8\"\tChina\nA-2\tChina\nH 1/2\",MEX", "United States")
+    expect tab.texts(css(".preview p")) == [
+      "This letter has 3 lines.",
+      `Check for typos. No assembly lists H 3/8" (line 2) or H 1/2" (line 4) from Acme. You can still put the letter on file.`,
+    ]
+    tab.click("Put on file")
+    expect filed(ana) == [`H 3/8": China`, "A-2: China", `H 1/2": Mexico`]
+    expect figures(sam, id) == ["15.00%", "85.00%", "75%"]
+  })
+}
+
+test "a letter is refused if a cell starts with a quote and isn't all in quotes" {
+  play(() => {
+    Door { ana, .. } = door.set_up()
+    tab = form_with(ana, "", "United States")
+    for (row, refusal) in [
+      (`"A"1,US`, "Line 2: there's text after a cell's closing quote."),
+      (` "A-1",US`, "Line 2: an unquoted cell contains a quote."),
+    ] {
+      fill_in_letter(tab, "2027-12-31", row)
+      tab.click("Put on file")
+      expect tab.texts(css(".form-error")) == [refusal] and filed(ana) == []
+    }
+  })
+}

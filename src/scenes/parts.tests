@@ -1,9 +1,11 @@
 import test_tabs { css }
 import server/scenarios { wait }
 import ../../share/parts { PartDetails }
+import ../assemblies { add_assembly }
 import ../main { play }
 import ../part_lists { add_parts, listed_parts }
 import ../plant { Plant }
+import ../teams { on_new_team }
 
 with scenarios, test_tabs
 
@@ -159,5 +161,49 @@ test "a download is marked so that Excel keeps its accents and its part numbers"
     tab.click("Download")
     file = tab.downloads()[0].body
     expect file.starts_with("\u{feff}Part number,") and file.contains(`"'SEP-12",`)
+  })
+}
+
+const tabbed_headings = "Part number\tDescription\tSupplier\tQuantity\tUnit cost\n"
+
+test "inch marks are imported as they were typed, and survive a download" {
+  play(() => {
+    sam = on_new_team("sam", "Chassis")
+    id = add_assembly(sam, "Axle")
+    tab = sam.open_tab("/assemblies/{id}")
+    rows = "W-1\t17\" wheel\tAcme\t4\t50\nH 3/8\"\tHose, 3/8\" x 12\"\tAcme\t1\t2.50"
+    tab.click("Import")
+    tab.paste(css("textarea"), tabbed_headings + rows)
+    tab.click(css("dialog .primary"))
+    imported = listed_parts(sam, id)
+    expect imported.map(it => it.details) == [
+      plant.part("W-1", `17" wheel`, "Acme", 4, 50),
+      plant.part(`H 3/8"`, `Hose, 3/8" x 12"`, "Acme", 1, 2.5),
+    ]
+    expect tab.has_text(css("main"), "$202.50")
+
+    tab.click("Download")
+    tab.add_file("axle.csv", "text/csv", tab.downloads()[0].body)
+    tab.click("Import")
+    tab.type(css("input[type=file]"), "axle.csv")
+    expect tab.is_visible("This adds 0 parts, and updates 2 already listed.")
+    tab.click(css("dialog .primary"))
+    expect tab.count(css("dialog")) == 0 and listed_parts(sam, id) == imported
+  })
+}
+
+test "an imported cell that starts with a quote has to end with one" {
+  play(() => {
+    sam = on_new_team("sam", "Chassis")
+    id = add_assembly(sam, "Axle")
+    tab = sam.open_tab("/assemblies/{id}")
+    tab.click("Import")
+    tab.type(css("textarea"), "{tabbed_headings}W-1\t\"Wheel\tAcme\t4\t50")
+    tab.click(css("dialog .primary"))
+    expect tab.is_visible("Line 2: a quote isn't closed.") and listed_parts(sam, id) == []
+
+    tab.type(css("textarea"), "{tabbed_headings}W-1\t\"17\"\" wheel\"\tAcme\t4\t50")
+    tab.click(css("dialog .primary"))
+    expect listed_parts(sam, id).map(it => Text(it.details.description)) == [`17" wheel`]
   })
 }
