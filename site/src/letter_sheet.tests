@@ -49,6 +49,24 @@ test "only a row that would be one cell is split at its tabs, and not at those i
     == "Line 2: it doesn't have one cell for each heading."
 }
 
+test "a quote is an ordinary character unless it starts its cell" {
+  top = "Part number,Country\n"
+  expect lines_in("{top}3/8\"\tCN\n1/2\"\t\"MX\"\n\"A,\"\"\"\tCA\nB\"\"\r\nC;\"1,CN")
+    == [`2 3/8" CN`, `3 1/2" MX`, `4 A," CA`, `5 B"" US`, `6 C;"1 CN`]
+  expect lines_in("Part number\n3/8\"\n1/2\"") == [`2 3/8" US`, `3 1/2" US`]
+  expect lines_in("Part number,Notes,Country\nA,see\t\"x,CN\nB,y\",MX") == ["2 A CN", "3 B MX"]
+  expect lines_in("\u{feff}\"Size, in\",Part number,Max 9\",Country\n1\",A,2\",CN") == ["2 A CN"]
+}
+
+test "a cell with only spaces before its quote is refused, and so is a lone CR" {
+  top = "Part number,Country\n3/8\",CN\n"
+  for row in [` "A",US`, "\u{a0}\"A\",US", "A,\t\"US\"", "A\t \"Korea, South\""] {
+    expect refusal(top + row) == "Line 3: an unquoted cell contains a quote."
+  }
+
+  expect refusal("{top}A\"\rB\",US") == "Line 3: a CR isn't followed by an LF."
+}
+
 test "a line that can't be read is refused with its number" {
   top = "Part number,Country\nA-1,US\n\n"
   expect refusal("{top}A-4,Narnia")
@@ -185,7 +203,13 @@ table Origin | written: Str | code: Str {
   unknown    | "Korea"      | ""
 }
 
-data DrawnRow { number: [u8; 3], origin: Origin, is_pasted: Bool, is_all_quoted: Bool }
+data DrawnRow {
+  number: [u8; 3],
+  is_in_inches: Bool,
+  origin: Origin,
+  is_pasted: Bool,
+  is_all_quoted: Bool,
+}
 
 fn arranged(columns: Columns, number: Text, notes: Text, country: Text) -> List<Text> {
   match columns {
@@ -196,13 +220,14 @@ fn arranged(columns: Columns, number: Text, notes: Text, country: Text) -> List<
 }
 
 fn DrawnRow.part_number(self) -> Text {
-  "P{@number.map(pick => awkward[Int(pick) % awkward.size]).join("")}9"
+  "P{@number.map(pick => awkward[Int(pick) % awkward.size]).join("")}9{if @is_in_inches { "\"" } else { "" }}"
 }
 
-// A cell has quotes only if it needs them, unless the whole row does.
+// A cell has quotes only if it needs them, unless the whole row does. An inch mark needs none, but
+// a quote after a tab could be the start of a pasted cell.
 fn DrawnRow.text(self, columns: Columns, divider: Divider) -> Text {
   between = if @is_pasted { "\t" } else { divider.text }
-  special: List<Text> = [between, divider.text, "\"", "\r", "\n"]
+  special: List<Text> = [between, divider.text, "\t\"", "\t \"", "\r", "\n"]
   arranged(columns, @part_number(), "Canada", @origin.written)
     .map(text => {
       if @is_all_quoted or special.any(it => text.contains(it)) {

@@ -18,3 +18,53 @@ test "missing headings and missing rows are explained" {
   expect read(headings.join(","), []) fails e
     and e.reason == "There are no parts below the headings."
 }
+
+const pieces: List<Text> = ["\"", "\"", "1", " ", ",", ";", "|", "\t", "\n"]
+
+data DrawnCell { picks: [u8; 3], starts_with_quote: Bool, is_always_quoted: Bool }
+
+fn DrawnCell.value(self) -> Text {
+  start = if @starts_with_quote { "\"" } else { "x" }
+  start + @picks.map(pick => pieces[Int(pick) % pieces.size]).join("")
+}
+
+// An inch mark isn't a reason to put a cell in quotes.
+fn DrawnCell.written(self, separator: Str) -> Text {
+  value = @value()
+  if @is_always_quoted or @starts_with_quote or value.contains(separator) or value.has('\n') {
+    "\"{value.replace("\"", "\"\"")}\""
+  } else {
+    value
+  }
+}
+
+test "each part gets its own cells, wherever their quotes are" (
+  has_returns: Bool,
+  drawn: [(DrawnCell, DrawnCell, DrawnCell); 3],
+) {
+  separator = each("\t", ",", ";", "|")
+  var lines: List<Text> = [
+    "Part number|Quantity|Unit cost|Supplier|Description".replace("|", separator),
+  ]
+  var expected = List<PartDetails>()
+  for (number, supplier, description) in drawn {
+    lines.push(
+      [
+        number.written(separator),
+        "4",
+        "2.5",
+        supplier.written(separator),
+        description.written(separator),
+      ].join(separator)
+    )
+    expected.push(PartDetails {
+      number: number.value().trim(),
+      description: description.value().trim(),
+      supplier: supplier.value().trim(),
+      quantity: 4,
+      unit_cost: 2.5,
+    })
+  }
+
+  expect read(lines.join(if has_returns { "\r\n" } else { "\n" }), []) == expected
+}
