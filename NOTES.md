@@ -43,6 +43,7 @@ The owner has settled these.
 17. A line with something in its Country cell is filed under the country that it names, or the letter is refused.
 18. A list that's cut short always says how long it really is.
 19. A spelling that a letter's line accepts comes first, as the same country, in every field that chooses countries.
+20. An inch mark never joins two cells or two rows.
 
 | | Sees | Does |
 |-|-|-|
@@ -73,6 +74,7 @@ Anyone who is put on a team can also do what its members can.
 - The register says "Expires soon" from 60 days before a statement's expiry date.
 - The app sends nothing to suppliers. An analyst marks a statement as asked for, and any statement that's then recorded for that part clears the mark.
 - An import adds new parts and updates those that are listed, and removes none. A sheet with no Description column leaves their descriptions, while a blank cell clears one. If any row is wrong, nothing is saved.
+- In an import or a letter, a cell with only tabs or no-break spaces before a quote is refused, as one with spaces there is.
 - A download has a ' before each part number with a digit in it, so that a spreadsheet won't turn it into a date or a number. An import takes that off.
 - A verdict is Passes, Not yet proven (the best possible share reaches the target) or Out of reach. There's none without both parts and a target.
 - Verdicts aren't frozen. Recording or withdrawing a statement, or editing a region, changes them at once, even for a date that has passed.
@@ -83,7 +85,7 @@ Anyone who is put on a team can also do what its members can.
 - Lines are pasted or loaded under the headings Part number and Country. Empty rows are skipped. A line with no country takes the whole letter's, and with neither it can't be read.
 - A line's country has one of the spellings that README.md gives. Any other is refused, with the advice that a two-letter code will do, and is never guessed at.
 - A row has a cell for each heading, or else just a part number. Any other is refused, since its country could be in the wrong column.
-- A row that the headings' separator doesn't split is split at any tabs outside quotes, and then needs a cell for each heading. The form's count and its check for typos read it the same way.
+- A row that the headings' separator doesn't split is split at any tabs outside quotes, and then needs a cell for each heading. So until a row has had that separator, a quote after a tab is taken to start a cell. The form's count and its check for typos read it the same way.
 - A line's number is its line in what was pasted, counting the headings and empty rows, as in an import.
 - A letter is refused at the first line that can't be read. It's also refused if lines repeat a part, or twin or contradict a statement on file, and that refusal names up to 20 of them and counts the rest. Of lines that repeat a part, the later ones are named.
 - The form counts the lines, and points out those that no assembly lists from that supplier. They're still accepted.

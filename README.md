@@ -21,6 +21,9 @@ Anything else refuses the letter, with the line's number. The app shows each cou
 
 The headings may have commas, semicolons, bars or tabs between them. A row that would otherwise be just a part number is split at any tabs outside quotes, so cells from a spreadsheet can be pasted under the heading that the form wrote, and among its rows. A comma or a semicolon that doesn't separate the headings can still be in a part number: under `Part number,Country`, the row `A-3;China` is one part with no country of its own. Put a part number in quotes if it has a tab or the headings' separator, or if it has a comma or a semicolon and Part number is the only heading.
 
+## Quotes in a sheet
+In a letter and in an import of parts, a quote is an ordinary character unless its cell starts with one, so `17" wheel` is read as it's typed. A cell that starts with a quote has to end with one, with any inside it doubled, as in `"17"" wheel"`. One with spaces before its opening quote is refused.
+
 ## Choosing a country
 The fields for a statement's country, the whole letter's and a region's all search in the same way, and Enter picks the first that's offered:
 1. the country that a letter's line would be filed under, if what's typed is one of the spellings above
@@ -105,6 +108,7 @@ Everything else. That includes that a valid change is accepted and saves what wa
 - The arithmetic is in share/content.stet, share/fewest.stet, share/trial.stet and share/suppliers.stet. src/evidence.stet says when a statement counts, and src/assessment.stet puts those together. site/src/folding.stet cuts the two lists short.
 - src/owed.stet builds the worklist, and src/paging.stet divides it into pages.
 - src/letters.stet records and withdraws letters, through src/statements.stet, and site/src/letter_sheet.stet reads their lines, with the spellings in site/src/country_spellings.txt. site/src/forms.stet searches the countries by those too.
+- site/src/sheet_rows.stet finds the cells of a letter or an import, before Stet's CSV reader reads them.
 - src/state.stet has the saved data, src/rules.stet and src/invariants.stet its rules, and src/access.stet who may see it. Most other files in src/ export what the screens in site/src/ call.
 - src/plant.tests sets up the seat whose figures the page tests in src/scenes/ read back, and src/door.tests the door for those about letters and suppliers.
 

@@ -6,6 +6,7 @@ import ../../share/letter_lines { count_advice, LetterLine, max_lines }
 import ../../share/naming { can_be_seen, PartNumber }
 import ./country_spellings
 import ./part_sheet { Unreadable }
+import ./sheet_rows
 
 pub const headings: List<Text> = ["Part number", "Country"]
 
@@ -70,8 +71,9 @@ pub fn rows(text: Str) -> List<Row> fails Unreadable {
 }
 
 fn read_rows(text: Str) -> List<Row> {
+  // The form writes commas, and a spreadsheet pastes tabs.
   separator = separator_of(text)
-  sheet = with_one_separator(text, separator)
+  sheet = sheet_rows.as_csv(sheet_rows.split(text, separator, allows_tabs: true), separator)
   var reader = csv.reader(sheet, separator), found = List<Row>()
   if not next_filled(edit reader) { return [] }
   names = reader.row.map(name => naming.key(name))
@@ -103,31 +105,6 @@ fn separator_of(text: Str) -> csv.Separator {
   }
 
   if text.has('\t') { '\t' } else { csv.guess_separator(text) }
-}
-
-// The form writes commas, and a spreadsheet pastes tabs. So in each row that `separator` doesn't
-// split, this puts it in place of the tabs that are outside quotes.
-fn with_one_separator(text: Str, separator: csv.Separator) -> Text {
-  var sheet = "{text}\n".into_bytes(), tabs = List<Int>(), is_quoted = false, is_split = false
-  for at in 0..sheet.size {
-    match sheet[at] {
-      '"' => is_quoted = not is_quoted
-      _ if is_quoted => {}
-      byte if byte == separator => is_split = true
-      '\t' => tabs.push(at)
-      '\n' => {
-        if not is_split {
-          for tab in tabs { sheet[tab] = separator }
-        }
-
-        tabs.clear()
-        is_split = false
-      }
-      else => {}
-    }
-  }
-
-  sheet[..text.size].utf8() else panic("only ASCII was changed")
 }
 
 fn next_filled(edit reader: csv.Reader) -> Bool {

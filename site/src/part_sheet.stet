@@ -3,6 +3,7 @@ import csv
 import ../../share/money { Amount, Quantity, UnitCost }
 import ../../share/naming { Name, PartNumber }
 import ../../share/parts { Description, PartDetails }
+import ./sheet_rows
 
 pub const headings: List<Text> = ["Part number", "Description", "Supplier", "Quantity", "Unit cost"]
 
@@ -17,7 +18,9 @@ pub fn read(text: Str, listed: [PartDetails]) -> List<PartDetails> fails Unreada
 }
 
 fn read_rows(text: Str, listed: [PartDetails]) -> List<PartDetails> {
-  var reader = csv.named_reader(text, csv.guess_separator(text)), rows = List<PartDetails>()
+  separator = csv.guess_separator(text)
+  sheet = sheet_rows.as_csv(sheet_rows.split(text, separator), separator)
+  var reader = csv.named_reader(sheet, separator), rows = List<PartDetails>()
   reader.rename_columns(name => naming.key(name))
   while reader.next() {
     rows.push(read_row(reader) catch e {

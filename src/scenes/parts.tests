@@ -168,8 +168,9 @@ const tabbed_headings = "Part number\tDescription\tSupplier\tQuantity\tUnit cost
 
 test "inch marks are imported as they were typed, and survive a download" {
   play(() => {
-    sam = on_new_team("sam", "Chassis")
+    Plant { ana, sam, .. } = plant.set_up()
     id = add_assembly(sam, "Axle")
+    plant.set_target(ana, id, 75)  // The total is shown beside the target.
     tab = sam.open_tab("/assemblies/{id}")
     rows = "W-1\t17\" wheel\tAcme\t4\t50\nH 3/8\"\tHose, 3/8\" x 12\"\tAcme\t1\t2.50"
     tab.click("Import")
@@ -180,7 +181,7 @@ test "inch marks are imported as they were typed, and survive a download" {
       plant.part("W-1", `17" wheel`, "Acme", 4, 50),
       plant.part(`H 3/8"`, `Hose, 3/8" x 12"`, "Acme", 1, 2.5),
     ]
-    expect tab.has_text(css("main"), "$202.50")
+    expect tab.is_visible("Total $202.50")
 
     tab.click("Download")
     tab.add_file("axle.csv", "text/csv", tab.downloads()[0].body)
