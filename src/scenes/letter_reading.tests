@@ -132,3 +132,36 @@ test "a letter is refused if a cell starts with a quote and isn't all in quotes"
     }
   })
 }
+
+test "a row with cells pasted in front of its comma is refused" {
+  play(() => {
+    Door { ana, .. } = door.set_up()
+    tab = form_with(ana, "", "United States")
+    for row in ["A-3\tChina,", "A-3\tChina,US"] {
+      fill_in_letter(tab, "2027-12-31", "A-1,\n{row}")
+      preview = tab.texts(css(".preview p"))
+      tab.click("Put on file")
+      expect filed(ana) == []
+      expect tab.texts(css(".form-error")) == ["Line 3: the row mixes tabs with another separator."]
+      expect preview == ["This letter has 2 lines."]
+    }
+  })
+}
+
+test "a tab at a cell's end is dropped, and one in quotes is kept, through a renewal too" {
+  play(() => {
+    Door { ana, sam, id } = door.set_up()
+    tab = form_with(ana, "A-1\t,US\nA-2,\tMEX\n\"A,1\"\tChina\n\"C\t9\",US", none)
+    tab.click("Put on file")
+    lines: List<Text> = ["A-1: United States", "A-2: Mexico", "A,1: China", "C\t9: United States"]
+    expect filed(ana) == lines
+    expect figures(sam, id) == ["45.00%", "100.00%", "75%"]
+
+    tab.visit("/letters")
+    tab.click("Acme")
+    tab.click("Renew")
+    tab.type("Expiry date", "2028-12-31")
+    tab.click("Put on file")
+    expect filed(ana) == lines + lines
+  })
+}
