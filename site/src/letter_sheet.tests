@@ -38,8 +38,8 @@ test "a country in the wrong column is refused, and isn't taken for a blank one"
 
 test "only a row that would be one cell is split at its tabs, and not at those in quotes" {
   top = "Part number,Country\n"
-  expect lines_in("{top}A\t1,MX\nA\t2,\n\"A\t3\"\n\t\t\n\"A,4\"\tCN\nÄ;5\t\"CA\"")
-    == ["2 A\t1 MX", "3 A\t2 US", "4 A\t3 US", "6 A,4 CN", "7 Ä;5 CA"]
+  expect lines_in("{top}\"A\t1\",MX\n\tA2\t,\n\"A\t3\"\n\t\t\n\"A,4\"\tCN\nÄ;5\t\"CA\"")
+    == ["2 A\t1 MX", "3 A2 US", "4 A\t3 US", "6 A,4 CN", "7 Ä;5 CA"]
   expect lines_in("Part number\n\"A,1\"\n\"A;2\"\n\"A;3\"") == ["2 A,1 US", "3 A;2 US", "4 A;3 US"]
   expect lines_in("{top}\"A,'@1\"\tCN\n\"A,'@2\",CN") == ["2 A,@1 CN", "3 A,@2 CN"]
   expect lines_in("Part number\tCountry\nA,1\nA;2\tCN") == ["2 A,1 US", "3 A;2 CN"]
@@ -47,6 +47,17 @@ test "only a row that would be one cell is split at its tabs, and not at those i
     .starts_with("Line 2: the app doesn't know the spelling “1\tChina”")
   expect refusal("Part number,Notes,Country\nA-1\tChina")
     == "Line 2: it doesn't have one cell for each heading."
+}
+
+const mixed = "the row mixes tabs with another separator."
+
+test "a part number can't have a tab inside it that wasn't in quotes, though other cells can" {
+  for row in ["A\t1,MX", "A\t2,", "3/8\"\tChina,", "A\t\"China\",", "A\t{"9".repeat(40)},Narnia"] {
+    expect refusal("Part number,Country\n\"B\n\t1\",US\n\n{row}\nC,Narnia") == "Line 5: {mixed}"
+  }
+
+  expect refusal("Country;Part number\n\"US\";A\tChina") == "Line 2: {mixed}"
+  expect lines_in("Notes,Part number,Country\nx\ty,\"A\t1\",South\tKorea") == ["2 A\t1 KR"]
 }
 
 test "a quote is an ordinary character unless it starts its cell" {
@@ -176,12 +187,14 @@ const awkward: List<Text> = [
   "A", "1", ",", ";", "|", "\t", "\n", "\r", "\"", "'", "=", "-", "@", " ",
 ]
 
-test "what's written for the form is read as the same parts" (drawn: [[u8; 4]; 3]) {
+test "what's written for the form can be filed as the same parts" (drawn: [[u8; 4]; 3]) {
   numbers = drawn
     .map(picks => picks.map(pick => awkward[Int(pick) % awkward.size]).join(""))
     .filter(number => can_be_seen(number))
-  expect rows(write(numbers.map(number => (number, "")))).map(row => naming.key(row.part_number))
-    == numbers.map(number => naming.key(number))
+  country = each("", "Mexico")
+  found = rows(write(numbers.map(number => (number, country))))
+  expect found.map(row => row.valid_number().map(number => naming.key(number)))
+    == numbers.map(number => some(naming.key(number)))
 }
 
 // ## Sheets whose rows come from different places
@@ -223,20 +236,23 @@ fn DrawnRow.part_number(self) -> Text {
   "P{@number.map(pick => awkward[Int(pick) % awkward.size]).join("")}9{if @is_in_inches { "\"" } else { "" }}"
 }
 
+fn DrawnRow.between(self, divider: Divider) -> Text {
+  if @is_pasted { "\t" } else { divider.text }
+}
+
 // A cell has quotes only if it needs them, unless the whole row does. An inch mark needs none, but
 // a quote after a tab could be the start of a pasted cell.
+fn DrawnRow.has_quotes_around(self, text: Str, divider: Divider) -> Bool {
+  special: List<Text> = [@between(divider), divider.text, "\t\"", "\t \"", "\r", "\n"]
+  @is_all_quoted or special.any(it => text.contains(it))
+}
+
 fn DrawnRow.text(self, columns: Columns, divider: Divider) -> Text {
-  between = if @is_pasted { "\t" } else { divider.text }
-  special: List<Text> = [between, divider.text, "\t\"", "\t \"", "\r", "\n"]
   arranged(columns, @part_number(), "Canada", @origin.written)
     .map(text => {
-      if @is_all_quoted or special.any(it => text.contains(it)) {
-        "\"{text.replace("\"", "\"\"")}\""
-      } else {
-        text
-      }
+      if @has_quotes_around(text, divider) { "\"{text.replace("\"", "\"\"")}\"" } else { text }
     })
-    .join(between)
+    .join(@between(divider))
 }
 
 test "each line gets its own part and country, whether it has tabs or the headings' separator" (
@@ -246,7 +262,7 @@ test "each line gets its own part and country, whether it has tabs or the headin
   drawn: [DrawnRow; 3],
 ) {
   var text = arranged(columns, "Part number", "Notes", "Country").join(divider.text)
-  var expected = List<Text>(), refused_at: Int? = none
+  var expected = List<Text>(), problems = List<Text>()
   for row in drawn {
     text += if has_returns { "\r\n" } else { "\n" }
     line = text.bytes.count(byte => byte == '\n') + 1
@@ -255,11 +271,15 @@ test "each line gets its own part and country, whether it has tabs or the headin
     // A ' that keeps a spreadsheet from running a formula isn't part of the number.
     number = csv.unescape_formula(row.part_number())
     expected.push("{line} {naming.key(number)} {row.origin.code}")
-    if row.origin is :unknown and refused_at is none { refused_at = line }
+    if number.has('\t') and not row.has_quotes_around(row.part_number(), divider) {
+      problems.push("Line {line}: {mixed}")
+    } else if row.origin is :unknown {
+      problems.push("Line {line}: the app doesn't know the spelling “Korea”")
+    }
   }
 
-  if refused_at is some(line) {
-    expect refusal(text).starts_with("Line {line}: the app doesn't know the spelling “Korea”")
+  if problems.first() is some(problem) {
+    expect refusal(text).starts_with(problem)
   } else {
     expect read(text, "US").map(it => "{it.number} {naming.key(it.part_number)} {it.country}")
       == expected
