@@ -1,10 +1,7 @@
 # Notes
 
 ## Open questions
-Each has the answer that the app gives today.
-
-- **Is a row with tabs still split if one of its cells is in quotes?** Yes, as in `"A,1"`, a tab and `China` under `Part number,Country`. A spreadsheet may quote a cell, and the row has no other reading.
-- **Should a row with both a tab and the headings' separator be refused?** It's split only at the separator, so `A-3`, a tab and `China,` is one part number with no country. The check for typos points it out, but it takes the whole letter's country if it's filed anyway.
+There are none.
 
 ## Decided
 The owner has settled these.
@@ -22,6 +19,8 @@ The owner has settled these.
 - **How large may the whole portal grow?** Each team has a limit, but nothing limits the teams, and what has shipped stays on the worklist. That fails past about a million different owed statements, which takes more than ten full teams that share no part.
 - **What if a letter is withdrawn while someone has its renewal open?** The renewal is refused, since it may have been withdrawn as forged. Its lines can still be recorded as a new letter. If only some of its lines were withdrawn meanwhile, the renewal is saved as it was typed.
 - **May a letter's sheet leave out the Country column?** Only if Part number is its one column. With any other it's refused, since a column headed "Origin" would be ignored, and its foreign parts would take the letter's country.
+- **Is a row with tabs still split if one of its cells is in quotes?** Yes, as in `"A,1"`, a tab and `China` under `Part number,Country`. A spreadsheet may quote a cell, and the row has no other reading.
+- **Should a row with both a tab and the headings' separator be refused?** Yes, if its part number would have a tab inside it that wasn't in quotes, as in `A-3`, a tab and `China,`. Tabs at either end of a cell are dropped, and one in quotes is kept.
 
 ## Rules that always hold
 1. A part counts as local only if a statement is in force on the shipping date, and names a country in the region. One that's missing, expired, not yet valid or withdrawn never counts.
@@ -87,8 +86,8 @@ Anyone who is put on a team can also do what its members can.
 - A row has a cell for each heading, or else just a part number. Any other is refused, since its country could be in the wrong column.
 - A row that the headings' separator doesn't split is split at any tabs outside quotes, and then needs a cell for each heading. So until a row has had that separator, a quote after a tab is taken to start a cell. The form's count and its check for typos read it the same way.
 - A line's number is its line in what was pasted, counting the headings and empty rows, as in an import.
-- A letter is refused at the first line that can't be read. It's also refused if lines repeat a part, or twin or contradict a statement on file, and that refusal names up to 20 of them and counts the rest. Of lines that repeat a part, the later ones are named.
-- The form counts the lines, and points out those that no assembly lists from that supplier. They're still accepted.
+- A letter is refused at the first row that can't be split into the right cells, or else at the first whose part number or country can't be read. It's also refused if lines repeat a part, or twin or contradict a statement on file, and that refusal names up to 20 of them and counts the rest. Of lines that repeat a part, the later ones are named.
+- The form counts the lines, and points out those that no assembly lists from that supplier. They're still accepted. A row that mixes tabs with another separator is counted, but isn't pointed out, since it will be refused.
 - Letters are listed newest first. Each word of a search has to be in a letter's supplier, its reference or one of its part numbers, even a withdrawn line's.
 - Withdrawing a letter withdraws its remaining lines and no other statement. A line that was withdrawn alone keeps its own analyst, time and reason. A letter with no lines left is withdrawn, and can't be withdrawn again or renewed.
 - Renewing starts a new letter with the old one's supplier and remaining lines, from the day after its expiry. The old one is left alone.

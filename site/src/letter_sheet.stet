@@ -10,14 +10,16 @@ import ./sheet_rows
 
 pub const headings: List<Text> = ["Part number", "Country"]
 
-// A line's cells, before they've been checked.
-pub data Row { line: Int, part_number: Text, country: Text }
+// A line's cells, before they've been checked. It's mixed if its part number has a tab that wasn't
+// in quotes, since what follows that may be its country.
+pub data Row { line: Int, part_number: Text, country: Text, is_mixed: Bool }
 
 pub fn read(text: Str, whole_letter: Country?) -> List<LetterLine> fails Unreadable {
   claim if succeeds { result.size == rows(text).size }
   claim if succeeds {
     every i, row in rows(text) {
-      result[i].part_number == row.part_number
+      not row.is_mixed
+        and result[i].part_number == row.part_number
         and result[i].country == country_of(row, whole_letter)
     }
   }
@@ -26,14 +28,18 @@ pub fn read(text: Str, whole_letter: Country?) -> List<LetterLine> fails Unreada
   if not (1 <= found.size <= max_lines) { fail Unreadable { reason: count_advice } }
   found.map(row => LetterLine {
     number: row.line,
-    part_number: row.valid_number()
-      else fail at_line(row.line, "the part number has to be 1 to 40 characters"),
+    part_number: row.valid_number() else fail at_line(row.line, row.number_problem()),
     country: country_of(row, whole_letter),
   })
 }
 
 pub fn Row.valid_number(self) -> PartNumber? {
-  if can_be_seen(@part_number) { PartNumber.of(@part_number) } else { none }
+  if can_be_seen(@part_number) and not @is_mixed { PartNumber.of(@part_number) } else { none }
+}
+
+fn Row.number_problem(self) -> Text {
+  if @is_mixed { return "the row mixes tabs with another separator" }
+  "the part number has to be 1 to 40 characters"
 }
 
 fn at_line(line: Int, problem: Str) -> Unreadable {
@@ -71,9 +77,11 @@ pub fn rows(text: Str) -> List<Row> fails Unreadable {
 }
 
 fn read_rows(text: Str) -> List<Row> {
-  // The form writes commas, and a spreadsheet pastes tabs.
   separator = separator_of(text)
-  sheet = sheet_rows.as_csv(sheet_rows.split(text, separator, allows_tabs: true), separator)
+
+  // The form writes commas, and a spreadsheet pastes tabs.
+  written = sheet_rows.split(text, separator, allows_tabs: true)
+  sheet = sheet_rows.as_csv(written, separator)
   var reader = csv.reader(sheet, separator), found = List<Row>()
   if not next_filled(edit reader) { return [] }
   names = reader.row.map(name => naming.key(name))
@@ -82,16 +90,20 @@ fn read_rows(text: Str) -> List<Row> {
   // Beside any other column, a missing Country may only be misnamed, and its lines would all be
   // given the whole letter's.
   country_at = if names.size == 1 { none } else { some(column(names, "country", reader.line)) }
+  quoted_lines =
+    Set.of(written.filter(row => row.cells.get(number_at)?.is_quoted == true).map(row => row.line))
   while next_filled(edit reader) {
     // A part number may stand alone. In any other row of the wrong length, a cell is out of place.
     if reader.row.size != 1 and reader.row.size != names.size {
       fail at_line(reader.line, "it doesn't have one cell for each heading")
     }
 
+    part_number = cell(reader.row, number_at)
     found.push(Row {
       line: reader.line,
-      part_number: cell(reader.row, number_at),
+      part_number,
       country: cell(reader.row, country_at),
+      is_mixed: part_number.has('\t') and not quoted_lines.has(reader.line),
     })
   }
 
