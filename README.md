@@ -88,8 +88,11 @@ These stop at the values. That the page passes the right ones to these functions
 
 **Letters**
 - When a letter is accepted, every line that was sent is on file with its part number and country. That a refusal saves nothing rests on the store.
-- When a pasted sheet is read, each row becomes a line with its part number. A row with anything visible in its Country cell gets the country that's listed for that spelling, or the letter is refused. Only one with nothing there takes the whole letter's. Splitting the text into rows and cells, which spellings are listed for which country, and that the form sends those lines are only tested.
+- When a pasted sheet is read, each row becomes a line with its part number. A row with anything visible in its Country cell gets the country that's listed for that spelling, or the letter is refused. Only one with nothing there takes the whole letter's. A row that's found to mix tabs with another separator refuses the letter. Finding the rows, their cells and those tabs, which spellings are listed for which country, and that the form sends those lines are only tested.
 - Withdrawing a letter withdraws all its remaining lines, with that analyst, time and reason, and changes no other statement. After that, or whenever a letter's status is Withdrawn, none of its statements is in force on any day.
+
+**Quotes in a sheet**
+- When a letter or an import is split into cells, only a cell that starts with a quote, after any spaces, can go on past the headings' separator or a line's end. So an inch mark can't make it join two cells or two rows. That the same goes for a pasted row's tabs, that no text is lost, and that the CSV reader then finds those same cells are only tested.
 
 **Choosing a country**
 - If what's typed is a spelling that a letter's line accepts, the search puts that same country first, and it does so for a region that already has it too. The rest of the order, and that each field shows that list and picks from it, are only tested.

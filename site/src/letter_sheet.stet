@@ -90,8 +90,11 @@ fn read_rows(text: Str) -> List<Row> {
   // Beside any other column, a missing Country may only be misnamed, and its lines would all be
   // given the whole letter's.
   country_at = if names.size == 1 { none } else { some(column(names, "country", reader.line)) }
-  quoted_lines =
-    Set.of(written.filter(row => row.cells.get(number_at)?.is_quoted == true).map(row => row.line))
+  quoted_lines = Set.of(
+    written
+      .filter(row => sheet_rows.is_quoted(row.cells.get(number_at) else ""))
+      .map(row => row.line)
+  )
   while next_filled(edit reader) {
     // A part number may stand alone. In any other row of the wrong length, a cell is out of place.
     if reader.row.size != 1 and reader.row.size != names.size {

@@ -1,20 +1,22 @@
 // Finds where a sheet's cells begin and end, so that an inch mark needn't be put in quotes.
 // csv.repair would allow those too, but it can't split a row at its tabs or say what was in quotes.
 import csv { Separator }
-import unicode
 
-// `written` still has any quotes that are around it.
-pub data Cell { written: Str, is_quoted: Bool }
+// Its cells still have any quotes that were around them, and `ending` has the line breaks after it.
+pub data Row { line: Int, cells: List<Str>, ending: Str }
 
-// `ending` has the line breaks that follow it.
-pub data Row { line: Int, cells: List<Cell>, ending: Str }
+// This goes for a cell with spaces before its quote too, so that the reader still refuses it.
+pub fn is_quoted(cell: Str) -> Bool { cell.find('"') is some(at) and cell[..at].is_blank() }
 
 // With `allows_tabs`, a row that `separator` doesn't split is split at its tabs.
 pub fn split(text: Str, separator: Separator, allows_tabs: Bool = false) -> List<Row> {
+  claim every row in result { joins_none(row.cells, [separator]) }
+
   var rows = List<Row>(), rest = text, line = 1
   while not rest.is_empty() {
-    has_only_tabs = allows_tabs and first_cells(rest, ['\t', separator]) == first_cells(rest, ['\t'])
-    (cells, end) = first_cells(rest, [if has_only_tabs { '\t' } else { separator }])
+    by_either = first_cells(rest, ['\t', separator])
+    has_only_tabs = allows_tabs and by_either == first_cells(rest, ['\t'])
+    (cells, end) = if has_only_tabs { by_either } else { first_cells(rest, [separator]) }
     next = rest.bytes.skip(end, line_breaks)
     rows.push(Row { line, cells, ending: rest[end..next] })
     line += rest[..next].bytes.count(byte => byte == '\n')
@@ -24,47 +26,57 @@ pub fn split(text: Str, separator: Separator, allows_tabs: Bool = false) -> List
   rows
 }
 
+// Only a cell that starts with a quote goes on past a separator or a line's end.
+spec fn joins_none(cells: [Str], separators: [u8]) -> Bool {
+  every cell in cells {
+    is_quoted(cell)
+      or every byte in cell.bytes { byte != '\r' and byte != '\n' and not separators.has(byte) }
+  }
+}
+
 const line_breaks = ascii_set("\r\n")
 
 // Gives the cells of the first row, and where that ends.
-fn first_cells(text: Str, separators: [u8]) -> (List<Cell>, Int) {
+fn first_cells(text: Str, separators: [u8]) -> (List<Str>, Int) {
   from text
 
-  var cells = List<Cell>(), at = 0
+  claim joins_none(result.0, separators)
+
+  var cells = List<Str>(), at = 0
   loop {
     cell = first_cell(text[at..], separators)
-    at += cell.written.size
+    at += cell.size
     cells.push(cell)
     if at == text.size or line_breaks.has(text[at]) { return (cells, at) }
     at += 1
   }
 }
 
-// A cell with spaces before its quote counts as quoted, so that the reader still refuses it.
-fn first_cell(text: Str, separators: [u8]) -> Cell {
+fn first_cell(text: Str, separators: [u8]) -> Str {
   from text
 
+  claim joins_none([result], separators)
+
   plain = text[..(text.bytes.find_where(byte => ends_cell(byte, separators)) else text.size)]
-  if not unicode.trim(plain).starts_with("\"") { return Cell { written: plain, is_quoted: false } }
+  if not is_quoted(plain) { return plain }
   var is_open = false
   for at, byte in text.bytes {
+    if not is_open and ends_cell(byte, separators) { return text[..at] }
     if byte == '"' { is_open = not is_open }
-    if not is_open and ends_cell(byte, separators) {
-      return Cell { written: text[..at], is_quoted: true }
-    }
   }
 
-  Cell { written: text, is_quoted: true }
+  text
 }
 
 fn ends_cell(byte: u8, separators: [u8]) -> Bool { line_breaks.has(byte) or separators.has(byte) }
 
-// Gives the same lines as strict CSV. Any mistake in a quoted cell is left for the reader to report.
+// Gives the same lines as strict CSV. A mistake in a quoted cell is left for the reader to report.
 pub fn as_csv(rows: [Row], separator: Separator) -> Text {
-  rows.map(row => row.cells.map(cell => cell.as_csv()).join("{Char(separator)}") + row.ending).join("")
+  between = "{Char(separator)}"
+  rows.map(row => row.cells.map(strict_cell).join(between) + row.ending).join("")
 }
 
-fn Cell.as_csv(self) -> Text {
-  if @is_quoted or not @written.has('"') { return @written }
-  "\"{@written.replace("\"", "\"\"")}\""
+fn strict_cell(cell: Str) -> Text {
+  if is_quoted(cell) or not cell.has('"') { return cell }
+  "\"{cell.replace("\"", "\"\"")}\""
 }
