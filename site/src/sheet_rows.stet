@@ -14,9 +14,8 @@ pub fn split(text: Str, separator: Separator, allows_tabs: Bool = false) -> List
 
   var rows = List<Row>(), rest = text, line = 1
   while not rest.is_empty() {
-    by_either = first_cells(rest, ['\t', separator])
-    has_only_tabs = allows_tabs and by_either == first_cells(rest, ['\t'])
-    (cells, end) = if has_only_tabs { by_either } else { first_cells(rest, [separator]) }
+    pasted = if allows_tabs { pasted_cells(rest, separator) } else { none }
+    (cells, end) = pasted else first_cells(rest, [separator])
     next = rest.bytes.skip(end, line_breaks)
     rows.push(Row { line, cells, ending: rest[end..next] })
     line += rest[..next].bytes.count(byte => byte == '\n')
@@ -35,6 +34,14 @@ spec fn joins_none(cells: [Str], separators: [u8]) -> Bool {
 }
 
 const line_breaks = ascii_set("\r\n")
+
+// Splits the first row at its tabs, unless `separator` would split it further.
+fn pasted_cells(text: Str, separator: Separator) -> (List<Str>, Int)? {
+  from text
+
+  found = first_cells(text, ['\t', separator])
+  if found == first_cells(text, ['\t']) { found } else { none }
+}
 
 // Gives the cells of the first row, and where that ends.
 fn first_cells(text: Str, separators: [u8]) -> (List<Str>, Int) {
