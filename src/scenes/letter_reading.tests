@@ -165,3 +165,16 @@ test "a tab at a cell's end is dropped, and one in quotes is kept, through a ren
     expect filed(ana) == lines + lines
   })
 }
+
+test "the longest letter can have an inch mark in every pasted row" {
+  set_time_limit(2m)
+  play(() => {
+    Door { ana, .. } = door.set_up()
+    rows = List.filled_by(1000, i => "{"車".repeat(36)}{i.zero_pad(3)}\"\tChina")
+    tab = form_with(ana, rows.join("\n"), none)
+    expect tab.is_visible("This letter has 1,000 lines.")
+    tab.click("Put on file")
+    tab.visit("/letters")
+    expect tab.has_text(css("tbody tr"), "1,000 of 1,000")
+  })
+}

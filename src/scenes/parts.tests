@@ -208,3 +208,23 @@ test "an imported cell that starts with a quote has to end with one" {
     expect listed_parts(sam, id).map(it => Text(it.details.description)) == [`17" wheel`]
   })
 }
+
+test "the longest list of parts can have an inch mark in every name" {
+  set_time_limit(2m)
+  play(() => {
+    sam = on_new_team("sam", "Chassis")
+    id = add_assembly(sam, "Axle")
+    parts = List.filled_by(500, i => {
+      plant.part("{"車".repeat(36)}{i.zero_pad(3)}\"", "車\"".repeat(60), "車\"".repeat(40), 1, 2)
+    })
+
+    tab = sam.open_tab("/assemblies/{id}")
+    tab.click("Import")
+    tab.paste(
+      css("textarea"),
+      tabbed_headings + parts.map(it => cells_of(it).join("\t")).join("\n"),
+    )
+    tab.click(css("dialog .primary"))
+    expect listed_parts(sam, id).map(it => it.details) == parts
+  })
+}
