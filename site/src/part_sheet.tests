@@ -68,3 +68,15 @@ test "each part gets its own cells, wherever their quotes are" (
 
   expect read(lines.join(if has_returns { "\r\n" } else { "\n" }), []) == expected
 }
+
+test "commas and line breaks in the cells don't hide the separator that the headings have" {
+  inch = each("", "\"")
+  rows = List.filled_by(3, i => "H-{i}\tHose, 3/8{inch}\t\"Acme\nInc., Ohio\"\t1\t2")
+  expect read("{headings.join("\t")}\n{rows.join("\n")}", [])
+    == List.filled_by(3, i => PartDetails {
+      number: "H-{i}",
+      description: "Hose, 3/8{inch}",
+      supplier: "Acme\nInc., Ohio",
+      unit_cost: 2,
+    })
+}
