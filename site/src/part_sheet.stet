@@ -1,5 +1,6 @@
 // Reads a list of parts from a spreadsheet's cells, or from a CSV file.
 import csv
+import unicode
 import ../../share/money { Amount, Quantity, UnitCost }
 import ../../share/naming { Name, PartNumber }
 import ../../share/parts { Description, PartDetails }
@@ -18,7 +19,7 @@ pub fn read(text: Str, listed: [PartDetails]) -> List<PartDetails> fails Unreada
 }
 
 fn read_rows(text: Str, listed: [PartDetails]) -> List<PartDetails> {
-  separator = csv.guess_separator(text)
+  separator = separator_of(text)
   sheet = sheet_rows.as_csv(sheet_rows.split(text, separator), separator)
   var reader = csv.named_reader(sheet, separator), rows = List<PartDetails>()
   reader.rename_columns(name => naming.key(name))
@@ -35,6 +36,16 @@ fn read_rows(text: Str, listed: [PartDetails]) -> List<PartDetails> {
   if reader.names.has("description") { return rows }
   descriptions = Map.of(listed, part => (part.source(), part.description))
   rows.map(row => PartDetails { ..row, description: descriptions.get(row.source()) else "" })
+}
+
+// Cells with line breaks can mislead a guess from the whole text, so it has to fit the headings.
+fn separator_of(text: Str) -> csv.Separator {
+  guess = csv.guess_separator(text)
+  choices: List<csv.Separator> = [guess, '\t', ',', ';', '|']
+  choices.first_where(separator => {
+    (names, _) = sheet_rows.first_cells(unicode.trim(text), [separator])
+    names.any(name => naming.key(name.replace("\"", "")) == "part number")
+  }) else guess
 }
 
 // A cost such as 1,250 is refused, since its comma could mean either of two things.

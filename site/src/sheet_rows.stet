@@ -44,7 +44,7 @@ fn pasted_cells(text: Str, separator: Separator) -> (List<Str>, Int)? {
 }
 
 // Gives the cells of the first row, and where that ends.
-fn first_cells(text: Str, separators: [u8]) -> (List<Str>, Int) {
+pub fn first_cells(text: Str, separators: [u8]) -> (List<Str>, Int) {
   from text
 
   claim joins_none(result.0, separators)
