@@ -1,7 +1,7 @@
 # Notes
 
 ## Open questions
-There are none.
+- **Should a carried price reach an assembly whose parts are locked?** The ticket says the team's other assemblies, but rule 11 says that those parts never change. So for now a locked one is left alone and isn't counted, and the rest are still changed. It keeps its old price if the team later gives it a new shipping date. The form says that such assemblies are left out, but the message doesn't name them.
 
 ## Decided
 The owner has settled these.
@@ -43,6 +43,9 @@ The owner has settled these.
 18. A list that's cut short always says how long it really is.
 19. A spelling that a letter's line accepts comes first, as the same country, in every field that chooses countries.
 20. An inch mark never joins two cells or two rows.
+21. Carrying a price changes nothing in another assembly but that part's unit cost.
+22. The message after carrying a price counts exactly the other assemblies that changed.
+23. A save that's refused changes no assembly.
 
 | | Sees | Does |
 |-|-|-|
@@ -78,6 +81,13 @@ Anyone who is put on a team can also do what its members can.
 - A verdict is Passes, Not yet proven (the best possible share reaches the target) or Out of reach. There's none without both parts and a target.
 - Verdicts aren't frozen. Recording or withdrawing a statement, or editing a region, changes them at once, even for a date that has passed.
 - No two teams or regions have the same name. Either can be renamed.
+
+## Other rules for carrying a price
+- "Edit the part" has a box for using its unit cost in the team's other assemblies too, which is clear each time the form opens. Saving with it ticked carries the saved cost, even if that wasn't edited.
+- The cost goes to the other assemblies of this assembly's team that have its currency and aren't locked, whatever the part cost there. It doesn't go to the person's other teams.
+- The part is found by its supplier and part number as they've just been saved, and is added to no assembly.
+- One that already has that cost isn't changed or counted, so an import or a deletion that someone has open there isn't stopped.
+- If there's too much to save at once, the form says so, and even the part that was edited isn't saved.
 
 ## Other rules for letters
 - A letter has a supplier, dates, a reference and 1 to 1,000 lines, and each line becomes an ordinary statement. One that was recorded singly, or before there were letters, belongs to none.
