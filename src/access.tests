@@ -1,4 +1,4 @@
-import calls { Edit, Seen }
+import calls { Edit, LateEdit, Seen }
 import extra/data_table { Query }
 import server/access_test { Customer }
 import server/scenarios { anonymous, Reply, TestClient }
@@ -14,6 +14,7 @@ import ./main { play }
 import ./part_lists { add_parts, listed_parts }
 import ./people { invited }
 import ./plant { Plant }
+import ./prices { carry_first }
 import ./regions { add_usmca, ListedRegion, Region }
 import ./state { Target }
 import ./statements { declaration }
@@ -154,6 +155,7 @@ fn edit_own_part(member: TestClient) {
   listed = listed_parts(member, id)[0]
   change = Edit.of(listed.details, plant.part("Z-9", "Fan", "Zenith", 1, 3))
   _ = member.send(Server.part_lists.update(id, listed.id, change))
+  expect carry_first(member, id, plant.part("Z-9", "Fan", "Zenith", 1, 4)) == 0
 }
 
 // An admin may put themselves on a team.
@@ -200,13 +202,16 @@ fn pry(outsiders: [TestClient], added: Reply) {
     expect outsider.send(Server.assemblies.delete(seen)) fails _
     expect outsider.send(Server.part_lists.add(id, bolt)) fails _
     expect outsider.send(Server.part_lists.merge(seen, [bolt])) fails _
+    expect outsider.send(Server.prices.carry(id, "1", LateEdit { was: bolt, now: bolt })) fails _
     expect outsider.send(Server.targets.set(id, Edit.of(none, some(Target {
       region_id: "north",
       percent: 1,
     })))) fails _
   }
 
-  add_parts(outsiders[0], add_assembly(outsiders[0], "Seat"), [bolt])
+  own_id = add_assembly(outsiders[0], "Seat")
+  add_parts(outsiders[0], own_id, [bolt])
+  expect carry_first(outsiders[0], own_id, PartDetails { ..bolt, unit_cost: 4 }) == 1
   try_analysts_work(outsiders)
 }
 
@@ -268,5 +273,6 @@ fn list_parts(member: TestClient, name: Str) {
   _ = member.send(
     Server.part_lists.update(id, listed[0].id, Edit.of(listed[0].details, listed[0].details))
   )
+  _ = carry_first(member, id, listed[0].details)
   member.send(Server.part_lists.remove(id, Seen.of(listed[2])))
 }

@@ -9,6 +9,7 @@ import ./letters
 import ./owed
 import ./part_lists
 import ./people
+import ./prices
 import ./regions
 import ./register
 import ./reports
@@ -34,6 +35,7 @@ pub fn add(edit router: backend.Router) {
   owed.add_routes(edit router)
   part_lists.add_routes(edit router)
   people.add_routes(edit router)
+  prices.add_routes(edit router)
   regions.add_routes(edit router)
   register.add_routes(edit router)
   reports.add_routes(edit router)
