@@ -1,11 +1,14 @@
 // The forms that add a part and change one.
-import calls
+import calls { Edit }
 import editing { Draft }
+import form_state
 import text_search
 import widgets/combobox { Combobox }
+import widgets/toasts
 import ../../share/money { Currency }
 import ../../share/parts { Part, PartDetails }
 import ../../src/part_lists
+import ../../src/prices
 import ../../src/reports { Summary }
 import ./forms { FormButtons, FormDialog }
 import ./layout { Field }
@@ -30,17 +33,39 @@ pub view NewPartDialog(summary: Summary, on.close) {
 
 pub view EditPartDialog(summary: Summary, part: Part, on.close) {
   var draft = Draft.of(part.details)
+  var is_carrying = false
+
+  fn carry(change: Edit<PartDetails>) {
+    count = await Server.prices.carry(summary.id, part.id, form_state.for_later(change))
+    toasts.show(if count == 0 {
+      "No other assembly was changed."
+    } else {
+      "Also changed in {count.with_noun("other assembly", "other assemblies")}."
+    })
+  }
 
   <FormDialog title="Edit the part" on.close={on.close()}>
     <form
       edits={edit @draft}
       key={part.id}
       on.submit={
-        await Server.part_lists.update(summary.id, part.id, form)
+        if @is_carrying {
+          await carry(form)
+        } else {
+          await Server.part_lists.update(summary.id, part.id, form)
+        }
+
         on.close()
       }
     >
       <PartFields part={edit @draft} currency={summary.details.currency}/>
+      <label>
+        <input type="checkbox" checked={edit @is_carrying}/>
+        "Use this unit cost in the team's other assemblies too"
+      </label>
+      <small class="muted">
+        "That leaves out any that aren't in {summary.details.currency.code}, or whose shipping date has passed."
+      </small>
       <FormButtons submit="Save" on.cancel={on.close()}/>
     </form>
   </FormDialog>

@@ -1,0 +1,238 @@
+// Carrying a price from the form that edits a part.
+import calls { Edit }
+import test_tabs { BrowserTab, css }
+import server/scenarios { kill, start, wait }
+import ../../share/parts { PartDetails }
+import ../account { signed_in }
+import ../assemblies { add_assembly, details, Details }
+import ../main { play }
+import ../part_lists { add_parts, listed_parts }
+import ../people { id_of }
+import ../plant { part }
+import ../prices { Body, bolt, carry_first, hinge_bolt, set_up }
+import ../reports
+import ../teams
+
+with scenarios, test_tabs
+
+const box = "Use this unit cost in the team's other assemblies too"
+const cost_field = "Unit cost (USD)"
+
+fn Body.open(self, id: Str) -> BrowserTab { @sam.open_tab("/assemblies/{id}") }
+
+fn begin_editing(tab: BrowserTab, number: Str) {
+  tab.click("Actions for {number}")
+  tab.click("Edit part")
+}
+
+// Edits a part with the box ticked. Each entry is a field's label, and what's typed there.
+fn carry(tab: BrowserTab, number: Str, entries: [(Str, Str)]) {
+  begin_editing(tab, number)
+  for (label, text) in entries { tab.type(label, text) }
+  tab.click(box)
+  tab.click("Save")
+}
+
+// The toasts, without their buttons.
+fn messages(tab: BrowserTab) -> List<Text> {
+  tab.texts(css("[data-kind]")).map(text => text.replace(" ×", ""))
+}
+
+// The verdict, the proven share and the total.
+fn figures(tab: BrowserTab) -> List<Text> {
+  tab.texts(css(".verdict-line h2"))
+    + tab.texts(css(".stats dt + dd"))[..1]
+    + tab.texts(css(".legend li:last-child b"))
+}
+
+test "a new price reaches two assemblies, and an open screen follows" {
+  play(() => {
+    body = set_up()
+    (door, hood) = (body.open(body.door), body.open(body.hood))
+    expect figures(hood) == ["Passes", "75.00%", "$200.00"]
+    carry(door, "B-1", [(cost_field, "30")])
+    expect messages(door) == ["Also changed in 2 other assemblies."]
+    expect figures(door) == ["Not yet proven", "14.28%", "$105.00"]
+    wait(2s)
+    expect figures(hood) == ["Not yet proven", "71.42%", "$210.00"]
+    expect hood.texts(css(".steps .what b")) == ["b-1 Hinge bolt"]
+    expect hood.texts(css(".parts tbody tr"))[1]
+      == "b-1 Hinge bolt BOLT Missing 2 $30.00 $60.00 28.57%"
+    expect body.parts(body.trunk) == [bolt(30), part("B-1", "", "Acme", 1, 25)]
+    begin_editing(door, "B-1")
+    expect not door.is_checked(box)
+  })
+}
+
+test "with the box clear, only this assembly changes, and there's no message" {
+  is_cleared_again = each(false, true)
+  play(() => {
+    body = set_up()
+    (before, door) = (body.reports(), body.open(body.door))
+    begin_editing(door, "B-1")
+    door.type(cost_field, "30")
+    if is_cleared_again {
+      for _ in 0..2 { door.click(box) }
+    }
+
+    door.click("Save")
+    expect door.is_visible("Total $105.00") and messages(door).is_empty()
+    expect body.reports()[1..] == before[1..] and before[1].summary.verdict is :passes
+  })
+}
+
+test "a cost that wasn't edited is carried, and the second time changes nothing" {
+  play(() => {
+    body = set_up()
+    door = body.open(body.door)
+    carry(door, "B-1", [])
+    expect messages(door) == ["Also changed in 1 other assembly."]
+    expect body.parts(body.trunk)[0] == bolt(25)
+    wait(10s)
+    carry(door, "B-1", [])
+    expect messages(door) == ["No other assembly was changed."]
+  })
+}
+
+test "a price doesn't reach another currency, or the person's other team" {
+  play(() => {
+    (body, admin) = (set_up(), signed_in("admin"))
+    was = details("Trunk", "2027-10-01")
+    _ = body.sam.send(Server.assemblies.update(body.trunk, Edit.of(was, Details {
+      ..was,
+      currency: :eur,
+    })))
+
+    seats = admin.send(Server.teams.add("Seats"))
+    admin.send(Server.teams.add_member(seats, id_of(admin, "sam")))
+    seat = body.sam.send(Server.assemblies.add(seats, details("Seat")))
+    add_parts(body.sam, seat, [bolt(25)])
+    (before, door) = ([body.report(body.trunk), body.report(seat)], body.open(body.door))
+    carry(door, "B-1", [(cost_field, "30")])
+    expect messages(door) == ["Also changed in 1 other assembly."]
+    expect body.parts(body.hood)[0] == hinge_bolt(30)
+    expect [body.report(body.trunk), body.report(seat)] == before
+  })
+}
+
+test "the part is found by its supplier and number as they've just been saved" {
+  play(() => {
+    body = set_up()
+    door = body.open(body.door)
+    carry(door, "A-3", [("Part number", "B-1"), ("Quantity per assembly", "3"), (cost_field, "12")])
+    expect door.is_visible("Total $126.00")
+    expect messages(door) == ["Also changed in 1 other assembly."]
+    expect body.parts(body.trunk) == [bolt(28), part("B-1", "", "Acme", 1, 12)]
+    expect body.report(body.hood).summary.verdict is :passes
+  })
+}
+
+test "a hundredth of a cent is carried, and the part is added nowhere" {
+  play(() => {
+    body = set_up()
+    door = body.open(body.door)
+    carry(door, "O-1", [(cost_field, "14.9999")])
+    expect messages(door) == ["Also changed in 1 other assembly."]
+    expect figures(body.open(body.hood)) == ["Not yet proven", "74.99%", "$199.9990"]
+    expect body.parts(body.trunk) == [bolt(28), part("B-1", "", "Acme", 1, 25)]
+  })
+}
+
+test "a save that's refused changes no assembly, and can be corrected" {
+  play(() => {
+    body = set_up()
+    (before, door) = (body.reports(), body.open(body.door))
+    carry(door, "B-1", [(cost_field, "0")])
+    expect door.is_visible("Enter a cost above 0 and up to 10,000,000.")
+    expect body.reports() == before
+    door.click("Cancel")
+    carry(door, "A-1", [("Part number", "B-1"), ("Supplied by", "Bolt"), (cost_field, "30")])
+    expect door.has_text(css("dialog"), "B-1 from Bolt would be listed twice.")
+    expect body.reports() == before and messages(door).is_empty()
+    door.type("Supplied by", "Acme")
+    door.click("Save")
+    expect messages(door) == ["Also changed in 1 other assembly."]
+    expect body.parts(body.trunk) == [bolt(28), part("B-1", "", "Acme", 1, 30)]
+  })
+}
+
+test "a price reaches all of a team's 200 assemblies, and is there after a restart" {
+  set_time_limit(5m)
+  play(() => {
+    body = set_up()
+    rows = [bolt(25)] + List.filled_by(99, i => part("P-{i}", "", "Acme", 1, 1))
+    for i in 0..197 {
+      add_parts(body.sam, add_assembly(body.sam, "Panel {i}"), rows)
+    }
+
+    door = body.open(body.door)
+    carry(door, "B-1", [(cost_field, "30")])
+    expect messages(door) == ["Also changed in 199 other assemblies."]
+    door.close()
+    kill()
+    start([])
+    ids = body.sam.send(Server.reports.all()).map(summary => summary.id)
+    expect ids.size == 200 and ids.all(id => body.parts(id)[0].unit_cost == 30)
+  })
+}
+
+test "the count is right though the reply is lost" {
+  play(() => {
+    body = set_up()
+    door = body.open(body.door)
+    begin_editing(door, "B-1")
+    door.type(cost_field, "30")
+    door.click(box)
+    door.set_network(:lost_reply(1))
+    door.click("Save")
+    expect test_tabs.becomes_true(45s, () => not messages(door).is_empty())
+    expect messages(door) == ["Also changed in 2 other assemblies."]
+  })
+}
+
+test "a price that arrives after someone else's isn't carried until the person keeps it" {
+  play(() => {
+    body = set_up()
+    door = body.open(body.door)
+    begin_editing(door, "B-1")
+    door.type(cost_field, "30")
+    door.click(box)
+    door.set_network(:late_request(5s))
+    door.click("Save")
+    expect carry_first(body.sam, body.hood, hinge_bolt(26)) == 2
+    door.set_network(:ok)
+    wait(8s)
+    expect door.has_text(css("dialog"), "this has changed since you saw it")
+    door.click("Save")
+    expect body.reports().all(report => report.parts[0].part.details.unit_cost == 26)
+    door.click("Keep mine")
+    door.click("Save")
+    expect messages(door) == ["Also changed in 2 other assemblies."]
+    expect body.reports().all(report => report.parts[0].part.details.unit_cost == 30)
+  })
+}
+
+test "the box is clear however the form was left, and a new part has none" {
+  way = each("cancel", "escape", "reload")
+  play(() => {
+    body = set_up()
+    door = body.open(body.door)
+    begin_editing(door, "B-1")
+    door.type(cost_field, "30")
+    door.click(box)
+    expect door.is_visible(
+      "That leaves out any that aren't in USD, or whose shipping date has passed."
+    )
+    match way {
+      "cancel" => door.click("Cancel")
+      "escape" => door.press("escape")
+      else => door.reload()
+    }
+
+    begin_editing(door, "B-1")
+    expect not door.is_checked(box)
+    door.click("Cancel")
+    door.click("New part")
+    expect not door.is_visible(box)
+  })
+}
