@@ -11,6 +11,17 @@ Open http://127.0.0.1:8081 and sign in. Invite an analyst and a team member unde
 
 `stet prove` checks the proofs, and `stet test --scripts` runs the tests. Those need Node 22.15 or later, Chromium and Python 3.
 
+## Carrying a price
+In "Edit the part", tick "Use this unit cost in the team's other assemblies too". Saving then also gives that cost to the same supplier's part in the other assemblies of this assembly's team, and says how many changed. It leaves out those in another currency, and those whose parts are locked because their shipping date has passed. Either all of it is saved or none is.
+
+**The other assemblies that change can have up to 40 MB of text between them.** That counts the description, supplier and part number of all their parts in UTF-8, and the last two again in the form in which they're matched. Past it the form says that there's too much to save at once, and saves nothing. Editing some of them by hand first gets round that, since one that has the cost already doesn't count. A team with 200 full assemblies is within the limit if its text is all ASCII, however long. Other saves wait while a price is carried, and test/widest_price.py tries these sizes.
+
+| Other assemblies, each with 500 parts | Carrying a price |
+|-|-|
+| 199, with the longest ASCII text | 0.6 s |
+| 80, with exactly 40 MB | 1.3 s |
+| 35, with the most awkward names, which is all that fit | 5 s |
+
 ## Pasting a letter
 A letter's lines go under the headings Part number and Country. A line's country may be any of these, whatever its case and accents:
 - its name in the app, as share/countries.txt lists them

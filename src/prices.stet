@@ -10,6 +10,10 @@ import ./access
 import ./part_lists
 import ./state { Assembly, State }
 
+// Each assembly that changes is saved whole, and has its keys made again, while other writers wait.
+// This keeps that within the store's 64 MiB for a change, and to a few seconds.
+const max_megabytes = 40
+
 data Price { source: SourceKey, currency: Currency, unit_cost: UnitCost }
 
 // Saves a part as `part_lists.update` does, gives its unit cost to the team's other assemblies, and
@@ -39,15 +43,31 @@ export mutation carry(
   due.size
 }
 
-// The team's other assemblies that the price would change.
+// The team's other assemblies that the price would change. It fails if they're too much to save.
 fn due_ids(db: State, tx: Tx, team_id: Str, id: Str, price: Price) -> List<Text> {
-  var due = List<Text>()
+  var due = List<Text>(), bytes = 0
   for other_id in access.owned_by(db, team_id) {
     other = access.assembly_to_change(db, tx, other_id)
-    if other_id != id and is_due(other.saved, price, time.date(tx.now)) { due.push(other_id) }
+    if other_id != id and is_due(other.saved, price, time.date(tx.now)) {
+      due.push(other_id)
+      bytes += text_bytes(other.saved)
+    }
+  }
+
+  if bytes > max_megabytes * 1_000_000 {
+    fail calls.invalid(
+      "That's too much to save at once, so nothing was saved. The other assemblies that would change have over {max_megabytes} MB of text. Clear the box to save just this one, or edit some of the others first."
+    )
   }
 
   due
+}
+
+// The keys count too, since the names that are slowest to make keys of have the longest ones.
+fn text_bytes(assembly: Assembly) -> Int {
+  assembly.parts.sum(
+    part => part.details.number.size + part.details.supplier.size + part.details.description.size
+  ) + assembly.sources.sum(source => source.0.size + source.1.size)
 }
 
 fn is_due(assembly: Assembly, price: Price, today: Date) -> Bool {

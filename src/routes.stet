@@ -35,7 +35,6 @@ pub fn add(edit router: backend.Router) {
   owed.add_routes(edit router)
   part_lists.add_routes(edit router)
   people.add_routes(edit router)
-  prices.add_routes(edit router)
   regions.add_routes(edit router)
   register.add_routes(edit router)
   reports.add_routes(edit router)
@@ -43,6 +42,9 @@ pub fn add(edit router: backend.Router) {
   statements.add_routes(edit router)
   targets.add_routes(edit router)
   teams.add_routes(edit router)
+
+  // The largest takes about 6 s, which a slower machine could stretch past the usual 10.
+  router.with(http.Options { cpu: 30s }, group => prices.add_routes(edit group))
   backend.add_sign_out(edit router, database)
   router.background(() => account_mail.send_codes(database))
   router.background(() => account_mail.send_links(database))

@@ -37,11 +37,13 @@ pub view EditPartDialog(summary: Summary, part: Part, on.close) {
 
   fn carry(change: Edit<PartDetails>) {
     count = await Server.prices.carry(summary.id, part.id, form_state.for_later(change))
-    toasts.show(if count == 0 {
-      "No other assembly was changed."
-    } else {
-      "Also changed in {count.with_noun("other assembly", "other assemblies")}."
-    })
+    toasts.show(
+      if count == 0 {
+        "No other assembly was changed."
+      } else {
+        "Also changed in {count.with_noun("other assembly", "other assemblies")}."
+      }
+    )
   }
 
   <FormDialog title="Edit the part" on.close={on.close()}>

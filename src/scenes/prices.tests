@@ -176,6 +176,31 @@ test "a price reaches all of a team's 200 assemblies, and is there after a resta
   })
 }
 
+test "the form says when there's too much to save, and can then save just its own part" {
+  set_time_limit(5m)
+  play(() => {
+    (body, wide) = (set_up(), "\u{1f697}")
+    rows = [bolt(25)]
+      + List.filled_by(499, i => part("{i}{wide.repeat(37)}", wide.repeat(120), "Acme", 1, 1))
+
+    // Each has 0.39 MB. The supplier is short, since a scene's CPU limit is far below a real
+    // server's, and the form's suggestions read every one.
+    for i in 0..102 {
+      add_parts(body.sam, add_assembly(body.sam, "Panel {i}"), rows)
+    }
+
+    (before, door) = (body.sam.send(Server.reports.all()), body.open(body.door))
+    carry(door, "B-1", [(cost_field, "30")])
+    expect door.is_visible(
+      "That's too much to save at once, so nothing was saved. The other assemblies that would change have over 40 MB of text. Clear the box to save just this one, or edit some of the others first."
+    )
+    expect body.sam.send(Server.reports.all()) == before
+    door.click(box)
+    door.click("Save")
+    expect door.is_visible("Total $105.00") and body.parts(body.hood)[0] == hinge_bolt(25)
+  })
+}
+
 test "the count is right though the reply is lost" {
   play(() => {
     body = set_up()
