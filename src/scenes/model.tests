@@ -1,11 +1,12 @@
 // Runs generated calls on the server and on a plain model of NOTES.md, and compares what each team
 // and the analyst are sent. This covers what the proofs don't: that a valid call is accepted and
 // saves what was sent, how names are matched, the worklist and the list of letters.
-import calls { Edit, Seen }
+import calls { Edit, LateEdit, Seen }
 import time { Date }
 import extra/data_table { Query }
 import server/scenarios { kill, start, TestClient, wait }
 import ../../share/content { Percent, Split, Verdict }
+import ../../share/parts { PartDetails }
 import ../assemblies { add_assembly, details }
 import ../evidence { day, Heading }
 import ../letter_list
@@ -15,18 +16,25 @@ import ../owed
 import ../part_lists { add_parts, listed_parts }
 import ../people { invited }
 import ../plant
+import ../prices
 import ../regions { Region }
 import ../register
 import ../reports { Report }
-import ../state { Target }
+import ../state { Details, Target }
 import ../statements { declaration }
 import ../targets
 import ../teams { on_new_team }
 import ../../share/money
 
-type Team = seating | chassis
 type Small = Int where 1 <= it <= 4
 type Day = Int where 1 <= it <= 5  // in March
+
+// The assemblies.
+table Slot | team: Str {
+  seat     | "Seating"
+  axle     | "Chassis"
+  bench    | "Seating"
+}
 
 // Each shares its supplier or its number with another.
 table Item | supplier: Str | number: Str {
@@ -44,11 +52,13 @@ table Origin | code: Str {
 type Zone = home | north
 
 type Action =
-  | list(Team, Item, quantity: Small, unit_cost: Small, is_import: Bool)
-  | remove(Team, Item)
-  | ship(Team, Day)
-  | aim(Team, Zone, quarters: Small)
-  | start_over(Team)
+  | list(Slot, Item, quantity: Small, unit_cost: Small, is_import: Bool)
+  | carry(Slot, Item, quantity: Small, unit_cost: Small)
+  | remove(Slot, Item)
+  | switch_currency(Slot)
+  | ship(Slot, Day)
+  | aim(Slot, Zone, quarters: Small)
+  | start_over(Slot)
   | record(Item, Origin, Day, Day)
   | withdraw(Small)
   | send_letter(first: (Item, Origin), second: (Item, Origin)?, Day, Day)
@@ -64,6 +74,8 @@ data Paper { id: Text, item: Item, origin: Origin, first: Int, last: Int, letter
 data Plan {
   id: Text,
   costs: List<(Item, Int)> = [],  // in dollars
+  quantities: Map<Item, Int> = Map(),
+  is_in_euros: Bool = false,
   ships_on: Int = 3,
   goal: (Zone, Int)? = none,
 }
@@ -76,7 +88,28 @@ data Model {
   today: Int = 1,
 }
 
-fn Model.is_locked(self, team: Team) -> Bool { @plans[Int(team)].ships_on < @today }
+fn Model.is_locked(self, slot: Slot) -> Bool { @plans[Int(slot)].ships_on < @today }
+
+// Gives a part's unit cost to the team's other assemblies, and counts those that change.
+fn Model.carry(edit self, from: Slot, item: Item, unit_cost: Int) -> Int {
+  before = copy @plans
+  for slot in Slot.all {
+    if slot == from or slot.team != from.team or @is_locked(slot) { continue }
+    edit plan = @plans[Int(slot)]
+    if plan.is_in_euros != before[Int(from)].is_in_euros { continue }
+    at = plan.costs.find_where(it => it.0 == item) else continue
+    plan.costs[at].1 = unit_cost * (plan.quantities.get(item) else panic("it's listed"))
+  }
+
+  Slot.all.count(slot => @plans[Int(slot)] != before[Int(slot)])
+}
+
+fn Plan.details(self, slot: Slot) -> Details {
+  Details {
+    ..details(slot.name, march(@ships_on)),
+    currency: if @is_in_euros { :eur } else { :usd },
+  }
+}
 
 fn Model.plans_by_urgency(self) -> List<Plan> {
   coming = @plans.filter(plan => plan.ships_on >= @today).sorted_by(it => (it.ships_on, it.id[..]))
@@ -165,20 +198,20 @@ fn march(date: Int) -> Text { "2027-03-{date.zero_pad(2)}" }
 
 // ## Acting on both
 
-// `members` is by Team, and `region_ids` by Zone.
+// `members` is by Slot, and `region_ids` by Zone.
 data Office { ana: TestClient, members: List<TestClient>, region_ids: List<Text> }
 
-fn Office.report(self, model: Model, team: Team) -> Report {
-  @members[Int(team)].send(Server.reports.one(model.plans[Int(team)].id))
+fn Office.report(self, model: Model, slot: Slot) -> Report {
+  @members[Int(slot)].send(Server.reports.one(model.plans[Int(slot)].id))
 }
 
 // Each action's call comes before its change to the model, so a refusal leaves that as it was.
 fn Office.attempt(self, edit model: Model, action: Action) {
   is_refused = match action {
-    :list(team, _, _, _, _) => model.is_locked(team)
-    :remove(team, item) =>
-      model.is_locked(team) and model.plans[Int(team)].costs.any(it => it.0 == item)
-    :ship(team, date) => date < model.today and date != model.plans[Int(team)].ships_on
+    :list(slot, _, _, _, _) => model.is_locked(slot)
+    :carry(slot, item, _, _) | :remove(slot, item) =>
+      model.is_locked(slot) and model.plans[Int(slot)].costs.any(it => it.0 == item)
+    :ship(slot, date) => date < model.today and date != model.plans[Int(slot)].ships_on
     else => false
   }
 
@@ -189,18 +222,16 @@ fn Office.attempt(self, edit model: Model, action: Action) {
   }
 }
 
+fn row_of(item: Item, quantity: Small, unit_cost: Small) -> PartDetails {
+  plant.part(item.number, "", item.supplier, quantity, money.Amount.units(unit_cost * 10_000))
+}
+
 fn Office.act(self, edit model: Model, action: Action) {
   match action {
-    :list(team, item, quantity, unit_cost, is_import) => {
-      member = @members[Int(team)]
-      edit plan = model.plans[Int(team)]
-      row = plant.part(
-        item.number,
-        "",
-        item.supplier,
-        quantity,
-        money.Amount.units(unit_cost * 10_000),
-      )
+    :list(slot, item, quantity, unit_cost, is_import) => {
+      member = @members[Int(slot)]
+      edit plan = model.plans[Int(slot)]
+      row = row_of(item, quantity, unit_cost)
       found = plan.costs.find_where(it => it.0 == item)
       if is_import {
         add_parts(member, plan.id, [row])
@@ -213,32 +244,54 @@ fn Office.act(self, edit model: Model, action: Action) {
 
       cost: Int = quantity * unit_cost
       if found is some(at) { plan.costs[at].1 = cost } else { plan.costs.push((item, cost)) }
+      plan.quantities[item] = quantity
     }
-    :remove(team, item) => {
-      member = @members[Int(team)]
-      edit plan = model.plans[Int(team)]
+    :carry(slot, item, quantity, unit_cost) => {
+      member = @members[Int(slot)]
+      edit plan = model.plans[Int(slot)]
+      at = plan.costs.find_where(it => it.0 == item) else return
+      was = listed_parts(member, plan.id)[at]
+      change = LateEdit { was: was.details, now: row_of(item, quantity, unit_cost) }
+      count = member.send(Server.prices.carry(plan.id, was.id, change))
+      plan.costs[at].1 = quantity * unit_cost
+      plan.quantities[item] = quantity
+      expected = model.carry(slot, item, unit_cost)
+      expect count == expected
+    }
+    :switch_currency(slot) => {
+      edit plan = model.plans[Int(slot)]
+      was = plan.details(slot)
+      plan.is_in_euros = not plan.is_in_euros
+      _ = @members[Int(slot)].send(
+        Server.assemblies.update(plan.id, Edit.of(was, plan.details(slot)))
+      )
+    }
+    :remove(slot, item) => {
+      member = @members[Int(slot)]
+      edit plan = model.plans[Int(slot)]
       at = plan.costs.find_where(it => it.0 == item) else return
       member.send(Server.part_lists.remove(plan.id, Seen.of(listed_parts(member, plan.id)[at])))
       plan.costs.remove(at)
     }
-    :ship(team, date) => {
-      edit plan = model.plans[Int(team)]
-      change = Edit.of(details(team.name, march(plan.ships_on)), details(team.name, march(date)))
-      _ = @members[Int(team)].send(Server.assemblies.update(plan.id, change))
+    :ship(slot, date) => {
+      edit plan = model.plans[Int(slot)]
+      was = plan.details(slot)
+      change = Edit.of(was, Details { ..was, ships_on: day(march(date)) })
+      _ = @members[Int(slot)].send(Server.assemblies.update(plan.id, change))
       plan.ships_on = date
     }
-    :aim(team, zone, quarters) => {
-      was = @report(model, team).summary
+    :aim(slot, zone, quarters) => {
+      was = @report(model, slot).summary
       target = Target { region_id: @region_ids[Int(zone)], percent: Percent.units(quarters * 2500) }
       _ = @ana.send(Server.targets.set(was.id, Edit.of(was.goal?.target, some(target))))
-      model.plans[Int(team)].goal = (zone, quarters)
+      model.plans[Int(slot)].goal = (zone, quarters)
     }
-    :start_over(team) => {
-      member = @members[Int(team)]
-      member.send(Server.assemblies.delete(Seen.of(@report(model, team).version)))
+    :start_over(slot) => {
+      member = @members[Int(slot)]
+      member.send(Server.assemblies.delete(Seen.of(@report(model, slot).version)))
       ships_on = max(3, model.today)
-      model.plans[Int(team)] = Plan {
-        id: add_assembly(member, team.name, march(ships_on)),
+      model.plans[Int(slot)] = Plan {
+        id: add_assembly(member, slot.name, march(ships_on)),
         ships_on,
       }
     }
@@ -322,9 +375,10 @@ fn Office.check_letters(self, model: Model) {
     == model.letter_ids.reversed().map(id => (id, model.lines_left(id), model.lines_left(id) == 0))
 }
 
-fn Office.check_reports(self, model: Model, team: Team) {
-  (plan, report) = (model.plans[Int(team)], @report(model, team))
-  expect @members[Int(team)].send(Server.reports.all()) == [report.summary]
+fn Office.check_reports(self, model: Model, slot: Slot) {
+  (plan, report) = (model.plans[Int(slot)], @report(model, slot))
+  own = Slot.all.filter(it => it.team == slot.team).map(it => @report(model, it).summary)
+  expect @members[Int(slot)].send(Server.reports.all()) == own.sorted_by(it => it.id[..])
   expect report.summary.split == Split {
     local: model.proven(plan, plan.ships_on) * 10_000,
     owed: model.owed(plan).sum(it => it.1) * 10_000,
@@ -371,13 +425,17 @@ fn Office.check_worklist(self, model: Model, scope: owed.Scope) {
 
 // The opening calls give each run something to judge from its start.
 const opening: List<Action> = [
-  :list(:seating, :bolt, 2, 2, true),
-  :list(:seating, :nut, 1, 2, false),
-  :list(:seating, :fan, 2, 1, false),
-  :list(:chassis, :nut, 3, 1, false),
-  :list(:chassis, :bolt, 1, 1, true),
-  :aim(:seating, :north, 2),
-  :aim(:chassis, :home, 3),
+  :list(:seat, :bolt, 2, 2, true),
+  :list(:seat, :nut, 1, 2, false),
+  :list(:seat, :fan, 2, 1, false),
+  :list(:axle, :nut, 3, 1, false),
+  :list(:axle, :bolt, 1, 1, true),
+  :list(:bench, :bolt, 3, 1, true),
+  :list(:bench, :fan, 1, 4, true),
+  :list(:bench, :nut, 2, 3, true),
+  :aim(:seat, :north, 2),
+  :aim(:bench, :north, 1),
+  :aim(:axle, :home, 3),
   :record(:bolt, :mexico, 2, 3),
   :send_letter((:bolt, :us), some((:nut, :us)), 4, 4),
 ]
@@ -390,22 +448,23 @@ test "the server agrees with a plain model" (actions: [Action; 20]) with scenari
       Region { name: "Home", countries: ["US"] },
       Region { name: "North", countries: ["MX", "US"] },
     ]
+    (sam, cy) = (on_new_team("sam", "Seating"), on_new_team("cy", "Chassis"))
     office = Office {
-      members: [on_new_team("sam", "Seating"), on_new_team("cy", "Chassis")],
+      members: [copy sam, cy, sam],
       region_ids: zones.map(region => ana.send(Server.regions.add(region))),
       ana,
     }
 
     var model = Model {
-      plans: Team.all.map(team => Plan {
-        id: add_assembly(office.members[Int(team)], team.name, march(3)),
+      plans: Slot.all.map(slot => Plan {
+        id: add_assembly(office.members[Int(slot)], slot.name, march(3)),
       }),
     }
 
     for action in opening { office.act(edit model, action) }
     for action in actions {
       office.attempt(edit model, action)
-      for team in Team.all { office.check_reports(model, team) }
+      for slot in Slot.all { office.check_reports(model, slot) }
       for scope in owed.Scope.all { office.check_worklist(model, scope) }
       office.check_letters(model)
     }
