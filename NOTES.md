@@ -87,6 +87,7 @@ Anyone who is put on a team can also do what its members can.
 - The cost goes to the other assemblies of this assembly's team that have its currency and aren't locked, whatever the part cost there. It doesn't go to the person's other teams.
 - The part is found by its supplier and part number as they've just been saved, and is added to no assembly.
 - One that already has that cost isn't changed or counted, so an import or a deletion that someone has open there isn't stopped.
+- If someone else changes the part just as a price is being carried, nothing is saved, and the next press of Save asks what to keep.
 - If there's too much to save at once, the form says so, and even the part that was edited isn't saved.
 
 ## Other rules for letters

@@ -1,6 +1,6 @@
 # Declarations Still Owed
 
-A carmaker's portal for local content. Product teams list an assembly's parts and costs, or import them from a spreadsheet. Origin analysts set its target and record suppliers' statements of origin, singly or a whole letter at once. Each team sees its proven share, its best possible share, a verdict for its shipping date, and the fewest missing statements, and the fewest suppliers, that could settle it. Each of those lists starts with its first 10 rows. Analysts get a worklist of what each supplier still owes, and a list of letters to renew or withdraw.
+A carmaker's portal for local content. Product teams list an assembly's parts and costs, or import them from a spreadsheet, and can carry a part's new price to their other assemblies. Origin analysts set its target and record suppliers' statements of origin, singly or a whole letter at once. Each team sees its proven share, its best possible share, a verdict for its shipping date, and the fewest missing statements, and the fewest suppliers, that could settle it. Each of those lists starts with its first 10 rows. Analysts get a worklist of what each supplier still owes, and a list of letters to renew or withdraw.
 
 [NOTES.md](NOTES.md) has the open questions, the rules, and who may do what.
 
@@ -97,6 +97,12 @@ These stop at the values. That the page passes the right ones to these functions
 - No assembly is added that would leave its team with more than 200.
 - No shipping date is set in the past. One that has since gone by can stay, but no change is then saved to that assembly's parts. Deleting the assembly is still allowed.
 
+**Carrying a price**
+- When it's accepted, each of the team's other assemblies that has the same currency, isn't locked and lists the part at another cost has that part at the new cost. Nothing else in it changes but its revision, which is how an open page knows that it's behind. Every other assembly but the edited one is just as it was, and none is added or removed.
+- The count that's returned is exactly the team's other assemblies whose parts changed.
+- When it's refused, no saved data changes. That a crash saves all or none of it rests on the store.
+- That a valid save is accepted, what it saves in the edited assembly, where the limit falls, which spellings name the same part, and that the form sends it only when the box is ticked and shows that count are only tested.
+
 **Letters**
 - When a letter is accepted, every line that was sent is on file with its part number and country. That a refusal saves nothing rests on the store.
 - When a pasted sheet is read, each row becomes a line with its part number. A row with anything visible in its Country cell gets the country that's listed for that spelling, or the letter is refused. Only one with nothing there takes the whole letter's. A row that's found to mix tabs with another separator refuses the letter. Finding the rows, their cells and those tabs, which spellings are listed for which country, and that the form sends those lines are only tested.
@@ -120,6 +126,7 @@ Everything else. That includes that a valid change is accepted and saves what wa
 
 ## Reading the code
 - The arithmetic is in share/content.stet, share/fewest.stet, share/trial.stet and share/suppliers.stet. src/evidence.stet says when a statement counts, and src/assessment.stet puts those together. site/src/folding.stet cuts the two lists short.
+- src/prices.stet carries a price, and src/price_claims.stet proves what that does.
 - src/owed.stet builds the worklist, and src/paging.stet divides it into pages.
 - src/letters.stet records and withdraws letters, through src/statements.stet, and site/src/letter_sheet.stet reads their lines, with the spellings in site/src/country_spellings.txt. site/src/forms.stet searches the countries by those too.
 - site/src/sheet_rows.stet finds the cells of a letter or an import, before Stet's CSV reader reads them.

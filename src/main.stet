@@ -14,6 +14,7 @@ import server/private_rows
 import server/saved_state
 import ./access
 import ./people
+import ./price_claims
 import ./privacy
 import ./routes
 import ./state { database }

@@ -72,13 +72,23 @@ export mutation update(
   change: Edit<PartDetails>,
 ) -> PartDetails {
   opened = open_unlocked(db, tx, id)
-  var listed: List<Part> = copy opened.saved.parts
+  (details, listed) = edited(opened.saved.parts, part_id, change)
+  opened.save(edit db, opened.saved.details, listed)
+  details
+}
+
+// The part as it's to be saved, and the whole list with it.
+pub fn edited(was: [Part], part_id: Str, change: Edit<PartDetails>) -> (PartDetails, Parts) {
+  claim if succeeds {
+    every part in result.1 { is_named_or_kept(part, was) }
+  }
+
+  var listed: List<Part> = copy was
   at = position(listed, part_id)
   details = change.over(listed[at].details)
   blanks.check_part(details)
   listed[at].details = details
-  save(edit db, opened, listed)
-  details
+  (details, checked(listed))
 }
 
 export mutation remove(edit db: State, edit tx: Tx, id: Text, seen: Seen<Part>) {
@@ -95,7 +105,7 @@ export mutation merge(edit db: State, edit tx: Tx, seen: Seen<Version>, rows: Li
   save(edit db, opened, merged(opened.saved.parts, rows, edit tx))
 }
 
-fn open_unlocked(db: State, tx: Tx, id: Str) -> Opened {
+pub fn open_unlocked(db: State, tx: Tx, id: Str) -> Opened {
   claim if succeeds { not (result.saved.details.ships_on < time.date(tx.now)) }
 
   opened = access.assembly_to_change(db, tx, id)
@@ -106,7 +116,7 @@ fn open_unlocked(db: State, tx: Tx, id: Str) -> Opened {
   opened
 }
 
-spec fn is_named_or_kept(part: Part, listed: [Part]) -> Bool {
+pub spec fn is_named_or_kept(part: Part, listed: [Part]) -> Bool {
   (can_be_seen(part.details.supplier) and can_be_seen(part.details.number)) or listed.has(part)
 }
 

@@ -1,7 +1,7 @@
 // Proves that no reply gives away anything about other teams' assemblies: whether one exists, or
 // its name, date, parts, costs or target. Nor does any show a letter. Nothing calls this code. Add
 // a function for each new export that takes the State.
-import calls { Edit, Seen }
+import calls { Edit, LateEdit, Seen }
 import extra/data_table { Query }
 import server/backend { Now, Staff, Tx, User }
 import ../share/letter_lines { LetterLine }
@@ -16,6 +16,7 @@ import ./letter_list
 import ./letters
 import ./owed { Scope }
 import ./part_lists
+import ./prices { Price }
 import ./regions { ListedRegion }
 import ./register
 import ./reports
@@ -394,6 +395,60 @@ pub fn update_part_keeps_secrets(
   claim result and worlds.differ_in_secrets()
 
   worlds.agree((db, tx) => part_lists.update(edit db, edit tx, id, part_id, change))
+}
+
+// A price reaches the same assemblies in both worlds, and so meets the limit in both or neither.
+fn same_reach(one: State, other: State, tx: Tx, team_id: Str, id: Str, price: Price) fails nothing {
+  proved require differ_in_secrets(one, other, tx.user_id, tx.role)
+  proved require one.places.row((team_id, tx.user_id)) is not none
+  spec due = prices.due_ids(one, tx, team_id, id, price)
+  claim identical(due, prices.due_ids(other, tx, team_id, id, price))
+  claim prices.total_bytes(one, tx, due) == prices.total_bytes(other, tx, due)
+
+  first = prices.due_ids(one, tx, team_id, id, price) catch _ { never }
+  second = prices.due_ids(other, tx, team_id, id, price) catch _ { never }
+  proof same_members_sorted(first, second, (a, b) => a < b)
+}
+
+// So it leaves them differing only in secrets. `about` has the next proof find this by itself.
+proof fn saved_alike(
+  one: State,
+  other: State,
+  one_after: State,
+  other_after: State,
+  user_id: Str,
+  rank: Int,
+  id: Text,
+  listed: [Part],
+  due: [Text],
+  price: Price,
+) {
+  about differ_in_secrets(one, other, user_id, rank),
+    prices.are_saved(one, one_after, id, listed, due, price),
+    prices.are_saved(other, other_after, id, listed, due, price)
+
+  require differ_in_secrets(one, other, user_id, rank)
+  require prices.are_saved(one, one_after, id, listed, due, price)
+  require prices.are_saved(other, other_after, id, listed, due, price)
+
+  claim differ_in_secrets(one_after, other_after, user_id, rank)
+}
+
+pub fn carry_price_keeps_secrets(
+  edit worlds: Worlds,
+  id: Text,
+  part_id: Text,
+  change: LateEdit<PartDetails>,
+) -> ProofOnly<Bool> fails nothing {
+  proved require worlds.differ_in_secrets()
+  claim result and worlds.differ_in_secrets()
+
+  if outcome(() => access.assembly_to_change(worlds.one, worlds.one_tx, id)) is :replied(opened) {
+    price = Price(change.now, opened.saved.details.currency)
+    same_reach(worlds.one, worlds.other, worlds.one_tx, opened.team_id, id, price)
+  }
+
+  worlds.agree((db, tx) => prices.carry(edit db, edit tx, id, part_id, change))
 }
 
 pub fn remove_part_keeps_secrets(edit worlds: Worlds, id: Text, seen: Seen<Part>) -> ProofOnly<Bool>

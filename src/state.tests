@@ -3,6 +3,7 @@
 import calls
 import ./assemblies
 import ./part_lists
+import ./prices
 import ./statements
 
 const by_acme = evidence.statement("US", "2027-01-01", "2027-12-31")
@@ -375,4 +376,17 @@ test "names that were saved blank still open, stop no other change, and can be c
 
   saved_state.run_rules(before, db, edit tx)
   expect tx.broken_rule is none
+}
+
+test "a part that was saved blank doesn't stop a price from reaching its assembly" {
+  var db = sample_state(), tx = saved_state.fake_tx("sam", Moment.epoch(), Role.member.rank())
+  db.assemblies.put("seat", seat_from("\u{200b}"))
+  db.assemblies.put("bench", seat_from("Acme"))
+  was = parts.PartDetails { number: "A-1", supplier: "Acme", unit_cost: 1 }
+  part_lists.add(edit db, edit tx, "seat", was)
+  before = copy db
+  change = calls.LateEdit { was, now: parts.PartDetails { ..was, unit_cost: 2 } }
+  count = prices.carry(edit db, edit tx, "bench", "1", change)
+  saved_state.run_rules(before, db, edit tx)
+  expect count == 1 and tx.broken_rule is none
 }
