@@ -408,6 +408,11 @@ fn same_reach(one: State, other: State, tx: Tx, team_id: Str, id: Str, price: Pr
   first = prices.due_ids(one, tx, team_id, id, price) catch _ { never }
   second = prices.due_ids(other, tx, team_id, id, price) catch _ { never }
   proof same_members_sorted(first, second, (a, b) => a < b)
+  prove every it in first {
+    access.is_theirs(one, tx.user_id, it)
+      and access.is_theirs(other, tx.user_id, it)
+      and identical(one.assemblies.row(it), other.assemblies.row(it))
+  }
 }
 
 // So it leaves them differing only in secrets. `about` has the next proof find this by itself.
