@@ -67,52 +67,57 @@ A letter has up to 1,000 lines. slow/many_letters.py puts 200 of those on file, 
 The overview and the worklist read every statement for each listed part, so they slow down as parts are renewed. With one full team, the overview took 1.3 s when every part had 12 statements, 6 s with 50, and 25 s with 200.
 
 ## What's proved
-The proofs trust Stet's store, and that sign-in finds the right user. They say nothing of a call that panics.
+These limits go for every rule below:
+- The proofs trust Stet's store, and that sign-in finds the right user and role. They say nothing of a call that panics, or runs out of time or memory.
+- They stop at the values. That a form sends what was entered, and that the page draws the right figures and lists, is only tested.
+- Which spellings name the same supplier or part, and which characters are invisible, is only tested. Two spellings that don't match are two different parts to every rule here, and the Turkish İ and ı don't match their other case.
 
 **The figures**
-- A report's proven, owed and total costs come from the assembly's saved parts, all the statements recorded for each, its target's region and its shipping date. A missing, expired, future or withdrawn statement never counts as local. Which spellings name the same part is only tested.
+- A report's proven, owed and total costs come from the assembly's saved parts, all the statements recorded for each, its target's region and its shipping date. A missing, expired, future or withdrawn statement never counts as local.
 - Given parts and a target, the verdict is Passes exactly when the proven cost reaches the saved target with no rounding. It's Out of reach exactly when the proven and owed costs together fall short, and otherwise Not yet proven.
 - A report says how far shipping can slip exactly when the verdict is Passes. The assembly would pass on every day through that date, and not on the next.
-- The two shares are those costs over the total, rounded down, which never moves one across the target.
-- The statements that are listed as the fewest are owed, would reach the target, and no fewer would. That also holds after "Try without", and the list then has none that was left out. There's no list only when all the rest fall short. Which of several equally short lists is shown is only tested.
-- Each step's running share is right, and it's marked "Can't pass without it" exactly when all the other statements that are still awaited would fall short.
-- The suppliers that are listed as the fewest would reach the target if all that they owe there were local, and no fewer would. That also holds after "Try without", and the list then has none that was left out. There's no list only when all the rest fall short. Each one's cost is all that it owes, its running share is right, and it's marked "Can't pass without it" exactly when all the other suppliers that are still awaited would fall short. Which spellings name the same supplier, the order, and the worklist's tab are only tested.
+- The proven and best possible shares are right, and rounding them down never moves one across the target.
+- The statements that are listed as the fewest are owed, would reach the target, and no fewer would. The same goes for the fewest suppliers, if all that each owes there were local. Which of several equally short lists is shown, its order, and the worklist's tabs are only tested.
+- That also holds after "Try without", and the list then has none that was left out. There's no list only when all the rest fall short.
+- In both lists, each row's cost and running share are right. A row is marked "Can't pass without it" exactly when all the others that are still awaited would fall short.
 - Either list shows all its rows when it's open, and otherwise up to 10. It has a button exactly when it has more than 10, and if any row is left out, that says "Show all" and how many there are. That a list stays open or folded is only tested.
 - Of two shipping dates, the more urgent is the sooner if neither has gone by, and otherwise the later. That the worklist follows that order is only tested.
 
-These stop at the values. That the page passes the right ones to these functions, and draws what they return, is only tested.
-
 **Who sees what**
-- A call can look inside a saved assembly only if its caller is on that team or is an analyst. Those people always get its report, and their overview leaves none out.
-- For anyone but an analyst, a reply or a refusal is the same whatever other teams' assemblies exist, and whatever their names, dates, parts, costs and targets are. That's proved for the exports that src/privacy.stet lists: every query but the list of people and today's date, and every mutation that touches an assembly, a target or a letter. Made by anyone but an analyst, those mutations also save nothing that would let a later call tell. The other exports, and that a new id gives nothing away, are only tested.
-- Only an analyst gets an answer from the register, the list of letters, a letter, its lines, its renewal or the check for unlisted parts. For anyone else, none of the exports above depends on a letter's own record, which has its count of lines. That a team's report gives away nothing of a letter's other lines is only tested.
-- That leaves out what an analyst's calls save, and how long a reply takes. Both give something away, as rule 6 in NOTES.md allows: statements and the date that one was asked for aren't secret from a team that lists the part.
+- Only its team and the analysts can look inside an assembly. They always get its report, and their overview leaves none out.
+- Anyone but an analyst gets the same reply or refusal whatever other teams' assemblies exist, and whatever their names, dates, parts, costs and targets are. Nor do such a person's changes save anything that would let a later call tell. That's proved for every query but the list of people and today's date, and for every change that touches an assembly, a target or a letter, as src/privacy.stet lists them. The other calls, and that a new id gives nothing away, are only tested.
+- Only an analyst gets an answer from the register, the list of letters, a letter, its lines, its renewal or the check for unlisted parts. For anyone else, none of the calls above reveals a letter's own record, which has its count of lines. That a team's report gives away nothing of a letter's other lines is only tested.
+
+That leaves three ways to learn something, which NOTES.md allows. An admin can join any team, and then sees its costs. A team that lists a part sees its statement, and the date that it was asked for. And how long a reply takes isn't secret.
 
 **Saved data, whatever call is made**
-- Only an analyst records or withdraws a statement or a letter, sets a target or defines a region. Only its team changes an assembly, and only an admin changes a team or someone else's name.
-- A statement is never erased, and its one possible change is to be withdrawn. None is saved that's the twin of one on file for its part, or contradicts one.
+- Only an analyst records or withdraws a statement or a letter, sets a target or defines a region. Only its team changes an assembly, and only an admin changes a team or someone else's name. That only an admin can make someone an analyst or an admin is only tested.
+- A statement is never erased, and its one possible change is to be withdrawn. None is saved that contradicts one on file for its part, or has the same country and dates.
 - A letter is saved in one change with all its lines, of which it has 1 to 1,000, and they have its supplier, dates and reference. It's never altered or erased, and no statement joins it later.
 - A team is never removed. Every assembly's team exists, and so do every target's region and assembly.
-- No name, part number or withdrawal's reason is newly saved that has only spaces and invisible characters. Which characters those are is only tested.
+- No name, part number or withdrawal's reason is newly saved that has only spaces and invisible characters.
 - No assembly is added that would leave its team with more than 200.
-- No shipping date is set in the past. One that has since gone by can stay, but no change is then saved to that assembly's parts. Deleting the assembly is still allowed.
+- No shipping date is set in the past. Once one has gone by, that assembly's parts can't change until it's given a new date, though it can be deleted.
 
 **Carrying a price**
-- When it's accepted, each of the team's other assemblies that has the same currency, isn't locked and lists the part at another cost has that part at the new cost. Nothing else in it changes but its revision, which is how an open page knows that it's behind. Every other assembly but the edited one is just as it was, and none is added or removed.
-- The count that's returned is exactly the team's other assemblies whose parts changed.
-- When it's refused, no saved data changes. That a crash saves all or none of it rests on the store.
-- That a valid save is accepted, what it saves in the edited assembly, where the limit falls, which spellings name the same part, and that the form sends it only when the box is ticked and shows that count are only tested.
+- When it's accepted, the part has the cost that was sent in each of the team's other assemblies that lists it, has the same currency and isn't locked. Their other parts and details stay as they were.
+- Apart from the edited one, no other assembly changes, and none is added or removed.
+- The count is exactly the team's other assemblies whose parts changed.
+- When it's refused, no saved data changes.
+- That a valid save is accepted, what it saves in the edited assembly, and where the limit falls are only tested.
 
 **Letters**
-- When a letter is accepted, every line that was sent is on file with its part number and country. That a refusal saves nothing rests on the store.
-- When a pasted sheet is read, each row becomes a line with its part number. A row with anything visible in its Country cell gets the country that's listed for that spelling, or the letter is refused. Only one with nothing there takes the whole letter's. A row that's found to mix tabs with another separator refuses the letter. Finding the rows, their cells and those tabs, which spellings are listed for which country, and that the form sends those lines are only tested.
+- When a letter is accepted, every line that was sent is on file with its part number and country.
+- Each row that's found in a pasted sheet becomes a line with its part number, or the letter is refused. A row with anything visible in its Country cell gets the country that's listed for that spelling, and only one with nothing there takes the whole letter's. A row that's found to mix tabs with another separator refuses the letter. Finding the rows, their cells and those tabs, and which spellings are listed for which country, are only tested.
 - Withdrawing a letter withdraws all its remaining lines, with that analyst, time and reason, and changes no other statement. After that, or whenever a letter's status is Withdrawn, none of its statements is in force on any day.
 
 **Quotes in a sheet**
-- When a letter or an import is split into cells, only a cell that starts with a quote, after any spaces, can go on past the headings' separator or a line's end. So an inch mark can't make it join two cells or two rows. That the same goes for a pasted row's tabs, that no text is lost, and that the CSV reader then finds those same cells are only tested.
+- When a letter or an import is split into cells, only a cell that's taken to be in quotes can run past a separator or a line's end. Telling such a cell from one with an inch mark, as in `17" wheel`, is only tested. So are choosing the separator, splitting a pasted row at its tabs, and reading the cells' text.
+
+A cell that starts with a stray quote, such as a ditto mark, can still join rows, since it runs on to the next quote.
 
 **Choosing a country**
-- If what's typed is a spelling that a letter's line accepts, the search puts that same country first, and it does so for a region that already has it too. The rest of the order, and that each field shows that list and picks from it, are only tested.
+- If what's typed is a spelling that a letter's line accepts, the search puts that same country first, even for a region that already has it. The rest of the order is only tested.
 
 ## What's checked at run time
 Every change is refused if it would list a part twice in an assembly, give two of its parts one id, or give two teams or two regions one name. Counting each part as one statement, and leaving out one part by its id, rest on the first two.
