@@ -1,7 +1,7 @@
 # Notes
 
 ## Open questions
-- **Should a carried price reach an assembly whose parts are locked?** The ticket says the team's other assemblies, but rule 11 says that those parts never change. So for now a locked one is left alone and isn't counted, and the rest are still changed. It keeps its old price if the team later gives it a new shipping date. The form says that such assemblies are left out, but the message doesn't name them.
+None.
 
 ## Decided
 The owner has settled these.
@@ -21,6 +21,11 @@ The owner has settled these.
 - **May a letter's sheet leave out the Country column?** Only if Part number is its one column. With any other it's refused, since a column headed "Origin" would be ignored, and its foreign parts would take the letter's country.
 - **Is a row with tabs still split if one of its cells is in quotes?** Yes, as in `"A,1"`, a tab and `China` under `Part number,Country`. A spreadsheet may quote a cell, and the row has no other reading.
 - **Should a row with both a tab and the headings' separator be refused?** Yes, if its part number would have a tab inside it that wasn't in quotes, as in `A-3`, a tab and `China,`. Tabs at either end of a cell are dropped, and one in quotes is kept.
+- **Should a carried price reach an assembly whose parts are locked?** No. It's left alone and isn't counted, and keeps its old price if the team later gives it a new shipping date. The form's line is the only notice.
+- **Should a change of currency stop a form that's open?** No. Its wording follows, and the cost is saved in the new currency.
+- **What about a sheet's other columns, such as Currency, Expires or Country of origin?** They're ignored, in a letter and in an import, even if they disagree with what's saved.
+- **What does "Keep mine" keep when two analysts edit a region?** The whole list of countries, even one that the other had removed.
+- **Is `NA` a country?** Yes, Namibia. The search for a country keeps its order too, so `Korea` and Enter picks North Korea.
 
 ## Rules that always hold
 1. A part counts as local only if a statement is in force on the shipping date, and names a country in the region. One that's missing, expired, not yet valid or withdrawn never counts.

@@ -32,6 +32,9 @@ Anything else refuses the letter, with the line's number. The app shows each cou
 
 The headings may have commas, semicolons, bars or tabs between them. A row that would otherwise be just a part number is split at any tabs outside quotes, so cells from a spreadsheet can be pasted under the heading that the form wrote, and among its rows. The letter is refused if a part number would still have a tab inside it that wasn't in quotes, as when cells are pasted in front of a row's comma. A comma or a semicolon that doesn't separate the headings can still be in a part number: under `Part number,Country`, the row `A-3;China` is one part with no country of its own. Put a part number in quotes if it has a tab or the headings' separator, or if it has a comma or a semicolon and Part number is the only heading.
 
+## Other columns in a sheet
+A letter reads only Part number and Country, and an import only Part number, Description, Supplier, Quantity and Unit cost. **Any other column is ignored,** with no warning. So a Currency column converts nothing, and one headed Expires, Supplier or Country of origin changes nothing in a letter.
+
 ## Quotes in a sheet
 In a letter and in an import of parts, a quote is an ordinary character unless its cell starts with one, so `17" wheel` is read as it's typed. A cell that starts with a quote has to end with one, with any inside it doubled, as in `"17"" wheel"`. One with spaces before its opening quote is refused.
 
