@@ -1,0 +1,54 @@
+// Sheets that a stray quote has spoiled, from the form through to what's saved.
+import test_tabs { BrowserTab, css }
+import server/scenarios { TestClient }
+import ../door { Door }
+import ../main { play }
+import ../part_lists { listed_parts }
+import ../plant { part }
+import ./letter_form { cells }
+import ./letter_reading { figures, filed, form_with }
+
+with scenarios, test_tabs
+
+// The letter is from Acme, for all of 2027, and `lines` begin with its headings.
+fn send_letter(analyst: TestClient, lines: [Text], whole_letter: Str?) -> BrowserTab {
+  tab = form_with(analyst, "", whole_letter)
+  tab.type(cells, lines.join("\n"))
+  tab.click("Put on file")
+  tab
+}
+
+fn send_import(member: TestClient, id: Str, lines: [Text]) -> BrowserTab {
+  tab = member.open_tab("/assemblies/{id}")
+  tab.click("Import")
+  tab.type(css("textarea"), lines.join("\n"))
+  tab.click(css("dialog .primary"))
+  tab
+}
+
+test "a letter with ditto marks is refused at the first, whatever separates its headings" {
+  headings = each("Part number\tDescription\tCountry", "Part number,Description,Country")
+  play(() => {
+    Door { ana, sam, id } = door.set_up()
+    lines: List<Text> = [headings, "A-1\tBracket\tUS", "A-2\t\"\tChina", "A-3\t\"\tMexico"]
+    tab = send_letter(ana, lines, none)
+    expect filed(ana) == []
+    expect tab.texts(css(".form-error")) == ["Line 3: a quote there seems to join rows."]
+    expect figures(sam, id)[0] == "15.00%"
+  })
+}
+
+test "an import is refused if a quote joins its rows, but a description can have two lines" {
+  play(() => {
+    Door { sam, id, .. } = door.set_up()
+    (before, headings) =
+      (listed_parts(sam, id), "Part number,Description,Supplier,Quantity,Unit cost")
+    tab = send_import(sam, id, [headings, `W-1,"Sport wheel,Acme,1,6`, `W-2,Rim 17",Acme,1,70`])
+    expect listed_parts(sam, id) == before
+    expect tab.texts(css(".form-error")) == ["Line 2: a quote there seems to join rows."]
+
+    _ = send_import(sam, id, [headings, `W-1,"Wheel, sport`, `17 in",Acme,1,6`])
+    expect listed_parts(sam, id)[6..].map(it => it.details)
+      == [part("W-1", "Wheel, sport\n17 in", "Acme", 1, 6)]
+  })
+}
