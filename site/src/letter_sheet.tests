@@ -1,4 +1,5 @@
 import unicode
+import ./part_sheet { Stray }
 
 fn lines_in(text: Str, whole_letter: Country? = "US") -> List<Text> {
   read(text, whole_letter).map(it => "{it.number} {it.part_number} {it.country}")
@@ -284,4 +285,28 @@ test "each line gets its own part and country, whether it has tabs or the headin
     expect read(text, "US").map(it => "{it.number} {naming.key(it.part_number)} {it.country}")
       == expected
   }
+}
+
+test "wherever quotes stray, each row keeps its own country or the letter is refused" (
+  divider: Divider,
+  is_country_first: Bool,
+  drawn: [(Stray, Stray, Stray, Bool); 3],
+) {
+  (at, codes) = (if is_country_first { 0 } else { 3 }, ["CN", "MX", "CA"])
+  var top: List<Text> = ["Notes", "Part number", "Size"]
+  top.insert(at, "Country")
+  var text = top.join(divider.text), expected = List<Text>()
+  for i, (notes, number, size, is_pasted) in drawn {
+    var cells: List<Text> = [notes.on("x"), number.on("A-{i}"), size.on("9")]
+    cells.insert(at, codes[i])
+    text += "\n{cells.join(if is_pasted { "\t" } else { divider.text })}"
+    expected.push("{i + 2} {number.on("A-{i}")} {codes[i]}")
+  }
+
+  found = lines_in(text) catch _ {
+    expect drawn.any(row => row.0.opens_cell or row.1.opens_cell or row.2.opens_cell)
+    return
+  }
+
+  expect found == expected
 }

@@ -80,3 +80,40 @@ test "commas and line breaks in the cells don't hide the separator that the head
       unit_cost: 2,
     })
 }
+
+// What someone who isn't thinking of CSV may do to a cell.
+pub table Stray | opens_cell: Bool {
+  plain         | false
+  inch_mark     | false
+  ditto         | true
+  unclosed      | true
+}
+
+pub fn Stray.on(self, text: Str) -> Text {
+  match self {
+    :plain => text
+    :inch_mark => "{text}\""
+    :ditto => "\""
+    :unclosed => "\"{text}"
+  }
+}
+
+test "wherever quotes stray, each row keeps its own cost or the import is refused" (
+  has_returns: Bool,
+  drawn: [(Stray, Stray); 3],
+) {
+  separator = each("\t", ",", ";", "|")
+  var lines: List<Text> = [headings.join(separator)], expected = List<Text>()
+  for i, (number, description) in drawn {
+    cells: List<Text> = [number.on("W-{i}"), description.on("Rim 17"), "Acme", "1", "{i + 1}"]
+    lines.push(cells.join(separator))
+    expected.push("{cells[0]} at {i + 1}.0000")
+  }
+
+  found = read(lines.join(if has_returns { "\r\n" } else { "\n" }), []) catch _ {
+    expect drawn.any(row => row.0.opens_cell or row.1.opens_cell)
+    return
+  }
+
+  expect found.map(part => "{part.number} at {part.unit_cost}") == expected
+}
