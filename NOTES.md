@@ -1,7 +1,8 @@
 # Notes
 
 ## Open questions
-None.
+- **May the separators between two ditto marks count toward a join?** For now they do. Under five headings, the rows `A-1,x,",9,China` and `A-2,",",",Mexico` would file A-1 as from Mexico, though the cell with the line break has only three commas. The ticket says that such a cell is read as before, but rules 17 and 24 come first, so it's refused.
+- **Should a line break at either end of a part number refuse a sheet?** Under `Country,Part number`, the rows `China,"` and `A-2"` are the same text as one row whose part number begins with a line break, so A-2 is filed as from China. That goes against rule 24, but the cell has no separator, and the ticket says that such cells are read as before. It takes a ditto mark for a part number, above a lone part number with an inch mark.
 
 ## Decided
 The owner has settled these.
@@ -51,6 +52,7 @@ The owner has settled these.
 21. Carrying a price changes nothing in another assembly but that part's unit cost.
 22. The message after carrying a price counts exactly the other assemblies that changed.
 23. A save that's refused changes no assembly.
+24. A stray quote never gives one row's part another row's country or cost.
 
 | | Sees | Does |
 |-|-|-|
@@ -82,6 +84,7 @@ Anyone who is put on a team can also do what its members can.
 - The app sends nothing to suppliers. An analyst marks a statement as asked for, and any statement that's then recorded for that part clears the mark.
 - An import adds new parts and updates those that are listed, and removes none. A sheet with no Description column leaves their descriptions, while a blank cell clears one. If any row is wrong, nothing is saved.
 - In an import or a letter, a cell with only tabs or no-break spaces before a quote is refused, as one with spaces there is.
+- A quote that seems to join rows is reported unless a row above it is refused first. One that's never closed is reported as that.
 - A download has a ' before each part number with a digit in it, so that a spreadsheet won't turn it into a date or a number. An import takes that off.
 - A verdict is Passes, Not yet proven (the best possible share reaches the target) or Out of reach. There's none without both parts and a target.
 - Verdicts aren't frozen. Recording or withdrawing a statement, or editing a region, changes them at once, even for a date that has passed.
@@ -107,3 +110,4 @@ Anyone who is put on a team can also do what its members can.
 - Letters are listed newest first. Each word of a search has to be in a letter's supplier, its reference or one of its part numbers, even a withdrawn line's.
 - Withdrawing a letter withdraws its remaining lines and no other statement. A line that was withdrawn alone keeps its own analyst, time and reason. A letter with no lines left is withdrawn, and can't be withdrawn again or renewed.
 - Renewing starts a new letter with the old one's supplier and remaining lines, from the day after its expiry. The old one is left alone.
+- When the form writes out a part number that has a line break, and a comma or a tab, it puts a space for the break. That's the same part, and doesn't seem to join rows.

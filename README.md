@@ -38,6 +38,8 @@ A letter reads only Part number and Country, and an import only Part number, Des
 ## Quotes in a sheet
 In a letter and in an import of parts, a quote is an ordinary character unless its cell starts with one, so `17" wheel` is read as it's typed. A cell that starts with a quote has to end with one, with any inside it doubled, as in `"17"" wheel"`. One with spaces before its opening quote is refused.
 
+A stray quote at a cell's start, such as a ditto mark, runs on to the next quote, which may be in a later row. So **a sheet is refused if a cell in quotes has a line break and at least as many separators as the headings have,** at the line where that cell starts. In a letter, tabs count as separators too. So do the separators between two ditto marks elsewhere in that row, which could hide a join. Under five headings with commas, a description of two lines can have three commas, but not four. Under a lone Part number, no cell can have a line break.
+
 ## Choosing a country
 The fields for a statement's country, the whole letter's and a region's all search in the same way, and Enter picks the first that's offered:
 1. the country that a letter's line would be filed under, if what's typed is one of the spellings above
@@ -117,7 +119,7 @@ That leaves three ways to learn something, which NOTES.md allows. An admin can j
 **Quotes in a sheet**
 - When a letter or an import is split into cells, only a cell that's taken to be in quotes can run past a separator or a line's end. Telling such a cell from one with an inch mark, as in `17" wheel`, is only tested. So are choosing the separator, splitting a pasted row at its tabs, and reading the cells' text.
 
-A cell that starts with a stray quote, such as a ditto mark, can still join rows, since it runs on to the next quote.
+That a sheet is refused when a stray quote joins its rows is only tested. If one of those rows is short of cells, as a lone part number is, the join can look just like a cell of two lines, and is read as one.
 
 **Choosing a country**
 - If what's typed is a spelling that a letter's line accepts, the search puts that same country first, even for a region that already has it. The rest of the order is only tested.

@@ -5,8 +5,7 @@ import ../../share/countries { Country }
 import ../../share/letter_lines { count_advice, LetterLine, max_lines }
 import ../../share/naming { can_be_seen, PartNumber }
 import ./country_spellings
-import ./part_sheet { Unreadable }
-import ./sheet_rows
+import ./sheet_rows { at_line, Sheet, Unreadable }
 
 pub const headings: List<Text> = ["Part number", "Country"]
 
@@ -40,10 +39,6 @@ pub fn Row.valid_number(self) -> PartNumber? {
 fn Row.number_problem(self) -> Text {
   if @is_mixed { return "the row mixes tabs with another separator" }
   "the part number has to be 1 to 40 characters"
-}
-
-fn at_line(line: Int, problem: Str) -> Unreadable {
-  Unreadable { reason: "Line {line}: {problem}." }
 }
 
 // ## Countries
@@ -80,9 +75,9 @@ fn read_rows(text: Str) -> List<Row> {
   separator = separator_of(text)
 
   // The form writes commas, and a spreadsheet pastes tabs.
-  written = sheet_rows.split(text, separator, allows_tabs: true)
-  sheet = sheet_rows.as_csv(written, separator)
-  var reader = csv.reader(sheet, separator), found = List<Row>()
+  sheet = Sheet(text, separator, allows_tabs: true)
+  strict = sheet_rows.as_csv(sheet.rows, separator)
+  var reader = csv.reader(strict, separator), found = List<Row>()
   if not next_filled(edit reader) { return [] }
   names = reader.row.map(name => naming.key(name))
   number_at = column(names, "part number", reader.line)
@@ -91,7 +86,7 @@ fn read_rows(text: Str) -> List<Row> {
   // given the whole letter's.
   country_at = if names.size == 1 { none } else { some(column(names, "country", reader.line)) }
   quoted_lines = Set.of(
-    written
+    sheet.rows
       .filter(row => sheet_rows.is_quoted(row.cells.get(number_at) else ""))
       .map(row => row.line)
   )
@@ -110,6 +105,7 @@ fn read_rows(text: Str) -> List<Row> {
     })
   }
 
+  sheet.check_is_whole()
   found
 }
 
@@ -148,6 +144,15 @@ fn cell(row: [Text], at: Int?) -> Text {
 pub fn write(lines: [(Text, Text)]) -> Text {
   var sheet = csv.Writer.for_people(',', [], :lf)
   sheet.write_row(headings)
-  for (part_number, country) in lines { sheet.write_row([part_number.trim(), country]) }
+  for (part_number, country) in lines { sheet.write_row([readable(part_number.trim()), country]) }
   sheet.take_text()
+}
+
+// Where a line break would get the letter refused, a space names the same part.
+fn readable(part_number: Str) -> Text {
+  if not sheet_rows.seems_to_join(part_number, [',', '\t'], headings.size - 1) {
+    return part_number
+  }
+
+  part_number.replace("\r", " ").replace("\n", " ")
 }

@@ -54,7 +54,8 @@ const mixed = "the row mixes tabs with another separator."
 
 test "a part number can't have a tab inside it that wasn't in quotes, though other cells can" {
   for row in ["A\t1,MX", "A\t2,", "3/8\"\tChina,", "A\t\"China\",", "A\t{"9".repeat(40)},Narnia"] {
-    expect refusal("Part number,Country\n\"B\n\t1\",US\n\n{row}\nC,Narnia") == "Line 5: {mixed}"
+    expect refusal("Part number,Country\n\"B\n1\",US\n\"B\t2\",US\n\n{row}\nC,Narnia")
+      == "Line 6: {mixed}"
   }
 
   expect refusal("Country;Part number\n\"US\";A\tChina") == "Line 2: {mixed}"
@@ -77,6 +78,39 @@ test "a cell with only spaces before its quote is refused, and so is a lone CR" 
   }
 
   expect refusal("{top}A\"\rB\",US") == "Line 3: a CR isn't followed by an LF."
+}
+
+const joined = "a quote there seems to join rows."
+
+test "a cell with a line break is refused once it has as many separators and tabs as the headings" {
+  top = "\n,\nNotes,Part number,Country\n"
+  for notes in ["a,\nb", "a,b,c", "a\t\nb;|;"] {
+    expect lines_in("{top}\"{notes}\",A,CN") == ["4 A CN"]
+  }
+
+  for notes in ["a,\nb,c", "a,\r\nb\tc", "a\t\t\rb"] {
+    expect refusal("{top}\"{notes}\",A,CN") == "Line 4: {joined}"
+  }
+
+  expect refusal("Part number\nA\n\"B\nC\"") == "Line 3: {joined}"
+}
+
+test "ditto marks in several columns can't hide a join between them" {
+  expect refusal("Part number,Notes,Maker,Size,Country\nA,x,\",9,CN\nB,\",\",\",MX")
+    == "Line 2: {joined}"
+  expect refusal("Notes;Part number;Size;Country\nx\";\"A;9;CN\nx\";\";9\";MX")
+    == "Line 2: {joined}"
+  expect lines_in("Part number,Notes,Maker,Country\nA,\"a,b,\nc\",\"Acme, Inc.\",CN") == ["2 A CN"]
+}
+
+test "a join is refused at its own cell's line, unless a row above it can't be split" {
+  top = "Notes,Part number,Country\n"
+  expect refusal("{top}x,A,Narnia\n\"a\nb\",\"B,CN\nx,C\",MX") == "Line 4: {joined}"
+  expect refusal("{top}\",A,CN\nx,B\" x,MX") == "Line 2: {joined}"
+  expect refusal("Part number,Country,\"Notes\nA,CN,17\"\nB,MX,x") == "Line 1: {joined}"
+  expect refusal("{top}A,CN\n\",B,CN\n\",C,MX")
+    == "Line 2: it doesn't have one cell for each heading."
+  expect refusal("{top}\",A,CN\nx,B,MX") == "Line 2: a quote isn't closed."
 }
 
 test "a line that can't be read is refused with its number" {
@@ -256,6 +290,12 @@ fn DrawnRow.text(self, columns: Columns, divider: Divider) -> Text {
     .join(@between(divider))
 }
 
+fn DrawnRow.seems_joined(self, columns: Columns, divider: Divider) -> Bool {
+  number = @part_number()
+  pieces = number.replace(divider.text, "\t").split('\t').list()
+  (number.has('\n') or number.has('\r')) and pieces.size >= arranged(columns, "", "", "").size
+}
+
 test "each line gets its own part and country, whether it has tabs or the headings' separator" (
   divider: Divider,
   columns: Columns,
@@ -263,7 +303,7 @@ test "each line gets its own part and country, whether it has tabs or the headin
   drawn: [DrawnRow; 3],
 ) {
   var text = arranged(columns, "Part number", "Notes", "Country").join(divider.text)
-  var expected = List<Text>(), problems = List<Text>()
+  var expected = List<Text>(), joins = List<Text>(), problems = List<Text>()
   for row in drawn {
     text += if has_returns { "\r\n" } else { "\n" }
     line = text.bytes.count(byte => byte == '\n') + 1
@@ -272,19 +312,27 @@ test "each line gets its own part and country, whether it has tabs or the headin
     // A ' that keeps a spreadsheet from running a formula isn't part of the number.
     number = csv.unescape_formula(row.part_number())
     expected.push("{line} {naming.key(number)} {row.origin.code}")
-    if number.has('\t') and not row.has_quotes_around(row.part_number(), divider) {
+    if row.seems_joined(columns, divider) {
+      joins.push("Line {line}: {joined}")
+    } else if number.has('\t') and not row.has_quotes_around(row.part_number(), divider) {
       problems.push("Line {line}: {mixed}")
     } else if row.origin is :unknown {
       problems.push("Line {line}: the app doesn't know the spelling “Korea”")
     }
   }
 
-  if problems.first() is some(problem) {
+  if (joins + problems).first() is some(problem) {
     expect refusal(text).starts_with(problem)
   } else {
     expect read(text, "US").map(it => "{it.number} {naming.key(it.part_number)} {it.country}")
       == expected
   }
+}
+
+// A quote that opens before some text and closes in the same row isn't stray, as in "Acme, 17".
+fn has_cell_in_quotes(row: [Stray]) -> Bool {
+  at = row.find(:unclosed) else return false
+  row[at..].any(it => it is :inch_mark | :ditto)
 }
 
 test "wherever quotes stray, each row keeps its own country or the letter is refused" (
@@ -297,6 +345,7 @@ test "wherever quotes stray, each row keeps its own country or the letter is ref
   top.insert(at, "Country")
   var text = top.join(divider.text), expected = List<Text>()
   for i, (notes, number, size, is_pasted) in drawn {
+    if has_cell_in_quotes([notes, number, size]) { return }
     var cells: List<Text> = [notes.on("x"), number.on("A-{i}"), size.on("9")]
     cells.insert(at, codes[i])
     text += "\n{cells.join(if is_pasted { "\t" } else { divider.text })}"

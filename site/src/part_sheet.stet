@@ -4,31 +4,27 @@ import unicode
 import ../../share/money { Amount, Quantity, UnitCost }
 import ../../share/naming { Name, PartNumber }
 import ../../share/parts { Description, PartDetails }
-import ./sheet_rows
+import ./sheet_rows { at_line, Sheet, Unreadable }
 
 pub const headings: List<Text> = ["Part number", "Description", "Supplier", "Quantity", "Unit cost"]
-
-pub data Unreadable { reason: Text }
 
 // The columns are found by their headings, and any others are ignored. If there's none for
 // descriptions, a part that's `listed` keeps its own.
 pub fn read(text: Str, listed: [PartDetails]) -> List<PartDetails> fails Unreadable {
-  read_rows(text, listed) catch csv.ParseError(e) {
-    fail Unreadable { reason: "Line {e.line}: {e.kind.message()}." }
-  }
+  read_rows(text, listed) catch csv.ParseError(e) { fail at_line(e.line, "{e.kind.message()}") }
 }
 
 fn read_rows(text: Str, listed: [PartDetails]) -> List<PartDetails> {
   separator = separator_of(text)
-  sheet = sheet_rows.as_csv(sheet_rows.split(text, separator), separator)
-  var reader = csv.named_reader(sheet, separator), rows = List<PartDetails>()
+  sheet = Sheet(text, separator)
+  strict = sheet_rows.as_csv(sheet.rows, separator)
+  var reader = csv.named_reader(strict, separator), rows = List<PartDetails>()
   reader.rename_columns(name => naming.key(name))
   while reader.next() {
-    rows.push(read_row(reader) catch e {
-      fail Unreadable { reason: "Line {reader.line}: {e.reason}." }
-    })
+    rows.push(read_row(reader) catch e { fail at_line(reader.line, e.reason) })
   }
 
+  sheet.check_is_whole()
   if rows.is_empty() {
     fail Unreadable { reason: "There are no parts below the headings." }
   }

@@ -81,6 +81,13 @@ test "commas and line breaks in the cells don't hide the separator that the head
     })
 }
 
+test "a cell with a line break is refused once it has as many separators as the headings" {
+  top = "{headings.join(",")}\nA,,Acme,1,2\n"
+  expect read("{top}B,\"a,b,c,\n\td\",Acme,1,2", [])[1].description == "a,b,c,\n\td"
+  expect read("{top}B,\"a,b,c,\n,d\",Acme,1,2", []) fails e
+    and e.reason == "Line 3: a quote there seems to join rows."
+}
+
 // What someone who isn't thinking of CSV may do to a cell.
 pub table Stray | opens_cell: Bool {
   plain         | false
