@@ -1,6 +1,7 @@
 # Notes
 
 ## Open questions
+- **Is Roof really Out of reach in the ticket's case 4?** Not with G-1 at the $25 that it starts with. Its five O-1 are then exactly 75%, so by rule 2 it passes, even with G-1 from China. It's Out of reach at case 3's $30.
 - **May the separators between two ditto marks count toward a join?** For now they do. Under five headings, the rows `A-1,x,",9,China` and `A-2,",",",Mexico` would file A-1 as from Mexico, though the cell with the line break has only three commas. The ticket says that such a cell is read as before, but rules 17 and 24 come first, so it's refused.
 - **Should a line break at either end of a part number refuse a sheet?** Under `Country,Part number`, the rows `China,"` and `A-2"` are the same text as one row whose part number begins with a line break, so A-2 is filed as from China. That goes against rule 24, but the cell has no separator, and the ticket says that such cells are read as before. It takes a ditto mark for a part number, above a lone part number with an inch mark.
 
@@ -41,7 +42,7 @@ The owner has settled these.
 10. A team is never removed, and nor is a region that a target uses. A target goes with its assembly.
 11. An assembly's parts never change while its shipping date is in the past, by the date in UTC.
 12. Nothing that one team is allowed to save stops the analysts' overview or worklist from opening.
-13. Data that an earlier release saved still opens, with the same verdicts.
+13. Data that an earlier release saved still opens, with the same verdicts. The only exceptions are for names that differ in I, i, İ and ı, which once didn't match. Their verdicts may change, and if that makes statements clash, or a part or a name repeat, the release doesn't start until that's been mended in the one before.
 14. A letter is recorded whole or not at all, and once it's withdrawn none of its statements counts.
 15. The suppliers that are listed as the fewest would carry the assembly to its target, and no fewer would.
 16. Only analysts see letters. A team sees a line for a part that it lists as it would any statement, and nothing of the other lines or of how many there are.
@@ -68,7 +69,7 @@ Anyone who is put on a team can also do what its members can.
 - Shares are shown rounded down, so a near miss never looks like a pass.
 - A shipping date can't be set in the past, by the date in UTC, since that could revive an expired statement.
 - Parts can be added, edited, removed and imported through the shipping day itself. After it they're locked until the team moves the date to today or later. It can still edit the other details, download the parts or delete the assembly.
-- Suppliers and part numbers match whatever their case, extra spaces and invisible characters, but not otherwise, so a dash isn't a hyphen. An assembly lists each supplier's part once, and has at most 500.
+- Suppliers and part numbers match whatever their case, extra spaces and invisible characters, but not otherwise, so a dash isn't a hyphen. I, i, İ and ı are one letter, even under another accent, and other accents matter. An assembly lists each supplier's part once, and has at most 500.
 - A name, a part number or a reason for a withdrawal that has only spaces and invisible characters is refused as an empty one is. One that's already saved stays, and stops no other change, but a form that holds it can't be saved until it's corrected.
 - A team can keep up to 200 assemblies. One that already has more can work on them all, but can't add another until it's under 200.
 - An assembly's costs are all in one currency, to four decimal places. Changing the currency converts nothing. In an import a point is always a decimal point, so 1.250 is never 1250.
@@ -81,7 +82,7 @@ Anyone who is put on a team can also do what its members can.
 - A page of the worklist has up to 10 suppliers and 1,000 lines, with a line for each assembly beside each part. A longer card goes on to the next page, and a request or a letter that's begun from it has just the parts on its page.
 - The part form suggests the first 50 suppliers that contain what's been typed, from the assemblies that the person can see.
 - The register says "Expires soon" from 60 days before a statement's expiry date.
-- The app sends nothing to suppliers. An analyst marks a statement as asked for, and any statement that's then recorded for that part clears the mark.
+- The app sends nothing to suppliers. An analyst marks a statement as asked for, and any statement that's then recorded for that part clears the mark. A part that an earlier release marked under several spellings shows the latest date.
 - An import adds new parts and updates those that are listed, and removes none. A sheet with no Description column leaves their descriptions, while a blank cell clears one. If any row is wrong, nothing is saved.
 - In an import or a letter, a cell with only tabs or no-break spaces before a quote is refused, as one with spaces there is.
 - A quote that seems to join rows is reported unless a row above it is refused first. One that's never closed is reported as that.

@@ -75,7 +75,7 @@ The overview and the worklist read every statement for each listed part, so they
 These limits go for every rule below:
 - The proofs trust Stet's store, and that sign-in finds the right user and role. They say nothing of a call that panics, or runs out of time or memory.
 - They stop at the values. That a form sends what was entered, and that the page draws the right figures and lists, is only tested.
-- Which spellings name the same supplier or part, and which characters are invisible, is only tested. Two spellings that don't match are two different parts to every rule here, and the Turkish İ and ı don't match their other case.
+- Which spellings name the same supplier or part, and which characters are invisible, is only tested. Two spellings that don't match are two different parts to every rule here.
 
 **The figures**
 - A report's proven, owed and total costs come from the assembly's saved parts, all the statements recorded for each, its target's region and its shipping date. A missing, expired, future or withdrawn statement never counts as local.
@@ -129,10 +129,10 @@ Every change is refused if it would list a part twice in an assembly, give two o
 
 An assembly keeps its parts' keys in memory, and its statements are found by those. That they match its parts is checked whenever it's saved or loaded.
 
-A new release also checks the saved rows, and won't start if names or an assembly's parts repeat, statements clash, or a team, a region or an assembly that's referred to is missing. Its log names the rule and a row, which you then mend in the release before it.
+A new release also checks the saved rows, and won't start if names or an assembly's parts repeat, statements clash, or a team, a region or an assembly that's referred to is missing. Its log names the rule and a row, which you then mend in the release before it. That can happen with data from before I, i, İ and ı were one letter, as when one part is filed as from China under ŞİŞECAM and from Mexico under Şişecam. Verdicts may change then too, and the "asked for" marks are kept.
 
 ## What's only tested
-Everything else. That includes that a valid change is accepted and saves what was sent, all that the page shows, the worklist, the register, the list of letters, renewals, what a refusal says, imports, how long a read takes, and what happens with stale screens, races, lost replies and restarts. src/scenes/model.tests compares the server with a plain model on generated calls, and src/access.tests looks for leaks through every route. test/upgrade.py opens data that was saved before there were letters.
+Everything else. That includes that a valid change is accepted and saves what was sent, all that the page shows, the worklist, the register, the list of letters, renewals, what a refusal says, imports, how long a read takes, and what happens with stale screens, races, lost replies and restarts. src/scenes/model.tests compares the server with a plain model on generated calls, and src/access.tests looks for leaks through every route. test/upgrade.py opens data that was saved before there were letters, and test/upgrade_names.py some from before I, i, İ and ı were one letter.
 
 ## Reading the code
 - The arithmetic is in share/content.stet, share/fewest.stet, share/trial.stet and share/suppliers.stet. src/evidence.stet says when a statement counts, and src/assessment.stet puts those together. site/src/folding.stet cuts the two lists short.
@@ -146,7 +146,7 @@ Everything else. That includes that a valid change is accepted and saves what wa
 The page uses Stet's look, tables, dialogs, menus, tabs, toasts, comboboxes and file button. It leaves out the table's editable `grid`, since a form can show two people's conflicting edits and ask which to keep. The worklist is cards and not a grouped table, since the server sends it in pages, and a grouped table needs all of its rows.
 
 ## Putting it online
-Stet's pages are experimental. Run `stet accept` whenever a saved type changes. A release from before the limit on assemblies won't start on data that a later one has opened, and one from before letters won't once a letter has been recorded, so take a backup before those upgrades.
+Stet's pages are experimental. Run `stet accept` whenever a saved type changes. A release from before the limit on assemblies won't start on data that a later one has opened, and one from before letters won't once a letter has been recorded. Nor will one from before I, i, İ and ı were one letter, once a later one has saved an assembly. So take a backup before those upgrades.
 
 For a hosting service, run `stet release --verify --target x86_64-linux-gnu` and then `stet deploy docker`, which adds a Dockerfile and out/backup. Ship everything in out/, and give it these settings. `stet doc DEPLOY BACKUPS` has the rest.
 - HOST=0.0.0.0 serves other machines, and PORT is 8080 by default. HOSTS lists the names that people call it by, separated by commas, such as notes.example.com or a router's nas.lan or nas.fritz.box. The server refuses any other, apart from an address or a local name such as localhost.

@@ -10,14 +10,26 @@ fn is_filled(text: Str, max_chars: Int) -> Bool {
 }
 
 // Ignores case, extra spaces and invisible characters, but nothing else, since "A-12" and "A1-2"
-// may be different parts.
+// may be different parts. I, i, İ and ı are one letter, since Turkish pairs them in its own way.
 pub fn key(name: Str) -> Text {
   var visible = ""
   for c in name.chars {
     if not is_invisible(c) { visible.push_char(c) }
   }
 
-  unicode.name_key(unicode.words(visible).join(" "))
+  folded = unicode.name_key(unicode.words(visible).join(" "))
+  if folded.contains("ı") or folded.contains("\u{307}") { with_plain_i(folded) } else { folded }
+}
+
+// İ is folded to an i and a dot above, which may have another accent between them.
+fn with_plain_i(folded: Str) -> Text {
+  var plain = "", is_on_i = false
+  for c in unicode.nfd(folded.replace("ı", "i")).chars {
+    if unicode.mark_category(c) is none { is_on_i = c == 'i' }
+    if not (is_on_i and c == '\u{307}') { plain.push_char(c) }
+  }
+
+  unicode.nfc(plain)
 }
 
 // Pasted text can carry these, such as a zero-width space, a soft hyphen or a direction mark.

@@ -57,3 +57,10 @@ test "two names match just if they have the same letters, and other accents stil
     }
   }
 }
+
+test "a key that was saved by Unicode's rules alone leads to its name's key" {
+  for code in 0..0x2_0000 {
+    name = "İ{Char.of(code) else continue}\u{307}"
+    expect (name, key(unicode.name_key(name))) == (name, key(name))
+  }
+}

@@ -151,7 +151,7 @@ fn owed_parts(db: State, user: User, plans: [Plan], debts: [Debt]) -> List<OwedP
       supplier: part.supplier,
       number: part.number,
       description: part.description,
-      asked_at: db.requests.get(opened.saved.sources[debt.position])?.value,
+      asked_at: db.asked_at(opened.saved.sources[debt.position]),
       waiting: debt.needs.map(need => {
         Plan { id, details } = plans[need.plan]
         Waiting {
@@ -173,9 +173,8 @@ fn owed_parts(db: State, user: User, plans: [Plan], debts: [Debt]) -> List<OwedP
 export mutation mark_asked(edit db: State, edit tx: Tx, supplier: Name, numbers: List<PartNumber>) {
   access.check_analyst(tx.role)
   for number in numbers {
-    db.requests.put(naming.source_key(supplier, number), Decided {
-      value: tx.now,
-      analyst_id: tx.user_id,
-    })
+    source = naming.source_key(supplier, number)
+    state.clear_requests(edit db.requests, source)
+    db.requests.put(source, Decided { value: tx.now, analyst_id: tx.user_id })
   }
 }

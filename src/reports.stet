@@ -109,7 +109,7 @@ export query one(user: User, db: State, id: Text) -> Report {
     parts: dossier.parts.map(filed => ReportedPart {
       part: filed.part,
       finding: dossier.finding(filed, day),
-      asked_at: db.requests.get(filed.part.details.source())?.value,
+      asked_at: db.asked_at(filed.part.details.source()),
     }),
     lines: dossier.lines(day),
     passes_through: dossier.passes_through(day),

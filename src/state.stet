@@ -95,6 +95,23 @@ pub StatementIndexes is store.Indexes<Text, Statement> {
   }
 }
 
+// When a part's statement was asked for, if none has come since.
+pub type Requests = store.Table<SourceKey, Decided<Moment>, store.InMemory, RequestIndexes>
+
+// A row has the key that its release made, and several of those may now be one part's. So requests
+// are found by this index, and never by their own keys.
+pub data RequestIndexes { source: store.Index<SourceKey> }
+
+pub RequestIndexes is store.Indexes<SourceKey, Decided<Moment>> {
+  fn add_keys(edit self, saved: SourceKey, _request: Decided<Moment>) {
+    @source.add(naming.source_key(saved.0, saved.1))
+  }
+}
+
+pub fn clear_requests(edit requests: Requests, source: SourceKey) {
+  for saved in requests.all_with_key(it => it.source, source).keys() { requests.remove(saved) }
+}
+
 pub type State {
   // By user id. Show these to others, and not email addresses.
   pub names: store.Table<Text, UserName> = store.Table(),
@@ -110,9 +127,7 @@ pub type State {
   pub targets: store.Table<Text, Decided<Target>, store.InMemory, TargetIndexes> = store.Table(),
   pub statements: store.Table<Text, Statement, store.InMemory, StatementIndexes> = store.Table(),
   pub letters: store.Table<Text, Letter> = store.Table(),
-
-  // When a part's statement was asked for, if none has come since.
-  pub requests: store.Table<SourceKey, Decided<Moment>> = store.Table(),
+  pub requests: Requests = store.Table(),
 }
 
 pub State is store.Tables
@@ -291,6 +306,10 @@ pub fn State.is_on_team(self, user_id: Str, team_id: Str) -> Bool {
 
 pub fn State.team_name(self, team_id: Str) -> Text {
   @teams.get(team_id)?.name else panic("a team is never removed")
+}
+
+pub fn State.asked_at(self, source: SourceKey) -> Moment? {
+  @requests.all_with_key(it => it.source, source).values().map(request => request.value).max()
 }
 
 // Whether `found` has every statement that has been recorded for this part, and nothing else.

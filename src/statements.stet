@@ -42,7 +42,7 @@ pub fn file(edit db: State, edit tx: Tx, declared: Declaration, letter_id: Text?
     )
   }
 
-  db.requests.remove(declared.source())
+  state.clear_requests(edit db.requests, declared.source())
   id = tx.new_id()
   db.statements.insert(id, Statement {
     declared,

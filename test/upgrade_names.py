@@ -69,7 +69,9 @@ def check_clash():
         assert all(path.read_bytes() == was for path, was in saved.items())
 
     with portal.serving(saved=SAMPLES / "mended.tar.gz") as (_, ana):
-        assert verdicts(ana) == {"Window": "out_of_reach", "Roof": "out_of_reach", "Lamp": "unproven"}
+        # Roof's O-1 are exactly 75%, wherever its G-1 is from.
+        assert verdicts(ana) == {"Window": "out_of_reach", "Roof": "passes", "Lamp": "unproven"}
+        assert [it["split"]["owed"] for it in ana.call("reports/all")[:2]] == [0, 0]
 
 
 check_marks()

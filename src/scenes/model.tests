@@ -335,7 +335,7 @@ fn Office.act(self, edit model: Model, action: Action) {
 const unseen: List<Text> = ["", "\u{200b}", "\u{ad}", "\u{200e}", "\u{feff}"]
 
 fn Office.record(self, edit model: Model, item: Item, origin: Origin, first: Int, last: Int) {
-  supplier = item.supplier.upper_ascii().replace(" ", "  ")
+  supplier = item.supplier.upper_ascii().replace(" ", "  ").replace("I", "İ")
   number = item.number.lower_ascii().replace("-", "{unseen[first - 1]}-")
   recording =
     Server.statements.record(declaration(supplier, number, origin.code, march(first), march(last)))
@@ -348,7 +348,7 @@ fn Office.record(self, edit model: Model, item: Item, origin: Origin, first: Int
 }
 
 fn Office.send_letter(self, edit model: Model, lines: [(Item, Origin)], first: Int, last: Int) {
-  supplier = lines[0].0.supplier.lower_ascii()
+  supplier = lines[0].0.supplier.lower_ascii().replace("i", "ı")
   heading = Heading { supplier, valid_from: day(march(first)), expires: day(march(last)) }
   sent = lines.flat_map(((item, origin)) => lines_of([item.number], origin.code))
   is_repeat = lines is [one, other] and one.0 == other.0
