@@ -10,6 +10,7 @@ MAX_ASSEMBLIES = 200  # for each team
 PART_COUNT = 500  # for each assembly
 AWKWARD = "\U0001d160"  # It takes four bytes, and twelve in a name's key.
 MAX_REPLY_BYTES = 2_000_000  # More than this would stall the page.
+MAX_SECONDS = 10  # for the overview or a tab of the worklist
 
 
 def padded(text, length, padding):
@@ -36,19 +37,21 @@ class Crowd:
             "unit_cost": 1,
         }
 
+    def by_fewest_suppliers(self, owed_parts, shortfall):
+        """The parts all cost the same, so the suppliers with the most lead, until that's enough."""
+        owed, picked = collections.defaultdict(list), []
+        for part in owed_parts:
+            owed[part % self.suppliers].append(part)
+        for parts in sorted(owed.values(), key=len, reverse=True):
+            if len(picked) < shortfall:
+                picked += parts
+        return picked
+
     def of_fewest_suppliers(self):
-        """The parts all cost the same, so the suppliers with the most lead, until they have 375."""
         found = set()
         for i in range(self.assemblies):
-            owed = collections.defaultdict(list)
-            for j in range(PART_COUNT):
-                part = (i * PART_COUNT + j) % self.parts
-                owed[part % self.suppliers].append(part)
-            picked = []
-            for parts in sorted(owed.values(), key=len, reverse=True):
-                if len(picked) < 375:
-                    picked += parts
-            found.update(picked)
+            parts = [(i * PART_COUNT + j) % self.parts for j in range(PART_COUNT)]
+            found.update(self.by_fewest_suppliers(parts, 375))
         return found
 
     def add_to(self, admin, ana):
@@ -71,6 +74,7 @@ def read(ana, export, **arguments):
     size = len(json.dumps(reply, ensure_ascii=False).encode())
     print(f"  {seconds:.2f} s and {size:,} bytes for {export}", ascii(list(arguments.values()))[:40], flush=True)
     assert size < MAX_REPLY_BYTES, f"{export} sent {size:,} bytes"
+    assert seconds < MAX_SECONDS or export not in ["reports/all", "owed/worklist"], "too slow"
     return reply
 
 
