@@ -54,6 +54,7 @@ The owner has settled these.
 22. The message after carrying a price counts exactly the other assemblies that changed.
 23. A save that's refused changes no assembly.
 24. A stray quote never gives one row's part another row's country or cost.
+25. Statements that aren't in force on the shipping date never change a verdict, however many there are.
 
 | | Sees | Does |
 |-|-|-|
@@ -78,6 +79,7 @@ Anyone who is put on a team can also do what its members can.
 - An assembly that's Not yet proven also shows the fewest suppliers who could settle it, if each declared all its owed parts there local. The greatest owed cost comes first, and a tie goes to the supplier whose first owed part is listed first. "Try without" leaves out a whole supplier, and neither list's trial affects the other.
 - The fewest statements and the fewest suppliers each start with their first 10 rows. A longer list ends in a button that counts it as it now stands, and shows all of it or the first 10 again. Each stays open or folded by itself until the person leaves or reloads the screen, even if the list gets short or goes away for a while.
 - The worklist's "Fewest suppliers" tab lists an owed part if its supplier is among the fewest for some assembly that lacks it, and marks those assemblies. The other tabs mark by the fewest statements.
+- With ten full teams, 30,000 parts and 24 statements for each, the overview and each tab of the worklist open within 10 seconds, whatever the shipping dates.
 - The worklist leads with what has yet to ship, soonest first, and then has what's past its date, most recent first. That orders the assemblies beside a part, and a part or a supplier goes by its first assembly.
 - A page of the worklist has up to 10 suppliers and 1,000 lines, with a line for each assembly beside each part. A longer card goes on to the next page, and a request or a letter that's begun from it has just the parts on its page.
 - The part form suggests the first 50 suppliers that contain what's been typed, from the assemblies that the person can see.

@@ -69,7 +69,16 @@ A letter has up to 1,000 lines. slow/many_letters.py puts 200 of those on file, 
 | All for the same parts | 0.1 s | 0.7 s | 0.2 s | 0.9 s |
 | With the most awkward names | 0.1 s | 5 s | 0.4 s | 1.5 s |
 
-The overview and the worklist read every statement for each listed part, so they slow down as parts are renewed. With one full team, the overview took 1.3 s when every part had 12 statements, 6 s with 50, and 25 s with 200.
+The overview and the worklist read each listed part's statements once, however many assemblies list it. slow/renewals.py opens them for ten full teams with 30,000 different parts, whose 30 suppliers send a letter every quarter. The times are the same whether everything ships on one day or on days all through the history. test/renewals.py tries a smaller case with the everyday tests.
+
+| Statements for each part | Overview | Each tab of the worklist |
+|-|-|-|
+| 24, which is six years' worth | 0.8 s | 0.9 s |
+| 40 | 1.2 s | 1.3 s |
+| 64 | 15 s | 15 s |
+| 80, or 2.4 million in all | 26 s | 26 s |
+
+The last is the largest history that opened, and a call is given up after 30 s. A request has room to remember about 1.2 million statements, and reads the rest again for each assembly, which is why the time climbs after 40.
 
 ## What's proved
 These limits go for every rule below:
@@ -79,6 +88,8 @@ These limits go for every rule below:
 
 **The figures**
 - A report's proven, owed and total costs come from the assembly's saved parts, all the statements recorded for each, its target's region and its shipping date. A missing, expired, future or withdrawn statement never counts as local.
+- Statements that aren't in force on the shipping date never change a verdict, however many there are.
+- Each assembly's figures and verdict in the overview are those on its own screen. The worklist finds the same parts owed, though what it makes of them is only tested.
 - Given parts and a target, the verdict is Passes exactly when the proven cost reaches the saved target with no rounding. It's Out of reach exactly when the proven and owed costs together fall short, and otherwise Not yet proven.
 - A report says how far shipping can slip exactly when the verdict is Passes. The assembly would pass on every day through that date, and not on the next.
 - The proven and best possible shares are right, and rounding them down never moves one across the target.
@@ -135,7 +146,7 @@ A new release also checks the saved rows, and won't start if names or an assembl
 Everything else. That includes that a valid change is accepted and saves what was sent, all that the page shows, the worklist, the register, the list of letters, renewals, what a refusal says, imports, how long a read takes, and what happens with stale screens, races, lost replies and restarts. src/scenes/model.tests compares the server with a plain model on generated calls, and src/access.tests looks for leaks through every route. test/upgrade.py opens data that was saved before there were letters, and test/upgrade_names.py some from before I, i, İ and ı were one letter.
 
 ## Reading the code
-- The arithmetic is in share/content.stet, share/fewest.stet, share/trial.stet and share/suppliers.stet. src/evidence.stet says when a statement counts, and src/assessment.stet puts those together. site/src/folding.stet cuts the two lists short.
+- The arithmetic is in share/content.stet, share/fewest.stet, share/trial.stet and share/suppliers.stet. src/evidence.stet says when a statement counts, and src/assessment.stet puts those together. src/standings.stet does that for the overview and the worklist, and remembers what it has read until the query ends. site/src/folding.stet cuts the two lists short.
 - src/prices.stet carries a price, and src/price_claims.stet proves what that does.
 - src/owed.stet builds the worklist, and src/paging.stet divides it into pages.
 - src/letters.stet records and withdraws letters, through src/statements.stet, and site/src/letter_sheet.stet reads their lines, with the spellings in site/src/country_spellings.txt. site/src/forms.stet searches the countries by those too.

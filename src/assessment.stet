@@ -5,7 +5,7 @@ import ../share/countries { Country }
 import ../share/fewest { are_fewest }
 import ../share/money { max_parts }
 import ../share/parts { Part }
-import ./evidence { Finding, is_owed, is_proven_local, is_steady, Statement }
+import ./evidence { Finding, is_in_force, is_owed, is_proven_local, is_steady, Statement }
 
 pub data FiledPart { part: Part, statements: List<Statement> }
 
@@ -52,6 +52,47 @@ pub spec fn Dossier.due_verdict(self, day: Date) -> Verdict {
   if reaches(best, @total_cost(), target) { :unproven } else { :out_of_reach }
 }
 
+pub proof fn verdicts_do_no_harm(dossier: Dossier, day: Date) {
+  // No target is so low, and no part so cheap, that an assembly passes on lapsed papers or none.
+  claim if every filed in dossier.parts {
+    every statement in filed.statements { statement.declared.expires < day }
+  } {
+    dossier.due_verdict(day) is not :passes
+  }
+
+  // No team is told to change its suppliers unless one of them has declared a foreign origin.
+  claim if every filed in dossier.parts {
+    every statement in filed.statements { dossier.region.has(statement.declared.country) }
+  } {
+    dossier.due_verdict(day) is not :out_of_reach
+  }
+}
+
+// However many other statements either dossier has, they don't change its verdict.
+pub proof fn only_those_in_force_matter(one: Dossier, other: Dossier, day: Date) {
+  require one.region == other.region and one.target == other.target
+  require one.parts.size == other.parts.size and every i, filed in one.parts {
+    filed.part == other.parts[i].part and every statement: Statement {
+      if is_in_force(statement, day) {
+        filed.statements.has(statement) == other.parts[i].statements.has(statement)
+      }
+    }
+  }
+
+  claim one.due_verdict(day) == other.due_verdict(day)
+
+  prove every i, filed in one.parts {
+    theirs = other.parts[i].statements
+    is_owed(filed.statements, day) == is_owed(theirs, day)
+      and is_proven_local(filed.statements, one.region, day)
+        == is_proven_local(theirs, other.region, day)
+  }
+
+  prove one.total_cost() == other.total_cost()
+  prove one.proven_cost(day) == other.proven_cost(day)
+  prove one.owed_cost(day) == other.owed_cost(day)
+}
+
 // ## Working them out
 
 pub fn Dossier.finding(self, filed: FiledPart, day: Date) -> Finding {
@@ -71,32 +112,6 @@ pub fn Dossier.lines(self, day: Date) -> List<Line> {
   })
 }
 
-pub fn Dossier.split(self, day: Date) -> Split {
-  claim @has_split(day, result)
-
-  content.split(@lines(day))
-}
-
-pub fn Dossier.verdict(self, day: Date) -> Verdict {
-  claim result == @due_verdict(day)
-
-  // No target is so low, and no part so cheap, that an assembly passes on lapsed papers or none.
-  claim if every filed in @parts {
-    every statement in filed.statements { statement.declared.expires < day }
-  } {
-    result is not :passes
-  }
-
-  // No team is told to change its suppliers unless one of them has declared a foreign origin.
-  claim if every filed in @parts {
-    every statement in filed.statements { @region.has(statement.declared.country) }
-  } {
-    result is not :out_of_reach
-  }
-
-  content.verdict(@lines(day), @target)
-}
-
 // This is empty unless some statements could settle the verdict.
 pub fn Dossier.fewest(self, day: Date) -> List<Line> {
   claim result.is_empty() == (@due_verdict(day) is not :unproven)
@@ -104,8 +119,13 @@ pub fn Dossier.fewest(self, day: Date) -> List<Line> {
     are_fewest(@lines(day), result, target)
   }
 
-  target = @target else return []
-  fewest.to_pass(@lines(day), target) else []
+  fewest_of(@lines(day), @target)
+}
+
+pub fn fewest_of(lines: [Line], target: TargetPercent?) -> List<Line> {
+  require lines.size <= max_parts
+
+  fewest.to_pass(lines, target else return []) else []
 }
 
 // ## How far shipping can slip

@@ -31,11 +31,15 @@ fn dossier_of(drawn: [Drawn], tenths: Small) -> Dossier {
   Dossier { parts: filed, region: ["US"], target: content.Percent.units(tenths * 1000) }
 }
 
+fn verdict(dossier: Dossier, ships_on: Date) -> Verdict {
+  content.verdict(dossier.lines(ships_on), dossier.target)
+}
+
 test "a pass lasts for as long as trying each day says" (drawn: [Drawn; 4], tenths: Small) {
   dossier = dossier_of(drawn, tenths)
   var last_pass: Date? = none
   for date in 8..=30 {
-    if dossier.verdict(day(june(date))) is not :passes { break }
+    if verdict(dossier, day(june(date))) is not :passes { break }
     last_pass = day(june(date))
   }
 
@@ -50,12 +54,12 @@ test "an assembly passes as soon as the last of the fewest is recorded" (
   ships_on = day(june(16))
   picked = fewest.to_pass(dossier.lines(ships_on), content.Percent.units(tenths * 1000))
   for line in picked else [] {
-    expect dossier.verdict(ships_on) is :unproven
+    expect verdict(dossier, ships_on) is :unproven
     at = line.id.to_int() else panic("an id is a position")
     dossier.parts[at].statements.push(evidence.statement("US", june(16), june(16)))
   }
 
-  expect dossier.verdict(ships_on)
+  expect verdict(dossier, ships_on)
     == if picked is none { Verdict.out_of_reach } else { Verdict.passes }
 }
 

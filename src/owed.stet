@@ -8,8 +8,10 @@ import ../share/naming { Name, PartNumber, SourceKey }
 import ../share/shipping
 import ../share/suppliers
 import ./access
+import ./assessment
 import ./paging
 import ./reports
+import ./standings { Standings }
 import ./state { Decided, Details, State }
 
 // The `deciding` statements are those that are among the fewest for some assembly. For `suppliers`,
@@ -83,15 +85,15 @@ type Digest = [u8; 32]
 
 // A Map keeps its order, so the most urgent parts come first, as the plans do.
 fn debts_of(db: State, user: User, plans: [Plan], scope: Scope, search: Str) -> Map<Digest, Debt> {
-  var debts = Map<Digest, Debt>(), supplier_numbers = Map<Digest, Int>()
-  for plan, Plan { id, details } in plans {
+  var debts = Map<Digest, Debt>(), supplier_numbers = Map<Digest, Int>(), known = Standings()
+  for plan, Plan { id, .. } in plans {
     opened = access.assembly(db, user, id)
-    dossier = reports.dossier_of(db, opened)
-    lines = dossier.lines(details.ships_on)
+    lines = reports.lines_of(db, opened, edit known)
+    target = db.targets.get(id)?.value.percent
     deciding = if scope is :suppliers {
-      of_fewest_suppliers(lines, opened.saved.sources, dossier.target)
+      of_fewest_suppliers(lines, opened.saved.sources, target)
     } else {
-      Set.of(dossier.fewest(details.ships_on).map(line => line.id))
+      Set.of(assessment.fewest_of(lines, target).map(line => line.id))
     }
 
     for position, line in lines {

@@ -242,14 +242,6 @@ pub fn overview_keeps_secrets(one: State, other: State, user: User) -> ProofOnly
   first = reports.all(user, one) catch _ { return proof_only(false) }
   second = reports.all(user, other) catch _ { return proof_only(false) }
   prove first.size == ids.size and second.size == ids.size
-  prove every i in 0..ids.size {
-    reports.summary_of(one, user, ids[i]) returns it and identical(it, first[i])
-  }
-
-  prove every i in 0..ids.size {
-    reports.summary_of(other, user, ids[i]) returns it and identical(it, second[i])
-  }
-
   for at, id in ids {
     invariant every i in 0..at { identical(first[i], second[i]) }
 

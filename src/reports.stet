@@ -9,6 +9,7 @@ import ./account
 import ./assemblies { Version }
 import ./assessment { Dossier, FiledPart }
 import ./evidence
+import ./standings { Standings }
 import ./state { Details, Region, State, Target }
 
 pub type Finding = evidence.Finding
@@ -43,6 +44,8 @@ pub data Report {
 // Whether a dossier has just what's saved: the assembly's parts, each one's statements, its target
 // and that target's region.
 spec fn is_dossier_of(dossier: Dossier, db: State, opened: Opened) -> Bool {
+  opaque
+
   has_its_goal = if db.targets.row(opened.id) is some(target) {
     dossier.target == target.value.percent
       and dossier.region == db.regions.row(target.value.region_id)?.value.countries
@@ -69,6 +72,13 @@ spec fn sums_up(shown: Summary, opened: Opened, dossier: Dossier) -> Bool {
     and shown.fewest_count == dossier.fewest(day).size
 }
 
+// The overview makes no dossiers, so this is about any that could be made.
+spec fn is_summary_of(shown: Summary, db: State, opened: Opened) -> Bool {
+  every dossier: Dossier {
+    if is_dossier_of(dossier, db, opened) { sums_up(shown, opened, dossier) }
+  }
+}
+
 export query all(user: User, db: State) -> List<Summary> {
   claim if succeeds {
     result.map(shown => shown.id) == access.assembly_ids(db, user)
@@ -76,17 +86,60 @@ export query all(user: User, db: State) -> List<Summary> {
 
   claim if succeeds {
     every shown in result {
-      listed = access.assembly(db, user, shown.id)
-      sums_up(shown, listed, dossier_of(db, listed))
+      is_summary_of(shown, db, access.assembly(db, user, shown.id))
     }
   }
 
-  access.assembly_ids(db, user).map(id => summary_of(db, user, id))
+  // Each is just what that assembly's own screen has, whatever was read for the others.
+  claim succeeds and every i, id in access.assembly_ids(db, user) {
+    if summary_of(db, user, id) returns alone { identical(alone, result[i]) }
+  }
+
+  var summaries = List<Summary>(), known = Standings()
+  ids = access.assembly_ids(db, user)
+  for at, id in ids {
+    invariant known.follows(db) and summaries.size == at
+    invariant every i in 0..at {
+      summaries[i].id == ids[i]
+        and is_summary_of(summaries[i], db, access.assembly(db, user, ids[i]))
+    }
+
+    invariant every i in 0..at {
+      if summary_of(db, user, ids[i]) returns alone { identical(alone, summaries[i]) }
+    }
+
+    summaries.push(next_summary(db, access.assembly(db, user, id), edit known))
+  }
+
+  summaries
 }
 
+fn next_summary(db: State, opened: Opened, edit known: Standings) -> Summary {
+  proved require known.follows(db)
+  claim known.follows(db)
+  claim result.id == opened.id
+  claim is_summary_of(result, db, opened)
+  claim if lone_summary(db, opened) returns alone { identical(alone, result) }
+
+  lines = lines_of(db, opened, edit known)
+  shown = summary(db, opened, lines)
+  prove every dossier: Dossier {
+    if is_dossier_of(dossier, db, opened) { sums_up(shown, opened, dossier) }
+  } by {
+    prove dossier.has_lines(opened.saved.details.ships_on, lines)
+    prove identical(lines, dossier.lines(opened.saved.details.ships_on))
+  }
+
+  shown
+}
+
+// One assembly's summary by itself, as its own screen works it out. Only the proofs call these.
 pub fn summary_of(db: State, user: User, id: Str) -> Summary {
-  opened = access.assembly(db, user, id)
-  summary(db, opened, dossier_of(db, opened))
+  lone_summary(db, access.assembly(db, user, id))
+}
+
+fn lone_summary(db: State, opened: Opened) -> Summary {
+  summary(db, opened, dossier_of(db, opened).lines(opened.saved.details.ships_on))
 }
 
 export query one(user: User, db: State, id: Text) -> Report {
@@ -104,14 +157,15 @@ export query one(user: User, db: State, id: Text) -> Report {
 
   opened = access.assembly(db, user, id)
   (dossier, day) = (dossier_of(db, opened), opened.saved.details.ships_on)
+  lines = dossier.lines(day)
   Report {
-    summary: summary(db, opened, dossier),
+    summary: summary(db, opened, lines),
     parts: dossier.parts.map(filed => ReportedPart {
       part: filed.part,
       finding: dossier.finding(filed, day),
       asked_at: db.asked_at(filed.part.details.source()),
     }),
-    lines: dossier.lines(day),
+    lines,
     passes_through: dossier.passes_through(day),
     version: Version(opened),
     may_change: access.may_change(db, user, opened.team_id),
@@ -119,7 +173,7 @@ export query one(user: User, db: State, id: Text) -> Report {
   }
 }
 
-pub fn dossier_of(db: State, opened: Opened) -> Dossier {
+fn dossier_of(db: State, opened: Opened) -> Dossier {
   claim is_dossier_of(result, db, opened)
 
   goal = goal_of(db, opened)
@@ -133,6 +187,34 @@ pub fn dossier_of(db: State, opened: Opened) -> Dossier {
   }
 }
 
+// A dossier's lines on the shipping date, without the cost of making one.
+pub fn lines_of(db: State, opened: Opened, edit known: Standings) -> List<Line> {
+  proved require known.follows(db)
+  claim known.follows(db)
+  claim every dossier: Dossier {
+    if is_dossier_of(dossier, db, opened) {
+      dossier.has_lines(opened.saved.details.ships_on, result)
+    }
+  }
+
+  (region, day) = (goal_of(db, opened)?.region.countries else [], opened.saved.details.ships_on)
+  var lines = List<Line>()
+  for i, part in opened.saved.parts {
+    invariant known.follows(db) and lines.size == i
+    invariant every j, line in lines {
+      listed = opened.saved.parts[j]
+      line.id == listed.id
+        and line.cost == listed.details.cost()
+        and standings.is_right(line.standing, db, opened.saved.sources[j], region, day)
+    }
+
+    standing = known.of(db, opened.saved.sources[i], region, day)
+    lines.push(Line { id: part.id, cost: part.details.cost(), standing })
+  }
+
+  lines
+}
+
 fn goal_of(db: State, opened: Opened) -> Goal? {
   target = try db.targets.get(opened.id)
   region = db.regions.get(target.value.region_id) else panic("a region that's in use isn't deleted")
@@ -143,18 +225,22 @@ fn goal_of(db: State, opened: Opened) -> Goal? {
   }
 }
 
-fn summary(db: State, opened: Opened, dossier: Dossier) -> Summary {
-  proved require is_dossier_of(dossier, db, opened)
-  claim sums_up(result, opened, dossier)
+fn summary(db: State, opened: Opened, lines: [Line]) -> Summary {
+  claim every dossier: Dossier {
+    if is_dossier_of(dossier, db, opened)
+        and dossier.has_lines(opened.saved.details.ships_on, lines) {
+      sums_up(result, opened, dossier)
+    }
+  }
 
-  details = opened.saved.details
+  goal = goal_of(db, opened)
   Summary {
     id: opened.id,
     team: db.team_name(opened.team_id),
-    details,
-    goal: goal_of(db, opened),
-    split: dossier.split(details.ships_on),
-    verdict: dossier.verdict(details.ships_on),
-    fewest_count: dossier.fewest(details.ships_on).size,
+    details: opened.saved.details,
+    goal,
+    split: content.split(lines),
+    verdict: content.verdict(lines, goal?.target.percent),
+    fewest_count: assessment.fewest_of(lines, goal?.target.percent).size,
   }
 }

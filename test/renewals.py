@@ -1,7 +1,7 @@
 #!/usr/bin/env python3
 """A part's history doesn't slow the analysts' screens again for each assembly that lists it.
 
-A full team lists the same few parts. Their letters then go from one year's to six years', both
+Two full teams list the same few parts. Their letters then go from one year's to six years', both
 before and after the shipping dates. slow/renewals.py tries that with ten teams.
 """
 import timeit
@@ -20,7 +20,7 @@ def time_screens(ana):
     ]
 
 
-crowd = Crowd(MAX_ASSEMBLIES, parts=600, suppliers=12)
+crowd = Crowd(2 * MAX_ASSEMBLIES, parts=600, suppliers=12)
 with portal.serving() as (admin, ana):
     crowd.add_to(admin, ana)
     history.ship_on(ana, history.spread(f"{YEAR}-03-01", f"{YEAR}-12-31"))
