@@ -1,11 +1,18 @@
 // Searches and the supplier filter find every spelling that matches.
 import test_tabs { BrowserTab, css }
+import extra/data_table { Query }
 import server/scenarios { wait }
+import ../../share/naming
 import ../assemblies { add_assembly }
 import ../door { Door }
+import ../evidence { Heading }
+import ../letter_list
+import ../letters { from_acme, lines_of }
 import ../main { play }
+import ../owed
 import ../part_lists { add_parts }
 import ../plant { part, set_target }
+import ../register
 
 with scenarios, test_tabs
 
@@ -70,5 +77,46 @@ test "the supplier filter offers each supplier once, and finds all its parts as 
     tab.click(css(".parts label", text: "Acme 3"))
     expect tab.texts(css(".parts tbody td:nth-child(-n+2)"))
       == ["A-1", "Acme", "A-2", "ACME", "A-3", "Acme"]
+  })
+}
+
+// Between them, these differ in each way that matching ignores.
+const spellings: List<Text> = [
+  "Işık Größe",
+  "IŞIK GRÖSSE",
+  " İşİk  \u{a0}größe ",
+  "Is\u{327}ık\tGro\u{308}ße",
+  "I\u{200b}şı\u{7}k \u{200e} Gr\u{2060}ö\u{feff}ße",
+]
+
+test "every search finds a supplier or a part number, however it was saved and however it's typed" {
+  set_time_limit(2m)
+  (saved, is_supplier) = (spellings[each(0..spellings.size)], each(true, false))
+  expect naming.key(saved) == naming.key(spellings[0])
+  (supplier, number) = if is_supplier { (saved, "X-1") } else { ("Fir", saved) }
+  play(() => {
+    Door { ana, sam, id } = door.set_up()
+    add_parts(sam, id, [part(number, "", supplier, 1, 5)])
+
+    // The letter has run out by the shipping date, so the part is still owed.
+    heading = Heading { ..from_acme(expires: "2027-01-31"), supplier }
+    letter_id = ana.send(Server.letters.record(heading, lines_of([number])))
+    (tab, form) = (sam.open_tab("/assemblies/{id}"), sam.open_tab("/assemblies/{id}"))
+    form.click("New part")
+    for typed in spellings + ["isik grosse", "k grö", "Işık Kleine"] {
+      query = Query { search: typed }
+      search(tab, typed)
+      form.type("Supplied by", typed)
+      counts = [
+        ana.send(Server.owed.worklist(:everything, typed, 1)).part_count,
+        ana.send(Server.register.list(query)).total,
+        ana.send(Server.letter_list.search(query)).total,
+        ana.send(Server.register.lines_of(letter_id, query)).total,
+        tab.count(css(".parts tbody .two-lines > b")),
+      ]
+      expected = if typed == "Işık Kleine" { 0 } else { 1 }
+      expect (typed, counts) == (typed, [expected; 5])
+      expect form.count(css("[role=option]")) == if is_supplier { expected } else { 0 }
+    }
   })
 }
