@@ -55,6 +55,7 @@ The owner has settled these.
 23. A save that's refused changes no assembly.
 24. A stray quote never gives one row's part another row's country or cost.
 25. Statements that aren't in force on the shipping date never change a verdict, however many there are.
+26. A search or a filter that finds one spelling of a supplier or a part number finds every spelling that matches it.
 
 | | Sees | Does |
 |-|-|-|
@@ -82,6 +83,8 @@ Anyone who is put on a team can also do what its members can.
 - With ten full teams, 30,000 parts and 24 statements for each, the overview and each tab of the worklist open within 10 seconds, whatever the shipping dates.
 - The worklist leads with what has yet to ship, soonest first, and then has what's past its date, most recent first. That orders the assemblies beside a part, and a part or a supplier goes by its first assembly.
 - A page of the worklist has up to 10 suppliers and 1,000 lines, with a line for each assembly beside each part. A longer card goes on to the next page, and a request or a letter that's begun from it has just the parts on its page.
+- A search for a supplier or a part number ignores all that matching does, in what's typed and in what's saved, and accents too. Where those disagree, rule 26 comes first, so a Greek ᾳ is found as αι and an Armenian և as եւ.
+- The parts' Supplier filter offers each supplier once, as its first listed part spells it. Each row keeps its own spelling.
 - The part form suggests the first 50 suppliers that contain what's been typed, from the assemblies that the person can see.
 - The register says "Expires soon" from 60 days before a statement's expiry date.
 - The app sends nothing to suppliers. An analyst marks a statement as asked for, and any statement that's then recorded for that part clears the mark. A part that an earlier release marked under several spellings shows the latest date.

@@ -59,7 +59,7 @@ A team can keep up to 200 assemblies, and each can list up to 500 parts. slow/cr
 | 10 | 1,000,000 | 0.6 s | 1.8 s |
 | 20 | 30,000 | 0.9 s | 2.2 s |
 
-The last two are the largest that were tried and opened. With 1,100,000 different owed parts the worklist ran out of a request's memory. An open worklist is worked out again every two seconds, since its order depends on the date. The awkward names also add 20 s to each start of the server.
+The last two are the largest that were tried and opened. With 1,100,000 different owed parts the worklist ran out of a request's memory. An open worklist is worked out again every two seconds, since its order depends on the date. The awkward names also add 20 s to each start of the server, and 1.5 s to a search of the worklist.
 
 A letter has up to 1,000 lines. slow/many_letters.py puts 200 of those on file, which takes seven minutes, and test/longest_letters.py tries a few with the everyday tests.
 
@@ -67,7 +67,7 @@ A letter has up to 1,000 lines. slow/many_letters.py puts 200 of those on file, 
 |-|-|-|-|-|
 | All for different parts | 0.1 s | 0.6 s | 0.2 s | 0.1 s |
 | All for the same parts | 0.1 s | 0.7 s | 0.2 s | 0.9 s |
-| With the most awkward names | 0.1 s | 5 s | 0.4 s | 1.5 s |
+| With the most awkward names | 0.1 s | 7 s | 4 s | 1.5 s |
 
 The overview and the worklist read each listed part's statements once, however many assemblies list it. slow/renewals.py opens them for ten full teams with 30,000 different parts, whose 30 suppliers send a letter every quarter. The times are the same whether everything ships on one day or on days all through the history. test/renewals.py tries a smaller case with the everyday tests.
 
@@ -143,11 +143,12 @@ An assembly keeps its parts' keys in memory, and its statements are found by tho
 A new release also checks the saved rows, and won't start if names or an assembly's parts repeat, statements clash, or a team, a region or an assembly that's referred to is missing. Its log names the rule and a row, which you then mend in the release before it. That can happen with data from before I, i, İ and ı were one letter, as when one part is filed as from China under ŞİŞECAM and from Mexico under Şişecam. Verdicts may change then too, and the "asked for" marks are kept.
 
 ## What's only tested
-Everything else. That includes that a valid change is accepted and saves what was sent, all that the page shows, the worklist, the register, the list of letters, renewals, what a refusal says, imports, how long a read takes, and what happens with stale screens, races, lost replies and restarts. src/scenes/model.tests compares the server with a plain model on generated calls, and src/access.tests looks for leaks through every route. test/upgrade.py opens data that was saved before there were letters, and test/upgrade_names.py some from before I, i, İ and ı were one letter.
+Everything else. That includes that a valid change is accepted and saves what was sent, all that the page shows, the worklist, the register, the list of letters, every search and filter, renewals, what a refusal says, imports, how long a read takes, and what happens with stale screens, races, lost replies and restarts. src/scenes/model.tests compares the server with a plain model on generated calls, and src/access.tests looks for leaks through every route. test/upgrade.py opens data that was saved before there were letters, and test/upgrade_names.py some from before I, i, İ and ı were one letter.
 
 ## Reading the code
 - The arithmetic is in share/content.stet, share/fewest.stet, share/trial.stet and share/suppliers.stet. src/evidence.stet says when a statement counts, and src/assessment.stet puts those together. src/standings.stet does that for the overview and the worklist, and remembers what it has read until the query ends. site/src/folding.stet cuts the two lists short.
 - src/prices.stet carries a price, and src/price_claims.stet proves what that does.
+- share/naming.stet says when two spellings match, and share/searching.stet builds each search for a supplier or a part number on that.
 - src/owed.stet builds the worklist, and src/paging.stet divides it into pages.
 - src/letters.stet records and withdraws letters, through src/statements.stet, and site/src/letter_sheet.stet reads their lines, with the spellings in site/src/country_spellings.txt. site/src/forms.stet searches the countries by those too.
 - site/src/sheet_rows.stet finds the cells of a letter or an import, before Stet's CSV reader reads them.

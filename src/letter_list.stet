@@ -1,10 +1,10 @@
 // What analysts are shown of the letters on file. Their lines come from the register.
 import calls
 import fields
-import text_search
 import time { Date }
 import extra/data_table { Query, ServerPage }
 import server/backend { Now, User }
+import ../share/searching
 import ./access
 import ./account
 import ./evidence { Heading, Letter }
@@ -32,7 +32,7 @@ export query search(user: User, now: Now, db: State, query: Query) -> ServerPage
   claim if succeeds { user.role == Role.analyst.rank() }
 
   access.check_analyst(user.role)
-  words = query.search_words()
+  words = searching.words(query.search)
   found = db.letters.all()
     .reversed()
     .to_list()
@@ -42,11 +42,10 @@ export query search(user: User, now: Now, db: State, query: Query) -> ServerPage
 
 // Each word has to be in the supplier, the reference or one of the part numbers.
 fn has_words(db: State, id: Str, heading: Heading, words: [Text]) -> Bool {
-  var wanted =
-    words.filter(word => not text_search.contains("{heading.supplier} {heading.reference}", word))
+  var wanted = searching.not_in("{heading.supplier} {heading.reference}", words)
   for row in db.statements.all_with_key(it => it.letter, id) {
     if wanted.is_empty() { break }
-    number = row.read(line => text_search.fold(line.declared.part_number))
+    number = row.read(line => searching.form(line.declared.part_number))
     wanted.retain(word => not number.contains(word))
   }
 

@@ -1,10 +1,10 @@
 // The analysts' worklist: the statements that each supplier still owes, across every assembly.
 import sha256 { sha256 }
-import text_search
 import time { Date }
 import server/backend { Now, Tx, User }
 import ../share/content { Line, TargetPercent }
 import ../share/naming { Name, PartNumber, SourceKey }
+import ../share/searching
 import ../share/shipping
 import ../share/suppliers
 import ./access
@@ -51,7 +51,7 @@ export query worklist(
   plans = access.assembly_ids(db, user)
     .map(id => Plan { id, details: access.assembly(db, user, id).saved.details })
     .sorted_by(plan => shipping.urgency(plan.details.ships_on, time.date(now)))
-  cards = by_supplier(debts_of(db, user, plans, scope, search.trim()), scope)
+  cards = by_supplier(debts_of(db, user, plans, scope, searching.form(search)), scope)
   line_counts = cards.map(debts => debts.map(debt => debt.needs.size))
   pages = paging.pages(line_counts, max_cards, max_lines)
   pieces = if pages.is_empty() { [] } else { pages[page.clamp(1, pages.size) - 1] }
@@ -84,7 +84,7 @@ data Debt { supplier: Int, position: Int, is_match: Bool, needs: List<Need> }
 type Digest = [u8; 32]
 
 // A Map keeps its order, so the most urgent parts come first, as the plans do.
-fn debts_of(db: State, user: User, plans: [Plan], scope: Scope, search: Str) -> Map<Digest, Debt> {
+fn debts_of(db: State, user: User, plans: [Plan], scope: Scope, typed: Str) -> Map<Digest, Debt> {
   var debts = Map<Digest, Debt>(), supplier_numbers = Map<Digest, Int>(), known = Standings()
   for plan, Plan { id, .. } in plans {
     opened = access.assembly(db, user, id)
@@ -105,8 +105,8 @@ fn debts_of(db: State, user: User, plans: [Plan], scope: Scope, search: Str) -> 
       if edit debts.get(source) is some(debt) {
         debt.needs.push(need)
       } else {
-        part = opened.saved.parts[position].details
-        is_match = text_search.contains("{part.supplier} {part.number}", search)
+        is_match =
+          typed.is_empty() or searching.form_of_key("{supplier_key} {number_key}").contains(typed)
         debts[source] = Debt { supplier, position, is_match, needs: [need] }
       }
     }

@@ -1,11 +1,11 @@
 // How a team lists the parts in an assembly.
 import calls { Edit, Seen }
-import text_search
 import time
 import server/backend { Tx, User }
 import ../share/money { max_parts }
 import ../share/naming { can_be_seen }
 import ../share/parts { Part, PartDetails, Parts }
+import ../share/searching
 import ../share/shipping
 import ./access { Opened }
 import ./assemblies { Version }
@@ -40,10 +40,11 @@ pub fn shortlist_of(db: State, user: User, id: Str, search: Str) -> List<Spellin
 
 fn matching(assembly: Assembly, search: Str) -> List<Spelling> {
   var found = List<Spelling>()
-  typed = text_search.fold(search)
+  typed = searching.form(search)
   for i, part in assembly.parts {
-    if text_search.fold(part.details.supplier).contains(typed) {
-      found.push((assembly.sources[i].0, part.details.supplier))
+    key = assembly.sources[i].0
+    if typed.is_empty() or searching.form_of_key(key).contains(typed) {
+      found.push((key, part.details.supplier))
     }
   }
 

@@ -6,6 +6,7 @@ import extra/data_table { Query, ServerPage }
 import server/backend { Now, User }
 import ../share/countries
 import ../share/naming
+import ../share/searching
 import ./access
 import ./account
 import ./evidence { Declaration, Statement }
@@ -66,14 +67,12 @@ fn page_of(
   default_sort: Str,
   today: Date,
 ) -> ServerPage<Entry> {
-  (words, validities) = (query.search_words(), query.filter_values("validity"))
+  (words, validities) = (searching.words(query.search), query.filter_values("validity"))
   if not validities.is_empty() {
     ids.retain(id => validities.has(look_at(db, id, it => validity(it, today)).name))
   }
 
-  if not words.is_empty() {
-    ids.retain(id => look_at(db, id, it => has_words(it.declared, words)))
-  }
+  if not words.is_empty() { ids = with_words(db, ids, words) }
 
   order = query.order(default_sort)
   match order.field {
@@ -99,10 +98,17 @@ fn look_at<T: Owned>(db: State, id: Text, get: fn(Statement) -> T) -> T {
   db.statements.read(id, statement => get(statement)) else panic("a statement is never erased")
 }
 
-fn has_words(declared: Declaration, words: [Text]) -> Bool {
-  country = countries.name_of(declared.country)
-  text = "{declared.supplier} {declared.part_number} {country} {declared.reference}"
-  words.all(word => text_search.contains(text, word))
+// A letter's lines come together, so their supplier and reference are searched just once.
+fn with_words(db: State, take ids: List<Text>, words: [Text]) -> List<Text> {
+  var heading = "", wanted: List<Text> = copy words
+  ids.retain(id => look_at(db, id, statement => {
+    Declaration { supplier, part_number, country, reference, .. } = statement.declared
+    next = "{supplier} {reference}"
+    if next != heading { (heading, wanted) = (next, searching.not_in(next, words)) }
+    searching.not_in("{part_number} {countries.name_of(country)}", wanted).is_empty()
+  }))
+
+  ids
 }
 
 // A name's key is large and slow to make, so the statements that have one value share its key.

@@ -2,11 +2,11 @@
 import calls { Edit }
 import editing { Draft }
 import form_state
-import text_search
 import widgets/combobox { Combobox }
 import widgets/toasts
 import ../../share/money { Currency }
 import ../../share/parts { Part, PartDetails }
+import ../../share/searching
 import ../../src/part_lists
 import ../../src/prices
 import ../../src/reports { Summary }
@@ -87,7 +87,7 @@ view PartFields(edit part: Draft<PartDetails>, currency: Currency) {
         form-part={edit @part.supplier}
         text={@part.supplier.text()}
         options={(@suppliers.value else []).filter(
-          name => text_search.contains(name, @part.supplier.text())
+          name => searching.form(name).contains(searching.form(@part.supplier.text()))
         )}
         on.input={editing.enter(edit @part.supplier, value)}
         on.pick={editing.enter(edit @part.supplier, value)}

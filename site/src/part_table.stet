@@ -2,12 +2,15 @@
 import calls
 import fields
 import icons { Icon }
+import locale
 import time { Date }
-import extra/data_table { column, DataTable }
+import extra/data_table { column, DataTable, FilterOption, Query }
 import widgets/dialog
 import widgets/menus { Menu, MenuItem }
 import ../../share/content { Percent }
+import ../../share/naming
 import ../../share/parts { Part }
+import ../../share/searching
 import ../../share/shipping
 import ../../src/part_lists
 import ../../src/reports { Report, ReportedPart, Summary }
@@ -17,7 +20,7 @@ import ./part_forms { EditPartDialog, NewPartDialog }
 import ./wording
 import ./worksheet
 
-// What the table sorts and searches by.
+// What the table sorts, filters and searches by. `supplier` is that name's key.
 data Row {
   id: Text,
   number: Text,
@@ -28,6 +31,7 @@ data Row {
   cost: Int,
   share: Percent,
   status: Text,
+  found_by: Text = "",
 }
 
 Row is fields.Fields
@@ -38,13 +42,36 @@ fn row_of(summary: Summary, reported: ReportedPart) -> Row {
     id: reported.part.id,
     number: details.number,
     description: details.description,
-    supplier: details.supplier,
+    supplier: naming.key(details.supplier),
     quantity: details.quantity,
     unit_cost: details.unit_cost.units,
     cost: details.cost(),
     share: summary.split.share(details.cost()),
     status: findings.label(reported.finding.status, summary.goal is not none),
   }
+}
+
+// The table's own search ignores only case and accents. So a row that matches is given the search
+// itself, as a field in which the table is sure to find it.
+fn searched(rows: [Row], search: Str) -> List<Row> {
+  words = searching.words(search)
+  rows.map(row => {
+    text = "{row.number} {row.description} {row.supplier} {row.status}"
+    Row { ..row, found_by: if searching.not_in(text, words).is_empty() { search } else { "" } }
+  })
+}
+
+// Each supplier once, as its first listed part spells it.
+fn supplier_options(parts: [ReportedPart]) -> List<FilterOption> {
+  var names = Map<Text, Text>()
+  for reported in parts {
+    name = reported.part.details.supplier
+    _ = names.get_or_insert(naming.key(name), name)
+  }
+
+  var options = names.map((value, label) => FilterOption { value, label })
+  locale.sort_by(edit options, option => option.label)
+  options
 }
 
 pub view PartsSection(report: Report, today: Date, on.record: Part) {
@@ -92,8 +119,8 @@ pub view PartsSection(report: Report, today: Date, on.record: Part) {
 
 view PartTable(report: Report, may_edit: Bool, on.record: Part) {
   live columns = [
-    column("number", "Part", cell_class: "wrap", also_shows: ["description"]),
-    column("supplier", "Supplier", filter: true, cell_class: "wrap"),
+    column("number", "Part", cell_class: "wrap", also_shows: ["description", "found_by"]),
+    column("supplier", "Supplier", options: supplier_options(report.parts), cell_class: "wrap"),
     column("status", "Statement", filter: true),
     column("quantity", "Quantity", searchable: false),
     column("unit_cost", "Unit cost", searchable: false),
@@ -103,7 +130,15 @@ view PartTable(report: Report, may_edit: Bool, on.record: Part) {
   ]
   live by_id = Map.of(report.parts, reported => (reported.part.id, reported))
   live rows = report.parts.map(reported => row_of(report.summary, reported))
-  live table = data_table.table(@rows, row => row.id, @columns, default_sort: "-cost")
+  var query = Query {}
+  live table = data_table.table(
+    searched(@rows, @query.search),
+    row => row.id,
+    @columns,
+    @query,
+    default_sort: "-cost",
+    on.query: @query = value,
+  )
   live currency = report.summary.details.currency
   var editing_id = ""
 
@@ -114,6 +149,7 @@ view PartTable(report: Report, may_edit: Bool, on.record: Part) {
           "number" => <div class="two-lines">
             <b>{row.number}</b><small>{row.description}</small>
           </div>
+          "supplier" => "{reported.part.details.supplier}"
           "status" => <FindingNote
             reported={reported}
             has_target={report.summary.goal is not none}

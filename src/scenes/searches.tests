@@ -1,4 +1,5 @@
 // Searches and the supplier filter find every spelling that matches.
+import calls { Seen }
 import test_tabs { BrowserTab, css }
 import extra/data_table { Query }
 import server/scenarios { wait }
@@ -10,7 +11,7 @@ import ../letter_list
 import ../letters { from_acme, lines_of }
 import ../main { play }
 import ../owed
-import ../part_lists { add_parts }
+import ../part_lists { add_parts, listed_parts }
 import ../plant { part, set_target }
 import ../register
 
@@ -77,6 +78,30 @@ test "the supplier filter offers each supplier once, and finds all its parts as 
     tab.click(css(".parts label", text: "Acme 3"))
     expect tab.texts(css(".parts tbody td:nth-child(-n+2)"))
       == ["A-1", "Acme", "A-2", "ACME", "A-3", "Acme"]
+
+    // The choice outlasts the part whose spelling it was offered under.
+    sam.send(Server.part_lists.remove(id, Seen.of(listed_parts(sam, id)[1])))
+    wait(3s)
+    expect tab.texts(css(".parts tbody .two-lines > b")) == ["A-2", "A-3"]
+    expect tab.texts(css(".parts label:has(input[type=checkbox])"))[0] == "ACME 2"
+  })
+}
+
+test "a search of the parts can have words from a description and a statement too" {
+  play(() => {
+    tab = plant.set_up().sam.open_tab("/")
+    tab.click("Front seat")
+    searches: List<(Text, List<Text>)> = [
+      ("motor DAY\u{200b}TON missing", ["MT-031"]),
+      ("ontario", ["TR-550", "CL-5"]),
+      ("ontario motor", []),
+      ("142", []),
+    ]
+    for (typed, numbers) in searches {
+      search(tab, typed)
+      expect tab.texts(css(".parts tbody .two-lines > b")) == numbers
+      expect tab.value(css("input[type=search]")) == typed
+    }
   })
 }
 
