@@ -1,4 +1,4 @@
-// Sheets that a stray quote has spoiled, from the form through to what's saved.
+// Sheets with stray quotes and harmless rows, from the form through to what's saved.
 import test_tabs { BrowserTab, css }
 import server/scenarios { TestClient }
 import ../door { Door }
@@ -50,5 +50,28 @@ test "an import is refused if a quote joins its rows, but a description can have
     _ = send_import(sam, id, [headings, `W-1,"Wheel, sport`, `17 in",Acme,1,6`])
     expect listed_parts(sam, id)[6..].map(it => it.details)
       == [part("W-1", "Wheel, sport\n17 in", "Acme", 1, 6)]
+  })
+}
+
+test "a row that's just a part number takes the whole letter's country, though Country comes first" {
+  play(() => {
+    Door { ana, sam, id } = door.set_up()
+    tab = send_letter(ana, ["Country,Part number", "China,A-1", "A-2"], "Mexico")
+    expect tab.texts(css(".form-error")) == []
+    expect filed(ana) == ["A-1: China", "A-2: Mexico"]
+    expect figures(sam, id) == ["30.00%", "85.00%", "75%"]
+  })
+}
+
+test "an import skips rows of empty cells, and still counts their lines" {
+  play(() => {
+    Door { sam, id, .. } = door.set_up()
+    headings = "Part number,Supplier,Quantity,Unit cost"
+    tab = send_import(sam, id, [headings, ",,,", "W-1,Acme,1,", ",,,"])
+    expect tab.texts(css(".form-error"))
+      == ["Line 3: the unit cost has to be a plain number from 0.0001 to 10000000."]
+
+    _ = send_import(sam, id, [headings, ",,,", "W-1,Acme,1,50", ",,,"])
+    expect listed_parts(sam, id)[6..].map(it => it.details) == [part("W-1", "", "Acme", 1, 50)]
   })
 }
