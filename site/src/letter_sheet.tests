@@ -359,3 +359,21 @@ test "wherever quotes stray, each row keeps its own country or the letter is ref
 
   expect found == expected
 }
+
+test "a lone part number reads as its whole row would, in any order of the headings" (
+  divider: Divider,
+  columns: Columns,
+  row: DrawnRow,
+) {
+  top = arranged(columns, "Part number", "Notes", "Country").join(divider.text)
+  number = if row.has_quotes_around(row.part_number(), divider) or row.part_number().has('\t') {
+    "\"{row.part_number().replace("\"", "\"\"")}\""
+  } else {
+    row.part_number()
+  }
+
+  (lone, whole) =
+    ("{top}\n{number}", "{top}\n{arranged(columns, number, "", "").join(divider.text)}")
+  expect refusal(lone) == refusal(whole)
+  if refusal(whole) == "accepted" { expect lines_in(lone) == lines_in(whole) }
+}

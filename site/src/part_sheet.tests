@@ -124,3 +124,35 @@ test "wherever quotes stray, each row keeps its own cost or the import is refuse
 
   expect found.map(part => "{part.number} at {part.unit_cost}") == expected
 }
+
+const empty_cells: List<Text> = ["", "", " ", "\"\"", "\"\n\"", "\u{a0}\u{200b}"]
+
+// It may have any number of cells, and it ends its line.
+fn empty_row(picks: [u8], separator: Str) -> Text {
+  picks.map(pick => empty_cells[Int(pick) % empty_cells.size]).join(separator) + "\n"
+}
+
+test "empty rows change nothing but the lines' numbers, wherever they are" (gaps: [List<u8>?; 4]) {
+  (separator, cost) = (each("\t", ",", ";", "|"), each("3", "x"))
+  lines: List<Text> = [
+    "Supplier|Quantity|Unit cost|Part number",
+    "Acme|1|2|A",
+    "Bolt|4|{cost}|B",
+    "",
+  ]
+  var text = "", numbers = List<Int>()
+  for i, line in lines {
+    if gaps[i] is some(picks) { text += empty_row(picks, separator) }
+    numbers.push(text.bytes.count(byte => byte == '\n') + 1)
+    text += "{line.replace("|", separator)}\n"
+  }
+
+  if cost == "x" {
+    expect read(text, []) fails e and e.reason.starts_with("Line {numbers[2]}: the unit cost")
+  } else {
+    expect read(text, []) == [
+      PartDetails { number: "A", supplier: "Acme", unit_cost: 2 },
+      PartDetails { number: "B", supplier: "Bolt", quantity: 4, unit_cost: 3 },
+    ]
+  }
+}
