@@ -88,7 +88,7 @@ Anyone who is put on a team can also do what its members can.
 - The part form suggests the first 50 suppliers that contain what's been typed, from the assemblies that the person can see.
 - The register says "Expires soon" from 60 days before a statement's expiry date.
 - The app sends nothing to suppliers. An analyst marks a statement as asked for, and any statement that's then recorded for that part clears the mark. A part that an earlier release marked under several spellings shows the latest date.
-- An import adds new parts and updates those that are listed, and removes none. A sheet with no Description column leaves their descriptions, while a blank cell clears one. If any row is wrong, nothing is saved.
+- An import adds new parts and updates those that are listed, and removes none. A sheet with no Description column leaves their descriptions, while a blank cell clears one. Rows of empty cells are skipped, and still count in line numbers. If any row is wrong, nothing is saved.
 - In an import or a letter, a cell with only tabs or no-break spaces before a quote is refused, as one with spaces there is.
 - A quote that seems to join rows is reported unless a row above it is refused first. One that's never closed is reported as that.
 - A download has a ' before each part number with a digit in it, so that a spreadsheet won't turn it into a date or a number. An import takes that off.
@@ -108,7 +108,7 @@ Anyone who is put on a team can also do what its members can.
 - A letter has a supplier, dates, a reference and 1 to 1,000 lines, and each line becomes an ordinary statement. One that was recorded singly, or before there were letters, belongs to none.
 - Lines are pasted or loaded under the headings Part number and Country. Empty rows are skipped. A line with no country takes the whole letter's, and with neither it can't be read.
 - A line's country has one of the spellings that README.md gives. Any other is refused, with the advice that a two-letter code will do, and is never guessed at.
-- A row has a cell for each heading, or else just a part number. Any other is refused, since its country could be in the wrong column.
+- A row has a cell for each heading, or else just a part number, wherever that heading is. Any other is refused, since its country could be in the wrong column.
 - A row that the headings' separator doesn't split is split at any tabs outside quotes, and then needs a cell for each heading. So until a row has had that separator, a quote after a tab is taken to start a cell. The form's count and its check for typos read it the same way.
 - A line's number is its line in what was pasted, counting the headings and empty rows, as in an import.
 - A letter is refused at the first row that can't be split into the right cells, or else at the first whose part number or country can't be read. It's also refused if lines repeat a part, or twin or contradict a statement on file, and that refusal names up to 20 of them and counts the rest. Of lines that repeat a part, the later ones are named.

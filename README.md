@@ -28,7 +28,7 @@ A letter's lines go under the headings Part number and Country. A line's country
 - its two-letter or three-letter ISO 3166 code, such as MX or MEX
 - United States of America, U.S., U.S.A., UK, Great Britain, PRC, Republic of Korea, Czech Republic, Turkey or Viet Nam
 
-Anything else refuses the letter, with the line's number. The app shows each country under its own name for it, however it was spelled.
+Anything else refuses the letter, with the line's number. A row that's just a part number takes the whole letter's country. The app shows each country under its own name for it, however it was spelled.
 
 The headings may have commas, semicolons, bars or tabs between them. A row that would otherwise be just a part number is split at any tabs outside quotes, so cells from a spreadsheet can be pasted under the heading that the form wrote, and among its rows. The letter is refused if a part number would still have a tab inside it that wasn't in quotes, as when cells are pasted in front of a row's comma. A comma or a semicolon that doesn't separate the headings can still be in a part number: under `Part number,Country`, the row `A-3;China` is one part with no country of its own. Put a part number in quotes if it has a tab or the headings' separator, or if it has a comma or a semicolon and Part number is the only heading.
 

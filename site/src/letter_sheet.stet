@@ -76,9 +76,9 @@ fn read_rows(text: Str) -> List<Row> {
 
   // The form writes commas, and a spreadsheet pastes tabs.
   sheet = Sheet(text, separator, allows_tabs: true)
-  strict = sheet_rows.as_csv(sheet.rows, separator)
+  strict = sheet.as_csv(separator)
   var reader = csv.reader(strict, separator), found = List<Row>()
-  if not next_filled(edit reader) { return [] }
+  if not reader.next() { return [] }
   names = reader.row.map(name => naming.key(name))
   number_at = column(names, "part number", reader.line)
 
@@ -87,26 +87,32 @@ fn read_rows(text: Str) -> List<Row> {
   country_at = if names.size == 1 { none } else { some(column(names, "country", reader.line)) }
   quoted_lines = Set.of(
     sheet.rows
-      .filter(row => sheet_rows.is_quoted(row.cells.get(number_at) else ""))
+      .filter(row => sheet_rows.is_quoted(row.cells.get(place(row.cells.size, number_at)) else ""))
       .map(row => row.line)
   )
-  while next_filled(edit reader) {
+  while reader.next() {
     // A part number may stand alone. In any other row of the wrong length, a cell is out of place.
-    if reader.row.size != 1 and reader.row.size != names.size {
+    is_alone = reader.row.size == 1
+    if not is_alone and reader.row.size != names.size {
       fail at_line(reader.line, "it doesn't have one cell for each heading")
     }
 
-    part_number = cell(reader.row, number_at)
+    part_number = cell(reader.row, place(reader.row.size, number_at))
     found.push(Row {
       line: reader.line,
       part_number,
-      country: cell(reader.row, country_at),
+      country: if is_alone { "" } else { cell(reader.row, country_at) },
       is_mixed: part_number.has('\t') and not quoted_lines.has(reader.line),
     })
   }
 
   sheet.check_is_whole()
   found
+}
+
+// Where a row has its part number, which is first if it stands alone.
+fn place(cell_count: Int, number_at: Int) -> Int {
+  if cell_count == 1 { 0 } else { number_at }
 }
 
 // Rows that are only a part number would mislead a guess from the whole text.
@@ -116,14 +122,6 @@ fn separator_of(text: Str) -> csv.Separator {
   }
 
   if text.has('\t') { '\t' } else { csv.guess_separator(text) }
-}
-
-fn next_filled(edit reader: csv.Reader) -> Bool {
-  while reader.next() {
-    if reader.row.any(text => can_be_seen(text)) { return true }
-  }
-
-  false
 }
 
 fn column(names: [Text], heading: Str, line: Int) -> Int {

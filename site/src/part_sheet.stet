@@ -1,6 +1,5 @@
 // Reads a list of parts from a spreadsheet's cells, or from a CSV file.
 import csv
-import unicode
 import ../../share/money { Amount, Quantity, UnitCost }
 import ../../share/naming { Name, PartNumber }
 import ../../share/parts { Description, PartDetails }
@@ -17,7 +16,7 @@ pub fn read(text: Str, listed: [PartDetails]) -> List<PartDetails> fails Unreada
 fn read_rows(text: Str, listed: [PartDetails]) -> List<PartDetails> {
   separator = separator_of(text)
   sheet = Sheet(text, separator)
-  strict = sheet_rows.as_csv(sheet.rows, separator)
+  strict = sheet.as_csv(separator)
   var reader = csv.named_reader(strict, separator), rows = List<PartDetails>()
   reader.rename_columns(name => naming.key(name))
   while reader.next() {
@@ -39,7 +38,7 @@ fn separator_of(text: Str) -> csv.Separator {
   guess = csv.guess_separator(text)
   choices: List<csv.Separator> = [guess, '\t', ',', ';', '|']
   choices.first_where(separator => {
-    (names, _) = sheet_rows.first_cells(unicode.trim(text), [separator])
+    names = sheet_rows.headings(text, separator)?.cells else []
     names.any(name => naming.key(name.replace("\"", "")) == "part number")
   }) else guess
 }

@@ -51,7 +51,7 @@ fn pasted_cells(text: Str, separator: Separator) -> (List<Str>, Int)? {
 }
 
 // Gives the cells of the first row, and where that ends.
-pub fn first_cells(text: Str, separators: [u8]) -> (List<Str>, Int) {
+fn first_cells(text: Str, separators: [u8]) -> (List<Str>, Int) {
   from text
 
   claim joins_none(result.0, separators)
@@ -83,6 +83,13 @@ fn first_cell(text: Str, separators: [u8]) -> Str {
 }
 
 fn ends_cell(byte: u8, separators: [u8]) -> Bool { line_breaks.has(byte) or separators.has(byte) }
+
+// The first row with anything in it.
+pub fn headings(text: Str, separator: Separator) -> Row? {
+  from text
+
+  split(text, separator).first_where(row => not row.is_empty(separator))
+}
 
 // ## Rows that a stray quote joins
 
@@ -135,15 +142,28 @@ fn count(text: Str, wanted: [u8]) -> Int { text.bytes.count(byte => wanted.has(b
 
 // ## Handing them to the reader
 
-fn Row.is_empty(self, separator: Separator) -> Bool {
-  read = csv.rows(as_csv([self], separator), separator) catch _ { return false }
-  read.all(cells => not cells.any(cell => can_be_seen(cell)))
+// Gives the same lines as strict CSV. A row of empty cells becomes blank lines, which the reader
+// skips and counts. A mistake in a quoted cell is left for the reader to report.
+pub fn Sheet.as_csv(self, separator: Separator) -> Text {
+  @rows
+    .map(row => {
+      line = row.as_csv(separator)
+      if row.is_empty(separator) {
+        "\n".repeat(count(line, ['\n'])) + row.ending
+      } else {
+        line + row.ending
+      }
+    })
+    .join("")
 }
 
-// Gives the same lines as strict CSV. A mistake in a quoted cell is left for the reader to report.
-pub fn as_csv(rows: [Row], separator: Separator) -> Text {
-  between = "{Char(separator)}"
-  rows.map(row => row.cells.map(strict_cell).join(between) + row.ending).join("")
+fn Row.as_csv(self, separator: Separator) -> Text {
+  @cells.map(strict_cell).join("{Char(separator)}")
+}
+
+fn Row.is_empty(self, separator: Separator) -> Bool {
+  read = csv.rows(@as_csv(separator), separator) catch _ { return false }
+  read.all(cells => not cells.any(cell => can_be_seen(cell)))
 }
 
 fn strict_cell(cell: Str) -> Text {
