@@ -117,20 +117,10 @@ export query all(user: User, db: State) -> List<Summary> {
 fn next_summary(db: State, opened: Opened, edit known: Standings) -> Summary {
   proved require known.follows(db)
   claim known.follows(db)
-  claim result.id == opened.id
-  claim is_summary_of(result, db, opened)
+  claim result.id == opened.id and is_summary_of(result, db, opened)
   claim if lone_summary(db, opened) returns alone { identical(alone, result) }
 
-  lines = lines_of(db, opened, edit known)
-  shown = summary(db, opened, lines)
-  prove every dossier: Dossier {
-    if is_dossier_of(dossier, db, opened) { sums_up(shown, opened, dossier) }
-  } by {
-    prove dossier.has_lines(opened.saved.details.ships_on, lines)
-    prove identical(lines, dossier.lines(opened.saved.details.ships_on))
-  }
-
-  shown
+  summary(db, opened, lines_of(db, opened, edit known))
 }
 
 // One assembly's summary by itself, as its own screen works it out. Only the proofs call these.

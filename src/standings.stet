@@ -98,14 +98,6 @@ fn standing(periods: [Period], region: [Country], day: Date) -> Standing {
     }
   }
 
-  prove every other: Date {
-    (other < day) == (other.day_number() < day.day_number())
-      and (day < other) == (day.day_number() < other.day_number())
-  } by {
-    time.epoch_day_is_monotonic(other, day)
-    time.epoch_day_is_monotonic(day, other)
-  }
-
   number = day.day_number()
   if not periods.any(it => it.covers(number)) { return :owed }
   if periods.all(it => not it.covers(number) or region.has(it.country)) { :local } else { :outside }
