@@ -78,7 +78,7 @@ The overview and the worklist read each listed part's statements once, however m
 | 64 | 15 s | 15 s |
 | 80, or 2.4 million in all | 26 s | 26 s |
 
-The last is the largest history that opened, and a call is given up after 30 s. A request has room to remember about 1.2 million statements, and reads the rest again for each assembly, which is why the time climbs after 40.
+The last is the largest history that opened, and a call is given up after 30 s. A request has room to remember about 1.2 million statements, and reads the rest again for each assembly, which is why the time climbs after 40. With 24, a new release's check of the saved rows adds 10 s to its first start.
 
 ## What's proved
 These limits go for every rule below:
@@ -89,7 +89,7 @@ These limits go for every rule below:
 **The figures**
 - A report's proven, owed and total costs come from the assembly's saved parts, all the statements recorded for each, its target's region and its shipping date. A missing, expired, future or withdrawn statement never counts as local.
 - Statements that aren't in force on the shipping date never change a verdict, however many there are.
-- Each assembly's figures and verdict in the overview are those on its own screen. The worklist finds the same parts owed, though what it makes of them is only tested.
+- Each assembly's figures and verdict in the overview are those on its own screen. That the worklist agrees with them is only tested.
 - Given parts and a target, the verdict is Passes exactly when the proven cost reaches the saved target with no rounding. It's Out of reach exactly when the proven and owed costs together fall short, and otherwise Not yet proven.
 - A report says how far shipping can slip exactly when the verdict is Passes. The assembly would pass on every day through that date, and not on the next.
 - The proven and best possible shares are right, and rounding them down never moves one across the target.
