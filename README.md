@@ -2,7 +2,14 @@
 
 A carmaker's portal for local content. Product teams list an assembly's parts and costs, or import them from a spreadsheet, and can carry a part's new price to their other assemblies. Origin analysts set its target and record suppliers' statements of origin, singly or a whole letter at once. Each team sees its proven share, its best possible share, a verdict for its shipping date, and the fewest missing statements, and the fewest suppliers, that could settle it. Each of those lists starts with its first 10 rows. Analysts get a worklist of what each supplier still owes, and a list of letters to renew or withdraw.
 
-[NOTES.md](NOTES.md) has the open questions, the rules, and who may do what.
+| | Sees | Does |
+|-|-|-|
+| Team member | Their teams' assemblies, and the statements for the parts in them | Adds assemblies, lists their parts and costs, and sets shipping dates |
+| Analyst | Every assembly, statement, letter and region | Defines regions, sets targets, asks suppliers for statements, and records and withdraws them, singly or by the letter |
+| Admin | People and teams | Invites people, gives roles, and puts people on teams |
+| Visitor | The sign-in form | Nothing. Accounts are by invitation |
+
+[NOTES.md](NOTES.md) has the rules that always hold, and the smaller ones that this page leaves out.
 
 ## Starting it
     ADMIN_EMAIL=you@example.com ADMIN_PASSWORD=a-long-password stet run --watch
@@ -39,6 +46,8 @@ A letter reads only Part number and Country, and an import only Part number, Des
 In a letter and in an import of parts, a quote is an ordinary character unless its cell starts with one, so `17" wheel` is read as it's typed. A cell that starts with a quote has to end with one, with any inside it doubled, as in `"17"" wheel"`. One with spaces before its opening quote is refused.
 
 A stray quote at a cell's start, such as a ditto mark, runs on to the next quote, which may be in a later row. So **a sheet is refused if a cell in quotes has a line break and at least as many separators as the headings have,** at the line where that cell starts. In a letter, tabs count as separators too. So do the separators between two ditto marks elsewhere in that row, which could hide a join. Under five headings with commas, a description of two lines can have three commas, but not four. Under a lone Part number, no cell can have a line break.
+
+**A join that's the same text as a cell of two lines is read as that cell.** That can happen when one of the rows is short of cells, as a lone part number is. Under `Country,Part number`, the rows `China,"` and `A-2"` are one row whose part number begins with a line break, so A-2 is filed as from China.
 
 ## Choosing a country
 The fields for a statement's country, the whole letter's and a region's all search in the same way, and Enter picks the first that's offered:
@@ -130,7 +139,7 @@ That leaves three ways to learn something, which NOTES.md allows. An admin can j
 **Quotes in a sheet**
 - When a letter or an import is split into cells, only a cell that's taken to be in quotes can run past a separator or a line's end. Telling such a cell from one with an inch mark, as in `17" wheel`, is only tested. So are choosing the separator, splitting a pasted row at its tabs, and reading the cells' text.
 
-That a sheet is refused when a stray quote joins its rows is only tested. If one of those rows is short of cells, as a lone part number is, the join can look just like a cell of two lines, and is read as one.
+That a sheet is refused when a stray quote joins its rows is only tested. A join that's the same text as a cell of two lines isn't refused.
 
 **Choosing a country**
 - If what's typed is a spelling that a letter's line accepts, the search puts that same country first, even for a region that already has it. The rest of the order is only tested.
