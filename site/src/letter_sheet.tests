@@ -103,6 +103,10 @@ test "ditto marks in several columns can't hide a join between them" {
   expect lines_in("Part number,Notes,Maker,Country\nA,\"a,b,\nc\",\"Acme, Inc.\",CN") == ["2 A CN"]
 }
 
+test "a join that's the same text as a cell of two lines is read as that cell" {
+  expect lines_in("Country,Part number\nChina,\"\nA-2\"") == ["2 A-2 CN"]
+}
+
 test "a join is refused at its own cell's line, unless a row above it can't be split" {
   top = "Notes,Part number,Country\n"
   expect refusal("{top}x,A,Narnia\n\"a\nb\",\"B,CN\nx,C\",MX") == "Line 4: {joined}"

@@ -2,6 +2,7 @@
 import test_tabs { BrowserTab, css }
 import server/scenarios { TestClient }
 import ../door { Door }
+import ../letters { on_register }
 import ../main { play }
 import ../part_lists { listed_parts }
 import ../plant { part }
@@ -73,5 +74,70 @@ test "an import skips rows of empty cells, and still counts their lines" {
 
     _ = send_import(sam, id, [headings, ",,,", "W-1,Acme,1,50", ",,,"])
     expect listed_parts(sam, id)[6..].map(it => it.details) == [part("W-1", "", "Acme", 1, 50)]
+  })
+}
+
+test "a letter's other columns are ignored, even if they disagree with it, and NA is Namibia" {
+  play(() => {
+    Door { ana, sam, id } = door.set_up()
+    lines: List<Text> = [
+      "Part number,Country,Country of origin,Expires,Supplier",
+      "A-1,US,China,2027-03-31,Bolt",
+      "A-2,NA,,,",
+    ]
+    _ = send_letter(ana, lines, none)
+    expect on_register(ana)[1..]
+        .map(it => "{it.supplier} {it.part_number} {it.country} {it.expires}")
+      == ["Acme A-1 United States 2027-12-31", "Acme A-2 Namibia 2027-12-31"]
+    expect figures(sam, id) == ["30.00%", "85.00%", "75%"]
+  })
+}
+
+test "an import's Currency column converts nothing, and a point is a decimal point" {
+  play(() => {
+    Door { sam, id, .. } = door.set_up()
+    tab = send_import(sam, id, [
+      "Part number|Supplier|Quantity|Unit cost|Currency",
+      "W-1|Acme|20|1.250|JPY",
+    ])
+    expect tab.is_visible("Total $125.00") and figures(sam, id) == ["12.00%", "100.00%", "75%"]
+  })
+}
+
+test "an import takes no pasted row or lone part number, as a letter does, and no repeated heading" {
+  headings = "Part number,Supplier,Quantity,Unit cost"
+  misfit = "Line 3: a row has a different number of cells than the header."
+  (text, refusal) = each(
+    ("{headings}\nW-1,Acme,1,5\nW-2\tAcme\t1\t5", misfit),
+    ("{headings}\nW-1,Acme,1,5\nW-2", misfit),
+    ("{headings},unit cost\nW-1,Acme,1,5,6", "Line 1: two columns have the same name."),
+  )
+  play(() => {
+    Door { sam, id, .. } = door.set_up()
+    expect send_import(sam, id, [text]).texts(css(".form-error")) == [refusal]
+    expect listed_parts(sam, id).size == 6
+  })
+}
+
+test "a wrong cost above a join is reported first, but a letter's unknown country isn't" {
+  play(() => {
+    Door { ana, sam, id } = door.set_up()
+    rows: List<Text> = [
+      "Part number,Description,Supplier,Quantity,Unit cost",
+      "W-1,x,Acme,1,0",
+      `W-2,",Acme,1,6`,
+      `W-3,",Acme,1,7`,
+    ]
+    expect send_import(sam, id, rows).texts(css(".form-error"))
+      == ["Line 2: the unit cost has to be a plain number from 0.0001 to 10000000."]
+
+    lines: List<Text> = [
+      "Part number,Description,Country",
+      "A-1,x,Narnia",
+      `A-2,",China`,
+      `A-3,",Mexico`,
+    ]
+    expect send_letter(ana, lines, none).texts(css(".form-error"))
+      == ["Line 3: a quote there seems to join rows."]
   })
 }
