@@ -10,7 +10,7 @@ import ../../share/naming { Name }
 import ../../src/letters { Heading }
 import ./forms { FormButtons, FormDialog, SheetField }
 import ./layout { Field }
-import ./letter_sheet { Row }
+import ./letter_sheet { UncheckedLine }
 import ./wording
 
 // What the form starts with, and the shipping dates that are waiting for the letter.
@@ -87,27 +87,27 @@ pub view LetterDialog(start: Start, on.close) {
 
 // A mistake isn't reported until the form is sent, since the text may be half typed.
 view Preview(supplier: Text, text: Text) {
-  live rows = letter_sheet.rows(text) catch _ { [] }
+  live lines = letter_sheet.unchecked_lines(text) catch _ { [] }
 
   <div class="preview" role="status">
-    if not @rows.is_empty() {
-      <p>"This letter has {@rows.size.with_noun("line", "lines")}."</p>
-      if @rows.size > max_lines {
+    if not @lines.is_empty() {
+      <p>"This letter has {@lines.size.with_noun("line", "lines")}."</p>
+      if @lines.size > max_lines {
         <p class="alert warning">{count_advice}</p>
       } else if Name.of(supplier) is some(name) {
-        <Unlisted supplier={name} rows={@rows}/>
+        <Unlisted supplier={name} lines={@lines}/>
       }
     }
   </div>
 }
 
-view Unlisted(supplier: Name, rows: List<Row>) {
-  live typed = (supplier, rows.filter_map(row => row.valid_number()))
+view Unlisted(supplier: Name, lines: List<UncheckedLine>) {
+  live typed = (supplier, lines.filter_map(line => line.valid_part_number()))
   var asked = @typed
   live found = Server.letters.unlisted(@asked.0, @asked.1)
   live shown = calls.keep_previous(@found)
   live numbers = Set.of((@shown.value else []).map(number => Text(number)))
-  live unlisted = rows.filter(row => @numbers.has(row.part_number))
+  live unlisted = lines.filter(line => @numbers.has(line.part_number))
 
   // The server looks through every assembly, which is too much to do for each key.
   task wait_for_a_pause {
@@ -119,7 +119,7 @@ view Unlisted(supplier: Name, rows: List<Row>) {
 
   if not @unlisted.is_empty() {
     <p class="alert warning unlisted">
-      "Check for typos. No assembly lists {locale.list(@unlisted.map(row => "{row.part_number} (line {row.line})"), :disjunction)} from {@asked.0}. You can still put the letter on file."
+      "Check for typos. No assembly lists {locale.list(@unlisted.map(line => "{line.part_number} (line {line.number})"), :disjunction)} from {@asked.0}. You can still put the letter on file."
     </p>
   }
 }

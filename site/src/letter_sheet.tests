@@ -1,3 +1,4 @@
+import text_search
 import unicode
 import ./part_sheet { Stray }
 
@@ -231,8 +232,8 @@ test "what's written for the form can be filed as the same parts" (drawn: [[u8; 
     .map(picks => picks.map(pick => awkward[Int(pick) % awkward.size]).join(""))
     .filter(number => can_be_seen(number))
   country = each("", "Mexico")
-  found = rows(write(numbers.map(number => (number, country))))
-  expect found.map(row => row.valid_number().map(number => naming.key(number)))
+  found = unchecked_lines(write(numbers.map(number => (number, country))))
+  expect found.map(line => line.valid_part_number().map(number => naming.key(number)))
     == numbers.map(number => some(naming.key(number)))
 }
 
