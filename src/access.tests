@@ -6,22 +6,25 @@ import server/two_worlds
 import ../share/content { TargetPercent }
 import ../share/parts { PartDetails }
 import ./account { joined, signed_in }
-import ./assemblies { add_assembly, details, Version }
-import ./door { Door }
+import ./assemblies { Version }
 import ./letter_list
-import ./letters { from_acme, lines_of }
+import ./letters
 import ./main { play }
-import ./part_lists { add_parts, listed_parts }
-import ./people { invited }
-import ./plant { Plant }
-import ./prices { carry_first }
-import ./regions { add_usmca, ListedRegion, Region }
-import ./state { Target }
-import ./statements { declaration }
-import ./teams { on_new_team }
 import ./owed
+import ./part_lists
+import ./people { invited }
+import ./prices
+import ./regions { ListedRegion, Region }
 import ./register
 import ./reports
+import ./state { Target }
+import ./statements
+import ./support/door { Door }
+import ./support/front_seat { FrontSeat }
+import ./support/samples { declaration, details, from_acme, lines_for, part }
+import ./support/server_calls {
+  add_assembly, add_parts, add_usmca, carry_first, listed_parts, on_new_team, set_target,
+}
 import ./targets
 
 // This fails if a user can see or change what's another's, or use what's only for staff. It finds
@@ -56,16 +59,14 @@ test "no reply tells another team or an admin what a team buys, from whom or for
   two_worlds.run(
     play,
     worlds => {
-      (Plant { sam, seat, .. }, cy, admin) =
-        (plant.set_up(), on_new_team("cy", "Chassis"), signed_in("admin"))
-      add_parts(cy, add_assembly(cy, "Axle"), [plant.part("A-1", "Bolt", "Acme", 1, 3)])
+      (FrontSeat { sam, seat, .. }, cy, admin) =
+        (front_seat.set_up(), on_new_team("cy", "Chassis"), signed_in("admin"))
+      add_parts(cy, add_assembly(cy, "Axle"), [part("A-1", "Bolt", "Acme", 1, 3)])
       _ = worlds.secretly_either(
         owner: sam,
         outsiders: [cy, admin, anonymous()],
-        () => sam.post_call(Server.part_lists.add(seat, plant.part("A-1", "Bolt", "Acme", 4, 7))),
-        () => sam.post_call(
-          Server.part_lists.add(seat, plant.part("Z-9", "Fan", "Zenith", 1, 900))
-        ),
+        () => sam.post_call(Server.part_lists.add(seat, part("A-1", "Bolt", "Acme", 4, 7))),
+        () => sam.post_call(Server.part_lists.add(seat, part("Z-9", "Fan", "Zenith", 1, 900))),
       )
       edit_own_part(cy)
       try_analysts_work([cy, admin, anonymous()])
@@ -83,7 +84,7 @@ test "no reply tells another team or an admin whether an assembly exists" with s
       added = worlds.secretly(
         owner: sam,
         outsiders: outsiders,
-        () => plan(sam, ana, "Seat", "2027-04-01", 75),
+        () => add_with_bolt(sam, ana, "Seat", "2027-04-01", 75),
       )
       pry(outsiders, added)
     },
@@ -101,8 +102,8 @@ test "no reply tells another team or an admin an assembly's name, shipping date 
       added = worlds.secretly_either(
         owner: sam,
         outsiders: outsiders,
-        () => plan(sam, ana, "Axle", "2027-06-15", 60),  // This is just like Cy's own.
-        () => plan(sam, ana, "Hydrogen tank", "2027-03-02", 99.5),
+        () => add_with_bolt(sam, ana, "Axle", "2027-06-15", 60),  // This is just like Cy's own.
+        () => add_with_bolt(sam, ana, "Hydrogen tank", "2027-03-02", 99.5),
       )
       pry(outsiders, added)
     },
@@ -117,13 +118,13 @@ test "a team sees its own line of a letter, and nothing of the others or how man
     play,
     worlds => {
       (Door { ana, sam, id }, cy) = (door.set_up(), on_new_team("cy", "Chassis"))
-      add_parts(cy, add_assembly(cy, "Axle"), [plant.part("Z-1", "Fan", "Acme", 1, 3)])
+      add_parts(cy, add_assembly(cy, "Axle"), [part("Z-1", "Fan", "Acme", 1, 3)])
       outsiders = [copy sam, signed_in("admin"), anonymous()]
       recorded = worlds.secretly_either(
         owner: ana,
         outsiders: outsiders,
-        () => ana.post_call(Server.letters.record(from_acme(), lines_of(["Z-1", "A-1"]))),
-        () => ana.post_call(Server.letters.record(from_acme(), lines_of(["A-1"]))),
+        () => ana.post_call(Server.letters.record(from_acme(), lines_for(["Z-1", "A-1"]))),
+        () => ana.post_call(Server.letters.record(from_acme(), lines_for(["A-1"]))),
       )
       expect sam.send(Server.reports.one(id)).parts[1].finding.status is :local
       edit_own_part(sam)
@@ -135,7 +136,7 @@ test "a team sees its own line of a letter, and nothing of the others or how man
 }
 
 fn try_letter(outsider: TestClient, id: Str) {
-  renewing = Server.letters.record(from_acme(expires: "2028-12-31"), lines_of(["A-1"]), id)
+  renewing = Server.letters.record(from_acme(expires: "2028-12-31"), lines_for(["A-1"]), id)
   for reply in [
     outsider.post_call(Server.letter_list.search(Query {})),
     outsider.post_call(Server.letter_list.one(id)),
@@ -153,9 +154,9 @@ fn try_letter(outsider: TestClient, id: Str) {
 fn edit_own_part(member: TestClient) {
   id = member.send(Server.reports.all())[0].id
   listed = listed_parts(member, id)[0]
-  change = Edit.of(listed.details, plant.part("Z-9", "Fan", "Zenith", 1, 3))
+  change = Edit.of(listed.details, part("Z-9", "Fan", "Zenith", 1, 3))
   _ = member.send(Server.part_lists.update(id, listed.id, change))
-  expect carry_first(member, id, plant.part("Z-9", "Fan", "Zenith", 1, 4)) == 0
+  expect carry_first(member, id, part("Z-9", "Fan", "Zenith", 1, 4)) == 0
 }
 
 // An admin may put themselves on a team.
@@ -168,12 +169,12 @@ fn gather_cast() -> Cast {
   ((ana, _), sam, cy) =
     (invited("ana", :analyst), on_new_team("sam", "Seating"), on_new_team("cy", "Chassis"))
   _ = add_usmca(ana)
-  _ = plan(cy, ana, "Axle", "2027-06-15", 60)
+  _ = add_with_bolt(cy, ana, "Axle", "2027-06-15", 60)
   Cast { ana, sam, outsiders: [cy, signed_in("admin"), anonymous()] }
 }
 
 // Adds an assembly with a bolt and a target, and returns the reply that has its id.
-fn plan(
+fn add_with_bolt(
   member: TestClient,
   analyst: TestClient,
   name: Str,
@@ -182,12 +183,12 @@ fn plan(
 ) -> Reply {
   team_id = member.send(Server.assemblies.own_teams())[0].id
   added = member.post_call(Server.assemblies.add(team_id, details(name, ships_on)))
-  add_parts(member, added.text_at(""), [bolt])
-  plant.set_target(analyst, added.text_at(""), percent)
+  add_parts(member, added.text_at(""), [acme_bolt])
+  set_target(analyst, added.text_at(""), percent)
   added
 }
 
-const bolt = plant.part("A-1", "Bolt", "Acme", 1, 3)
+const acme_bolt = part("A-1", "Bolt", "Acme", 1, 3)
 
 // The outsiders try calls with the hidden id, whose refusals are compared too, and Cy makes ids of
 // their own.
@@ -200,9 +201,13 @@ fn pry(outsiders: [TestClient], added: Reply) {
       Server.assemblies.update(id, Edit.of(details("Axle"), details("Mine")))
     ) fails _
     expect outsider.send(Server.assemblies.delete(seen)) fails _
-    expect outsider.send(Server.part_lists.add(id, bolt)) fails _
-    expect outsider.send(Server.part_lists.merge(seen, [bolt])) fails _
-    expect outsider.send(Server.prices.carry(id, "1", LateEdit { was: bolt, now: bolt })) fails _
+    expect outsider.send(Server.part_lists.add(id, acme_bolt)) fails _
+    expect outsider.send(Server.part_lists.merge(seen, [acme_bolt])) fails _
+    expect outsider.send(Server.prices.carry(id, "1", LateEdit {
+      was: acme_bolt,
+      now: acme_bolt,
+    })) fails _
+
     expect outsider.send(Server.targets.set(id, Edit.of(none, some(Target {
       region_id: "north",
       percent: 1,
@@ -210,8 +215,8 @@ fn pry(outsiders: [TestClient], added: Reply) {
   }
 
   own_id = add_assembly(outsiders[0], "Seat")
-  add_parts(outsiders[0], own_id, [bolt])
-  expect carry_first(outsiders[0], own_id, PartDetails { ..bolt, unit_cost: 4 }) == 1
+  add_parts(outsiders[0], own_id, [acme_bolt])
+  expect carry_first(outsiders[0], own_id, PartDetails { ..acme_bolt, unit_cost: 4 }) == 1
   try_analysts_work(outsiders)
 }
 
@@ -225,7 +230,7 @@ fn try_analysts_work(outsiders: [TestClient]) {
     expect outsider.send(Server.regions.update(listed.id, Edit.of(region, region))) fails _
     expect outsider.send(Server.regions.delete(Seen.of(listed))) fails _
     expect outsider.send(Server.statements.record(declaration("Acme", "A-1", "US"))) fails _
-    expect outsider.send(Server.letters.record(from_acme(), lines_of(["A-1"]))) fails _
+    expect outsider.send(Server.letters.record(from_acme(), lines_for(["A-1"]))) fails _
     expect outsider.send(Server.letters.withdraw("letter", "Forged")) fails _
     expect outsider.send(Server.letters.unlisted("Zenith", ["Z-9"])) fails _
   }
@@ -246,7 +251,7 @@ fn set_up_users(name: Str) -> Customer {
   list_parts(user, name)
   _ = analyst.send(Server.regions.add(Region { name: "Region {name}", countries: ["US"] }))
   _ = analyst.send(Server.statements.record(declaration("Supplier {name}", "A-1", "US")))
-  _ = analyst.send(Server.letters.record(from_acme(), lines_of(["L-{name}"])))
+  _ = analyst.send(Server.letters.record(from_acme(), lines_for(["L-{name}"])))
   Customer {
     people: [user],
     staff: [copy admin, copy analyst],  // They may see every user's data.

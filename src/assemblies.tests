@@ -1,22 +1,13 @@
 import tasks
 import test_tabs
-import server/scenarios { anonymous, kill, start, TestClient, wait }
+import server/scenarios { anonymous, kill, start, wait }
 import ./account { signed_in }
-import ./evidence { day }
 import ./main { play }
 import ./people { invited }
 import ./reports
-import ./teams { on_new_team }
-
-pub fn details(name: Str, ships_on: Str = "2027-06-15") -> Details {
-  Details { name, ships_on: day(ships_on), currency: :usd }
-}
-
-// Adds an assembly to the member's first team, and returns its id.
-pub fn add_assembly(member: TestClient, name: Str, ships_on: Str = "2027-06-15") -> Text {
-  team_id = member.send(Server.assemblies.own_teams())[0].id
-  member.send(Server.assemblies.add(team_id, details(name, ships_on)))
-}
+import ./support/samples { details }
+import ./support/server_calls { add_assembly, on_new_team }
+import ./teams
 
 fn first_version(id: Str) -> Seen<Version> { Seen.of(Version { id, revision: 1 }) }
 

@@ -1,5 +1,5 @@
 import ../share/parts { PartDetails }
-import ./evidence { day }
+import ./support/samples { day, statement }
 
 type Small = Int where 1 <= it <= 9
 
@@ -20,11 +20,7 @@ fn dossier_of(drawn: [Drawn], tenths: Small) -> Dossier {
       },
     },
     statements: drawn[i].periods.map(((first, more)) => {
-      evidence.statement(
-        if drawn[i].is_foreign { "CN" } else { "US" },
-        june(first),
-        june(first + more),
-      )
+      statement(if drawn[i].is_foreign { "CN" } else { "US" }, june(first), june(first + more))
     }),
   })
 
@@ -56,7 +52,7 @@ test "an assembly passes as soon as the last of the fewest is recorded" (
   for line in picked else [] {
     expect verdict(dossier, ships_on) is :unproven
     at = line.id.to_int() else panic("an id is a position")
-    dossier.parts[at].statements.push(evidence.statement("US", june(16), june(16)))
+    dossier.parts[at].statements.push(statement("US", june(16), june(16)))
   }
 
   expect verdict(dossier, ships_on)
@@ -65,6 +61,6 @@ test "an assembly passes as soon as the last of the fewest is recorded" (
 
 test "a statement can last to the end of the calendar" {
   var dossier = dossier_of([Drawn { cost: 1, is_foreign: false, periods: [] }], 9)
-  dossier.parts[0].statements.push(evidence.statement("US", june(1), "9999-12-31"))
+  dossier.parts[0].statements.push(statement("US", june(1), "9999-12-31"))
   expect dossier.passes_through(day(june(8))) == day("9999-12-31")
 }

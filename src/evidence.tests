@@ -1,16 +1,4 @@
-pub fn day(text: Str) -> Date { Date.parse(text) else panic("that's a date") }
-
-pub fn statement(country: Country, valid_from: Str, expires: Str) -> Statement {
-  declared = Declaration {
-    supplier: "Acme",
-    part_number: "A-1",
-    country,
-    valid_from: day(valid_from),
-    expires: day(expires),
-  }
-
-  Statement { declared, analyst_id: "ana", recorded_at: Moment.epoch() }
-}
+import ./support/samples { day, statement }
 
 fn status_on(date: Str, statements: [Statement]) -> Status {
   examine(statements, ["US", "MX"], day(date)).status

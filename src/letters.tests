@@ -1,44 +1,18 @@
 import tasks
 import extra/data_table { Query }
 import server/scenarios { kill, start, TestClient }
-import ../share/countries { Country }
-import ./door { Door }
-import ./evidence { day }
 import ./letter_list
 import ./main { play }
 import ./owed
 import ./people { invited }
-import ./plant { record_all }
-import ./register { Entry }
-import ./reports
+import ./support/door { Door }
+import ./support/samples { from_acme, lines_for }
+import ./support/server_calls { marked_parts, on_register, record_all, summary_for }
 
 with scenarios
 
-pub fn from_acme(reference: Str = "", expires: Str = "2027-12-31") -> Heading {
-  Heading { supplier: "Acme", valid_from: day("2027-01-01"), expires: day(expires), reference }
-}
-
-// These are numbered as if they were under a row of headings.
-pub fn lines_of(part_numbers: [Text], country: Country = "US") -> List<LetterLine> {
-  List.filled_by(part_numbers.size, i => LetterLine {
-    number: i + 2,
-    part_number: part_numbers[i],
-    country,
-  })
-}
-
-// Oldest first.
-pub fn on_register(analyst: TestClient) -> List<Entry> {
-  analyst.send(Server.register.list(Query { sort: "recorded_at", page_size: 1000 })).rows
-}
-
 fn letter_sizes(analyst: TestClient) -> List<Int> {
   analyst.send(Server.letter_list.search(Query {})).rows.map(letter => letter.remaining_count)
-}
-
-pub fn marked_parts(member: TestClient, id: Str) -> List<Text> {
-  reported = member.send(Server.reports.one(id)).parts
-  reported.filter(it => it.asked_at is not none).map(it => Text(it.part.details.number))
 }
 
 fn numbered(count: Int) -> List<Text> { List.filled_by(count, i => "P-{i + 1}") }
@@ -47,7 +21,7 @@ test "each line becomes a statement, and clears its part's mark" {
   play(() => {
     Door { ana, sam, id } = door.set_up()
     ana.send(Server.owed.mark_asked("Acme", ["A-1", "A-2", "A-3"]))
-    lines = lines_of(["a-1"]) + lines_of(["A-3", "A-9"], "CN")
+    lines = lines_for(["a-1"]) + lines_for(["A-3", "A-9"], "CN")
     _ = ana.send(Server.letters.record(from_acme("R-1"), lines))
     expect on_register(ana)[1..].map(
       it => "{it.supplier} {it.part_number} {it.country} {it.valid_from} {it.expires} {it.reference} {it.analyst}"
@@ -58,7 +32,7 @@ test "each line becomes a statement, and clears its part's mark" {
         "Acme A-9 China 2027-01-01 2027-12-31 R-1 ana",
       ]
     expect marked_parts(sam, id) == ["A-2"]
-    split = sam.send(Server.reports.one(id)).summary.split
+    split = summary_for(sam, id).split
     expect split.proven_share() == 30 and split.best_share() == 90
   })
 }
@@ -67,13 +41,13 @@ test "one refusal names each line that clashes or repeats, and changes nothing" 
   play(() => {
     Door { ana, sam, id } = door.set_up()
     record_all(ana, [
-      statements.declaration("Acme", "A-2", "US"),
-      statements.declaration("Acme", "A-3", "CN"),
+      samples.declaration("Acme", "A-2", "US"),
+      samples.declaration("Acme", "A-3", "CN"),
     ])
     ana.send(Server.owed.mark_asked("Acme", ["A-1"]))
     before = on_register(ana)
     expect ana.send(
-      Server.letters.record(from_acme(), lines_of(["A-1", "A-2", "A-3", "a-1"]))
+      Server.letters.record(from_acme(), lines_for(["A-1", "A-2", "A-3", "a-1"]))
     ) fails e
       and e.message.lines() == [
         "Nothing was saved.",
@@ -94,7 +68,7 @@ test "a refusal names up to 20 lines, and counts the rest" {
   )
   play(() => {
     (ana, _) = invited("ana", :analyst)
-    recording = Server.letters.record(from_acme(), lines_of(numbered(count)))
+    recording = Server.letters.record(from_acme(), lines_for(numbered(count)))
     _ = ana.send(recording)
     expect ana.send(recording) fails e
       and e.message.lines().count(line => line.starts_with("Line")) == 20
@@ -107,18 +81,18 @@ test "a letter has from 1 to 1,000 lines, and no name that can't be seen" {
   play(() => {
     (ana, _) = invited("ana", :analyst)
     for count in [0, 1001] {
-      expect ana.send(Server.letters.record(from_acme(), lines_of(numbered(count)))) fails e
+      expect ana.send(Server.letters.record(from_acme(), lines_for(numbered(count)))) fails e
         and e.message == "A letter has to have from 1 to 1,000 lines."
     }
 
-    expect ana.send(Server.letters.record(from_acme(), lines_of(["A-1", "\u{ad}"]))) fails e
+    expect ana.send(Server.letters.record(from_acme(), lines_for(["A-1", "\u{ad}"]))) fails e
       and e.message == "Line 3: the part number has to be 1 to 40 characters."
     from_nobody = Heading { ..from_acme(), supplier: "\u{ad}" }
-    expect ana.send(Server.letters.record(from_nobody, lines_of(["A-1"]))) fails e
+    expect ana.send(Server.letters.record(from_nobody, lines_for(["A-1"]))) fails e
       and e.field == "supplier"
     expect on_register(ana).is_empty()
 
-    _ = ana.send(Server.letters.record(from_acme(), lines_of(numbered(1000))))
+    _ = ana.send(Server.letters.record(from_acme(), lines_for(numbered(1000))))
     expect on_register(ana).map(it => it.part_number) == numbered(1000)
   })
 }
@@ -126,7 +100,7 @@ test "a letter has from 1 to 1,000 lines, and no name that can't be seen" {
 test "of two letters that clash and are sent at once, one is saved whole and none of the other" {
   play(() => {
     analysts = ["ana", "ben"].map(name => invited(name, :analyst).0)
-    letters = [lines_of(["A-1", "A-2"]), lines_of(["A-2", "A-3"], "CN")]
+    letters = [lines_for(["A-1", "A-2"]), lines_for(["A-2", "A-3"], "CN")]
     simulate(only: [], () => {
       statuses = tasks.map_index(
         2,
@@ -152,7 +126,7 @@ test "whatever fails while a letter is saved, it's on file whole or not at all" 
   set_time_limit(2m)
   play(() => {
     (ana, _) = invited("ana", :analyst)
-    recording = Server.letters.record(from_acme(), lines_of(numbered(3)))
+    recording = Server.letters.record(from_acme(), lines_for(numbered(3)))
     is_confirmed = simulate(() => {
       _ = ana.send(recording) catch _ { return false }
       true
@@ -166,23 +140,19 @@ test "whatever fails while a letter is saved, it's on file whole or not at all" 
 }
 
 fn proven_share(member: TestClient, id: Str) -> Text {
-  "{member.send(Server.reports.one(id)).summary.split.proven_share()}"
+  "{summary_for(member, id).split.proven_share()}"
 }
 
 test "withdrawing a letter takes its remaining lines, and no other statement" {
   play(() => {
     (Door { ana, sam, id }, (ben, _)) = (door.set_up(), invited("ben", :analyst))
-    record_all(ana, [
-      Declaration { ..statements.declaration("Bolt", "B-1", "US"), reference: "R-1" },
-    ])
-    recording = Server.letters.record(from_acme("R-1"), lines_of(["A-1", "A-2", "A-3"]))
+    record_all(ana, [Declaration { ..samples.declaration("Bolt", "B-1", "US"), reference: "R-1" }])
+    recording = Server.letters.record(from_acme("R-1"), lines_for(["A-1", "A-2", "A-3"]))
     letter_id = ana.send(recording)
 
     // These look just like its lines.
-    record_all(ana, [
-      Declaration { ..statements.declaration("Acme", "A-7", "US"), reference: "R-1" },
-    ])
-    _ = ana.send(Server.letters.record(from_acme("R-1"), lines_of(["A-8"])))
+    record_all(ana, [Declaration { ..samples.declaration("Acme", "A-7", "US"), reference: "R-1" }])
+    _ = ana.send(Server.letters.record(from_acme("R-1"), lines_for(["A-8"])))
     expect proven_share(sam, id) == "80.00"
 
     ana.send(Server.statements.withdraw(on_register(ana)[4].id, "Typo"))
@@ -204,7 +174,7 @@ test "withdrawing a letter takes its remaining lines, and no other statement" {
 test "when a letter and its lines are withdrawn at once, each line has just one withdrawal" {
   play(() => {
     analysts = ["ana", "ben", "di"].map(name => invited(name, :analyst).0)
-    id = analysts[0].send(Server.letters.record(from_acme(), lines_of(["A-1", "A-2"])))
+    id = analysts[0].send(Server.letters.record(from_acme(), lines_for(["A-1", "A-2"])))
     line_id = on_register(analysts[0])[0].id
     simulate(only: [], () => {
       statuses = tasks.map_index(3, i => if i == 0 {

@@ -1,19 +1,18 @@
 import test_tabs { css }
 import server/scenarios { TestClient, wait }
-import ./assemblies { add_assembly }
-import ./door { Door }
 import ./main { play }
-import ./part_lists { add_parts }
 import ./people { invited }
-import ./plant { fill_in_statement, part, Plant }
-import ./regions { add_usmca }
-import ./teams { on_new_team }
+import ./support/door { Door }
+import ./support/front_seat { FrontSeat }
+import ./support/page_steps { fill_in_statement }
+import ./support/samples { part }
+import ./support/server_calls { add_assembly, add_parts, add_usmca, on_new_team, set_target }
 
 with scenarios, test_tabs
 
 test "the worklist has each statement once, under its supplier, most urgent first" {
   play(() => {
-    Plant { ana, sam, .. } = plant.set_up()
+    FrontSeat { ana, sam, .. } = front_seat.set_up()
     add_parts(sam, add_assembly(sam, "Bench", "2027-04-01"), [
       part("mt-031", "Motor", "Dayton Drives", 1, 20),
     ])
@@ -54,7 +53,7 @@ test "the third tab has what each assembly's fewest suppliers owe it, and marks 
     add_parts(sam, hood, [
       part("A-3", "", "Acme", 1, 1), part("A-4", "", "Acme", 1, 1), part("F-1", "", "Fir", 1, 8),
     ])
-    plant.set_target(ana, hood, 75)
+    set_target(ana, hood, 75)
     wait(3s)
     expect tab.texts(css(".debtor b")) == ["A-3", "A-1", "A-2", "F-1", "B-1"]
     tab.type("Supplier or part", "a-3")
@@ -68,10 +67,16 @@ test "the third tab has what each assembly's fewest suppliers owe it, and marks 
 }
 
 // Adds an assembly with a target and one part.
-fn plan(analyst: TestClient, member: TestClient, name: Str, ships_on: Str, supplier: Str) {
+fn add_with_one_part(
+  analyst: TestClient,
+  member: TestClient,
+  name: Str,
+  ships_on: Str,
+  supplier: Str,
+) {
   id = add_assembly(member, name, ships_on)
   add_parts(member, id, [part("X-1", "", supplier, 1, 10)])
-  plant.set_target(analyst, id, 75)
+  set_target(analyst, id, 75)
 }
 
 test "what has yet to ship leads, soonest first, and the rest follows, most recent first" {
@@ -79,15 +84,15 @@ test "what has yet to ship leads, soonest first, and the rest follows, most rece
   play(() => {
     ((ana, _), sam) = (invited("ana", :analyst), on_new_team("sam", "Seating"))
     _ = add_usmca(ana)
-    plan(ana, sam, "Bench", "2027-03-02", "Acme")
-    plan(ana, sam, "Stool", "2027-03-05", "Bolt")
-    plan(ana, sam, "Door", "2027-03-11", "Elm")
-    plan(ana, sam, "Seat", "2027-06-15", "Dayton")
+    add_with_one_part(ana, sam, "Bench", "2027-03-02", "Acme")
+    add_with_one_part(ana, sam, "Stool", "2027-03-05", "Bolt")
+    add_with_one_part(ana, sam, "Door", "2027-03-11", "Elm")
+    add_with_one_part(ana, sam, "Seat", "2027-06-15", "Dayton")
     wait(24h * 10)
     tab = ana.open_tab("/owed")
     tab.click(scope)
     expect tab.texts(css(".debtor h2")) == ["Elm", "Dayton", "Bolt", "Acme"]
-    plan(ana, sam, "Roof", "2027-04-01", "Acme")
+    add_with_one_part(ana, sam, "Roof", "2027-04-01", "Acme")
     wait(3s)
     expect tab.texts(css(".debtor h2")) == ["Elm", "Acme", "Dayton", "Bolt"]
     expect tab.texts(css(".waiting a")) == ["Door", "Roof", "Bench", "Seat", "Stool"]
@@ -98,7 +103,7 @@ test "what has yet to ship leads, soonest first, and the rest follows, most rece
 
 test "an analyst asks a supplier, and the team sees that until something comes back" {
   play(() => {
-    Plant { ana, sam, seat } = plant.set_up()
+    FrontSeat { ana, sam, seat } = front_seat.set_up()
     (desk, team) = (ana.open_tab("/owed"), sam.open_tab("/assemblies/{seat}"))
     desk.click("Ask Dayton Drives")
     desk.click("Copy text")
@@ -118,7 +123,7 @@ test "an analyst asks a supplier, and the team sees that until something comes b
 
 test "an eleventh supplier is on the second page" {
   play(() => {
-    Plant { ana, sam, seat } = plant.set_up()
+    FrontSeat { ana, sam, seat } = front_seat.set_up()
     add_parts(sam, seat, List.filled_by(7, i => part("X", "", "Supplier {i}", 1, 1)))
     second = ana.send(Server.owed.worklist(:everything, "", 2))
     expect second.page_count == 2 and second.debtors.map(it => it.name) == ["Supplier 6"]

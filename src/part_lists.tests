@@ -1,24 +1,15 @@
 import tasks
 import test_tabs { css }
-import server/scenarios { TestClient }
-import ../share/money { Quantity, UnitCost }
-import ./assemblies { add_assembly }
+import server/scenarios
+import ../share/money { UnitCost }
 import ./main { play }
 import ./people { invited }
-import ./plant
 import ./reports
-import ./teams { on_new_team }
+import ./support/samples { part }
+import ./support/server_calls { add_assembly, add_parts, listed_parts, on_new_team }
 
 fn acme(number: Str, unit_cost: UnitCost = 1) -> PartDetails {
   PartDetails { number, supplier: "Acme", unit_cost }
-}
-
-pub fn add_parts(member: TestClient, id: Str, rows: List<PartDetails>) {
-  member.send(Server.part_lists.merge(Seen.of(member.send(Server.reports.one(id)).version), rows))
-}
-
-pub fn listed_parts(member: TestClient, id: Str) -> List<Part> {
-  member.send(Server.reports.one(id)).parts.map(reported => reported.part)
 }
 
 test "a spreadsheet updates the parts that are listed, and adds the rest" with scenarios {
@@ -91,9 +82,9 @@ test "up to 50 suppliers are suggested, each once, and typing finds the rest"
     names = List.filled_by(120, i => "Mill {i.zero_pad(3)}")
     rows = names.map(supplier => PartDetails { number: "A-1", supplier, unit_cost: 1 })
     seat = add_assembly(sam, "Seat")
-    add_parts(sam, seat, rows[30..].reversed() + [plant.part("A-1", "", "ZÜRICH", 1, 1)])
-    add_parts(sam, add_assembly(sam, "Bench"), rows[..40] + [plant.part("A-1", "", "Zürich", 1, 1)])
-    add_parts(cy, add_assembly(cy, "Axle"), [plant.part("A-1", "", "Zurich Two", 1, 1)])
+    add_parts(sam, seat, rows[30..].reversed() + [part("A-1", "", "ZÜRICH", 1, 1)])
+    add_parts(sam, add_assembly(sam, "Bench"), rows[..40] + [part("A-1", "", "Zürich", 1, 1)])
+    add_parts(cy, add_assembly(cy, "Axle"), [part("A-1", "", "Zurich Two", 1, 1)])
     expect sam.send(Server.part_lists.suppliers("")) == names[..50]
     expect sam.send(Server.part_lists.suppliers("MILL 11")) == names[110..]
     tab = sam.open_tab("/assemblies/{seat}")

@@ -1,5 +1,5 @@
-import test_tabs { open_tab }
-import server/scenarios { TestClient, anonymous, checkpoint }
+import test_tabs
+import server/scenarios { anonymous, checkpoint, TestClient }
 import ./account { mailed_code, signed_in }
 import ./main { play }
 import ./people

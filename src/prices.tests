@@ -1,53 +1,18 @@
 import calls { Seen }
 import tasks
-import server/scenarios { TestClient, wait }
+import server/scenarios { wait }
 import ../share/parts { Part }
 import ./account { signed_in }
-import ./assemblies { add_assembly, details }
-import ./door { Door }
 import ./main { play }
-import ./part_lists { add_parts, listed_parts }
-import ./plant { part, set_target }
-import ./reports { Report }
-import ./teams { on_new_team }
-
-// Sam's team has the door, and two more assemblies that list its bolt. The hood passes at exactly
-// 75%, and the trunk also has a B-1 from another supplier.
-pub data Body { ana: TestClient, sam: TestClient, door: Text, hood: Text, trunk: Text }
-
-pub fn hinge_bolt(unit_cost: UnitCost) -> PartDetails {
-  part("b-1", "Hinge bolt", "BOLT", 2, unit_cost)
-}
-
-pub fn bolt(unit_cost: UnitCost) -> PartDetails { part("B-1", "", "Bolt", 1, unit_cost) }
-
-pub fn set_up() -> Body {
-  Door { ana, sam, id } = door.set_up()
-  hood = add_assembly(sam, "Hood", "2027-09-01")
-  add_parts(sam, hood, [hinge_bolt(25), part("O-1", "", "Oak", 10, 15)])
-  set_target(ana, hood, 75)
-  trunk = add_assembly(sam, "Trunk", "2027-10-01")
-  add_parts(sam, trunk, [bolt(28), part("B-1", "", "Acme", 1, 25)])
-  Body { ana, sam, door: id, hood, trunk }
-}
-
-pub fn Body.report(self, id: Str) -> Report { @ana.send(Server.reports.one(id)) }
-
-pub fn Body.reports(self) -> List<Report> { [@report(@door), @report(@hood), @report(@trunk)] }
-
-pub fn Body.parts(self, id: Str) -> List<PartDetails> {
-  listed_parts(@ana, id).map(listed => listed.details)
-}
-
-// Saves `now` over an assembly's first part, and carries its cost.
-pub fn carry_first(member: TestClient, id: Str, now: PartDetails) -> Int {
-  first = listed_parts(member, id)[0]
-  member.send(Server.prices.carry(id, first.id, LateEdit { was: first.details, now }))
+import ./support/body_team { bolt, hinge_bolt }
+import ./support/samples { part }
+import ./support/server_calls {
+  add_assembly, add_parts, carry_first, listed_parts, on_new_team, wait_until,
 }
 
 test "another assembly takes the unit cost, and nothing else of the edit" with scenarios {
   play(() => {
-    body = set_up()
+    body = body_team.set_up()
     var expected: List<Part> = listed_parts(body.sam, body.hood)
     expected[0].details.unit_cost = 30
     edited = part(" b-\u{200b}1", "Long bolt", "bolt ", 7, 30)
@@ -60,7 +25,7 @@ test "another assembly takes the unit cost, and nothing else of the edit" with s
 
 test "only an assembly that changes puts a page behind" with scenarios {
   play(() => {
-    body = set_up()
+    body = body_team.set_up()
     (hood, trunk) = (body.report(body.hood), body.report(body.trunk))
     expect carry_first(body.sam, body.door, bolt(25)) == 1
     expect body.report(body.hood) == hood
@@ -72,8 +37,8 @@ test "only an assembly that changes puts a page behind" with scenarios {
 test "an assembly takes a price through its shipping day, and is then left out" with scenarios {
   (moment, is_locked) = each(("2027-06-15T23:59:00Z", false), ("2027-06-16T00:00:00Z", true))
   play(() => {
-    body = set_up()
-    wait((time.parse(moment) else panic("that's a time")) - Clock.now())
+    body = body_team.set_up()
+    wait_until(moment)
     (sam, ana) = (signed_in("sam"), signed_in("ana"))
     expect carry_first(sam, body.hood, hinge_bolt(30)) == if is_locked { 1 } else { 2 }
     expect listed_parts(ana, body.door)[0].details == bolt(if is_locked { 25 } else { 30 })
@@ -83,7 +48,7 @@ test "an assembly takes a price through its shipping day, and is then left out" 
 
 test "a price isn't carried from an assembly that's locked" with scenarios {
   play(() => {
-    body = set_up()
+    body = body_team.set_up()
     early = add_assembly(body.sam, "Sill", "2027-03-01")
     add_parts(body.sam, early, [bolt(25)])
     wait(24h)
@@ -96,7 +61,7 @@ test "a price isn't carried from an assembly that's locked" with scenarios {
 test "a stranger, an analyst, an old edit, a blank name and a lost part carry nothing"
     with scenarios {
   play(() => {
-    (body, cy) = (set_up(), on_new_team("cy", "Chassis"))
+    (body, cy) = (body_team.set_up(), on_new_team("cy", "Chassis"))
     (before, id) = (body.reports(), listed_parts(body.sam, body.door)[0].id)
     good = LateEdit { was: bolt(25), now: bolt(30) }
     expect cy.send(Server.prices.carry(body.door, id, good)) fails e and e.kind is :not_found
@@ -117,7 +82,7 @@ test "a stranger, an analyst, an old edit, a blank name and a lost part carry no
 test "of prices that are carried at once, one wins everywhere, and no other edit is lost"
     with scenarios {
   play(() => {
-    body = set_up()
+    body = body_team.set_up()
     firsts = [body.door, body.hood].map(id => (id, listed_parts(body.sam, id)[0]))
     statuses = simulate(only: [], () => tasks.map_index(3, i => {
       (id, first) = firsts.get(i)

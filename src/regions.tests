@@ -1,18 +1,14 @@
 import tasks
 import test_tabs { css }
-import server/scenarios { TestClient }
+import server/scenarios
 import ./account { signed_in }
-import ./assemblies { add_assembly }
+import ./assemblies
 import ./main { play }
 import ./people { invited }
-import ./state { Target }
-import ./targets
-import ./teams { on_new_team }
 import ./reports
-
-pub fn add_usmca(analyst: TestClient) -> Text {
-  analyst.send(Server.regions.add(Region { name: "USMCA", countries: ["CA", "MX", "US"] }))
-}
+import ./state { Target }
+import ./support/server_calls { add_assembly, add_usmca, on_new_team }
+import ./targets
 
 test "an analyst adds a region, adds a country to it, and deletes it" with scenarios, test_tabs {
   play(() => {

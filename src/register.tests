@@ -1,11 +1,12 @@
 import test_tabs { css }
-import server/scenarios { wait }
-import ./evidence { day, statement }
-import ./letters { from_acme, lines_of }
+import server/scenarios
+import ./letters
 import ./main { play }
 import ./people { invited }
-import ./plant { fill_in_statement, Plant }
-import ./statements { declaration }
+import ./support/front_seat { FrontSeat }
+import ./support/page_steps { fill_in_statement }
+import ./support/samples { day, declaration, from_acme, lines_for, statement }
+import ./support/server_calls { record_all }
 
 test "a statement expires soon from 60 days before its last day" {
   spring = statement("US", "2027-01-01", "2027-04-30")
@@ -17,7 +18,7 @@ test "a statement expires soon from 60 days before its last day" {
 test "an analyst records, finds and withdraws a statement in the register"
     with scenarios, test_tabs {
   play(() => {
-    Plant { ana, sam, .. } = plant.set_up()
+    FrontSeat { ana, sam, .. } = front_seat.set_up()
     tab = ana.open_tab("/statements")
     tab.click("Record a statement")
     tab.type("Declared by", "Acme")
@@ -41,12 +42,12 @@ test "the register sorts by each column, whatever the spelling, and a tie stays 
     with scenarios {
   play(() => {
     (ana, _) = invited("ana", :analyst)
-    plant.record_all(ana, [
+    record_all(ana, [
       declaration("bolt", "b-1", "US", expires: "2027-02-01"),
       declaration("acme", "C-1", "AX", expires: "2028-01-01"),
       declaration("Bolt", "B-1", "DE", valid_from: "2027-04-01"),
     ])
-    id = ana.send(Server.letters.record(from_acme(), lines_of(["d-1", "A-1"], "CN")))
+    id = ana.send(Server.letters.record(from_acme(), lines_for(["d-1", "A-1"], "CN")))
     orders: List<(Text, Text)> = [
       ("", "A-1 d-1 B-1 C-1 b-1"),
       ("part_number", "A-1 b-1 B-1 C-1 d-1"),

@@ -1,21 +1,16 @@
 import calls { Edit }
-import server/scenarios { kill, start, TestClient, wait }
-import ./assemblies { add_assembly, details }
-import ./evidence { day }
+import server/scenarios { kill, start, wait }
 import ./main { play }
-import ./part_lists { add_parts }
-import ./plant { Plant, record_all }
 import ./regions
-import ./statements { declaration }
-
-fn summary_for(person: TestClient, id: Str) -> Summary {
-  person.send(Server.reports.one(id)).summary
-}
+import ./statements
+import ./support/front_seat { FrontSeat }
+import ./support/samples { day, declaration, details, part }
+import ./support/server_calls { add_assembly, add_parts, record_all, set_target, summary_for }
 
 test "the fewest statements bring a pass, which a restart keeps and a withdrawal ends"
     with scenarios {
   play(() => {
-    Plant { ana, sam, seat } = plant.set_up()
+    FrontSeat { ana, sam, seat } = front_seat.set_up()
     expect summary_for(sam, seat).split
       == Split { local: 245_5000, owed: 182_5000, total: 480_0000 }
     expect summary_for(sam, seat).fewest_count == 2
@@ -33,7 +28,7 @@ test "the fewest statements bring a pass, which a restart keeps and a withdrawal
 
 test "a statement covers only its own supplier's part" with scenarios {
   play(() => {
-    Plant { ana, sam, seat } = plant.set_up()
+    FrontSeat { ana, sam, seat } = front_seat.set_up()
     before = summary_for(sam, seat)
     record_all(ana, [
       declaration("Acme", "MT-031", "US"),
@@ -46,10 +41,10 @@ test "a statement covers only its own supplier's part" with scenarios {
 test "a part number that's pasted with a zero-width space is the part that it looks like"
     with scenarios {
   play(() => {
-    Plant { ana, sam, .. } = plant.set_up()
+    FrontSeat { ana, sam, .. } = front_seat.set_up()
     id = add_assembly(sam, "Bench")
-    add_parts(sam, id, [plant.part("EC-77\u{200b}", "Memory module", "Shenzhen Lumen", 1, 52)])
-    plant.set_target(ana, id, 75)
+    add_parts(sam, id, [part("EC-77\u{200b}", "Memory module", "Shenzhen Lumen", 1, 52)])
+    set_target(ana, id, 75)
 
     // China is on file for EC-77.
     expect summary_for(sam, id).verdict is :out_of_reach
@@ -60,7 +55,7 @@ test "a part number that's pasted with a zero-width space is the part that it lo
 
 test "the shares follow the shipping date and the region, but not today's date" with scenarios {
   play(() => {
-    Plant { ana, sam, seat } = plant.set_up()
+    FrontSeat { ana, sam, seat } = front_seat.set_up()
     record_all(ana, [declaration("Dayton Drives", "MT-031", "US", expires: "2027-03-01")])
     _ = sam.send(
       Server.assemblies.update(

@@ -5,9 +5,10 @@ import ./assemblies
 import ./part_lists
 import ./prices
 import ./statements
+import ./support/samples { day, statement }
 
-const by_acme = evidence.statement("US", "2027-01-01", "2027-12-31")
-const renewal = evidence.statement("US", "2028-01-01", "2028-12-31")
+const by_acme = statement("US", "2027-01-01", "2027-12-31")
+const renewal = statement("US", "2028-01-01", "2028-12-31")
 const usmca = by_ana(Region { name: "USMCA", countries: ["US"] })
 const place = Place { since: Moment.epoch() }
 
@@ -173,7 +174,7 @@ test "only an analyst asks for, records or withdraws a statement" {
 
 test "a statement is signed, and can only be withdrawn" {
   var extended = withdrawn_by("ana")
-  extended.declared.expires = evidence.day("2030-01-01")
+  extended.declared.expires = day("2030-01-01")
   expect not is_allowed("ana", :analyst, db => db.statements.put("first", extended))
   expect not is_allowed("ana", :analyst, db => db.statements.remove("first"))
   expect not is_allowed("bo", :analyst, db => db.statements.put("second", renewal))
@@ -234,8 +235,8 @@ test "a letter comes with all of its lines, which match it, and none joins it la
   var unlike = letter_of(2)
   match each(0..4) {
     0 => unlike.heading.supplier = "Bolt"
-    1 => unlike.heading.valid_from = evidence.day("2027-01-02")
-    2 => unlike.heading.expires = evidence.day("2027-12-30")
+    1 => unlike.heading.valid_from = day("2027-01-02")
+    2 => unlike.heading.expires = day("2027-12-30")
     else => unlike.heading.reference = "R-2"
   }
 
@@ -282,7 +283,7 @@ test "a target's assembly exists, and takes the target with it" {
 }
 
 fn may_join_the_first(country: Country, valid_from: Str, expires: Str, part_number: Str) -> Bool {
-  var second = evidence.statement(country, valid_from, expires)
+  var second = statement(country, valid_from, expires)
   second.declared.part_number = part_number
   is_allowed("ana", :analyst, db => db.statements.put("second", second))
 }
@@ -304,7 +305,7 @@ test may_join_the_first {
 test "a withdrawn statement can be replaced, but not by twins that come in one change" {
   expect is_allowed("ana", :analyst, db => {
     db.statements.put("first", withdrawn_by("ana"))
-    db.statements.put("second", evidence.statement(each("US", "CN"), "2027-01-01", "2027-12-31"))
+    db.statements.put("second", statement(each("US", "CN"), "2027-01-01", "2027-12-31"))
   })
 
   expect broken_rule(

@@ -2,20 +2,10 @@ import tasks
 import server/scenarios { anonymous }
 import ../share/countries { Country }
 import ./account { signed_in }
-import ./evidence { day }
 import ./main { play }
 import ./people { invited }
-import ./teams { on_new_team }
-
-pub fn declaration(
-  supplier: Str,
-  part_number: Str,
-  country: Country,
-  valid_from: Str = "2027-01-01",
-  expires: Str = "2027-12-31",
-) -> Declaration {
-  Declaration { supplier, part_number, country, valid_from: day(valid_from), expires: day(expires) }
-}
+import ./support/samples { declaration }
+import ./support/server_calls { on_new_team }
 
 test "only an analyst records or withdraws a statement, and only while they are one"
     with scenarios {

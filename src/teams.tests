@@ -1,15 +1,8 @@
 import test_tabs { css }
-import server/scenarios { TestClient }
+import server/scenarios
 import ./account { signed_in }
 import ./main { play }
 import ./people { invited }
-
-// Invites someone, and makes a team of just them.
-pub fn on_new_team(name: Str, team: Str) -> TestClient {
-  (admin, (member, id)) = (signed_in("admin"), invited(name))
-  admin.send(Server.teams.add_member(admin.send(Server.teams.add(team)), id))
-  member
-}
 
 test "an admin adds teams, but not two with one name" with scenarios, test_tabs {
   play(() => {

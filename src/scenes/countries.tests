@@ -1,8 +1,8 @@
 // The three fields that choose countries, through to the register and the door's figures.
 import test_tabs { BrowserTab, css }
 import server/scenarios
-import ../door { Door }
 import ../main { play }
+import ../support/door { Door }
 import ./letter_reading { figures, filed, form_with }
 
 with scenarios, test_tabs

@@ -1,10 +1,10 @@
 import test_tabs { BrowserTab, css }
 import server/scenarios { becomes_true, wait }
-import ../assemblies { add_assembly }
 import ../main { play }
-import ../part_lists { add_parts }
-import ../plant { fill_in_statement, Plant }
-import ../statements { declaration }
+import ../support/front_seat { FrontSeat }
+import ../support/page_steps { fill_in_statement }
+import ../support/samples { declaration, part }
+import ../support/server_calls { add_assembly, add_parts, record_all, set_target }
 
 with scenarios, test_tabs
 
@@ -14,7 +14,7 @@ fn steps_on(tab: BrowserTab) -> List<Text> {
 
 test "the fewest statements are listed, and can be tried without one" {
   play(() => {
-    Plant { sam, seat, .. } = plant.set_up()
+    FrontSeat { sam, seat, .. } = front_seat.set_up()
     tab = sam.open_tab("/assemblies/{seat}")
     cover: List<Text> = ["LT-904 Leather cover", "to 69.47% adds $88.00", "Can't pass without it"]
     expect steps_on(tab) == cover + ["MT-031 Recline motor", "to 78.39% adds $42.80"]
@@ -29,7 +29,7 @@ test "the fewest statements are listed, and can be tried without one" {
 
 test "the list changes as an analyst records what comes back, until the team sees a pass" {
   play(() => {
-    Plant { ana, sam, seat } = plant.set_up()
+    FrontSeat { ana, sam, seat } = front_seat.set_up()
     (team, desk) = (sam.open_tab("/assemblies/{seat}"), ana.open_tab("/assemblies/{seat}"))
     desk.click("Record MT-031")
     fill_in_statement(desk, "Germany", "2027-02-01")
@@ -49,12 +49,10 @@ test "the list changes as an analyst records what comes back, until the team see
 
 test "a statement that reaches the target exactly is enough, and another like it can stand in" {
   play(() => {
-    Plant { ana, sam, .. } = plant.set_up()
+    FrontSeat { ana, sam, .. } = front_seat.set_up()
     id = add_assembly(sam, "Bench")
-    add_parts(sam, id, [
-      plant.part("A", "Left", "Acme", 1, 5), plant.part("B", "Right", "Acme", 1, 5),
-    ])
-    plant.set_target(ana, id, 50)
+    add_parts(sam, id, [part("A", "Left", "Acme", 1, 5), part("B", "Right", "Acme", 1, 5)])
+    set_target(ana, id, 50)
     tab = sam.open_tab("/assemblies/{id}")
     expect steps_on(tab) == ["A Left", "to 50.00% adds $5.00"]
     expect tab.texts(css(".steps b.success")) == ["to 50.00%"]
@@ -63,17 +61,17 @@ test "a statement that reaches the target exactly is enough, and another like it
 
 test "a trial follows the statements that come back while it's open" {
   play(() => {
-    Plant { ana, sam, seat } = plant.set_up()
+    FrontSeat { ana, sam, seat } = front_seat.set_up()
     tab = sam.open_tab("/assemblies/{seat}")
     tab.click("Try without MT-031")
     expect tab.is_visible("Trying it without MT-031.")
 
     // The cover, the heater mat and the clips add $103.70 of the $114.50 that's needed.
-    plant.record_all(ana, [declaration("Ogden Safety", "AB-700", "CN", expires: "2027-06-30")])
+    record_all(ana, [declaration("Ogden Safety", "AB-700", "CN", expires: "2027-06-30")])
     wait(2s)
     expect tab.is_visible("The other missing statements wouldn't reach the target.")
 
-    plant.record_all(ana, [declaration("Dayton Drives", "MT-031", "US")])
+    record_all(ana, [declaration("Dayton Drives", "MT-031", "US")])
     wait(2s)
     expect steps_on(tab)
       == ["LT-904 Leather cover", "to 78.39% adds $88.00", "Can't pass without it"]

@@ -1,10 +1,9 @@
 import test_tabs { BrowserTab, css }
 import server/scenarios { wait }
-import ../door { Door }
-import ../letters { marked_parts, on_register }
 import ../main { play }
-import ../plant { record_all }
-import ../statements { declaration }
+import ../support/door { Door }
+import ../support/samples { declaration }
+import ../support/server_calls { marked_parts, on_register, record_all }
 
 with scenarios, test_tabs
 

@@ -1,9 +1,9 @@
 // Letters as suppliers write them, from the form through to the register and the door's figures.
 import test_tabs { BrowserTab, css }
 import server/scenarios { TestClient }
-import ../door { Door }
-import ../letters { on_register }
 import ../main { play }
+import ../support/door { Door }
+import ../support/server_calls { on_register }
 import ./letter_form { cells, fill_in_letter }
 
 with scenarios, test_tabs

@@ -1,12 +1,12 @@
 import test_tabs { BrowserTab, css }
 import server/scenarios { wait }
-import ../door { Door }
-import ../evidence { day, Declaration, Heading }
-import ../letters { from_acme, lines_of, on_register }
+import ../evidence { Declaration, Heading }
+import ../letters
 import ../main { play }
 import ../people { invited }
-import ../plant { record_all }
-import ../statements { declaration }
+import ../support/door { Door }
+import ../support/samples { day, declaration, from_acme, lines_for }
+import ../support/server_calls { on_register, record_all }
 import ./letter_form { cells, fill_in_letter }
 import ./suppliers { suppliers_on }
 
@@ -24,9 +24,9 @@ test "letters are listed newest first, and found by supplier, reference or part 
     expect tab.is_visible("No letters have been recorded yet.")
 
     from_leon = Heading { ..from_acme("Spring"), supplier: "León", valid_from: day("2027-04-01") }
-    _ = ana.send(Server.letters.record(from_leon, lines_of(["L-1"])))
-    _ = ana.send(Server.letters.record(from_acme("R-1", "2027-02-28"), lines_of(["A-1", "A-2"])))
-    _ = ana.send(Server.letters.record(from_acme("R-2", "2027-04-30"), lines_of(["A-2", "A-3"])))
+    _ = ana.send(Server.letters.record(from_leon, lines_for(["L-1"])))
+    _ = ana.send(Server.letters.record(from_acme("R-1", "2027-02-28"), lines_for(["A-1", "A-2"])))
+    _ = ana.send(Server.letters.record(from_acme("R-2", "2027-04-30"), lines_for(["A-2", "A-3"])))
     tab.click("Record a letter")
     tab.type("Declared by", "Bolt")
     tab.type("Expiry date", "2027-12-31")
@@ -62,7 +62,7 @@ test "a line is withdrawn alone, and then the rest of its letter, which opens fr
   play(() => {
     (Door { ana, sam, id }, (ben, _)) = (door.set_up(), invited("ben", :analyst))
     record_all(ana, [Declaration { ..declaration("Bolt", "B-1", "US"), reference: "R-1" }])
-    letter_id = ana.send(Server.letters.record(from_acme("R-1"), lines_of(["A-1", "A-2", "A-3"])))
+    letter_id = ana.send(Server.letters.record(from_acme("R-1"), lines_for(["A-1", "A-2", "A-3"])))
     team = sam.open_tab("/assemblies/{id}")
     expect team.is_visible("Passes") and figures_on(team)[0] == "80.00%"
     expect team.count(css(".fewest-suppliers")) == 0
@@ -106,7 +106,7 @@ test "renewing offers the same lines from the day after, and leaves the old lett
   play(() => {
     Door { ana, sam, id } = door.set_up()
     lines =
-      lines_of(["A-1"]) + lines_of(["A-2"], "MX") + lines_of(["A-3"], "CN") + lines_of(["A-9"])
+      lines_for(["A-1"]) + lines_for(["A-2"], "MX") + lines_for(["A-3"], "CN") + lines_for(["A-9"])
     letter_id = ana.send(Server.letters.record(from_acme("R-1", "2027-06-14"), lines))
     before = on_register(ana)
     tab = ana.open_tab("/letters/{letter_id}")
@@ -137,7 +137,7 @@ test "renewing offers the same lines from the day after, and leaves the old lett
 test "all of a renewal can be edited, but it's refused once its letter has been withdrawn" {
   play(() => {
     (ana, _) = invited("ana", :analyst)
-    id = ana.send(Server.letters.record(from_acme(expires: "9999-12-31"), lines_of(["A-1"])))
+    id = ana.send(Server.letters.record(from_acme(expires: "9999-12-31"), lines_for(["A-1"])))
     tab = ana.open_tab("/letters/{id}")
     for number in ["B-1", "B-2"] {
       tab.click("Renew")

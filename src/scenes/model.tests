@@ -6,25 +6,25 @@ import time { Date }
 import extra/data_table { Query }
 import server/scenarios { kill, start, TestClient, wait }
 import ../../share/content { Percent, Split, Verdict }
+import ../../share/money
 import ../../share/parts { PartDetails }
-import ../assemblies { add_assembly, details }
-import ../evidence { day, Heading }
+import ../assemblies
+import ../evidence { Heading }
 import ../letter_list
-import ../letters { lines_of }
+import ../letters
 import ../main { play }
 import ../owed
-import ../part_lists { add_parts, listed_parts }
+import ../part_lists
 import ../people { invited }
-import ../plant
 import ../prices
 import ../regions { Region }
 import ../register
 import ../reports { Report }
 import ../state { Details, Target }
-import ../statements { declaration }
+import ../statements
+import ../support/samples { day, declaration, details, lines_for, part }
+import ../support/server_calls { add_assembly, add_parts, listed_parts, on_new_team }
 import ../targets
-import ../teams { on_new_team }
-import ../../share/money
 
 type Small = Int where 1 <= it <= 4
 type Day = Int where 1 <= it <= 5  // in March
@@ -223,7 +223,7 @@ fn Office.attempt(self, edit model: Model, action: Action) {
 }
 
 fn row_of(item: Item, quantity: Small, unit_cost: Small) -> PartDetails {
-  plant.part(item.number, "", item.supplier, quantity, money.Amount.units(unit_cost * 10_000))
+  part(item.number, "", item.supplier, quantity, money.Amount.units(unit_cost * 10_000))
 }
 
 fn Office.act(self, edit model: Model, action: Action) {
@@ -350,7 +350,7 @@ fn Office.record(self, edit model: Model, item: Item, origin: Origin, first: Int
 fn Office.send_letter(self, edit model: Model, lines: [(Item, Origin)], first: Int, last: Int) {
   supplier = lines[0].0.supplier.lower_ascii().replace("i", "ı")
   heading = Heading { supplier, valid_from: day(march(first)), expires: day(march(last)) }
-  sent = lines.flat_map(((item, origin)) => lines_of([item.number], origin.code))
+  sent = lines.flat_map(((item, origin)) => lines_for([item.number], origin.code))
   is_repeat = lines is [one, other] and one.0 == other.0
   if is_repeat or lines.any(((item, origin)) => model.clashes(item, origin, first, last)) {
     expect @ana.send(Server.letters.record(heading, sent)) fails e and e.kind is :invalid

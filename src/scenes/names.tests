@@ -3,15 +3,17 @@ import calls { Edit }
 import test_tabs { css }
 import server/scenarios
 import ../account { signed_in }
-import ../assemblies { add_assembly, details }
+import ../assemblies
 import ../main { play }
-import ../part_lists { add_parts, listed_parts }
-import ../people
-import ../plant { fill_in_statement, part, Plant, record_all }
+import ../part_lists
 import ../regions { Region }
-import ../register
-import ../reports
-import ../statements { declaration }
+import ../statements
+import ../support/front_seat { FrontSeat }
+import ../support/page_steps { fill_in_statement }
+import ../support/samples { declaration, details, part }
+import ../support/server_calls {
+  add_assembly, add_parts, listed_parts, record_all, set_target, summary_for,
+}
 import ../teams
 
 with scenarios, test_tabs
@@ -28,7 +30,7 @@ const unseen_parts: List<(Text, Text, Text)> = [
 test "the part form refuses a supplier or a part number that can't be seen" {
   (supplier, number, message) = unseen_parts[each(0..2)]
   play(() => {
-    Plant { sam, seat, .. } = plant.set_up()
+    FrontSeat { sam, seat, .. } = front_seat.set_up()
     tab = sam.open_tab("/assemblies/{seat}")
     tab.click("New part")
     tab.type("Part number", number)
@@ -43,7 +45,7 @@ test "the part form refuses a supplier or a part number that can't be seen" {
 test "an import with one saves nothing, and names its line" {
   (supplier, number, message) = unseen_parts[each(0..2)]
   play(() => {
-    Plant { sam, seat, .. } = plant.set_up()
+    FrontSeat { sam, seat, .. } = front_seat.set_up()
     tab = sam.open_tab("/assemblies/{seat}")
     tab.click("Import")
     tab.type(
@@ -66,7 +68,7 @@ test "an import with one saves nothing, and names its line" {
 test "the statement form refuses one" {
   (supplier, number, message) = unseen_parts[each(0..2)]
   play(() => {
-    tab = plant.set_up().ana.open_tab("/statements")
+    tab = front_seat.set_up().ana.open_tab("/statements")
     tab.click("Record a statement")
     tab.type("Declared by", supplier)
     tab.type("Part number", number)
@@ -78,7 +80,7 @@ test "the statement form refuses one" {
 test "an assembly, a team or a region can't have such a name" {
   name = each("\u{200b}", "\u{ad} \u{200b}")
   play(() => {
-    Plant { ana, sam, .. } = plant.set_up()
+    FrontSeat { ana, sam, .. } = front_seat.set_up()
     expect add_assembly(sam, name) fails e and e.message == no_name
     expect signed_in("admin").send(Server.teams.add(name)) fails e and e.message == no_name
     expect ana.send(Server.regions.add(Region { name, countries: ["US"] })) fails e
@@ -89,7 +91,7 @@ test "an assembly, a team or a region can't have such a name" {
 test "every other call that takes a name refuses one too" {
   name = each("\u{ad}", "\u{200e}\u{a0}\u{7}", "\u{3164}")
   play(() => {
-    (Plant { ana, sam, seat }, admin) = (plant.set_up(), signed_in("admin"))
+    (FrontSeat { ana, sam, seat }, admin) = (front_seat.set_up(), signed_in("admin"))
     listed = listed_parts(sam, seat)[0]
     for (row, message) in [
       (part("X-1", "", name, 1, 1), no_name),
@@ -124,11 +126,11 @@ test "every other call that takes a name refuses one too" {
 
 test "a name that has an invisible character among its letters is accepted, as the name that it looks like" {
   play(() => {
-    Plant { ana, sam, .. } = plant.set_up()
+    FrontSeat { ana, sam, .. } = front_seat.set_up()
     id = add_assembly(sam, "Bench")
     add_parts(sam, id, [part("X-1", "", "Ac\u{200b}me", 1, 10)])
-    plant.set_target(ana, id, 75)
+    set_target(ana, id, 75)
     record_all(ana, [declaration("Acme", "X-1", "US")])
-    expect sam.send(Server.reports.one(id)).summary.verdict is :passes
+    expect summary_for(sam, id).verdict is :passes
   })
 }

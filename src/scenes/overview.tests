@@ -1,19 +1,18 @@
 import test_tabs { css }
 import server/scenarios { wait }
 import ../../share/content { Percent }
-import ../assemblies { add_assembly }
 import ../main { play }
-import ../part_lists { add_parts }
 import ../people
-import ../plant { part, Plant, set_target }
 import ../reports
-import ../teams { on_new_team }
+import ../support/front_seat { FrontSeat }
+import ../support/samples { part }
+import ../support/server_calls { add_assembly, add_parts, on_new_team, set_target }
 
 with scenarios, test_tabs
 
 test "each person's list has just their assemblies, soonest first, with shares and verdicts" {
   play(() => {
-    (Plant { ana, sam, .. }, cy) = (plant.set_up(), on_new_team("cy", "Chassis"))
+    (FrontSeat { ana, sam, .. }, cy) = (front_seat.set_up(), on_new_team("cy", "Chassis"))
     planned: List<(Text, Text, Percent)> = [
       ("Axle", "2027-03-02", 66.66), ("Strut", "2027-07-01", 66.67),
     ]

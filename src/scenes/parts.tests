@@ -1,17 +1,16 @@
 import test_tabs { css }
 import server/scenarios { wait }
 import ../../share/parts { PartDetails }
-import ../assemblies { add_assembly }
 import ../main { play }
-import ../part_lists { add_parts, listed_parts }
-import ../plant { Plant }
-import ../teams { on_new_team }
+import ../support/front_seat { FrontSeat }
+import ../support/samples { part }
+import ../support/server_calls { add_assembly, add_parts, listed_parts, on_new_team, set_target }
 
 with scenarios, test_tabs
 
 test "each part shows its cost, its share and its statement, costliest first" {
   play(() => {
-    Plant { sam, seat, .. } = plant.set_up()
+    FrontSeat { sam, seat, .. } = front_seat.set_up()
     expect sam.open_tab("/assemblies/{seat}").texts(css(".parts tbody tr")) == [
       "FR-2210 Seat frame Saltillo Stamping Local Mexico, until Aug 31, 2027 1 $142.00 $142.00 29.58%",
       "LT-904 Leather cover León Hides Expired by shipping Mexico, until Jun 14, 2027 1 $88.00 $88.00 18.33%",
@@ -28,7 +27,7 @@ test "each part shows its cost, its share and its statement, costliest first" {
 
 test "a part is added once though the reply is lost, and is then removed" {
   play(() => {
-    Plant { sam, seat, .. } = plant.set_up()
+    FrontSeat { sam, seat, .. } = front_seat.set_up()
     tab = sam.open_tab("/assemblies/{seat}")
     tab.click("New part")
     tab.type("Part number", "BT-1")
@@ -51,7 +50,7 @@ test "a part is added once though the reply is lost, and is then removed" {
 
 test "of two people who reprice a part, the second is asked which price to keep" {
   play(() => {
-    Plant { sam, seat, .. } = plant.set_up()
+    FrontSeat { sam, seat, .. } = front_seat.set_up()
     tabs = [
       sam.open_tab("/assemblies/{seat}"),
       sam.open_tab("/assemblies/{seat}", browser: "phone"),
@@ -69,7 +68,7 @@ test "of two people who reprice a part, the second is asked which price to keep"
 
 test "parts are pasted from a spreadsheet, and a mistake in it saves none" {
   play(() => {
-    Plant { sam, seat, .. } = plant.set_up()
+    FrontSeat { sam, seat, .. } = front_seat.set_up()
     tab = sam.open_tab("/assemblies/{seat}")
     cells = "Part number\tSupplier\tQuantity\tUnit cost\nHT-12\tDayton Drives\t2\t14.5\nA\tAcme\t1\t2\nB\tAcme\t1\t"
     tab.click("Import")
@@ -86,13 +85,12 @@ test "parts are pasted from a spreadsheet, and a mistake in it saves none" {
 
 test "a price list with no descriptions leaves those that are listed" {
   play(() => {
-    Plant { sam, seat, .. } = plant.set_up()
+    FrontSeat { sam, seat, .. } = front_seat.set_up()
     tab = sam.open_tab("/assemblies/{seat}")
     tab.click("Import")
     tab.type(css("textarea"), "Part number,Supplier,Quantity,Unit cost\nHT-12,Dayton Drives,1,15")
     tab.click(css("dialog .primary"))
-    expect listed_parts(sam, seat)[7].details
-      == plant.part("HT-12", "Heater mat", "Dayton Drives", 1, 15)
+    expect listed_parts(sam, seat)[7].details == part("HT-12", "Heater mat", "Dayton Drives", 1, 15)
   })
 }
 
@@ -112,7 +110,7 @@ fn cells_of(part: PartDetails) -> List<Text> {
 test "whichever column a sheet lacks, it's refused or changes just what its columns say" {
   absent = each(0..=new_cells.size)
   play(() => {
-    Plant { sam, seat, .. } = plant.set_up()
+    FrontSeat { sam, seat, .. } = front_seat.set_up()
     var sheet = List<(Text, Text)>()
     var expected = listed_parts(sam, seat).map(it => cells_of(it.details))
     is_enough = new_cells.get(absent)?.0 is none | some("Description")
@@ -136,8 +134,8 @@ test "whichever column a sheet lacks, it's refused or changes just what its colu
 
 test "a download has each part's statement, and imports again unchanged" {
   play(() => {
-    Plant { sam, seat, .. } = plant.set_up()
-    add_parts(sam, seat, [plant.part("007", "=1+1", "Acme, Inc.", 1, 1)])
+    FrontSeat { sam, seat, .. } = front_seat.set_up()
+    add_parts(sam, seat, [part("007", "=1+1", "Acme, Inc.", 1, 1)])
     (before, tab) = (listed_parts(sam, seat), sam.open_tab("/assemblies/{seat}"))
     tab.click("Download")
     file = tab.downloads()[0]
@@ -155,8 +153,8 @@ test "a download has each part's statement, and imports again unchanged" {
 
 test "a download is marked so that Excel keeps its accents and its part numbers" {
   play(() => {
-    Plant { sam, seat, .. } = plant.set_up()
-    add_parts(sam, seat, [plant.part("SEP-12", "Separator", "Acme", 1, 1)])
+    FrontSeat { sam, seat, .. } = front_seat.set_up()
+    add_parts(sam, seat, [part("SEP-12", "Separator", "Acme", 1, 1)])
     tab = sam.open_tab("/assemblies/{seat}")
     tab.click("Download")
     file = tab.downloads()[0].body
@@ -168,9 +166,9 @@ const tabbed_headings = "Part number\tDescription\tSupplier\tQuantity\tUnit cost
 
 test "inch marks are imported as they were typed, and survive a download" {
   play(() => {
-    Plant { ana, sam, .. } = plant.set_up()
+    FrontSeat { ana, sam, .. } = front_seat.set_up()
     id = add_assembly(sam, "Axle")
-    plant.set_target(ana, id, 75)  // The total is shown beside the target.
+    set_target(ana, id, 75)  // The total is shown beside the target.
     tab = sam.open_tab("/assemblies/{id}")
     rows = "W-1\t17\" wheel\tAcme\t4\t50\nH 3/8\"\tHose, 3/8\" x 12\"\tAcme\t1\t2.50"
     tab.click("Import")
@@ -178,8 +176,8 @@ test "inch marks are imported as they were typed, and survive a download" {
     tab.click(css("dialog .primary"))
     imported = listed_parts(sam, id)
     expect imported.map(it => it.details) == [
-      plant.part("W-1", `17" wheel`, "Acme", 4, 50),
-      plant.part(`H 3/8"`, `Hose, 3/8" x 12"`, "Acme", 1, 2.5),
+      part("W-1", `17" wheel`, "Acme", 4, 50),
+      part(`H 3/8"`, `Hose, 3/8" x 12"`, "Acme", 1, 2.5),
     ]
     expect tab.is_visible("Total $202.50")
 
@@ -215,7 +213,7 @@ test "the longest list of parts can have an inch mark in every name" {
     sam = on_new_team("sam", "Chassis")
     id = add_assembly(sam, "Axle")
     parts = List.filled_by(500, i => {
-      plant.part("{"車".repeat(36)}{i.zero_pad(3)}\"", "車\"".repeat(60), "車\"".repeat(40), 1, 2)
+      part("{"車".repeat(36)}{i.zero_pad(3)}\"", "車\"".repeat(60), "車\"".repeat(40), 1, 2)
     })
 
     tab = sam.open_tab("/assemblies/{id}")

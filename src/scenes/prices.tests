@@ -2,15 +2,14 @@
 import calls { Edit }
 import test_tabs { BrowserTab, css }
 import server/scenarios { kill, start, wait }
-import ../../share/parts { PartDetails }
 import ../account { signed_in }
-import ../assemblies { add_assembly, details, Details }
+import ../assemblies { Details }
 import ../main { play }
-import ../part_lists { add_parts, listed_parts }
 import ../people { id_of }
-import ../plant { part }
-import ../prices { Body, bolt, carry_first, hinge_bolt, set_up }
 import ../reports
+import ../support/body_team { Body, bolt, hinge_bolt }
+import ../support/samples { details, part }
+import ../support/server_calls { add_assembly, add_parts, carry_first }
 import ../teams
 
 with scenarios, test_tabs
@@ -47,7 +46,7 @@ fn figures(tab: BrowserTab) -> List<Text> {
 
 test "a new price reaches two assemblies, and an open screen follows" {
   play(() => {
-    body = set_up()
+    body = body_team.set_up()
     (door, hood) = (body.open(body.door), body.open(body.hood))
     expect figures(hood) == ["Passes", "75.00%", "$200.00"]
     carry(door, "B-1", [(cost_field, "30")])
@@ -67,7 +66,7 @@ test "a new price reaches two assemblies, and an open screen follows" {
 test "with the box clear, only this assembly changes, and there's no message" {
   is_cleared_again = each(false, true)
   play(() => {
-    body = set_up()
+    body = body_team.set_up()
     (before, door) = (body.reports(), body.open(body.door))
     begin_editing(door, "B-1")
     door.type(cost_field, "30")
@@ -83,7 +82,7 @@ test "with the box clear, only this assembly changes, and there's no message" {
 
 test "a cost that wasn't edited is carried, and the second time changes nothing" {
   play(() => {
-    body = set_up()
+    body = body_team.set_up()
     door = body.open(body.door)
     carry(door, "B-1", [])
     expect messages(door) == ["Also changed in 1 other assembly."]
@@ -96,7 +95,7 @@ test "a cost that wasn't edited is carried, and the second time changes nothing"
 
 test "a price doesn't reach another currency, or the person's other team" {
   play(() => {
-    (body, admin) = (set_up(), signed_in("admin"))
+    (body, admin) = (body_team.set_up(), signed_in("admin"))
     was = details("Trunk", "2027-10-01")
     _ = body.sam.send(Server.assemblies.update(body.trunk, Edit.of(was, Details {
       ..was,
@@ -117,7 +116,7 @@ test "a price doesn't reach another currency, or the person's other team" {
 
 test "the part is found by its supplier and number as they've just been saved" {
   play(() => {
-    body = set_up()
+    body = body_team.set_up()
     door = body.open(body.door)
     carry(door, "A-3", [("Part number", "B-1"), ("Quantity per assembly", "3"), (cost_field, "12")])
     expect door.is_visible("Total $126.00")
@@ -129,7 +128,7 @@ test "the part is found by its supplier and number as they've just been saved" {
 
 test "a hundredth of a cent is carried, and the part is added nowhere" {
   play(() => {
-    body = set_up()
+    body = body_team.set_up()
     door = body.open(body.door)
     carry(door, "O-1", [(cost_field, "14.9999")])
     expect messages(door) == ["Also changed in 1 other assembly."]
@@ -140,7 +139,7 @@ test "a hundredth of a cent is carried, and the part is added nowhere" {
 
 test "a save that's refused changes no assembly, and can be corrected" {
   play(() => {
-    body = set_up()
+    body = body_team.set_up()
     (before, door) = (body.reports(), body.open(body.door))
     carry(door, "B-1", [(cost_field, "0")])
     expect door.is_visible("Enter a cost above 0 and up to 10,000,000.")
@@ -159,7 +158,7 @@ test "a save that's refused changes no assembly, and can be corrected" {
 test "a price reaches all of a team's 200 assemblies, and is there after a restart" {
   set_time_limit(5m)
   play(() => {
-    body = set_up()
+    body = body_team.set_up()
     rows = [bolt(25)] + List.filled_by(99, i => part("P-{i}", "", "Acme", 1, 1))
     for i in 0..197 {
       add_parts(body.sam, add_assembly(body.sam, "Panel {i}"), rows)
@@ -179,7 +178,7 @@ test "a price reaches all of a team's 200 assemblies, and is there after a resta
 test "the form says when there's too much to save, and can then save just its own part" {
   set_time_limit(5m)
   play(() => {
-    (body, wide) = (set_up(), "\u{1f697}")
+    (body, wide) = (body_team.set_up(), "\u{1f697}")
     rows = [bolt(25)]
       + List.filled_by(499, i => part("{i}{wide.repeat(37)}", wide.repeat(120), "Acme", 1, 1))
 
@@ -203,7 +202,7 @@ test "the form says when there's too much to save, and can then save just its ow
 
 test "the count is right though the reply is lost" {
   play(() => {
-    body = set_up()
+    body = body_team.set_up()
     door = body.open(body.door)
     begin_editing(door, "B-1")
     door.type(cost_field, "30")
@@ -217,7 +216,7 @@ test "the count is right though the reply is lost" {
 
 test "a price that arrives after someone else's isn't carried until the person keeps it" {
   play(() => {
-    body = set_up()
+    body = body_team.set_up()
     door = body.open(body.door)
     begin_editing(door, "B-1")
     door.type(cost_field, "30")
@@ -240,7 +239,7 @@ test "a price that arrives after someone else's isn't carried until the person k
 test "the box is clear however the form was left, and a new part has none" {
   way = each("cancel", "escape", "reload")
   play(() => {
-    body = set_up()
+    body = body_team.set_up()
     door = body.open(body.door)
     begin_editing(door, "B-1")
     door.type(cost_field, "30")

@@ -4,16 +4,17 @@ import test_tabs { BrowserTab, css }
 import extra/data_table { Query }
 import server/scenarios { wait }
 import ../../share/naming
-import ../assemblies { add_assembly }
-import ../door { Door }
 import ../evidence { Heading }
 import ../letter_list
-import ../letters { from_acme, lines_of }
+import ../letters
 import ../main { play }
 import ../owed
-import ../part_lists { add_parts, listed_parts }
-import ../plant { part, set_target }
+import ../part_lists
 import ../register
+import ../support/door { Door }
+import ../support/front_seat
+import ../support/samples { from_acme, lines_for, part }
+import ../support/server_calls { add_assembly, add_parts, listed_parts, set_target }
 
 with scenarios, test_tabs
 
@@ -89,7 +90,7 @@ test "the supplier filter offers each supplier once, and finds all its parts as 
 
 test "a search of the parts can have words from a description and a statement too" {
   play(() => {
-    tab = plant.set_up().sam.open_tab("/")
+    tab = front_seat.set_up().sam.open_tab("/")
     tab.click("Front seat")
     searches: List<(Text, List<Text>)> = [
       ("motor DAY\u{200b}TON missing", ["MT-031"]),
@@ -125,7 +126,7 @@ test "every search finds a supplier or a part number, however it was saved and h
 
     // The letter has run out by the shipping date, so the part is still owed.
     heading = Heading { ..from_acme(expires: "2027-01-31"), supplier }
-    letter_id = ana.send(Server.letters.record(heading, lines_of([number])))
+    letter_id = ana.send(Server.letters.record(heading, lines_for([number])))
     (tab, form) = (sam.open_tab("/assemblies/{id}"), sam.open_tab("/assemblies/{id}"))
     form.click("New part")
     for typed in spellings + ["isik grosse", "k grö", "Işık Kleine"] {

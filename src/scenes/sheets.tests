@@ -1,11 +1,10 @@
 // Sheets with stray quotes and harmless rows, from the form through to what's saved.
 import test_tabs { BrowserTab, css }
 import server/scenarios { TestClient }
-import ../door { Door }
-import ../letters { on_register }
 import ../main { play }
-import ../part_lists { listed_parts }
-import ../plant { part }
+import ../support/door { Door }
+import ../support/samples { part }
+import ../support/server_calls { listed_parts, on_register }
 import ./letter_form { cells }
 import ./letter_reading { figures, filed, form_with }
 

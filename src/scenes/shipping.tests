@@ -1,18 +1,17 @@
 // What happens once a shipping date has gone by.
 import calls { Edit, Seen }
 import test_tabs { css }
-import time
 import server/scenarios { TestClient, wait }
-import ../assemblies { add_assembly, details }
-import ../evidence { day }
+import ../assemblies
 import ../main { play }
-import ../part_lists { add_parts, listed_parts }
+import ../part_lists
 import ../people { invited }
-import ../plant { part, record_all, set_target }
-import ../regions { add_usmca }
 import ../reports { Summary }
-import ../statements { declaration }
-import ../teams { on_new_team }
+import ../support/samples { day, declaration, details, part }
+import ../support/server_calls {
+  add_assembly, add_parts, add_usmca, listed_parts, on_new_team, record_all, set_target,
+  summary_for, wait_until,
+}
 
 with scenarios, test_tabs
 
@@ -34,15 +33,11 @@ fn set_up() -> Bench {
   Bench { ana, sam, id }
 }
 
-fn Bench.summary(self) -> Summary { @sam.send(Server.reports.one(@id)).summary }
+fn Bench.summary(self) -> Summary { summary_for(@sam, @id) }
 
 fn Bench.change(self, name: Str, ships_on: Str) {
   change = Edit.of(@summary().details, details(name, ships_on))
   _ = @sam.send(Server.assemblies.update(@id, change))
-}
-
-fn wait_until(moment: Str) {
-  wait((time.parse(moment) else panic("that's a time")) - Clock.now())
 }
 
 test "a part can be added in the last minute of the shipping day" {

@@ -1,10 +1,9 @@
 import test_tabs { BrowserTab, css }
 import server/scenarios { wait }
-import ../door { Door }
 import ../main { play }
-import ../part_lists { add_parts }
-import ../plant { part, record_all, set_target }
-import ../statements { declaration }
+import ../support/door { Door }
+import ../support/samples { declaration, part }
+import ../support/server_calls { add_parts, record_all, set_target }
 
 with scenarios, test_tabs
 

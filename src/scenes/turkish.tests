@@ -3,14 +3,11 @@ import test_tabs { css }
 import server/scenarios { TestClient }
 import ../../share/content { Verdict }
 import ../account { signed_in }
-import ../assemblies { add_assembly }
-import ../door { Door }
 import ../main { play }
-import ../part_lists { add_parts }
-import ../plant { part, record_all, set_target }
 import ../regions { Region }
-import ../reports
-import ../statements { declaration }
+import ../support/door { Door }
+import ../support/samples { declaration, part }
+import ../support/server_calls { add_assembly, add_parts, record_all, set_target, summary_for }
 import ../teams
 import ./letter_reading { figures }
 
@@ -19,7 +16,7 @@ with scenarios, test_tabs
 const spellings: List<(Text, Text)> = [("Şişecam", "ŞİŞECAM"), ("Işık", "IŞIK")]
 
 fn verdicts(member: TestClient, ids: [Text]) -> List<Verdict> {
-  ids.map(id => member.send(Server.reports.one(id)).summary.verdict)
+  ids.map(id => summary_for(member, id).verdict)
 }
 
 test "a price and a statement reach a supplier's part under its capitals too" {

@@ -1,10 +1,9 @@
 import test_tabs { BrowserTab, css }
 import server/scenarios { wait }
-import ../assemblies { add_assembly }
 import ../main { play }
-import ../part_lists { add_parts }
-import ../plant { part, Plant, set_target }
-import ../statements { declaration }
+import ../support/front_seat { FrontSeat }
+import ../support/samples { declaration, part }
+import ../support/server_calls { add_assembly, add_parts, record_all, set_target }
 
 with scenarios, test_tabs
 
@@ -12,7 +11,7 @@ fn verdict_on(tab: BrowserTab) -> List<Text> { tab.texts(css(".verdict-line h2, 
 
 test "the figures and the bar are those worked out by hand" {
   play(() => {
-    Plant { sam, seat, .. } = plant.set_up()
+    FrontSeat { sam, seat, .. } = front_seat.set_up()
     tab = sam.open_tab("/assemblies/{seat}")
     expect verdict_on(tab)
       == ["Not yet proven", "Another $114.50 has to be proven local. 2 statements could settle it."]
@@ -37,7 +36,7 @@ test "the figures and the bar are those worked out by hand" {
 
 test "a team's screen follows the target that an analyst sets" {
   play(() => {
-    Plant { ana, sam, .. } = plant.set_up()
+    FrontSeat { ana, sam, .. } = front_seat.set_up()
     id = add_assembly(sam, "Bench")
     (team, desk) = (sam.open_tab("/assemblies/{id}"), ana.open_tab("/assemblies/{id}"))
     expect verdict_on(team)[0] == "Needs parts" and not desk.is_visible("Edit details")
@@ -68,10 +67,10 @@ test "a team's screen follows the target that an analyst sets" {
 
 test "shipping a day sooner catches a statement's last day, and the screen warns once that has passed" {
   play(() => {
-    Plant { ana, sam, .. } = plant.set_up()
+    FrontSeat { ana, sam, .. } = front_seat.set_up()
     id = add_assembly(sam, "Bench", "2027-03-02")
     add_parts(sam, id, [part("X-1", "", "Acme", 1, 10)])
-    plant.record_all(ana, [declaration("Acme", "X-1", "US", expires: "2027-03-01")])
+    record_all(ana, [declaration("Acme", "X-1", "US", expires: "2027-03-01")])
     set_target(ana, id, 100)
     tab = sam.open_tab("/assemblies/{id}")
     expect verdict_on(tab)[0] == "Not yet proven"
@@ -89,7 +88,7 @@ test "shipping a day sooner catches a statement's last day, and the screen warns
 
 test "a team deletes an assembly, and an analyst who has it open is told" {
   play(() => {
-    Plant { ana, sam, seat } = plant.set_up()
+    FrontSeat { ana, sam, seat } = front_seat.set_up()
     (team, desk) = (sam.open_tab("/assemblies/{seat}"), ana.open_tab("/assemblies/{seat}"))
     team.click("Delete assembly")
     team.click("Delete")

@@ -1,36 +1,14 @@
 // The assembly that most scenes start from. It's a seat that costs $480, ships on June 15 and needs
 // 75%, which is $360. $245.50 is proven, $182.50 is owed, and $52 is from outside the region.
-import calls { Edit }
-import test_tabs { BrowserTab }
 import server/scenarios { TestClient }
-import ../share/content { TargetPercent }
-import ../share/money { Quantity, UnitCost }
-import ../share/parts { PartDetails }
-import ./assemblies { add_assembly }
-import ./evidence { Declaration }
-import ./part_lists { add_parts }
-import ./people { invited }
-import ./regions { add_usmca }
-import ./reports
-import ./state { Target }
-import ./statements { declaration }
-import ./targets
-import ./teams { on_new_team }
+import ../people { invited }
+import ./samples { declaration, part }
+import ./server_calls { add_assembly, add_parts, add_usmca, on_new_team, record_all, set_target }
 
 // Ana is an analyst, and Sam is on the seat's team.
-pub data Plant { ana: TestClient, sam: TestClient, seat: Text }
+pub data FrontSeat { ana: TestClient, sam: TestClient, seat: Text }
 
-pub fn part(
-  number: Str,
-  description: Str,
-  supplier: Str,
-  quantity: Quantity,
-  unit_cost: UnitCost,
-) -> PartDetails {
-  PartDetails { number, description, supplier, quantity, unit_cost }
-}
-
-pub fn set_up() -> Plant {
+pub fn set_up() -> FrontSeat {
   ((ana, _), sam) = (invited("ana", :analyst), on_new_team("sam", "Seating"))
   seat = add_assembly(sam, "Front seat")
   add_parts(sam, seat, [
@@ -54,21 +32,5 @@ pub fn set_up() -> Plant {
   ])
   _ = add_usmca(ana)
   set_target(ana, seat, 75)
-  Plant { ana, sam, seat }
-}
-
-pub fn record_all(analyst: TestClient, declarations: [Declaration]) {
-  for declared in declarations { _ = analyst.send(Server.statements.record(declared)) }
-}
-
-pub fn set_target(analyst: TestClient, id: Str, percent: TargetPercent) {
-  target = Target { region_id: analyst.send(Server.regions.list())[0].id, percent }
-  was = analyst.send(Server.reports.one(id)).summary.goal?.target
-  _ = analyst.send(Server.targets.set(id, Edit.of(was, some(target))))
-}
-
-pub fn fill_in_statement(tab: BrowserTab, country: Str, expires: Str) {
-  tab.type("Country of origin", country)
-  tab.type("Expiry date", expires)
-  tab.click("Put on file")
+  FrontSeat { ana, sam, seat }
 }

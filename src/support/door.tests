@@ -1,13 +1,10 @@
 // The assembly that the scenes about letters and suppliers start from. It's a door that costs $100,
 // ships on June 15 and needs 75% from the US or Mexico. Only Oak's $15 is proven.
 import server/scenarios { TestClient }
-import ./assemblies { add_assembly }
-import ./part_lists { add_parts }
-import ./people { invited }
-import ./plant { part, record_all, set_target }
-import ./regions { Region }
-import ./statements { declaration }
-import ./teams { on_new_team }
+import ../people { invited }
+import ../regions { Region }
+import ./samples { declaration, part }
+import ./server_calls { add_assembly, add_parts, on_new_team, record_all, set_target }
 
 // Ana is an analyst, and Sam is on the door's team.
 pub data Door { ana: TestClient, sam: TestClient, id: Text }
