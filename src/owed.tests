@@ -4,7 +4,7 @@ import ./main { play }
 import ./people { invited }
 import ./support/door { Door }
 import ./support/front_seat { FrontSeat }
-import ./support/page_steps { fill_in_statement }
+import ./support/page_steps { fill_in_statement, open_assembly, search }
 import ./support/samples { part }
 import ./support/server_calls { add_assembly, add_parts, add_usmca, on_new_team, set_target }
 
@@ -30,8 +30,7 @@ test "the worklist has each statement once, under its supplier, most urgent firs
     tab.click("Everything owed")
     expect tab.is_visible("5 statements from 4 suppliers, most urgent first")
     expect tab.texts(css(".debtor b")) == ["mt-031", "HT-12", "CL-5", "AB-700", "LT-904"]
-    tab.type("Supplier or part", "leon")
-    wait(1s)
+    search(tab, "leon")
     expect tab.texts(css(".debtor b")) == ["LT-904"]
     tab.click("Record LT-904")
     fill_in_statement(tab, "Mexico", "2027-12-31")
@@ -56,8 +55,7 @@ test "the third tab has what each assembly's fewest suppliers owe it, and marks 
     set_target(ana, hood, 75)
     wait(3s)
     expect tab.texts(css(".debtor b")) == ["A-3", "A-1", "A-2", "F-1", "B-1"]
-    tab.type("Supplier or part", "a-3")
-    wait(1s)
+    search(tab, "a-3")
     expect tab.texts(css(".waiting > div"))
       == ["Hood ships Apr 1, 2027", "Door ships Jun 15, 2027 Among its fewest suppliers"]
     tab.click("Ask Acme")
@@ -104,7 +102,7 @@ test "what has yet to ship leads, soonest first, and the rest follows, most rece
 test "an analyst asks a supplier, and the team sees that until something comes back" {
   play(() => {
     FrontSeat { ana, sam, seat } = front_seat.set_up()
-    (desk, team) = (ana.open_tab("/owed"), sam.open_tab("/assemblies/{seat}"))
+    (desk, team) = (ana.open_tab("/owed"), open_assembly(sam, seat))
     desk.click("Ask Dayton Drives")
     desk.click("Copy text")
     expect desk.copied() is some(text) and text.contains("\n- MT-031, valid on Jun 15, 2027\n")

@@ -5,6 +5,7 @@ import ../share/money { UnitCost }
 import ./main { play }
 import ./people { invited }
 import ./reports
+import ./support/page_steps { open_assembly }
 import ./support/samples { part }
 import ./support/server_calls { add_assembly, add_parts, listed_parts, on_new_team }
 
@@ -87,7 +88,7 @@ test "up to 50 suppliers are suggested, each once, and typing finds the rest"
     add_parts(cy, add_assembly(cy, "Axle"), [part("A-1", "", "Zurich Two", 1, 1)])
     expect sam.send(Server.part_lists.suppliers("")) == names[..50]
     expect sam.send(Server.part_lists.suppliers("MILL 11")) == names[110..]
-    tab = sam.open_tab("/assemblies/{seat}")
+    tab = open_assembly(sam, seat)
     tab.click("New part")
     tab.type("Supplied by", "zuri")
     expect tab.texts(css("[role=option]")) == ["Zürich"]

@@ -1,5 +1,5 @@
 import unicode
-import ./letter_sheet { accepted }
+import ./support/spellings { accepted }
 
 fn offered(typed: Str) -> List<Text> { countries_matching(typed).map(option => option.label) }
 

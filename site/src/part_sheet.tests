@@ -1,3 +1,5 @@
+import ./support/strays { Stray }
+
 test "columns are found by their headings, whatever separates them" {
   text = "unit cost|Notes| SUPPLIER|Quantity|Part number\n0.0375|x|\"Acme, Inc.\"|32| 007\n"
   expect read(text.replace("|", each("\t", ",", ";")), [])
@@ -86,23 +88,6 @@ test "a cell with a line break is refused once it has as many separators as the 
   expect read("{top}B,\"a,b,c,\n\td\",Acme,1,2", [])[1].description == "a,b,c,\n\td"
   expect read("{top}B,\"a,b,c,\n,d\",Acme,1,2", []) fails e
     and e.reason == "Line 3: a quote there seems to join rows."
-}
-
-// What someone who isn't thinking of CSV may do to a cell.
-pub table Stray | opens_cell: Bool {
-  plain         | false
-  inch_mark     | false
-  ditto         | true
-  unclosed      | true
-}
-
-pub fn Stray.on(self, text: Str) -> Text {
-  match self {
-    :plain => text
-    :inch_mark => "{text}\""
-    :ditto => "\""
-    :unclosed => "\"{text}"
-  }
 }
 
 test "wherever quotes stray, each row keeps its own cost or the import is refused" (

@@ -2,8 +2,9 @@
 import test_tabs { BrowserTab, css }
 import server/scenarios
 import ../main { play }
-import ../support/door { Door }
-import ./letter_reading { figures, filed, form_with }
+import ../support/door { Door, filed }
+import ../support/page_steps { open_assembly, open_letter_form }
+import ../support/page_texts { figures_on }
 
 with scenarios, test_tabs
 
@@ -32,18 +33,18 @@ test "CAN and usa, each with Enter, file statements from Canada and the United S
     }
 
     expect filed(ana) == ["A-1: Canada", "A-2: United States"]
-    expect figures(sam, id) == ["30.00%", "85.00%", "75%"]
+    expect figures_on(open_assembly(sam, id)) == ["30.00%", "85.00%", "75%"]
   })
 }
 
 test "PRC and Enter for the whole letter files its line from China" {
   play(() => {
     Door { ana, sam, id } = door.set_up()
-    tab = form_with(ana, "A-3,", none)
+    tab = open_letter_form(ana, "A-3,", none)
     pick(tab, of_letter, "PRC")
     tab.click("Put on file")
     expect filed(ana) == ["A-3: China"]
-    expect figures(sam, id) == ["15.00%", "90.00%", "75%"]
+    expect figures_on(open_assembly(sam, id)) == ["15.00%", "90.00%", "75%"]
   })
 }
 

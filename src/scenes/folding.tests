@@ -3,6 +3,7 @@ import server/scenarios { TestClient, wait }
 import ../../share/content { TargetPercent }
 import ../main { play }
 import ../support/door { Door }
+import ../support/page_steps { open_assembly }
 import ../support/samples { declaration, part }
 import ../support/server_calls { add_assembly, add_parts, record_all, set_target }
 
@@ -16,24 +17,24 @@ fn open_bench(target: TargetPercent) -> Bench {
   id = add_assembly(sam, "Bench")
   add_parts(sam, id, List.filled_by(20, i => part("P-{i + 1}", "", "S-{i + 1}", 1, 5)))
   set_target(ana, id, target)
-  tab = sam.open_tab("/assemblies/{id}")
+  tab = open_assembly(sam, id)
   Bench { ana, id, tab }
 }
 
 // Each row's name and running share, and then the button if there is one.
-fn statements_on(tab: BrowserTab) -> List<Text> {
+fn statement_rows_on(tab: BrowserTab) -> List<Text> {
   tab.texts(css(".steps .what b, .steps .gain b, .fewest .fold"))
 }
 
-fn suppliers_on(tab: BrowserTab) -> List<Text> {
+fn supplier_rows_on(tab: BrowserTab) -> List<Text> {
   tab.texts(css(".supplier-steps .what b, .supplier-steps .gain b, .fewest-suppliers .fold"))
 }
 
 // Each row adds 5% to what's `proven`.
-fn rows(letter: Str, first: Int, last: Int, proven: Int = 0) -> List<Text> {
+fn rows(prefix: Str, first: Int, last: Int, proven: Int = 0) -> List<Text> {
   var found = List<Text>()
   for n in first..=last {
-    found.extend(["{letter}-{n}", "to {proven + 5 * (n - first + 1)}.00%"])
+    found.extend(["{prefix}-{n}", "to {proven + 5 * (n - first + 1)}.00%"])
   }
 
   found
@@ -42,41 +43,41 @@ fn rows(letter: Str, first: Int, last: Int, proven: Int = 0) -> List<Text> {
 test "each list starts with 10 rows, opens and folds by itself, and stays so through a trial" {
   play(() => {
     Bench { tab, .. } = open_bench(75)
-    expect statements_on(tab) == rows("P", 1, 10) + ["Show all 15"]
-    expect suppliers_on(tab) == rows("S", 1, 10) + ["Show all 15"]
+    expect statement_rows_on(tab) == rows("P", 1, 10) + ["Show all 15"]
+    expect supplier_rows_on(tab) == rows("S", 1, 10) + ["Show all 15"]
 
     tab.click("Show all 15 statements")
-    expect statements_on(tab) == rows("P", 1, 15) + ["Show the first 10"]
-    expect suppliers_on(tab) == rows("S", 1, 10) + ["Show all 15"]
+    expect statement_rows_on(tab) == rows("P", 1, 15) + ["Show the first 10"]
+    expect supplier_rows_on(tab) == rows("S", 1, 10) + ["Show all 15"]
     expect tab.is_focused("Show the first 10 statements")
 
     tab.click("Try without P-1")
     tab.click("Try without S-1")
-    expect statements_on(tab) == rows("P", 2, 16) + ["Show the first 10"]
-    expect suppliers_on(tab) == rows("S", 2, 11) + ["Show all 15"]
+    expect statement_rows_on(tab) == rows("P", 2, 16) + ["Show the first 10"]
+    expect supplier_rows_on(tab) == rows("S", 2, 11) + ["Show all 15"]
 
     tab.click("Show all 15 suppliers")
     tab.click("Show the first 10 statements")
-    expect statements_on(tab) == rows("P", 2, 11) + ["Show all 15"]
-    expect suppliers_on(tab) == rows("S", 2, 16) + ["Show the first 10"]
+    expect statement_rows_on(tab) == rows("P", 2, 11) + ["Show all 15"]
+    expect supplier_rows_on(tab) == rows("S", 2, 16) + ["Show the first 10"]
   })
 }
 
 test "a list of 10 has no button, and a longer one's button follows other people's changes" {
   play(() => {
     Bench { ana, id, tab } = open_bench(50)
-    expect statements_on(tab) == rows("P", 1, 10) and suppliers_on(tab) == rows("S", 1, 10)
+    expect statement_rows_on(tab) == rows("P", 1, 10) and supplier_rows_on(tab) == rows("S", 1, 10)
     for (target, button) in [(TargetPercent(100), "Show all 20"), (50.01, "Show all 11")] {
       set_target(ana, id, target)
       wait(2s)
-      expect statements_on(tab) == rows("P", 1, 10) + [button]
-      expect suppliers_on(tab) == rows("S", 1, 10) + [button]
+      expect statement_rows_on(tab) == rows("P", 1, 10) + [button]
+      expect supplier_rows_on(tab) == rows("S", 1, 10) + [button]
     }
 
     record_all(ana, [declaration("S-1", "P-1", "US")])
     wait(2s)
-    expect statements_on(tab) == rows("P", 2, 11, proven: 5)
-    expect suppliers_on(tab) == rows("S", 2, 11, proven: 5)
+    expect statement_rows_on(tab) == rows("P", 2, 11, proven: 5)
+    expect supplier_rows_on(tab) == rows("S", 2, 11, proven: 5)
   })
 }
 
@@ -94,8 +95,8 @@ test "an open list is still open after it has been short, or gone with the verdi
 
       set_target(ana, id, 75)
       wait(2s)
-      expect statements_on(tab) == rows("P", 2, 11, proven: 5) + ["Show all 14"]
-      expect suppliers_on(tab) == rows("S", 2, 15, proven: 5) + ["Show the first 10"]
+      expect statement_rows_on(tab) == rows("P", 2, 11, proven: 5) + ["Show all 14"]
+      expect supplier_rows_on(tab) == rows("S", 2, 15, proven: 5) + ["Show the first 10"]
     }
   })
 }

@@ -1,23 +1,13 @@
-import test_tabs { BrowserTab, css }
+import test_tabs { css }
 import server/scenarios { wait }
 import ../main { play }
 import ../support/door { Door }
+import ../support/page_steps { cells, fill_in_letter, open_assembly }
+import ../support/page_texts { figures_on, refusals_on }
 import ../support/samples { declaration }
 import ../support/server_calls { marked_parts, on_register, record_all }
 
 with scenarios, test_tabs
-
-pub const cells = "Cells from a spreadsheet, with their headings"
-
-// This is from the start of 2027.
-pub fn fill_in_letter(tab: BrowserTab, expires: Str, rows: Str, country: Str? = "United States") {
-  tab.type("First day", "2027-01-01")
-  tab.type("Expiry date", expires)
-  if country is some(name) { tab.type("Country for the whole letter (optional)", name) }
-  tab.type(cells, "")
-  tab.paste(cells, "Part number,Country\n{rows}")
-  wait(1s)
-}
 
 test "a card opens the form with its parts, and the form counts lines and points out typos" {
   play(() => {
@@ -56,8 +46,7 @@ test "a card opens the form with its parts, and the form counts lines and points
       "A-3 China 2027-06-14",
       "A-9 United States 2027-06-14",
     ]
-    expect sam.open_tab("/assemblies/{id}").texts(css(".stats dt + dd"))
-      == ["15.00%", "100.00%", "75%"]
+    expect figures_on(open_assembly(sam, id)) == ["15.00%", "100.00%", "75%"]
   })
 }
 
@@ -115,7 +104,7 @@ test "the form takes 1,000 lines, and no more" {
     rows = List.filled_by(1001, i => "A-{i + 1},")
     fill_in_letter(tab, "2027-12-31", rows.join("\n"))
     tab.click("Put on file")
-    expect tab.texts(css(".form-error")) == ["A letter has to have from 1 to 1,000 lines."]
+    expect refusals_on(tab) == ["A letter has to have from 1 to 1,000 lines."]
 
     fill_in_letter(tab, "2027-12-31", rows[..1000].join("\n"))
     expect tab.is_visible("This letter has 1,000 lines.")

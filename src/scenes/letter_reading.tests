@@ -1,38 +1,21 @@
 // Letters as suppliers write them, from the form through to the register and the door's figures.
-import test_tabs { BrowserTab, css }
-import server/scenarios { TestClient }
+import test_tabs { css }
+import server/scenarios
 import ../main { play }
-import ../support/door { Door }
-import ../support/server_calls { on_register }
-import ./letter_form { cells, fill_in_letter }
+import ../support/door { Door, filed }
+import ../support/page_steps { cells, fill_in_letter, open_assembly, open_letter_form }
+import ../support/page_texts { figures_on, refusals_on }
 
 with scenarios, test_tabs
-
-// The letter is from Acme, for all of 2027.
-pub fn form_with(analyst: TestClient, rows: Str, whole_letter: Str?) -> BrowserTab {
-  tab = analyst.open_tab("/owed?scope=everything")
-  tab.click("Record a letter from Acme")
-  fill_in_letter(tab, "2027-12-31", rows, country: whole_letter)
-  tab
-}
-
-// Leaves out Oak's statement, which the door starts with.
-pub fn filed(analyst: TestClient) -> List<Text> {
-  on_register(analyst)[1..].map(it => "{it.part_number}: {it.country}")
-}
-
-pub fn figures(member: TestClient, id: Str) -> List<Text> {
-  member.open_tab("/assemblies/{id}").texts(css(".stats dt + dd"))
-}
 
 test "USA, mex and PRC are filed under the app's names, and U.S. is then already on file" {
   play(() => {
     Door { ana, sam, id } = door.set_up()
-    tab = form_with(ana, "A-1,USA\nA-2,mex\nA-3,PRC", none)
+    tab = open_letter_form(ana, "A-1,USA\nA-2,mex\nA-3,PRC", none)
     tab.click("Put on file")
-    expect tab.texts(css(".form-error")) == []
+    expect refusals_on(tab) == []
     expect filed(ana) == ["A-1: United States", "A-2: Mexico", "A-3: China"]
-    expect figures(sam, id) == ["45.00%", "90.00%", "75%"]
+    expect figures_on(open_assembly(sam, id)) == ["45.00%", "90.00%", "75%"]
 
     tab.visit("/letters")
     tab.click("Record a letter")
@@ -47,11 +30,11 @@ test "USA, mex and PRC are filed under the app's names, and U.S. is then already
 test "a spelling that the app doesn't know refuses the letter, whatever the whole letter's country" {
   play(() => {
     Door { ana, .. } = door.set_up()
-    tab = form_with(ana, "", "United States")
+    tab = open_letter_form(ana, "", "United States")
     for unknown in ["Korea", "America", "EUR", "N/A"] {
       fill_in_letter(tab, "2027-12-31", "A-1,USA\nA-2,{unknown}")
       tab.click("Put on file")
-      expect tab.texts(css(".form-error"))
+      expect refusals_on(tab)
         == ["Line 3: the app doesn't know the spelling “{unknown}”, but a two-letter code will do."]
       expect filed(ana).is_empty()
     }
@@ -62,7 +45,7 @@ test "cells that are pasted under the form's own heading are split at their tabs
   play(() => {
     Door { ana, sam, id } = door.set_up()
     rows = "A-1\t\nA-2\tMexico\nA-3\tChina"
-    tab = form_with(ana, rows, none)
+    tab = open_letter_form(ana, rows, none)
     preview = tab.texts(css(".preview p"))
     tab.click("Put on file")
     expect tab.is_visible("Line 2: it has no country, and none is chosen for the whole letter.")
@@ -71,25 +54,25 @@ test "cells that are pasted under the form's own heading are split at their tabs
     tab.click("Put on file")
     expect filed(ana) == ["A-1: United States", "A-2: Mexico", "A-3: China"]
     expect preview == ["This letter has 3 lines."]
-    expect figures(sam, id) == ["45.00%", "90.00%", "75%"]
+    expect figures_on(open_assembly(sam, id)) == ["45.00%", "90.00%", "75%"]
   })
 }
 
 test "pasted rows may be mixed with others, whose part numbers keep a semicolon or a quoted tab" {
   play(() => {
     Door { ana, sam, id } = door.set_up()
-    tab = form_with(ana, "A-1,\tUS\nA-2\tCAN\nA-3,\nB;1\n\"C\t9\"", "Mexico")
+    tab = open_letter_form(ana, "A-1,\tUS\nA-2\tCAN\nA-3,\nB;1\n\"C\t9\"", "Mexico")
     tab.click("Put on file")
     expect filed(ana)
       == ["A-1: United States", "A-2: Canada", "A-3: Mexico", "B;1: Mexico", "C\t9: Mexico"]
-    expect figures(sam, id) == ["40.00%", "85.00%", "75%"]
+    expect figures_on(open_assembly(sam, id)) == ["40.00%", "85.00%", "75%"]
   })
 }
 
 test "a row that's split at its tabs is refused as any other would be" {
   play(() => {
     Door { ana, .. } = door.set_up()
-    tab = form_with(ana, "", "United States")
+    tab = open_letter_form(ana, "", "United States")
     for (text, refusal) in [
       ("Part number,Country\nA-1,\nA-1\tChina", "Line 3: A-1 is repeated from line 2."),
       ("Part number,Country\nA-3\tx\tChina", "Line 2: it doesn't have one cell for each heading."),
@@ -107,28 +90,28 @@ test "a row that's split at its tabs is refused as any other would be" {
 test "inch marks stay in their part numbers, and the form counts and checks those lines" {
   play(() => {
     Door { ana, sam, id } = door.set_up()
-    tab = form_with(ana, "H 3/8\"\tChina\nA-2\tChina\nH 1/2\",MEX", "United States")
+    tab = open_letter_form(ana, "H 3/8\"\tChina\nA-2\tChina\nH 1/2\",MEX", "United States")
     expect tab.texts(css(".preview p")) == [
       "This letter has 3 lines.",
       `Check for typos. No assembly lists H 3/8" (line 2) or H 1/2" (line 4) from Acme. You can still put the letter on file.`,
     ]
     tab.click("Put on file")
     expect filed(ana) == [`H 3/8": China`, "A-2: China", `H 1/2": Mexico`]
-    expect figures(sam, id) == ["15.00%", "85.00%", "75%"]
+    expect figures_on(open_assembly(sam, id)) == ["15.00%", "85.00%", "75%"]
   })
 }
 
 test "a letter is refused if a cell starts with a quote and isn't all in quotes" {
   play(() => {
     Door { ana, .. } = door.set_up()
-    tab = form_with(ana, "", "United States")
+    tab = open_letter_form(ana, "", "United States")
     for (row, refusal) in [
       (`"A"1,US`, "Line 2: there's text after a cell's closing quote."),
       (` "A-1",US`, "Line 2: an unquoted cell contains a quote."),
     ] {
       fill_in_letter(tab, "2027-12-31", row)
       tab.click("Put on file")
-      expect tab.texts(css(".form-error")) == [refusal] and filed(ana) == []
+      expect refusals_on(tab) == [refusal] and filed(ana) == []
     }
   })
 }
@@ -136,13 +119,13 @@ test "a letter is refused if a cell starts with a quote and isn't all in quotes"
 test "a row with cells pasted in front of its comma is refused" {
   play(() => {
     Door { ana, .. } = door.set_up()
-    tab = form_with(ana, "", "United States")
+    tab = open_letter_form(ana, "", "United States")
     for row in ["A-3\tChina,", "A-3\tChina,US"] {
       fill_in_letter(tab, "2027-12-31", "A-1,\n{row}")
       preview = tab.texts(css(".preview p"))
       tab.click("Put on file")
       expect filed(ana) == []
-      expect tab.texts(css(".form-error")) == ["Line 3: the row mixes tabs with another separator."]
+      expect refusals_on(tab) == ["Line 3: the row mixes tabs with another separator."]
       expect preview == ["This letter has 2 lines."]
     }
   })
@@ -151,11 +134,11 @@ test "a row with cells pasted in front of its comma is refused" {
 test "a tab at a cell's end is dropped, and one in quotes is kept, through a renewal too" {
   play(() => {
     Door { ana, sam, id } = door.set_up()
-    tab = form_with(ana, "A-1\t,US\nA-2,\tMEX\n\"A,1\"\tChina\n\"C\t9\",US", none)
+    tab = open_letter_form(ana, "A-1\t,US\nA-2,\tMEX\n\"A,1\"\tChina\n\"C\t9\",US", none)
     tab.click("Put on file")
     lines: List<Text> = ["A-1: United States", "A-2: Mexico", "A,1: China", "C\t9: United States"]
     expect filed(ana) == lines
-    expect figures(sam, id) == ["45.00%", "100.00%", "75%"]
+    expect figures_on(open_assembly(sam, id)) == ["45.00%", "100.00%", "75%"]
 
     tab.visit("/letters")
     tab.click("Acme")
@@ -171,7 +154,7 @@ test "the longest letter can have an inch mark in every pasted row" {
   play(() => {
     Door { ana, .. } = door.set_up()
     rows = List.filled_by(1000, i => "{"車".repeat(36)}{i.zero_pad(3)}\"\tChina")
-    tab = form_with(ana, rows.join("\n"), none)
+    tab = open_letter_form(ana, rows.join("\n"), none)
     expect tab.is_visible("This letter has 1,000 lines.")
     tab.click("Put on file")
     tab.visit("/letters")

@@ -5,16 +5,14 @@ import ../letters
 import ../main { play }
 import ../people { invited }
 import ../support/door { Door }
+import ../support/page_steps { cells, fill_in_letter, open_assembly, search }
+import ../support/page_texts { figures_on, letter_facts_on, suppliers_on }
 import ../support/samples { day, declaration, from_acme, lines_for }
 import ../support/server_calls { on_register, record_all }
-import ./letter_form { cells, fill_in_letter }
-import ./suppliers { suppliers_on }
 
 with scenarios, test_tabs
 
 fn rows_on(tab: BrowserTab) -> List<Text> { tab.texts(css("tbody tr")) }
-
-fn figures_on(tab: BrowserTab) -> List<Text> { tab.texts(css(".stats dt + dd")) }
 
 test "letters are listed newest first, and found by supplier, reference or part number" {
   play(() => {
@@ -50,9 +48,8 @@ test "letters are listed newest first, and found by supplier, reference or part 
       ("bolt a-1", []),
       ("O-1", []),
     ]
-    for (search, references) in searches {
-      tab.type(css("input[type=search]"), search)
-      wait(1s)
+    for (typed, references) in searches {
+      search(tab, typed)
       expect tab.texts(css("tbody .row-link + small")) == references
     }
   })
@@ -63,7 +60,7 @@ test "a line is withdrawn alone, and then the rest of its letter, which opens fr
     (Door { ana, sam, id }, (ben, _)) = (door.set_up(), invited("ben", :analyst))
     record_all(ana, [Declaration { ..declaration("Bolt", "B-1", "US"), reference: "R-1" }])
     letter_id = ana.send(Server.letters.record(from_acme("R-1"), lines_for(["A-1", "A-2", "A-3"])))
-    team = sam.open_tab("/assemblies/{id}")
+    team = open_assembly(sam, id)
     expect team.is_visible("Passes") and figures_on(team)[0] == "80.00%"
     expect team.count(css(".fewest-suppliers")) == 0
 
@@ -75,7 +72,7 @@ test "a line is withdrawn alone, and then the rest of its letter, which opens fr
     tab.type("Reason", "Typo")
     tab.click("Withdraw it")
     wait(1h)
-    expect figures_on(tab) == ["In force", "Jan 1, 2027", "Dec 31, 2027", "2 of 3"]
+    expect letter_facts_on(tab) == ["In force", "Jan 1, 2027", "Dec 31, 2027", "2 of 3"]
     expect figures_on(team)[0] == "70.00%"
     tab.click("Renew")
     expect tab.value(cells) == "Part number,Country\nA-1,United States\nA-2,United States\n"
@@ -93,7 +90,7 @@ test "a line is withdrawn alone, and then the rest of its letter, which opens fr
       "A-2 United States Withdrawn ben: Forged Mar 1, 2027, 10:00 AM",
       "A-3 United States Withdrawn ana: Typo Mar 1, 2027, 9:00 AM",
     ]
-    expect figures_on(desk) == ["Withdrawn", "Jan 1, 2027", "Dec 31, 2027", "0 of 3"]
+    expect letter_facts_on(desk) == ["Withdrawn", "Jan 1, 2027", "Dec 31, 2027", "0 of 3"]
     expect figures_on(team)[0] == "40.00%" and not desk.is_visible("Withdraw letter")
     expect not desk.is_visible("Renew")
     desk.visit("/letters?search=a-3")
@@ -125,7 +122,7 @@ test "renewing offers the same lines from the day after, and leaves the old lett
     ]
     expect on_register(ana)[..5] == before
 
-    team = sam.open_tab("/assemblies/{id}")
+    team = open_assembly(sam, id)
     expect figures_on(team) == ["45.00%", "90.00%", "75%"]
     expect suppliers_on(team) == [
       "Bolt 1 part B-1 $25.00 to 70.00% adds $25.00 Can't pass without it",

@@ -9,7 +9,7 @@ import ../part_lists
 import ../regions { Region }
 import ../statements
 import ../support/front_seat { FrontSeat }
-import ../support/page_steps { fill_in_statement }
+import ../support/page_steps { cost_field, fill_in_statement, open_assembly, send_import }
 import ../support/samples { declaration, details, part }
 import ../support/server_calls {
   add_assembly, add_parts, listed_parts, record_all, set_target, summary_for,
@@ -31,11 +31,11 @@ test "the part form refuses a supplier or a part number that can't be seen" {
   (supplier, number, message) = unseen_parts[each(0..2)]
   play(() => {
     FrontSeat { sam, seat, .. } = front_seat.set_up()
-    tab = sam.open_tab("/assemblies/{seat}")
+    tab = open_assembly(sam, seat)
     tab.click("New part")
     tab.type("Part number", number)
     tab.type("Supplied by", supplier)
-    tab.type("Unit cost (USD)", "5")
+    tab.type(cost_field, "5")
     tab.click("Add part")
     expect listed_parts(sam, seat).size == 9
     expect tab.texts(css("dialog .pair .field-error")) == [message]
@@ -46,13 +46,8 @@ test "an import with one saves nothing, and names its line" {
   (supplier, number, message) = unseen_parts[each(0..2)]
   play(() => {
     FrontSeat { sam, seat, .. } = front_seat.set_up()
-    tab = sam.open_tab("/assemblies/{seat}")
-    tab.click("Import")
-    tab.type(
-      css("textarea"),
-      "Part number,Supplier,Quantity,Unit cost\nA,Acme,1,2\n{number},{supplier},1,2",
-    )
-    tab.click(css("dialog .primary"))
+    headings = "Part number,Supplier,Quantity,Unit cost"
+    tab = send_import(sam, seat, [headings, "A,Acme,1,2", "{number},{supplier},1,2"])
     expect listed_parts(sam, seat).size == 9
     expect tab.has_text(
       css("dialog"),

@@ -3,6 +3,9 @@ import server/scenarios { wait }
 import ../../share/parts { PartDetails }
 import ../main { play }
 import ../support/front_seat { FrontSeat }
+import ../support/page_steps {
+  begin_editing, cells, cost_field, open_assembly, send_import, submit_import,
+}
 import ../support/samples { part }
 import ../support/server_calls { add_assembly, add_parts, listed_parts, on_new_team, set_target }
 
@@ -11,7 +14,7 @@ with scenarios, test_tabs
 test "each part shows its cost, its share and its statement, costliest first" {
   play(() => {
     FrontSeat { sam, seat, .. } = front_seat.set_up()
-    expect sam.open_tab("/assemblies/{seat}").texts(css(".parts tbody tr")) == [
+    expect open_assembly(sam, seat).texts(css(".parts tbody tr")) == [
       "FR-2210 Seat frame Saltillo Stamping Local Mexico, until Aug 31, 2027 1 $142.00 $142.00 29.58%",
       "LT-904 Leather cover León Hides Expired by shipping Mexico, until Jun 14, 2027 1 $88.00 $88.00 18.33%",
       "TR-550 Slide rail Ontario Precision Local Canada, until Dec 31, 2027 2 $27.25 $54.50 11.35%",
@@ -28,15 +31,15 @@ test "each part shows its cost, its share and its statement, costliest first" {
 test "a part is added once though the reply is lost, and is then removed" {
   play(() => {
     FrontSeat { sam, seat, .. } = front_seat.set_up()
-    tab = sam.open_tab("/assemblies/{seat}")
+    tab = open_assembly(sam, seat)
     tab.click("New part")
     tab.type("Part number", "BT-1")
     tab.type("Supplied by", "Acme")
     tab.type("Quantity per assembly", "4")
-    tab.type("Unit cost (USD)", "-5")
+    tab.type(cost_field, "-5")
     tab.click("Add part")
     expect tab.is_visible("Enter a cost above 0 and up to 10,000,000.")
-    tab.type("Unit cost (USD)", "5")
+    tab.type(cost_field, "5")
     tab.set_network(:lost_reply(1))
     tab.click("Add part")
     wait(45s)
@@ -51,14 +54,10 @@ test "a part is added once though the reply is lost, and is then removed" {
 test "of two people who reprice a part, the second is asked which price to keep" {
   play(() => {
     FrontSeat { sam, seat, .. } = front_seat.set_up()
-    tabs = [
-      sam.open_tab("/assemblies/{seat}"),
-      sam.open_tab("/assemblies/{seat}", browser: "phone"),
-    ]
+    tabs = [open_assembly(sam, seat), sam.open_tab("/assemblies/{seat}", browser: "phone")]
     for i, tab in tabs {
-      tab.click("Actions for LT-904")
-      tab.click("Edit part")
-      tab.type("Unit cost (USD)", "{98 + i}")
+      begin_editing(tab, "LT-904")
+      tab.type(cost_field, "{98 + i}")
     }
 
     for tab in tabs { tab.click("Save") }
@@ -69,16 +68,13 @@ test "of two people who reprice a part, the second is asked which price to keep"
 test "parts are pasted from a spreadsheet, and a mistake in it saves none" {
   play(() => {
     FrontSeat { sam, seat, .. } = front_seat.set_up()
-    tab = sam.open_tab("/assemblies/{seat}")
-    cells = "Part number\tSupplier\tQuantity\tUnit cost\nHT-12\tDayton Drives\t2\t14.5\nA\tAcme\t1\t2\nB\tAcme\t1\t"
-    tab.click("Import")
-    tab.type(css("textarea"), cells)
-    tab.click(css("dialog .primary"))
+    text = "Part number\tSupplier\tQuantity\tUnit cost\nHT-12\tDayton Drives\t2\t14.5\nA\tAcme\t1\t2\nB\tAcme\t1\t"
+    tab = send_import(sam, seat, [text])
     expect tab.has_text(css("dialog"), "Line 4: the unit cost")
       and tab.has_text(css(".legend"), "$480.00")
-    tab.type(css("textarea"), "{cells}3.5")
+    tab.type(cells, "{text}3.5")
     expect tab.is_visible("This adds 2 parts, and updates 1 already listed.")
-    tab.click(css("dialog .primary"))
+    submit_import(tab)
     expect tab.is_visible("Total $500.00")
   })
 }
@@ -86,10 +82,10 @@ test "parts are pasted from a spreadsheet, and a mistake in it saves none" {
 test "a price list with no descriptions leaves those that are listed" {
   play(() => {
     FrontSeat { sam, seat, .. } = front_seat.set_up()
-    tab = sam.open_tab("/assemblies/{seat}")
-    tab.click("Import")
-    tab.type(css("textarea"), "Part number,Supplier,Quantity,Unit cost\nHT-12,Dayton Drives,1,15")
-    tab.click(css("dialog .primary"))
+    _ = send_import(sam, seat, [
+      "Part number,Supplier,Quantity,Unit cost",
+      "HT-12,Dayton Drives,1,15",
+    ])
     expect listed_parts(sam, seat)[7].details == part("HT-12", "Heater mat", "Dayton Drives", 1, 15)
   })
 }
@@ -120,13 +116,7 @@ test "whichever column a sheet lacks, it's refused or changes just what its colu
       if is_enough { expected[7][i] = cell.1 }
     }
 
-    tab = sam.open_tab("/assemblies/{seat}")
-    tab.click("Import")
-    tab.type(
-      css("textarea"),
-      "{sheet.map(it => it.0).join(",")}\n{sheet.map(it => it.1).join(",")}",
-    )
-    tab.click(css("dialog .primary"))
+    tab = send_import(sam, seat, [sheet.map(it => it.0).join(","), sheet.map(it => it.1).join(",")])
     expect (tab.count(css("dialog")) == 0) == is_enough
     expect listed_parts(sam, seat).map(it => cells_of(it.details)) == expected
   })
@@ -136,7 +126,7 @@ test "a download has each part's statement, and imports again unchanged" {
   play(() => {
     FrontSeat { sam, seat, .. } = front_seat.set_up()
     add_parts(sam, seat, [part("007", "=1+1", "Acme, Inc.", 1, 1)])
-    (before, tab) = (listed_parts(sam, seat), sam.open_tab("/assemblies/{seat}"))
+    (before, tab) = (listed_parts(sam, seat), open_assembly(sam, seat))
     tab.click("Download")
     file = tab.downloads()[0]
     expect file.text().contains(
@@ -146,7 +136,7 @@ test "a download has each part's statement, and imports again unchanged" {
     tab.click("Import")
     tab.type(css("input[type=file]"), "seat.csv")
     expect tab.is_visible("This adds 0 parts, and updates 10 already listed.")
-    tab.click(css("dialog .primary"))
+    submit_import(tab)
     expect tab.count(css("dialog")) == 0 and listed_parts(sam, seat) == before
   })
 }
@@ -155,25 +145,22 @@ test "a download is marked so that Excel keeps its accents and its part numbers"
   play(() => {
     FrontSeat { sam, seat, .. } = front_seat.set_up()
     add_parts(sam, seat, [part("SEP-12", "Separator", "Acme", 1, 1)])
-    tab = sam.open_tab("/assemblies/{seat}")
+    tab = open_assembly(sam, seat)
     tab.click("Download")
     file = tab.downloads()[0].body
     expect file.starts_with("\u{feff}Part number,") and file.contains(`"'SEP-12",`)
   })
 }
 
-const tabbed_headings = "Part number\tDescription\tSupplier\tQuantity\tUnit cost\n"
+const tabbed_headings = "Part number\tDescription\tSupplier\tQuantity\tUnit cost"
 
 test "inch marks are imported as they were typed, and survive a download" {
   play(() => {
     FrontSeat { ana, sam, .. } = front_seat.set_up()
     id = add_assembly(sam, "Axle")
     set_target(ana, id, 75)  // The total is shown beside the target.
-    tab = sam.open_tab("/assemblies/{id}")
     rows = "W-1\t17\" wheel\tAcme\t4\t50\nH 3/8\"\tHose, 3/8\" x 12\"\tAcme\t1\t2.50"
-    tab.click("Import")
-    tab.paste(css("textarea"), tabbed_headings + rows)
-    tab.click(css("dialog .primary"))
+    tab = send_import(sam, id, [tabbed_headings, rows], is_pasted: true)
     imported = listed_parts(sam, id)
     expect imported.map(it => it.details) == [
       part("W-1", `17" wheel`, "Acme", 4, 50),
@@ -186,7 +173,7 @@ test "inch marks are imported as they were typed, and survive a download" {
     tab.click("Import")
     tab.type(css("input[type=file]"), "axle.csv")
     expect tab.is_visible("This adds 0 parts, and updates 2 already listed.")
-    tab.click(css("dialog .primary"))
+    submit_import(tab)
     expect tab.count(css("dialog")) == 0 and listed_parts(sam, id) == imported
   })
 }
@@ -195,14 +182,11 @@ test "an imported cell that starts with a quote has to end with one" {
   play(() => {
     sam = on_new_team("sam", "Chassis")
     id = add_assembly(sam, "Axle")
-    tab = sam.open_tab("/assemblies/{id}")
-    tab.click("Import")
-    tab.type(css("textarea"), "{tabbed_headings}W-1\t\"Wheel\tAcme\t4\t50")
-    tab.click(css("dialog .primary"))
+    tab = send_import(sam, id, [tabbed_headings, "W-1\t\"Wheel\tAcme\t4\t50"])
     expect tab.is_visible("Line 2: a quote isn't closed.") and listed_parts(sam, id) == []
 
-    tab.type(css("textarea"), "{tabbed_headings}W-1\t\"17\"\" wheel\"\tAcme\t4\t50")
-    tab.click(css("dialog .primary"))
+    tab.type(cells, "{tabbed_headings}\nW-1\t\"17\"\" wheel\"\tAcme\t4\t50")
+    submit_import(tab)
     expect listed_parts(sam, id).map(it => Text(it.details.description)) == [`17" wheel`]
   })
 }
@@ -216,13 +200,8 @@ test "the longest list of parts can have an inch mark in every name" {
       part("{"車".repeat(36)}{i.zero_pad(3)}\"", "車\"".repeat(60), "車\"".repeat(40), 1, 2)
     })
 
-    tab = sam.open_tab("/assemblies/{id}")
-    tab.click("Import")
-    tab.paste(
-      css("textarea"),
-      tabbed_headings + parts.map(it => cells_of(it).join("\t")).join("\n"),
-    )
-    tab.click(css("dialog .primary"))
+    rows = parts.map(it => cells_of(it).join("\t"))
+    _ = send_import(sam, id, [tabbed_headings, rows.join("\n")], is_pasted: true)
     expect listed_parts(sam, id).map(it => it.details) == parts
   })
 }

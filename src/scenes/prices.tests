@@ -7,59 +7,36 @@ import ../assemblies { Details }
 import ../main { play }
 import ../people { id_of }
 import ../reports
-import ../support/body_team { Body, bolt, hinge_bolt }
+import ../support/body_team { bolt, hinge_bolt }
+import ../support/page_steps { begin_editing, carry_box, carry_by_form, cost_field, open_assembly }
+import ../support/page_texts { figures_on, statements_on, toasts_on, verdict_on }
 import ../support/samples { details, part }
 import ../support/server_calls { add_assembly, add_parts, carry_first }
 import ../teams
 
 with scenarios, test_tabs
 
-const box = "Use this unit cost in the team's other assemblies too"
-const cost_field = "Unit cost (USD)"
-
-fn Body.open(self, id: Str) -> BrowserTab { @sam.open_tab("/assemblies/{id}") }
-
-fn begin_editing(tab: BrowserTab, number: Str) {
-  tab.click("Actions for {number}")
-  tab.click("Edit part")
-}
-
-// Edits a part with the box ticked. Each entry is a field's label, and what's typed there.
-fn carry(tab: BrowserTab, number: Str, entries: [(Str, Str)]) {
-  begin_editing(tab, number)
-  for (label, text) in entries { tab.type(label, text) }
-  tab.click(box)
-  tab.click("Save")
-}
-
-// The toasts, without their buttons.
-fn messages(tab: BrowserTab) -> List<Text> {
-  tab.texts(css("[data-kind]")).map(text => text.replace(" ×", ""))
-}
-
 // The verdict, the proven share and the total.
-fn figures(tab: BrowserTab) -> List<Text> {
-  tab.texts(css(".verdict-line h2"))
-    + tab.texts(css(".stats dt + dd"))[..1]
-    + tab.texts(css(".legend li:last-child b"))
+fn outcome_on(tab: BrowserTab) -> List<Text> {
+  [verdict_on(tab)[0], figures_on(tab)[0]] + tab.texts(css(".legend li:last-child b"))
 }
 
 test "a new price reaches two assemblies, and an open screen follows" {
   play(() => {
     body = body_team.set_up()
-    (door, hood) = (body.open(body.door), body.open(body.hood))
-    expect figures(hood) == ["Passes", "75.00%", "$200.00"]
-    carry(door, "B-1", [(cost_field, "30")])
-    expect messages(door) == ["Also changed in 2 other assemblies."]
-    expect figures(door) == ["Not yet proven", "14.28%", "$105.00"]
+    (door, hood) = (open_assembly(body.sam, body.door), open_assembly(body.sam, body.hood))
+    expect outcome_on(hood) == ["Passes", "75.00%", "$200.00"]
+    carry_by_form(door, "B-1", [(cost_field, "30")])
+    expect toasts_on(door) == ["Also changed in 2 other assemblies."]
+    expect outcome_on(door) == ["Not yet proven", "14.28%", "$105.00"]
     wait(2s)
-    expect figures(hood) == ["Not yet proven", "71.42%", "$210.00"]
-    expect hood.texts(css(".steps .what b")) == ["b-1 Hinge bolt"]
+    expect outcome_on(hood) == ["Not yet proven", "71.42%", "$210.00"]
+    expect statements_on(hood) == ["b-1 Hinge bolt"]
     expect hood.texts(css(".parts tbody tr"))[1]
       == "b-1 Hinge bolt BOLT Missing 2 $30.00 $60.00 28.57%"
     expect body.parts(body.trunk) == [bolt(30), part("B-1", "", "Acme", 1, 25)]
     begin_editing(door, "B-1")
-    expect not door.is_checked(box)
+    expect not door.is_checked(carry_box)
   })
 }
 
@@ -67,15 +44,15 @@ test "with the box clear, only this assembly changes, and there's no message" {
   is_cleared_again = each(false, true)
   play(() => {
     body = body_team.set_up()
-    (before, door) = (body.reports(), body.open(body.door))
+    (before, door) = (body.reports(), open_assembly(body.sam, body.door))
     begin_editing(door, "B-1")
     door.type(cost_field, "30")
     if is_cleared_again {
-      for _ in 0..2 { door.click(box) }
+      for _ in 0..2 { door.click(carry_box) }
     }
 
     door.click("Save")
-    expect door.is_visible("Total $105.00") and messages(door).is_empty()
+    expect door.is_visible("Total $105.00") and toasts_on(door).is_empty()
     expect body.reports()[1..] == before[1..] and before[1].summary.verdict is :passes
   })
 }
@@ -83,13 +60,13 @@ test "with the box clear, only this assembly changes, and there's no message" {
 test "a cost that wasn't edited is carried, and the second time changes nothing" {
   play(() => {
     body = body_team.set_up()
-    door = body.open(body.door)
-    carry(door, "B-1", [])
-    expect messages(door) == ["Also changed in 1 other assembly."]
+    door = open_assembly(body.sam, body.door)
+    carry_by_form(door, "B-1", [])
+    expect toasts_on(door) == ["Also changed in 1 other assembly."]
     expect body.parts(body.trunk)[0] == bolt(25)
     wait(10s)
-    carry(door, "B-1", [])
-    expect messages(door) == ["No other assembly was changed."]
+    carry_by_form(door, "B-1", [])
+    expect toasts_on(door) == ["No other assembly was changed."]
   })
 }
 
@@ -106,9 +83,10 @@ test "a price doesn't reach another currency, or the person's other team" {
     admin.send(Server.teams.add_member(seats, id_of(admin, "sam")))
     seat = body.sam.send(Server.assemblies.add(seats, details("Seat")))
     add_parts(body.sam, seat, [bolt(25)])
-    (before, door) = ([body.report(body.trunk), body.report(seat)], body.open(body.door))
-    carry(door, "B-1", [(cost_field, "30")])
-    expect messages(door) == ["Also changed in 1 other assembly."]
+    (before, door) =
+      ([body.report(body.trunk), body.report(seat)], open_assembly(body.sam, body.door))
+    carry_by_form(door, "B-1", [(cost_field, "30")])
+    expect toasts_on(door) == ["Also changed in 1 other assembly."]
     expect body.parts(body.hood)[0] == hinge_bolt(30)
     expect [body.report(body.trunk), body.report(seat)] == before
   })
@@ -117,10 +95,14 @@ test "a price doesn't reach another currency, or the person's other team" {
 test "the part is found by its supplier and number as they've just been saved" {
   play(() => {
     body = body_team.set_up()
-    door = body.open(body.door)
-    carry(door, "A-3", [("Part number", "B-1"), ("Quantity per assembly", "3"), (cost_field, "12")])
+    door = open_assembly(body.sam, body.door)
+    carry_by_form(door, "A-3", [
+      ("Part number", "B-1"),
+      ("Quantity per assembly", "3"),
+      (cost_field, "12"),
+    ])
     expect door.is_visible("Total $126.00")
-    expect messages(door) == ["Also changed in 1 other assembly."]
+    expect toasts_on(door) == ["Also changed in 1 other assembly."]
     expect body.parts(body.trunk) == [bolt(28), part("B-1", "", "Acme", 1, 12)]
     expect body.report(body.hood).summary.verdict is :passes
   })
@@ -129,10 +111,11 @@ test "the part is found by its supplier and number as they've just been saved" {
 test "a hundredth of a cent is carried, and the part is added nowhere" {
   play(() => {
     body = body_team.set_up()
-    door = body.open(body.door)
-    carry(door, "O-1", [(cost_field, "14.9999")])
-    expect messages(door) == ["Also changed in 1 other assembly."]
-    expect figures(body.open(body.hood)) == ["Not yet proven", "74.99%", "$199.9990"]
+    door = open_assembly(body.sam, body.door)
+    carry_by_form(door, "O-1", [(cost_field, "14.9999")])
+    expect toasts_on(door) == ["Also changed in 1 other assembly."]
+    expect outcome_on(open_assembly(body.sam, body.hood))
+      == ["Not yet proven", "74.99%", "$199.9990"]
     expect body.parts(body.trunk) == [bolt(28), part("B-1", "", "Acme", 1, 25)]
   })
 }
@@ -140,17 +123,21 @@ test "a hundredth of a cent is carried, and the part is added nowhere" {
 test "a save that's refused changes no assembly, and can be corrected" {
   play(() => {
     body = body_team.set_up()
-    (before, door) = (body.reports(), body.open(body.door))
-    carry(door, "B-1", [(cost_field, "0")])
+    (before, door) = (body.reports(), open_assembly(body.sam, body.door))
+    carry_by_form(door, "B-1", [(cost_field, "0")])
     expect door.is_visible("Enter a cost above 0 and up to 10,000,000.")
     expect body.reports() == before
     door.click("Cancel")
-    carry(door, "A-1", [("Part number", "B-1"), ("Supplied by", "Bolt"), (cost_field, "30")])
+    carry_by_form(door, "A-1", [
+      ("Part number", "B-1"),
+      ("Supplied by", "Bolt"),
+      (cost_field, "30"),
+    ])
     expect door.has_text(css("dialog"), "B-1 from Bolt would be listed twice.")
-    expect body.reports() == before and messages(door).is_empty()
+    expect body.reports() == before and toasts_on(door).is_empty()
     door.type("Supplied by", "Acme")
     door.click("Save")
-    expect messages(door) == ["Also changed in 1 other assembly."]
+    expect toasts_on(door) == ["Also changed in 1 other assembly."]
     expect body.parts(body.trunk) == [bolt(28), part("B-1", "", "Acme", 1, 30)]
   })
 }
@@ -164,9 +151,9 @@ test "a price reaches all of a team's 200 assemblies, and is there after a resta
       add_parts(body.sam, add_assembly(body.sam, "Panel {i}"), rows)
     }
 
-    door = body.open(body.door)
-    carry(door, "B-1", [(cost_field, "30")])
-    expect messages(door) == ["Also changed in 199 other assemblies."]
+    door = open_assembly(body.sam, body.door)
+    carry_by_form(door, "B-1", [(cost_field, "30")])
+    expect toasts_on(door) == ["Also changed in 199 other assemblies."]
     door.close()
     kill()
     start([])
@@ -188,13 +175,13 @@ test "the form says when there's too much to save, and can then save just its ow
       add_parts(body.sam, add_assembly(body.sam, "Panel {i}"), rows)
     }
 
-    (before, door) = (body.sam.send(Server.reports.all()), body.open(body.door))
-    carry(door, "B-1", [(cost_field, "30")])
+    (before, door) = (body.sam.send(Server.reports.all()), open_assembly(body.sam, body.door))
+    carry_by_form(door, "B-1", [(cost_field, "30")])
     expect door.is_visible(
       "That's too much to save at once, so nothing was saved. The other assemblies that would change have over 40 MB of text. Clear the box to save just this one, or edit some of the others first."
     )
     expect body.sam.send(Server.reports.all()) == before
-    door.click(box)
+    door.click(carry_box)
     door.click("Save")
     expect door.is_visible("Total $105.00") and body.parts(body.hood)[0] == hinge_bolt(25)
   })
@@ -203,24 +190,24 @@ test "the form says when there's too much to save, and can then save just its ow
 test "the count is right though the reply is lost" {
   play(() => {
     body = body_team.set_up()
-    door = body.open(body.door)
+    door = open_assembly(body.sam, body.door)
     begin_editing(door, "B-1")
     door.type(cost_field, "30")
-    door.click(box)
+    door.click(carry_box)
     door.set_network(:lost_reply(1))
     door.click("Save")
-    expect test_tabs.becomes_true(45s, () => not messages(door).is_empty())
-    expect messages(door) == ["Also changed in 2 other assemblies."]
+    expect test_tabs.becomes_true(45s, () => not toasts_on(door).is_empty())
+    expect toasts_on(door) == ["Also changed in 2 other assemblies."]
   })
 }
 
 test "a price that arrives after someone else's isn't carried until the person keeps it" {
   play(() => {
     body = body_team.set_up()
-    door = body.open(body.door)
+    door = open_assembly(body.sam, body.door)
     begin_editing(door, "B-1")
     door.type(cost_field, "30")
-    door.click(box)
+    door.click(carry_box)
     door.set_network(:late_request(5s))
     door.click("Save")
     expect carry_first(body.sam, body.hood, hinge_bolt(26)) == 2
@@ -231,7 +218,7 @@ test "a price that arrives after someone else's isn't carried until the person k
     expect body.reports().all(report => report.parts[0].part.details.unit_cost == 26)
     door.click("Keep mine")
     door.click("Save")
-    expect messages(door) == ["Also changed in 2 other assemblies."]
+    expect toasts_on(door) == ["Also changed in 2 other assemblies."]
     expect body.reports().all(report => report.parts[0].part.details.unit_cost == 30)
   })
 }
@@ -240,10 +227,10 @@ test "the box is clear however the form was left, and a new part has none" {
   way = each("cancel", "escape", "reload")
   play(() => {
     body = body_team.set_up()
-    door = body.open(body.door)
+    door = open_assembly(body.sam, body.door)
     begin_editing(door, "B-1")
     door.type(cost_field, "30")
-    door.click(box)
+    door.click(carry_box)
     expect door.is_visible(
       "That leaves out any that aren't in USD, or whose shipping date has passed."
     )
@@ -254,9 +241,9 @@ test "the box is clear however the form was left, and a new part has none" {
     }
 
     begin_editing(door, "B-1")
-    expect not door.is_checked(box)
+    expect not door.is_checked(carry_box)
     door.click("Cancel")
     door.click("New part")
-    expect not door.is_visible(box)
+    expect not door.is_visible(carry_box)
   })
 }

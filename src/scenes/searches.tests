@@ -1,6 +1,6 @@
 // Searches and the supplier filter find every spelling that matches.
 import calls { Seen }
-import test_tabs { BrowserTab, css }
+import test_tabs { css }
 import extra/data_table { Query }
 import server/scenarios { wait }
 import ../../share/naming
@@ -13,15 +13,11 @@ import ../part_lists
 import ../register
 import ../support/door { Door }
 import ../support/front_seat
+import ../support/page_steps { open_assembly, search }
 import ../support/samples { from_acme, lines_for, part }
 import ../support/server_calls { add_assembly, add_parts, listed_parts, set_target }
 
 with scenarios, test_tabs
-
-fn search(tab: BrowserTab, typed: Str) {
-  tab.type(css("input[type=search]"), typed)
-  wait(1s)
-}
 
 const unseen_g3 = "G-\u{200b}3"
 
@@ -72,7 +68,7 @@ test "a request from a searched worklist has every spelling, and its letter is t
 test "the supplier filter offers each supplier once, and finds all its parts as they're spelled" {
   play(() => {
     Door { sam, id, .. } = door.set_up()
-    tab = sam.open_tab("/assemblies/{id}")
+    tab = open_assembly(sam, id)
     tab.click("Filter by Supplier")
     expect tab.texts(css(".parts label:has(input[type=checkbox])"))
       == ["Acme 3", "Bolt 1", "Elm 1", "Oak 1"]
@@ -127,7 +123,7 @@ test "every search finds a supplier or a part number, however it was saved and h
     // The letter has run out by the shipping date, so the part is still owed.
     heading = Heading { ..from_acme(expires: "2027-01-31"), supplier }
     letter_id = ana.send(Server.letters.record(heading, lines_for([number])))
-    (tab, form) = (sam.open_tab("/assemblies/{id}"), sam.open_tab("/assemblies/{id}"))
+    (tab, form) = (open_assembly(sam, id), open_assembly(sam, id))
     form.click("New part")
     for typed in spellings + ["isik grosse", "k grö", "Işık Kleine"] {
       query = Query { search: typed }

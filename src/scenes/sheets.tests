@@ -1,30 +1,14 @@
 // Sheets with stray quotes and harmless rows, from the form through to what's saved.
-import test_tabs { BrowserTab, css }
-import server/scenarios { TestClient }
+import test_tabs
+import server/scenarios
 import ../main { play }
-import ../support/door { Door }
+import ../support/door { Door, filed }
+import ../support/page_steps { cells, open_assembly, send_import, send_letter }
+import ../support/page_texts { figures_on, refusals_on }
 import ../support/samples { part }
 import ../support/server_calls { listed_parts, on_register }
-import ./letter_form { cells }
-import ./letter_reading { figures, filed, form_with }
 
 with scenarios, test_tabs
-
-// The letter is from Acme, for all of 2027, and `lines` begin with its headings.
-fn send_letter(analyst: TestClient, lines: [Text], whole_letter: Str?) -> BrowserTab {
-  tab = form_with(analyst, "", whole_letter)
-  tab.type(cells, lines.join("\n"))
-  tab.click("Put on file")
-  tab
-}
-
-fn send_import(member: TestClient, id: Str, lines: [Text]) -> BrowserTab {
-  tab = member.open_tab("/assemblies/{id}")
-  tab.click("Import")
-  tab.type(css("textarea"), lines.join("\n"))
-  tab.click(css("dialog .primary"))
-  tab
-}
 
 test "a letter with ditto marks is refused at the first, whatever separates its headings" {
   headings = each("Part number\tDescription\tCountry", "Part number,Description,Country")
@@ -33,8 +17,8 @@ test "a letter with ditto marks is refused at the first, whatever separates its 
     lines: List<Text> = [headings, "A-1\tBracket\tUS", "A-2\t\"\tChina", "A-3\t\"\tMexico"]
     tab = send_letter(ana, lines, none)
     expect filed(ana) == []
-    expect tab.texts(css(".form-error")) == ["Line 3: a quote there seems to join rows."]
-    expect figures(sam, id)[0] == "15.00%"
+    expect refusals_on(tab) == ["Line 3: a quote there seems to join rows."]
+    expect figures_on(open_assembly(sam, id))[0] == "15.00%"
   })
 }
 
@@ -45,7 +29,7 @@ test "an import is refused if a quote joins its rows, but a description can have
       (listed_parts(sam, id), "Part number,Description,Supplier,Quantity,Unit cost")
     tab = send_import(sam, id, [headings, `W-1,"Sport wheel,Acme,1,6`, `W-2,Rim 17",Acme,1,70`])
     expect listed_parts(sam, id) == before
-    expect tab.texts(css(".form-error")) == ["Line 2: a quote there seems to join rows."]
+    expect refusals_on(tab) == ["Line 2: a quote there seems to join rows."]
 
     _ = send_import(sam, id, [headings, `W-1,"Wheel, sport`, `17 in",Acme,1,6`])
     expect listed_parts(sam, id)[6..].map(it => it.details)
@@ -57,9 +41,9 @@ test "a row that's just a part number takes the whole letter's country, though C
   play(() => {
     Door { ana, sam, id } = door.set_up()
     tab = send_letter(ana, ["Country,Part number", "China,A-1", "A-2"], "Mexico")
-    expect tab.texts(css(".form-error")) == []
+    expect refusals_on(tab) == []
     expect filed(ana) == ["A-1: China", "A-2: Mexico"]
-    expect figures(sam, id) == ["30.00%", "85.00%", "75%"]
+    expect figures_on(open_assembly(sam, id)) == ["30.00%", "85.00%", "75%"]
   })
 }
 
@@ -68,7 +52,7 @@ test "an import skips rows of empty cells, and still counts their lines" {
     Door { sam, id, .. } = door.set_up()
     headings = "Part number,Supplier,Quantity,Unit cost"
     tab = send_import(sam, id, [headings, ",,,", "W-1,Acme,1,", ",,,"])
-    expect tab.texts(css(".form-error"))
+    expect refusals_on(tab)
       == ["Line 3: the unit cost has to be a plain number from 0.0001 to 10000000."]
 
     _ = send_import(sam, id, [headings, ",,,", "W-1,Acme,1,50", ",,,"])
@@ -88,7 +72,7 @@ test "a letter's other columns are ignored, even if they disagree with it, and N
     expect on_register(ana)[1..]
         .map(it => "{it.supplier} {it.part_number} {it.country} {it.expires}")
       == ["Acme A-1 United States 2027-12-31", "Acme A-2 Namibia 2027-12-31"]
-    expect figures(sam, id) == ["30.00%", "85.00%", "75%"]
+    expect figures_on(open_assembly(sam, id)) == ["30.00%", "85.00%", "75%"]
   })
 }
 
@@ -99,7 +83,8 @@ test "an import's Currency column converts nothing, and a point is a decimal poi
       "Part number|Supplier|Quantity|Unit cost|Currency",
       "W-1|Acme|20|1.250|JPY",
     ])
-    expect tab.is_visible("Total $125.00") and figures(sam, id) == ["12.00%", "100.00%", "75%"]
+    expect tab.is_visible("Total $125.00")
+      and figures_on(open_assembly(sam, id)) == ["12.00%", "100.00%", "75%"]
   })
 }
 
@@ -113,7 +98,7 @@ test "an import takes no pasted row or lone part number, as a letter does, and n
   )
   play(() => {
     Door { sam, id, .. } = door.set_up()
-    expect send_import(sam, id, [text]).texts(css(".form-error")) == [refusal]
+    expect refusals_on(send_import(sam, id, [text])) == [refusal]
     expect listed_parts(sam, id).size == 6
   })
 }
@@ -127,7 +112,7 @@ test "a wrong cost above a join is reported first, but a letter's unknown countr
       `W-2,",Acme,1,6`,
       `W-3,",Acme,1,7`,
     ]
-    expect send_import(sam, id, rows).texts(css(".form-error"))
+    expect refusals_on(send_import(sam, id, rows))
       == ["Line 2: the unit cost has to be a plain number from 0.0001 to 10000000."]
 
     lines: List<Text> = [
@@ -136,7 +121,7 @@ test "a wrong cost above a join is reported first, but a letter's unknown countr
       `A-2,",China`,
       `A-3,",Mexico`,
     ]
-    expect send_letter(ana, lines, none).texts(css(".form-error"))
+    expect refusals_on(send_letter(ana, lines, none))
       == ["Line 3: a quote there seems to join rows."]
   })
 }

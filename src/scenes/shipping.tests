@@ -7,6 +7,8 @@ import ../main { play }
 import ../part_lists
 import ../people { invited }
 import ../reports { Summary }
+import ../support/page_steps { begin_editing, cost_field, open_assembly }
+import ../support/page_texts { statements_on }
 import ../support/samples { day, declaration, details, part }
 import ../support/server_calls {
   add_assembly, add_parts, add_usmca, listed_parts, on_new_team, record_all, set_target,
@@ -75,7 +77,7 @@ test "a new date unlocks the parts, and the expired statement doesn't count for 
     summary = bench.summary()
     expect summary.verdict is :unproven
     expect summary.split.proven_share() == 0 and summary.split.best_share() == 100
-    expect bench.sam.open_tab("/assemblies/{bench.id}").texts(css(".steps .what b")) == ["X-2"]
+    expect statements_on(open_assembly(bench.sam, bench.id)) == ["X-2"]
   })
 }
 
@@ -99,7 +101,7 @@ test "the page offers no change to locked parts, until the team sets a new date"
   play(() => {
     Bench { ana, sam, id } = set_up()
     wait_until("2027-03-03T00:00:00Z")
-    (tab, desk) = (sam.open_tab("/assemblies/{id}"), ana.open_tab("/assemblies/{id}"))
+    (tab, desk) = (open_assembly(sam, id), open_assembly(ana, id))
     changes = ["New part", "Import", "Actions for X-1"]
     expect tab.is_visible(advice) and not changes.any(label => tab.is_visible(label))
     expect ["Download", "Edit details", "Delete assembly"].all(label => tab.is_visible(label))
@@ -116,10 +118,9 @@ test "a form that was opened before midnight is refused with the same advice" {
   play(() => {
     Bench { sam, id, .. } = set_up()
     wait_until("2027-03-02T23:59:00Z")
-    tab = sam.open_tab("/assemblies/{id}")
-    tab.click("Actions for X-1")
-    tab.click("Edit part")
-    tab.type("Unit cost (USD)", "11")
+    tab = open_assembly(sam, id)
+    begin_editing(tab, "X-1")
+    tab.type(cost_field, "11")
     wait(70s)
     tab.click("Save")
     expect tab.has_text(css("dialog"), advice) and listed_parts(sam, id)[0].details == x1

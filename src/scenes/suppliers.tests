@@ -1,15 +1,13 @@
-import test_tabs { BrowserTab, css }
+import test_tabs { css }
 import server/scenarios { wait }
 import ../main { play }
 import ../support/door { Door }
+import ../support/page_steps { open_assembly }
+import ../support/page_texts { statements_on, suppliers_on }
 import ../support/samples { declaration, part }
 import ../support/server_calls { add_parts, record_all, set_target }
 
 with scenarios, test_tabs
-
-pub fn suppliers_on(tab: BrowserTab) -> List<Text> { tab.texts(css(".supplier-steps > li")) }
-
-fn statements_on(tab: BrowserTab) -> List<Text> { tab.texts(css(".steps .what b")) }
 
 const acme =
   "Acme 3 parts A-1 $15.00 A-2 $15.00 A-3 $10.00 to 55.00% adds $40.00 Can't pass without it"
@@ -17,7 +15,7 @@ const acme =
 test "the fewest suppliers are listed beside the fewest statements, and each has its own trial" {
   play(() => {
     Door { sam, id, .. } = door.set_up()
-    tab = sam.open_tab("/assemblies/{id}")
+    tab = open_assembly(sam, id)
     expect statements_on(tab) == ["B-1", "E-1", "A-1"]
     expect suppliers_on(tab) == [acme, "Bolt 1 part B-1 $25.00 to 80.00% adds $25.00 Try without"]
 
@@ -39,7 +37,7 @@ test "a supplier is needed once the rest fall short, and a tie goes to the one t
   play(() => {
     Door { ana, sam, id } = door.set_up()
     set_target(ana, id, 75.01)
-    tab = sam.open_tab("/assemblies/{id}")
+    tab = open_assembly(sam, id)
     expect suppliers_on(tab)
       == [acme, "Bolt 1 part B-1 $25.00 to 80.00% adds $25.00 Can't pass without it"]
 
@@ -53,7 +51,7 @@ test "a supplier is needed once the rest fall short, and a tie goes to the one t
 test "a trial without a supplier follows the statements that come back while it's open" {
   play(() => {
     Door { ana, sam, id } = door.set_up()
-    tab = sam.open_tab("/assemblies/{id}")
+    tab = open_assembly(sam, id)
     tab.click("Try without Bolt")
     record_all(ana, [declaration("Elm", "E-1", "CN")])
     wait(2s)

@@ -1,15 +1,16 @@
 // I, i, İ and ı are one letter, so a Turkish name matches its own capitals.
-import test_tabs { css }
+import test_tabs
 import server/scenarios { TestClient }
 import ../../share/content { Verdict }
 import ../account { signed_in }
 import ../main { play }
 import ../regions { Region }
 import ../support/door { Door }
+import ../support/page_steps { carry_by_form, cost_field, open_assembly }
+import ../support/page_texts { figures_on, toasts_on }
 import ../support/samples { declaration, part }
 import ../support/server_calls { add_assembly, add_parts, record_all, set_target, summary_for }
 import ../teams
-import ./letter_reading { figures }
 
 with scenarios, test_tabs
 
@@ -29,14 +30,10 @@ test "a price and a statement reach a supplier's part under its capitals too" {
     for id in [window, roof] { set_target(ana, id, 75) }
     expect verdicts(sam, [window, roof]) == [:unproven, :passes]
 
-    tab = sam.open_tab("/assemblies/{window}")
-    tab.click("Actions for G-1")
-    tab.click("Edit part")
-    tab.type("Unit cost (USD)", "30")
-    tab.click("Use this unit cost in the team's other assemblies too")
-    tab.click("Save")
-    expect tab.has_text(css("[data-kind]"), "Also changed in 1 other assembly.")
-    expect figures(sam, roof)[0] == "71.42%"
+    tab = open_assembly(sam, window)
+    carry_by_form(tab, "G-1", [(cost_field, "30")])
+    expect toasts_on(tab) == ["Also changed in 1 other assembly."]
+    expect figures_on(open_assembly(sam, roof))[0] == "71.42%"
 
     record_all(ana, [declaration("Sisecam", "G-1", "MX"), declaration("Isik", "G-1", "MX")])
     expect verdicts(sam, [window, roof]) == [:unproven, :unproven]

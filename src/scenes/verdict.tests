@@ -1,18 +1,18 @@
-import test_tabs { BrowserTab, css }
+import test_tabs { css }
 import server/scenarios { wait }
 import ../main { play }
 import ../support/front_seat { FrontSeat }
+import ../support/page_steps { open_assembly }
+import ../support/page_texts { figures_on, verdict_on }
 import ../support/samples { declaration, part }
 import ../support/server_calls { add_assembly, add_parts, record_all, set_target }
 
 with scenarios, test_tabs
 
-fn verdict_on(tab: BrowserTab) -> List<Text> { tab.texts(css(".verdict-line h2, .verdict-line p")) }
-
 test "the figures and the bar are those worked out by hand" {
   play(() => {
     FrontSeat { sam, seat, .. } = front_seat.set_up()
-    tab = sam.open_tab("/assemblies/{seat}")
+    tab = open_assembly(sam, seat)
     expect verdict_on(tab)
       == ["Not yet proven", "Another $114.50 has to be proven local. 2 statements could settle it."]
     expect tab.texts(css(".legend li")) == [
@@ -23,7 +23,7 @@ test "the figures and the bar are those worked out by hand" {
     ]
 
     // These are 51.1458% and 89.1667%, so rounding to the nearest would show more.
-    expect tab.texts(css(".stats dt + dd")) == ["51.14%", "89.16%", "75%"]
+    expect figures_on(tab) == ["51.14%", "89.16%", "75%"]
     for (piece, place) in [
       (".fill.proven", "51.14%"), (".fill.owed", "89.16%"), (".target-mark", "left: 75"),
     ] {
@@ -38,7 +38,7 @@ test "a team's screen follows the target that an analyst sets" {
   play(() => {
     FrontSeat { ana, sam, .. } = front_seat.set_up()
     id = add_assembly(sam, "Bench")
-    (team, desk) = (sam.open_tab("/assemblies/{id}"), ana.open_tab("/assemblies/{id}"))
+    (team, desk) = (open_assembly(sam, id), open_assembly(ana, id))
     expect verdict_on(team)[0] == "Needs parts" and not desk.is_visible("Edit details")
     add_parts(sam, id, [
       part("FR-2210", "", "Saltillo Stamping", 1, 60),
@@ -72,7 +72,7 @@ test "shipping a day sooner catches a statement's last day, and the screen warns
     add_parts(sam, id, [part("X-1", "", "Acme", 1, 10)])
     record_all(ana, [declaration("Acme", "X-1", "US", expires: "2027-03-01")])
     set_target(ana, id, 100)
-    tab = sam.open_tab("/assemblies/{id}")
+    tab = open_assembly(sam, id)
     expect verdict_on(tab)[0] == "Not yet proven"
     tab.click("Edit details")
     tab.type("Shipping date", "2027-03-01")
@@ -82,14 +82,14 @@ test "shipping a day sooner catches a statement's last day, and the screen warns
     expect tab.count(css(".alert")) == 0
     tab.close()
     wait(24h)
-    expect sam.open_tab("/assemblies/{id}").has_text(css(".alert"), "a date that has passed")
+    expect open_assembly(sam, id).has_text(css(".alert"), "a date that has passed")
   })
 }
 
 test "a team deletes an assembly, and an analyst who has it open is told" {
   play(() => {
     FrontSeat { ana, sam, seat } = front_seat.set_up()
-    (team, desk) = (sam.open_tab("/assemblies/{seat}"), ana.open_tab("/assemblies/{seat}"))
+    (team, desk) = (open_assembly(sam, seat), open_assembly(ana, seat))
     team.click("Delete assembly")
     team.click("Delete")
     wait(2s)

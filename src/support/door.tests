@@ -4,7 +4,7 @@ import server/scenarios { TestClient }
 import ../people { invited }
 import ../regions { Region }
 import ./samples { declaration, part }
-import ./server_calls { add_assembly, add_parts, on_new_team, record_all, set_target }
+import ./server_calls { add_assembly, add_parts, on_new_team, on_register, record_all, set_target }
 
 // Ana is an analyst, and Sam is on the door's team.
 pub data Door { ana: TestClient, sam: TestClient, id: Text }
@@ -24,4 +24,9 @@ pub fn set_up() -> Door {
   _ = ana.send(Server.regions.add(Region { name: "North", countries: ["MX", "US"] }))
   set_target(ana, id, 75)
   Door { ana, sam, id }
+}
+
+// What has gone on file since the door was set up.
+pub fn filed(analyst: TestClient) -> List<Text> {
+  on_register(analyst)[1..].map(it => "{it.part_number}: {it.country}")
 }
