@@ -1,11 +1,12 @@
 // These tests break each rule and each invariant on purpose. The mutations never do, so nothing
 // else would notice if one were weakened or removed.
 import calls
+import ../share/parts { Part, PartDetails }
 import ./assemblies
 import ./part_lists
 import ./prices
 import ./statements
-import ./support/samples { day, statement }
+import ./support/samples { day, part, statement }
 
 const by_acme = statement("US", "2027-01-01", "2027-12-31")
 const renewal = statement("US", "2028-01-01", "2028-12-31")
@@ -28,8 +29,20 @@ fn sample_state() -> State {
 
 fn by_ana<T>(take value: T) -> Decided<T> { Decided { value, analyst_id: "ana" } }
 
-fn assembly_of(team_id: Str, name: Name) -> Private<Assembly> {
-  Private(team_id, Assembly(Details { name, ships_on: time.date(Moment.epoch()) }, []))
+// It ships `days` from today.
+fn assembly_of(
+  team_id: Str,
+  name: Name = "Seat",
+  take parts: List<Part> = [],
+  days: Int = 0,
+) -> Private<Assembly> {
+  details = Details { name, ships_on: time.date(Moment.epoch() + 24h * days) }
+  Private(team_id, Assembly(details, parts))
+}
+
+// Its number is its id too.
+fn listed(number: Str, supplier: Str = "Acme") -> Part {
+  Part { id: number, details: part(number, "", supplier, 1, 1) }
 }
 
 // Returns the name of the rule that stops `user_id` from making this edit, if one does.
@@ -82,34 +95,17 @@ test "only its team changes an assembly" {
 
 test "no assembly lists a part twice, or is backdated" {
   (days, second_number) = (each(-1, 0, 1), each("a-1", "A-2"))
-  details = Details { name: "Seat", ships_on: time.date(Moment.epoch() + 24h * days) }
-  listed = ["A-1", second_number].map(number => parts.Part {
-    id: number,
-    details: parts.PartDetails { number, supplier: "Acme", unit_cost: 1 },
-  })
-
-  stored = Private("seating", Assembly(details, listed))
+  stored = assembly_of("seating", parts: [listed("A-1"), listed(second_number)], days: days)
   expect is_allowed("sam", db => db.assemblies.put("seat", stored))
     == (days >= 0 and second_number == "A-2")
-}
-
-// `days` counts from today.
-fn seat_with(days: Int, numbers: [Text], name: Name = "Seat") -> Private<Assembly> {
-  details = Details { name, ships_on: time.date(Moment.epoch() + 24h * days) }
-  listed = numbers.map(number => parts.Part {
-    id: number,
-    details: parts.PartDetails { number, supplier: "Acme", unit_cost: 1 },
-  })
-
-  Private("seating", Assembly(details, listed))
 }
 
 test "no part changes after its shipping date, even in a change that moves the date" {
   days = each(-1, 0, 1)
   var before = sample_state()
-  before.assemblies.put("seat", seat_with(days, ["A-1"]))
+  before.assemblies.put("seat", assembly_of("seating", parts: [listed("A-1")], days: days))
   numbers: List<Text> = each([], ["A-1"], ["a-1"], ["A-1", "A-2"])
-  changed = seat_with(each(days, 9), numbers, "Bench")
+  changed = assembly_of("seating", "Bench", numbers.map(number => listed(number)), each(days, 9))
   expect broken_rule("sam", before: before, db => db.assemblies.put("seat", changed))
     == if days < 0 and numbers != ["A-1"] {
       "no part changes after its shipping date"
@@ -118,6 +114,21 @@ test "no part changes after its shipping date, even in a change that moves the d
     }
 
   expect broken_rule("sam", before: before, delete_seat) is none
+}
+
+// No mutation moves an assembly, but the rules would let someone who is on both teams.
+test "an assembly that changes teams is new to its team, though its parts stay locked" {
+  (name, days, number, rule) = each(
+    ("Seat", 0, "A-1", none),
+    ("Seat", -1, "A-1", some("no assembly is backdated")),
+    ("Seat", -1, "A-2", some("no part changes after its shipping date")),
+    ("\u{ad}", 0, "A-1", some("no name is entered that can't be seen")),
+  )
+  var before = sample_state()
+  before.places.put(("chassis", "sam"), place)
+  before.assemblies.put("seat", assembly_of("seating", name, [listed("A-1")], days))
+  moved = assembly_of("chassis", name, [listed(number)], if number == "A-1" { days } else { 9 })
+  expect broken_rule("sam", before: before, db => db.assemblies.put("seat", moved)) == rule
 }
 
 test "no assembly takes its team over 200, but a team that has more can work on them" {
@@ -135,13 +146,7 @@ test "no assembly takes its team over 200, but a team that has more can work on 
 }
 
 test "no two parts of an assembly have one id" {
-  details = Details { name: "Seat", ships_on: time.date(Moment.epoch()) }
-  listed = ["A-1", "A-2"].map(number => parts.Part {
-    id: "same",
-    details: parts.PartDetails { number, supplier: "Acme", unit_cost: 1 },
-  })
-
-  stored = Private("seating", Assembly(details, listed))
+  stored = assembly_of("seating", parts: [listed("A-1"), Part { ..listed("A-2"), id: "A-1" }])
   expect broken_rule("sam", db => db.assemblies.put("seat", stored))
     == "no assembly lists a part twice"
 }
@@ -325,15 +330,14 @@ test "no two teams or regions have one name" {
   }
 }
 
-fn seat_from(supplier: Name, number: Str = "A-1", name: Name = "Seat") -> Private<Assembly> {
-  part = parts.Part { id: "1", details: parts.PartDetails { number, supplier, unit_cost: 1 } }
-  Private("seating", Assembly(Details { name, ships_on: time.date(Moment.epoch()) }, [part]))
-}
-
 test "no name is entered that can't be seen" {
   name = each("\u{ad}", "\u{ad}Z")
   expected = if name == "\u{ad}" { "no name is entered that can't be seen" } else { none }
-  seat = each(seat_from(name), seat_from("Acme", number: name), seat_from("Acme", name: name))
+  seat = each(
+    assembly_of("seating", parts: [listed("A-1", supplier: name)]),
+    assembly_of("seating", parts: [listed(name)]),
+    assembly_of("seating", name, [listed("A-1")]),
+  )
   expect broken_rule("sam", db => db.assemblies.put("seat", seat)) == expected
   expect broken_rule("ann", db => db.names.put("ann", name)) == expected
   expect broken_rule("ann", :admin, db => db.teams.put("seating", Team { name })) == expected
@@ -356,11 +360,13 @@ test "names that were saved blank still open, stop no other change, and can be c
   var db = sample_state(), of_nobody = copy renewal
   of_nobody.declared.supplier = "\u{200b}"
   db.statements.put("old", of_nobody)
-  db.assemblies.put("seat", seat_from("\u{200b}", name: "\u{200b}"))
+  db.assemblies.put("seat", assembly_of("seating", "\u{200b}", [
+    listed("A-1", supplier: "\u{200b}"),
+  ]))
   db.teams.put("seating", Team { name: "\u{200b}" })
   db.regions.put("usmca", by_ana(Region { name: "\u{200b}", countries: ["US"] }))
-  was = parts.PartDetails { number: "A-1", supplier: "\u{200b}", unit_cost: 1 }
-  corrected = parts.PartDetails { ..was, supplier: "Acme" }
+  was = part("A-1", "", "\u{200b}", 1, 1)
+  corrected = PartDetails { ..was, supplier: "Acme" }
   today = time.date(Moment.epoch())
   renaming = calls.Edit.of(
     Details { name: "\u{200b}", ships_on: today },
@@ -370,7 +376,7 @@ test "names that were saved blank still open, stop no other change, and can be c
   var before = copy db, tx = saved_state.fake_tx("sam", Moment.epoch(), Role.analyst.rank())
   match each(0..4) {
     0 => part_lists.add(edit db, edit tx, "seat", corrected)
-    1 => _ = part_lists.update(edit db, edit tx, "seat", "1", calls.Edit.of(was, corrected))
+    1 => _ = part_lists.update(edit db, edit tx, "seat", "A-1", calls.Edit.of(was, corrected))
     2 => _ = assemblies.update(edit db, edit tx, "seat", renaming)
     else => statements.withdraw(edit db, edit tx, "old", "No supplier")
   }
@@ -381,13 +387,13 @@ test "names that were saved blank still open, stop no other change, and can be c
 
 test "a part that was saved blank doesn't stop a price from reaching its assembly" {
   var db = sample_state(), tx = saved_state.fake_tx("sam", Moment.epoch(), Role.member.rank())
-  db.assemblies.put("seat", seat_from("\u{200b}"))
-  db.assemblies.put("bench", seat_from("Acme"))
-  was = parts.PartDetails { number: "A-1", supplier: "Acme", unit_cost: 1 }
+  db.assemblies.put("seat", assembly_of("seating", parts: [listed("A-1", supplier: "\u{200b}")]))
+  db.assemblies.put("bench", assembly_of("seating", parts: [listed("A-1")]))
+  was = part("A-1", "", "Acme", 1, 1)
   part_lists.add(edit db, edit tx, "seat", was)
   before = copy db
-  change = calls.LateEdit { was, now: parts.PartDetails { ..was, unit_cost: 2 } }
-  count = prices.carry(edit db, edit tx, "bench", "1", change)
+  change = calls.LateEdit { was, now: PartDetails { ..was, unit_cost: 2 } }
+  count = prices.carry(edit db, edit tx, "bench", "A-1", change)
   saved_state.run_rules(before, db, edit tx)
   expect count == 1 and tx.broken_rule is none
 }
