@@ -9,7 +9,8 @@ import pathlib
 import sys
 
 sys.path.append(str(pathlib.Path(__file__).parent.parent / "test"))
-from support.crowd import AWKWARD, Crowd, check
+from support.crowd import Crowd, check
+from support.names import AWKWARD
 
 check(Crowd(assemblies=2_000, parts=30_000, suppliers=400))
 check(Crowd(assemblies=1_000, parts=500_000, suppliers=400))

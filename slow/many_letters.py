@@ -9,8 +9,8 @@ import pathlib
 import sys
 
 sys.path.append(str(pathlib.Path(__file__).parent.parent / "test"))
-from support.crowd import AWKWARD
 from support.letter_pile import Pile, check
+from support.names import AWKWARD
 
 check(Pile(letters=200, parts=200_000))
 check(Pile(letters=200, parts=1_000))

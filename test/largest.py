@@ -5,9 +5,9 @@ It has 500 parts with the longest names and the highest costs. Their statements 
 times, and each expires on a different day, which is the most work for a report.
 """
 import datetime
-import timeit
 
 from support import portal
+from support.timing import best_times
 
 PART_COUNT = 500
 RENEWAL_COUNT = 11  # as with a statement for each month of a year
@@ -46,15 +46,12 @@ def record_all(ana, rows, renewal):
 
 def time_reads(ana, car):
     reads = {
-        "reports/all": {},
-        "reports/one": {"id": car},
-        "owed/worklist": {"scope": "everything", "search": "", "page": 1},
-        "register/list": {"query": {"sort": "supplier"}},
+        "the overview": ("reports/all", {}),
+        "the report": ("reports/one", {"id": car}),
+        "the worklist": ("owed/worklist", {"scope": "everything", "search": "", "page": 1}),
+        "the register": ("register/list", {"query": {"sort": "supplier"}}),
     }
-    return {
-        export: min(timeit.repeat(lambda: ana.call(export, **arguments), number=1, repeat=3))
-        for export, arguments in reads.items()
-    }
+    return best_times(ana, reads, repeat=3)
 
 
 def check(ana, team_id):
@@ -75,10 +72,10 @@ def check(ana, team_id):
 
     # Statements pile up for good, so no read may slow down faster than they do. The factor of 3
     # allows for sorting and for a busy machine.
-    for export, seconds in time_reads(ana, car).items():
-        growth = seconds / before[export]
-        assert growth < 3 * (RENEWAL_COUNT + 1), f"{export} took {growth:.0f} times as long"
-        assert seconds < 3, f"{export} took {seconds:.1f} s"
+    for screen, seconds in time_reads(ana, car).items():
+        growth = seconds / before[screen]
+        assert growth < 3 * (RENEWAL_COUNT + 1), f"{screen} took {growth:.0f} times as long"
+        assert seconds < 3, f"{screen} took {seconds:.1f} s"
 
     report = ana.call("reports/one", id=car)
     assert report["passes_through"] == day((RENEWAL_COUNT + 1) * PART_COUNT - 5)

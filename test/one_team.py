@@ -5,12 +5,11 @@ The team keeps all the assemblies and parts that it may, with names of the most 
 """
 import concurrent.futures
 import os
-import timeit
 
 from support import crowd, portal
-from support.crowd import AWKWARD, MAX_ASSEMBLIES, PART_COUNT, Crowd
-
-WIDE = "\U0001f697"  # It takes four bytes too, but is quick to make a key of.
+from support.crowd import MAX_ASSEMBLIES, PART_COUNT, Crowd
+from support.names import AWKWARD, WIDE
+from support.timing import best_times
 
 
 def check_on_port(port, shape):
@@ -32,25 +31,22 @@ def check_every_shape():
 
 def time_reads(padding):
     reads = {
-        "reports/all": {},
-        "owed/worklist": {"scope": "everything", "search": "", "page": 1},
-        "part_lists/suppliers": {"search": ""},
+        "the overview": ("reports/all", {}),
+        "the worklist": ("owed/worklist", {"scope": "everything", "search": "", "page": 1}),
+        "suggesting suppliers": ("part_lists/suppliers", {"search": ""}),
     }
     with portal.serving() as (admin, ana):
         Crowd(assemblies=20, parts=10_000, suppliers=10_000, padding=padding).add_to(admin, ana)
-        return {
-            export: min(timeit.repeat(lambda: ana.call(export, **arguments), number=1, repeat=9))
-            for export, arguments in reads.items()
-        }
+        return best_times(ana, reads, repeat=9)
 
 
 def check_awkward_names():
     """Their keys are three times as long, but a read shouldn't pay for working those out."""
     wide, awkward = time_reads(WIDE), time_reads(AWKWARD)
-    for export in wide:
-        growth = awkward[export] / wide[export]
-        print(f"{export} takes {growth:.1f} times as long with awkward names")
-        assert growth < 5, export
+    for name in wide:
+        growth = awkward[name] / wide[name]
+        print(f"{name} takes {growth:.1f} times as long with awkward names")
+        assert growth < 5, name
 
 
 if __name__ == "__main__":

@@ -4,20 +4,15 @@
 Two full teams list the same few parts. Their letters then go from one year's to six years', both
 before and after the shipping dates. slow/renewals.py tries that with ten teams.
 """
-import timeit
-
 from support import history, portal
 from support.crowd import MAX_ASSEMBLIES, Crowd
 from support.history import SCOPES, YEAR
+from support.timing import best_times
 
 
 def time_screens(ana):
-    reads = [("reports/all", {})]
-    reads += [("owed/worklist", {"scope": scope, "search": "", "page": 1}) for scope in SCOPES]
-    return [
-        min(timeit.repeat(lambda: ana.call(export, **arguments), number=1, repeat=9))
-        for export, arguments in reads
-    ]
+    tabs = {it: ("owed/worklist", {"scope": it, "search": "", "page": 1}) for it in SCOPES}
+    return best_times(ana, {"overview": ("reports/all", {})} | tabs, repeat=9)
 
 
 crowd = Crowd(2 * MAX_ASSEMBLIES, parts=600, suppliers=12)
@@ -30,6 +25,7 @@ with portal.serving() as (admin, ana):
         history.add_letters(crowd, ana, YEAR + offset)
 
     history.check_screens(crowd, ana)
-    for screen, before, after in zip(["overview"] + SCOPES, at_first, time_screens(ana)):
-        print(f"{screen} takes {after / before:.1f} times as long with six times the statements")
-        assert after / before < 3, screen
+    for screen, seconds in time_screens(ana).items():
+        growth = seconds / at_first[screen]
+        print(f"{screen} takes {growth:.1f} times as long with six times the statements")
+        assert growth < 3, screen

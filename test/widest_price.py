@@ -1,11 +1,9 @@
 #!/usr/bin/env python3
 """Carries a price as far as the limit allows, through the built server, and a byte further."""
-import time
-
 from support import portal
-from support.crowd import AWKWARD, MAX_ASSEMBLIES, PART_COUNT, Crowd
-
-WIDE = "\U0001f697"  # It takes four bytes, and four in a name's key.
+from support.crowd import MAX_ASSEMBLIES, PART_COUNT, Crowd
+from support.names import AWKWARD, WIDE
+from support.timing import timed
 
 
 def first_part(ana, id):
@@ -19,9 +17,9 @@ def edit_first(ana, export, id, **changes):
 
 
 def check_carried(ana, ids, unit_cost):
-    start = time.monotonic()
-    assert edit_first(ana, "prices/carry", ids[0], unit_cost=unit_cost) == len(ids) - 1
-    print(f"{time.monotonic() - start:.1f} s for {len(ids) - 1} other assemblies", flush=True)
+    count, seconds = timed(lambda: edit_first(ana, "prices/carry", ids[0], unit_cost=unit_cost))
+    assert count == len(ids) - 1
+    print(f"{seconds:.1f} s for {count} other assemblies", flush=True)
     totals = [int(it["split"]["total"]) for it in ana.call("reports/all")]
     assert totals == [(PART_COUNT - 1 + unit_cost) * 10_000] * len(ids)
 

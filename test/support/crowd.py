@@ -1,20 +1,13 @@
 """Fills the server with teams that keep all that they may, and opens the analysts' screens."""
 import collections
 import dataclasses
-import json
-import time
 
 from . import portal
+from .names import padded
+from .timing import measured
 
 MAX_ASSEMBLIES = 200  # for each team
 PART_COUNT = 500  # for each assembly
-AWKWARD = "\U0001d160"  # It takes four bytes, and twelve in a name's key.
-MAX_REPLY_BYTES = 2_000_000  # More than this would stall the page.
-MAX_SECONDS = 10  # for the overview or a tab of the worklist
-
-
-def padded(text, length, padding):
-    return text + padding * (length - len(text))
 
 
 @dataclasses.dataclass
@@ -67,23 +60,12 @@ class Crowd:
             ana.call("targets/set", id=id, change=target)
 
 
-def read(ana, export, **arguments):
-    start = time.monotonic()
-    reply = ana.call(export, **arguments)
-    seconds = time.monotonic() - start
-    size = len(json.dumps(reply, ensure_ascii=False).encode())
-    print(f"  {seconds:.2f} s and {size:,} bytes for {export}", ascii(list(arguments.values()))[:40], flush=True)
-    assert size < MAX_REPLY_BYTES, f"{export} sent {size:,} bytes"
-    assert seconds < MAX_SECONDS or export not in ["reports/all", "owed/worklist"], "too slow"
-    return reply
-
-
 def worklist(ana, scope="everything", search="", page=1):
-    return read(ana, "owed/worklist", scope=scope, search=search, page=page)
+    return measured(ana, "owed/worklist", scope=scope, search=search, page=page)
 
 
 def check_screens(crowd, ana):
-    summaries = read(ana, "reports/all")
+    summaries = measured(ana, "reports/all")
     assert [it["fewest_count"] for it in summaries] == [375] * crowd.assemblies
 
     owed = worklist(ana)
@@ -106,10 +88,10 @@ def check_screens(crowd, ana):
     # The typos are in no assembly, so all of them are searched.
     typos = [crowd.padded(f"T{i}.", 40) for i in range(999)]
     numbers = [last["number"]] + typos
-    assert read(ana, "letters/unlisted", supplier=last["supplier"], numbers=numbers) == typos
+    assert measured(ana, "letters/unlisted", supplier=last["supplier"], numbers=numbers) == typos
 
-    assert len(read(ana, "part_lists/suppliers", search="")) == min(crowd.suppliers, 50)
-    assert read(ana, "part_lists/suppliers", search=last["supplier"]) == [last["supplier"]]
+    assert len(measured(ana, "part_lists/suppliers", search="")) == min(crowd.suppliers, 50)
+    assert measured(ana, "part_lists/suppliers", search=last["supplier"]) == [last["supplier"]]
 
 
 def check(crowd):

@@ -1,7 +1,8 @@
 """Gives each supplier a letter for every quarter, and opens the analysts' screens."""
 import datetime
 
-from .crowd import PART_COUNT, read, worklist
+from .crowd import PART_COUNT, worklist
+from .timing import measured
 
 YEAR = 3027  # It stands for 2027, and is never in the past.
 QUARTERS = [("01-01", "03-31"), ("04-01", "06-30"), ("07-01", "09-30"), ("10-01", "12-31")]
@@ -44,7 +45,7 @@ def ship_on(ana, days):
 
 def check_screens(crowd, ana):
     """The parts all cost the same, so an assembly passes unless over a quarter of them are late."""
-    summaries, owed = read(ana, "reports/all"), {scope: set() for scope in SCOPES}
+    summaries, owed = measured(ana, "reports/all"), {scope: set() for scope in SCOPES}
     assert len(summaries) == crowd.assemblies
     for i, summary in enumerate(summaries):
         parts = [(i * PART_COUNT + j) % crowd.parts for j in range(PART_COUNT)]

@@ -2,7 +2,8 @@
 import dataclasses
 
 from . import portal
-from .crowd import padded, read
+from .names import padded
+from .timing import measured
 
 MAX_LINES = 1000
 
@@ -35,7 +36,7 @@ class Pile:
 
 def check_register(pile, ana):
     def page(**query):
-        return read(ana, "register/list", query=query)
+        return measured(ana, "register/list", query=query)
 
     total, last = pile.letters * MAX_LINES, pile.number(pile.parts - 1)
     assert page()["total"] == total
@@ -47,18 +48,18 @@ def check_register(pile, ana):
 
 def check_letters(pile, ana):
     def found(search):
-        return read(ana, "letter_list/search", query={"search": search})["total"]
+        return measured(ana, "letter_list/search", query={"search": search})["total"]
 
     assert found("") == pile.letters and found("r0.") == 1 and found("nowhere") == 0
     assert found(pile.number(pile.parts - 1)) == pile.letters * MAX_LINES // pile.parts
 
-    id = read(ana, "letters/record", **pile.letter(pile.letters))
-    assert read(ana, "register/lines_of", letter_id=id, query={})["total"] == MAX_LINES
-    assert len(read(ana, "letters/renewal", id=id)["lines"]) == MAX_LINES
-    read(ana, "letters/record", renewed_id=id, **pile.letter(pile.letters + 1))
-    read(ana, "letters/withdraw", id=id, reason=padded("Forged", 200, pile.padding))
-    assert read(ana, "letter_list/one", id=id)["validity"] == "withdrawn"
-    assert read(ana, "register/list", query={"filter": "validity:withdrawn"})["total"] == MAX_LINES
+    id = measured(ana, "letters/record", **pile.letter(pile.letters))
+    assert measured(ana, "register/lines_of", letter_id=id, query={})["total"] == MAX_LINES
+    assert len(measured(ana, "letters/renewal", id=id)["lines"]) == MAX_LINES
+    measured(ana, "letters/record", renewed_id=id, **pile.letter(pile.letters + 1))
+    measured(ana, "letters/withdraw", id=id, reason=padded("Forged", 200, pile.padding))
+    assert measured(ana, "letter_list/one", id=id)["validity"] == "withdrawn"
+    assert measured(ana, "register/list", query={"filter": "validity:withdrawn"})["total"] == MAX_LINES
 
 
 def check(pile):
