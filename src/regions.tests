@@ -7,7 +7,11 @@ import ./main { play }
 import ./people { invited }
 import ./reports
 import ./state { Target }
-import ./support/server_calls { add_assembly, add_usmca, on_new_team }
+import ./support/door { Door }
+import ./support/page_steps { open_assembly }
+import ./support/page_texts { figures_on }
+import ./support/samples { declaration }
+import ./support/server_calls { add_assembly, add_usmca, on_new_team, record_all }
 import ./targets
 
 test "an analyst adds a region, adds a country to it, and deletes it" with scenarios, test_tabs {
@@ -127,5 +131,29 @@ test "a target that's set as its region or its assembly is deleted is never left
         expect (statuses, target_counts, goals) is ([200 | 404, 200], [0], [])
       }
     })
+  })
+}
+
+test "Keep mine keeps a whole list of countries, even one that another analyst had removed"
+    with scenarios, test_tabs {
+  play(() => {
+    (Door { ana, sam, id }, (bo, _)) = (door.set_up(), invited("bo", :analyst))
+    record_all(ana, [declaration("Bolt", "B-1", "MX")])
+    tab = bo.open_tab("/regions")
+    tab.click("Edit North")
+    tab.type("Countries", "Canada")
+    tab.press("enter")
+    tab.press("tab")
+
+    north = ana.send(Server.regions.list())[0]
+    narrowing = Edit.of(north.region, Region { name: "North", countries: ["US"] })
+    _ = ana.send(Server.regions.update(north.id, narrowing))
+    tab.click("Save")
+    expect figures_on(open_assembly(sam, id)) == ["15.00%", "75.00%", "75%"]
+
+    tab.click("Keep mine")
+    tab.click("Save")
+    expect tab.texts(css(".region p")) == ["Canada, Mexico, United States"]
+    expect figures_on(open_assembly(sam, id)) == ["40.00%", "100.00%", "75%"]
   })
 }

@@ -2,10 +2,12 @@ import test_tabs { css }
 import server/scenarios { wait }
 import ../../share/parts { PartDetails }
 import ../main { play }
+import ../support/door { Door }
 import ../support/front_seat { FrontSeat }
 import ../support/page_steps {
   begin_editing, cells, cost_field, open_assembly, send_import, submit_import,
 }
+import ../support/page_texts { figures_on }
 import ../support/samples { part }
 import ../support/server_calls { add_assembly, add_parts, listed_parts, on_new_team, set_target }
 
@@ -203,5 +205,21 @@ test "the longest list of parts can have an inch mark in every name" {
     rows = parts.map(it => cells_of(it).join("\t"))
     _ = send_import(sam, id, [tabbed_headings, rows.join("\n")], is_pasted: true)
     expect listed_parts(sam, id).map(it => it.details) == parts
+  })
+}
+
+test "a change of currency doesn't stop a form that's open, whose cost is saved in the new one" {
+  play(() => {
+    Door { sam, id, .. } = door.set_up()
+    (tab, phone) = (open_assembly(sam, id), sam.open_tab("/assemblies/{id}", browser: "phone"))
+    begin_editing(tab, "B-1")
+    tab.type(cost_field, "30")
+    phone.click("Edit details")
+    phone.type("Currency", "EUR")
+    phone.click("Save")
+    wait(2s)
+    expect tab.value("Unit cost (EUR)") == "30"
+    tab.click("Save")
+    expect tab.is_visible("Total €105.00") and figures_on(tab)[0] == "14.28%"
   })
 }

@@ -8,10 +8,13 @@ import ../main { play }
 import ../people { id_of }
 import ../reports
 import ../support/body_team { bolt, hinge_bolt }
-import ../support/page_steps { begin_editing, carry_box, carry_by_form, cost_field, open_assembly }
+import ../support/door { Door }
+import ../support/page_steps {
+  begin_editing, carry_box, carry_by_form, change_shipping_date, cost_field, open_assembly,
+}
 import ../support/page_texts { figures_on, statements_on, toasts_on, verdict_on }
 import ../support/samples { details, part }
-import ../support/server_calls { add_assembly, add_parts, carry_first }
+import ../support/server_calls { add_assembly, add_parts, carry_first, set_target }
 import ../teams
 
 with scenarios, test_tabs
@@ -245,5 +248,26 @@ test "the box is clear however the form was left, and a new part has none" {
     door.click("Cancel")
     door.click("New part")
     expect not door.is_visible(carry_box)
+  })
+}
+
+test "an assembly that was locked keeps its old price until the new one is carried again" {
+  play(() => {
+    Door { ana, sam, id } = door.set_up()
+    hood_id = add_assembly(sam, "Hood", "2027-03-01")
+    add_parts(sam, hood_id, [bolt(25), part("O-1", "", "Oak", 5, 15)])
+    set_target(ana, hood_id, 75)
+    wait(24h)
+    (tab, hood) = (open_assembly(sam, id), open_assembly(sam, hood_id))
+    carry_by_form(tab, "B-1", [(cost_field, "30")])
+    expect toasts_on(tab) == ["No other assembly was changed."]
+
+    change_shipping_date(hood, "2027-06-15")
+    wait(10s)
+    expect outcome_on(hood) == ["Passes", "75.00%", "$100.00"]
+    carry_by_form(tab, "B-1", [(cost_field, "30")])
+    expect toasts_on(tab) == ["Also changed in 1 other assembly."]
+    wait(2s)
+    expect outcome_on(hood) == ["Not yet proven", "71.42%", "$105.00"]
   })
 }

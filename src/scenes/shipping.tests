@@ -7,8 +7,9 @@ import ../main { play }
 import ../part_lists
 import ../people { invited }
 import ../reports { Summary }
-import ../support/page_steps { begin_editing, cost_field, open_assembly }
-import ../support/page_texts { statements_on }
+import ../support/door { Door }
+import ../support/page_steps { begin_editing, change_shipping_date, cost_field, open_assembly }
+import ../support/page_texts { figures_on, statements_on }
 import ../support/samples { day, declaration, details, part }
 import ../support/server_calls {
   add_assembly, add_parts, add_usmca, listed_parts, on_new_team, record_all, set_target,
@@ -107,9 +108,7 @@ test "the page offers no change to locked parts, until the team sets a new date"
     expect ["Download", "Edit details", "Delete assembly"].all(label => tab.is_visible(label))
     desk.click("Actions for X-1")
     expect desk.texts(css("[role=menuitem]")) == ["Record a statement"]
-    tab.click("Edit details")
-    tab.type("Shipping date", "2027-03-03")
-    tab.click("Save")
+    change_shipping_date(tab, "2027-03-03")
     expect not tab.is_visible(advice) and changes.all(label => tab.is_visible(label))
   })
 }
@@ -124,5 +123,22 @@ test "a form that was opened before midnight is refused with the same advice" {
     wait(70s)
     tab.click("Save")
     expect tab.has_text(css("dialog"), advice) and listed_parts(sam, id)[0].details == x1
+  })
+}
+
+test "a foreign statement that runs out before shipping is owed, until the date is moved into it" {
+  play(() => {
+    Door { ana, sam, id } = door.set_up()
+    record_all(ana, [declaration("Elm", "E-1", "CN", expires: "2027-06-14")])
+    tab = open_assembly(sam, id)
+    expect figures_on(tab) == ["15.00%", "100.00%", "75%"]
+    expect statements_on(tab) == ["B-1", "E-1", "A-1"]
+    expect tab.texts(css(".steps > li"))[1]
+      .contains("Expired by shipping China, until Jun 14, 2027")
+
+    change_shipping_date(tab, "2027-06-14")
+    expect figures_on(tab) == ["15.00%", "80.00%", "75%"]
+    expect statements_on(tab) == ["B-1", "A-1", "A-2", "A-3"]
+    expect tab.texts(css(".steps .badge")) == List.filled(4, "Can't pass without it")
   })
 }

@@ -2,7 +2,7 @@ import test_tabs { css }
 import server/scenarios { wait }
 import ../main { play }
 import ../support/front_seat { FrontSeat }
-import ../support/page_steps { open_assembly }
+import ../support/page_steps { change_shipping_date, open_assembly }
 import ../support/page_texts { figures_on, verdict_on }
 import ../support/samples { declaration, part }
 import ../support/server_calls { add_assembly, add_parts, record_all, set_target }
@@ -74,9 +74,7 @@ test "shipping a day sooner catches a statement's last day, and the screen warns
     set_target(ana, id, 100)
     tab = open_assembly(sam, id)
     expect verdict_on(tab)[0] == "Not yet proven"
-    tab.click("Edit details")
-    tab.type("Shipping date", "2027-03-01")
-    tab.click("Save")
+    change_shipping_date(tab, "2027-03-01")
     expect verdict_on(tab)[1]
       .ends_with("$0.00 to spare. It won't pass if shipping slips by even a day.")
     expect tab.count(css(".alert")) == 0

@@ -22,6 +22,12 @@ pub fn fill_in_statement(tab: BrowserTab, country: Str, expires: Str) {
 pub const carry_box = "Use this unit cost in the team's other assemblies too"
 pub const cost_field = "Unit cost (USD)"
 
+pub fn change_shipping_date(tab: BrowserTab, ships_on: Str) {
+  tab.click("Edit details")
+  tab.type("Shipping date", ships_on)
+  tab.click("Save")
+}
+
 pub fn begin_editing(tab: BrowserTab, number: Str) {
   tab.click("Actions for {number}")
   tab.click("Edit part")
