@@ -113,19 +113,18 @@ pub fn Dossier.lines(self, day: Date) -> List<Line> {
 }
 
 // This is empty unless some statements could settle the verdict.
-pub fn Dossier.fewest(self, day: Date) -> List<Line> {
-  claim result.is_empty() == (@due_verdict(day) is not :unproven)
-  claim if @due_verdict(day) is :unproven and @target is some(target) {
-    are_fewest(@lines(day), result, target)
-  }
-
-  fewest_of(@lines(day), @target)
-}
-
 pub fn fewest_of(lines: [Line], target: TargetPercent?) -> List<Line> {
   require lines.size <= max_parts
 
   fewest.to_pass(lines, target else return []) else []
+}
+
+pub proof fn fewest_settle_the_verdict(dossier: Dossier, day: Date) {
+  spec picked = fewest_of(dossier.lines(day), dossier.target)
+  claim picked.is_empty() == (dossier.due_verdict(day) is not :unproven)
+  claim if dossier.due_verdict(day) is :unproven and dossier.target is some(target) {
+    are_fewest(dossier.lines(day), picked, target)
+  }
 }
 
 // ## How far shipping can slip

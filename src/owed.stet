@@ -10,7 +10,6 @@ import ../share/suppliers
 import ./access
 import ./assessment
 import ./paging
-import ./reports
 import ./standings { Standings }
 import ./state { Decided, Details, State }
 
@@ -88,7 +87,7 @@ fn debts_of(db: State, user: User, plans: [Plan], scope: Scope, typed: Str) -> M
   var debts = Map<Digest, Debt>(), supplier_numbers = Map<Digest, Int>(), known = Standings()
   for plan, Plan { id, .. } in plans {
     opened = access.assembly(db, user, id)
-    lines = reports.lines_of(db, opened, edit known)
+    lines = known.lines(db, opened)
     target = db.targets.get(id)?.value.percent
     deciding = if scope is :suppliers {
       of_fewest_suppliers(lines, opened.saved.sources, target)

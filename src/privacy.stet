@@ -22,6 +22,8 @@ import ./register
 import ./reports
 import ./roles { Role }
 import ./state { Details, Region, State, Target }
+import ./summaries { Summary }
+import ./summary_claims { on_own_screen }
 import ./targets
 import ./teams
 
@@ -223,14 +225,19 @@ fn common_ids(one: State, other: State, user: User) -> List<Text> {
   first
 }
 
-fn common_summary(one: State, other: State, user: User, id: Text) -> reports.Summary {
+fn common_summary(one: State, other: State, user: User, id: Text) -> Summary {
   proved require differ_in_secrets(one, other, user.id, user.role)
   claim succeeds == is_own(one, user.id, id)
-  claim if succeeds { identical(reports.summary_of(one, user, id), result) }
-  claim if succeeds { identical(reports.summary_of(other, user, id), result) }
+  claim if succeeds {
+    identical(on_own_screen(one, access.assembly(one, user, id)), result)
+  }
 
-  _ = reports.summary_of(one, user, id)
-  reports.summary_of(other, user, id)
+  claim if succeeds {
+    identical(on_own_screen(other, access.assembly(other, user, id)), result)
+  }
+
+  _ = on_own_screen(one, access.assembly(one, user, id))
+  on_own_screen(other, access.assembly(other, user, id))
 }
 
 pub fn overview_keeps_secrets(one: State, other: State, user: User) -> ProofOnly<Bool>

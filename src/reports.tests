@@ -1,7 +1,8 @@
 import calls { Edit }
 import server/scenarios { kill, start, wait }
+import ../share/content { Split }
 import ./main { play }
-import ./regions
+import ./regions { Region }
 import ./statements
 import ./support/front_seat { FrontSeat }
 import ./support/samples { day, declaration, details, part }

@@ -1,9 +1,12 @@
 // Finds how parts stand, for a query that judges many assemblies. Those share their parts, and
 // reading all of a part's statements again for each would take longer with every renewal.
 import time { Date }
-import ../share/content { Standing }
+import ../share/content { Line, Standing }
 import ../share/countries { Country }
 import ../share/naming { SourceKey }
+import ./access { Opened }
+import ./assessment { Dossier }
+import ./dossiers { goal_of, is_dossier_of }
 import ./evidence { Declaration, is_owed, is_proven_local, Statement }
 import ./state { State }
 
@@ -29,7 +32,7 @@ pub spec fn Standings.follows(self, db: State) -> Bool {
   }
 }
 
-pub spec fn is_right(
+spec fn is_right(
   found: Standing,
   db: State,
   source: SourceKey,
@@ -55,13 +58,36 @@ spec fn are_periods_of(periods: [Period], statements: [Statement]) -> Bool {
     }
 }
 
-pub fn Standings.of(
-  edit self,
-  db: State,
-  source: SourceKey,
-  region: [Country],
-  day: Date,
-) -> Standing {
+// An assembly's lines on its shipping date, as its dossier has them, without the cost of loading
+// one.
+pub fn Standings.lines(edit self, db: State, opened: Opened) -> List<Line> {
+  proved require @follows(db)
+  claim @follows(db)
+  claim every dossier: Dossier {
+    if is_dossier_of(dossier, db, opened) {
+      dossier.has_lines(opened.saved.details.ships_on, result)
+    }
+  }
+
+  (region, day) = (goal_of(db, opened)?.region.countries else [], opened.saved.details.ships_on)
+  var lines = List<Line>()
+  for i, part in opened.saved.parts {
+    invariant @follows(db) and lines.size == i
+    invariant every j, line in lines {
+      listed = opened.saved.parts[j]
+      line.id == listed.id
+        and line.cost == listed.details.cost()
+        and is_right(line.standing, db, opened.saved.sources[j], region, day)
+    }
+
+    standing = @of(db, opened.saved.sources[i], region, day)
+    lines.push(Line { id: part.id, cost: part.details.cost(), standing })
+  }
+
+  lines
+}
+
+fn Standings.of(edit self, db: State, source: SourceKey, region: [Country], day: Date) -> Standing {
   proved require @follows(db)
   claim @follows(db) and is_right(result, db, source, region, day)
 

@@ -5,7 +5,8 @@ import locale
 import time { Date }
 import extra/data_table { column, DataTable, FilterOption }
 import ../../share/content { Percent, Verdict }
-import ../../src/reports { Summary }
+import ../../src/reports
+import ../../src/summaries { Summary }
 import ../../src/roles { Role }
 import ./assembly_forms { NewAssemblyDialog }
 import ./layout { Shell }

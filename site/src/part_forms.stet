@@ -9,7 +9,7 @@ import ../../share/parts { Part, PartDetails }
 import ../../share/searching
 import ../../src/part_lists
 import ../../src/prices
-import ../../src/reports { Summary }
+import ../../src/summaries { Summary }
 import ./forms { FormButtons, FormDialog }
 import ./layout { Field }
 

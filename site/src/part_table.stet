@@ -13,7 +13,8 @@ import ../../share/parts { Part }
 import ../../share/searching
 import ../../share/shipping
 import ../../src/part_lists
-import ../../src/reports { Report, ReportedPart, Summary }
+import ../../src/reports { Report, ReportedPart }
+import ../../src/summaries { Summary }
 import ./findings { FindingNote }
 import ./import_form { ImportDialog }
 import ./part_forms { EditPartDialog, NewPartDialog }

@@ -1,7 +1,7 @@
 // The form in which an analyst sets an assembly's target.
 import editing { Draft }
 import ../../src/regions { ListedRegion }
-import ../../src/reports { Summary }
+import ../../src/summaries { Summary }
 import ../../src/targets
 import ./forms { FormButtons, FormDialog }
 import ./layout { Field }

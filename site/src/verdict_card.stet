@@ -1,7 +1,9 @@
 // An assembly's verdict, and the shares behind it.
 import locale
 import ../../share/countries
-import ../../src/reports { Goal, Report, Summary }
+import ../../src/dossiers { Goal }
+import ../../src/reports { Report }
+import ../../src/summaries { Summary }
 import ./share_bar { ShareBar, VerdictIcon }
 import ./wording
 

@@ -6,7 +6,8 @@ import ../assemblies
 import ../main { play }
 import ../part_lists
 import ../people { invited }
-import ../reports { Summary }
+import ../reports
+import ../summaries { Summary }
 import ../support/door { Door }
 import ../support/page_steps { begin_editing, change_shipping_date, cost_field, open_assembly }
 import ../support/page_texts { figures_on, statements_on }

@@ -13,7 +13,8 @@ import ../people { invited }
 import ../prices
 import ../regions { Region }
 import ../register { Entry }
-import ../reports { Summary }
+import ../reports
+import ../summaries { Summary }
 import ../state { Target }
 import ../statements
 import ../targets
