@@ -4,7 +4,7 @@ import fields
 import time { Date }
 import extra/data_table { Query, ServerPage }
 import server/backend { Now, User }
-import ../share/searching
+import ../share/searching { Words }
 import ./access
 import ./account
 import ./evidence { Heading, Letter }
@@ -32,7 +32,7 @@ export query search(user: User, now: Now, db: State, query: Query) -> ServerPage
   claim if succeeds { user.role == Role.analyst.rank() }
 
   access.check_analyst(user.role)
-  words = searching.words(query.search)
+  words = Words(query.search)
   found = db.letters.all()
     .reversed()
     .to_list()
@@ -41,12 +41,12 @@ export query search(user: User, now: Now, db: State, query: Query) -> ServerPage
 }
 
 // Each word has to be in the supplier, the reference or one of the part numbers.
-fn has_words(db: State, id: Str, heading: Heading, words: [Text]) -> Bool {
-  var wanted = searching.not_in("{heading.supplier} {heading.reference}", words)
+fn has_words(db: State, id: Str, heading: Heading, words: Words) -> Bool {
+  var wanted = copy words
+  wanted.cross_off("{heading.supplier} {heading.reference}")
   for row in db.statements.all_with_key(it => it.letter, id) {
     if wanted.is_empty() { break }
-    number = row.read(line => searching.form(line.declared.part_number))
-    wanted.retain(word => not number.contains(word))
+    row.read(line => wanted.cross_off(line.declared.part_number))
   }
 
   wanted.is_empty()

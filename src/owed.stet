@@ -4,10 +4,10 @@ import time { Date }
 import server/backend { Now, Tx, User }
 import ../share/content { Line, TargetPercent }
 import ../share/naming { Name, PartNumber, SourceKey }
-import ../share/searching
+import ../share/searching { Phrase }
 import ../share/shipping
 import ../share/suppliers
-import ./access
+import ./access { Opened }
 import ./assessment
 import ./paging
 import ./standings { Standings }
@@ -50,7 +50,7 @@ export query worklist(
   plans = access.assembly_ids(db, user)
     .map(id => Plan { id, details: access.assembly(db, user, id).saved.details })
     .sorted_by(plan => shipping.urgency(plan.details.ships_on, time.date(now)))
-  cards = by_supplier(debts_of(db, user, plans, scope, searching.form(search)), scope)
+  cards = by_supplier(debts_of(db, user, plans, scope, Phrase(search)), scope)
   line_counts = cards.map(debts => debts.map(debt => debt.needs.size))
   pages = paging.pages(line_counts, max_cards, max_lines)
   pieces = if pages.is_empty() { [] } else { pages[page.clamp(1, pages.size) - 1] }
@@ -79,39 +79,60 @@ data Need { plan: Int, is_deciding: Bool }
 // Suppliers are numbered as they're met.
 data Debt { supplier: Int, position: Int, is_match: Bool, needs: List<Need> }
 
-// This stands for a key, which may take over a kilobyte. No team can find two that are the same.
-type Digest = [u8; 32]
-
-// A Map keeps its order, so the most urgent parts come first, as the plans do.
-fn debts_of(db: State, user: User, plans: [Plan], scope: Scope, typed: Str) -> Map<Digest, Debt> {
-  var debts = Map<Digest, Debt>(), supplier_numbers = Map<Digest, Int>(), known = Standings()
+fn debts_of(
+  db: State,
+  user: User,
+  plans: [Plan],
+  scope: Scope,
+  search: Phrase,
+) -> Map<Digest, Debt> {
+  var ledger = Ledger {}, known = Standings()
   for plan, Plan { id, .. } in plans {
     opened = access.assembly(db, user, id)
     lines = known.lines(db, opened)
-    target = db.targets.get(id)?.value.percent
-    deciding = if scope is :suppliers {
-      of_fewest_suppliers(lines, opened.saved.sources, target)
-    } else {
-      Set.of(assessment.fewest_of(lines, target).map(line => line.id))
-    }
-
+    deciding = deciding_ids(db, opened, lines, scope)
     for position, line in lines {
       if line.standing is not :owed { continue }
-      (supplier_key, number_key) = opened.saved.sources[position]
-      supplier = supplier_numbers.get_or_insert(sha256(supplier_key), supplier_numbers.size)
-      source = sha256("{supplier} {number_key}")
       need = Need { plan, is_deciding: deciding.has(line.id) }
-      if edit debts.get(source) is some(debt) {
-        debt.needs.push(need)
-      } else {
-        is_match =
-          typed.is_empty() or searching.form_of_key("{supplier_key} {number_key}").contains(typed)
-        debts[source] = Debt { supplier, position, is_match, needs: [need] }
-      }
+      ledger.add(opened.saved.sources[position], position, need, search)
     }
   }
 
-  debts
+  ledger.debts
+}
+
+// This stands for a key, which may take over a kilobyte. No team can find two that are the same.
+type Digest = [u8; 32]
+
+// The debts that have been met so far. A Map keeps its order, so the most urgent come first, as the
+// plans do.
+data Ledger { debts: Map<Digest, Debt> = Map(), supplier_numbers: Map<Digest, Int> = Map() }
+
+// A part is searched when it's first met, since its names aren't kept.
+fn Ledger.add(edit self, source: SourceKey, position: Int, need: Need, search: Phrase) {
+  (supplier_key, number_key) = source
+  supplier = @supplier_number(supplier_key)
+  digest = sha256("{supplier} {number_key}")
+  if edit @debts.get(digest) is some(debt) {
+    debt.needs.push(need)
+  } else {
+    is_match = search.is_in_source(source)
+    @debts[digest] = Debt { supplier, position, is_match, needs: [need] }
+  }
+}
+
+fn Ledger.supplier_number(edit self, key: Str) -> Int {
+  @supplier_numbers.get_or_insert(sha256(key), @supplier_numbers.size)
+}
+
+// The ids of the parts that decide an assembly, as `scope` counts that.
+fn deciding_ids(db: State, opened: Opened, lines: [Line], scope: Scope) -> Set<Text> {
+  target = db.targets.get(opened.id)?.value.percent
+  if scope is :suppliers {
+    return of_fewest_suppliers(lines, opened.saved.sources, target)
+  }
+
+  Set.of(assessment.fewest_of(lines, target).map(line => line.id))
 }
 
 // The ids of the parts whose suppliers are among the fewest.

@@ -5,7 +5,7 @@ import server/backend { Tx, User }
 import ../share/money { max_parts }
 import ../share/naming { can_be_seen }
 import ../share/parts { Part, PartDetails, Parts }
-import ../share/searching
+import ../share/searching { Phrase }
 import ../share/shipping
 import ./access { Opened }
 import ./assemblies { Version }
@@ -40,12 +40,10 @@ pub fn shortlist_of(db: State, user: User, id: Str, search: Str) -> List<Spellin
 
 fn matching(assembly: Assembly, search: Str) -> List<Spelling> {
   var found = List<Spelling>()
-  typed = searching.form(search)
+  phrase = Phrase(search)
   for i, part in assembly.parts {
     key = assembly.sources[i].0
-    if typed.is_empty() or searching.form_of_key(key).contains(typed) {
-      found.push((key, part.details.supplier))
-    }
+    if phrase.is_in_key(key) { found.push((key, part.details.supplier)) }
   }
 
   shortlist(found)

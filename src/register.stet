@@ -6,7 +6,7 @@ import extra/data_table { Query, ServerPage }
 import server/backend { Now, User }
 import ../share/countries
 import ../share/naming
-import ../share/searching
+import ../share/searching { Words }
 import ./access
 import ./account
 import ./evidence { Declaration, Statement }
@@ -67,7 +67,7 @@ fn page_of(
   default_sort: Str,
   today: Date,
 ) -> ServerPage<Entry> {
-  (words, validities) = (searching.words(query.search), query.filter_values("validity"))
+  (words, validities) = (Words(query.search), query.filter_values("validity"))
   if not validities.is_empty() {
     ids.retain(id => validities.has(look_at(db, id, it => validity(it, today)).name))
   }
@@ -99,13 +99,17 @@ fn look_at<T: Owned>(db: State, id: Text, get: fn(Statement) -> T) -> T {
 }
 
 // A letter's lines come together, so their supplier and reference are searched just once.
-fn with_words(db: State, take ids: List<Text>, words: [Text]) -> List<Text> {
-  var heading = "", wanted: List<Text> = copy words
+fn with_words(db: State, take ids: List<Text>, words: Words) -> List<Text> {
+  var heading = "", wanted = copy words
   ids.retain(id => look_at(db, id, statement => {
     Declaration { supplier, part_number, country, reference, .. } = statement.declared
     next = "{supplier} {reference}"
-    if next != heading { (heading, wanted) = (next, searching.not_in(next, words)) }
-    searching.not_in("{part_number} {countries.name_of(country)}", wanted).is_empty()
+    if next != heading {
+      (heading, wanted) = (next, words)
+      wanted.cross_off(heading)
+    }
+
+    wanted.are_all_in("{part_number} {countries.name_of(country)}")
   }))
 
   ids

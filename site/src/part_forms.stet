@@ -6,7 +6,7 @@ import widgets/combobox { Combobox }
 import widgets/toasts
 import ../../share/money { Currency }
 import ../../share/parts { Part, PartDetails }
-import ../../share/searching
+import ../../share/searching { Phrase }
 import ../../src/part_lists
 import ../../src/prices
 import ../../src/summaries { Summary }
@@ -77,6 +77,7 @@ view PartFields(edit part: Draft<PartDetails>, currency: Currency) {
   // A statement is found by its supplier's name, so this offers the spellings that are in use.
   live found = Server.part_lists.suppliers(@part.supplier.text())
   live suppliers = calls.keep_previous(@found)
+  live typed = Phrase(@part.supplier.text())
 
   <div class="pair">
     <Field label="Part number" value={edit @part.number} required/>
@@ -86,9 +87,7 @@ view PartFields(edit part: Draft<PartDetails>, currency: Currency) {
         id="supplier"
         form-part={edit @part.supplier}
         text={@part.supplier.text()}
-        options={(@suppliers.value else []).filter(
-          name => searching.form(name).contains(searching.form(@part.supplier.text()))
-        )}
+        options={(@suppliers.value else []).filter(name => @typed.is_in(name))}
         on.input={editing.enter(edit @part.supplier, value)}
         on.pick={editing.enter(edit @part.supplier, value)}
       >

@@ -10,7 +10,7 @@ import widgets/menus { Menu, MenuItem }
 import ../../share/content { Percent }
 import ../../share/naming
 import ../../share/parts { Part }
-import ../../share/searching
+import ../../share/searching { Words }
 import ../../share/shipping
 import ../../src/part_lists
 import ../../src/reports { Report, ReportedPart }
@@ -21,12 +21,12 @@ import ./part_forms { EditPartDialog, NewPartDialog }
 import ./wording
 import ./worksheet
 
-// What the table sorts, filters and searches by. `supplier` is that name's key.
+// What the table sorts, filters and searches by.
 data Row {
   id: Text,
   number: Text,
   description: Text,
-  supplier: Text,
+  supplier_key: Text,
   quantity: Int,
   unit_cost: Int,
   cost: Int,
@@ -43,7 +43,7 @@ fn row_of(summary: Summary, reported: ReportedPart) -> Row {
     id: reported.part.id,
     number: details.number,
     description: details.description,
-    supplier: naming.key(details.supplier),
+    supplier_key: naming.key(details.supplier),
     quantity: details.quantity,
     unit_cost: details.unit_cost.units,
     cost: details.cost(),
@@ -55,10 +55,10 @@ fn row_of(summary: Summary, reported: ReportedPart) -> Row {
 // The table's own search ignores only case and accents. So a row that matches is given the search
 // itself, as a field in which the table is sure to find it.
 fn searched(rows: [Row], search: Str) -> List<Row> {
-  words = searching.words(search)
+  words = Words(search)
   rows.map(row => {
-    text = "{row.number} {row.description} {row.supplier} {row.status}"
-    Row { ..row, found_by: if searching.not_in(text, words).is_empty() { search } else { "" } }
+    text = "{row.number} {row.description} {row.supplier_key} {row.status}"
+    Row { ..row, found_by: if words.are_all_in(text) { search } else { "" } }
   })
 }
 
@@ -121,7 +121,7 @@ pub view PartsSection(report: Report, today: Date, on.record: Part) {
 view PartTable(report: Report, may_edit: Bool, on.record: Part) {
   live columns = [
     column("number", "Part", cell_class: "wrap", also_shows: ["description", "found_by"]),
-    column("supplier", "Supplier", options: supplier_options(report.parts), cell_class: "wrap"),
+    column("supplier_key", "Supplier", options: supplier_options(report.parts), cell_class: "wrap"),
     column("status", "Statement", filter: true),
     column("quantity", "Quantity", searchable: false),
     column("unit_cost", "Unit cost", searchable: false),
@@ -150,7 +150,7 @@ view PartTable(report: Report, may_edit: Bool, on.record: Part) {
           "number" => <div class="two-lines">
             <b>{row.number}</b><small>{row.description}</small>
           </div>
-          "supplier" => "{reported.part.details.supplier}"
+          "supplier_key" => "{reported.part.details.supplier}"
           "status" => <FindingNote
             reported={reported}
             has_target={report.summary.goal is not none}
