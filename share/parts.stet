@@ -1,6 +1,6 @@
 // An assembly's list of parts.
 import ./money { Cost, max_parts, Quantity, UnitCost }
-import ./naming { Name, PartNumber, SourceKey }
+import ./naming { can_be_seen, Name, PartNumber, SourceKey }
 
 pub type Description = Text where it.char_count() <= 120, "Keep the description to 120 characters."
 
@@ -13,6 +13,9 @@ pub data PartDetails {
 }
 
 pub fn PartDetails.source(self) -> SourceKey { naming.source_key(@supplier, @number) }
+
+// Whether its supplier and its number can both be seen.
+pub fn PartDetails.is_named(self) -> Bool { can_be_seen(@supplier) and can_be_seen(@number) }
 
 pub fn PartDetails.cost(self) -> Cost { @unit_cost.units * @quantity }
 

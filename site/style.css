@@ -92,7 +92,7 @@ fieldset[name=code] { display: contents }
 .debtor li { flex-wrap: wrap }
 .debtor li > .two-lines { flex: 0 1 14rem }
 .debtor li > .waiting { flex: 1 1 18rem; display: grid; gap: .25rem }
-.letter { padding: 1rem; border-radius: var(--radius); background: var(--muted); white-space: pre-wrap }
+.request { padding: 1rem; border-radius: var(--radius); background: var(--muted); white-space: pre-wrap }
 
 /* The form for a letter. A refusal has a sentence on each line. */
 .letter-form .form-error { white-space: pre-line }

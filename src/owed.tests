@@ -95,7 +95,7 @@ test "what has yet to ship leads, soonest first, and the rest follows, most rece
     expect tab.texts(css(".debtor h2")) == ["Elm", "Acme", "Dayton", "Bolt"]
     expect tab.texts(css(".waiting a")) == ["Door", "Roof", "Bench", "Seat", "Stool"]
     tab.click("Ask Acme")
-    expect tab.has_text(css(".letter"), "X-1, valid on Mar 2, 2027 and Apr 1, 2027")
+    expect tab.has_text(css(".request"), "X-1, valid on Mar 2, 2027 and Apr 1, 2027")
   })
 }
 

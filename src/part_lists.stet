@@ -3,7 +3,6 @@ import calls { Edit, Seen }
 import time
 import server/backend { Tx, User }
 import ../share/money { max_parts }
-import ../share/naming { can_be_seen }
 import ../share/parts { Part, PartDetails, Parts }
 import ../share/searching { Phrase }
 import ../share/shipping
@@ -116,7 +115,7 @@ pub fn open_unlocked(db: State, tx: Tx, id: Str) -> Opened {
 }
 
 pub spec fn is_named_or_kept(part: Part, listed: [Part]) -> Bool {
-  (can_be_seen(part.details.supplier) and can_be_seen(part.details.number)) or listed.has(part)
+  part.details.is_named() or listed.has(part)
 }
 
 fn merged(listed: [Part], rows: [PartDetails], edit tx: Tx) -> List<Part> {

@@ -4,7 +4,7 @@ import time
 import server/backend { Tx }
 import server/private_rows { Private }
 import ../share/money { Currency, UnitCost }
-import ../share/naming { can_be_seen, SourceKey }
+import ../share/naming { SourceKey }
 import ../share/parts { Part, PartDetails, Parts }
 import ../share/shipping
 import ./access { Opened }
@@ -171,14 +171,14 @@ fn repriced(assembly: Assembly, price: Price) -> Parts {
   claim has_only_new_cost(assembly, result, price)
   claim every i, part in result {
     part == assembly.parts[i]
-      or (can_be_seen(part.details.supplier) and can_be_seen(part.details.number))
+      or part.details.is_named()
   }
 
   List.filled_by(assembly.parts.size, i => {
     var part = copy assembly.parts[i]
     if assembly.sources[i] == price.source {
       // The rule against blank names needs this, which naming.tests checks but no proof knows.
-      if not (can_be_seen(part.details.supplier) and can_be_seen(part.details.number)) {
+      if not part.details.is_named() {
         panic("a blank name never matches one that can be seen")
       }
 

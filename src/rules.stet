@@ -145,7 +145,7 @@ pub fn new_names_can_be_seen(before: State, after: State) -> Bool {
 pub fn assembly_can_be_seen(earlier: Assembly?, assembly: Assembly) -> Bool {
   (assembly.details.name == earlier?.details.name or can_be_seen(assembly.details.name))
     and assembly.parts.all(
-      part => (can_be_seen(part.details.supplier) and can_be_seen(part.details.number))
+      part => part.details.is_named()
         or (earlier is some(was) and was.parts.has(part))
     )
 }

@@ -13,7 +13,7 @@ import ./wording
 pub view FewestList(report: Report, target: TargetPercent, edit is_open: Bool, on.record: Part) {
   var left_out = List<Text>()
   live left_out_numbers = report.parts
-    .filter(it => it.finding.status is not (:local | :outside) and @left_out.has(it.part.id))
+    .filter(it => it.finding.status.standing is :owed and @left_out.has(it.part.id))
     .map(it => Text(it.part.details.number))
 
   <section class="fewest">

@@ -1,5 +1,6 @@
 // How the page words what a part's statements show.
 import locale
+import ../../share/content { Standing }
 import ../../share/countries
 import ../../src/reports { Finding, ReportedPart, Status }
 
@@ -13,10 +14,10 @@ pub table label(status: Status, has_target: Bool) -> Str {
   :local         | true  => "Local"
 }
 
-table tone(status: Status) -> Literal {
-  :local                                 => "success"
-  :outside                               => "undecided"
-  :missing or :expired or :not_yet_valid => "warning"
+table tone(standing: Standing) -> Literal {
+  :local => "success"
+  :outside => "undecided"
+  :owed => "warning"
 }
 
 pub fn detail(finding: Finding) -> Text {
@@ -33,9 +34,9 @@ pub view FindingNote(reported: ReportedPart, has_target: Bool = true) {
   finding = reported.finding
 
   <div class="two-lines">
-    <span class="status {tone(finding.status)}">{label(finding.status, has_target)}</span>
+    <span class="status {tone(finding.status.standing)}">{label(finding.status, has_target)}</span>
     if finding.declared is not none { <small>{detail(finding)}</small> }
-    if finding.status is not (:local | :outside) and reported.asked_at is some(at) {
+    if finding.status.standing is :owed and reported.asked_at is some(at) {
       <small>"Supplier asked {locale.moment_date(at)}"</small>
     }
   </div>

@@ -5,7 +5,7 @@ import ./forms { FormDialog }
 import ./wording
 
 // This goes outside the company, so it names no assembly and no cost.
-fn letter(debtor: Debtor) -> Text {
+fn request_to(debtor: Debtor) -> Text {
   wanted = debtor.parts.map(
     part => "- {part.number}, valid on {wording.dates(part.waiting.map(it => it.ships_on))}"
   )
@@ -27,8 +27,8 @@ pub fn piece_of(debtor: Debtor) -> Text {
 }
 
 pub view RequestDialog(debtor: Debtor, on.close) {
-  fn copy_letter() {
-    is_copied = await Clipboard.write(letter(debtor))
+  fn copy_request() {
+    is_copied = await Clipboard.write(request_to(debtor))
     toasts.show(
       if is_copied { "Copied." } else { "That didn't work. Select the text and copy it." }
     )
@@ -46,13 +46,13 @@ pub view RequestDialog(debtor: Debtor, on.close) {
           "This asks for {piece_of(debtor)}. Ask for the rest from their own pages."
         </p>
       }
-      <p class="letter">{letter(debtor)}</p>
+      <p class="request">{request_to(debtor)}</p>
       <p class="muted">
         "Send this from your own mail. Then mark it as asked, so that the teams can see."
       </p>
       <footer>
         <button type="button" on.click={on.close()}>"Cancel"</button>
-        <button type="button" on.click={await copy_letter()}>"Copy text"</button>
+        <button type="button" on.click={await copy_request()}>"Copy text"</button>
         <button class="primary">"Mark as asked"</button>
       </footer>
     </form>

@@ -40,7 +40,7 @@ test "a request from a searched worklist has every spelling, and its letter is t
       expect tab.is_visible("3 statements from 1 supplier, most urgent first")
       tab.click("Ask Great Lakes")
       for number in ["G-1", "G-2", unseen_g3] {
-        expect tab.has_text(css(".letter"), "- {number}, valid on Jun 15, 2027")
+        expect tab.has_text(css(".request"), "- {number}, valid on Jun 15, 2027")
       }
 
       tab.click("Cancel")
