@@ -169,18 +169,13 @@ fn reprice(edit db: State, tx: Tx, id: Text, price: Price) {
 
 fn repriced(assembly: Assembly, price: Price) -> Parts {
   claim has_only_new_cost(assembly, result, price)
-  claim every i, part in result {
-    part == assembly.parts[i]
-      or part.details.is_named()
-  }
+  claim every i, part in result { part == assembly.parts[i] or part.details.is_named() }
 
   List.filled_by(assembly.parts.size, i => {
     var part = copy assembly.parts[i]
     if assembly.sources[i] == price.source {
       // The rule against blank names needs this, which naming.tests checks but no proof knows.
-      if not part.details.is_named() {
-        panic("a blank name never matches one that can be seen")
-      }
+      if not part.details.is_named() { panic("a blank name never matches one that can be seen") }
 
       part.details.unit_cost = price.unit_cost
     }

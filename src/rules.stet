@@ -145,7 +145,6 @@ pub fn new_names_can_be_seen(before: State, after: State) -> Bool {
 pub fn assembly_can_be_seen(earlier: Assembly?, assembly: Assembly) -> Bool {
   (assembly.details.name == earlier?.details.name or can_be_seen(assembly.details.name))
     and assembly.parts.all(
-      part => part.details.is_named()
-        or (earlier is some(was) and was.parts.has(part))
+      part => part.details.is_named() or (earlier is some(was) and was.parts.has(part))
     )
 }

@@ -2,13 +2,12 @@
 // they doubt will come, which saves nothing.
 import locale
 import ../../share/content { TargetPercent }
-import ../../share/money { Currency }
 import ../../share/parts { Part }
 import ../../share/trial { Step }
 import ../../src/reports { Report, ReportedPart }
 import ./findings { FindingNote }
 import ./folding { FoldedList }
-import ./wording
+import ./step_widgets { Gain, TrialNote, TryWithout }
 
 pub view FewestList(report: Report, target: TargetPercent, edit is_open: Bool, on.record: Part) {
   var left_out = List<Text>()
@@ -73,32 +72,4 @@ view StepRow(
       }
     </div>
   </li>
-}
-
-// ## What the list of suppliers shares with this one
-
-pub view TrialNote(names: List<Text>, on.reset) {
-  if not names.is_empty() {
-    <div class="row trial">
-      <p>"Trying it without {locale.list(names)}."</p>
-      <button class="link" on.click={on.reset()}>"Start over"</button>
-    </div>
-  }
-}
-
-pub view Gain(step: Step, target: TargetPercent, currency: Currency) {
-  <div class="two-lines gain">
-    <b class.success={step.share_after >= target}>"to {step.share_after}%"</b>
-    <small>"adds {wording.cost(step.line.cost, currency)}"</small>
-  </div>
-}
-
-pub view TryWithout(step: Step, name: Str, on.leave_out) {
-  if step.is_essential {
-    <span class="badge">"Can't pass without it"</span>
-  } else {
-    <button class="small" aria-label="Try without {name}" on.click={on.leave_out()}>
-      "Try without"
-    </button>
-  }
 }

@@ -15,9 +15,9 @@ pub table label(status: Status, has_target: Bool) -> Str {
 }
 
 table tone(standing: Standing) -> Literal {
-  :local => "success"
+  :local   => "success"
   :outside => "undecided"
-  :owed => "warning"
+  :owed    => "warning"
 }
 
 pub fn detail(finding: Finding) -> Text {

@@ -5,7 +5,6 @@ import ../../src/part_lists
 import ../../src/reports { Report }
 import ./forms { FormButtons, FormDialog, SheetField }
 import ./part_sheet
-import ./wording
 
 pub view ImportDialog(report: Report, on.close) {
   var text = ""

@@ -8,6 +8,7 @@ import ../../share/countries { Country }
 import ../../share/letter_lines { count_advice, max_lines }
 import ../../share/naming { Name }
 import ../../src/letters { Heading }
+import ./country_search { countries_matching }
 import ./forms { FormButtons, FormDialog, SheetField }
 import ./layout { Field }
 import ./letter_sheet { UncheckedLine }
@@ -71,7 +72,7 @@ pub view LetterDialog(start: Start, on.close) {
           name="country"
           placeholder="For lines that don't have their own"
           mode={:auto_highlight}
-          options={forms.countries_matching(@search)}
+          options={countries_matching(@search)}
           on.search={@search = value}
         />
       </div>

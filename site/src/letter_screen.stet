@@ -6,10 +6,10 @@ import ../../share/countries
 import ../../src/letter_list { ListedLetter }
 import ../../src/letters
 import ../../src/register { Entry }
+import ./entry_widgets { EntryCell, Status, status_column, WithdrawDialog }
 import ./forms { FormButtons, FormDialog }
 import ./layout { Field, Shell }
 import ./letter_form { LetterDialog, Start }
-import ./register_screen { Cell, Status, status_column, WithdrawDialog }
 
 view LetterScreen(
   id: Text,
@@ -94,7 +94,7 @@ view LineCell(entry: Entry, field: Str, on.withdraw) {
       <small>{locale.date_time(at)}</small>
     </div>
   } else {
-    <Cell entry={entry} field={field} on.withdraw={on.withdraw()}/>
+    <EntryCell entry={entry} field={field} on.withdraw={on.withdraw()}/>
   }
 }
 

@@ -2,9 +2,9 @@
 import locale
 import extra/data_table { column, DataTable, Query }
 import ../../src/letter_list { ListedLetter }
+import ./entry_widgets { Status }
 import ./layout { Shell }
 import ./letter_form { LetterDialog, Start }
-import ./register_screen { Status }
 import ./wording
 
 view LettersScreen(

@@ -5,6 +5,7 @@ import widgets/combobox { MultiSelect }
 import widgets/dialog
 import ../../share/countries { Country }
 import ../../src/regions { ListedRegion, Region }
+import ./country_search { country_option, more_countries_matching }
 import ./forms { FormButtons, FormDialog }
 import ./layout { Field, Shell }
 
@@ -133,8 +134,8 @@ view RegionFields(edit region: Draft<Region>) {
     <MultiSelect
       id="countries"
       form-part={edit @region.countries}
-      chosen={@chosen.map(forms.country_option)}
-      options={forms.more_countries_matching(@search, @chosen)}
+      chosen={@chosen.map(country_option)}
+      options={more_countries_matching(@search, @chosen)}
       on.search={@search = value}
       on.change={@region.countries.set(value.filter_map(option => Country.of(option.value)))}
     />

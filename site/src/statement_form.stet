@@ -3,6 +3,7 @@ import time { Date }
 import widgets/combobox { SearchableSelect }
 import widgets/toasts
 import ../../src/statements
+import ./country_search { countries_matching }
 import ./forms { FormButtons, FormDialog }
 import ./layout { Field }
 import ./wording
@@ -42,7 +43,7 @@ pub view RecordDialog(wanted: Wanted, on.close) {
           autofocus={not wanted.supplier.is_empty()}
           required
           mode={:auto_highlight}
-          options={forms.countries_matching(@search)}
+          options={countries_matching(@search)}
           on.search={@search = value}
         />
       </div>

@@ -7,8 +7,8 @@ import ../../share/parts { PartDetails }
 import ../../share/suppliers
 import ../../share/trial { Step }
 import ../../src/reports { Report }
-import ./fewest_list { Gain, TrialNote, TryWithout }
 import ./folding { FoldedList }
+import ./step_widgets { Gain, TrialNote, TryWithout }
 import ./wording
 
 pub view SupplierList(report: Report, target: TargetPercent, edit is_open: Bool) {

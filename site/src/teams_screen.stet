@@ -2,6 +2,7 @@
 import avatar { Avatar }
 import editing { Draft }
 import icons { Icon }
+import text_search
 import widgets/combobox { Option, SearchableSelect }
 import ../../src/people { Person }
 import ../../src/teams { Team }
@@ -100,7 +101,7 @@ view AddMemberForm(team: Team, everyone: [Person]) {
         aria-label="Person for {team.name}"
         placeholder="Find a person"
         required
-        options={forms.matching(@others, @search)}
+        options={@others.filter(option => text_search.contains(option.label, @search))}
         on.search={@search = value}
       />
     </div>
