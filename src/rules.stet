@@ -1,6 +1,7 @@
 // The rules that `State.rules` holds every change to. Each compares the State before a change with
 // the State after it.
 import time
+import server/private_rows
 import server/saved_state { Tx }
 import ../share/letter_lines { max_lines }
 import ../share/naming { can_be_seen }
@@ -39,14 +40,34 @@ pub fn teams_stay_within_limit(before: State, after: State) -> Bool {
   )
 }
 
-pub fn is_backdated(earlier: Assembly?, assembly: Assembly, now: Moment) -> Bool {
-  ships_on = assembly.details.ships_on
-  ships_on < time.date(now) and ships_on != earlier?.details.ships_on
+// Tests each assembly that's added or edited, beside what it was. `is_same_team` is false for a new
+// one. main.stet lets only the rules open rows this way, so a query can't call this.
+inline fn all_saved_assemblies(
+  before: State,
+  after: State,
+  holds: fn(Assembly?, Assembly, Bool) -> Bool,
+) -> Bool {
+  after.assemblies.all_changes(before.assemblies, (_, old_row, new_row) => {
+    stored = new_row else return true
+    assembly = stored.read(private_rows.read_as(stored.owner)) else return false
+    was = old_row else return holds(none, assembly, false)
+    holds(was.read(private_rows.read_as(was.owner)), assembly, was.owner == stored.owner)
+  })
+}
+
+pub inline fn none_is_backdated(before: State, after: State, tx: Tx) -> Bool {
+  all_saved_assemblies(before, after, (earlier, assembly, is_same_team) => {
+    ships_on = assembly.details.ships_on
+    not (ships_on < time.date(tx.now)) or (is_same_team and ships_on == earlier?.details.ships_on)
+  })
 }
 
 // The new date has to be saved first, in a change of its own.
-pub fn changes_locked_parts(earlier: Assembly, assembly: Assembly, now: Moment) -> Bool {
-  earlier.details.ships_on < time.date(now) and assembly.parts != earlier.parts
+pub inline fn locked_parts_stay(before: State, after: State, tx: Tx) -> Bool {
+  all_saved_assemblies(before, after, (earlier, assembly, _) => {
+    was = earlier else return true
+    not (was.details.ships_on < time.date(tx.now)) or assembly.parts == was.parts
+  })
 }
 
 // A team may remove a target only by deleting its assembly.
@@ -82,6 +103,10 @@ pub fn letters_stay_as_signed(before: State, after: State, tx: Tx) -> Bool {
   )
 }
 
+pub inline fn letters_are_whole(before: State, after: State) -> Bool {
+  letters_have_their_lines(before, after) and lines_come_with_their_letter(before, after)
+}
+
 pub inline fn letters_have_their_lines(before: State, after: State) -> Bool {
   after.letters.all_changes(before.letters, (id, _, row) => {
     letter = row else return true
@@ -102,7 +127,7 @@ pub fn lines_added(before: State, after: State, letter_id: Text) -> i128 {
 }
 
 // So no later line can bring back a letter that's been withdrawn.
-pub inline fn lines_come_with_their_letter(before: State, after: State) -> Bool {
+inline fn lines_come_with_their_letter(before: State, after: State) -> Bool {
   after.statements.all_changes(before.statements, (_, was, now) => {
     (none, some(added)) = (was, now) else return true
     id = added.letter_id else return true
@@ -123,7 +148,16 @@ pub fn is_under(heading: Heading, declared: Declaration) -> Bool {
 // These leave alone what's already saved, so that it can stay until it's corrected.
 
 pub fn new_names_can_be_seen(before: State, after: State) -> Bool {
-  after.names.all_new_values(before.names, name => name, name => can_be_seen(name))
+  assemblies_are_named = all_saved_assemblies(before, after, (earlier, assembly, is_same_team) => {
+    if is_same_team {
+      assembly_can_be_seen(earlier, assembly)
+    } else {
+      assembly_can_be_seen(none, assembly)
+    }
+  })
+
+  assemblies_are_named
+    and after.names.all_new_values(before.names, name => name, name => can_be_seen(name))
     and after.teams.all_new_values(before.teams, team => team.name, name => can_be_seen(name))
     and after.regions.all_new_values(
       before.regions,

@@ -150,14 +150,15 @@ pub State is saved_state.Stored {
   staff_role = Role.admin.rank()  // The lowest rank for an export that takes `Staff`.
 
   // This runs after every change, whichever mutation, job or sign-up made it. If a rule is broken,
-  // nothing is saved.
+  // nothing is saved. Each `proved require` has to be written out here, where it's left for every
+  // route to prove. In a helper it would have to be true of any change at all.
   fn rules(before: State, after: State, edit tx: saved_state.Tx) {
     // A new table won't compile until it's listed here. Give it a rule in rules.stet.
     State {
       names: _,
       teams: _,
       places: _,
-      assemblies,
+      assemblies: _,
       regions: _,
       targets: _,
       statements: _,
@@ -207,11 +208,7 @@ pub State is saved_state.Stored {
     )
     proved require kept_letters
 
-    kept_whole = tx.keeps_rule(
-      "a letter is recorded whole",
-      rules.letters_have_their_lines(before, after)
-        and rules.lines_come_with_their_letter(before, after),
-    )
+    kept_whole = tx.keeps_rule("a letter is recorded whole", rules.letters_are_whole(before, after))
     proved require kept_whole
 
     kept_names = tx.keeps_rule(
@@ -220,37 +217,19 @@ pub State is saved_state.Stored {
     )
     proved require kept_names
 
-    // The rows are opened here and not in a helper, which a query could call too.
-    are_timely = assemblies.all_changes(before.assemblies, (_, old_row, new_row) => {
-      stored = new_row else return true
-      reader = private_rows.read_as(stored.owner)
-      stored.read(reader) is some(assembly)
-        and not rules.is_backdated(old_row?.read(reader), assembly, tx.now)
-    })
-
-    kept_dates = tx.keeps_rule("no assembly is backdated", are_timely)
+    kept_dates =
+      tx.keeps_rule("no assembly is backdated", rules.none_is_backdated(before, after, tx))
     proved require kept_dates
 
-    are_unlocked = assemblies.all_changes(before.assemblies, (_, old_row, new_row) => {
-      (some(was), some(stored)) = (old_row, new_row) else return true
-      was.read(private_rows.read_as(was.owner)) is some(earlier)
-        and stored.read(private_rows.read_as(stored.owner)) is some(assembly)
-        and not rules.changes_locked_parts(earlier, assembly, tx.now)
-    })
-
-    kept_parts = tx.keeps_rule("no part changes after its shipping date", are_unlocked)
+    kept_parts = tx.keeps_rule(
+      "no part changes after its shipping date",
+      rules.locked_parts_stay(before, after, tx),
+    )
     proved require kept_parts
-
-    are_named = assemblies.all_changes(before.assemblies, (_, old_row, new_row) => {
-      stored = new_row else return true
-      reader = private_rows.read_as(stored.owner)
-      stored.read(reader) is some(assembly)
-        and rules.assembly_can_be_seen(old_row?.read(reader), assembly)
-    })
 
     kept_visible = tx.keeps_rule(
       "no name is entered that can't be seen",
-      are_named and rules.new_names_can_be_seen(before, after),
+      rules.new_names_can_be_seen(before, after),
     )
     proved require kept_visible
   }
@@ -280,7 +259,6 @@ pub State is saved_state.Stored {
     )
     proved require kept_statements
 
-    // As in `rules`, the rows are opened here and not in a helper.
     are_distinct = after.assemblies.all_changes(before.assemblies, (_, _, new_row) => {
       stored = new_row else return true
       stored.read(private_rows.read_as(stored.owner)) is some(assembly)
