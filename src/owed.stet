@@ -98,7 +98,7 @@ fn debts_of(
     }
   }
 
-  ledger.debts
+  take ledger.debts
 }
 
 // This stands for a key, which may take over a kilobyte. No team can find two that are the same.
