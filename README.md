@@ -12,11 +12,13 @@ This is a carmaker's portal for local content. A product team needs a certain sh
 [NOTES.md](NOTES.md) has the rules that always hold, and the smaller ones that this page leaves out.
 
 ## Starting it
-Run this in the project's folder, and open http://127.0.0.1:8081.
+Run this in the project's folder, and open http://127.0.0.1:8080.
 
-    ADMIN_EMAIL=you@example.com ADMIN_PASSWORD=a-long-password stet run --watch
+    ADMIN_EMAIL=you@example.com ADMIN_PASSWORD=a-long-password stet run
 
 It saves its data in the folder data/, and prints its mail in the terminal.
+
+While you work on the code, add `--watch` and open http://127.0.0.1:8081 instead. The links in its mail still say 8080, so change that to 8081 before you open one.
 
 `stet prove` checks the proofs, and `stet test --scripts` runs the tests. Those need Node 22.15 or later, Chromium and Python 3.
 
