@@ -40,34 +40,46 @@ pub fn teams_stay_within_limit(before: State, after: State) -> Bool {
   )
 }
 
-// Tests each assembly that's added or edited, beside what it was. `is_same_team` is false for a new
-// one. main.stet lets only the rules open rows this way, so a query can't call this.
+// Tests each assembly that's added or edited. `if_edited` gets what it was, what it is, and whether
+// its team is the same. One test that took an `Assembly?` would copy the earlier one, parts and all.
+// main.stet lets only the rules open rows this way, so a query can't call this.
 inline fn all_saved_assemblies(
   before: State,
   after: State,
-  holds: fn(Assembly?, Assembly, Bool) -> Bool,
+  if_added: fn(Assembly) -> Bool,
+  if_edited: fn(Assembly, Assembly, Bool) -> Bool,
 ) -> Bool {
   after.assemblies.all_changes(before.assemblies, (_, old_row, new_row) => {
     stored = new_row else return true
     assembly = stored.read(private_rows.read_as(stored.owner)) else return false
-    was = old_row else return holds(none, assembly, false)
-    holds(was.read(private_rows.read_as(was.owner)), assembly, was.owner == stored.owner)
+    was = old_row else return if_added(assembly)
+    earlier = was.read(private_rows.read_as(was.owner)) else return false
+    if_edited(earlier, assembly, was.owner == stored.owner)
   })
 }
 
 pub inline fn none_is_backdated(before: State, after: State, tx: Tx) -> Bool {
-  all_saved_assemblies(before, after, (earlier, assembly, is_same_team) => {
-    ships_on = assembly.details.ships_on
-    not (ships_on < time.date(tx.now)) or (is_same_team and ships_on == earlier?.details.ships_on)
-  })
+  all_saved_assemblies(
+    before,
+    after,
+    if_added: assembly => not (assembly.details.ships_on < time.date(tx.now)),
+    if_edited: (earlier, assembly, is_same_team) => {
+      ships_on = assembly.details.ships_on
+      not (ships_on < time.date(tx.now)) or (is_same_team and ships_on == earlier.details.ships_on)
+    },
+  )
 }
 
 // The new date has to be saved first, in a change of its own.
 pub inline fn locked_parts_stay(before: State, after: State, tx: Tx) -> Bool {
-  all_saved_assemblies(before, after, (earlier, assembly, _) => {
-    was = earlier else return true
-    not (was.details.ships_on < time.date(tx.now)) or assembly.parts == was.parts
-  })
+  all_saved_assemblies(
+    before,
+    after,
+    if_added: _ => true,
+    if_edited: (earlier, assembly, _) => {
+      not (earlier.details.ships_on < time.date(tx.now)) or assembly.parts == earlier.parts
+    },
+  )
 }
 
 // A team may remove a target only by deleting its assembly.
@@ -148,13 +160,18 @@ pub fn is_under(heading: Heading, declared: Declaration) -> Bool {
 // These leave alone what's already saved, so that it can stay until it's corrected.
 
 pub fn new_names_can_be_seen(before: State, after: State) -> Bool {
-  assemblies_are_named = all_saved_assemblies(before, after, (earlier, assembly, is_same_team) => {
-    if is_same_team {
-      assembly_can_be_seen(earlier, assembly)
-    } else {
-      assembly_can_be_seen(none, assembly)
-    }
-  })
+  assemblies_are_named = all_saved_assemblies(
+    before,
+    after,
+    if_added: assembly => assembly_can_be_seen(none, assembly),
+    if_edited: (earlier, assembly, is_same_team) => {
+      if is_same_team {
+        assembly_can_be_seen(earlier, assembly)
+      } else {
+        assembly_can_be_seen(none, assembly)
+      }
+    },
+  )
 
   assemblies_are_named
     and after.names.all_new_values(before.names, name => name, name => can_be_seen(name))
