@@ -41,8 +41,8 @@ pub fn teams_stay_within_limit(before: State, after: State) -> Bool {
 }
 
 // Tests each assembly that's added or edited. `if_edited` gets what it was, what it is, and whether
-// its team is the same. One test that took an `Assembly?` would copy the earlier one, parts and all.
-// main.stet lets only the rules open rows this way, so a query can't call this.
+// its team is the same. One test that took an `Assembly?` would copy the earlier one, parts and
+// all. main.stet lets only the rules open rows this way, so a query can't call this.
 inline fn all_saved_assemblies(
   before: State,
   after: State,
@@ -72,14 +72,9 @@ pub inline fn none_is_backdated(before: State, after: State, tx: Tx) -> Bool {
 
 // The new date has to be saved first, in a change of its own.
 pub inline fn locked_parts_stay(before: State, after: State, tx: Tx) -> Bool {
-  all_saved_assemblies(
-    before,
-    after,
-    if_added: _ => true,
-    if_edited: (earlier, assembly, _) => {
-      not (earlier.details.ships_on < time.date(tx.now)) or assembly.parts == earlier.parts
-    },
-  )
+  all_saved_assemblies(before, after, if_added: _ => true, if_edited: (earlier, assembly, _) => {
+    not (earlier.details.ships_on < time.date(tx.now)) or assembly.parts == earlier.parts
+  })
 }
 
 // A team may remove a target only by deleting its assembly.
